@@ -1,0 +1,16 @@
+# Notes
+
+## Open questions about the spec
+- **Are pieces of two equal pointers "mixed"?** No. A piece knows only which pointer it's from (block and offset) and its position in it. Two stores of the same pointer will have the same bytes at run time, so their pieces are interchangeable. Pointers to different offsets of one block are different pointers.
+- **What does a partial overwrite destroy?** Only the bytes that it writes. The other pieces stay, but don't read as a pointer or as a number. Putting the missing piece back makes the pointer whole again.
+- **What does an export do with unset bytes?** Padding has to be exportable, so they come out as zeros, and their ranges are listed. A stray piece has no such stand-in, so it fails the export.
+- **Do unset bytes have to be stored as ranges?** They're reported as ranges, and stored as one bit for each byte. A sorted list of ranges would take quadratic time to fill a large array out of order.
+
+## Rules that must always hold
+1. A pointer that I copy byte by byte, in order, is still the same pointer.
+2. Pieces that are mixed, out of order or incomplete never give me a pointer.
+3. I never get a number out of unset bytes, or out of a piece of a pointer.
+4. An overlapping copy gives what I'd get if I had saved the source first.
+5. A write changes only the bytes that I named, and one that's refused changes nothing.
+6. An export lists every pointer in the block, at its place, and loses no piece silently.
+7. A large copy of plain bytes costs about as much as moving the bytes.
