@@ -1,0 +1,70 @@
+import ./mask { low_bits }
+import ./pointer { BlockId }
+
+const size = 200
+
+type Position = Int where 0 <= it <= size
+type Width = Int where 1 <= it <= 8
+type Offset = Int where 0 <= it <= 2  // With so few pointers, neighbors are often the same one.
+
+type Step =
+  | put(Position, Width, Offset)
+  | erase(Position, Position)
+  | move(Position, Position, Position)
+
+fn pointer_to(offset: Int) -> Pointer { Pointer { block: BlockId(0), offset } }
+
+// No share is empty or overlaps another, and no line is listed for nothing.
+fn Pieces.is_tidy(self) -> Bool {
+  @shares.all((line, shares) => {
+    not shares.is_empty()
+      and shares.all(share => share.bits != 0)
+      and shares.all(share => shares.count(other => other.pointer == share.pointer) == 1)
+      and shares.sum(share => share.bits.count_ones()) == @present.line(line).count_ones()
+  })
+}
+
+test "the table agrees with a list of each byte's owner" (steps: List<Step>, width: Width) {
+  var pieces = Pieces(), model = List<Pointer?>.filled(2 * size + 8, none)
+  for step in steps {
+    match step {
+      :put(at, count, offset) => {
+        pieces.put(at, low_bits(count), pointer_to(offset))
+        model[at..at + count].fill(pointer_to(offset))
+      }
+      :erase(start, end) => {
+        pieces.erase(start, end)
+        for at in start..end { model[at] = none }
+      }
+      :move(a, b, to) => {
+        pieces.restore(pieces.save(min(a, b), max(a, b)), to)
+        for at, owner in copy model[min(a, b)..max(a, b)] {
+          if owner is not none { model[to + at] = owner }
+        }
+      }
+    }
+
+    expect pieces.is_tidy()
+  }
+
+  for at in 0..2 * size {
+    expect pieces.owner(at) == model[at]
+    is_sole = model[at..at + width].all(owner => owner == model[at])
+    expect pieces.sole_owner(at, at + width) == if is_sole { model[at] } else { none }
+  }
+}
+
+test "a pointer that crosses a line has to own its bytes on both sides" {
+  var pieces = Pieces()
+  pieces.put(60, 0xff, pointer_to(1))
+  expect pieces.sole_owner(60, 68) == pointer_to(1)
+  pieces.put(each(60..68), 1, pointer_to(2))
+  expect pieces.sole_owner(60, 68) is none
+}
+
+test "erasing every piece empties the table" {
+  var pieces = Pieces()
+  for n in 0..100 { pieces.put(3 + 8 * n, 0xff, pointer_to(n)) }
+  pieces.erase(0, 1000)
+  expect pieces.shares.is_empty()
+}
