@@ -1,0 +1,95 @@
+// One block of bytes, each of which is unset, a number, or a piece of a pointer. The raw bytes are
+// private, so no other module can mistake what's left in an unset byte for a number.
+
+import ./mask { Mask, low_bits }
+import ./pieces { Pieces }
+import ./pointer { Byte, Piece, Pointer, Range }
+
+// Where there's a piece, `bytes` has its index. No byte is both unset and a piece.
+pub type Block { bytes: List<u8>, unset: Mask, pieces: Pieces }
+
+pub fn Block.new(size: Size) -> Block {
+  var unset = Mask()
+  unset.add_range(0, size)
+  Block { bytes: List.filled(size, u8(0)), unset, pieces: Pieces() }
+}
+
+pub fn Block.size(self) -> Size { @bytes.size }
+
+pub fn Block.byte(self, at: Size) -> Byte {
+  require at < @size()
+
+  if @unset.has(at) { return :unset }
+  pointer = @pieces.owner(at) else return :number(@bytes[at])
+  :piece(Piece { pointer, index: @bytes[at] })
+}
+
+// The bytes in start..end, if they're all numbers.
+pub fn Block.numbers(self, start: Size, end: Size) -> [u8]? {
+  require start <= end <= @size()
+
+  if @first_unset(start, end) is not none or @first_piece(start, end) is not none { return none }
+  @bytes[start..end]
+}
+
+pub fn Block.first_piece(self, start: Size, end: Size) -> Size? {
+  @pieces.present.first_in(start, end)
+}
+
+// The first run of unset bytes in start..end.
+pub fn Block.first_unset(self, start: Size, end: Size) -> Range? {
+  offset = try @unset.first_in(start, end)
+  Range { offset, size: @unset.run_end(offset, end) - offset }
+}
+
+// The pointer at `at`, if all of its pieces are there, in order.
+pub fn Block.pointer(self, at: Size, width: Size) -> Pointer? {
+  require 1 <= width <= 8, at + width <= @size()
+
+  for index in 0..width {
+    if @bytes[at + index] != index { return none }
+  }
+
+  @pieces.sole_owner(at, at + width)
+}
+
+pub fn Block.write_pointer(edit self, at: Size, width: Size, pointer: Pointer) {
+  require 1 <= width <= 8, at + width <= @size()
+
+  for index in 0..width { @bytes[at + index] = u8(index) }
+  @unset.remove_range(at, at + width)
+  @pieces.put(at, low_bits(width), pointer)
+}
+
+pub fn Block.write_numbers(edit self, at: Size, numbers: [u8]) {
+  require at + numbers.size <= @size()
+
+  @bytes[at..at + numbers.size].copy_from(numbers)
+  @clear_marks(at, at + numbers.size)
+}
+
+pub fn Block.fill(edit self, start: Size, end: Size, byte: Byte) {
+  require start <= end <= @size()
+
+  match byte {
+    :unset => {
+      @pieces.erase(start, end)
+      @unset.add_range(start, end)
+    }
+    :number(number) => {
+      @bytes[start..end].fill(number)
+      @clear_marks(start, end)
+    }
+    :piece(piece) => {
+      @bytes[start..end].fill(piece.index)
+      @unset.remove_range(start, end)
+      for at in start..end { @pieces.put(at, 1, piece.pointer) }
+    }
+  }
+}
+
+// Makes the bytes count as numbers.
+fn Block.clear_marks(edit self, start: Size, end: Size) {
+  @unset.remove_range(start, end)
+  @pieces.erase(start, end)
+}

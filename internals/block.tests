@@ -1,0 +1,82 @@
+import ./pointer { BlockId }
+
+const size = 200
+
+type Position = Int where 0 <= it <= size
+type Width = Int where it == 2 or it == 4 or it == 8
+type Offset = Int where 0 <= it <= 1
+type Index = u8 where it < 8
+
+type Step =
+  | write_pointer(Position, Offset)
+  | write_piece(Position, Offset, Index)
+  | write_numbers(Position, [Index; 8])  // These look like the indexes of pieces.
+  | fill(Position, Position, u8)
+  | unset(Position, Position)
+
+fn pointer_to(offset: Int) -> Pointer { Pointer { block: BlockId(0), offset } }
+
+fn piece(offset: Int, index: Int) -> Byte {
+  :piece(Piece { pointer: pointer_to(offset), index: u8(index) })
+}
+
+fn Block.list(self) -> List<Byte> { List.filled_by(@size(), at => @byte(at)) }
+
+fn take_step(edit block: Block, edit model: List<Byte>, step: Step, width: Width) {
+  match step {
+    :write_pointer(at, offset) => {
+      block.write_pointer(at, width, pointer_to(offset))
+      for index in 0..width { model[at + index] = piece(offset, index) }
+    }
+    :write_piece(at, offset, index) => {
+      block.fill(at, at + 1, piece(offset, index))
+      model[at] = piece(offset, index)
+    }
+    :write_numbers(at, numbers) => {
+      block.write_numbers(at, numbers.map(number => u8(number)))
+      for index, number in numbers { model[at + index] = :number(number) }
+    }
+    :fill(a, b, number) => {
+      block.fill(min(a, b), max(a, b), :number(number))
+      model[min(a, b)..max(a, b)].fill(:number(number))
+    }
+    :unset(a, b) => {
+      block.fill(min(a, b), max(a, b), :unset)
+      model[min(a, b)..max(a, b)].fill(:unset)
+    }
+  }
+}
+
+test "a block agrees with a list of tagged bytes" (steps: List<Step>, width: Width) {
+  var block = Block(size + 8), model = List.filled(size + 8, Byte.unset)
+  for step in steps {
+    take_step(edit block, edit model, step, width)
+    expect block.list() == model
+  }
+
+  for at in 0..=size {
+    bytes = model[at..at + width]
+    numbers = bytes.filter_map(byte => if byte is :number(number) { number } else { none })
+    expect block.numbers(at, at + width) == if numbers.size == width { numbers } else { none }
+
+    whole = [0, 1].first_where(offset => bytes == List.filled_by(width, i => piece(offset, i)))
+    expect block.pointer(at, width) == whole.map(offset => pointer_to(offset))
+  }
+}
+
+test "numbers that look like the indexes of pieces aren't a pointer" {
+  var block = Block(8)
+  block.write_pointer(0, 8, pointer_to(0))
+  at = each(0..8)
+  block.write_numbers(at, [u8(at)])
+  expect block.pointer(0, 8) is none
+}
+
+test "a run of unset bytes is cut to the range that was asked about" {
+  var block = Block(300)
+  block.fill(0, 10, :number(1))
+  block.fill(200, 201, :number(1))
+  expect block.first_unset(0, 300) == Range { offset: 10, size: 190 }
+  expect block.first_unset(50, 70) == Range { offset: 50, size: 20 }
+  expect block.first_unset(0, 10) is none
+}
