@@ -2,11 +2,14 @@
 // private, so no other module can mistake what's left in an unset byte for a number.
 
 import ./mask { Mask, low_bits }
-import ./pieces { Pieces }
+import ./pieces { Pieces, SavedShare }
 import ./pointer { Byte, Piece, Pointer, Range }
 
 // Where there's a piece, `bytes` has its index. No byte is both unset and a piece.
 pub type Block { bytes: List<u8>, unset: Mask, pieces: Pieces }
+
+// What a range holds besides its raw bytes. For plain numbers it's empty, and isn't allocated.
+type Marks { unset: Mask, pieces: List<SavedShare> }
 
 pub fn Block.new(size: Size) -> Block {
   var unset = Mask()
@@ -86,6 +89,31 @@ pub fn Block.fill(edit self, start: Size, end: Size, byte: Byte) {
       for at in start..end { @pieces.put(at, 1, piece.pointer) }
     }
   }
+}
+
+pub fn Block.copy_from(edit self, to: Size, source: Block, from: Size, size: Size) {
+  require to + size <= @size(), from + size <= source.size()
+
+  @bytes[to..to + size].copy_from(source.bytes[from..from + size])
+  @replace_marks(to, to + size, source.save_marks(from, from + size))
+}
+
+// The ranges may overlap.
+pub fn Block.copy_within(edit self, to: Size, from: Size, size: Size) {
+  require to + size <= @size(), from + size <= @size()
+
+  @bytes.copy_items(from, to, size)
+  @replace_marks(to, to + size, @save_marks(from, from + size))
+}
+
+fn Block.save_marks(self, start: Size, end: Size) -> Marks {
+  Marks { unset: @unset.slice(start, end), pieces: @pieces.save(start, end) }
+}
+
+fn Block.replace_marks(edit self, start: Size, end: Size, marks: Marks) {
+  @clear_marks(start, end)
+  @unset.add_shifted(marks.unset, start)
+  @pieces.restore(marks.pieces, start)
 }
 
 // Makes the bytes count as numbers.

@@ -13,6 +13,7 @@ type Step =
   | write_numbers(Position, [Index; 8])  // These look like the indexes of pieces.
   | fill(Position, Position, u8)
   | unset(Position, Position)
+  | copy_within(Position, Position, Position)
 
 fn pointer_to(offset: Int) -> Pointer { Pointer { block: BlockId(0), offset } }
 
@@ -43,6 +44,11 @@ fn take_step(edit block: Block, edit model: List<Byte>, step: Step, width: Width
     :unset(a, b) => {
       block.fill(min(a, b), max(a, b), :unset)
       model[min(a, b)..max(a, b)].fill(:unset)
+    }
+    :copy_within(to, from, most) => {
+      count = min(most, size + 8 - max(to, from))
+      block.copy_within(to, from, count)
+      for index, byte in copy model[from..from + count] { model[to + index] = byte }
     }
   }
 }
@@ -79,4 +85,30 @@ test "a run of unset bytes is cut to the range that was asked about" {
   expect block.first_unset(0, 300) == Range { offset: 10, size: 190 }
   expect block.first_unset(50, 70) == Range { offset: 50, size: 20 }
   expect block.first_unset(0, 10) is none
+}
+
+// Numbers, gaps, whole pointers and cut ones, with a period that doesn't divide a line.
+fn patchwork() -> Block {
+  var block = Block(size)
+  for at in 0..size - 22 by 23 {
+    block.write_pointer(at, 8, pointer_to(at))
+    block.write_pointer(at + 8, 8, pointer_to(0))
+    block.write_numbers(at + 14, [u8(at), 1, 2, 3, 4])
+  }
+
+  block
+}
+
+test "a copy gives what the source had before it, at any overlap" {
+  from = each(0, 1, 7, 60, 64, 65)
+  count = each(0, 1, 8, 63, 64, 65, 130)
+  before = patchwork()
+  saved = before.list()
+  for to in 0..=70 {
+    expected = saved[..to] + saved[from..from + count] + saved[to + count..]
+    var within = copy before, across = copy before
+    within.copy_within(to, from, count)
+    across.copy_from(to, before, from, count)
+    expect within.list() == expected and across.list() == expected
+  }
 }
