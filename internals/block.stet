@@ -45,6 +45,16 @@ pub fn Block.first_unset(self, start: Size, end: Size) -> Range? {
   Range { offset, size: @unset.run_end(offset, end) - offset }
 }
 
+pub fn Block.unset_ranges(self) -> List<Range> {
+  var ranges = List<Range>(), at: Size = 0
+  while @first_unset(at, @size()) is some(range) {
+    ranges.push(range)
+    at = range.offset + range.size
+  }
+
+  ranges
+}
+
 // The pointer at `at`, if all of its pieces are there, in order.
 pub fn Block.pointer(self, at: Size, width: Size) -> Pointer? {
   require 1 <= width <= 8, at + width <= @size()

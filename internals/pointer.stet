@@ -6,6 +6,16 @@ pub type BlockId = distinct Int
 // The offset can be outside the block. That's only refused when the pointer is followed.
 pub data Pointer { block: BlockId, offset: Int = 0 }
 
+// Moves a pointer by a number of bytes. Returns none if its offset would overflow.
+pub fn Pointer.checked_plus(self, bytes: Int) -> Pointer? {
+  Pointer { block: @block, offset: try @offset.checked_add(bytes) }
+}
+
+// The same, for a number that the caller chose. Use `checked_plus` for one that evaluated code did.
+pub fn Pointer.plus(self, bytes: Int) -> Pointer {
+  @checked_plus(bytes) else panic("a pointer's offset overflowed")
+}
+
 Pointer is Shown {
   fn text(self) -> Text {
     sign = if @offset < 0 { "" } else { "+" }
@@ -16,6 +26,10 @@ Pointer is Shown {
 // The byte that will be at position `index` of a pointer, once that has an address.
 pub data Piece { pointer: Pointer, index: u8 }
 
+Piece is Shown {
+  fn text(self) -> Text { "piece {@index} of a pointer to {@pointer}" }
+}
+
 pub type Byte = unset | number(u8) | piece(Piece)
 
 Byte is Shown {
@@ -23,7 +37,7 @@ Byte is Shown {
     match self {
       :unset => "unset"
       :number(number) => "the number {number}"
-      :piece(piece) => "piece {piece.index} of a pointer to {piece.pointer}"
+      :piece(piece) => "{piece}"
     }
   }
 }

@@ -1,0 +1,21 @@
+// The machine that the evaluated code is compiled for.
+
+pub type ByteOrder = little | big
+pub type PointerSize = Int where 2 <= it <= 8 and it.is_power_of_two()
+pub type Alignment = Int where it > 0 and it.is_power_of_two()
+
+pub data Target { pointer_size: PointerSize = 8, byte_order: ByteOrder = :little }
+
+// Whether a pointer can span this many bytes, forward or backward.
+pub fn Target.can_span(self, distance: Int) -> Bool {
+  if @pointer_size == 8 { return true }
+  addresses = 1 << (8 * @pointer_size)
+  -addresses < distance < addresses
+}
+
+// A block or a layout would be larger than the target can address.
+pub data TooLarge {}
+
+TooLarge is Shown {
+  fn text(self) -> Text { "the object is too large for the target" }
+}
