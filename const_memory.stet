@@ -7,6 +7,7 @@ pub module
 import ./internals/block { Block }
 import ./internals/fault
 import ./internals/pointer as pointers
+import ./internals/scalar as scalars { load_bits }
 import ./internals/target as targets
 
 pub type PointerSize = targets.PointerSize
@@ -16,12 +17,15 @@ pub type BlockId = pointers.BlockId
 pub type Byte = pointers.Byte
 pub type ByteOrder = targets.ByteOrder
 pub type Fault = fault.Fault
+pub type Mismatch = fault.Mismatch
 pub type Piece = pointers.Piece
 pub type Pointer = pointers.Pointer
 pub type Problem = fault.Problem
 pub type Range = pointers.Range
+pub type Scalar = scalars.Scalar
 pub type Target = targets.Target
 pub type TooLarge = targets.TooLarge
+pub type Value = scalars.Value
 
 // A freed block leaves an empty slot that's never reused, so a stale pointer is always noticed.
 pub type Memory { pub readonly target: Target, blocks: List<Box<Block>?> }
@@ -46,6 +50,38 @@ pub fn Memory.free(edit self, block: BlockId) fails Fault {
 pub fn Memory.size_of(self, block: BlockId) -> Size? {
   slot = try @blocks.get(Int(block))
   (try slot).size()
+}
+
+// Reads the bytes as the given type, whatever type wrote them. They don't have to be aligned.
+pub fn Memory.read(self, at: Pointer, scalar: Scalar) -> Value fails Fault {
+  size = scalar.size(@target)
+  offset = @locate(at, size)
+  block = @block(at.block)
+  if block.numbers(offset, offset + size) is some(bytes) {
+    return scalar.decode(load_bits(bytes, @target.byte_order))
+      else fail Fault { at, size, problem: :not_a_bool(bytes[0]) }
+  }
+
+  if scalar is not :pointer {
+    fail Fault { at, size, problem: why_not_numbers(block, offset, offset + size) }
+  }
+
+  pointer = block.pointer(offset, size)
+    else fail Fault { at, size, problem: why_not_a_pointer(block, offset, offset + size) }
+  :pointer(pointer)
+}
+
+// An integer that's out of range is refused and not wrapped, since wrapping is the language's rule.
+pub fn Memory.write(edit self, at: Pointer, scalar: Scalar, value: Value) fails Fault {
+  size = scalar.size(@target)
+  offset = @locate(at, size)
+  if scalar is :pointer and value is :pointer(pointer) and @target.can_span(pointer.offset) {
+    return @block(at.block).write_pointer(offset, size, pointer)
+  }
+
+  bits = scalar.encode(value, @target) else fail Fault { at, size, problem: :does_not_fit(scalar) }
+  order = @target.byte_order
+  @block(at.block).write_bits(offset, size, bits, order)
 }
 
 // Returns whatever the byte is, so that an evaluator can move it as C's `unsigned char` would.
@@ -114,7 +150,19 @@ fn Memory.block(self, id: BlockId) -> edit Block {
 
 fn why_not_numbers(block: Block, start: Size, end: Size) -> Problem {
   if block.first_unset(start, end) is some(range) { return :unset(range) }
-  offset = block.first_piece(start, end) else panic("a byte that's set is a number or a piece")
-  :piece(piece) = block.byte(offset) else panic("first_piece finds a piece")
+  (offset, piece) = block.first_piece(start, end) else panic("the bytes are all numbers")
   :piece_as_number(offset, piece)
+}
+
+// The first piece is taken to say which pointer was meant.
+fn why_not_a_pointer(block: Block, start: Size, end: Size) -> Problem {
+  if block.first_unset(start, end) is some(range) { return :unset(range) }
+  (_, first) = block.first_piece(start, end) else panic("the bytes are all numbers")
+  for offset in start..end {
+    expected = Piece { pointer: first.pointer, index: u8(offset - start) }
+    found = block.byte(offset)
+    if found != :piece(expected) { return :broken_pointer(Mismatch { offset, expected, found }) }
+  }
+
+  panic("the bytes are a pointer")
 }

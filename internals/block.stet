@@ -4,6 +4,8 @@
 import ./mask { Mask, low_bits }
 import ./pieces { Pieces, SavedShare }
 import ./pointer { Byte, Piece, Pointer, Range }
+import ./scalar { store_bits }
+import ./target { ByteOrder }
 
 // Where there's a piece, `bytes` has its index. No byte is both unset and a piece.
 pub type Block { bytes: List<u8>, unset: Mask, pieces: Pieces }
@@ -31,12 +33,17 @@ pub fn Block.byte(self, at: Size) -> Byte {
 pub fn Block.numbers(self, start: Size, end: Size) -> [u8]? {
   require start <= end <= @size()
 
-  if @first_unset(start, end) is not none or @first_piece(start, end) is not none { return none }
+  if @unset.first_in(start, end) is not none { return none }
+  if @pieces.present.first_in(start, end) is not none { return none }
   @bytes[start..end]
 }
 
-pub fn Block.first_piece(self, start: Size, end: Size) -> Size? {
-  @pieces.present.first_in(start, end)
+// The first piece in start..end, with its offset.
+pub fn Block.first_piece(self, start: Size, end: Size) -> (Size, Piece)? {
+  require end <= @size()
+
+  at = try @pieces.present.first_in(start, end)
+  (at, Piece { pointer: try @pieces.owner(at), index: @bytes[at] })
 }
 
 // The first run of unset bytes in start..end.
@@ -79,6 +86,13 @@ pub fn Block.write_numbers(edit self, at: Size, numbers: [u8]) {
 
   @bytes[at..at + numbers.size].copy_from(numbers)
   @clear_marks(at, at + numbers.size)
+}
+
+pub fn Block.write_bits(edit self, at: Size, size: Size, bits: u64, order: ByteOrder) {
+  require size is 1 | 2 | 4 | 8, at + size <= @size()
+
+  store_bits(edit @bytes[at..at + size], bits, order)
+  @clear_marks(at, at + size)
 }
 
 pub fn Block.fill(edit self, start: Size, end: Size, byte: Byte) {

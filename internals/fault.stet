@@ -1,6 +1,7 @@
 // Why an access was refused, in terms that a compiler can turn into a diagnostic.
 
-import ./pointer { Piece, Pointer, Range }
+import ./pointer { Byte, Piece, Pointer, Range }
+import ./scalar { Scalar }
 
 // `at` and `size` are the access that was asked for.
 pub data Fault { at: Pointer, size: Int, problem: Problem }
@@ -12,6 +13,12 @@ pub type Problem =
   | out_of_bounds(Size)  // It has the block's size.
   | unset(Range)         // It has the first run of unset bytes in the access.
   | piece_as_number(Size, Piece)
+  | broken_pointer(Mismatch)
+  | not_a_bool(u8)
+  | does_not_fit(Scalar)  // The value is of another kind, or out of the type's range.
+
+// The first byte that keeps some pieces from being a pointer.
+pub data Mismatch { offset: Size, expected: Piece, found: Byte }
 
 Fault is Shown {
   fn text(self) -> Text {
@@ -28,6 +35,10 @@ Problem is Shown {
       :unset(Range { offset, size: 1 }) => "byte {offset} is unset"
       :unset(range) => "bytes {range.offset} to {range.offset + range.size - 1} are unset"
       :piece_as_number(offset, piece) => "byte {offset} is {piece}, which has no address yet"
+      :broken_pointer(Mismatch { offset, expected, found }) =>
+        "byte {offset} should be {expected}, but is {found}"
+      :not_a_bool(number) => "a bool is 0 or 1, but this is {number}"
+      :does_not_fit(scalar) => "the value doesn't fit the type {scalar.name}"
     }
   }
 }

@@ -13,6 +13,10 @@ pub fn Target.can_span(self, distance: Int) -> Bool {
   -addresses < distance < addresses
 }
 
+pub fn Target.has_address(self, address: u64) -> Bool {
+  @pointer_size == 8 or address >> (8 * @pointer_size) == 0
+}
+
 // A block or a layout would be larger than the target can address.
 pub data TooLarge {}
 
