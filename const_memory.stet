@@ -6,6 +6,7 @@ pub module
 
 import ./internals/block { Block }
 import ./internals/fault
+import ./internals/layout as layouts
 import ./internals/pointer as pointers
 import ./internals/scalar as scalars { load_bits }
 import ./internals/target as targets
@@ -13,16 +14,20 @@ import ./internals/target as targets
 pub type PointerSize = targets.PointerSize
 
 pub type Alignment = targets.Alignment
+pub type BadLayout = layouts.BadLayout
 pub type BlockId = pointers.BlockId
 pub type Byte = pointers.Byte
 pub type ByteOrder = targets.ByteOrder
 pub type Fault = fault.Fault
+pub type Field = layouts.Field
+pub type Layout = layouts.Layout
 pub type Mismatch = fault.Mismatch
 pub type Piece = pointers.Piece
 pub type Pointer = pointers.Pointer
 pub type Problem = fault.Problem
 pub type Range = pointers.Range
 pub type Scalar = scalars.Scalar
+pub type Shape = layouts.Shape
 pub type Target = targets.Target
 pub type TooLarge = targets.TooLarge
 pub type Value = scalars.Value

@@ -1,0 +1,95 @@
+// Types as they lie in memory.
+
+import ./scalar { Scalar }
+import ./target { Alignment, Target, TooLarge }
+
+// The parts of a layout are shared, so it's cheap to copy.
+pub type Layout {
+  pub readonly size: Size,
+  pub readonly alignment: Alignment,
+  pub readonly shape: Shape,
+}
+
+// A union is a record whose fields overlap.
+pub type Shape = scalar(Scalar) | record(Frozen<Map<Text, Field>>) | array(Frozen<Layout>, Size)
+
+pub data Field { offset: Size, layout: Layout }
+
+pub type BadLayout = duplicate_field(Text) | field_outside(Text)
+
+BadLayout is Shown {
+  fn text(self) -> Text {
+    match self {
+      :duplicate_field(name) => "there are two fields named {name}"
+      :field_outside(name) => "the field {name} doesn't fit inside its record"
+    }
+  }
+}
+
+// A scalar is aligned to its size.
+pub fn Layout.scalar(target: Target, scalar: Scalar) -> Layout {
+  size = scalar.size(target)
+  Layout { size, alignment: size, shape: :scalar(scalar) }
+}
+
+pub fn Layout.array(target: Target, item: Layout, count: Size) -> Layout fails TooLarge {
+  size = checked_size(target, i128(item.size) * count)
+  Layout { size, alignment: item.alignment, shape: :array(Frozen.of(item), count) }
+}
+
+// Lays out the fields in order, as a C struct does.
+pub fn Layout.record(target: Target, fields: [(Str, Layout)]) -> Layout fails BadLayout | TooLarge {
+  var placed = List<(Str, Field)>(), end: Size = 0, alignment: Alignment = 1
+  for (name, layout) in fields {
+    offset = padded(target, end, layout.alignment)
+    placed.push((name, Field { offset, layout }))
+    end = checked_size(target, offset + layout.size)
+    alignment = max(alignment, layout.alignment)
+  }
+
+  Layout.explicit_record(target, padded(target, end, alignment), alignment, placed)
+}
+
+// Starts every field at offset 0, as a C union does.
+pub fn Layout.union(target: Target, fields: [(Str, Layout)]) -> Layout fails BadLayout | TooLarge {
+  var placed = List<(Str, Field)>(), end: Size = 0, alignment: Alignment = 1
+  for (name, layout) in fields {
+    placed.push((name, Field { offset: 0, layout }))
+    end = max(end, layout.size)
+    alignment = max(alignment, layout.alignment)
+  }
+
+  Layout.explicit_record(target, padded(target, end, alignment), alignment, placed)
+}
+
+// For a compiler that packs, reorders or aligns fields by rules of its own. They may overlap.
+pub fn Layout.explicit_record(
+  target: Target,
+  size: Size,
+  alignment: Alignment,
+  fields: [(Str, Field)],
+) -> Layout fails BadLayout | TooLarge {
+  var by_name = Map<Text, Field>()
+  for (name, field) in fields {
+    if field.offset + field.layout.size > size { fail BadLayout.field_outside(name) }
+    if by_name.has(name) { fail BadLayout.duplicate_field(name) }
+    by_name[name] = field
+  }
+
+  Layout { size: checked_size(target, size), alignment, shape: :record(Frozen.of(by_name)) }
+}
+
+fn padded(target: Target, size: Size, alignment: Alignment) -> Size fails TooLarge {
+  checked_size(target, i128(size.ceil_div(alignment)) * alignment)
+}
+
+fn checked_size(target: Target, bytes: i128) -> Size fails TooLarge {
+  size = Size.of(bytes) else fail TooLarge {}
+  if not target.can_span(size) { fail TooLarge {} }
+  size
+}
+
+pub fn Layout.field(self, name: Str) -> read Field? {
+  :record(fields) = @shape else return none
+  fields.value.get(name)
+}

@@ -1,0 +1,63 @@
+fn offsets(layout: Layout) -> List<Int> {
+  :record(fields) = layout.shape else return []
+  fields.value.map((_, field) => Int(field.offset))
+}
+
+test "a record is padded as in C" {
+  (pointer_size, expected, size) = each((4, [0, 4, 8], 12), (8, [0, 8, 16], 24))
+  target = Target { pointer_size }
+  node = Layout.record(target, [
+    ("tag", Layout.scalar(target, :u8)),
+    ("next", Layout.scalar(target, :pointer)),
+    ("count", Layout.scalar(target, :u16)),
+  ])
+
+  expect offsets(node) == expected and node.size == size and node.alignment == pointer_size
+  expect node.field("next")?.offset == pointer_size and node.field("previous") is none
+}
+
+test "a union is as large as its largest field, padded to its alignment" {
+  target = Target {}
+  either = Layout.union(target, [
+    ("text", Layout.array(target, Layout.scalar(target, :u8), 5)),
+    ("n", Layout.scalar(target, :i32)),
+  ])
+  expect offsets(either) == [0, 0] and either.size == 8 and either.alignment == 4
+}
+
+test "an empty record takes no room" {
+  target = Target {}
+  expect Layout.record(target, []).size == 0
+    and Layout.array(target, Layout.union(target, []), 1 << 56).size == 0
+}
+
+test "a record's fields are aligned, and don't overlap" (
+  target: Target,
+  parts: List<(Scalar, u8)>,
+) {
+  names = List.filled_by(parts.size, index => "field{index}")
+  layouts =
+    parts.map(((scalar, count)) => Layout.array(target, Layout.scalar(target, scalar), count % 4))
+  record =
+    Layout.record(target, List.filled_by(parts.size, index => (names[index][..], layouts[index])))
+  var end = 0
+  for index, offset in offsets(record) {
+    expect offset % layouts[index].alignment == 0 and end <= offset < end + layouts[index].alignment
+    end = offset + layouts[index].size
+  }
+
+  expect record.size % record.alignment == 0 and end <= record.size < end + record.alignment
+}
+
+test "impossible layouts are refused" {
+  target = Target { pointer_size: 2 }
+  word = Layout.scalar(target, :u32)
+  expect Layout.union(target, [("a", word), ("a", word)]) fails BadLayout.duplicate_field("a")
+  expect Layout.explicit_record(target, 4, 1, [
+    ("a", Field { offset: 1, layout: word }),
+  ]) fails BadLayout.field_outside("a")
+
+  half = Layout.array(target, word, 0x2000)
+  expect Layout.record(target, [("a", half), ("b", half)]) fails TooLarge {}
+  expect Layout.array(Target {}, word, 1 << 56) fails TooLarge {}
+}
