@@ -7,6 +7,7 @@ pub module
 import ./internals/block { Block }
 import ./internals/fault
 import ./internals/layout as layouts
+import ./internals/place as places
 import ./internals/pointer as pointers
 import ./internals/scalar as scalars { load_bits }
 import ./internals/target as targets
@@ -23,6 +24,7 @@ pub type Field = layouts.Field
 pub type Layout = layouts.Layout
 pub type Mismatch = fault.Mismatch
 pub type Piece = pointers.Piece
+pub type Place = places.Place
 pub type Pointer = pointers.Pointer
 pub type Problem = fault.Problem
 pub type Range = pointers.Range
@@ -45,6 +47,11 @@ pub fn Memory.allocate(edit self, size: Size) -> Pointer fails TooLarge {
   Pointer { block: BlockId(@blocks.size - 1) }
 }
 
+// Adds a block for one value of a type, such as a variable.
+pub fn Memory.declare(edit self, layout: Layout) -> Place fails TooLarge {
+  Place { at: @allocate(layout.size), layout }
+}
+
 // Pointers to a freed block can still be read and copied, but not followed.
 pub fn Memory.free(edit self, block: BlockId) fails Fault {
   _ = @locate(Pointer { block }, 0)
@@ -55,6 +62,23 @@ pub fn Memory.free(edit self, block: BlockId) fails Fault {
 pub fn Memory.size_of(self, block: BlockId) -> Size? {
   slot = try @blocks.get(Int(block))
   (try slot).size()
+}
+
+pub fn Memory.load(self, place: Place) -> Value fails Fault { @read(place.at, @scalar_of(place)) }
+
+// Only the place's own bytes change, so the rest of a union keeps what it had.
+pub fn Memory.store(edit self, place: Place, value: Value) fails Fault {
+  @write(place.at, @scalar_of(place), value)
+}
+
+// Copies a whole value with its padding. The places may overlap, but have to be the same size.
+pub fn Memory.assign(edit self, to: Place, from: Place) fails Fault {
+  size = to.layout.size
+  if from.layout.size != size {
+    fail Fault { at: to.at, size, problem: :size_mismatch(from.layout.size) }
+  }
+
+  @copy_bytes(to.at, from.at, size)
 }
 
 // Reads the bytes as the given type, whatever type wrote them. They don't have to be aligned.
@@ -135,6 +159,14 @@ pub fn Memory.copy_bytes(edit self, to: Pointer, from: Pointer, size: Int) fails
 pub fn Memory.unset_ranges(self, block: BlockId) -> List<Range> fails Fault {
   _ = @locate(Pointer { block }, 0)
   @block(block).unset_ranges()
+}
+
+fn Memory.scalar_of(self, place: Place) -> Scalar fails Fault {
+  size = place.layout.size
+  :scalar(scalar) = place.layout.shape
+    else fail Fault { at: place.at, size, problem: :not_a_scalar }
+  if scalar.size(@target) != size { panic("the layout was made for another target") }
+  scalar
 }
 
 // Checks that an access is inside a live block, and returns its offset there.

@@ -16,6 +16,12 @@ pub type Problem =
   | broken_pointer(Mismatch)
   | not_a_bool(u8)
   | does_not_fit(Scalar)  // The value is of another kind, or out of the type's range.
+  | no_such_field(Text)
+  | no_such_item(Int, Size)  // It has the index, and the number of items.
+  | not_an_array
+  | not_a_scalar
+  | size_mismatch(Size)  // It has the size of an assignment's source.
+  | offset_overflow
 
 // The first byte that keeps some pieces from being a pointer.
 pub data Mismatch { offset: Size, expected: Piece, found: Byte }
@@ -39,6 +45,12 @@ Problem is Shown {
         "byte {offset} should be {expected}, but is {found}"
       :not_a_bool(number) => "a bool is 0 or 1, but this is {number}"
       :does_not_fit(scalar) => "the value doesn't fit the type {scalar.name}"
+      :no_such_field(name) => "there's no field named {name}"
+      :no_such_item(index, count) => "index {index} is outside an array of {count}"
+      :not_an_array => "the type isn't an array"
+      :not_a_scalar => "the type is a record or an array, and not a single value"
+      :size_mismatch(size) => "the source has {size.with_noun("byte", "bytes")}"
+      :offset_overflow => "the pointer's offset would overflow"
     }
   }
 }

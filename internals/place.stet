@@ -1,0 +1,30 @@
+// Typed field access.
+
+import ./fault { Fault, Problem }
+import ./layout { Layout }
+import ./pointer { Pointer }
+
+// A pointer that's viewed as a type, like C's `*(T *)at`. Making one doesn't touch memory, so it's
+// checked against its block only when it's used.
+pub data Place { at: Pointer, layout: Layout }
+
+pub fn Place.field(self, name: Str) -> Place fails Fault {
+  field = @layout.field(name) else fail @fault(:no_such_field(name))
+  @part(field.offset, field.layout)
+}
+
+// The index is checked against the array, so it can't reach a field that comes after it.
+pub fn Place.item(self, index: Int) -> Place fails Fault {
+  :array(item, count) = @layout.shape else fail @fault(:not_an_array)
+  if not 0 <= index < count { fail @fault(:no_such_item(index, count)) }
+  @part(index * item.size, item.value)
+}
+
+fn Place.part(self, offset: Int, layout: Layout) -> Place fails Fault {
+  at = @at.checked_plus(offset) else fail @fault(:offset_overflow)
+  Place { at, layout }
+}
+
+fn Place.fault(self, take problem: Problem) -> Fault {
+  Fault { at: @at, size: @layout.size, problem }
+}
