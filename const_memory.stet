@@ -6,6 +6,7 @@ pub module
 
 import ./internals/block { Block }
 import ./internals/fault
+import ./internals/image as exports { image_of }
 import ./internals/layout as layouts
 import ./internals/place as places
 import ./internals/pointer as pointers
@@ -21,6 +22,7 @@ pub type Byte = pointers.Byte
 pub type ByteOrder = targets.ByteOrder
 pub type Fault = fault.Fault
 pub type Field = layouts.Field
+pub type Image = exports.Image
 pub type Layout = layouts.Layout
 pub type Mismatch = fault.Mismatch
 pub type Piece = pointers.Piece
@@ -28,6 +30,7 @@ pub type Place = places.Place
 pub type Pointer = pointers.Pointer
 pub type Problem = fault.Problem
 pub type Range = pointers.Range
+pub type Relocation = exports.Relocation
 pub type Scalar = scalars.Scalar
 pub type Shape = layouts.Shape
 pub type Target = targets.Target
@@ -40,16 +43,16 @@ pub type Memory { pub readonly target: Target, blocks: List<Box<Block>?> }
 pub fn Memory.new(target: Target = Target {}) -> Memory { Memory { target, blocks: [] } }
 
 // Adds a block whose bytes are all unset, and returns a pointer to its start. An empty block can
-// stand for a function or an outside symbol.
-pub fn Memory.allocate(edit self, size: Size) -> Pointer fails TooLarge {
+// stand for a function or an outside symbol. The alignment is only passed on to the block's export.
+pub fn Memory.allocate(edit self, size: Size, alignment: Alignment = 1) -> Pointer fails TooLarge {
   if not @target.can_span(size) { fail TooLarge {} }
-  @blocks.push(Box.of(Block(size)))
+  @blocks.push(Box.of(Block(size, alignment)))
   Pointer { block: BlockId(@blocks.size - 1) }
 }
 
 // Adds a block for one value of a type, such as a variable.
 pub fn Memory.declare(edit self, layout: Layout) -> Place fails TooLarge {
-  Place { at: @allocate(layout.size), layout }
+  Place { at: @allocate(layout.size, layout.alignment), layout }
 }
 
 // Pointers to a freed block can still be read and copied, but not followed.
@@ -159,6 +162,37 @@ pub fn Memory.copy_bytes(edit self, to: Pointer, from: Pointer, size: Int) fails
 pub fn Memory.unset_ranges(self, block: BlockId) -> List<Range> fails Fault {
   _ = @locate(Pointer { block }, 0)
   @block(block).unset_ranges()
+}
+
+// Returns a block's bytes, and the pointers to fill in. It fails if the block has a piece that
+// isn't part of a whole pointer, or a pointer to a block that has been freed.
+pub fn Memory.export_block(self, block: BlockId) -> Image fails Fault {
+  start = Pointer { block }
+  _ = @locate(start, 0)
+  image = image_of(block, @block(block), @target)
+  for relocation in image.relocations {
+    if @size_of(relocation.pointer.block) is none {
+      problem = Problem.dangling_pointer(relocation.offset, relocation.pointer)
+      fail Fault { at: start, size: image.bytes.size, problem }
+    }
+  }
+
+  image
+}
+
+// Exports a block and all that it leads to, once each, with the nearest first.
+pub fn Memory.export_reachable(self, root: BlockId) -> List<Image> fails Fault {
+  var images = List<Image>(), found: List<BlockId> = [root], seen = Set.of([root])
+  while images.size < found.size {
+    image = @export_block(found[images.size])
+    for relocation in image.relocations {
+      if seen.add(relocation.pointer.block) { found.push(relocation.pointer.block) }
+    }
+
+    images.push(image)
+  }
+
+  images
 }
 
 fn Memory.scalar_of(self, place: Place) -> Scalar fails Fault {

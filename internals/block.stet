@@ -5,18 +5,18 @@ import ./mask { Mask, low_bits }
 import ./pieces { Pieces, SavedShare }
 import ./pointer { Byte, Piece, Pointer, Range }
 import ./scalar { store_bits }
-import ./target { ByteOrder }
+import ./target { Alignment, ByteOrder }
 
 // Where there's a piece, `bytes` has its index. No byte is both unset and a piece.
-pub type Block { bytes: List<u8>, unset: Mask, pieces: Pieces }
+pub type Block { pub readonly alignment: Alignment, bytes: List<u8>, unset: Mask, pieces: Pieces }
 
 // What a range holds besides its raw bytes. For plain numbers it's empty, and isn't allocated.
 type Marks { unset: Mask, pieces: List<SavedShare> }
 
-pub fn Block.new(size: Size) -> Block {
+pub fn Block.new(size: Size, alignment: Alignment = 1) -> Block {
   var unset = Mask()
   unset.add_range(0, size)
-  Block { bytes: List.filled(size, u8(0)), unset, pieces: Pieces() }
+  Block { alignment, bytes: List.filled(size, u8(0)), unset, pieces: Pieces() }
 }
 
 pub fn Block.size(self) -> Size { @bytes.size }
@@ -53,13 +53,17 @@ pub fn Block.first_unset(self, start: Size, end: Size) -> Range? {
 }
 
 pub fn Block.unset_ranges(self) -> List<Range> {
-  var ranges = List<Range>(), at: Size = 0
-  while @first_unset(at, @size()) is some(range) {
-    ranges.push(range)
-    at = range.offset + range.size
-  }
-
+  var ranges = List<Range>()
+  @unset.each_run(@size(), (start, end) => ranges.push(Range { offset: start, size: end - start }))
   ranges
+}
+
+// All the bytes, with a zero for each that isn't a number, so that nothing stale shows through.
+pub fn Block.numbers_or_zeros(self) -> List<u8> {
+  var bytes = copy @bytes
+  @unset.each_run(@size(), (start, end) => bytes[start..end].fill(0))
+  @pieces.present.each_run(@size(), (start, end) => bytes[start..end].fill(0))
+  bytes
 }
 
 // The pointer at `at`, if all of its pieces are there, in order.

@@ -22,6 +22,8 @@ pub type Problem =
   | not_a_scalar
   | size_mismatch(Size)  // It has the size of an assignment's source.
   | offset_overflow
+  | stray_piece(Size, Piece)
+  | dangling_pointer(Size, Pointer)
 
 // The first byte that keeps some pieces from being a pointer.
 pub data Mismatch { offset: Size, expected: Piece, found: Byte }
@@ -51,6 +53,9 @@ Problem is Shown {
       :not_a_scalar => "the type is a record or an array, and not a single value"
       :size_mismatch(size) => "the source has {size.with_noun("byte", "bytes")}"
       :offset_overflow => "the pointer's offset would overflow"
+      :stray_piece(offset, piece) => "byte {offset} is {piece}, but not part of a whole one"
+      :dangling_pointer(offset, pointer) =>
+        "the pointer at byte {offset} is to {pointer}, which isn't allocated"
     }
   }
 }

@@ -75,6 +75,15 @@ pub fn Mask.run_end(self, start: Size, end: Size) -> Size {
   end
 }
 
+// Calls `visit` with the start and end of each run of positions below `end`.
+pub fn Mask.each_run(self, end: Size, visit: fn(Size, Size)) {
+  var at: Size = 0
+  while @first_in(at, end) is some(start) {
+    at = @run_end(start, end)
+    visit(start, at)
+  }
+}
+
 pub fn Mask.add_range(edit self, start: Size, end: Size) {
   if start >= end { return }
   first = start / line_size

@@ -1,0 +1,42 @@
+// A finished block, as a linker wants it.
+
+import ./block { Block }
+import ./fault { Fault, Problem }
+import ./pointer { BlockId, Pointer, Range }
+import ./target { Alignment, Target }
+
+// `bytes` has zeros where there's a pointer or an unset byte. Both lists are in order of offset.
+pub data Image {
+  block: BlockId,
+  alignment: Alignment,
+  bytes: List<u8>,
+  relocations: List<Relocation>,
+  unset: List<Range>,
+}
+
+// The bytes at `offset` have to be filled in with the address of `pointer.block`, plus
+// `pointer.offset`.
+pub data Relocation { offset: Size, pointer: Pointer }
+
+pub fn image_of(id: BlockId, block: Block, target: Target) -> Image fails Fault {
+  relocations = relocations_of(id, block, target.pointer_size)
+  bytes = block.numbers_or_zeros()
+  Image { block: id, alignment: block.alignment, bytes, relocations, unset: block.unset_ranges() }
+}
+
+// A linker can only fill in whole pointers, so any other piece is refused.
+fn relocations_of(id: BlockId, block: Block, width: Size) -> List<Relocation> fails Fault {
+  var relocations = List<Relocation>(), at: Size = 0
+  while block.first_piece(at, block.size()) is some((offset, piece)) {
+    whole = if offset + width <= block.size() { block.pointer(offset, width) } else { none }
+    pointer = whole else {
+      problem = Problem.stray_piece(offset, piece)
+      fail Fault { at: Pointer { block: id }, size: block.size(), problem }
+    }
+
+    relocations.push(Relocation { offset, pointer })
+    at = offset + width
+  }
+
+  relocations
+}
