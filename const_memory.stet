@@ -127,6 +127,10 @@ pub fn Memory.write_byte(edit self, at: Pointer, byte: Byte) fails Fault { @fill
 // Like memset. To mark bytes as unset again, pass `:unset`.
 pub fn Memory.fill(edit self, at: Pointer, size: Int, byte: Byte) fails Fault {
   offset = @locate(at, size)
+  if byte is :piece(piece) and not @target.has_piece(piece) {
+    fail Fault { at, size, problem: :does_not_fit(:pointer) }
+  }
+
   @block(at.block).fill(offset, offset + size, byte)
 }
 

@@ -1,5 +1,7 @@
 // The machine that the evaluated code is compiled for.
 
+import ./pointer { Piece }
+
 pub type ByteOrder = little | big
 pub type PointerSize = Int where 2 <= it <= 8 and it.is_power_of_two()
 pub type Alignment = Int where it > 0 and it.is_power_of_two()
@@ -11,6 +13,10 @@ pub fn Target.can_span(self, distance: Int) -> Bool {
   if @pointer_size == 8 { return true }
   addresses = 1 << (8 * @pointer_size)
   -addresses < distance < addresses
+}
+
+pub fn Target.has_piece(self, piece: Piece) -> Bool {
+  piece.index < @pointer_size and @can_span(piece.pointer.offset)
 }
 
 pub fn Target.has_address(self, address: u64) -> Bool {

@@ -92,3 +92,10 @@ test "an address or an offset has to fit the target's pointers" {
     each(:address(0x1_0000), :pointer(at.plus(0x1_0000)), :pointer(at.plus(-0x1_0000)))
   expect problem_of(() => memory.write(at, :pointer, refused)) == :does_not_fit(:pointer)
 }
+
+test "a pointer that doesn't fit can't be smuggled in as pieces" {
+  var memory = Memory(Target { pointer_size: 2 })
+  at = memory.allocate(2)
+  piece = each(Piece { pointer: at.plus(0x1_0000), index: 0 }, Piece { pointer: at, index: 2 })
+  expect problem_of(() => memory.write_byte(at, :piece(piece))) == :does_not_fit(:pointer)
+}
