@@ -6,10 +6,12 @@ import const_memory { Layout, Memory, Pointer }
 // A step that's odd, and far from small, visits the slots of a block in a scattered order.
 const scatter = 1_000_003
 
-// Prints the best of three runs, since the first one pays for fresh pages of memory.
+// Prints the best of at least three runs, since the first ones pay for fresh pages of memory.
 fn measure<E>(name: Str, count: Int, unit: Str, job: fn() fails E) fails E {
-  var best = Int.max_value()
-  for _ in 0..3 {
+  var best = Int.max_value(), runs = 0
+  deadline = Clock.monotonic() + 100ms
+  while runs < 3 or Clock.monotonic() < deadline {
+    runs += 1
     start = Clock.monotonic()
     job()
     best = min(best, (Clock.monotonic() - start).micros())
@@ -35,8 +37,12 @@ fn plain_copies(size: Size) {
   memory.write(from.plus(size), :pointer, :pointer(to))
   measure("plain copy", kibs, "KiB", () => memory.copy_bytes(to, from, size))
   confirm(memory.read_bytes(to, size) == moved)
-  measure("plain copy, overlapping", kibs, "KiB", () => memory.copy_bytes(to.plus(1), to, size))
-  confirm(memory.read_bytes(to.plus(3), size - 2) == bytes[..size - 2])
+  measure("plain copy, overlapping", 2 * kibs, "KiB", () => {
+    memory.copy_bytes(to.plus(1), to, size)
+    memory.copy_bytes(to, to.plus(1), size)
+  })
+
+  confirm(memory.read_bytes(to, size) == bytes)
   measure("export of plain bytes", kibs, "KiB", () => {
     confirm(memory.export_block(from.block).relocations.size == 1)
   })

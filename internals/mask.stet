@@ -55,14 +55,25 @@ pub fn bits_within(line: Size, start: Size, end: Size) -> u64 {
 }
 
 // The first position in start..end that's in the mask.
-pub fn Mask.first_in(self, start: Size, end: Size) -> Size? {
-  for line in start / line_size..min(end.ceil_div(line_size), @words.size) {
-    if @words[line] == 0 { continue }
-    found = @words[line] & bits_within(line, start, end)
-    if found != 0 { return line * line_size + found.trailing_zeros() }
+pub inline fn Mask.first_in(self, start: Size, end: Size) -> Size? {
+  if start >= end or start / line_size >= @words.size { return none }
+  near = @window(start)
+  found = if near != 0 {
+    start + near.trailing_zeros()
+  } else if end - start <= line_size {
+    return none
+  } else {
+    try first_bit(@words[..min(end.ceil_div(line_size), @words.size)], start / line_size + 1)
   }
 
-  none
+  if found < end { found } else { none }
+}
+
+simd fn first_bit(words: [u64], from_line: Size) -> Size? {
+  require from_line <= words.size
+
+  line = from_line + try words[from_line..].find_where(bits => bits != 0)
+  line * line_size + words[line].trailing_zeros()
 }
 
 // Where the run of positions that begins at `start` ends, or `end` if it gets that far.
@@ -101,8 +112,14 @@ pub fn Mask.remove_range(edit self, start: Size, end: Size) {
   last = min((end - 1) / line_size, @words.size - 1)
   @words[first] &= ~bits_within(first, start, end)
   if first == last { return }
-  @words[first + 1..last].fill(0)
   @words[last] &= ~bits_within(last, start, end)
+
+  // Dropping the words leaves nothing for later copies to scan.
+  if last == @words.size - 1 and @words[last] == 0 {
+    @words.truncate(first + 1)
+  } else {
+    @words[first + 1..last].fill(0)
+  }
 }
 
 pub fn Mask.add_to_line(edit self, line: Size, bits: u64) {

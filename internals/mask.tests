@@ -54,3 +54,10 @@ test "a slice of a range with nothing in it takes no memory" {
   mask.add_range(1000, 1010)
   expect mask.slice(10, 1000).words.is_empty()
 }
+
+test "a mask that's emptied in one go leaves nothing to scan" {
+  var mask = Mask.new()
+  mask.add_range(0, 100_001)
+  mask.remove_range(0, 100_001)
+  expect mask.words.size <= 1
+}
