@@ -7,15 +7,21 @@ import ./pointer { Pointer }
 // The bytes of one line that belong to one pointer.
 type Share { pointer: Pointer, bits: u64 }
 
-// Only a line that has pieces has shares, and they divide its bits of `present` among them, with
-// one share for each pointer. So an edit costs the same however many pointers the block holds, and
-// plain bytes are told from pieces without a lookup.
-pub type Pieces { pub readonly present: Mask, shares: Map<Int, List<Share>> }
+// A line's shares divide its bits of `present` among them, with one share for each pointer. So an
+// edit costs the same however many pointers the block holds, and plain bytes are told from pieces
+// without a lookup.
+pub type Pieces { pub readonly present: Mask, pages: List<Page> }
+
+// A page lists its lines only as far as the last that ever had a piece, so a stretch of plain bytes
+// costs next to nothing. Unlike a hash table, this keeps neighboring lines close in memory.
+type Page { lines: List<List<Share>> = [] }
+
+const lines_per_page = 32
 
 // Some pieces of one pointer that were saved for a copy. The lowest bit stands for `offset`.
 pub type SavedShare { offset: Size, bits: u64, pointer: Pointer }
 
-pub fn Pieces.new() -> Pieces { Pieces { present: Mask(), shares: Map() } }
+pub fn Pieces.new() -> Pieces { Pieces { present: Mask(), pages: [] } }
 
 // The pointer that the byte at `at` is a piece of.
 pub fn Pieces.owner(self, at: Size) -> Pointer? {
@@ -34,16 +40,21 @@ pub fn Pieces.sole_owner(self, start: Size, end: Size) -> Pointer? {
 
   rest = bits_within(line + 1, start, end)
   if rest == 0 { return share.pointer }
-  next = try @shares.get(line + 1)
-  if next.any(other => other.pointer == share.pointer and rest & ~other.bits == 0) {
+  if @present.line(line + 1) == 0 { return none }
+  if @shares(line + 1).any(other => other.pointer == share.pointer and rest & ~other.bits == 0) {
     share.pointer
   } else {
     none
   }
 }
 
+// Only for a line that has pieces, or has just been given room for them.
+fn Pieces.shares(self, line: Size) -> edit List<Share> {
+  @pages[line / lines_per_page].lines[line % lines_per_page]
+}
+
 fn Pieces.share_with(self, at: Size) -> Share {
-  @shares[at / line_size].first_where(share => has_bit(share.bits, at % line_size))
+  @shares(at / line_size).first_where(share => has_bit(share.bits, at % line_size))
     else panic("every piece is in a share")
 }
 
@@ -57,8 +68,14 @@ pub fn Pieces.put(edit self, at: Size, bits: u64, pointer: Pointer) {
 }
 
 fn Pieces.put_in_line(edit self, line: Size, bits: u64, pointer: Pointer) {
-  edit shares = @shares.get_or_insert(line, [])
-  if @present.line(line) & bits != 0 { release(edit shares, bits) }
+  taken = @present.line(line)
+  if taken == 0 {
+    @pages.grow_to(line / lines_per_page + 1, Page {})
+    @pages[line / lines_per_page].lines.grow_to(line % lines_per_page + 1, [])
+  }
+
+  edit shares = @shares(line)
+  if taken & bits != 0 { release(edit shares, bits) }
   if shares.find_where(share => share.pointer == pointer) is some(found) {
     shares[found].bits |= bits
   } else {
@@ -76,13 +93,7 @@ fn release(edit shares: List<Share>, bits: u64) {
 pub fn Pieces.erase(edit self, start: Size, end: Size) {
   first = @present.first_in(start, end) else return
   for line in first / line_size..end.ceil_div(line_size) {
-    if @present.line(line) == 0 { continue }
-    erased = bits_within(line, start, end)
-    if @present.line(line) & ~erased == 0 {
-      @shares.swap_remove(line)
-    } else {
-      release(edit @shares[line], erased)
-    }
+    if @present.line(line) != 0 { release(edit @shares(line), bits_within(line, start, end)) }
   }
 
   @present.remove_range(start, end)
@@ -95,7 +106,7 @@ pub fn Pieces.save(self, start: Size, end: Size) -> List<SavedShare> {
   for line in first / line_size..end.ceil_div(line_size) {
     if @present.line(line) == 0 { continue }
     wanted = bits_within(line, start, end)
-    for share in @shares[line] {
+    for share in @shares(line) {
       bits = share.bits & wanted
       if bits == 0 { continue }
       skipped = bits.trailing_zeros()

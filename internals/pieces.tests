@@ -14,14 +14,20 @@ type Step =
 
 fn pointer_to(offset: Int) -> Pointer { Pointer { block: BlockId(0), offset } }
 
-// No share is empty or overlaps another, and no line is listed for nothing.
+// No share is empty or overlaps another, and no pointer has two in a line.
 fn Pieces.is_tidy(self) -> Bool {
-  @shares.all((line, shares) => {
-    not shares.is_empty()
-      and shares.all(share => share.bits != 0)
-      and shares.all(share => shares.count(other => other.pointer == share.pointer) == 1)
-      and shares.sum(share => share.bits.count_ones()) == @present.line(line).count_ones()
-  })
+  for number, page in @pages {
+    for index, shares in page.lines {
+      present = @present.line(number * lines_per_page + index)
+      if shares.sum(share => share.bits.count_ones()) != present.count_ones() { return false }
+      for share in shares {
+        if share.bits == 0 { return false }
+        if shares.count(other => other.pointer == share.pointer) != 1 { return false }
+      }
+    }
+  }
+
+  true
 }
 
 test "the table agrees with a list of each byte's owner" (steps: List<Step>, width: Width) {
@@ -54,17 +60,26 @@ test "the table agrees with a list of each byte's owner" (steps: List<Step>, wid
   }
 }
 
-test "a pointer that crosses a line has to own its bytes on both sides" {
+test "a pointer that crosses a line or a page has to own its bytes on both sides" {
+  at = each(line_size, lines_per_page * line_size) - 4
   var pieces = Pieces()
-  pieces.put(60, 0xff, pointer_to(1))
-  expect pieces.sole_owner(60, 68) == pointer_to(1)
-  pieces.put(each(60..68), 1, pointer_to(2))
-  expect pieces.sole_owner(60, 68) is none
+  pieces.put(at, 0xff, pointer_to(1))
+  expect pieces.sole_owner(at, at + 8) == pointer_to(1)
+  pieces.put(at + each(0..8), 1, pointer_to(2))
+  expect pieces.sole_owner(at, at + 8) is none
 }
 
 test "erasing every piece empties the table" {
   var pieces = Pieces()
   for n in 0..100 { pieces.put(3 + 8 * n, 0xff, pointer_to(n)) }
   pieces.erase(0, 1000)
-  expect pieces.shares.is_empty()
+  expect pieces.pages.all(page => page.lines.all(shares => shares.is_empty()))
+}
+
+test "pointers that are far apart need no room for the lines between them" {
+  var pieces = Pieces()
+  for at in [0, 1 << 20] { pieces.put(at, 0xff, pointer_to(at)) }
+  expect pieces.pages.sum(page => page.lines.size) == 2
+  pieces.restore(pieces.save(0, 2 << 20), 5001)
+  expect pieces.sole_owner((1 << 20) + 5001, (1 << 20) + 5009) == pointer_to(1 << 20)
 }
