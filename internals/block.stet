@@ -1,7 +1,8 @@
 // One block of bytes, each of which is unset, a number, or a piece of a pointer. The raw bytes are
 // private, so no other module can mistake what's left in an unset byte for a number.
 
-import ./mask { Mask, low_bits }
+import ./bits { low_bits }
+import ./mask { Mask }
 import ./pieces { Pieces, SavedShare }
 import ./pointer { Byte, Piece, Pointer, Range }
 import ./scalar { store_bits }

@@ -1,86 +1,79 @@
 // A set of byte positions, kept as one bit for each. It works a word at a time, so a range costs a
 // 64th of its length.
 
-// How many positions share a word. Those of one word are called a line.
-pub const line_size = 64
+import ./bits { bits_within, is_set, line_size, lowest_bit, shifted_down, shifted_up }
 
 // Positions past the last word are absent, so an empty mask takes no memory.
 pub type Mask { words: List<u64> = [] }
 
-pub fn Mask.new() -> Mask { Mask {} }
+pub spec fn Mask.contains(self, at: Int) -> Bool {
+  0 <= at and at / 64 < @words.size and has_bit(@words[at / 64], at % 64)
+}
 
-pub fn Mask.has(self, at: Size) -> Bool { has_bit(@line(at / line_size), at % line_size) }
+pub fn Mask.new() -> Mask {
+  claim every i: Int { not result.contains(i) }
 
-pub fn has_bit(bits: u64, bit: Int) -> Bool {
-  require 0 <= bit < line_size
+  Mask {}
+}
 
-  (bits >> bit) & 1 == 1
+pub fn Mask.has(self, at: Size) -> Bool {
+  claim result == @contains(at)
+
+  is_set(@line(at / line_size), at % line_size)
 }
 
 pub fn Mask.line(self, line: Size) -> u64 {
+  claim every i in line * 64..line * 64 + 64 { @contains(i) == has_bit(result, i % 64) }
+
   if line < @words.size { @words[line] } else { 0 }
 }
 
 // The 64 positions from `at` on, with `at` as the lowest bit.
-pub fn Mask.window(self, at: Size) -> u64 {
+fn Mask.window(self, at: Size) -> u64 {
+  claim every i in at..at + 64 { @contains(i) == has_bit(result, i - at) }
+
   line = at / line_size
-  shift = at % line_size
-  (@line(line) >> shift) | spilled_down(@line(line + 1), shift)
-}
-
-// What a shift down moves into the word below. It takes two steps, since one can't be by 64.
-fn spilled_down(bits: u64, shift: Int) -> u64 {
-  require 0 <= shift < line_size
-
-  (bits <<% 1) <<% (63 - shift)
-}
-
-// What a shift up moves into the word above.
-pub fn spilled_up(bits: u64, shift: Int) -> u64 {
-  require 0 <= shift < line_size
-
-  (bits >> 1) >> (63 - shift)
-}
-
-pub fn low_bits(count: Int) -> u64 {
-  require 0 <= count <= line_size
-
-  if count == line_size { u64.max_value() } else { (u64(1) << count) - 1 }
-}
-
-// The bits of a line whose positions are in start..end.
-pub fn bits_within(line: Size, start: Size, end: Size) -> u64 {
-  first = line * line_size
-  low_bits((end - first).clamp(0, line_size)) & ~low_bits((start - first).clamp(0, line_size))
+  shifted_down(@line(line), @line(line + 1), at % line_size)
 }
 
 // The first position in start..end that's in the mask.
 pub inline fn Mask.first_in(self, start: Size, end: Size) -> Size? {
+  claim if result is some(at) { start <= at < end and @contains(at) }
+  claim every i in start..(result else end) { not @contains(i) }
+
   if start >= end or start / line_size >= @words.size { return none }
   near = @window(start)
   found = if near != 0 {
-    start + near.trailing_zeros()
+    start + lowest_bit(near)
   } else if end - start <= line_size {
     return none
   } else {
-    try first_bit(@words[..min(end.ceil_div(line_size), @words.size)], start / line_size + 1)
+    try @first_in_lines(start / line_size + 1, min(end.ceil_div(line_size), @words.size))
   }
 
   if found < end { found } else { none }
 }
 
-simd fn first_bit(words: [u64], from_line: Size) -> Size? {
-  require from_line <= words.size
+simd fn Mask.first_in_lines(self, first: Size, end: Size) -> Int? {
+  require first <= end <= @words.size
+  claim if result is some(at) { first * 64 <= at and @contains(at) }
+  claim every i in first * 64..(result else end * 64) { not @contains(i) }
 
-  line = from_line + try words[from_line..].find_where(bits => bits != 0)
-  line * line_size + words[line].trailing_zeros()
+  line = first + try @words[first..end].find_where(bits => bits != 0)
+  line * line_size + lowest_bit(@words[line])
 }
 
 // Where the run of positions that begins at `start` ends, or `end` if it gets that far.
 pub fn Mask.run_end(self, start: Size, end: Size) -> Size {
+  require start <= end
+  claim start <= result <= end and (result == end or not @contains(result))
+  claim every i in start..result { @contains(i) }
+
   for line in start / line_size..end.ceil_div(line_size) {
+    invariant every i in start..min(line * 64, end) { @contains(i) }
+
     missing = ~@line(line) & bits_within(line, start, end)
-    if missing != 0 { return line * line_size + missing.trailing_zeros() }
+    if missing != 0 { return line * line_size + lowest_bit(missing) }
   }
 
   end
@@ -96,6 +89,8 @@ pub fn Mask.each_run(self, end: Size, visit: fn(Size, Size)) {
 }
 
 pub fn Mask.add_range(edit self, start: Size, end: Size) {
+  claim every i: Int { @contains(i) == (start <= i < end or (old self).contains(i)) }
+
   if start >= end { return }
   first = start / line_size
   last = (end - 1) / line_size
@@ -107,6 +102,10 @@ pub fn Mask.add_range(edit self, start: Size, end: Size) {
 }
 
 pub fn Mask.remove_range(edit self, start: Size, end: Size) {
+  claim every i: Int {
+    @contains(i) == (not start <= i < end and (old self).contains(i))
+  }
+
   first = start / line_size
   if start >= end or first >= @words.size { return }
   last = min((end - 1) / line_size, @words.size - 1)
@@ -123,6 +122,10 @@ pub fn Mask.remove_range(edit self, start: Size, end: Size) {
 }
 
 pub fn Mask.add_to_line(edit self, line: Size, bits: u64) {
+  claim every i: Int {
+    @contains(i) == (has_bit(bits, i - line * 64) or (old self).contains(i))
+  }
+
   @words.grow_to(line + 1, 0)
   @words[line] |= bits
 }
@@ -130,6 +133,9 @@ pub fn Mask.add_to_line(edit self, line: Size, bits: u64) {
 // The positions in start..end, counted from `start`.
 pub fn Mask.slice(self, start: Size, end: Size) -> Mask {
   require start <= end
+  claim every i: Int {
+    result.contains(i) == (0 <= i < end - start and @contains(start + i))
+  }
 
   if @first_in(start, end) is none { return Mask {} }
   size = end - start
@@ -141,15 +147,20 @@ pub fn Mask.slice(self, start: Size, end: Size) -> Mask {
 
 // Adds the positions of `other`, each moved up by `at`.
 pub fn Mask.add_shifted(edit self, other: Mask, at: Size) {
-  if other.words.is_empty() { return }
-  first = at / line_size
-  shift = at % line_size
-  @words.grow_to(first + other.words.size + 1, 0)
-  var carry = u64(0)
-  for line, bits in other.words {
-    @words[first + line] |= (bits <<% shift) | carry
-    carry = spilled_up(bits, shift)
+  claim every i: Int {
+    @contains(i) == (other.contains(i - at) or (old self).contains(i))
   }
 
-  @words[first + other.words.size] |= carry
+  if other.words.is_empty() { return }
+  first = at / line_size
+  @words.grow_to(first + other.words.size + 1, 0)
+  for line, bits in other.words {
+    invariant every i: Int {
+      @contains(i) == ((i - at < line * 64 and other.contains(i - at)) or (old self).contains(i))
+    }
+
+    (low, high) = shifted_up(bits, at % line_size)
+    @words[first + line] |= low
+    @words[first + line + 1] |= high
+  }
 }

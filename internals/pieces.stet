@@ -1,7 +1,8 @@
 // The sparse table that says which bytes of a block are pieces, and of which pointers. A piece's
 // index isn't here: the block keeps it in the byte itself, where a plain move of bytes carries it.
 
-import ./mask { Mask, bits_within, has_bit, line_size, spilled_up }
+import ./bits { bits_within, is_set, line_size, lowest_bit, shifted_up }
+import ./mask { Mask }
 import ./pointer { Pointer }
 
 // The bytes of one line that belong to one pointer.
@@ -54,15 +55,14 @@ fn Pieces.shares(self, line: Size) -> edit List<Share> {
 }
 
 fn Pieces.share_with(self, at: Size) -> Share {
-  @shares(at / line_size).first_where(share => has_bit(share.bits, at % line_size))
+  @shares(at / line_size).first_where(share => is_set(share.bits, at % line_size))
     else panic("every piece is in a share")
 }
 
 // Gives bytes to a pointer, whoever had them before. The lowest of `bits` stands for `at`.
 pub fn Pieces.put(edit self, at: Size, bits: u64, pointer: Pointer) {
   line = at / line_size
-  low = bits <<% (at % line_size)
-  high = spilled_up(bits, at % line_size)
+  (low, high) = shifted_up(bits, at % line_size)
   if low != 0 { @put_in_line(line, low, pointer) }
   if high != 0 { @put_in_line(line + 1, high, pointer) }
 }
@@ -109,7 +109,7 @@ pub fn Pieces.save(self, start: Size, end: Size) -> List<SavedShare> {
     for share in @shares(line) {
       bits = share.bits & wanted
       if bits == 0 { continue }
-      skipped = bits.trailing_zeros()
+      skipped = lowest_bit(bits)
       offset = line * line_size + skipped - start
       saved.push(SavedShare { offset, bits: bits >> skipped, pointer: share.pointer })
     }

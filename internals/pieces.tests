@@ -1,4 +1,4 @@
-import ./mask { low_bits }
+import ./bits { low_bits }
 import ./pointer { BlockId }
 
 const size = 200
