@@ -1,66 +1,73 @@
 // The sparse table that says which bytes of a block are pieces, and of which pointers. A piece's
 // index isn't here: the block keeps it in the byte itself, where a plain move of bytes carries it.
 
-import ./bits { bits_within, is_set, line_size, lowest_bit, shifted_up }
+import ./bits { bits_within, line_size, lowest_bit, shifted_up }
+import ./line { Line }
 import ./mask { Mask }
 import ./pointer { Pointer }
 
-// The bytes of one line that belong to one pointer.
-type Share { pointer: Pointer, bits: u64 }
+const lines_per_page = 32
 
-// A line's shares divide its bits of `present` among them, with one share for each pointer. So an
-// edit costs the same however many pointers the block holds, and plain bytes are told from pieces
-// without a lookup.
+// An edit costs the same however many pointers the block holds, and `present` tells plain bytes
+// from pieces without a lookup.
 pub type Pieces { pub readonly present: Mask, pages: List<Page> }
+  claim every at: Int { @present.contains(at) == (holder_in(@pages, at) is not none) }
 
 // A page lists its lines only as far as the last that ever had a piece, so a stretch of plain bytes
 // costs next to nothing. Unlike a hash table, this keeps neighboring lines close in memory.
-type Page { lines: List<List<Share>> = [] }
-
-const lines_per_page = 32
+type Page { lines: List<Line> = [] }
 
 // Some pieces of one pointer that were saved for a copy. The lowest bit stands for `offset`.
 pub type SavedShare { offset: Size, bits: u64, pointer: Pointer }
 
-pub fn Pieces.new() -> Pieces { Pieces { present: Mask(), pages: [] } }
+pub fn Pieces.new() -> Pieces {
+  claim every i: Int { result.holder(i) is none }
+
+  Pieces { present: Mask(), pages: [] }
+}
 
 // The pointer that the byte at `at` is a piece of.
 pub fn Pieces.owner(self, at: Size) -> Pointer? {
+  claim result == @holder(at)
+
   if not @present.has(at) { return none }
-  @share_with(at).pointer
+  line_in(@pages, at / line_size).owner(at % line_size)
 }
 
 // The one pointer that all the bytes in start..end are pieces of.
 pub fn Pieces.sole_owner(self, start: Size, end: Size) -> Pointer? {
   require start < end <= start + line_size
+  claim result
+    == if every i in start..end { @holder(i) == @holder(start) } { @holder(start) } else { none }
 
-  if not @present.has(start) { return none }
-  line = start / line_size
-  share = @share_with(start)
-  if bits_within(line, start, end) & ~share.bits != 0 { return none }
+  pointer = try @owner(start)
+  first = start / line_size
+  last = (end - 1) / line_size
+  if not @owns_in_line(pointer, first, start, end) { return none }
+  if last != first and not @owns_in_line(pointer, last, start, end) { return none }
+  pointer
+}
 
-  rest = bits_within(line + 1, start, end)
-  if rest == 0 { return share.pointer }
-  if @present.line(line + 1) == 0 { return none }
-  if @shares(line + 1).any(other => other.pointer == share.pointer and rest & ~other.bits == 0) {
-    share.pointer
-  } else {
-    none
+fn Pieces.owns_in_line(self, pointer: Pointer, line: Size, start: Size, end: Size) -> Bool {
+  claim result
+    == every i in max(start, line * 64)..min(end, line * 64 + 64) { @holder(i) == pointer }
+
+  owned = if @present.line(line) == 0 { 0 } else { line_in(@pages, line).bits_of(pointer) }
+  missing = bits_within(line, start, end) & ~owned
+  prove if missing != 0 {
+    start <= line * 64 + lowest_bit(missing) < end
+      and @holder(line * 64 + lowest_bit(missing)) != pointer
   }
-}
 
-// Only for a line that has pieces, or has just been given room for them.
-fn Pieces.shares(self, line: Size) -> edit List<Share> {
-  @pages[line / lines_per_page].lines[line % lines_per_page]
-}
-
-fn Pieces.share_with(self, at: Size) -> Share {
-  @shares(at / line_size).first_where(share => is_set(share.bits, at % line_size))
-    else panic("every piece is in a share")
+  missing == 0
 }
 
 // Gives bytes to a pointer, whoever had them before. The lowest of `bits` stands for `at`.
 pub fn Pieces.put(edit self, at: Size, bits: u64, pointer: Pointer) {
+  claim every i: Int {
+    @holder(i) == if has_bit(bits, i - at) { some(pointer) } else { (old self).holder(i) }
+  }
+
   line = at / line_size
   (low, high) = shifted_up(bits, at % line_size)
   if low != 0 { @put_in_line(line, low, pointer) }
@@ -68,32 +75,32 @@ pub fn Pieces.put(edit self, at: Size, bits: u64, pointer: Pointer) {
 }
 
 fn Pieces.put_in_line(edit self, line: Size, bits: u64, pointer: Pointer) {
+  claim every i: Int {
+    @holder(i) == if has_bit(bits, i - line * 64) { some(pointer) } else { (old self).holder(i) }
+  }
+
   taken = @present.line(line)
-  if taken == 0 {
-    @pages.grow_to(line / lines_per_page + 1, Page {})
-    @pages[line / lines_per_page].lines.grow_to(line % lines_per_page + 1, [])
-  }
-
-  edit shares = @shares(line)
-  if taken & bits != 0 { release(edit shares, bits) }
-  if shares.find_where(share => share.pointer == pointer) is some(found) {
-    shares[found].bits |= bits
-  } else {
-    shares.push(Share { pointer, bits })
-  }
-
+  if taken == 0 { make_room(edit @pages, line) }
+  if taken & bits != 0 { line_in(edit @pages, line).release(bits) }
+  line_in(edit @pages, line).give(bits, pointer)
   @present.add_to_line(line, bits)
 }
 
-fn release(edit shares: List<Share>, bits: u64) {
-  for edit share in shares { share.bits &= ~bits }
-  shares.retain(share => share.bits != 0)
-}
-
 pub fn Pieces.erase(edit self, start: Size, end: Size) {
+  claim every i: Int {
+    @holder(i) == if start <= i < end { none } else { (old self).holder(i) }
+  }
+
   first = @present.first_in(start, end) else return
   for line in first / line_size..end.ceil_div(line_size) {
-    if @present.line(line) != 0 { release(edit @shares(line), bits_within(line, start, end)) }
+    invariant every i: Int {
+      holder_in(@pages, i)
+        == if start <= i < min(end, line * 64) { none } else { (old self).holder(i) }
+    }
+
+    if @present.line(line) != 0 {
+      line_in(edit @pages, line).release(bits_within(line, start, end))
+    }
   }
 
   @present.remove_range(start, end)
@@ -101,23 +108,101 @@ pub fn Pieces.erase(edit self, start: Size, end: Size) {
 
 // The pieces in start..end, with offsets that count from `start`.
 pub fn Pieces.save(self, start: Size, end: Size) -> List<SavedShare> {
+  claim every i: Int {
+    saved_holder(result, i - start) == if start <= i < end { @holder(i) } else { none }
+  }
+
   var saved = List<SavedShare>()
   first = @present.first_in(start, end) else return saved
   for line in first / line_size..end.ceil_div(line_size) {
-    if @present.line(line) == 0 { continue }
-    wanted = bits_within(line, start, end)
-    for share in @shares(line) {
-      bits = share.bits & wanted
-      if bits == 0 { continue }
-      skipped = lowest_bit(bits)
-      offset = line * line_size + skipped - start
-      saved.push(SavedShare { offset, bits: bits >> skipped, pointer: share.pointer })
+    invariant every i: Int {
+      saved_holder(saved, i - start)
+        == if start <= i < min(end, line * 64) { @holder(i) } else { none }
     }
+
+    if @present.line(line) == 0 { continue }
+    save_line(
+      edit saved,
+      line_in(@pages, line),
+      bits_within(line, start, end),
+      line * line_size - start,
+    )
   }
 
   saved
 }
 
+// Saves the `wanted` bytes of a line, whose first byte is at `offset`.
+fn save_line(edit saved: List<SavedShare>, line: Line, wanted: u64, offset: Int) {
+  claim every i: Int {
+    saved_holder(saved, i)
+      == if has_bit(wanted, i - offset) and line.holder(i - offset) is not none {
+        line.holder(i - offset)
+      } else {
+        saved_holder(old saved, i)
+      }
+  }
+
+  for done, share in line.shares {
+    invariant every i: Int {
+      saved_holder(saved, i)
+        == if has_bit(wanted, i - offset)
+            and any k in 0..done { has_bit(line.shares[k].bits, i - offset) } {
+              line.holder(i - offset)
+            } else {
+              saved_holder(old saved, i)
+            }
+    }
+
+    bits = share.bits & wanted
+    if bits == 0 { continue }
+    skipped = lowest_bit(bits)
+    saved.push(SavedShare {
+      offset: offset + skipped,
+      bits: bits >> skipped,
+      pointer: share.pointer,
+    })
+  }
+}
+
 pub fn Pieces.restore(edit self, saved: [SavedShare], at: Size) {
-  for share in saved { @put(at + share.offset, share.bits, share.pointer) }
+  claim every i: Int {
+    @holder(i) == (saved_holder(saved, i - at) else (old self).holder(i))
+  }
+
+  for done, share in saved {
+    invariant every i: Int {
+      @holder(i) == (saved_holder(saved[..done], i - at) else (old self).holder(i))
+    }
+
+    @put(at + share.offset, share.bits, share.pointer)
+  }
+}
+
+// Only for a line that has pieces, or has been given room for them.
+fn line_in(pages: [Page], line: Size) -> edit Line {
+  pages[line / lines_per_page].lines[line % lines_per_page]
+}
+
+fn make_room(edit pages: List<Page>, line: Size) {
+  claim every i: Int { holder_in(pages, i) == holder_in(old pages, i) }
+
+  pages.grow_to(line / lines_per_page + 1, Page {})
+  pages[line / lines_per_page].lines.grow_to(line % lines_per_page + 1, Line())
+}
+
+// The claims are written in terms of these definitions, which are never compiled.
+
+pub spec fn Pieces.holder(self, at: Int) -> Pointer? { holder_in(@pages, at) }
+
+spec fn holder_in(pages: [Page], at: Int) -> Pointer? {
+  if at < 0 { return none }
+  page = try pages.get(at / 64 / lines_per_page)
+  (try page.lines.get(at / 64 % lines_per_page)).holder(at % 64)
+}
+
+pub spec fn saved_holder(saved: [SavedShare], at: Int) -> Pointer? {
+  last = try saved.last()
+  if has_bit(last.bits, at - last.offset) { return last.pointer }
+  saved_holder(saved[..saved.size - 1], at)
 }

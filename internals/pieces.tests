@@ -17,7 +17,8 @@ fn pointer_to(offset: Int) -> Pointer { Pointer { block: BlockId(0), offset } }
 // No share is empty or overlaps another, and no pointer has two in a line.
 fn Pieces.is_tidy(self) -> Bool {
   for number, page in @pages {
-    for index, shares in page.lines {
+    for index, line in page.lines {
+      shares = line.shares
       present = @present.line(number * lines_per_page + index)
       if shares.sum(share => share.bits.count_ones()) != present.count_ones() { return false }
       for share in shares {
@@ -73,7 +74,7 @@ test "erasing every piece empties the table" {
   var pieces = Pieces()
   for n in 0..100 { pieces.put(3 + 8 * n, 0xff, pointer_to(n)) }
   pieces.erase(0, 1000)
-  expect pieces.pages.all(page => page.lines.all(shares => shares.is_empty()))
+  expect pieces.pages.all(page => page.lines.all(line => line.shares.is_empty()))
 }
 
 test "pointers that are far apart need no room for the lines between them" {
