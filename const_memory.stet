@@ -4,7 +4,7 @@
 
 pub module
 
-import ./internals/block { Block }
+import ./internals/block { Block, is_piece }
 import ./internals/fault
 import ./internals/image as exports { image_of }
 import ./internals/layout as layouts
@@ -12,8 +12,6 @@ import ./internals/place as places
 import ./internals/pointer as pointers
 import ./internals/scalar as scalars { load_bits }
 import ./internals/target as targets
-
-pub type PointerSize = targets.PointerSize
 
 pub type Alignment = targets.Alignment
 pub type BadLayout = layouts.BadLayout
@@ -28,6 +26,7 @@ pub type Mismatch = fault.Mismatch
 pub type Piece = pointers.Piece
 pub type Place = places.Place
 pub type Pointer = pointers.Pointer
+pub type PointerSize = targets.PointerSize
 pub type Problem = fault.Problem
 pub type Range = pointers.Range
 pub type Relocation = exports.Relocation
@@ -39,12 +38,23 @@ pub type Value = scalars.Value
 
 // A freed block leaves an empty slot that's never reused, so a stale pointer is always noticed.
 pub type Memory { pub readonly target: Target, blocks: List<Box<Block>?> }
+  // A call that's refused changes nothing.
+  claim every pub method {
+    if fails { identical(self, old self) }
+  }
 
 pub fn Memory.new(target: Target = Target {}) -> Memory { Memory { target, blocks: [] } }
 
 // Adds a block whose bytes are all unset, and returns a pointer to its start. An empty block can
 // stand for a function or an outside symbol. The alignment is only passed on to the block's export.
 pub fn Memory.allocate(edit self, size: Size, alignment: Alignment = 1) -> Pointer fails TooLarge {
+  claim succeeds == @target.can_span(size)
+  claim if succeeds {
+    @holds(result, size) and @is_same_outside(old self, result, size) and every i in 0..size {
+      (old self).content(result, i) is none and @content(result, i) == :unset
+    }
+  }
+
   if not @target.can_span(size) { fail TooLarge {} }
   @blocks.push(Box.of(Block(size, alignment)))
   Pointer { block: BlockId(@blocks.size - 1) }
@@ -67,15 +77,28 @@ pub fn Memory.size_of(self, block: BlockId) -> Size? {
   (try slot).size()
 }
 
-pub fn Memory.load(self, place: Place) -> Value fails Fault { @read(place.at, @scalar_of(place)) }
+pub fn Memory.load(self, place: Place) -> Value fails Fault {
+  claim if succeeds and result is not :pointer(_) { @has_numbers(place.at, place.layout.size) }
+  claim if succeeds and result is :pointer(pointer) { @spells(place.at, pointer) }
+
+  @read(place.at, @scalar_of(place))
+}
 
 // Only the place's own bytes change, so the rest of a union keeps what it had.
 pub fn Memory.store(edit self, place: Place, value: Value) fails Fault {
+  claim @is_same_outside(old self, place.at, place.layout.size)
+
   @write(place.at, @scalar_of(place), value)
 }
 
 // Copies a whole value with its padding. The places may overlap, but have to be the same size.
 pub fn Memory.assign(edit self, to: Place, from: Place) fails Fault {
+  claim if succeeds {
+    every i in 0..to.layout.size { @content(to.at, i) == (old self).content(from.at, i) }
+  }
+
+  claim @is_same_outside(old self, to.at, to.layout.size)
+
   size = to.layout.size
   if from.layout.size != size {
     fail Fault { at: to.at, size, problem: :size_mismatch(from.layout.size) }
@@ -86,6 +109,15 @@ pub fn Memory.assign(edit self, to: Place, from: Place) fails Fault {
 
 // Reads the bytes as the given type, whatever type wrote them. They don't have to be aligned.
 pub fn Memory.read(self, at: Pointer, scalar: Scalar) -> Value fails Fault {
+  // A value comes from numbers alone, or from all the pieces of one pointer in order.
+  claim if succeeds and result is not :pointer(_) { @has_numbers(at, scalar.size(@target)) }
+  claim every pointer: Pointer {
+    (succeeds and result is :pointer(found) and found == pointer)
+      == (scalar is :pointer and @spells(at, pointer))
+  }
+
+  claim if scalar is not :bool and @has_numbers(at, scalar.size(@target)) { succeeds }
+
   size = scalar.size(@target)
   offset = @locate(at, size)
   block = @block(at.block)
@@ -105,6 +137,10 @@ pub fn Memory.read(self, at: Pointer, scalar: Scalar) -> Value fails Fault {
 
 // An integer that's out of range is refused and not wrapped, since wrapping is the language's rule.
 pub fn Memory.write(edit self, at: Pointer, scalar: Scalar, value: Value) fails Fault {
+  claim if succeeds and value is :pointer(pointer) { @spells(at, pointer) }
+  claim if succeeds and value is not :pointer(_) { @has_numbers(at, scalar.size(@target)) }
+  claim @is_same_outside(old self, at, scalar.size(@target))
+
   size = scalar.size(@target)
   offset = @locate(at, size)
   if scalar is :pointer and value is :pointer(pointer) and @target.can_span(pointer.offset) {
@@ -118,14 +154,31 @@ pub fn Memory.write(edit self, at: Pointer, scalar: Scalar, value: Value) fails 
 
 // Returns whatever the byte is, so that an evaluator can move it as C's `unsigned char` would.
 pub fn Memory.read_byte(self, at: Pointer) -> Byte fails Fault {
+  claim succeeds == @holds(at, 1)
+  claim if succeeds { @content(at, 0) == result }
+
   offset = @locate(at, 1)
   @block(at.block).byte(offset)
 }
 
-pub fn Memory.write_byte(edit self, at: Pointer, byte: Byte) fails Fault { @fill(at, 1, byte) }
+pub fn Memory.write_byte(edit self, at: Pointer, byte: Byte) fails Fault {
+  claim if succeeds { @content(at, 0) == byte }
+  claim @is_same_outside(old self, at, 1)
+
+  @fill(at, 1, byte)
+}
 
 // Like memset. To mark bytes as unset again, pass `:unset`.
 pub fn Memory.fill(edit self, at: Pointer, size: Int, byte: Byte) fails Fault {
+  claim succeeds
+    == ((old self).holds(at, size)
+      and (byte is not :piece(_) or byte is :piece(piece) and @target.has_piece(piece)))
+  claim if succeeds {
+    every i in 0..size { @content(at, i) == byte }
+  }
+
+  claim @is_same_outside(old self, at, size)
+
   offset = @locate(at, size)
   if byte is :piece(piece) and not @target.has_piece(piece) {
     fail Fault { at, size, problem: :does_not_fit(:pointer) }
@@ -136,6 +189,11 @@ pub fn Memory.fill(edit self, at: Pointer, size: Int, byte: Byte) fails Fault {
 
 // Borrows bytes that all have to be numbers.
 pub fn Memory.read_bytes(self, at: Pointer, size: Int) -> [u8] fails Fault {
+  claim succeeds == (@holds(at, size) and @has_numbers(at, size))
+  claim if succeeds {
+    result.size == size and every i, number in result { @content(at, i) == :number(number) }
+  }
+
   offset = @locate(at, size)
   block = @block(at.block)
   block.numbers(offset, offset + size)
@@ -143,12 +201,26 @@ pub fn Memory.read_bytes(self, at: Pointer, size: Int) -> [u8] fails Fault {
 }
 
 pub fn Memory.write_bytes(edit self, at: Pointer, bytes: [u8]) fails Fault {
+  claim succeeds == (old self).holds(at, bytes.size)
+  claim if succeeds {
+    every i, number in bytes { @content(at, i) == :number(number) }
+  }
+
+  claim @is_same_outside(old self, at, bytes.size)
+
   offset = @locate(at, bytes.size)
   @block(at.block).write_numbers(offset, bytes)
 }
 
 // Like memmove: the ranges may overlap. Unset bytes and pieces of pointers stay what they were.
 pub fn Memory.copy_bytes(edit self, to: Pointer, from: Pointer, size: Int) fails Fault {
+  claim succeeds == ((old self).holds(from, size) and (old self).holds(to, size))
+  claim if succeeds {
+    every i in 0..size { @content(to, i) == (old self).content(from, i) }
+  }
+
+  claim @is_same_outside(old self, to, size)
+
   from_offset = @locate(from, size)
   to_offset = @locate(to, size)
   if to.block == from.block {
@@ -209,6 +281,9 @@ fn Memory.scalar_of(self, place: Place) -> Scalar fails Fault {
 
 // Checks that an access is inside a live block, and returns its offset there.
 fn Memory.locate(self, at: Pointer, size: Int) -> Size fails Fault {
+  claim succeeds == @holds(at, size)
+  claim if succeeds { result == at.offset }
+
   slot = @blocks.get(Int(at.block)) else fail Fault { at, size, problem: :no_such_block }
   block = slot else fail Fault { at, size, problem: :freed }
   if size < 0 or at.offset < 0 or at.offset > block.size() - size {
@@ -240,4 +315,37 @@ fn why_not_a_pointer(block: Block, start: Size, end: Size) -> Problem {
   }
 
   panic("the bytes are a pointer")
+}
+
+// The claims are written in terms of these definitions, which are never compiled.
+
+// The byte that's `index` bytes past `at`, or none if that isn't inside a live block.
+pub spec fn Memory.content(self, at: Pointer, index: Int) -> Byte? {
+  slot = try @blocks.get(Int(at.block))
+  (try slot).content(at.offset + index)
+}
+
+// Whether the `size` bytes at `at` are inside a live block.
+pub spec fn Memory.holds(self, at: Pointer, size: Int) -> Bool {
+  @blocks.get(Int(at.block)) is some(some(block))
+    and 0 <= at.offset <= at.offset + size <= block.size()
+}
+
+pub spec fn Memory.has_numbers(self, at: Pointer, size: Int) -> Bool {
+  every i in 0..size { @content(at, i) is some(:number(_)) }
+}
+
+// Whether the bytes at `at` are all the pieces of `pointer`, in order.
+pub spec fn Memory.spells(self, at: Pointer, pointer: Pointer) -> Bool {
+  every i in 0..@target.pointer_size { is_piece(@content(at, i), pointer, i) }
+}
+
+// Whether every byte of every block is as it was, apart from the `size` bytes at `at`.
+pub spec fn Memory.is_same_outside(self, before: Memory, at: Pointer, size: Int) -> Bool {
+  every other: Pointer {
+    every i: Int {
+      (other.block == at.block and at.offset <= other.offset + i < at.offset + size)
+        or @content(other, i) == before.content(other, i)
+    }
+  }
 }
