@@ -162,6 +162,7 @@ pub fn Memory.read_byte(self, at: Pointer) -> Byte fails Fault {
 }
 
 pub fn Memory.write_byte(edit self, at: Pointer, byte: Byte) fails Fault {
+  claim succeeds == ((old self).holds(at, 1) and @target.has_byte(byte))
   claim if succeeds { @content(at, 0) == byte }
   claim @is_same_outside(old self, at, 1)
 
@@ -170,9 +171,7 @@ pub fn Memory.write_byte(edit self, at: Pointer, byte: Byte) fails Fault {
 
 // Like memset. To mark bytes as unset again, pass `:unset`.
 pub fn Memory.fill(edit self, at: Pointer, size: Int, byte: Byte) fails Fault {
-  claim succeeds
-    == ((old self).holds(at, size)
-      and (byte is not :piece(_) or byte is :piece(piece) and @target.has_piece(piece)))
+  claim succeeds == ((old self).holds(at, size) and @target.has_byte(byte))
   claim if succeeds {
     every i in 0..size { @content(at, i) == byte }
   }
@@ -180,9 +179,7 @@ pub fn Memory.fill(edit self, at: Pointer, size: Int, byte: Byte) fails Fault {
   claim @is_same_outside(old self, at, size)
 
   offset = @locate(at, size)
-  if byte is :piece(piece) and not @target.has_piece(piece) {
-    fail Fault { at, size, problem: :does_not_fit(:pointer) }
-  }
+  if not @target.has_byte(byte) { fail Fault { at, size, problem: :does_not_fit(:pointer) } }
 
   @block(at.block).fill(offset, offset + size, byte)
 }

@@ -1,6 +1,6 @@
 // The machine that the evaluated code is compiled for.
 
-import ./pointer { Piece }
+import ./pointer { Byte }
 
 pub type ByteOrder = little | big
 pub type PointerSize = Int where 2 <= it <= 8 and it.is_power_of_two()
@@ -15,7 +15,9 @@ pub fn Target.can_span(self, distance: Int) -> Bool {
   -addresses < distance < addresses
 }
 
-pub fn Target.has_piece(self, piece: Piece) -> Bool {
+// False only for a piece that no pointer of this target could have.
+pub fn Target.has_byte(self, byte: Byte) -> Bool {
+  :piece(piece) = byte else return true
   piece.index < @pointer_size and @can_span(piece.pointer.offset)
 }
 
