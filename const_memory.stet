@@ -240,6 +240,23 @@ pub fn Memory.unset_ranges(self, block: BlockId) -> List<Range> fails Fault {
 // Returns a block's bytes, and the pointers to fill in. It fails if the block has a piece that
 // isn't part of a whole pointer, or a pointer to a block that has been freed.
 pub fn Memory.export_block(self, block: BlockId) -> Image fails Fault {
+  // Each relocation is a whole pointer to a live block, and no piece is left out.
+  claim if succeeds {
+    every relocation in result.relocations {
+      @spells(Pointer { block, offset: relocation.offset }, relocation.pointer)
+        and @size_of(relocation.pointer.block) is not none
+    }
+  }
+
+  claim if succeeds {
+    every i: Int {
+      @content(Pointer { block }, i) is not some(:piece(_))
+        or any relocation in result.relocations {
+          relocation.offset <= i < relocation.offset + @target.pointer_size
+        }
+    }
+  }
+
   start = Pointer { block }
   _ = @locate(start, 0)
   image = image_of(block, @block(block), @target)

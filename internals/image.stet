@@ -3,7 +3,7 @@
 import ./block { Block }
 import ./fault { Fault, Problem }
 import ./pointer { BlockId, Pointer, Range }
-import ./target { Alignment, Target }
+import ./target { Alignment, PointerSize, Target }
 
 // `bytes` has zeros where there's a pointer or an unset byte. Both lists are in order of offset.
 pub data Image {
@@ -25,9 +25,14 @@ pub fn image_of(id: BlockId, block: Block, target: Target) -> Image fails Fault 
 }
 
 // A linker can only fill in whole pointers, so any other piece is refused.
-fn relocations_of(id: BlockId, block: Block, width: Size) -> List<Relocation> fails Fault {
+fn relocations_of(id: BlockId, block: Block, width: PointerSize) -> List<Relocation> fails Fault {
+  claim if succeeds { lists_pointers(result, block, width, block.size()) }
+
   var relocations = List<Relocation>(), at: Size = 0
   while block.first_piece(at, block.size()) is some((offset, piece)) {
+    invariant at <= block.size() and lists_pointers(relocations, block, width, at)
+    decreases block.size() - at
+
     whole = if offset + width <= block.size() { block.pointer(offset, width) } else { none }
     pointer = whole else {
       problem = Problem.stray_piece(offset, piece)
@@ -39,4 +44,13 @@ fn relocations_of(id: BlockId, block: Block, width: Size) -> List<Relocation> fa
   }
 
   relocations
+}
+
+// Whether each relocation is a whole pointer, and they cover every piece before `end`.
+spec fn lists_pointers(relocations: [Relocation], block: Block, width: Int, end: Int) -> Bool {
+  (every relocation in relocations { block.spells(relocation.offset, width, relocation.pointer) })
+    and every i in 0..end {
+      block.content(i) is not some(:piece(_))
+        or any relocation in relocations { relocation.offset <= i < relocation.offset + width }
+    }
 }

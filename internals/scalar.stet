@@ -27,6 +27,8 @@ pub fn Scalar.size(self, target: Target) -> Size {
 // The bits for a value. Returns none if it's of another kind or out of range, or is a pointer with
 // no address.
 pub fn Scalar.encode(self, value: Value, target: Target) -> u64? {
+  claim if result is some(bits) { @decode(bits) == value }
+
   match (self, value) {
     (:u8, :int(n)) => u64(try u8.of(n))
     (:u16, :int(n)) => u64(try u16.of(n))
