@@ -4,6 +4,9 @@
 
 pub module
 
+// Evaluated code chooses the offsets and sizes, so no index or sum may be left to a guard.
+must only panic explicitly
+
 import ./internals/block { Block, is_piece }
 import ./internals/fault
 import ./internals/image as exports { image_of }
@@ -313,6 +316,8 @@ fn Memory.block(self, id: BlockId) -> edit Block {
 }
 
 fn why_not_numbers(block: Block, start: Size, end: Size) -> Problem {
+  require end <= block.size()
+
   if block.first_unset(start, end) is some(range) { return :unset(range) }
   (offset, piece) = block.first_piece(start, end) else panic("the bytes are all numbers")
   :piece_as_number(offset, piece)
@@ -320,6 +325,8 @@ fn why_not_numbers(block: Block, start: Size, end: Size) -> Problem {
 
 // The first piece is taken to say which pointer was meant.
 fn why_not_a_pointer(block: Block, start: Size, end: Size) -> Problem {
+  require end <= block.size(), end - start <= 8
+
   if block.first_unset(start, end) is some(range) { return :unset(range) }
   (_, first) = block.first_piece(start, end) else panic("the bytes are all numbers")
   for offset in start..end {

@@ -190,6 +190,8 @@ pub fn Block.copy_within(edit self, to: Size, from: Size, size: Size) {
 }
 
 fn Block.save_marks(self, start: Size, end: Size) -> Marks {
+  require start <= end
+
   Marks { unset: @unset.slice(start, end), pieces: @pieces.save(start, end) }
 }
 

@@ -9,6 +9,7 @@ pub type Layout {
   pub readonly alignment: Alignment,
   pub readonly shape: Shape,
 }
+  claim if @shape is :array(item, count) { @size == item.size * count }
 
 // A union is a record whose fields overlap.
 pub type Shape = scalar(Scalar) | record(Frozen<Map<Text, Field>>) | array(Frozen<Layout>, Size)

@@ -134,6 +134,7 @@ pub fn Pieces.save(self, start: Size, end: Size) -> List<SavedShare> {
 
 // Saves the `wanted` bytes of a line, whose first byte is at `offset`.
 fn save_line(edit saved: List<SavedShare>, line: Line, wanted: u64, offset: Int) {
+  proved require every bit in 0..64 { not has_bit(wanted, bit) or 0 <= offset + bit <= 1 << 56 }
   claim every i: Int {
     saved_holder(saved, i)
       == if has_bit(wanted, i - offset) and line.holder(i - offset) is not none {
@@ -175,13 +176,15 @@ pub fn Pieces.restore(edit self, saved: [SavedShare], at: Size) {
       @holder(i) == (saved_holder(saved[..done], i - at) else (old self).holder(i))
     }
 
-    @put(at + share.offset, share.bits, share.pointer)
+    to = Size.of(at + share.offset) else panic("saved pieces are restored inside a block")
+    @put(to, share.bits, share.pointer)
   }
 }
 
 // Only for a line that has pieces, or has been given room for them.
 fn line_in(pages: [Page], line: Size) -> edit Line {
-  pages[line / lines_per_page].lines[line % lines_per_page]
+  edit page = pages.get(line / lines_per_page) else panic("a line with pieces has a page")
+  page.lines.get(line % lines_per_page) else panic("a line with pieces is in its page")
 }
 
 fn make_room(edit pages: List<Page>, line: Size) {
