@@ -1,0 +1,40 @@
+// Checks that a large plain copy takes about as long as moving its bytes, even next to a pointer
+// and unset bytes, and that a copy of the whole block carries those too.
+
+import const_memory { Memory, Range }
+
+const size = 64 << 20
+
+// This leaves room for an unoptimized build and a busy machine, but not for work on each byte.
+const most_times_slower = 4
+
+fn micros_of<E>(job: fn() fails E) -> Int fails E {
+  start = Clock.monotonic()
+  job()
+  (Clock.monotonic() - start).micros()
+}
+
+fn main() {
+  bytes = List.filled_by(size, index => u8.wrap(index + index / 251))
+  var moved = List.filled(size, u8(0)), memory = Memory()
+  (from, to) = (memory.allocate(size + 16), memory.allocate(size + 19).plus(3))
+  memory.write(from, :pointer, :pointer(to))
+  memory.write_bytes(from.plus(8), bytes)
+
+  // The two take turns, so that a busy machine slows both.
+  var plain = Int.max_value(), ours = Int.max_value()
+  for _ in 0..10 {
+    plain = min(plain, micros_of(() => moved.copy_from(bytes)))
+    ours = min(ours, micros_of(() => memory.copy_bytes(to.plus(8), from.plus(8), size)))
+  }
+
+  Console.print("{ours} us, against {plain} us for the bytes alone")
+  if ours > most_times_slower * plain { panic("the copy was too slow") }
+
+  memory.fill(to, size + 16, :number(0))
+  memory.copy_bytes(to, from, size + 16)
+  if memory.read_bytes(to.plus(8), size) != moved { panic("the numbers changed") }
+  if memory.read(to, :pointer) != :pointer(to) { panic("the pointer changed") }
+  unset = [Range { offset: 0, size: 3 }, Range { offset: size + 11, size: 8 }]
+  if memory.unset_ranges(to.block) != unset { panic("the unset bytes changed") }
+}
