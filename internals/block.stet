@@ -84,22 +84,40 @@ pub fn Block.first_piece(self, start: Size, end: Size) -> (Size, Piece)? {
 
 // The first run of unset bytes in start..end.
 pub fn Block.first_unset(self, start: Size, end: Size) -> Range? {
+  claim if result is some(range) { start <= range.offset < range.offset + range.size <= end }
+
   offset = try @unset.first_in(start, end)
   Range { offset, size: @unset.run_end(offset, end) - offset }
 }
 
 pub fn Block.unset_ranges(self) -> List<Range> {
-  var ranges = List<Range>()
-  @unset.each_run(@size(), (start, end) => ranges.push(Range { offset: start, size: end - start }))
+  var ranges = List<Range>(), at: Size = 0
+  while @first_unset(at, @size()) is some(range) {
+    decreases @size() - at
+
+    ranges.push(range)
+    at = range.offset + range.size
+  }
+
   ranges
 }
 
 // All the bytes, with a zero for each that isn't a number, so that nothing stale shows through.
 pub fn Block.numbers_or_zeros(self) -> List<u8> {
   var bytes = copy @bytes
-  @unset.each_run(@size(), (start, end) => bytes[start..end].fill(0))
-  @pieces.present.each_run(@size(), (start, end) => bytes[start..end].fill(0))
+  zero_where(edit bytes, @unset)
+  zero_where(edit bytes, @pieces.present)
   bytes
+}
+
+fn zero_where(edit bytes: [u8], mask: Mask) {
+  var at: Size = 0
+  while mask.first_in(at, bytes.size) is some(start) {
+    decreases bytes.size - at
+
+    at = mask.run_end(start, bytes.size)
+    bytes[start..at].fill(0)
+  }
 }
 
 // The pointer at `at`, if all of its pieces are there, in order.

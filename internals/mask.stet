@@ -79,15 +79,6 @@ pub fn Mask.run_end(self, start: Size, end: Size) -> Size {
   end
 }
 
-// Calls `visit` with the start and end of each run of positions below `end`.
-pub fn Mask.each_run(self, end: Size, visit: fn(Size, Size)) {
-  var at: Size = 0
-  while @first_in(at, end) is some(start) {
-    at = @run_end(start, end)
-    visit(start, at)
-  }
-}
-
 pub fn Mask.add_range(edit self, start: Size, end: Size) {
   claim every i: Int { @contains(i) == (start <= i < end or (old self).contains(i)) }
 
