@@ -14,3 +14,17 @@
 5. A write changes only the bytes that I named, and one that's refused changes nothing.
 6. An export lists every pointer in the block, at its place, and loses no piece silently.
 7. A large copy of plain bytes costs about as much as moving the bytes.
+
+## Other rules
+- Writing one member of a union leaves the union's other bytes as they were. If that leaves pieces of a pointer behind, the block can't be exported until they're overwritten or unset.
+- A copy or an assignment carries padding as it is, set or not. An assignment compares only the two sizes, and not the types.
+- A pointer can't be read as an integer, even whole. Plain numbers that are read as a pointer give an `:address`, such as null, which can't be followed.
+- An integer that doesn't fit its type is refused, and not wrapped. Integers have at most 64 bits, and there are no bit fields.
+- Floats are passed as their bits, so a NaN keeps its payload.
+- A bool is read only from the byte 0 or 1.
+- A read that meets both unset bytes and pieces reports the unset bytes.
+- Accesses don't have to be aligned. A scalar's layout is aligned to its size.
+- A pointer may point outside its block, and can be stored and exported that way, if its offset is less than the size of the target's address space in either direction. A block or a layout has to be smaller than that space too.
+- An access of no bytes still needs a live block, and an offset from 0 to its size.
+- A block's id is never reused. A pointer to a freed block can be read and copied, but not followed or exported.
+- A pointer means something only in the Memory that it came from. That isn't checked.
