@@ -171,11 +171,7 @@ pub fn Pieces.restore(edit self, saved: [SavedShare], at: Size) {
     @holder(i) == (saved_holder(saved, i - at) else (old self).holder(i))
   }
 
-  for done, share in saved {
-    invariant every i: Int {
-      @holder(i) == (saved_holder(saved[..done], i - at) else (old self).holder(i))
-    }
-
+  for share in saved {
     to = Size.of(at + share.offset) else panic("saved pieces are restored inside a block")
     @put(to, share.bits, share.pointer)
   }
