@@ -1,10 +1,8 @@
-// Runs generated steps on a Memory, and on a plain version that keeps a tag for every byte. The
-// plain version is written from the spec, and uses only the package's data types.
+// Runs generated steps on a Memory with two blocks, and on the plain version.
 
-import const_memory {
-  BlockId, Byte, Memory, Piece, Pointer, Range, Relocation, Scalar, Target, Value,
-}
+import const_memory { BlockId, Byte, Memory, Pointer, Range, Relocation, Scalar, Target, Value }
 import ./helpers { problem_of }
+import ./plain as plains { Plain }
 
 const block_size = 140
 
@@ -40,45 +38,6 @@ fn Spot.offset(self) -> Int {
 }
 
 fn At.pointer(self) -> Pointer { Pointer { block: BlockId(@block), offset: @spot.offset() } }
-
-type Plain { target: Target, blocks: List<List<Byte>> }
-
-fn Plain.get(self, at: Pointer, size: Int) -> List<Byte>? {
-  (try @blocks[Int(at.block)].slice(at.offset, at.offset + size)).list()
-}
-
-// Returns false, and changes nothing, if the bytes don't fit.
-fn Plain.put(edit self, at: Pointer, bytes: [Byte]) -> Bool {
-  if @get(at, bytes.size) is none { return false }
-  for index, byte in bytes { @blocks[Int(at.block)][at.offset + index] = byte }
-  true
-}
-
-fn Plain.pieces_of(self, pointer: Pointer) -> List<Byte> {
-  List.filled_by(@target.pointer_size, index => Byte.piece(Piece { pointer, index: u8(index) }))
-}
-
-fn Plain.bytes_of(self, number: u64, size: Int) -> List<Byte> {
-  bytes = List.filled_by(size, index => Byte.number(u8((number >> (8 * index)) & 0xff)))
-  if @target.byte_order is :big { bytes.reversed() } else { bytes }
-}
-
-fn Plain.number(self, at: Pointer, size: Int) -> u64? {
-  bytes = try @get(at, size)
-  var number = u64(0)
-  for byte in if @target.byte_order is :big { bytes } else { bytes.reversed() } {
-    :number(digit) = byte else return none
-    number = number * 256 + digit
-  }
-
-  number
-}
-
-fn Plain.pointer(self, at: Pointer) -> Pointer? {
-  bytes = try @get(at, @target.pointer_size)
-  :piece(first) = bytes[0] else return none
-  if bytes == @pieces_of(first.pointer) { first.pointer } else { none }
-}
 
 // Takes a step in both, and expects them to agree on whether it's allowed.
 fn take_step(edit memory: Memory, edit plain: Plain, step: Step) {

@@ -1,0 +1,132 @@
+// A plain version of Memory, which keeps a tag for every byte. It's written from the spec, and uses
+// only the package's data types.
+
+import const_memory { BlockId, Byte, Mismatch, Piece, Pointer, Problem, Range, Relocation, Target }
+
+pub data Plain { target: Target, blocks: List<List<Byte>>, freed: List<BlockId> = [] }
+
+pub fn Plain.get(self, at: Pointer, size: Int) -> List<Byte>? {
+  (try @blocks[Int(at.block)].slice(at.offset, at.offset + size)).list()
+}
+
+// Returns false, and changes nothing, if the bytes don't fit.
+pub fn Plain.put(edit self, at: Pointer, bytes: [Byte]) -> Bool {
+  if @get(at, bytes.size) is none { return false }
+  for index, byte in bytes { @blocks[Int(at.block)][at.offset + index] = byte }
+  true
+}
+
+pub fn Plain.pieces_of(self, pointer: Pointer) -> List<Byte> {
+  List.filled_by(@target.pointer_size, index => Byte.piece(Piece { pointer, index: u8(index) }))
+}
+
+pub fn Plain.bytes_of(self, number: u64, size: Int) -> List<Byte> {
+  bytes = List.filled_by(size, index => Byte.number(u8((number >> (8 * index)) & 0xff)))
+  if @target.byte_order is :big { bytes.reversed() } else { bytes }
+}
+
+pub fn Plain.number(self, at: Pointer, size: Int) -> u64? {
+  bytes = try @get(at, size)
+  var number = u64(0)
+  for byte in if @target.byte_order is :big { bytes } else { bytes.reversed() } {
+    :number(digit) = byte else return none
+    number = number * 256 + digit
+  }
+
+  number
+}
+
+pub fn Plain.pointer(self, at: Pointer) -> Pointer? {
+  bytes = try @get(at, @target.pointer_size)
+  :piece(first) = bytes[0] else return none
+  if bytes == @pieces_of(first.pointer) { first.pointer } else { none }
+}
+
+pub fn Plain.why_not_inside(self, at: Pointer, size: Int) -> Problem? {
+  bytes = @blocks.get(Int(at.block)) else return :no_such_block
+  if @freed.has(at.block) { return :freed }
+  if 0 <= at.offset <= at.offset + size <= bytes.size { none } else { :out_of_bounds(bytes.size) }
+}
+
+pub fn Plain.why_not_numbers(self, at: Pointer, size: Int) -> Problem? {
+  if @why_not_inside(at, size) is some(problem) { return problem }
+  if @unset_ranges(at, size).first() is some(range) { return :unset(range) }
+  for offset in at.offset..at.offset + size {
+    if @blocks[Int(at.block)][offset] is :piece(piece) { return :piece_as_number(offset, piece) }
+  }
+
+  none
+}
+
+// Numbers are allowed, since they're read as an address.
+pub fn Plain.why_not_a_pointer(self, at: Pointer) -> Problem? {
+  problem = try @why_not_numbers(at, @target.pointer_size)
+  :piece_as_number(_, first) = problem else return problem
+  for index in 0..@target.pointer_size {
+    offset = at.offset + index
+    expected = Piece { pointer: first.pointer, index: u8(index) }
+    found = @blocks[Int(at.block)][offset]
+    if found != :piece(expected) { return :broken_pointer(Mismatch { offset, expected, found }) }
+  }
+
+  none
+}
+
+pub fn Plain.unset_ranges(self, at: Pointer, size: Int) -> List<Range> {
+  bytes = @blocks[Int(at.block)]
+  var ranges = List<Range>()
+  for offset in at.offset..at.offset + size {
+    if bytes[offset] is not :unset { continue }
+    if offset == at.offset or bytes[offset - 1] is not :unset {
+      ranges.push(Range { offset, size: 0 })
+    }
+
+    ranges[ranges.size - 1].size += 1
+  }
+
+  ranges
+}
+
+pub fn Plain.relocations(self, block: BlockId) -> List<Relocation> {
+  var relocations = List<Relocation>()
+  for offset, byte in @blocks[Int(block)] {
+    if byte is :piece(_) and @pointer(Pointer { block, offset }) is some(pointer) {
+      relocations.push(Relocation { offset, pointer })
+    }
+  }
+
+  relocations
+}
+
+pub fn Plain.why_no_export(self, block: BlockId) -> Problem? {
+  if @why_not_inside(Pointer { block }, 0) is some(problem) { return problem }
+  relocations = @relocations(block)
+  var rest = copy @blocks[Int(block)]
+  for relocation in relocations {
+    rest[relocation.offset..][..@target.pointer_size].fill(:unset)
+  }
+
+  for offset, byte in rest {
+    if byte is :piece(piece) { return :stray_piece(offset, piece) }
+  }
+
+  for Relocation { offset, pointer } in relocations {
+    if @why_not_inside(Pointer { block: pointer.block }, 0) is not none {
+      return :dangling_pointer(offset, pointer)
+    }
+  }
+
+  none
+}
+
+// The blocks that `root` leads to, nearest first. It ends with any block that can't be exported.
+pub fn Plain.reached(self, root: BlockId) -> List<BlockId> {
+  var found: List<BlockId> = [root], done = 0
+  while done < found.size {
+    if @why_no_export(found[done]) is not none { return copy found[..done + 1] }
+    for relocation in @relocations(found[done]) { found.push_unique(relocation.pointer.block) }
+    done += 1
+  }
+
+  found
+}

@@ -1,0 +1,199 @@
+// Compares a Memory with the plain version on long runs, in which blocks of many sizes come and go.
+// Every answer has to be the same, down to the details of a fault.
+
+import const_memory { BlockId, Byte, Fault, Image, Memory, Piece, Pointer, Scalar, Target }
+import sim
+import ./helpers { problem_of }
+import ./plain as plains { Plain }
+
+// A tidy run keeps to aligned places and whole pointers, as most programs do, so its exports get
+// far.
+type Run { memory: Memory, plain: Plain, alignments: List<Int> = [], is_tidy: Bool }
+
+const integers = [Scalar.u8, :u16, :u32, :u64]
+
+fn Run.new(target: Target, is_tidy: Bool) -> Run {
+  Run { memory: Memory(target), plain: Plain { target, blocks: [] }, is_tidy }
+}
+
+fn Run.is_odd(self) -> Bool { not @is_tidy and Sim.below(4) == 0 }
+
+fn Run.any_size(self) -> Int {
+  if @is_odd() { return Sim.below(sim.one_of([10, 70, 300])) }
+  8 * sim.one_of([0, 1, 2, 3, 4, 4, 8, 9, 16, 17, 32, 33, 70])
+}
+
+// It's usually a recent block, so that steps often meet.
+fn Run.any_block(self) -> BlockId {
+  count = @plain.blocks.size
+  BlockId(if Sim.below(8) == 0 { Sim.below(count + 2) - 1 } else { count - 1 - Sim.below(4) })
+}
+
+fn Run.any_place(self) -> Pointer {
+  block = @any_block()
+  size = @plain.blocks.get(Int(block))?.size else 0
+  offset = Sim.below(sim.one_of([size, min(size, 32)]) + 1)
+  Pointer { block, offset: if @is_odd() { offset - 1 } else { offset / 8 * 8 } }
+}
+
+// Some are on each side of a power of two, where a compact form would run out of bits.
+fn Run.any_pointer(self) -> Pointer {
+  if @is_tidy {
+    return Pointer { block: BlockId(Sim.below(@plain.blocks.size)), offset: 1 }
+  }
+
+  edge = sim.one_of([1, -1]) * (1 << (24 + Sim.below(10))) - Sim.below(2)
+  match Sim.below(8) {
+    0 => Pointer { block: BlockId(edge) }
+    1 if @plain.target.can_span(edge) => Pointer { block: @any_block(), offset: edge }
+    else => Pointer { block: @any_block(), offset: Sim.below(3) - 1 }
+  }
+}
+
+fn Run.any_byte(self) -> Byte {
+  index = u8(Sim.below(@plain.target.pointer_size))
+  if @is_odd() { return :piece(Piece { pointer: @any_pointer(), index }) }
+  sim.one_of([Byte.unset, :number(0), :number(index + 1), :number(0xff)])
+}
+
+fn Run.allocate(edit self) {
+  (size, alignment) = (@any_size(), 1 << sim.one_of([0, 3, 12, 62]))
+  expect @memory.allocate(size, alignment) == Pointer { block: BlockId(@plain.blocks.size) }
+  @plain.blocks.push(List.filled(size, Byte.unset))
+  @alignments.push(alignment)
+}
+
+fn Run.free(edit self, block: BlockId) {
+  problem = @plain.why_not_inside(Pointer { block }, 0)
+  expect problem_of(() => @memory.free(block)) == problem
+  if problem is none { @plain.freed.push(block) }
+}
+
+// Expects a call to leave `bytes` at `at`, if they fit there.
+fn Run.expect_write(edit self, at: Pointer, bytes: [Byte], call: fn(edit Memory) fails Fault) {
+  problem = @plain.why_not_inside(at, bytes.size)
+  expect problem_of(() => call(edit @memory)) == problem
+  if problem is none { expect @plain.put(at, bytes) }
+}
+
+fn Run.copy_bytes(edit self, to: Pointer, from: Pointer, size: Int) {
+  if @plain.why_not_inside(from, size) is some(problem) {
+    expect problem_of(() => @memory.copy_bytes(to, from, size)) == problem
+  } else if @plain.get(from, size) is some(saved) {
+    @expect_write(to, saved, (edit memory) => memory.copy_bytes(to, from, size))
+  }
+}
+
+fn Run.copy_each_byte(edit self, to: Pointer, from: Pointer, size: Int) {
+  for index in 0..size {
+    byte = @memory.read_byte(from.plus(index)) catch _ { return }
+    @expect_write(to.plus(index), [byte], (edit memory) => memory.write_byte(to.plus(index), byte))
+    if not @is_tidy and Sim.below(4) == 0 { @expect_same_reads(to) }
+  }
+}
+
+fn Run.step(edit self) {
+  at = @any_place()
+  match Sim.below(16) {
+    0 => @allocate()
+    1 => if not @is_tidy or Sim.below(8) == 0 { @free(at.block) }
+    2..=5 => {
+      pointer = @any_pointer()
+      pieces = @plain.pieces_of(pointer)
+      @expect_write(at, pieces, (edit memory) => memory.write(at, :pointer, :pointer(pointer)))
+    }
+    6 | 7 => {
+      scalar = if @is_tidy { Scalar.u64 } else { sim.one_of(integers) }
+      size = scalar.size(@plain.target)
+      number = sim.one_of([u64(0), 0x0807_0605_0403_0201, u64.max_value()]) >> (64 - 8 * size)
+      bytes = @plain.bytes_of(number, size)
+      @expect_write(at, bytes, (edit memory) => memory.write(at, scalar, :int(number)))
+    }
+    8 => {
+      numbers = List.filled_by(@any_size(), index => u8.wrap(255 - 7 * index))
+      bytes = numbers.map(number => Byte.number(number))
+      @expect_write(at, bytes, (edit memory) => memory.write_bytes(at, numbers))
+    }
+    9 => {
+      (size, byte) = (@any_size(), @any_byte())
+      @expect_write(at, List.filled(size, byte), (edit memory) => memory.fill(at, size, byte))
+    }
+    10..=13 => @copy_bytes(at, @any_place(), @any_size())
+    else => @copy_each_byte(at, @any_place(), if @is_tidy { 16 } else { Sim.below(20) })
+  }
+
+  @expect_same_reads(at)
+}
+
+fn Run.expect_same_reads(self, at: Pointer) {
+  scalar = sim.one_of(integers)
+  size = scalar.size(@plain.target)
+  problem = @plain.why_not_numbers(at, size)
+  expect problem_of(() => @memory.read(at, scalar)) == problem
+  if problem is none {
+    expect @plain.number(at, size) is some(n) and @memory.read(at, scalar) == :int(n)
+  }
+
+  expect problem_of(() => @memory.read(at, :pointer)) == @plain.why_not_a_pointer(at)
+  if @plain.why_not_inside(at, 0) is none and @plain.pointer(at) is some(pointer) {
+    expect @memory.read(at, :pointer) == :pointer(pointer)
+  }
+
+  length = @any_size()
+  expect problem_of(() => @memory.read_bytes(at, length).size) == @plain.why_not_numbers(at, length)
+  if @plain.why_not_numbers(at, length) is none {
+    expect @memory.read_bytes(at, length).map(n => Byte.number(n)) == @plain.get(at, length)
+  }
+}
+
+fn Run.expected_image(self, block: BlockId) -> Image {
+  bytes = @plain.blocks[Int(block)]
+  Image {
+    block,
+    alignment: @alignments[Int(block)],
+    bytes: bytes.map(byte => if byte is :number(number) { number } else { 0 }),
+    relocations: @plain.relocations(block),
+    unset: @plain.unset_ranges(Pointer { block }, bytes.size),
+  }
+}
+
+fn Run.expect_same_block(self, block: BlockId) {
+  problem = @plain.why_no_export(block)
+  expect problem_of(() => @memory.export_block(block)) == problem
+  if problem is none { expect @memory.export_block(block) == @expected_image(block) }
+  if problem is some(:freed) {
+    expect @memory.size_of(block) is none
+    return
+  }
+
+  bytes = @plain.blocks[Int(block)]
+  expect @memory.size_of(block) == bytes.size
+  expect @memory.unset_ranges(block) == @plain.unset_ranges(Pointer { block }, bytes.size)
+  expect List.filled_by(bytes.size, offset => @memory.read_byte(Pointer { block, offset })) == bytes
+}
+
+fn Run.expect_same_exports(self, root: BlockId) {
+  reached = @plain.reached(root)
+  last = reached[reached.size - 1]
+  images = @memory.export_reachable(root) catch fault {
+    expect fault.problem == @plain.why_no_export(last) and fault.at == Pointer { block: last }
+    expect fault.size == (@memory.size_of(last) else 0)
+    return
+  }
+
+  expect @plain.why_no_export(last) is none
+  expect images == reached.map(block => @expected_image(block))
+}
+
+test "a Memory agrees with the plain version on long runs" (
+  is_usual: Bool,
+  target: Target,
+  is_tidy: Bool,
+  steps: u8,
+) {
+  var run = Run(if is_usual { Target {} } else { target }, is_tidy)
+  for _ in 0..4 { run.allocate() }
+  for _ in 0..steps { run.step() }
+  for block in 0..run.plain.blocks.size { run.expect_same_block(BlockId(block)) }
+  for _ in 0..3 { run.expect_same_exports(run.any_block()) }
+}
