@@ -13,7 +13,7 @@ import ./internals/image as exports { image_of }
 import ./internals/layout as layouts
 import ./internals/place as places
 import ./internals/pointer as pointers
-import ./internals/scalar as scalars { load_bits }
+import ./internals/scalar as scalars
 import ./internals/target as targets
 
 pub type Alignment = targets.Alignment
@@ -51,8 +51,8 @@ pub fn Memory.new(target: Target = Target {}) -> Memory { Memory { target, block
 // Adds a block whose bytes are all unset, and returns a pointer to its start. An empty block can
 // stand for a function or an outside symbol. The alignment is only passed on to the block's export.
 pub fn Memory.allocate(edit self, size: Size, alignment: Alignment = 1) -> Pointer fails TooLarge {
-  claim succeeds == @target.can_span(size)
-  claim if succeeds {
+  tested claim succeeds == @target.can_span(size)
+  tested claim if succeeds {
     @holds(result, size) and @is_same_outside(old self, result, size) and every i in 0..size {
       (old self).content(result, i) is none and @content(result, i) == :unset
     }
@@ -77,30 +77,33 @@ pub fn Memory.free(edit self, block: BlockId) fails Fault {
 // Returns none unless the block is allocated now.
 pub fn Memory.size_of(self, block: BlockId) -> Size? {
   slot = try @blocks.get(Int(block))
-  (try slot).size()
+  (try slot).size
 }
 
 pub fn Memory.load(self, place: Place) -> Value fails Fault {
-  claim if succeeds and result is not :pointer(_) { @has_numbers(place.at, place.layout.size) }
-  claim if succeeds and result is :pointer(pointer) { @spells(place.at, pointer) }
+  tested claim if succeeds and result is not :pointer(_) {
+    @has_numbers(place.at, place.layout.size)
+  }
+
+  tested claim if succeeds and result is :pointer(pointer) { @spells(place.at, pointer) }
 
   @read(place.at, @scalar_of(place))
 }
 
 // Only the place's own bytes change, so the rest of a union keeps what it had.
 pub fn Memory.store(edit self, place: Place, value: Value) fails Fault {
-  claim @is_same_outside(old self, place.at, place.layout.size)
+  tested claim @is_same_outside(old self, place.at, place.layout.size)
 
   @write(place.at, @scalar_of(place), value)
 }
 
 // Copies a whole value with its padding. The places may overlap, but have to be the same size.
 pub fn Memory.assign(edit self, to: Place, from: Place) fails Fault {
-  claim if succeeds {
+  tested claim if succeeds {
     every i in 0..to.layout.size { @content(to.at, i) == (old self).content(from.at, i) }
   }
 
-  claim @is_same_outside(old self, to.at, to.layout.size)
+  tested claim @is_same_outside(old self, to.at, to.layout.size)
 
   size = to.layout.size
   if from.layout.size != size {
@@ -113,20 +116,19 @@ pub fn Memory.assign(edit self, to: Place, from: Place) fails Fault {
 // Reads the bytes as the given type, whatever type wrote them. They don't have to be aligned.
 pub fn Memory.read(self, at: Pointer, scalar: Scalar) -> Value fails Fault {
   // A value comes from numbers alone, or from all the pieces of one pointer in order.
-  claim if succeeds and result is not :pointer(_) { @has_numbers(at, scalar.size(@target)) }
-  claim every pointer: Pointer {
+  tested claim if succeeds and result is not :pointer(_) { @has_numbers(at, scalar.size(@target)) }
+  tested claim every pointer: Pointer {
     (succeeds and result is :pointer(found) and found == pointer)
       == (scalar is :pointer and @spells(at, pointer))
   }
 
-  claim if scalar is not :bool and @has_numbers(at, scalar.size(@target)) { succeeds }
+  tested claim if scalar is not :bool and @has_numbers(at, scalar.size(@target)) { succeeds }
 
   size = scalar.size(@target)
   offset = @locate(at, size)
   block = @block(at.block)
-  if block.numbers(offset, offset + size) is some(bytes) {
-    return scalar.decode(load_bits(bytes, @target.byte_order))
-      else fail Fault { at, size, problem: :not_a_bool(bytes[0]) }
+  if block.bits(offset, size, @target.byte_order) is some(bits) {
+    return scalar.decode(bits) else fail Fault { at, size, problem: :not_a_bool(u8.wrap(bits)) }
   }
 
   if scalar is not :pointer {
@@ -140,9 +142,9 @@ pub fn Memory.read(self, at: Pointer, scalar: Scalar) -> Value fails Fault {
 
 // An integer that's out of range is refused and not wrapped, since wrapping is the language's rule.
 pub fn Memory.write(edit self, at: Pointer, scalar: Scalar, value: Value) fails Fault {
-  claim if succeeds and value is :pointer(pointer) { @spells(at, pointer) }
-  claim if succeeds and value is not :pointer(_) { @has_numbers(at, scalar.size(@target)) }
-  claim @is_same_outside(old self, at, scalar.size(@target))
+  tested claim if succeeds and value is :pointer(pointer) { @spells(at, pointer) }
+  tested claim if succeeds and value is not :pointer(_) { @has_numbers(at, scalar.size(@target)) }
+  tested claim @is_same_outside(old self, at, scalar.size(@target))
 
   size = scalar.size(@target)
   offset = @locate(at, size)
@@ -157,29 +159,32 @@ pub fn Memory.write(edit self, at: Pointer, scalar: Scalar, value: Value) fails 
 
 // Returns whatever the byte is, so that an evaluator can move it as C's `unsigned char` would.
 pub fn Memory.read_byte(self, at: Pointer) -> Byte fails Fault {
-  claim succeeds == @holds(at, 1)
-  claim if succeeds { @content(at, 0) == result }
+  tested claim succeeds == @holds(at, 1)
+  tested claim if succeeds { @content(at, 0) == result }
 
   offset = @locate(at, 1)
   @block(at.block).byte(offset)
 }
 
 pub fn Memory.write_byte(edit self, at: Pointer, byte: Byte) fails Fault {
-  claim succeeds == ((old self).holds(at, 1) and @target.has_byte(byte))
-  claim if succeeds { @content(at, 0) == byte }
-  claim @is_same_outside(old self, at, 1)
+  tested claim succeeds == ((old self).holds(at, 1) and @target.has_byte(byte))
+  tested claim if succeeds { @content(at, 0) == byte }
+  tested claim @is_same_outside(old self, at, 1)
 
-  @fill(at, 1, byte)
+  offset = @locate(at, 1)
+  if not @target.has_byte(byte) { fail Fault { at, size: 1, problem: :does_not_fit(:pointer) } }
+
+  @block(at.block).write_byte(offset, byte)
 }
 
 // Like memset. To mark bytes as unset again, pass `:unset`.
 pub fn Memory.fill(edit self, at: Pointer, size: Int, byte: Byte) fails Fault {
-  claim succeeds == ((old self).holds(at, size) and @target.has_byte(byte))
-  claim if succeeds {
+  tested claim succeeds == ((old self).holds(at, size) and @target.has_byte(byte))
+  tested claim if succeeds {
     every i in 0..size { @content(at, i) == byte }
   }
 
-  claim @is_same_outside(old self, at, size)
+  tested claim @is_same_outside(old self, at, size)
 
   offset = @locate(at, size)
   if not @target.has_byte(byte) { fail Fault { at, size, problem: :does_not_fit(:pointer) } }
@@ -189,8 +194,8 @@ pub fn Memory.fill(edit self, at: Pointer, size: Int, byte: Byte) fails Fault {
 
 // Borrows bytes that all have to be numbers.
 pub fn Memory.read_bytes(self, at: Pointer, size: Int) -> [u8] fails Fault {
-  claim succeeds == (@holds(at, size) and @has_numbers(at, size))
-  claim if succeeds {
+  tested claim succeeds == (@holds(at, size) and @has_numbers(at, size))
+  tested claim if succeeds {
     result.size == size and every i, number in result { @content(at, i) == :number(number) }
   }
 
@@ -201,12 +206,12 @@ pub fn Memory.read_bytes(self, at: Pointer, size: Int) -> [u8] fails Fault {
 }
 
 pub fn Memory.write_bytes(edit self, at: Pointer, bytes: [u8]) fails Fault {
-  claim succeeds == (old self).holds(at, bytes.size)
-  claim if succeeds {
+  tested claim succeeds == (old self).holds(at, bytes.size)
+  tested claim if succeeds {
     every i, number in bytes { @content(at, i) == :number(number) }
   }
 
-  claim @is_same_outside(old self, at, bytes.size)
+  tested claim @is_same_outside(old self, at, bytes.size)
 
   offset = @locate(at, bytes.size)
   @block(at.block).write_numbers(offset, bytes)
@@ -214,12 +219,12 @@ pub fn Memory.write_bytes(edit self, at: Pointer, bytes: [u8]) fails Fault {
 
 // Like memmove: the ranges may overlap. Unset bytes and pieces of pointers stay what they were.
 pub fn Memory.copy_bytes(edit self, to: Pointer, from: Pointer, size: Int) fails Fault {
-  claim succeeds == ((old self).holds(from, size) and (old self).holds(to, size))
-  claim if succeeds {
+  tested claim succeeds == ((old self).holds(from, size) and (old self).holds(to, size))
+  tested claim if succeeds {
     every i in 0..size { @content(to, i) == (old self).content(from, i) }
   }
 
-  claim @is_same_outside(old self, to, size)
+  tested claim @is_same_outside(old self, to, size)
 
   from_offset = @locate(from, size)
   to_offset = @locate(to, size)
@@ -244,14 +249,14 @@ pub fn Memory.unset_ranges(self, block: BlockId) -> List<Range> fails Fault {
 // isn't part of a whole pointer, or a pointer to a block that has been freed.
 pub fn Memory.export_block(self, block: BlockId) -> Image fails Fault {
   // Each relocation is a whole pointer to a live block, and no piece is left out.
-  claim if succeeds {
+  tested claim if succeeds {
     every relocation in result.relocations {
       @spells(Pointer { block, offset: relocation.offset }, relocation.pointer)
         and @size_of(relocation.pointer.block) is not none
     }
   }
 
-  claim if succeeds {
+  tested claim if succeeds {
     every i: Int {
       @content(Pointer { block }, i) is not some(:piece(_))
         or any relocation in result.relocations {
@@ -298,13 +303,13 @@ fn Memory.scalar_of(self, place: Place) -> Scalar fails Fault {
 
 // Checks that an access is inside a live block, and returns its offset there.
 fn Memory.locate(self, at: Pointer, size: Int) -> Size fails Fault {
-  claim succeeds == @holds(at, size)
-  claim if succeeds { result == at.offset }
+  tested claim succeeds == @holds(at, size)
+  tested claim if succeeds { result == at.offset }
 
   slot = @blocks.get(Int(at.block)) else fail Fault { at, size, problem: :no_such_block }
   block = slot else fail Fault { at, size, problem: :freed }
-  if size < 0 or at.offset < 0 or at.offset > block.size() - size {
-    fail Fault { at, size, problem: :out_of_bounds(block.size()) }
+  if size < 0 or at.offset < 0 or at.offset > block.size - size {
+    fail Fault { at, size, problem: :out_of_bounds(block.size) }
   }
 
   at.offset
@@ -316,7 +321,7 @@ fn Memory.block(self, id: BlockId) -> edit Block {
 }
 
 fn why_not_numbers(block: Block, start: Size, end: Size) -> Problem {
-  require end <= block.size()
+  require end <= block.size
 
   if block.first_unset(start, end) is some(range) { return :unset(range) }
   (offset, piece) = block.first_piece(start, end) else panic("the bytes are all numbers")
@@ -325,7 +330,7 @@ fn why_not_numbers(block: Block, start: Size, end: Size) -> Problem {
 
 // The first piece is taken to say which pointer was meant.
 fn why_not_a_pointer(block: Block, start: Size, end: Size) -> Problem {
-  require end <= block.size(), end - start <= 8
+  require end <= block.size, end - start <= 8
 
   if block.first_unset(start, end) is some(range) { return :unset(range) }
   (_, first) = block.first_piece(start, end) else panic("the bytes are all numbers")
@@ -349,7 +354,7 @@ pub spec fn Memory.content(self, at: Pointer, index: Int) -> Byte? {
 // Whether the `size` bytes at `at` are inside a live block.
 pub spec fn Memory.holds(self, at: Pointer, size: Int) -> Bool {
   @blocks.get(Int(at.block)) is some(some(block))
-    and 0 <= at.offset <= at.offset + size <= block.size()
+    and 0 <= at.offset <= at.offset + size <= block.size
 }
 
 pub spec fn Memory.has_numbers(self, at: Pointer, size: Int) -> Bool {

@@ -1,27 +1,39 @@
 // One block of bytes, each of which is unset, a number, or a piece of a pointer. The raw bytes are
 // private, so no other module can mistake what's left in an unset byte for a number.
+//
+// The bytes are grouped in cells of 8. A cell with no numbers may be *packed*: it then holds the
+// first pieces of one pointer, usually all of them, and its other bytes are unset. Any other piece
+// is *loose*, and is kept in the table. So most reads, writes and copies only touch their own
+// cells.
 
-import ./bits { low_bits }
-import ./mask { Mask }
-import ./pieces { Pieces, SavedShare, saved_holder }
+import hint
+import ./bitmap { bits_in_cell, cell_size, has_all, next_gap, put_range, set_range, shifted }
+import ./bits { line_size, low_bits }
+import ./packed { cut_to, is_packed, is_whole, pack, piece_count, pointer_in }
+import ./pieces { Pieces, SavedShare }
 import ./pointer { Byte, Piece, Pointer, Range }
-import ./scalar { store_bits }
+import ./scalar { load_bits, store_bits }
 import ./target { Alignment, ByteOrder }
 
-// Where there's a piece, `bytes` has its index.
-pub type Block { pub readonly alignment: Alignment, bytes: List<u8>, unset: Mask, pieces: Pieces }
-  // No byte is both unset and a piece.
-  claim every at: Int { not @unset.contains(at) or @pieces.holder(at) is none }
+// `is_number` has a bit for each byte. Outside a packed cell, `bytes` has 0 for an unset byte, and
+// a loose piece's index plus 1. So fresh memory is unset, and no such cell looks packed.
+pub type Block {
+  pub readonly alignment: Alignment,
+  pub readonly size: Size,
+  bytes: List<u8>,
+  is_number: List<u8>,
+  loose: Pieces,
+}
 
 // What a range holds besides its raw bytes. For plain numbers it's empty, and isn't allocated.
-type Marks { unset: Mask, pieces: List<SavedShare> }
+type Marks { is_number: List<u8> = [], loose: List<SavedShare> = [], cuts: List<Cut> = [] }
+
+// The bytes `first..end` of a packed cell, which a copy can't move as a whole. They go at `offset`.
+type Cut { offset: Size, word: u64, first: u8, end: u8 }
 
 // What a byte is. The claims are written in terms of this, which is never compiled.
 pub spec fn Block.content(self, at: Int) -> Byte? {
-  raw = try @bytes.get(at)
-  if @unset.contains(at) { return :unset }
-  pointer = @pieces.holder(at) else return :number(raw)
-  :piece(Piece { pointer, index: raw })
+  if 0 <= at < @size { @byte(at) } else { none }
 }
 
 // Whether the `width` bytes at `at` are the pieces of `pointer`, in order.
@@ -35,66 +47,136 @@ pub spec fn is_piece(byte: Byte?, pointer: Pointer, index: Int) -> Bool {
 
 // Whether a block is as it was, apart from the bytes in start..end.
 pub spec fn Block.is_same_outside(self, before: Block, start: Int, end: Int) -> Bool {
-  @size() == before.size() and every i: Int { start <= i < end or @content(i) == before.content(i) }
+  @size == before.size
+    and every i in 0..@size { start <= i < end or @content(i) == before.content(i) }
 }
 
 pub fn Block.new(size: Size, alignment: Alignment = 1) -> Block {
-  claim result.size() == size
-  claim every i in 0..size { result.content(i) == :unset }
+  claim result.size == size
+  tested claim every i in 0..size { result.content(i) == :unset }
 
-  var unset = Mask()
-  unset.add_range(0, size)
-  Block { alignment, bytes: List.filled(size, u8(0)), unset, pieces: Pieces() }
+  cells = size.ceil_div(cell_size)
+  bytes = List.filled(cells * cell_size, u8(0))
+  Block { alignment, size, bytes, is_number: List.filled(cells, u8(0)), loose: Pieces() }
 }
 
-pub fn Block.size(self) -> Size { @bytes.size }
+inline fn Block.word(self, cell: Size) -> u64 { @bytes.load_le64(cell * cell_size) }
 
-pub fn Block.byte(self, at: Size) -> Byte {
-  require at < @size()
-  claim result == @content(at)
+inline fn Block.set_word(edit self, cell: Size, word: u64) {
+  @bytes.store_le64(cell * cell_size, word)
+}
 
-  if @unset.has(at) { return :unset }
-  pointer = @pieces.owner(at) else return :number(@bytes[at])
-  :piece(Piece { pointer, index: @bytes[at] })
+inline fn Block.has_packed(self, cell: Size) -> Bool {
+  @is_number[cell] == 0 and is_packed(@word(cell))
+}
+
+// Which bytes of a cell are pieces.
+inline fn Block.piece_bits(self, cell: Size) -> u8 {
+  if @has_packed(cell) { return u8.wrap(low_bits(piece_count(@word(cell)))) }
+  u8.wrap(@loose.present.line(cell / 8) >> (cell % 8 * 8))
+}
+
+inline fn Block.unset_bits(self, cell: Size) -> u8 { ~(@is_number[cell] | @piece_bits(cell)) }
+
+pub inline fn Block.byte(self, at: Size) -> Byte {
+  require at < @size
+
+  (cell, index) = (at / cell_size, at % cell_size)
+  if (@is_number[cell] >> index) & 1 == 1 { return :number(@bytes[at]) }
+  if @has_packed(cell) {
+    word = @word(cell)
+    if index >= piece_count(word) { return :unset }
+    return :piece(Piece { pointer: pointer_in(word), index: u8(index) })
+  }
+
+  raw = @bytes[at]
+  if raw == 0 { return :unset }
+  :piece(Piece { pointer: @loose_owner(at), index: raw - 1 })
+}
+
+fn Block.loose_owner(self, at: Size) -> Pointer {
+  hint.no_inline()
+  @loose.owner(at) else panic("a loose piece is in the table")
 }
 
 // The bytes in start..end, if they're all numbers.
 pub fn Block.numbers(self, start: Size, end: Size) -> [u8]? {
-  require start <= end <= @size()
-  claim (result is not none) == every i in start..end { @content(i) is some(:number(_)) }
-  claim if result is some(numbers) {
+  require start <= end <= @size
+  tested claim (result is not none) == every i in start..end { @content(i) is some(:number(_)) }
+  tested claim if result is some(numbers) {
     numbers.size == end - start
       and every i in start..end { @content(i) == :number(numbers[i - start]) }
   }
 
-  if @unset.first_in(start, end) is not none { return none }
-  if @pieces.present.first_in(start, end) is not none { return none }
-  @bytes[start..end]
+  if has_all(@is_number, start, end) { @bytes[start..end] } else { none }
+}
+
+// The number in the `size` bytes at `at`, if they're all numbers.
+pub inline fn Block.bits(self, at: Size, size: Size, order: ByteOrder) -> u64? {
+  require size is 1 | 2 | 4 | 8, at + size <= @size
+
+  (cell, index) = (at / cell_size, at % cell_size)
+  if index + size > cell_size { return @bits_across_cells(at, size, order) }
+  wanted = (u64(1) << size) - 1
+  if (u64(@is_number[cell]) >> index) & wanted != wanted { return none }
+  spare = 64 - 8 * size
+  top = (@word(cell) >> (8 * index)) <<% spare
+  if order is :little { top >> spare } else { top.swap_bytes() }
+}
+
+fn Block.bits_across_cells(self, at: Size, size: Size, order: ByteOrder) -> u64? {
+  require size is 1 | 2 | 4 | 8, at + size <= @size
+
+  hint.no_inline()
+  load_bits(try @numbers(at, at + size), order)
 }
 
 // The first piece in start..end, with its offset.
 pub fn Block.first_piece(self, start: Size, end: Size) -> (Size, Piece)? {
-  require end <= @size()
-  claim if result is some((at, piece)) { start <= at < end and @content(at) == :piece(piece) }
-  claim every i in start..(result?.0 else end) { @content(i) is not some(:piece(_)) }
+  require end <= @size
+  tested claim if result is some((at, piece)) {
+    start <= at < end and @content(at) == :piece(piece)
+  }
 
-  at = try @pieces.present.first_in(start, end)
-  (at, Piece { pointer: try @pieces.owner(at), index: @bytes[at] })
+  tested claim every i in start..(result?.0 else end) { @content(i) is not some(:piece(_)) }
+
+  at = try @first_where(start, end, cell => @piece_bits(cell))
+  :piece(piece) = @byte(at) else panic("the byte is a piece")
+  (at, piece)
 }
 
 // The first run of unset bytes in start..end.
 pub fn Block.first_unset(self, start: Size, end: Size) -> Range? {
-  claim if result is some(range) { start <= range.offset < range.offset + range.size <= end }
+  tested claim if result is some(range) { start <= range.offset < range.offset + range.size <= end }
 
-  offset = try @unset.first_in(start, end)
-  Range { offset, size: @unset.run_end(offset, end) - offset }
+  offset = try @first_where(start, end, cell => @unset_bits(cell))
+  for cell in offset / cell_size..end.ceil_div(cell_size) {
+    others = ~@unset_bits(cell) & bits_in_cell(cell, offset, end)
+    if others != 0 {
+      return Range { offset, size: cell * cell_size + others.trailing_zeros() - offset }
+    }
+  }
+
+  Range { offset, size: end - offset }
+}
+
+// The first byte in start..end that `bits_of` its cell has. It's never a number.
+inline fn Block.first_where(self, start: Size, end: Size, bits_of: fn(Size) -> u8) -> Size? {
+  if start >= end { return none }
+  cells = end.ceil_div(cell_size)
+  var cell = next_gap(@is_number, start / cell_size, cells)
+  while cell < cells {
+    found = bits_of(cell) & bits_in_cell(cell, start, end)
+    if found != 0 { return cell * cell_size + found.trailing_zeros() }
+    cell = next_gap(@is_number, cell + 1, cells)
+  }
+
+  none
 }
 
 pub fn Block.unset_ranges(self) -> List<Range> {
   var ranges = List<Range>(), at: Size = 0
-  while @first_unset(at, @size()) is some(range) {
-    decreases @size() - at
-
+  while @first_unset(at, @size) is some(range) {
     ranges.push(range)
     at = range.offset + range.size
   }
@@ -102,133 +184,282 @@ pub fn Block.unset_ranges(self) -> List<Range> {
   ranges
 }
 
-// All the bytes, with a zero for each that isn't a number, so that nothing stale shows through.
+// All the bytes, with a zero for each that isn't a number.
 pub fn Block.numbers_or_zeros(self) -> List<u8> {
   var bytes = copy @bytes
-  zero_where(edit bytes, @unset)
-  zero_where(edit bytes, @pieces.present)
+  cells = @is_number.size
+  var cell = next_gap(@is_number, 0, cells)
+  while cell < cells {
+    bytes.store_le64(cell * cell_size, @word(cell) & byte_masks[@is_number[cell]])
+    cell = next_gap(@is_number, cell + 1, cells)
+  }
+
+  bytes.truncate(@size)
   bytes
 }
 
-fn zero_where(edit bytes: [u8], mask: Mask) {
-  var at: Size = 0
-  while mask.first_in(at, bytes.size) is some(start) {
-    decreases bytes.size - at
-
-    at = mask.run_end(start, bytes.size)
-    bytes[start..at].fill(0)
-  }
-}
+// For the bits of a cell, a word with ones in those bytes.
+const byte_masks: List<u64> = List.filled_by(256, bits => {
+  List.filled_by(8, i => if (bits >> i) & 1 == 1 { u8(0xff) } else { 0 }).load_le64(0)
+})
 
 // The pointer at `at`, if all of its pieces are there, in order.
-pub fn Block.pointer(self, at: Size, width: Size) -> Pointer? {
-  require 1 <= width <= 8, at + width <= @size()
-  claim every pointer: Pointer { (result == pointer) == @spells(at, width, pointer) }
-
-  for index in 0..width {
-    if @bytes[at + index] != index { return none }
+pub inline fn Block.pointer(self, at: Size, width: Size) -> Pointer? {
+  require 1 <= width <= 8, at + width <= @size
+  tested claim if result is some(pointer) { @spells(at, width, pointer) }
+  tested claim if @content(at) is some(:piece(piece)) and @spells(at, width, piece.pointer) {
+    result is not none
   }
 
-  @pieces.sole_owner(at, at + width)
+  cell = at / cell_size
+  if @has_packed(cell) {
+    word = @word(cell)
+    return if at % cell_size == 0 and width <= piece_count(word) { pointer_in(word) } else { none }
+  }
+
+  if @bytes[at] != 1 { return none }
+  @loose_pointer(at, width)
 }
 
-pub fn Block.write_pointer(edit self, at: Size, width: Size, pointer: Pointer) {
-  require 1 <= width <= 8, at + width <= @size()
-  claim @spells(at, width, pointer) and @is_same_outside(old self, at, at + width)
+fn Block.loose_pointer(self, at: Size, width: Size) -> Pointer? {
+  require 1 <= width <= 8, at + width <= @size
 
-  for index in 0..width { @bytes[at + index] = u8(index) }
-  @unset.remove_range(at, at + width)
-  @pieces.put(at, low_bits(width), pointer)
+  hint.no_inline()
+  for index in 0..width {
+    if @bytes[at + index] != index + 1 { return none }
+  }
+
+  @loose.sole_owner(at, at + width)
+}
+
+pub inline fn Block.write_pointer(edit self, at: Size, width: Size, pointer: Pointer) {
+  require 1 <= width <= 8, at + width <= @size
+  tested claim @spells(at, width, pointer) and @is_same_outside(old self, at, at + width)
+
+  if width == cell_size and at % cell_size == 0 and pack(pointer) is some(word) {
+    if @has_loose_near(at) { @erase_loose(at, at + width) }
+    @set_word(at / cell_size, word)
+    @is_number[at / cell_size] = 0
+  } else {
+    @write_loose_pointer(at, width, pointer)
+  }
+}
+
+fn Block.write_loose_pointer(edit self, at: Size, width: Size, pointer: Pointer) {
+  require 1 <= width <= 8, at + width <= @size
+
+  hint.no_inline()
+  @unpack_edges(at, at + width)
+  for index in 0..width { @bytes[at + index] = u8(index + 1) }
+  set_range(edit @is_number, at, at + width, false)
+  @loose.put(at, low_bits(width), pointer)
 }
 
 pub fn Block.write_numbers(edit self, at: Size, numbers: [u8]) {
-  require at + numbers.size <= @size()
-  claim every i in at..at + numbers.size { @content(i) == :number(numbers[i - at]) }
-  claim @is_same_outside(old self, at, at + numbers.size)
+  require at + numbers.size <= @size
+  tested claim every i in at..at + numbers.size { @content(i) == :number(numbers[i - at]) }
+  tested claim @is_same_outside(old self, at, at + numbers.size)
 
-  @bytes[at..at + numbers.size].copy_from(numbers)
-  @clear_marks(at, at + numbers.size)
+  end = at + numbers.size
+  @make_way(at, end)
+  @bytes[at..end].copy_from(numbers)
+  set_range(edit @is_number, at, end, true)
 }
 
-pub fn Block.write_bits(edit self, at: Size, size: Size, bits: u64, order: ByteOrder) {
-  require size is 1 | 2 | 4 | 8, at + size <= @size()
-  claim every i in at..at + size { @content(i) is some(:number(_)) }
-  claim @is_same_outside(old self, at, at + size)
+// Writes as many of the low bits as fit.
+pub inline fn Block.write_bits(edit self, at: Size, size: Size, bits: u64, order: ByteOrder) {
+  require size is 1 | 2 | 4 | 8, at + size <= @size
+  tested claim every i in at..at + size { @content(i) is some(:number(_)) }
+  tested claim @is_same_outside(old self, at, at + size)
 
+  (cell, index) = (at / cell_size, at % cell_size)
+  if index + size > cell_size or @has_loose_near(at) or (size < cell_size and @has_packed(cell)) {
+    return @write_bits_with_care(at, size, bits, order)
+  }
+
+  spare = 64 - 8 * size
+  low = if order is :little { bits } else { bits.swap_bytes() >> spare }
+  wanted = (u64.max_value() >> spare) <<% (8 * index)
+  @set_word(cell, (@word(cell) & ~wanted) | ((low <<% (8 * index)) & wanted))
+  @is_number[cell] |= u8.wrap(((1 << size) - 1) << index)
+}
+
+fn Block.write_bits_with_care(edit self, at: Size, size: Size, bits: u64, order: ByteOrder) {
+  require size is 1 | 2 | 4 | 8, at + size <= @size
+
+  hint.no_inline()
+  @make_way(at, at + size)
   store_bits(edit @bytes[at..at + size], bits, order)
-  @clear_marks(at, at + size)
+  set_range(edit @is_number, at, at + size, true)
+}
+
+pub inline fn Block.write_byte(edit self, at: Size, byte: Byte) {
+  require at < @size
+  tested claim @content(at) == byte and @is_same_outside(old self, at, at + 1)
+
+  match byte {
+    :number(number) => return @write_bits(at, 1, number, :little)
+    :unset => if @byte(at) is :unset { return }
+    :piece(piece) => if @extend_packed(at, piece) { return }
+  }
+
+  @fill(at, at + 1, byte)
+}
+
+// Adds a piece that begins an empty cell, or that comes next in a packed one. So a pointer that's
+// copied byte by byte doesn't need the table. Returns false for any other piece.
+inline fn Block.extend_packed(edit self, at: Size, piece: Piece) -> Bool {
+  (cell, index) = (at / cell_size, at % cell_size)
+  whole = pack(piece.pointer) else return false
+  before = if index == 0 { 0 } else { cut_to(whole, index) }
+  if piece.index != index or @is_number[cell] != 0 or @word(cell) != before { return false }
+  @set_word(cell, cut_to(whole, index + 1))
+  true
 }
 
 pub fn Block.fill(edit self, start: Size, end: Size, byte: Byte) {
-  require start <= end <= @size()
-  claim every i in start..end { @content(i) == byte }
-  claim @is_same_outside(old self, start, end)
+  require start <= end <= @size
+  tested claim every i in start..end { @content(i) == byte }
+  tested claim @is_same_outside(old self, start, end)
 
+  @make_way(start, end)
+  set_range(edit @is_number, start, end, byte is :number(_))
   match byte {
-    :unset => {
-      @pieces.erase(start, end)
-      @unset.add_range(start, end)
-    }
-    :number(number) => {
-      @bytes[start..end].fill(number)
-      @clear_marks(start, end)
-    }
+    :unset => @bytes[start..end].fill(0)
+    :number(number) => @bytes[start..end].fill(number)
     :piece(piece) => {
-      @bytes[start..end].fill(piece.index)
-      @unset.remove_range(start, end)
-      for at in start..end {
-        invariant every i: Int {
-          @pieces.holder(i)
-            == if start <= i < at { some(piece.pointer) } else { (old @pieces).holder(i) }
-        }
-
-        @pieces.put(at, 1, piece.pointer)
-      }
+      if piece.index >= cell_size { panic("a pointer has at most 8 pieces") }
+      @bytes[start..end].fill(piece.index + 1)
+      for at in start..end { @loose.put(at, 1, piece.pointer) }
     }
   }
 }
 
-pub fn Block.copy_from(edit self, to: Size, source: Block, from: Size, size: Size) {
-  require to + size <= @size(), from + size <= source.size()
-  claim every i in to..to + size { @content(i) == source.content(i - to + from) }
-  claim @is_same_outside(old self, to, to + size)
+pub inline fn Block.copy_from(edit self, to: Size, source: Block, from: Size, size: Size) {
+  require to + size <= @size, from + size <= source.size
+  tested claim every i in to..to + size { @content(i) == source.content(i - to + from) }
+  tested claim @is_same_outside(old self, to, to + size)
 
+  if (to | from | size) % cell_size != 0 or @has_loose(to, size) or source.has_loose(from, size) {
+    return @copy_with_care(to, source, from, size)
+  }
+
+  (first, source_first, cells) = (to / cell_size, from / cell_size, size / cell_size)
   @bytes[to..to + size].copy_from(source.bytes[from..from + size])
-  @replace_marks(to, to + size, source.save_marks(from, from + size))
+  @is_number[first..first + cells].copy_from(source.is_number[source_first..source_first + cells])
 }
 
 // The ranges may overlap.
-pub fn Block.copy_within(edit self, to: Size, from: Size, size: Size) {
-  require to + size <= @size(), from + size <= @size()
-  claim every i in to..to + size { @content(i) == (old self).content(i - to + from) }
-  claim @is_same_outside(old self, to, to + size)
+pub inline fn Block.copy_within(edit self, to: Size, from: Size, size: Size) {
+  require to + size <= @size, from + size <= @size
+  tested claim every i in to..to + size { @content(i) == (old self).content(i - to + from) }
+  tested claim @is_same_outside(old self, to, to + size)
+
+  if (to | from | size) % cell_size != 0 or @has_loose(to, size) or @has_loose(from, size) {
+    return @copy_within_with_care(to, from, size)
+  }
 
   @bytes.copy_items(from, to, size)
-  @replace_marks(to, to + size, @save_marks(from, from + size))
+  @is_number.copy_items(from / cell_size, to / cell_size, size / cell_size)
 }
 
-fn Block.save_marks(self, start: Size, end: Size) -> Marks {
-  require start <= end
+fn Block.copy_with_care(edit self, to: Size, source: Block, from: Size, size: Size) {
+  require to + size <= @size, from + size <= source.size
 
-  Marks { unset: @unset.slice(start, end), pieces: @pieces.save(start, end) }
+  hint.no_inline()
+  if size == 0 { return }
+  @unpack_edges(to, to + size)
+  @bytes[to..to + size].copy_from(source.bytes[from..from + size])
+  @replace_marks(to, to + size, source.save_marks(from, from + size, to % cell_size))
+}
+
+fn Block.copy_within_with_care(edit self, to: Size, from: Size, size: Size) {
+  require to + size <= @size, from + size <= @size
+
+  hint.no_inline()
+  if size == 0 { return }
+
+  // An edge may be a part of the source too, so it's unpacked before the marks are saved.
+  @unpack_edges(to, to + size)
+  marks = @save_marks(from, from + size, to % cell_size)
+  @bytes.copy_items(from, to, size)
+  @replace_marks(to, to + size, marks)
+}
+
+// Saves the marks of start..end, for a copy that begins at position `to` of a cell.
+fn Block.save_marks(self, start: Size, end: Size, to: Size) -> Marks {
+  require start < end <= @size, to < cell_size
+
+  if has_all(@is_number, start, end) { return Marks {} }
+  var cuts = List<Cut>()
+  for cell in start / cell_size..end.ceil_div(cell_size) {
+    if not @has_packed(cell) { continue }
+    at = cell * cell_size
+    (first, last) = (max(start - at, 0), min(end - at, cell_size))
+    if last - first == cell_size and start % cell_size == to { continue }
+    cuts.push(Cut {
+      offset: at + first - start,
+      word: @word(cell),
+      first: u8(first),
+      end: u8(last),
+    })
+  }
+
+  Marks { is_number: shifted(@is_number, start, end, to), loose: @loose.save(start, end), cuts }
 }
 
 fn Block.replace_marks(edit self, start: Size, end: Size, marks: Marks) {
-  proved require every i: Int {
-    not marks.unset.contains(i) or saved_holder(marks.pieces, i) is none
-  }
+  require start < end <= @size
 
-  proved require every i: Int {
-    0 <= i < end - start or (not marks.unset.contains(i) and saved_holder(marks.pieces, i) is none)
-  }
-
-  @clear_marks(start, end)
-  @unset.add_shifted(marks.unset, start)
-  @pieces.restore(marks.pieces, start)
+  @loose.erase(start, end)
+  if marks.is_number.is_empty() { return set_range(edit @is_number, start, end, true) }
+  put_range(edit @is_number, start, end, marks.is_number)
+  @loose.restore(marks.loose, start)
+  for cut in marks.cuts { @loosen(start + cut.offset, cut.word, cut.first, cut.end) }
 }
 
-// Makes the bytes count as numbers.
-fn Block.clear_marks(edit self, start: Size, end: Size) {
-  @unset.remove_range(start, end)
-  @pieces.erase(start, end)
+// Whether there's a loose piece in the 64 bytes around `at`, which include all of its cell.
+inline fn Block.has_loose_near(self, at: Size) -> Bool { @loose.present.line(at / line_size) != 0 }
+
+inline fn Block.has_loose(self, at: Size, size: Size) -> Bool {
+  @loose.present.may_reach(at) and @has_loose_in(at, at + size)
+}
+
+fn Block.has_loose_in(self, start: Size, end: Size) -> Bool {
+  hint.no_inline()
+  @loose.present.first_in(start, end) is not none
+}
+
+fn Block.erase_loose(edit self, start: Size, end: Size) {
+  hint.no_inline()
+  @loose.erase(start, end)
+}
+
+// Gets start..end ready for its raw bytes and their bits to be overwritten.
+inline fn Block.make_way(edit self, start: Size, end: Size) {
+  @unpack_edges(start, end)
+  if @loose.present.may_reach(start) { @erase_loose(start, end) }
+}
+
+// Unpacks the cells that start..end covers only a part of.
+inline fn Block.unpack_edges(edit self, start: Size, end: Size) {
+  for edge in [start, end] {
+    cell = edge / cell_size
+    if edge % cell_size != 0 and @has_packed(cell) {
+      @loosen(cell * cell_size, @word(cell), 0, cell_size)
+    }
+  }
+}
+
+// Writes the bytes `first..end` of a packed word at `at`, with its pieces loose.
+fn Block.loosen(edit self, at: Size, word: u64, first: u8, end: u8) {
+  hint.no_inline()
+  count = piece_count(word)
+  for index in first..end {
+    @bytes[at + index - first] = if index < count { index + 1 } else { 0 }
+  }
+
+  if first < count {
+    @loose.put(at, low_bits(min(count, end) - first), pointer_in(word))
+  }
 }

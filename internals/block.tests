@@ -21,7 +21,7 @@ fn piece(offset: Int, index: Int) -> Byte {
   :piece(Piece { pointer: pointer_to(offset), index: u8(index) })
 }
 
-fn Block.list(self) -> List<Byte> { List.filled_by(@size(), at => @byte(at)) }
+fn Block.list(self) -> List<Byte> { List.filled_by(@size, at => @byte(at)) }
 
 fn take_step(edit block: Block, edit model: List<Byte>, step: Step, width: Width) {
   match step {
@@ -111,4 +111,21 @@ test "a copy gives what the source had before it, at any overlap" {
     across.copy_from(to, before, from, count)
     expect within.list() == expected and across.list() == expected
   }
+}
+
+test "an aligned pointer needs no table, even if it's copied byte by byte" {
+  var block = Block(24)
+  block.write_pointer(0, 8, pointer_to(5))
+  block.copy_within(8, 0, 8)
+  for at in 0..8 { block.write_byte(16 + at, block.byte(8 + at)) }
+  expect block.pointer(16, 8) == pointer_to(5) and not block.has_loose(0, 24)
+}
+
+test "a pointer that's too wide to pack is kept all the same" {
+  edges = [-1, 0, (1 << 29) - 1, 1 << 29, (1 << 31) - 1, 1 << 31, Int.max_value(), Int.min_value()]
+  pointer = Pointer { block: BlockId(each(edges)), offset: each(edges) }
+  var block = Block(16)
+  block.write_pointer(0, 8, pointer)
+  for at in 0..8 { block.write_byte(8 + at, block.byte(at)) }
+  expect block.pointer(0, 8) == pointer and block.pointer(8, 8) == pointer
 }

@@ -26,17 +26,17 @@ pub fn image_of(id: BlockId, block: Block, target: Target) -> Image fails Fault 
 
 // A linker can only fill in whole pointers, so any other piece is refused.
 fn relocations_of(id: BlockId, block: Block, width: PointerSize) -> List<Relocation> fails Fault {
-  claim if succeeds { lists_pointers(result, block, width, block.size()) }
+  tested claim if succeeds { lists_pointers(result, block, width, block.size) }
 
   var relocations = List<Relocation>(), at: Size = 0
-  while block.first_piece(at, block.size()) is some((offset, piece)) {
-    invariant at <= block.size() and lists_pointers(relocations, block, width, at)
-    decreases block.size() - at
+  while block.first_piece(at, block.size) is some((offset, piece)) {
+    invariant at <= block.size and lists_pointers(relocations, block, width, at)
+    decreases block.size - at
 
-    whole = if offset + width <= block.size() { block.pointer(offset, width) } else { none }
+    whole = if offset + width <= block.size { block.pointer(offset, width) } else { none }
     pointer = whole else {
       problem = Problem.stray_piece(offset, piece)
-      fail Fault { at: Pointer { block: id }, size: block.size(), problem }
+      fail Fault { at: Pointer { block: id }, size: block.size, problem }
     }
 
     relocations.push(Relocation { offset, pointer })

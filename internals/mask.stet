@@ -1,7 +1,7 @@
 // A set of byte positions, kept as one bit for each. It works a word at a time, so a range costs a
 // 64th of its length.
 
-import ./bits { bits_within, is_set, line_size, lowest_bit, shifted_down, shifted_up }
+import ./bits { bits_within, is_set, line_size, lowest_bit, shifted_down }
 
 // Positions past the last word are absent, so an empty mask takes no memory.
 pub type Mask { words: List<u64> = [] }
@@ -20,6 +20,13 @@ pub fn Mask.has(self, at: Size) -> Bool {
   claim result == @contains(at)
 
   is_set(@line(at / line_size), at % line_size)
+}
+
+// If this is false, the mask has no position from `at` on.
+pub fn Mask.may_reach(self, at: Size) -> Bool {
+  claim result or every i: Int { i < at or not @contains(i) }
+
+  at / line_size < @words.size
 }
 
 pub fn Mask.line(self, line: Size) -> u64 {
@@ -63,35 +70,6 @@ simd fn Mask.first_in_lines(self, first: Size, end: Size) -> Int? {
   line * line_size + lowest_bit(@words[line])
 }
 
-// Where the run of positions that begins at `start` ends, or `end` if it gets that far.
-pub fn Mask.run_end(self, start: Size, end: Size) -> Size {
-  require start <= end
-  claim start <= result <= end and (result == end or not @contains(result))
-  claim every i in start..result { @contains(i) }
-
-  for line in start / line_size..end.ceil_div(line_size) {
-    invariant every i in start..min(line * 64, end) { @contains(i) }
-
-    missing = ~@line(line) & bits_within(line, start, end)
-    if missing != 0 { return line * line_size + lowest_bit(missing) }
-  }
-
-  end
-}
-
-pub fn Mask.add_range(edit self, start: Size, end: Size) {
-  claim every i: Int { @contains(i) == (start <= i < end or (old self).contains(i)) }
-
-  if start >= end { return }
-  first = start / line_size
-  last = (end - 1) / line_size
-  @words.grow_to(last + 1, 0)
-  @words[first] |= bits_within(first, start, end)
-  if first == last { return }
-  @words[first + 1..last].fill(u64.max_value())
-  @words[last] |= bits_within(last, start, end)
-}
-
 pub fn Mask.remove_range(edit self, start: Size, end: Size) {
   claim every i: Int {
     @contains(i) == (not start <= i < end and (old self).contains(i))
@@ -119,39 +97,4 @@ pub fn Mask.add_to_line(edit self, line: Size, bits: u64) {
 
   @words.grow_to(line + 1, 0)
   @words[line] |= bits
-}
-
-// The positions in start..end, counted from `start`.
-pub fn Mask.slice(self, start: Size, end: Size) -> Mask {
-  require start <= end
-  claim every i: Int {
-    result.contains(i) == (0 <= i < end - start and @contains(start + i))
-  }
-
-  if @first_in(start, end) is none { return Mask {} }
-  size = end - start
-  var words = List.filled_by(size.ceil_div(line_size), line => @window(start + line * line_size))
-  last = words.size - 1
-  words[last] &= bits_within(last, 0, size)
-  Mask { words }
-}
-
-// Adds the positions of `other`, each moved up by `at`.
-pub fn Mask.add_shifted(edit self, other: Mask, at: Size) {
-  claim every i: Int {
-    @contains(i) == (other.contains(i - at) or (old self).contains(i))
-  }
-
-  if other.words.is_empty() { return }
-  first = at / line_size
-  @words.grow_to(first + other.words.size + 1, 0)
-  for line, bits in other.words {
-    invariant every i: Int {
-      @contains(i) == ((i - at < line * 64 and other.contains(i - at)) or (old self).contains(i))
-    }
-
-    (low, high) = shifted_up(bits, at % line_size)
-    @words[first + line] |= low
-    @words[first + line + 1] |= high
-  }
 }

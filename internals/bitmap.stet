@@ -1,0 +1,95 @@
+// A bit for each byte of a block, kept in a list of bytes. So the bits of one cell, which is 8
+// aligned bytes of the block, can be read, written and moved as one byte.
+
+import ./bits { low_bits }
+
+pub const cell_size = 8
+
+// The bits of a cell whose positions are in start..end.
+pub fn bits_in_cell(cell: Size, start: Size, end: Size) -> u8 {
+  first = cell * cell_size
+  u8.wrap(low_bits((end - first).clamp(0, 8)) & ~low_bits((start - first).clamp(0, 8)))
+}
+
+// Whether every position in start..end is set.
+pub fn has_all(bitmap: [u8], start: Size, end: Size) -> Bool {
+  require start <= end <= bitmap.size * cell_size
+
+  if start == end { return true }
+  (first, last) = (start / cell_size, (end - 1) / cell_size)
+  if bits_in_cell(first, start, end) & ~bitmap[first] != 0 { return false }
+  if first == last { return true }
+  bits_in_cell(last, start, end) & ~bitmap[last] == 0 and next_gap(bitmap, first + 1, last) == last
+}
+
+// The first cell in first..end that has a clear bit, or `end`.
+pub inline fn next_gap(bitmap: [u8], first: Size, end: Size) -> Size {
+  require first <= end <= bitmap.size
+  claim first <= result <= end
+
+  if first == end or bitmap[first] != 0xff { return first }
+  first + count_full(bitmap[first..end])
+}
+
+simd fn count_full(cells: [u8]) -> Size {
+  claim result <= cells.size
+
+  cells.find_where(bits => bits != 0xff) else cells.size
+}
+
+// Sets or clears every position in start..end.
+pub inline fn set_range(edit bitmap: [u8], start: Size, end: Size, is_set: Bool) {
+  require start <= end <= bitmap.size * cell_size
+
+  if start == end { return }
+  bits = if is_set { u8(0xff) } else { 0 }
+  (first, last) = (start / cell_size, (end - 1) / cell_size)
+  head = u8(0xff) <<% (start % cell_size)
+  tail = u8(0xff) >> (cell_size - 1 - (end - 1) % cell_size)
+  if first == last { return blend(edit bitmap[first], bits, head & tail) }
+  blend(edit bitmap[first], bits, head)
+  bitmap[first + 1..last].fill(bits)
+  blend(edit bitmap[last], bits, tail)
+}
+
+// The bits of start..end, moved along so that `start` is at position `to` of the first cell. The
+// positions around them have any bits.
+pub simd fn shifted(bitmap: [u8], start: Size, end: Size, to: Size) -> List<u8> {
+  require start < end <= bitmap.size * cell_size, to < cell_size
+
+  cells = bitmap[start / cell_size..end.ceil_div(cell_size)]
+  skipped = start % cell_size
+  var moved = List.filled(cells.size + 1, u8(0))
+  if to <= skipped {
+    for i in 1..cells.size {
+      moved[i - 1] = u8.wrap(cells.load_le16(i - 1) >> (skipped - to))
+    }
+
+    moved[cells.size - 1] = cells[cells.size - 1] >> (skipped - to)
+  } else {
+    moved[0] = cells[0] <<% (to - skipped)
+    for i in 1..cells.size {
+      moved[i] = u8.wrap(cells.load_le16(i - 1) >> (8 + skipped - to))
+    }
+
+    moved[cells.size] = cells[cells.size - 1] >> (8 + skipped - to)
+  }
+
+  moved
+}
+
+// Replaces the bits of start..end with those from `shifted`.
+pub fn put_range(edit bitmap: [u8], start: Size, end: Size, moved: [u8]) {
+  require start < end <= bitmap.size * cell_size
+  require (end - 1) / cell_size - start / cell_size < moved.size
+
+  (first, last) = (start / cell_size, (end - 1) / cell_size)
+  blend(edit bitmap[first], moved[0], bits_in_cell(first, start, end))
+  if first == last { return }
+  bitmap[first + 1..last].copy_from(moved[1..last - first])
+  blend(edit bitmap[last], moved[last - first], bits_in_cell(last, start, end))
+}
+
+fn blend(edit old_bits: u8, new_bits: u8, wanted: u8) {
+  old_bits = (old_bits & ~wanted) | (new_bits & wanted)
+}
