@@ -7,12 +7,15 @@ pub module
 // Evaluated code chooses the offsets and sizes, so no index or sum may be left to a guard.
 must only panic explicitly
 
-import ./internals/block { Block, is_piece }
+import hint
+import ./internals/block { Block }
+import ./internals/blocks { Blocks }
 import ./internals/fault
 import ./internals/image as exports { image_of }
 import ./internals/layout as layouts
 import ./internals/place as places
 import ./internals/pointer as pointers
+import ./internals/region { is_piece }
 import ./internals/scalar as scalars
 import ./internals/target as targets
 
@@ -39,14 +42,13 @@ pub type Target = targets.Target
 pub type TooLarge = targets.TooLarge
 pub type Value = scalars.Value
 
-// A freed block leaves an empty slot that's never reused, so a stale pointer is always noticed.
-pub type Memory { pub readonly target: Target, blocks: List<Box<Block>?> }
+pub type Memory { pub readonly target: Target, blocks: Blocks }
   // A call that's refused changes nothing.
   claim every pub method {
     if fails { identical(self, old self) }
   }
 
-pub fn Memory.new(target: Target = Target {}) -> Memory { Memory { target, blocks: [] } }
+pub fn Memory.new(target: Target = Target {}) -> Memory { Memory { target, blocks: Blocks() } }
 
 // Adds a block whose bytes are all unset, and returns a pointer to its start. An empty block can
 // stand for a function or an outside symbol. The alignment is only passed on to the block's export.
@@ -59,8 +61,7 @@ pub fn Memory.allocate(edit self, size: Size, alignment: Alignment = 1) -> Point
   }
 
   if not @target.can_span(size) { fail TooLarge {} }
-  @blocks.push(Box.of(Block(size, alignment)))
-  Pointer { block: BlockId(@blocks.size - 1) }
+  Pointer { block: @blocks.add(size, alignment) }
 }
 
 // Adds a block for one value of a type, such as a variable.
@@ -71,14 +72,11 @@ pub fn Memory.declare(edit self, layout: Layout) -> Place fails TooLarge {
 // Pointers to a freed block can still be read and copied, but not followed.
 pub fn Memory.free(edit self, block: BlockId) fails Fault {
   _ = @locate(Pointer { block }, 0)
-  @blocks[Int(block)] = none
+  @blocks.remove(block)
 }
 
 // Returns none unless the block is allocated now.
-pub fn Memory.size_of(self, block: BlockId) -> Size? {
-  slot = try @blocks.get(Int(block))
-  (try slot).size
-}
+pub fn Memory.size_of(self, block: BlockId) -> Size? { @blocks.extent(block)?.size }
 
 pub fn Memory.load(self, place: Place) -> Value fails Fault {
   tested claim if succeeds and result is not :pointer(_) {
@@ -125,19 +123,14 @@ pub fn Memory.read(self, at: Pointer, scalar: Scalar) -> Value fails Fault {
   tested claim if scalar is not :bool and @has_numbers(at, scalar.size(@target)) { succeeds }
 
   size = scalar.size(@target)
-  offset = @locate(at, size)
-  block = @block(at.block)
-  if block.bits(offset, size, @target.byte_order) is some(bits) {
+  spot = @locate(at, size)
+  region = @blocks.region(spot.region)
+  if region.bits(spot.at, size, @target.byte_order) is some(bits) {
     return scalar.decode(bits) else fail Fault { at, size, problem: :not_a_bool(u8.wrap(bits)) }
   }
 
-  if scalar is not :pointer {
-    fail Fault { at, size, problem: why_not_numbers(block, offset, offset + size) }
-  }
-
-  pointer = block.pointer(offset, size)
-    else fail Fault { at, size, problem: why_not_a_pointer(block, offset, offset + size) }
-  :pointer(pointer)
+  if scalar is not :pointer { fail @not_numbers(at, size) }
+  :pointer(region.pointer(spot.at, size) else fail @not_a_pointer(at))
 }
 
 // An integer that's out of range is refused and not wrapped, since wrapping is the language's rule.
@@ -147,14 +140,14 @@ pub fn Memory.write(edit self, at: Pointer, scalar: Scalar, value: Value) fails 
   tested claim @is_same_outside(old self, at, scalar.size(@target))
 
   size = scalar.size(@target)
-  offset = @locate(at, size)
+  spot = @locate(at, size)
   if scalar is :pointer and value is :pointer(pointer) and @target.can_span(pointer.offset) {
-    return @block(at.block).write_pointer(offset, size, pointer)
+    return @blocks.region(spot.region).write_pointer(spot.at, size, pointer)
   }
 
   bits = scalar.encode(value, @target) else fail Fault { at, size, problem: :does_not_fit(scalar) }
   order = @target.byte_order
-  @block(at.block).write_bits(offset, size, bits, order)
+  @blocks.region(spot.region).write_bits(spot.at, size, bits, order)
 }
 
 // Returns whatever the byte is, so that an evaluator can move it as C's `unsigned char` would.
@@ -162,8 +155,8 @@ pub fn Memory.read_byte(self, at: Pointer) -> Byte fails Fault {
   tested claim succeeds == @holds(at, 1)
   tested claim if succeeds { @content(at, 0) == result }
 
-  offset = @locate(at, 1)
-  @block(at.block).byte(offset)
+  spot = @locate(at, 1)
+  @blocks.region(spot.region).byte(spot.at)
 }
 
 pub fn Memory.write_byte(edit self, at: Pointer, byte: Byte) fails Fault {
@@ -171,10 +164,10 @@ pub fn Memory.write_byte(edit self, at: Pointer, byte: Byte) fails Fault {
   tested claim if succeeds { @content(at, 0) == byte }
   tested claim @is_same_outside(old self, at, 1)
 
-  offset = @locate(at, 1)
+  spot = @locate(at, 1)
   if not @target.has_byte(byte) { fail Fault { at, size: 1, problem: :does_not_fit(:pointer) } }
 
-  @block(at.block).write_byte(offset, byte)
+  @blocks.region(spot.region).write_byte(spot.at, byte)
 }
 
 // Like memset. To mark bytes as unset again, pass `:unset`.
@@ -186,10 +179,10 @@ pub fn Memory.fill(edit self, at: Pointer, size: Int, byte: Byte) fails Fault {
 
   tested claim @is_same_outside(old self, at, size)
 
-  offset = @locate(at, size)
+  spot = @locate(at, size)
   if not @target.has_byte(byte) { fail Fault { at, size, problem: :does_not_fit(:pointer) } }
 
-  @block(at.block).fill(offset, offset + size, byte)
+  @blocks.region(spot.region).fill(spot.at, spot.at + size, byte)
 }
 
 // Borrows bytes that all have to be numbers.
@@ -199,10 +192,8 @@ pub fn Memory.read_bytes(self, at: Pointer, size: Int) -> [u8] fails Fault {
     result.size == size and every i, number in result { @content(at, i) == :number(number) }
   }
 
-  offset = @locate(at, size)
-  block = @block(at.block)
-  block.numbers(offset, offset + size)
-    else fail Fault { at, size, problem: why_not_numbers(block, offset, offset + size) }
+  spot = @locate(at, size)
+  @blocks.region(spot.region).numbers(spot.at, spot.at + size) else fail @not_numbers(at, size)
 }
 
 pub fn Memory.write_bytes(edit self, at: Pointer, bytes: [u8]) fails Fault {
@@ -213,8 +204,8 @@ pub fn Memory.write_bytes(edit self, at: Pointer, bytes: [u8]) fails Fault {
 
   tested claim @is_same_outside(old self, at, bytes.size)
 
-  offset = @locate(at, bytes.size)
-  @block(at.block).write_numbers(offset, bytes)
+  spot = @locate(at, bytes.size)
+  @blocks.region(spot.region).write_numbers(spot.at, bytes)
 }
 
 // Like memmove: the ranges may overlap. Unset bytes and pieces of pointers stay what they were.
@@ -226,22 +217,13 @@ pub fn Memory.copy_bytes(edit self, to: Pointer, from: Pointer, size: Int) fails
 
   tested claim @is_same_outside(old self, to, size)
 
-  from_offset = @locate(from, size)
-  to_offset = @locate(to, size)
-  if to.block == from.block {
-    return @block(to.block).copy_within(to_offset, from_offset, size)
-  }
-
-  @blocks.edit_two(Int(to.block), Int(from.block), (edit to_slot, edit from_slot) => {
-    edit destination = to_slot else panic("the block was located")
-    source = from_slot else panic("the block was located")
-    destination.copy_from(to_offset, source.value, from_offset, size)
-  })
+  source = @locate(from, size)
+  destination = @locate(to, size)
+  @blocks.copy_bytes(destination.region, destination.at, source.region, source.at, size)
 }
 
 // The runs of unset bytes in a block, in order.
 pub fn Memory.unset_ranges(self, block: BlockId) -> List<Range> fails Fault {
-  _ = @locate(Pointer { block }, 0)
   @block(block).unset_ranges()
 }
 
@@ -266,8 +248,7 @@ pub fn Memory.export_block(self, block: BlockId) -> Image fails Fault {
   }
 
   start = Pointer { block }
-  _ = @locate(start, 0)
-  image = image_of(block, @block(block), @target)
+  image = image_of(block, @block(block), @blocks.alignment(block), @target)
   for relocation in image.relocations {
     if @size_of(relocation.pointer.block) is none {
       problem = Problem.dangling_pointer(relocation.offset, relocation.pointer)
@@ -301,60 +282,58 @@ fn Memory.scalar_of(self, place: Place) -> Scalar fails Fault {
   scalar
 }
 
-// Checks that an access is inside a live block, and returns its offset there.
-fn Memory.locate(self, at: Pointer, size: Int) -> Size fails Fault {
-  tested claim succeeds == @holds(at, size)
-  tested claim if succeeds { result == at.offset }
+// Where an access is, in a region.
+type Spot { region: Size, at: Size }
 
-  slot = @blocks.get(Int(at.block)) else fail Fault { at, size, problem: :no_such_block }
-  block = slot else fail Fault { at, size, problem: :freed }
-  if size < 0 or at.offset < 0 or at.offset > block.size - size {
-    fail Fault { at, size, problem: :out_of_bounds(block.size) }
+// Checks that an access is inside a live block.
+inline fn Memory.locate(self, at: Pointer, size: Int) -> Spot fails Fault {
+  claim succeeds == @holds(at, size)
+
+  extent = @blocks.extent(at.block) else fail @outside(at, size)
+  if size < 0 or at.offset < 0 or at.offset > extent.size - size { fail @outside(at, size) }
+  Spot { region: extent.region, at: extent.start + at.offset }
+}
+
+inline fn Memory.block(self, id: BlockId) -> Block fails Fault {
+  extent = @blocks.extent(id) else fail @outside(Pointer { block: id }, 0)
+  Block { region: @blocks.region(extent.region), start: extent.start, size: extent.size }
+}
+
+// These explain a refusal. They aren't inlined, so that the code for an access stays short.
+
+fn Memory.outside(self, at: Pointer, size: Int) -> Fault {
+  hint.no_inline()
+  if @size_of(at.block) is some(whole) { return Fault { at, size, problem: :out_of_bounds(whole) } }
+  Fault {
+    at,
+    size,
+    problem: if 0 <= Int(at.block) < @blocks.count() { :freed } else { :no_such_block },
   }
-
-  at.offset
 }
 
-fn Memory.block(self, id: BlockId) -> edit Block {
-  edit boxed = @blocks[Int(id)] else panic("the block was located")
-  boxed.value
+fn Memory.not_numbers(self, at: Pointer, size: Size) -> Fault fails Fault {
+  hint.no_inline()
+  Fault { at, size, problem: @block(at.block).why_not_numbers(at.offset, at.offset + size) }
 }
 
-fn why_not_numbers(block: Block, start: Size, end: Size) -> Problem {
-  require end <= block.size
-
-  if block.first_unset(start, end) is some(range) { return :unset(range) }
-  (offset, piece) = block.first_piece(start, end) else panic("the bytes are all numbers")
-  :piece_as_number(offset, piece)
-}
-
-// The first piece is taken to say which pointer was meant.
-fn why_not_a_pointer(block: Block, start: Size, end: Size) -> Problem {
-  require end <= block.size, end - start <= 8
-
-  if block.first_unset(start, end) is some(range) { return :unset(range) }
-  (_, first) = block.first_piece(start, end) else panic("the bytes are all numbers")
-  for offset in start..end {
-    expected = Piece { pointer: first.pointer, index: u8(offset - start) }
-    found = block.byte(offset)
-    if found != :piece(expected) { return :broken_pointer(Mismatch { offset, expected, found }) }
-  }
-
-  panic("the bytes are a pointer")
+fn Memory.not_a_pointer(self, at: Pointer) -> Fault fails Fault {
+  hint.no_inline()
+  size = @target.pointer_size
+  Fault { at, size, problem: @block(at.block).why_not_a_pointer(at.offset, at.offset + size) }
 }
 
 // The claims are written in terms of these definitions, which are never compiled.
 
 // The byte that's `index` bytes past `at`, or none if that isn't inside a live block.
 pub spec fn Memory.content(self, at: Pointer, index: Int) -> Byte? {
-  slot = try @blocks.get(Int(at.block))
-  (try slot).content(at.offset + index)
+  extent = try @blocks.extent(at.block)
+  if not 0 <= at.offset + index < extent.size { return none }
+  @blocks.region(extent.region).content(extent.start + at.offset + index)
 }
 
 // Whether the `size` bytes at `at` are inside a live block.
 pub spec fn Memory.holds(self, at: Pointer, size: Int) -> Bool {
-  @blocks.get(Int(at.block)) is some(some(block))
-    and 0 <= at.offset <= at.offset + size <= block.size
+  @blocks.extent(at.block) is some(extent) and 0 <= at.offset <= at.offset + size <= extent.size
 }
 
 pub spec fn Memory.has_numbers(self, at: Pointer, size: Int) -> Bool {
@@ -368,9 +347,10 @@ pub spec fn Memory.spells(self, at: Pointer, pointer: Pointer) -> Bool {
 
 // Whether every byte of every block is as it was, apart from the `size` bytes at `at`.
 pub spec fn Memory.is_same_outside(self, before: Memory, at: Pointer, size: Int) -> Bool {
-  every other: Pointer {
-    every i: Int {
-      (other.block == at.block and at.offset <= other.offset + i < at.offset + size)
+  every id in 0..max(@blocks.count(), before.blocks.count()) {
+    other = Pointer { block: BlockId(id) }
+    every i in 0..max(@size_of(other.block) else 0, before.size_of(other.block) else 0) {
+      (other.block == at.block and at.offset <= i < at.offset + size)
         or @content(other, i) == before.content(other, i)
     }
   }

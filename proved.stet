@@ -2,7 +2,7 @@
 // users can't import it.
 
 import ./const_memory { Fault, Memory, Pointer, Value }
-import ./internals/block { is_piece }
+import ./internals/region { is_piece }
 
 // A pointer that's stored, and then copied byte by byte to anywhere that it fits, is read back as
 // the same pointer. The copy mustn't overwrite a byte before it reads it.

@@ -1,5 +1,5 @@
-// A bit for each byte of a block, kept in a list of bytes. So the bits of one cell, which is 8
-// aligned bytes of the block, can be read, written and moved as one byte.
+// A bit for each byte of a region, kept in a list of bytes. So the bits of one cell, which is 8
+// aligned bytes of the region, can be read, written and moved as one byte.
 
 import ./bits { low_bits }
 

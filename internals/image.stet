@@ -1,5 +1,6 @@
 // A finished block, as a linker wants it.
 
+import ./bitmap { cell_size }
 import ./block { Block }
 import ./fault { Fault, Problem }
 import ./pointer { BlockId, Pointer, Range }
@@ -18,10 +19,11 @@ pub data Image {
 // `pointer.offset`.
 pub data Relocation { offset: Size, pointer: Pointer }
 
-pub fn image_of(id: BlockId, block: Block, target: Target) -> Image fails Fault {
+pub fn image_of(id: BlockId, block: Block, alignment: Alignment, target: Target) -> Image
+    fails Fault {
   relocations = relocations_of(id, block, target.pointer_size)
-  bytes = block.numbers_or_zeros()
-  Image { block: id, alignment: block.alignment, bytes, relocations, unset: block.unset_ranges() }
+  bytes = block.region.numbers_or_zeros(block.start / cell_size, block.size)
+  Image { block: id, alignment, bytes, relocations, unset: block.unset_ranges() }
 }
 
 // A linker can only fill in whole pointers, so any other piece is refused.
@@ -33,7 +35,12 @@ fn relocations_of(id: BlockId, block: Block, width: PointerSize) -> List<Relocat
     invariant at <= block.size and lists_pointers(relocations, block, width, at)
     decreases block.size - at
 
-    whole = if offset + width <= block.size { block.pointer(offset, width) } else { none }
+    whole = if offset + width <= block.size {
+      block.region.pointer(block.start + offset, width)
+    } else {
+      none
+    }
+
     pointer = whole else {
       problem = Problem.stray_piece(offset, piece)
       fail Fault { at: Pointer { block: id }, size: block.size, problem }
@@ -48,9 +55,11 @@ fn relocations_of(id: BlockId, block: Block, width: PointerSize) -> List<Relocat
 
 // Whether each relocation is a whole pointer, and they cover every piece before `end`.
 spec fn lists_pointers(relocations: [Relocation], block: Block, width: Int, end: Int) -> Bool {
-  (every relocation in relocations { block.spells(relocation.offset, width, relocation.pointer) })
+  (every relocation in relocations {
+    block.region.spells(block.start + relocation.offset, width, relocation.pointer)
+  })
     and every i in 0..end {
-      block.content(i) is not some(:piece(_))
+      block.region.content(block.start + i) is not some(:piece(_))
         or any relocation in relocations { relocation.offset <= i < relocation.offset + width }
     }
 }

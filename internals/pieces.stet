@@ -1,5 +1,6 @@
-// The sparse table that says which bytes of a block are pieces, and of which pointers. A piece's
-// index isn't here: the block keeps it in the byte itself, where a plain move of bytes carries it.
+// The sparse table that says which bytes of a region are loose pieces, and of which pointers. A
+// piece's index isn't here: the region keeps it in the byte itself, where a plain move of bytes
+// carries it.
 
 import ./bits { bits_within, line_size, lowest_bit, shifted_up }
 import ./line { Line }

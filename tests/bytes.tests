@@ -87,3 +87,20 @@ test "a block has to fit the target's addresses" {
 test "moving a pointer too far is noticed" {
   expect Pointer { block: BlockId(0), offset: 1 }.checked_plus(Int.max_value()) is none
 }
+
+test "a new block has nothing from a freed one, and doesn't disturb its neighbors" {
+  size = each(1, 8, 9, 32, 255, 256, 257, 1000)
+  var memory = Memory()
+  blocks = List.filled_by(4, _ => memory.allocate(size))
+  for at in blocks { memory.fill(at, size, :number(7)) }
+  memory.fill(blocks[1], size, :piece(Piece { pointer: blocks[0], index: 0 }))
+  for at in blocks[1..3] { memory.free(at.block) }
+
+  for _ in 0..3 {
+    fresh = memory.allocate(size)
+    expect memory.export_block(fresh.block).unset == [Range { offset: 0, size }]
+    memory.fill(fresh, size, :number(9))
+  }
+
+  for at in [blocks[0], blocks[3]] { expect memory.read_bytes(at, size).all(byte => byte == 7) }
+}

@@ -21,82 +21,82 @@ fn piece(offset: Int, index: Int) -> Byte {
   :piece(Piece { pointer: pointer_to(offset), index: u8(index) })
 }
 
-fn Block.list(self) -> List<Byte> { List.filled_by(@size, at => @byte(at)) }
+fn Region.list(self) -> List<Byte> { List.filled_by(@size, at => @byte(at)) }
 
-fn take_step(edit block: Block, edit model: List<Byte>, step: Step, width: Width) {
+fn take_step(edit region: Region, edit model: List<Byte>, step: Step, width: Width) {
   match step {
     :write_pointer(at, offset) => {
-      block.write_pointer(at, width, pointer_to(offset))
+      region.write_pointer(at, width, pointer_to(offset))
       for index in 0..width { model[at + index] = piece(offset, index) }
     }
     :write_piece(at, offset, index) => {
-      block.fill(at, at + 1, piece(offset, index))
+      region.fill(at, at + 1, piece(offset, index))
       model[at] = piece(offset, index)
     }
     :write_numbers(at, numbers) => {
-      block.write_numbers(at, numbers.map(number => u8(number)))
+      region.write_numbers(at, numbers.map(number => u8(number)))
       for index, number in numbers { model[at + index] = :number(number) }
     }
     :fill(a, b, number) => {
-      block.fill(min(a, b), max(a, b), :number(number))
+      region.fill(min(a, b), max(a, b), :number(number))
       model[min(a, b)..max(a, b)].fill(:number(number))
     }
     :unset(a, b) => {
-      block.fill(min(a, b), max(a, b), :unset)
+      region.fill(min(a, b), max(a, b), :unset)
       model[min(a, b)..max(a, b)].fill(:unset)
     }
     :copy_within(to, from, most) => {
       count = min(most, size + 8 - max(to, from))
-      block.copy_within(to, from, count)
+      region.copy_within(to, from, count)
       for index, byte in copy model[from..from + count] { model[to + index] = byte }
     }
   }
 }
 
-test "a block agrees with a list of tagged bytes" (steps: List<Step>, width: Width) {
-  var block = Block(size + 8), model = List.filled(size + 8, Byte.unset)
+test "a region agrees with a list of tagged bytes" (steps: List<Step>, width: Width) {
+  var region = Region(size + 8), model = List.filled(size + 8, Byte.unset)
   for step in steps {
-    take_step(edit block, edit model, step, width)
-    expect block.list() == model
+    take_step(edit region, edit model, step, width)
+    expect region.list() == model
   }
 
   for at in 0..=size {
     bytes = model[at..at + width]
     numbers = bytes.filter_map(byte => if byte is :number(number) { number } else { none })
-    expect block.numbers(at, at + width) == if numbers.size == width { numbers } else { none }
+    expect region.numbers(at, at + width) == if numbers.size == width { numbers } else { none }
 
     whole = [0, 1].first_where(offset => bytes == List.filled_by(width, i => piece(offset, i)))
-    expect block.pointer(at, width) == whole.map(offset => pointer_to(offset))
+    expect region.pointer(at, width) == whole.map(offset => pointer_to(offset))
   }
 }
 
 test "numbers that look like the indexes of pieces aren't a pointer" {
-  var block = Block(8)
-  block.write_pointer(0, 8, pointer_to(0))
+  var region = Region(8)
+  region.write_pointer(0, 8, pointer_to(0))
   at = each(0..8)
-  block.write_numbers(at, [u8(at)])
-  expect block.pointer(0, 8) is none
+  region.write_numbers(at, [u8(at)])
+  expect region.pointer(0, 8) is none
 }
 
 test "a run of unset bytes is cut to the range that was asked about" {
-  var block = Block(300)
-  block.fill(0, 10, :number(1))
-  block.fill(200, 201, :number(1))
-  expect block.first_unset(0, 300) == Range { offset: 10, size: 190 }
-  expect block.first_unset(50, 70) == Range { offset: 50, size: 20 }
-  expect block.first_unset(0, 10) is none
+  var region = Region(300)
+  region.fill(0, 10, :number(1))
+  region.fill(200, 201, :number(1))
+  expect region.first_unset(0, 300) == Range { offset: 10, size: 190 }
+  expect region.first_unset(50, 70) == Range { offset: 50, size: 20 }
+  expect region.first_unset(0, 10) is none
 }
 
 // Numbers, gaps, whole pointers and cut ones, with a period that doesn't divide a line.
-fn patchwork() -> Block {
-  var block = Block(size)
+fn patchwork() -> Region {
+  var region = Region(size)
   for at in 0..size - 22 by 23 {
-    block.write_pointer(at, 8, pointer_to(at))
-    block.write_pointer(at + 8, 8, pointer_to(0))
-    block.write_numbers(at + 14, [u8(at), 1, 2, 3, 4])
+    region.write_pointer(at, 8, pointer_to(at))
+    region.write_pointer(at + 8, 8, pointer_to(0))
+    region.write_numbers(at + 14, [u8(at), 1, 2, 3, 4])
   }
 
-  block
+  region
 }
 
 test "a copy gives what the source had before it, at any overlap" {
@@ -114,18 +114,18 @@ test "a copy gives what the source had before it, at any overlap" {
 }
 
 test "an aligned pointer needs no table, even if it's copied byte by byte" {
-  var block = Block(24)
-  block.write_pointer(0, 8, pointer_to(5))
-  block.copy_within(8, 0, 8)
-  for at in 0..8 { block.write_byte(16 + at, block.byte(8 + at)) }
-  expect block.pointer(16, 8) == pointer_to(5) and not block.has_loose(0, 24)
+  var region = Region(24)
+  region.write_pointer(0, 8, pointer_to(5))
+  region.copy_within(8, 0, 8)
+  for at in 0..8 { region.write_byte(16 + at, region.byte(8 + at)) }
+  expect region.pointer(16, 8) == pointer_to(5) and not region.has_loose(0, 24)
 }
 
 test "a pointer that's too wide to pack is kept all the same" {
   edges = [-1, 0, (1 << 29) - 1, 1 << 29, (1 << 31) - 1, 1 << 31, Int.max_value(), Int.min_value()]
   pointer = Pointer { block: BlockId(each(edges)), offset: each(edges) }
-  var block = Block(16)
-  block.write_pointer(0, 8, pointer)
-  for at in 0..8 { block.write_byte(8 + at, block.byte(at)) }
-  expect block.pointer(0, 8) == pointer and block.pointer(8, 8) == pointer
+  var region = Region(16)
+  region.write_pointer(0, 8, pointer)
+  for at in 0..8 { region.write_byte(8 + at, region.byte(at)) }
+  expect region.pointer(0, 8) == pointer and region.pointer(8, 8) == pointer
 }

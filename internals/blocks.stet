@@ -1,0 +1,139 @@
+// Where each block's bytes are. Small blocks share one region, so that making one allocates nothing
+// and costs 8 bytes beyond its cells. A larger block has a region of its own.
+
+import hint
+import ./bitmap { cell_size }
+import ./pointer { BlockId }
+import ./region { Region }
+import ./target { Alignment }
+
+const most_small_size = 256
+
+// The shared region's index, and how many bytes it grows by at most.
+const shared = 0
+const growth = 4096
+
+// This ends a list of free cells. So no cell has this index.
+const no_cell = u32.max_value()
+
+// A freed block leaves a slot that's never reused, so a stale pointer is always noticed.
+pub type Blocks {
+  slots: List<Slot>,
+  regions: List<Region>,
+  spare_regions: List<u32>,
+
+  // The shared region's cells from `used_cells` on have never been used. The cells of freed blocks
+  // are in one list for each length, whose links are written in the cells themselves.
+  used_cells: u32,
+  first_free: [u32; most_small_size / cell_size + 1],
+}
+  claim @regions.size > shared
+
+// For a small block, `index` is its first cell. For a large one it's its region, which has its
+// size.
+type Slot { index: u32, size: u16, alignment_bits: u8, kind: Kind }
+type Kind = small | large | freed
+
+// A live block is the `size` bytes at `start` in a region. It always begins a cell.
+pub data Extent { region: Size, start: Size, size: Size }
+
+pub fn Blocks.new() -> Blocks {
+  Blocks {
+    slots: [],
+    regions: [Region(0)],
+    spare_regions: [],
+    used_cells: 0,
+    first_free: [no_cell; most_small_size / cell_size + 1],
+  }
+}
+
+// How many blocks there have been, including those that were freed.
+pub fn Blocks.count(self) -> Size { @slots.size }
+
+// Returns none unless the block is allocated now.
+pub inline fn Blocks.extent(self, id: BlockId) -> Extent? {
+  slot = try @slots.get(Int(id))
+  if slot.kind is :small {
+    return Extent { region: shared, start: Int(slot.index) * cell_size, size: slot.size }
+  }
+
+  if slot.kind is :freed { return none }
+  Extent { region: slot.index, start: 0, size: @regions[slot.index].size }
+}
+
+pub fn Blocks.alignment(self, id: BlockId) -> Alignment { 1 << Int(@slots[Int(id)].alignment_bits) }
+
+pub inline fn Blocks.region(self, index: Size) -> edit Region { @regions[index] }
+
+// Adds a block whose bytes are all unset.
+pub inline fn Blocks.add(edit self, size: Size, alignment: Alignment) -> BlockId {
+  alignment_bits = u8(alignment.trailing_zeros())
+  if size <= most_small_size and @take_cells(size.ceil_div(cell_size)) is some(index) {
+    @slots.push(Slot { index, size: u16(size), alignment_bits, kind: :small })
+  } else {
+    index = @add_region(size)
+    @slots.push(Slot { index, size: 0, alignment_bits, kind: :large })
+  }
+
+  BlockId(@slots.size - 1)
+}
+
+// Returns the first of some unset cells, or none once the shared region is as large as it can be.
+inline fn Blocks.take_cells(edit self, count: Size) -> u32? {
+  reused = @first_free[count]
+  if reused != no_cell {
+    @first_free[count] = @regions[shared].reuse(reused, count)
+    return reused
+  }
+
+  first = @used_cells
+  if count >= no_cell - first { return none }
+  @used_cells += u32(count)
+  end = Int(@used_cells) * cell_size
+  if end > @regions[shared].size { @regions[shared].grow_to(end + min(end, growth)) }
+  first
+}
+
+fn Blocks.add_region(edit self, size: Size) -> u32 {
+  hint.no_inline()
+  if @spare_regions.pop() is some(index) {
+    @regions[index] = Region(size)
+    return index
+  }
+
+  index = u32.of(@regions.size) else panic("2^32 large blocks would take terabytes")
+  @regions.push(Region(size))
+  index
+}
+
+// The block has to be live.
+pub inline fn Blocks.remove(edit self, id: BlockId) {
+  slot = copy @slots[Int(id)]
+  @slots[Int(id)].kind = :freed
+  if slot.kind is :large { return @remove_region(slot.index) }
+  count = Int(slot.size).ceil_div(cell_size)
+  if count == 0 { return }
+  @regions[shared].retire(slot.index, count, @first_free[count])
+  @first_free[count] = slot.index
+}
+
+fn Blocks.remove_region(edit self, index: u32) {
+  hint.no_inline()
+  @regions[index] = Region(0)
+  @spare_regions.push(index)
+}
+
+// Copies between positions in two regions, which may be the same one.
+pub inline fn Blocks.copy_bytes(
+  edit self,
+  to_region: Size,
+  to: Size,
+  from_region: Size,
+  from: Size,
+  size: Size,
+) {
+  if to_region == from_region { return @regions[to_region].copy_within(to, from, size) }
+  @regions.edit_two(to_region, from_region, (edit destination, edit source) => {
+    destination.copy_from(to, source, from, size)
+  })
+}

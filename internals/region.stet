@@ -1,0 +1,477 @@
+// The bytes of one or more blocks, each of which is unset, a number, or a piece of a pointer. The
+// raw bytes are private, so no other module can mistake an unset byte or a piece for a number.
+//
+// The bytes are grouped in cells of 8. A cell with no numbers may be *packed*: it then holds the
+// first pieces of one pointer, usually all of them, and its other bytes are unset. Any other piece
+// is *loose*, and is kept in the table. So most reads, writes and copies only touch their own
+// cells.
+
+import hint
+import ./bitmap { bits_in_cell, cell_size, has_all, next_gap, put_range, set_range, shifted }
+import ./bits { line_size, low_bits }
+import ./packed { cut_to, is_packed, is_whole, pack, piece_count, pointer_in }
+import ./pieces { Pieces, SavedShare }
+import ./pointer { Byte, Piece, Pointer, Range }
+import ./scalar { load_bits, store_bits }
+import ./target { ByteOrder }
+
+// `is_number` has a bit for each byte. Outside a packed cell, `bytes` has 0 for an unset byte, and
+// a loose piece's index plus 1. So fresh memory is unset, and no such cell looks packed.
+pub type Region { pub readonly size: Size, bytes: List<u8>, is_number: List<u8>, loose: Pieces }
+  claim @bytes.size == @is_number.size * cell_size and @size <= @bytes.size
+
+// What a range holds besides its raw bytes. For plain numbers it's empty, and isn't allocated.
+type Marks { is_number: List<u8> = [], loose: List<SavedShare> = [], cuts: List<Cut> = [] }
+
+// The bytes `first..end` of a packed cell, which a copy can't move as a whole. They go at `offset`.
+type Cut { offset: Size, word: u64, first: u8, end: u8 }
+
+// What a byte is. The claims are written in terms of this, which is never compiled.
+pub spec fn Region.content(self, at: Int) -> Byte? {
+  if 0 <= at < @size { @byte(at) } else { none }
+}
+
+// Whether the `width` bytes at `at` are the pieces of `pointer`, in order.
+pub spec fn Region.spells(self, at: Int, width: Int, pointer: Pointer) -> Bool {
+  every i in at..at + width { is_piece(@content(i), pointer, i - at) }
+}
+
+pub spec fn is_piece(byte: Byte?, pointer: Pointer, index: Int) -> Bool {
+  byte is some(:piece(piece)) and piece.pointer == pointer and piece.index == index
+}
+
+// Whether a region is as it was, apart from the bytes in start..end.
+pub spec fn Region.is_same_outside(self, before: Region, start: Int, end: Int) -> Bool {
+  @size == before.size
+    and every i in 0..@size { start <= i < end or @content(i) == before.content(i) }
+}
+
+pub fn Region.new(size: Size) -> Region {
+  claim result.size == size
+  tested claim every i in 0..size { result.content(i) == :unset }
+
+  cells = size.ceil_div(cell_size)
+  bytes = List.filled(cells * cell_size, u8(0))
+  Region { size, bytes, is_number: List.filled(cells, u8(0)), loose: Pieces() }
+}
+
+// Adds unset bytes at the end.
+pub fn Region.grow_to(edit self, size: Size) {
+  require size >= @size
+
+  hint.no_inline()
+  cells = size.ceil_div(cell_size)
+  @bytes.grow_to(cells * cell_size, 0)
+  @is_number.grow_to(cells, 0)
+  @size = size
+}
+
+// Gives up some cells, and keeps `link` in them as a number until they're reused.
+pub inline fn Region.retire(edit self, first: Size, count: Size, link: u32) {
+  (start, end) = (first * cell_size, (first + count) * cell_size)
+  if @loose.present.may_reach(start) { @erase_loose(start, end) }
+  @set_word(first, link)
+  @is_number[first] = 0xff
+}
+
+// Makes retired cells unset, and returns their link.
+pub inline fn Region.reuse(edit self, first: Size, count: Size) -> u32 {
+  link = u32.wrap(@word(first))
+  @bytes[first * cell_size..(first + count) * cell_size].fill(0)
+  @is_number[first..first + count].fill(0)
+  link
+}
+
+inline fn Region.word(self, cell: Size) -> u64 { @bytes.load_le64(cell * cell_size) }
+
+inline fn Region.set_word(edit self, cell: Size, word: u64) {
+  @bytes.store_le64(cell * cell_size, word)
+}
+
+inline fn Region.has_packed(self, cell: Size) -> Bool {
+  @is_number[cell] == 0 and is_packed(@word(cell))
+}
+
+// Which bytes of a cell are pieces.
+inline fn Region.piece_bits(self, cell: Size) -> u8 {
+  if @has_packed(cell) { return u8.wrap(low_bits(piece_count(@word(cell)))) }
+  u8.wrap(@loose.present.line(cell / 8) >> (cell % 8 * 8))
+}
+
+inline fn Region.unset_bits(self, cell: Size) -> u8 { ~(@is_number[cell] | @piece_bits(cell)) }
+
+pub inline fn Region.byte(self, at: Size) -> Byte {
+  require at < @size
+
+  (cell, index) = (at / cell_size, at % cell_size)
+  if (@is_number[cell] >> index) & 1 == 1 { return :number(@bytes[at]) }
+  if @has_packed(cell) {
+    word = @word(cell)
+    if index >= piece_count(word) { return :unset }
+    return :piece(Piece { pointer: pointer_in(word), index: u8(index) })
+  }
+
+  raw = @bytes[at]
+  if raw == 0 { return :unset }
+  :piece(Piece { pointer: @loose_owner(at), index: raw - 1 })
+}
+
+fn Region.loose_owner(self, at: Size) -> Pointer {
+  hint.no_inline()
+  @loose.owner(at) else panic("a loose piece is in the table")
+}
+
+// The bytes in start..end, if they're all numbers.
+pub fn Region.numbers(self, start: Size, end: Size) -> [u8]? {
+  require start <= end <= @size
+  tested claim (result is not none) == every i in start..end { @content(i) is some(:number(_)) }
+  tested claim if result is some(numbers) {
+    numbers.size == end - start
+      and every i in start..end { @content(i) == :number(numbers[i - start]) }
+  }
+
+  if has_all(@is_number, start, end) { @bytes[start..end] } else { none }
+}
+
+// The number in the `size` bytes at `at`, if they're all numbers.
+pub inline fn Region.bits(self, at: Size, size: Size, order: ByteOrder) -> u64? {
+  require size is 1 | 2 | 4 | 8, at + size <= @size
+
+  (cell, index) = (at / cell_size, at % cell_size)
+  if index + size > cell_size { return @bits_across_cells(at, size, order) }
+  wanted = (u64(1) << size) - 1
+  if (u64(@is_number[cell]) >> index) & wanted != wanted { return none }
+  spare = 64 - 8 * size
+  top = (@word(cell) >> (8 * index)) <<% spare
+  if order is :little { top >> spare } else { top.swap_bytes() }
+}
+
+fn Region.bits_across_cells(self, at: Size, size: Size, order: ByteOrder) -> u64? {
+  require size is 1 | 2 | 4 | 8, at + size <= @size
+
+  hint.no_inline()
+  load_bits(try @numbers(at, at + size), order)
+}
+
+// The first piece in start..end, with its offset.
+pub fn Region.first_piece(self, start: Size, end: Size) -> (Size, Piece)? {
+  require end <= @size
+  tested claim if result is some((at, piece)) {
+    start <= at < end and @content(at) == :piece(piece)
+  }
+
+  tested claim every i in start..(result?.0 else end) { @content(i) is not some(:piece(_)) }
+
+  at = try @first_where(start, end, cell => @piece_bits(cell))
+  :piece(piece) = @byte(at) else panic("the byte is a piece")
+  (at, piece)
+}
+
+// The first run of unset bytes in start..end.
+pub fn Region.first_unset(self, start: Size, end: Size) -> Range? {
+  tested claim if result is some(range) { start <= range.offset < range.offset + range.size <= end }
+
+  offset = try @first_where(start, end, cell => @unset_bits(cell))
+  for cell in offset / cell_size..end.ceil_div(cell_size) {
+    others = ~@unset_bits(cell) & bits_in_cell(cell, offset, end)
+    if others != 0 {
+      return Range { offset, size: cell * cell_size + others.trailing_zeros() - offset }
+    }
+  }
+
+  Range { offset, size: end - offset }
+}
+
+// The first byte in start..end that `bits_of` its cell has. It's never a number.
+inline fn Region.first_where(self, start: Size, end: Size, bits_of: fn(Size) -> u8) -> Size? {
+  if start >= end { return none }
+  cells = end.ceil_div(cell_size)
+  var cell = next_gap(@is_number, start / cell_size, cells)
+  while cell < cells {
+    found = bits_of(cell) & bits_in_cell(cell, start, end)
+    if found != 0 { return cell * cell_size + found.trailing_zeros() }
+    cell = next_gap(@is_number, cell + 1, cells)
+  }
+
+  none
+}
+
+// The `size` bytes from the start of a cell, with a zero for each that isn't a number.
+pub fn Region.numbers_or_zeros(self, first: Size, size: Size) -> List<u8> {
+  end = first + size.ceil_div(cell_size)
+  var bytes = copy @bytes[first * cell_size..end * cell_size]
+  var cell = next_gap(@is_number, first, end)
+  while cell < end {
+    bytes.store_le64((cell - first) * cell_size, @word(cell) & byte_masks[@is_number[cell]])
+    cell = next_gap(@is_number, cell + 1, end)
+  }
+
+  bytes.truncate(size)
+  bytes
+}
+
+// For the bits of a cell, a word with ones in those bytes.
+const byte_masks: List<u64> = List.filled_by(256, bits => {
+  List.filled_by(8, i => if (bits >> i) & 1 == 1 { u8(0xff) } else { 0 }).load_le64(0)
+})
+
+// The pointer at `at`, if all of its pieces are there, in order.
+pub inline fn Region.pointer(self, at: Size, width: Size) -> Pointer? {
+  require 1 <= width <= 8, at + width <= @size
+  tested claim if result is some(pointer) { @spells(at, width, pointer) }
+  tested claim if @content(at) is some(:piece(piece)) and @spells(at, width, piece.pointer) {
+    result is not none
+  }
+
+  cell = at / cell_size
+  if @has_packed(cell) {
+    word = @word(cell)
+    return if at % cell_size == 0 and width <= piece_count(word) { pointer_in(word) } else { none }
+  }
+
+  if @bytes[at] != 1 { return none }
+  @loose_pointer(at, width)
+}
+
+fn Region.loose_pointer(self, at: Size, width: Size) -> Pointer? {
+  require 1 <= width <= 8, at + width <= @size
+
+  hint.no_inline()
+  for index in 0..width {
+    if @bytes[at + index] != index + 1 { return none }
+  }
+
+  @loose.sole_owner(at, at + width)
+}
+
+pub inline fn Region.write_pointer(edit self, at: Size, width: Size, pointer: Pointer) {
+  require 1 <= width <= 8, at + width <= @size
+  tested claim @spells(at, width, pointer) and @is_same_outside(old self, at, at + width)
+
+  if width == cell_size and at % cell_size == 0 and pack(pointer) is some(word) {
+    if @has_loose_near(at) { @erase_loose(at, at + width) }
+    @set_word(at / cell_size, word)
+    @is_number[at / cell_size] = 0
+  } else {
+    @write_loose_pointer(at, width, pointer)
+  }
+}
+
+fn Region.write_loose_pointer(edit self, at: Size, width: Size, pointer: Pointer) {
+  require 1 <= width <= 8, at + width <= @size
+
+  hint.no_inline()
+  @unpack_edges(at, at + width)
+  for index in 0..width { @bytes[at + index] = u8(index + 1) }
+  set_range(edit @is_number, at, at + width, false)
+  @loose.put(at, low_bits(width), pointer)
+}
+
+pub fn Region.write_numbers(edit self, at: Size, numbers: [u8]) {
+  require at + numbers.size <= @size
+  tested claim every i in at..at + numbers.size { @content(i) == :number(numbers[i - at]) }
+  tested claim @is_same_outside(old self, at, at + numbers.size)
+
+  end = at + numbers.size
+  @make_way(at, end)
+  @bytes[at..end].copy_from(numbers)
+  set_range(edit @is_number, at, end, true)
+}
+
+// Writes as many of the low bits as fit.
+pub inline fn Region.write_bits(edit self, at: Size, size: Size, bits: u64, order: ByteOrder) {
+  require size is 1 | 2 | 4 | 8, at + size <= @size
+  tested claim every i in at..at + size { @content(i) is some(:number(_)) }
+  tested claim @is_same_outside(old self, at, at + size)
+
+  (cell, index) = (at / cell_size, at % cell_size)
+  if index + size > cell_size or @has_loose_near(at) or (size < cell_size and @has_packed(cell)) {
+    return @write_bits_with_care(at, size, bits, order)
+  }
+
+  spare = 64 - 8 * size
+  low = if order is :little { bits } else { bits.swap_bytes() >> spare }
+  wanted = (u64.max_value() >> spare) <<% (8 * index)
+  @set_word(cell, (@word(cell) & ~wanted) | ((low <<% (8 * index)) & wanted))
+  @is_number[cell] |= u8.wrap(((1 << size) - 1) << index)
+}
+
+fn Region.write_bits_with_care(edit self, at: Size, size: Size, bits: u64, order: ByteOrder) {
+  require size is 1 | 2 | 4 | 8, at + size <= @size
+
+  hint.no_inline()
+  @make_way(at, at + size)
+  store_bits(edit @bytes[at..at + size], bits, order)
+  set_range(edit @is_number, at, at + size, true)
+}
+
+pub inline fn Region.write_byte(edit self, at: Size, byte: Byte) {
+  require at < @size
+  tested claim @content(at) == byte and @is_same_outside(old self, at, at + 1)
+
+  match byte {
+    :number(number) => return @write_bits(at, 1, number, :little)
+    :unset => if @byte(at) is :unset { return }
+    :piece(piece) => if @extend_packed(at, piece) { return }
+  }
+
+  @fill(at, at + 1, byte)
+}
+
+// Adds a piece that begins an empty cell, or that comes next in a packed one. So a pointer that's
+// copied byte by byte doesn't need the table. Returns false for any other piece.
+inline fn Region.extend_packed(edit self, at: Size, piece: Piece) -> Bool {
+  (cell, index) = (at / cell_size, at % cell_size)
+  whole = pack(piece.pointer) else return false
+  before = if index == 0 { 0 } else { cut_to(whole, index) }
+  if piece.index != index or @is_number[cell] != 0 or @word(cell) != before { return false }
+  @set_word(cell, cut_to(whole, index + 1))
+  true
+}
+
+pub fn Region.fill(edit self, start: Size, end: Size, byte: Byte) {
+  require start <= end <= @size
+  tested claim every i in start..end { @content(i) == byte }
+  tested claim @is_same_outside(old self, start, end)
+
+  @make_way(start, end)
+  set_range(edit @is_number, start, end, byte is :number(_))
+  match byte {
+    :unset => @bytes[start..end].fill(0)
+    :number(number) => @bytes[start..end].fill(number)
+    :piece(piece) => {
+      if piece.index >= cell_size { panic("a pointer has at most 8 pieces") }
+      @bytes[start..end].fill(piece.index + 1)
+      for at in start..end { @loose.put(at, 1, piece.pointer) }
+    }
+  }
+}
+
+pub inline fn Region.copy_from(edit self, to: Size, source: Region, from: Size, size: Size) {
+  require to + size <= @size, from + size <= source.size
+  tested claim every i in to..to + size { @content(i) == source.content(i - to + from) }
+  tested claim @is_same_outside(old self, to, to + size)
+
+  if (to | from | size) % cell_size != 0 or @has_loose(to, size) or source.has_loose(from, size) {
+    return @copy_with_care(to, source, from, size)
+  }
+
+  (first, source_first, cells) = (to / cell_size, from / cell_size, size / cell_size)
+  @bytes[to..to + size].copy_from(source.bytes[from..from + size])
+  @is_number[first..first + cells].copy_from(source.is_number[source_first..source_first + cells])
+}
+
+// The ranges may overlap.
+pub inline fn Region.copy_within(edit self, to: Size, from: Size, size: Size) {
+  require to + size <= @size, from + size <= @size
+  tested claim every i in to..to + size { @content(i) == (old self).content(i - to + from) }
+  tested claim @is_same_outside(old self, to, to + size)
+
+  if (to | from | size) % cell_size != 0 or @has_loose(to, size) or @has_loose(from, size) {
+    return @copy_within_with_care(to, from, size)
+  }
+
+  @bytes.copy_items(from, to, size)
+  @is_number.copy_items(from / cell_size, to / cell_size, size / cell_size)
+}
+
+fn Region.copy_with_care(edit self, to: Size, source: Region, from: Size, size: Size) {
+  require to + size <= @size, from + size <= source.size
+
+  hint.no_inline()
+  if size == 0 { return }
+  @unpack_edges(to, to + size)
+  @bytes[to..to + size].copy_from(source.bytes[from..from + size])
+  @replace_marks(to, to + size, source.save_marks(from, from + size, to % cell_size))
+}
+
+fn Region.copy_within_with_care(edit self, to: Size, from: Size, size: Size) {
+  require to + size <= @size, from + size <= @size
+
+  hint.no_inline()
+  if size == 0 { return }
+
+  // An edge may be a part of the source too, so it's unpacked before the marks are saved.
+  @unpack_edges(to, to + size)
+  marks = @save_marks(from, from + size, to % cell_size)
+  @bytes.copy_items(from, to, size)
+  @replace_marks(to, to + size, marks)
+}
+
+// Saves the marks of start..end, for a copy that begins at position `to` of a cell.
+fn Region.save_marks(self, start: Size, end: Size, to: Size) -> Marks {
+  require start < end <= @size, to < cell_size
+
+  if has_all(@is_number, start, end) { return Marks {} }
+  var cuts = List<Cut>()
+  for cell in start / cell_size..end.ceil_div(cell_size) {
+    if not @has_packed(cell) { continue }
+    at = cell * cell_size
+    (first, last) = (max(start - at, 0), min(end - at, cell_size))
+    if last - first == cell_size and start % cell_size == to { continue }
+    cuts.push(Cut {
+      offset: at + first - start,
+      word: @word(cell),
+      first: u8(first),
+      end: u8(last),
+    })
+  }
+
+  Marks { is_number: shifted(@is_number, start, end, to), loose: @loose.save(start, end), cuts }
+}
+
+fn Region.replace_marks(edit self, start: Size, end: Size, marks: Marks) {
+  require start < end <= @size
+
+  @loose.erase(start, end)
+  if marks.is_number.is_empty() { return set_range(edit @is_number, start, end, true) }
+  put_range(edit @is_number, start, end, marks.is_number)
+  @loose.restore(marks.loose, start)
+  for cut in marks.cuts { @loosen(start + cut.offset, cut.word, cut.first, cut.end) }
+}
+
+// Whether there's a loose piece in the 64 bytes around `at`, which include all of its cell.
+inline fn Region.has_loose_near(self, at: Size) -> Bool { @loose.present.line(at / line_size) != 0 }
+
+inline fn Region.has_loose(self, at: Size, size: Size) -> Bool {
+  @loose.present.may_reach(at) and @has_loose_in(at, at + size)
+}
+
+fn Region.has_loose_in(self, start: Size, end: Size) -> Bool {
+  hint.no_inline()
+  @loose.present.first_in(start, end) is not none
+}
+
+fn Region.erase_loose(edit self, start: Size, end: Size) {
+  hint.no_inline()
+  @loose.erase(start, end)
+}
+
+// Gets start..end ready for its raw bytes and their bits to be overwritten.
+inline fn Region.make_way(edit self, start: Size, end: Size) {
+  @unpack_edges(start, end)
+  if @loose.present.may_reach(start) { @erase_loose(start, end) }
+}
+
+// Unpacks the cells that start..end covers only a part of.
+inline fn Region.unpack_edges(edit self, start: Size, end: Size) {
+  for edge in [start, end] {
+    cell = edge / cell_size
+    if edge % cell_size != 0 and @has_packed(cell) {
+      @loosen(cell * cell_size, @word(cell), 0, cell_size)
+    }
+  }
+}
+
+// Writes the bytes `first..end` of a packed word at `at`, with its pieces loose.
+fn Region.loosen(edit self, at: Size, word: u64, first: u8, end: u8) {
+  hint.no_inline()
+  count = piece_count(word)
+  for index in first..end {
+    @bytes[at + index - first] = if index < count { index + 1 } else { 0 }
+  }
+
+  if first < count {
+    @loose.put(at, low_bits(min(count, end) - first), pointer_in(word))
+  }
+}
