@@ -1,5 +1,6 @@
 // Types as they lie in memory.
 
+import hint
 import ./scalar { Scalar }
 import ./target { Alignment, Target, TooLarge }
 
@@ -90,7 +91,22 @@ fn checked_size(target: Target, bytes: i128) -> Size fails TooLarge {
   size
 }
 
-pub fn Layout.field(self, name: Str) -> read Field? {
+// With this many fields or fewer, comparing their names is quicker than hashing one.
+const most_fields_to_scan = 8
+
+pub inline fn Layout.field(self, name: Str) -> read Field? {
   :record(fields) = @shape else return none
-  fields.value.get(name)
+  if fields.value.size > most_fields_to_scan { return hashed_field(fields.value, name) }
+  for key, field in fields.value {
+    if key == name { return field }
+  }
+
+  none
+}
+
+fn hashed_field(fields: Map<Text, Field>, name: Str) -> read Field? {
+  from fields
+
+  hint.no_inline()
+  fields.get(name)
 }

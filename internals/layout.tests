@@ -61,3 +61,11 @@ test "impossible layouts are refused" {
   expect Layout.record(target, [("a", half), ("b", half)]) fails TooLarge {}
   expect Layout.array(Target {}, word, 1 << 56) fails TooLarge {}
 }
+
+test "a field is found by its whole name, in a record of any size" {
+  (target, count) = (Target {}, each(1, most_fields_to_scan, most_fields_to_scan + 1, 40))
+  names = List.filled_by(count, index => "f{index}")
+  record = Layout.record(target, names.map(name => (name[..], Layout.scalar(target, :u8))))
+  for index, name in names { expect record.field(name)?.offset == index }
+  for name in ["", "f", "f00", "f{count}"] { expect record.field(name) is none }
+}

@@ -8,19 +8,19 @@ import ./pointer { Pointer }
 // checked against its block only when it's used.
 pub data Place { at: Pointer, layout: Layout }
 
-pub fn Place.field(self, name: Str) -> Place fails Fault {
+pub inline fn Place.field(self, name: Str) -> Place fails Fault {
   field = @layout.field(name) else fail @fault(:no_such_field(name))
   @part(field.offset, field.layout)
 }
 
 // The index is checked against the array, so it can't reach a field that comes after it.
-pub fn Place.item(self, index: Int) -> Place fails Fault {
+pub inline fn Place.item(self, index: Int) -> Place fails Fault {
   :array(item, count) = @layout.shape else fail @fault(:not_an_array)
   if not 0 <= index < count { fail @fault(:no_such_item(index, count)) }
   @part(index * item.size, item.value)
 }
 
-fn Place.part(self, offset: Int, layout: Layout) -> Place fails Fault {
+inline fn Place.part(self, offset: Int, layout: Layout) -> Place fails Fault {
   at = @at.checked_plus(offset) else fail @fault(:offset_overflow)
   Place { at, layout }
 }
