@@ -9,14 +9,14 @@ must only panic explicitly
 
 import hint
 import ./internals/block { Block }
-import ./internals/blocks { Blocks }
+import ./internals/blocks { Blocks, Spot }
 import ./internals/fault
 import ./internals/image as exports { image_of }
 import ./internals/layout as layouts
 import ./internals/place as places
 import ./internals/pointer as pointers
 import ./internals/region { is_piece }
-import ./internals/scalar as scalars
+import ./internals/scalar as scalars { in_order, load_bits }
 import ./internals/target as targets
 
 pub type Alignment = targets.Alignment
@@ -65,7 +65,7 @@ pub fn Memory.allocate(edit self, size: Size, alignment: Alignment = 1) -> Point
 }
 
 // Adds a block for one value of a type, such as a variable.
-pub fn Memory.declare(edit self, layout: Layout) -> Place fails TooLarge {
+pub inline fn Memory.declare(edit self, layout: Layout) -> Place fails TooLarge {
   Place { at: @allocate(layout.size, layout.alignment), layout }
 }
 
@@ -78,7 +78,7 @@ pub fn Memory.free(edit self, block: BlockId) fails Fault {
 // Returns none unless the block is allocated now.
 pub fn Memory.size_of(self, block: BlockId) -> Size? { @blocks.extent(block)?.size }
 
-pub fn Memory.load(self, place: Place) -> Value fails Fault {
+pub inline fn Memory.load(self, place: Place) -> Value fails Fault {
   tested claim if succeeds and result is not :pointer(_) {
     @has_numbers(place.at, place.layout.size)
   }
@@ -89,14 +89,14 @@ pub fn Memory.load(self, place: Place) -> Value fails Fault {
 }
 
 // Only the place's own bytes change, so the rest of a union keeps what it had.
-pub fn Memory.store(edit self, place: Place, value: Value) fails Fault {
+pub inline fn Memory.store(edit self, place: Place, value: Value) fails Fault {
   tested claim @is_same_outside(old self, place.at, place.layout.size)
 
   @write(place.at, @scalar_of(place), value)
 }
 
 // Copies a whole value with its padding. The places may overlap, but have to be the same size.
-pub fn Memory.assign(edit self, to: Place, from: Place) fails Fault {
+pub inline fn Memory.assign(edit self, to: Place, from: Place) fails Fault {
   tested claim if succeeds {
     every i in 0..to.layout.size { @content(to.at, i) == (old self).content(from.at, i) }
   }
@@ -112,7 +112,7 @@ pub fn Memory.assign(edit self, to: Place, from: Place) fails Fault {
 }
 
 // Reads the bytes as the given type, whatever type wrote them. They don't have to be aligned.
-pub fn Memory.read(self, at: Pointer, scalar: Scalar) -> Value fails Fault {
+pub inline fn Memory.read(self, at: Pointer, scalar: Scalar) -> Value fails Fault {
   // A value comes from numbers alone, or from all the pieces of one pointer in order.
   tested claim if succeeds and result is not :pointer(_) { @has_numbers(at, scalar.size(@target)) }
   tested claim every pointer: Pointer {
@@ -122,11 +122,24 @@ pub fn Memory.read(self, at: Pointer, scalar: Scalar) -> Value fails Fault {
 
   tested claim if scalar is not :bool and @has_numbers(at, scalar.size(@target)) { succeeds }
 
+  if scalar is :pointer and @blocks.quick_pointer(at) is some(pointer) { return :pointer(pointer) }
+  size = scalar.size(@target)
+  if @blocks.quick_bits(at, size) is some(bits)
+      and scalar.decode(in_order(bits, size, @target.byte_order)) is some(value) {
+    return value
+  }
+
+  @read_anything(at, scalar)
+}
+
+fn Memory.read_anything(self, at: Pointer, scalar: Scalar) -> Value fails Fault {
+  hint.no_inline()
   size = scalar.size(@target)
   spot = @locate(at, size)
   region = @blocks.region(spot.region)
-  if region.bits(spot.at, size, @target.byte_order) is some(bits) {
-    return scalar.decode(bits) else fail Fault { at, size, problem: :not_a_bool(u8.wrap(bits)) }
+  if region.numbers(spot.at, spot.at + size) is some(bytes) {
+    return scalar.decode(load_bits(bytes, @target.byte_order))
+      else fail Fault { at, size, problem: :not_a_bool(bytes[0]) }
   }
 
   if scalar is not :pointer { fail @not_numbers(at, size) }
@@ -134,11 +147,24 @@ pub fn Memory.read(self, at: Pointer, scalar: Scalar) -> Value fails Fault {
 }
 
 // An integer that's out of range is refused and not wrapped, since wrapping is the language's rule.
-pub fn Memory.write(edit self, at: Pointer, scalar: Scalar, value: Value) fails Fault {
+pub inline fn Memory.write(edit self, at: Pointer, scalar: Scalar, value: Value) fails Fault {
   tested claim if succeeds and value is :pointer(pointer) { @spells(at, pointer) }
   tested claim if succeeds and value is not :pointer(_) { @has_numbers(at, scalar.size(@target)) }
   tested claim @is_same_outside(old self, at, scalar.size(@target))
 
+  size = scalar.size(@target)
+  is_written = if value is :pointer(pointer) {
+    scalar is :pointer and size == 8 and @blocks.quick_write_pointer(at, pointer)
+  } else {
+    scalar.encode(value, @target) is some(bits)
+      and @blocks.quick_write_bits(at, size, in_order(bits, size, @target.byte_order))
+  }
+
+  if not is_written { @write_anything(at, scalar, value) }
+}
+
+fn Memory.write_anything(edit self, at: Pointer, scalar: Scalar, value: Value) fails Fault {
+  hint.no_inline()
   size = scalar.size(@target)
   spot = @locate(at, size)
   if scalar is :pointer and value is :pointer(pointer) and @target.can_span(pointer.offset) {
@@ -151,7 +177,7 @@ pub fn Memory.write(edit self, at: Pointer, scalar: Scalar, value: Value) fails 
 }
 
 // Returns whatever the byte is, so that an evaluator can move it as C's `unsigned char` would.
-pub fn Memory.read_byte(self, at: Pointer) -> Byte fails Fault {
+pub inline fn Memory.read_byte(self, at: Pointer) -> Byte fails Fault {
   tested claim succeeds == @holds(at, 1)
   tested claim if succeeds { @content(at, 0) == result }
 
@@ -159,15 +185,12 @@ pub fn Memory.read_byte(self, at: Pointer) -> Byte fails Fault {
   @blocks.region(spot.region).byte(spot.at)
 }
 
-pub fn Memory.write_byte(edit self, at: Pointer, byte: Byte) fails Fault {
+pub inline fn Memory.write_byte(edit self, at: Pointer, byte: Byte) fails Fault {
   tested claim succeeds == ((old self).holds(at, 1) and @target.has_byte(byte))
   tested claim if succeeds { @content(at, 0) == byte }
   tested claim @is_same_outside(old self, at, 1)
 
-  spot = @locate(at, 1)
-  if not @target.has_byte(byte) { fail Fault { at, size: 1, problem: :does_not_fit(:pointer) } }
-
-  @blocks.region(spot.region).write_byte(spot.at, byte)
+  if not (@target.has_byte(byte) and @blocks.quick_write_byte(at, byte)) { @fill(at, 1, byte) }
 }
 
 // Like memset. To mark bytes as unset again, pass `:unset`.
@@ -209,7 +232,7 @@ pub fn Memory.write_bytes(edit self, at: Pointer, bytes: [u8]) fails Fault {
 }
 
 // Like memmove: the ranges may overlap. Unset bytes and pieces of pointers stay what they were.
-pub fn Memory.copy_bytes(edit self, to: Pointer, from: Pointer, size: Int) fails Fault {
+pub inline fn Memory.copy_bytes(edit self, to: Pointer, from: Pointer, size: Int) fails Fault {
   tested claim succeeds == ((old self).holds(from, size) and (old self).holds(to, size))
   tested claim if succeeds {
     every i in 0..size { @content(to, i) == (old self).content(from, i) }
@@ -217,6 +240,11 @@ pub fn Memory.copy_bytes(edit self, to: Pointer, from: Pointer, size: Int) fails
 
   tested claim @is_same_outside(old self, to, size)
 
+  if not (0 <= size <= 64 and @blocks.quick_copy(to, from, size)) { @copy_anything(to, from, size) }
+}
+
+fn Memory.copy_anything(edit self, to: Pointer, from: Pointer, size: Int) fails Fault {
+  hint.no_inline()
   source = @locate(from, size)
   destination = @locate(to, size)
   @blocks.copy_bytes(destination.region, destination.at, source.region, source.at, size)
@@ -274,7 +302,7 @@ pub fn Memory.export_reachable(self, root: BlockId) -> List<Image> fails Fault {
   images
 }
 
-fn Memory.scalar_of(self, place: Place) -> Scalar fails Fault {
+inline fn Memory.scalar_of(self, place: Place) -> Scalar fails Fault {
   size = place.layout.size
   :scalar(scalar) = place.layout.shape
     else fail Fault { at: place.at, size, problem: :not_a_scalar }
@@ -282,16 +310,12 @@ fn Memory.scalar_of(self, place: Place) -> Scalar fails Fault {
   scalar
 }
 
-// Where an access is, in a region.
-type Spot { region: Size, at: Size }
-
 // Checks that an access is inside a live block.
 inline fn Memory.locate(self, at: Pointer, size: Int) -> Spot fails Fault {
   claim succeeds == @holds(at, size)
 
-  extent = @blocks.extent(at.block) else fail @outside(at, size)
-  if size < 0 or at.offset < 0 or at.offset > extent.size - size { fail @outside(at, size) }
-  Spot { region: extent.region, at: extent.start + at.offset }
+  if Size.of(size) is some(count) and @blocks.locate(at, count) is some(spot) { return spot }
+  fail @outside(at, size)
 }
 
 inline fn Memory.block(self, id: BlockId) -> Block fails Fault {

@@ -3,8 +3,9 @@
 
 import hint
 import ./bitmap { cell_size }
-import ./pointer { BlockId }
-import ./region { Region }
+import ./packed { pack }
+import ./pointer { BlockId, Byte, Pointer }
+import ./region { Region, ScalarSize }
 import ./target { Alignment }
 
 const most_small_size = 256
@@ -37,6 +38,9 @@ type Kind = small | large | freed
 // A live block is the `size` bytes at `start` in a region. It always begins a cell.
 pub data Extent { region: Size, start: Size, size: Size }
 
+// Where an access is, in a region.
+pub data Spot { region: Size, at: Size }
+
 pub fn Blocks.new() -> Blocks {
   Blocks {
     slots: [],
@@ -59,6 +63,13 @@ pub inline fn Blocks.extent(self, id: BlockId) -> Extent? {
 
   if slot.kind is :freed { return none }
   Extent { region: slot.index, start: 0, size: @regions[slot.index].size }
+}
+
+// Returns none unless the `size` bytes at `at` are inside a live block.
+pub inline fn Blocks.locate(self, at: Pointer, size: Size) -> Spot? {
+  extent = try @extent(at.block)
+  if at.offset < 0 or at.offset > extent.size - size { return none }
+  Spot { region: extent.region, at: extent.start + at.offset }
 }
 
 pub fn Blocks.alignment(self, id: BlockId) -> Alignment { 1 << Int(@slots[Int(id)].alignment_bits) }
@@ -124,7 +135,7 @@ fn Blocks.remove_region(edit self, index: u32) {
 }
 
 // Copies between positions in two regions, which may be the same one.
-pub inline fn Blocks.copy_bytes(
+pub fn Blocks.copy_bytes(
   edit self,
   to_region: Size,
   to: Size,
@@ -135,5 +146,49 @@ pub inline fn Blocks.copy_bytes(
   if to_region == from_region { return @regions[to_region].copy_within(to, from, size) }
   @regions.edit_two(to_region, from_region, (edit destination, edit source) => {
     destination.copy_from(to, source, from, size)
+  })
+}
+
+// The short ways of quick.stet, for a pointer into any block. Each gives up on a bad pointer too.
+
+pub fn Blocks.quick_bits(self, at: Pointer, size: ScalarSize) -> u64? {
+  spot = try @locate(at, size)
+  @regions[spot.region].quick_bits(spot.at, size)
+}
+
+pub fn Blocks.quick_pointer(self, at: Pointer) -> Pointer? {
+  spot = try @locate(at, cell_size)
+  if spot.at % cell_size != 0 { return none }
+  @regions[spot.region].quick_pointer(spot.at / cell_size)
+}
+
+pub fn Blocks.quick_write_bits(edit self, at: Pointer, size: ScalarSize, bits: u64) -> Bool {
+  spot = @locate(at, size) else return false
+  @regions[spot.region].quick_write_bits(spot.at, size, bits)
+}
+
+pub fn Blocks.quick_write_pointer(edit self, at: Pointer, pointer: Pointer) -> Bool {
+  word = pack(pointer) else return false
+  spot = @locate(at, cell_size) else return false
+  spot.at % cell_size == 0 and @regions[spot.region].quick_write_packed(spot.at / cell_size, word)
+}
+
+pub fn Blocks.quick_write_byte(edit self, at: Pointer, byte: Byte) -> Bool {
+  spot = @locate(at, 1) else return false
+  @regions[spot.region].quick_write_byte(spot.at, byte)
+}
+
+pub fn Blocks.quick_copy(edit self, to: Pointer, from: Pointer, size: Size) -> Bool {
+  source = @locate(from, size) else return false
+  destination = @locate(to, size) else return false
+  if (source.at | destination.at | size) % cell_size != 0 { return false }
+  (first, source_first, count) =
+    (destination.at / cell_size, source.at / cell_size, size / cell_size)
+  if destination.region == source.region {
+    return @regions[source.region].quick_copy_within(first, source_first, count)
+  }
+
+  @regions.edit_two(destination.region, source.region, (edit region, edit source_region) => {
+    region.quick_copy_from(first, source_region, source_first, count)
   })
 }

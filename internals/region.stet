@@ -6,19 +6,21 @@
 // is *loose*, and is kept in the table. So most reads, writes and copies only touch their own
 // cells.
 
+part quick
+
 import hint
 import ./bitmap { bits_in_cell, cell_size, has_all, next_gap, put_range, set_range, shifted }
 import ./bits { line_size, low_bits }
 import ./packed { cut_to, is_packed, is_whole, pack, piece_count, pointer_in }
 import ./pieces { Pieces, SavedShare }
 import ./pointer { Byte, Piece, Pointer, Range }
-import ./scalar { load_bits, store_bits }
+import ./scalar { store_bits }
 import ./target { ByteOrder }
 
 // `is_number` has a bit for each byte. Outside a packed cell, `bytes` has 0 for an unset byte, and
 // a loose piece's index plus 1. So fresh memory is unset, and no such cell looks packed.
 pub type Region { pub readonly size: Size, bytes: List<u8>, is_number: List<u8>, loose: Pieces }
-  claim @bytes.size == @is_number.size * cell_size and @size <= @bytes.size
+  where bytes.size == is_number.size * cell_size and size <= bytes.size
 
 // What a range holds besides its raw bytes. For plain numbers it's empty, and isn't allocated.
 type Marks { is_number: List<u8> = [], loose: List<SavedShare> = [], cuts: List<Cut> = [] }
@@ -133,26 +135,6 @@ pub fn Region.numbers(self, start: Size, end: Size) -> [u8]? {
   if has_all(@is_number, start, end) { @bytes[start..end] } else { none }
 }
 
-// The number in the `size` bytes at `at`, if they're all numbers.
-pub inline fn Region.bits(self, at: Size, size: Size, order: ByteOrder) -> u64? {
-  require size is 1 | 2 | 4 | 8, at + size <= @size
-
-  (cell, index) = (at / cell_size, at % cell_size)
-  if index + size > cell_size { return @bits_across_cells(at, size, order) }
-  wanted = (u64(1) << size) - 1
-  if (u64(@is_number[cell]) >> index) & wanted != wanted { return none }
-  spare = 64 - 8 * size
-  top = (@word(cell) >> (8 * index)) <<% spare
-  if order is :little { top >> spare } else { top.swap_bytes() }
-}
-
-fn Region.bits_across_cells(self, at: Size, size: Size, order: ByteOrder) -> u64? {
-  require size is 1 | 2 | 4 | 8, at + size <= @size
-
-  hint.no_inline()
-  load_bits(try @numbers(at, at + size), order)
-}
-
 // The first piece in start..end, with its offset.
 pub fn Region.first_piece(self, start: Size, end: Size) -> (Size, Piece)? {
   require end <= @size
@@ -216,7 +198,7 @@ const byte_masks: List<u64> = List.filled_by(256, bits => {
 })
 
 // The pointer at `at`, if all of its pieces are there, in order.
-pub inline fn Region.pointer(self, at: Size, width: Size) -> Pointer? {
+pub fn Region.pointer(self, at: Size, width: Size) -> Pointer? {
   require 1 <= width <= 8, at + width <= @size
   tested claim if result is some(pointer) { @spells(at, width, pointer) }
   tested claim if @content(at) is some(:piece(piece)) and @spells(at, width, piece.pointer) {
@@ -229,14 +211,6 @@ pub inline fn Region.pointer(self, at: Size, width: Size) -> Pointer? {
     return if at % cell_size == 0 and width <= piece_count(word) { pointer_in(word) } else { none }
   }
 
-  if @bytes[at] != 1 { return none }
-  @loose_pointer(at, width)
-}
-
-fn Region.loose_pointer(self, at: Size, width: Size) -> Pointer? {
-  require 1 <= width <= 8, at + width <= @size
-
-  hint.no_inline()
   for index in 0..width {
     if @bytes[at + index] != index + 1 { return none }
   }
@@ -244,23 +218,17 @@ fn Region.loose_pointer(self, at: Size, width: Size) -> Pointer? {
   @loose.sole_owner(at, at + width)
 }
 
-pub inline fn Region.write_pointer(edit self, at: Size, width: Size, pointer: Pointer) {
+pub fn Region.write_pointer(edit self, at: Size, width: Size, pointer: Pointer) {
   require 1 <= width <= 8, at + width <= @size
   tested claim @spells(at, width, pointer) and @is_same_outside(old self, at, at + width)
 
   if width == cell_size and at % cell_size == 0 and pack(pointer) is some(word) {
-    if @has_loose_near(at) { @erase_loose(at, at + width) }
+    @loose.erase(at, at + width)
     @set_word(at / cell_size, word)
     @is_number[at / cell_size] = 0
-  } else {
-    @write_loose_pointer(at, width, pointer)
+    return
   }
-}
 
-fn Region.write_loose_pointer(edit self, at: Size, width: Size, pointer: Pointer) {
-  require 1 <= width <= 8, at + width <= @size
-
-  hint.no_inline()
   @unpack_edges(at, at + width)
   for index in 0..width { @bytes[at + index] = u8(index + 1) }
   set_range(edit @is_number, at, at + width, false)
@@ -278,55 +246,14 @@ pub fn Region.write_numbers(edit self, at: Size, numbers: [u8]) {
   set_range(edit @is_number, at, end, true)
 }
 
-// Writes as many of the low bits as fit.
-pub inline fn Region.write_bits(edit self, at: Size, size: Size, bits: u64, order: ByteOrder) {
+pub fn Region.write_bits(edit self, at: Size, size: Size, bits: u64, order: ByteOrder) {
   require size is 1 | 2 | 4 | 8, at + size <= @size
   tested claim every i in at..at + size { @content(i) is some(:number(_)) }
   tested claim @is_same_outside(old self, at, at + size)
 
-  (cell, index) = (at / cell_size, at % cell_size)
-  if index + size > cell_size or @has_loose_near(at) or (size < cell_size and @has_packed(cell)) {
-    return @write_bits_with_care(at, size, bits, order)
-  }
-
-  spare = 64 - 8 * size
-  low = if order is :little { bits } else { bits.swap_bytes() >> spare }
-  wanted = (u64.max_value() >> spare) <<% (8 * index)
-  @set_word(cell, (@word(cell) & ~wanted) | ((low <<% (8 * index)) & wanted))
-  @is_number[cell] |= u8.wrap(((1 << size) - 1) << index)
-}
-
-fn Region.write_bits_with_care(edit self, at: Size, size: Size, bits: u64, order: ByteOrder) {
-  require size is 1 | 2 | 4 | 8, at + size <= @size
-
-  hint.no_inline()
   @make_way(at, at + size)
   store_bits(edit @bytes[at..at + size], bits, order)
   set_range(edit @is_number, at, at + size, true)
-}
-
-pub inline fn Region.write_byte(edit self, at: Size, byte: Byte) {
-  require at < @size
-  tested claim @content(at) == byte and @is_same_outside(old self, at, at + 1)
-
-  match byte {
-    :number(number) => return @write_bits(at, 1, number, :little)
-    :unset => if @byte(at) is :unset { return }
-    :piece(piece) => if @extend_packed(at, piece) { return }
-  }
-
-  @fill(at, at + 1, byte)
-}
-
-// Adds a piece that begins an empty cell, or that comes next in a packed one. So a pointer that's
-// copied byte by byte doesn't need the table. Returns false for any other piece.
-inline fn Region.extend_packed(edit self, at: Size, piece: Piece) -> Bool {
-  (cell, index) = (at / cell_size, at % cell_size)
-  whole = pack(piece.pointer) else return false
-  before = if index == 0 { 0 } else { cut_to(whole, index) }
-  if piece.index != index or @is_number[cell] != 0 or @word(cell) != before { return false }
-  @set_word(cell, cut_to(whole, index + 1))
-  true
 }
 
 pub fn Region.fill(edit self, start: Size, end: Size, byte: Byte) {
@@ -347,48 +274,35 @@ pub fn Region.fill(edit self, start: Size, end: Size, byte: Byte) {
   }
 }
 
-pub inline fn Region.copy_from(edit self, to: Size, source: Region, from: Size, size: Size) {
+pub fn Region.copy_from(edit self, to: Size, source: Region, from: Size, size: Size) {
   require to + size <= @size, from + size <= source.size
   tested claim every i in to..to + size { @content(i) == source.content(i - to + from) }
   tested claim @is_same_outside(old self, to, to + size)
 
-  if (to | from | size) % cell_size != 0 or @has_loose(to, size) or source.has_loose(from, size) {
-    return @copy_with_care(to, source, from, size)
+  if (to | from | size) % cell_size == 0
+      and not @has_loose(to, size)
+      and not source.has_loose(from, size) {
+    return @move_cells_from(to / cell_size, source, from / cell_size, size / cell_size)
   }
 
-  (first, source_first, cells) = (to / cell_size, from / cell_size, size / cell_size)
-  @bytes[to..to + size].copy_from(source.bytes[from..from + size])
-  @is_number[first..first + cells].copy_from(source.is_number[source_first..source_first + cells])
-}
-
-// The ranges may overlap.
-pub inline fn Region.copy_within(edit self, to: Size, from: Size, size: Size) {
-  require to + size <= @size, from + size <= @size
-  tested claim every i in to..to + size { @content(i) == (old self).content(i - to + from) }
-  tested claim @is_same_outside(old self, to, to + size)
-
-  if (to | from | size) % cell_size != 0 or @has_loose(to, size) or @has_loose(from, size) {
-    return @copy_within_with_care(to, from, size)
-  }
-
-  @bytes.copy_items(from, to, size)
-  @is_number.copy_items(from / cell_size, to / cell_size, size / cell_size)
-}
-
-fn Region.copy_with_care(edit self, to: Size, source: Region, from: Size, size: Size) {
-  require to + size <= @size, from + size <= source.size
-
-  hint.no_inline()
   if size == 0 { return }
   @unpack_edges(to, to + size)
   @bytes[to..to + size].copy_from(source.bytes[from..from + size])
   @replace_marks(to, to + size, source.save_marks(from, from + size, to % cell_size))
 }
 
-fn Region.copy_within_with_care(edit self, to: Size, from: Size, size: Size) {
+// The ranges may overlap.
+pub fn Region.copy_within(edit self, to: Size, from: Size, size: Size) {
   require to + size <= @size, from + size <= @size
+  tested claim every i in to..to + size { @content(i) == (old self).content(i - to + from) }
+  tested claim @is_same_outside(old self, to, to + size)
 
-  hint.no_inline()
+  if (to | from | size) % cell_size == 0
+      and not @has_loose(to, size)
+      and not @has_loose(from, size) {
+    return @move_cells(to / cell_size, from / cell_size, size / cell_size)
+  }
+
   if size == 0 { return }
 
   // An edge may be a part of the source too, so it's unpacked before the marks are saved.
@@ -396,6 +310,20 @@ fn Region.copy_within_with_care(edit self, to: Size, from: Size, size: Size) {
   marks = @save_marks(from, from + size, to % cell_size)
   @bytes.copy_items(from, to, size)
   @replace_marks(to, to + size, marks)
+}
+
+// These two are only for cells that have no loose pieces.
+
+inline fn Region.move_cells_from(edit self, to: Size, source: Region, from: Size, count: Size) {
+  @bytes[to * cell_size..(to + count) * cell_size].copy_from(
+    source.bytes[from * cell_size..(from + count) * cell_size]
+  )
+  @is_number[to..to + count].copy_from(source.is_number[from..from + count])
+}
+
+inline fn Region.move_cells(edit self, to: Size, from: Size, count: Size) {
+  @bytes.copy_items(from * cell_size, to * cell_size, count * cell_size)
+  @is_number.copy_items(from, to, count)
 }
 
 // Saves the marks of start..end, for a copy that begins at position `to` of a cell.
@@ -430,16 +358,8 @@ fn Region.replace_marks(edit self, start: Size, end: Size, marks: Marks) {
   for cut in marks.cuts { @loosen(start + cut.offset, cut.word, cut.first, cut.end) }
 }
 
-// Whether there's a loose piece in the 64 bytes around `at`, which include all of its cell.
-inline fn Region.has_loose_near(self, at: Size) -> Bool { @loose.present.line(at / line_size) != 0 }
-
-inline fn Region.has_loose(self, at: Size, size: Size) -> Bool {
-  @loose.present.may_reach(at) and @has_loose_in(at, at + size)
-}
-
-fn Region.has_loose_in(self, start: Size, end: Size) -> Bool {
-  hint.no_inline()
-  @loose.present.first_in(start, end) is not none
+fn Region.has_loose(self, at: Size, size: Size) -> Bool {
+  @loose.present.first_in(at, at + size) is not none
 }
 
 fn Region.erase_loose(edit self, start: Size, end: Size) {

@@ -117,7 +117,7 @@ test "an aligned pointer needs no table, even if it's copied byte by byte" {
   var region = Region(24)
   region.write_pointer(0, 8, pointer_to(5))
   region.copy_within(8, 0, 8)
-  for at in 0..8 { region.write_byte(16 + at, region.byte(8 + at)) }
+  for at in 0..8 { expect region.quick_write_byte(16 + at, region.byte(8 + at)) }
   expect region.pointer(16, 8) == pointer_to(5) and not region.has_loose(0, 24)
 }
 
@@ -126,6 +126,25 @@ test "a pointer that's too wide to pack is kept all the same" {
   pointer = Pointer { block: BlockId(each(edges)), offset: each(edges) }
   var region = Region(16)
   region.write_pointer(0, 8, pointer)
-  for at in 0..8 { region.write_byte(8 + at, region.byte(at)) }
+  for at in 0..8 { region.fill(8 + at, 9 + at, region.byte(at)) }
   expect region.pointer(0, 8) == pointer and region.pointer(8, 8) == pointer
+}
+
+test "a quick copy moves what the general one does, or nothing" {
+  (from, count) = (each(0, 7, 17), each(0..=9))
+  var before = Region(size + 16)
+  for at in 0..size by 24 {
+    before.write_pointer(at, 8, pointer_to(at))
+    before.write_numbers(at + 9, [u8(at), 1])
+  }
+
+  before.write_pointer(size + 3, 8, pointer_to(1))
+  for to in [0, 1, 6, 8, 15, 17] {
+    var expected = copy before, within = copy before, across = copy before
+    is_quick = within.quick_copy_within(to, from, count)
+    expect across.quick_copy_from(to, before, from, count) == is_quick
+    if max(to, from) < 16 { expect is_quick == (1 <= count <= 8) }
+    if is_quick { expected.copy_within(8 * to, 8 * from, 8 * count) }
+    expect within.list() == expected.list() and across.list() == expected.list()
+  }
 }

@@ -3,7 +3,21 @@
 import ./pointer { Pointer }
 import ./target { ByteOrder, Target }
 
-pub type Scalar = bool | u8 | u16 | u32 | u64 | i8 | i16 | i32 | i64 | f32 | f64 | pointer
+// A signed integer's `sign` is its top bit. A pointer is narrower on some targets.
+pub table Scalar | most_size: Int | is_integer: Bool | sign: u64 {
+  bool           | 1              | false            | 0
+  u8             | 1              | true             | 0
+  u16            | 2              | true             | 0
+  u32            | 4              | true             | 0
+  u64            | 8              | true             | 0
+  i8             | 1              | true             | 1 << 7
+  i16            | 2              | true             | 1 << 15
+  i32            | 4              | true             | 1 << 31
+  i64            | 8              | true             | 1 << 63
+  f32            | 4              | false            | 0
+  f64            | 8              | false            | 0
+  pointer        | 8              | false            | 0
+}
 
 // A float is passed as its IEEE 754 bits, since an F32 or an F64 would lose a NaN's payload.
 pub type Value =
@@ -14,30 +28,23 @@ pub type Value =
   | pointer(Pointer)
   | address(u64)  // A plain number in a pointer's place, such as null or a device's register.
 
-pub fn Scalar.size(self, target: Target) -> Size {
-  match self {
-    :u8 | :i8 | :bool => 1
-    :u16 | :i16 => 2
-    :u32 | :i32 | :f32 => 4
-    :u64 | :i64 | :f64 => 8
-    :pointer => target.pointer_size
-  }
+pub inline fn Scalar.size(self, target: Target) -> Size {
+  claim result is 1 | 2 | 4 | 8
+
+  if self is :pointer { target.pointer_size } else { @most_size }
 }
 
 // The bits for a value. Returns none if it's of another kind or out of range, or is a pointer with
 // no address.
-pub fn Scalar.encode(self, value: Value, target: Target) -> u64? {
+pub inline fn Scalar.encode(self, value: Value, target: Target) -> u64? {
   claim if result is some(bits) { @decode(bits) == value }
 
+  if value is :int(n) {
+    bits = u64.wrap(n) & (u64.max_value() >> (64 - 8 * @most_size))
+    return if @is_integer and @integer(bits) == n { bits } else { none }
+  }
+
   match (self, value) {
-    (:u8, :int(n)) => u64(try u8.of(n))
-    (:u16, :int(n)) => u64(try u16.of(n))
-    (:u32, :int(n)) => u64(try u32.of(n))
-    (:u64, :int(n)) => u64.of(n)
-    (:i8, :int(n)) => u64(u8.wrap(try i8.of(n)))
-    (:i16, :int(n)) => u64(u16.wrap(try i16.of(n)))
-    (:i32, :int(n)) => u64(u32.wrap(try i32.of(n)))
-    (:i64, :int(n)) => u64.wrap(try Int.of(n))
     (:f32, :f32_bits(bits)) => u64(bits)
     (:f64, :f64_bits(bits)) => bits
     (:bool, :bool(is_true)) => if is_true { 1 } else { 0 }
@@ -47,18 +54,23 @@ pub fn Scalar.encode(self, value: Value, target: Target) -> u64? {
 }
 
 // Returns none only for a bool that's neither 0 nor 1.
-pub fn Scalar.decode(self, bits: u64) -> Value? {
+pub inline fn Scalar.decode(self, bits: u64) -> Value? {
   match self {
-    :u8 | :u16 | :u32 | :u64 => :int(bits)
-    :i8 => :int(i8.wrap(bits))
-    :i16 => :int(i16.wrap(bits))
-    :i32 => :int(i32.wrap(bits))
-    :i64 => :int(Int.wrap(bits))
+    :u8 | :u16 | :u32 | :u64 | :i8 | :i16 | :i32 | :i64 => :int(@integer(bits))
     :f32 => :f32_bits(u32.wrap(bits))
     :f64 => :f64_bits(bits)
     :bool => if bits <= 1 { :bool(bits == 1) } else { none }
     :pointer => :address(bits)
   }
+}
+
+inline fn Scalar.integer(self, bits: u64) -> i128 { i128(bits ^ @sign) - @sign }
+
+// Turns the low `size` bytes from little-endian order to the given one, or back.
+pub inline fn in_order(bits: u64, size: Size, order: ByteOrder) -> u64 {
+  require 1 <= size <= 8
+
+  if order is :little { bits } else { bits.swap_bytes() >> (64 - 8 * size) }
 }
 
 pub fn load_bits(bytes: [u8], order: ByteOrder) -> u64 {

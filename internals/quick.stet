@@ -1,0 +1,106 @@
+// Short ways to do the usual accesses, which stay inside a cell or move whole ones. Each returns
+// none or false, and changes nothing, if it meets anything else. The caller then takes the general
+// way.
+
+part of region
+
+pub type ScalarSize = Int where 1 <= it <= 8
+
+// The bytes at `at` as a little-endian number, if they're all numbers in one cell.
+pub inline fn Region.quick_bits(self, at: Size, size: ScalarSize) -> u64? {
+  (cell, index) = (at / cell_size, at % cell_size)
+  wanted = low_masks[size]
+  if cell >= @is_number.size or (@is_number[cell] >> index) & wanted != wanted { return none }
+  (@word(cell) >> (8 * index)) & byte_masks[wanted]
+}
+
+// The whole pointer that's packed in a cell.
+pub inline fn Region.quick_pointer(self, cell: Size) -> Pointer? {
+  if cell >= @is_number.size or @is_number[cell] != 0 { return none }
+  word = @word(cell)
+  if is_whole(word) { pointer_in(word) } else { none }
+}
+
+// Writes the low `size` bytes of `bits`, in little-endian order.
+pub inline fn Region.quick_write_bits(edit self, at: Size, size: ScalarSize, bits: u64) -> Bool {
+  (cell, index) = (at / cell_size, at % cell_size)
+  wanted = Int(low_masks[size]) << index
+  if wanted > 0xff or cell >= @is_number.size { return false }
+  (word, numbers) = (@word(cell), @is_number[cell])
+  if has_pieces(word, numbers) and not (size == cell_size and @has_packed(cell)) { return false }
+  @set_word(cell, word ^ ((word ^ (bits <<% (8 * index))) & byte_masks[wanted]))
+  @is_number[cell] = numbers | u8(wanted)
+  true
+}
+
+// Fills a cell with a packed word.
+pub inline fn Region.quick_write_packed(edit self, cell: Size, word: u64) -> Bool {
+  if cell >= @is_number.size { return false }
+  if @loose.present.line(cell / 8) != 0 { return false }
+  @set_word(cell, word)
+  @is_number[cell] = 0
+  true
+}
+
+// A piece has to begin an empty cell, or come next in a packed one. So a pointer that's copied byte
+// by byte doesn't need the table.
+pub inline fn Region.quick_write_byte(edit self, at: Size, byte: Byte) -> Bool {
+  (cell, index) = (at / cell_size, at % cell_size)
+  if cell >= @is_number.size { return false }
+  match byte {
+    :number(number) => @quick_write_bits(at, 1, number)
+    :unset => (@is_number[cell] >> index) & 1 == 0 and not has_pieces(@word(cell), @is_number[cell])
+    :piece(piece) => {
+      whole = pack(piece.pointer) else return false
+      before = if index == 0 { 0 } else { cut_to(whole, index) }
+      if piece.index != index or @is_number[cell] != 0 or @word(cell) != before { return false }
+      @set_word(cell, cut_to(whole, index + 1))
+      true
+    }
+  }
+}
+
+pub inline fn Region.quick_copy_from(
+  edit self,
+  to: Size,
+  source: Region,
+  from: Size,
+  count: Size,
+) -> Bool {
+  if not @is_movable(to, count) or not source.is_movable(from, count) { return false }
+  with_constant(count, cells => @move_cells_from(to, source, from, cells))
+}
+
+pub inline fn Region.quick_copy_within(edit self, to: Size, from: Size, count: Size) -> Bool {
+  if not @is_movable(to, count) or not @is_movable(from, count) { return false }
+  with_constant(count, cells => @move_cells(to, from, cells))
+}
+
+// Whether up to 8 cells are in the region, with no loose piece in them or near them.
+inline fn Region.is_movable(self, first: Size, count: Size) -> Bool {
+  if first + count > @is_number.size { return false }
+  line = first / 8
+  not @loose.present.may_reach(line * line_size)
+    or @loose.present.line(line) | @loose.present.line(line + 1) == 0
+}
+
+// Has a copy of `move` for each small count, in which moving the cells takes a few instructions.
+inline fn with_constant(count: Size, move: fn(Size)) -> Bool {
+  match count {
+    1 => move(1)
+    2 => move(2)
+    3 => move(3)
+    4 => move(4)
+    5 => move(5)
+    6 => move(6)
+    7 => move(7)
+    8 => move(8)
+    else => return false
+  }
+
+  true
+}
+
+inline fn has_pieces(word: u64, numbers: u8) -> Bool { word & ~byte_masks[numbers] != 0 }
+
+const low_masks: [u8; 9] = [0, 1, 3, 7, 15, 31, 63, 127, 255]
