@@ -15,6 +15,7 @@ import ./internals/image as exports { image_of }
 import ./internals/layout as layouts
 import ./internals/place as places
 import ./internals/pointer as pointers
+import ./internals/reach { reach_from }
 import ./internals/region { is_piece }
 import ./internals/scalar as scalars { in_order, load_bits }
 import ./internals/target as targets
@@ -276,7 +277,7 @@ pub fn Memory.export_block(self, block: BlockId) -> Image fails Fault {
   }
 
   start = Pointer { block }
-  image = image_of(block, @block(block), @blocks.alignment(block), @target)
+  image = image_of(block, @block(block), @blocks.alignment(block), @target.pointer_size)
   for relocation in image.relocations {
     if @size_of(relocation.pointer.block) is none {
       problem = Problem.dangling_pointer(relocation.offset, relocation.pointer)
@@ -289,17 +290,17 @@ pub fn Memory.export_block(self, block: BlockId) -> Image fails Fault {
 
 // Exports a block and all that it leads to, once each, with the nearest first.
 pub fn Memory.export_reachable(self, root: BlockId) -> List<Image> fails Fault {
-  var images = List<Image>(), found: List<BlockId> = [root], seen = Set.of([root])
-  while images.size < found.size {
-    image = @export_block(found[images.size])
-    for relocation in image.relocations {
-      if seen.add(relocation.pointer.block) { found.push(relocation.pointer.block) }
-    }
-
-    images.push(image)
+  reach = reach_from(@blocks, root, @target.pointer_size)
+  if not reach.is_sound {
+    for block in reach.found { _ = @export_block(block) }
+    panic("one of the blocks can't be exported")
   }
 
-  images
+  List.filled_by(reach.found.size, index => {
+    @blocks.prefetch(reach.found, index)
+    block = reach.found[index]
+    image_of(block, @block(block), @blocks.alignment(block), @target.pointer_size)
+  })
 }
 
 inline fn Memory.scalar_of(self, place: Place) -> Scalar fails Fault {

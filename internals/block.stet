@@ -20,13 +20,8 @@ pub fn Block.first_unset(self, start: Size, end: Size) -> Range? {
 }
 
 pub fn Block.unset_ranges(self) -> List<Range> {
-  var ranges = List<Range>(), at: Size = 0
-  while @first_unset(at, @size) is some(range) {
-    ranges.push(range)
-    at = range.offset + range.size
-  }
-
-  ranges
+  (_, runs) = @region.count_marks(@start, @size)
+  @region.unset_ranges(@start, @size, runs)
 }
 
 pub fn Block.why_not_numbers(self, start: Size, end: Size) -> Problem {

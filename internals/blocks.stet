@@ -76,6 +76,15 @@ pub fn Blocks.alignment(self, id: BlockId) -> Alignment { 1 << Int(@slots[Int(id
 
 pub inline fn Blocks.region(self, index: Size) -> edit Region { @regions[index] }
 
+// For a loop that's at `ids[index]`, starts to load what it will need in a few passes. A block's
+// bytes can't be asked for until its slot has come.
+pub inline fn Blocks.prefetch(self, ids: [BlockId], index: Size) {
+  if ids.get(index + 32) is some(id) { @slots.prefetch(Int(id)) }
+  if ids.get(index + 16) is some(id) and @extent(id) is some(extent) {
+    @regions[extent.region].prefetch(extent.start)
+  }
+}
+
 // Adds a block whose bytes are all unset.
 pub inline fn Blocks.add(edit self, size: Size, alignment: Alignment) -> BlockId {
   alignment_bits = u8(alignment.trailing_zeros())

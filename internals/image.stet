@@ -1,10 +1,9 @@
 // A finished block, as a linker wants it.
 
-import ./bitmap { cell_size }
 import ./block { Block }
-import ./fault { Fault, Problem }
+import ./fault { Fault }
 import ./pointer { BlockId, Pointer, Range }
-import ./target { Alignment, PointerSize, Target }
+import ./target { Alignment, PointerSize }
 
 // `bytes` has zeros where there's a pointer or an unset byte. Both lists are in order of offset.
 pub data Image {
@@ -19,38 +18,35 @@ pub data Image {
 // `pointer.offset`.
 pub data Relocation { offset: Size, pointer: Pointer }
 
-pub fn image_of(id: BlockId, block: Block, alignment: Alignment, target: Target) -> Image
+// A linker can only fill in whole pointers, so any other piece is refused. The lists are counted
+// first, so that each is allocated once and has no spare room.
+pub fn image_of(id: BlockId, block: Block, alignment: Alignment, width: PointerSize) -> Image
     fails Fault {
-  relocations = relocations_of(id, block, target.pointer_size)
-  bytes = block.region.numbers_or_zeros(block.start / cell_size, block.size)
-  Image { block: id, alignment, bytes, relocations, unset: block.unset_ranges() }
-}
+  tested claim if succeeds { lists_pointers(result.relocations, block, width, block.size) }
 
-// A linker can only fill in whole pointers, so any other piece is refused.
-fn relocations_of(id: BlockId, block: Block, width: PointerSize) -> List<Relocation> fails Fault {
-  tested claim if succeeds { lists_pointers(result, block, width, block.size) }
+  (pieces, runs) = block.region.count_marks(block.start, block.size)
+  var relocations = List<Relocation>()
+  if pieces > 0 {
+    relocations.reserve_exact(pieces >> width.trailing_zeros())
+    stray = block.region.each_pointer(block.start, block.size, width, (offset, pointer) => {
+      relocations.push(Relocation { offset, pointer })
+    })
 
-  var relocations = List<Relocation>(), at: Size = 0
-  while block.first_piece(at, block.size) is some((offset, piece)) {
-    invariant at <= block.size and lists_pointers(relocations, block, width, at)
-    decreases block.size - at
-
-    whole = if offset + width <= block.size {
-      block.region.pointer(block.start + offset, width)
-    } else {
-      none
-    }
-
-    pointer = whole else {
-      problem = Problem.stray_piece(offset, piece)
-      fail Fault { at: Pointer { block: id }, size: block.size, problem }
-    }
-
-    relocations.push(Relocation { offset, pointer })
-    at = offset + width
+    if stray is some(offset) { fail stray_fault(id, block, offset) }
   }
 
-  relocations
+  Image {
+    block: id,
+    alignment,
+    bytes: block.region.without_pieces(block.start, block.size, pieces > 0),
+    relocations,
+    unset: block.region.unset_ranges(block.start, block.size, runs),
+  }
+}
+
+fn stray_fault(id: BlockId, block: Block, offset: Size) -> Fault {
+  (_, piece) = block.first_piece(offset, block.size) else panic("there's a piece at that offset")
+  Fault { at: Pointer { block: id }, size: block.size, problem: :stray_piece(offset, piece) }
 }
 
 // Whether each relocation is a whole pointer, and they cover every piece before `end`.

@@ -6,7 +6,7 @@
 // is *loose*, and is kept in the table. So most reads, writes and copies only touch their own
 // cells.
 
-part quick
+part quick, walks
 
 import hint
 import ./bitmap { bits_in_cell, cell_size, has_all, next_gap, put_range, set_range, shifted }
@@ -176,20 +176,6 @@ inline fn Region.first_where(self, start: Size, end: Size, bits_of: fn(Size) -> 
   }
 
   none
-}
-
-// The `size` bytes from the start of a cell, with a zero for each that isn't a number.
-pub fn Region.numbers_or_zeros(self, first: Size, size: Size) -> List<u8> {
-  end = first + size.ceil_div(cell_size)
-  var bytes = copy @bytes[first * cell_size..end * cell_size]
-  var cell = next_gap(@is_number, first, end)
-  while cell < end {
-    bytes.store_le64((cell - first) * cell_size, @word(cell) & byte_masks[@is_number[cell]])
-    cell = next_gap(@is_number, cell + 1, end)
-  }
-
-  bytes.truncate(size)
-  bytes
 }
 
 // For the bits of a cell, a word with ones in those bytes.

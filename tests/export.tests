@@ -63,3 +63,18 @@ test "a cycle is exported once, without the blocks that it doesn't reach" {
 
   expect memory.export_reachable(nodes[2].block).map(image => Int(image.block)) == [2, 0, 3]
 }
+
+test "each block is exported once, whether it's one of few or of many" {
+  (count, unreached) = (each(2, 5, 70), each(0, 3000))
+  var memory = Memory()
+  for _ in 0..unreached { _ = memory.allocate(0) }
+  nodes = List.filled_by(count, _ => memory.allocate(24))
+  for n, node in nodes {
+    for slot, to in [n / 2, (n + 1) % count, 0] {
+      memory.write(node.plus(8 * slot), :pointer, :pointer(nodes[to]))
+    }
+  }
+
+  images = memory.export_reachable(nodes[0].block)
+  expect images == nodes.map(node => memory.export_block(node.block))
+}
