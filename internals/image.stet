@@ -1,5 +1,6 @@
 // A finished block, as a linker wants it.
 
+import hint
 import ./block { Block }
 import ./fault { Fault }
 import ./pointer { BlockId, Pointer, Range }
@@ -24,6 +25,34 @@ pub fn image_of(id: BlockId, block: Block, alignment: Alignment, width: PointerS
     fails Fault {
   tested claim if succeeds { lists_pointers(result.relocations, block, width, block.size) }
 
+  Block { region, start, size } = block
+  if region.is_short_and_plain(start, size) {
+    return Image {
+      block: id,
+      alignment,
+      bytes: region.without_pieces(start, size, false),
+      relocations: [],
+      unset: [],
+    }
+  }
+
+  counts = if width == 8 { region.count_tidy(start, size) } else { none }
+  (pointers, runs) = counts else return image_of_anything(id, block, alignment, width)
+  var bytes = region.without_pieces(start, size, false)
+  var relocations = List<Relocation>()
+  var unset = List<Range>()
+  if pointers > 0 { relocations.reserve_exact(pointers) }
+  if runs > 0 { unset.reserve_exact(runs) }
+  region.walk_tidy(start, edit bytes, edit unset, (offset, pointer) => {
+    relocations.push(Relocation { offset, pointer })
+  })
+
+  Image { block: id, alignment, bytes, relocations, unset }
+}
+
+fn image_of_anything(id: BlockId, block: Block, alignment: Alignment, width: PointerSize) -> Image
+    fails Fault {
+  hint.no_inline()
   (pieces, runs) = block.region.count_marks(block.start, block.size)
   var relocations = List<Relocation>()
   if pieces > 0 {

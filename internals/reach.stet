@@ -14,6 +14,8 @@ pub fn reach_from(blocks: Blocks, root: BlockId, width: PointerSize) -> Reach {
   while is_sound and done < found.size {
     blocks.prefetch(found, done)
     extent = blocks.extent(found[done]) else return Reach { found, is_sound: false }
+    done += 1
+    if blocks.region(extent.region).is_short_and_plain(extent.start, extent.size) { continue }
     stray = blocks.region(extent.region)
       .each_pointer(extent.start, extent.size, width, (_, pointer) => {
         match seen.add(pointer.block) {
@@ -24,7 +26,6 @@ pub fn reach_from(blocks: Blocks, root: BlockId, width: PointerSize) -> Reach {
       })
 
     if stray is not none { is_sound = false }
-    done += 1
   }
 
   Reach { found, is_sound }

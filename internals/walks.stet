@@ -11,10 +11,8 @@ inline fn Region.each_gap<E>(self, start: Size, size: Size, visit: fn(Size) fail
     if @is_number[cell] != 0xff {
       visit(cell)
       cell += 1
-    } else if cell + 8 <= end and @is_number.load_le64(cell) == u64.max_value() {
-      cell = next_gap(@is_number, cell + 8, end)
     } else {
-      cell += 1
+      cell = @skip_plain(cell, end)
     }
   }
 }
@@ -57,7 +55,7 @@ pub simd fn Region.count_marks(self, start: Size, size: Size) -> (Size, Size) {
   var pieces = 0, runs = 0, open_cell = -1
   @each_gap(start, size, cell => {
     pieces += @piece_bits(cell).count_ones()
-    unset = @unset_before(cell, start + size)
+    unset = @unset_bits(cell) & bits_before(cell, start + size)
     runs += (unset & ~((unset <<% 1) | u8(Int(open_cell == cell)))).count_ones()
     if unset >= 0x80 { open_cell = cell + 1 }
   })
@@ -71,20 +69,8 @@ pub fn Region.unset_ranges(self, start: Size, size: Size, count: Size) -> List<R
   if count == 0 { return ranges }
   ranges.reserve_exact(count)
   @each_gap(start, size, cell => {
-    var unset = u64(@unset_before(cell, start + size))
-    while unset != 0 {
-      first = unset.trailing_zeros()
-      carried = unset + (u64(1) << first)
-      (offset, length) = (cell * cell_size + first - start, carried.trailing_zeros() - first)
-      if offset == last_end {
-        ranges[ranges.size - 1].size += length
-      } else {
-        ranges.push(Range { offset, size: length })
-      }
-
-      last_end = offset + length
-      unset &= carried
-    }
+    unset = @unset_bits(cell) & bits_before(cell, start + size)
+    add_runs(edit ranges, edit last_end, cell * cell_size - start, unset)
   })
 
   ranges
@@ -102,10 +88,103 @@ pub fn Region.without_pieces(self, start: Size, size: Size, is_mixed: Bool) -> L
   bytes
 }
 
-// Which bytes of a cell are unset, leaving out any from `end` on.
-inline fn Region.unset_before(self, cell: Size, end: Size) -> u8 {
-  left = end - cell * cell_size
-  if left >= cell_size { @unset_bits(cell) } else { @unset_bits(cell) & low_masks[left] }
+// Whether a block of up to 64 bytes is all numbers. It may say no for one at the region's end.
+pub inline fn Region.is_short_and_plain(self, start: Size, size: Size) -> Bool {
+  size <= 64
+    and @is_number.le64(start / cell_size) is some(numbers)
+    and ~numbers & low_bits(size) == 0
+}
+
+// A block is *tidy* if its only pieces are whole packed pointers, as is usual on a 64-bit target.
+// These two do the work of the four walks above for such a block, in two.
+
+// How many pointers and runs of unset bytes a block has, or none if it isn't tidy.
+pub inline fn Region.count_tidy(self, start: Size, size: Size) -> (Size, Size)? {
+  if @loose.present.may_reach(start) and @has_loose(start, size) { return none }
+  (first, end) = (start / cell_size, (start + size).ceil_div(cell_size))
+  var pointers = 0, runs = 0, carried = 0, cell = first
+  while cell < end {
+    numbers = @is_number[cell]
+    if numbers == 0xff {
+      (cell, carried) = (@skip_plain(cell, end), 0)
+      continue
+    }
+
+    if numbers == 0 and @word(cell) != 0 {
+      if not is_whole(@word(cell)) { return none }
+      (pointers, carried) = (pointers + 1, 0)
+    } else {
+      unset = ~numbers & bits_before(cell, start + size)
+      runs += Int(run_counts[unset]) - (carried & Int(unset))
+      carried = Int(unset >> 7)
+    }
+
+    cell += 1
+  }
+
+  (pointers, runs)
+}
+
+// For the bits of a cell, how many runs of ones they have.
+const run_counts: List<u8> = List.filled_by(256, bits => u8((bits & ~(bits << 1)).count_ones()))
+
+// Zeroes each pointer of a tidy block in `bytes`, which is a copy of the block, and passes it to
+// `visit` with its offset. The unset bytes are added to `ranges`.
+pub inline fn Region.walk_tidy(
+  self,
+  start: Size,
+  edit bytes: [u8],
+  edit ranges: List<Range>,
+  visit: fn(Size, Pointer),
+) {
+  (first, end) = (start / cell_size, (start + bytes.size).ceil_div(cell_size))
+  var last_end = -1, cell = first
+  while cell < end {
+    numbers = @is_number[cell]
+    if numbers == 0xff {
+      cell = @skip_plain(cell, end)
+      continue
+    }
+
+    offset = (cell - first) * cell_size
+    if numbers == 0 and @word(cell) != 0 {
+      visit(offset, pointer_in(@word(cell)))
+      bytes.store_le64(offset, 0)
+    } else {
+      add_runs(edit ranges, edit last_end, offset, ~numbers & bits_before(cell, start + bytes.size))
+    }
+
+    cell += 1
+  }
+}
+
+// Adds the runs of `bits`, whose lowest stands for `offset`. `last_end` is where `ranges` ends.
+inline fn add_runs(edit ranges: List<Range>, edit last_end: Int, offset: Size, bits: u8) {
+  var rest = u64(bits)
+  while rest != 0 {
+    first = rest.trailing_zeros()
+    carried = rest + (u64(1) << first)
+    size = carried.trailing_zeros() - first
+    if offset + first == last_end {
+      ranges[ranges.size - 1].size += size
+    } else {
+      ranges.push(Range { offset: offset + first, size })
+    }
+
+    last_end = offset + first + size
+    rest &= carried
+  }
+}
+
+// Moves on from a cell that's all numbers, past any long run of others like it.
+inline fn Region.skip_plain(self, cell: Size, end: Size) -> Size {
+  is_long = cell + 8 <= end and @is_number.load_le64(cell) == u64.max_value()
+  if is_long { next_gap(@is_number, cell + 8, end) } else { cell + 1 }
+}
+
+// Which bytes of a cell are before `end`.
+inline fn bits_before(cell: Size, end: Size) -> u8 {
+  low_masks[min(end - cell * cell_size, cell_size)]
 }
 
 pub inline fn Region.prefetch(self, at: Size) {
