@@ -1,7 +1,7 @@
 // Times the package on large blocks, and checks what each job left behind. Its one argument is the
 // size of a block in MiB.
 
-import const_memory { Layout, Memory, Pointer }
+import const_memory { Layout, Memory, Pointer, Target }
 
 // A step that's odd, and far from small, visits the slots of a block in a scattered order.
 const scatter = 1_000_003
@@ -100,9 +100,11 @@ fn confirm_pointers(memory: Memory, at: Pointer, count: Int, base: Pointer) {
   }
 }
 
-fn pointers(size: Size) {
+// One copy isn't aligned, so its pieces have to go in the table.
+fn pointers(size: Size, target: Target) {
+  Console.print("With {target.pointer_size}-byte pointers, {target.byte_order}-endian:")
   count = size / 8
-  var memory = Memory()
+  var memory = Memory(target)
   (from, to) = (memory.allocate(size), memory.allocate(size + 3).plus(3))
   measure(
     "write of a pointer, scattered",
@@ -115,6 +117,16 @@ fn pointers(size: Size) {
   )
 
   measure("read of a pointer", count, "pointer", () => confirm_pointers(memory, from, count, from))
+  measure(
+    "read of a pointer, scattered",
+    count,
+    "pointer",
+    () => for step in 0..count {
+      n = step * scatter % count
+      confirm(memory.read(from.plus(8 * n), :pointer) == :pointer(from.plus(n)))
+    },
+  )
+
   measure("copy of pointers", count, "pointer", () => memory.copy_bytes(to, from, size))
   confirm_pointers(memory, to, count, from)
   memory.fill(to, size, :unset)
@@ -164,7 +176,8 @@ fn main() -> u8 {
   size = mibs << 20
   plain_copies(size)
   padded_records(size)
-  pointers(size)
   small_blocks(size / 256)
+  pointers(size, Target {})
+  pointers(size, Target { pointer_size: 4, byte_order: :big })
   0
 }

@@ -168,8 +168,27 @@ pub fn Blocks.quick_bits(self, at: Pointer, size: ScalarSize) -> u64? {
 pub fn Blocks.quick_pointer(self, at: Pointer) -> Pointer? {
   spot = try @locate(at, cell_size)
   if spot.at % cell_size != 0 { return none }
-  @regions[spot.region].quick_pointer(spot.at / cell_size)
+  (region, cell) = (@regions[spot.region], spot.at / cell_size)
+  pointer = try region.quick_pointer(cell)
+  if spot.region != shared { @look_ahead(region, cell) }
+  pointer
 }
+
+// Code that reads a pointer in a large block is often going through an array, and following each
+// item's pointers. That would wait on memory twice for each, first for the slot and then for the
+// bytes. So this starts on those of later items. The distance is a multiple of most items' sizes.
+inline fn Blocks.look_ahead(self, region: Region, cell: Size) {
+  if region.quick_pointer(cell + 2 * look_ahead_cells) is some(far) {
+    @slots.prefetch(Int(far.block))
+  }
+
+  if region.quick_pointer(cell + look_ahead_cells) is some(near)
+      and @locate(near, 1) is some(spot) {
+    @regions[spot.region].prefetch(spot.at)
+  }
+}
+
+const look_ahead_cells = 24
 
 pub fn Blocks.quick_write_bits(edit self, at: Pointer, size: ScalarSize, bits: u64) -> Bool {
   spot = @locate(at, size) else return false
