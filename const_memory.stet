@@ -123,8 +123,11 @@ pub inline fn Memory.read(self, at: Pointer, scalar: Scalar) -> Value fails Faul
 
   tested claim if scalar is not :bool and @has_numbers(at, scalar.size(@target)) { succeeds }
 
-  if scalar is :pointer and @blocks.quick_pointer(at) is some(pointer) { return :pointer(pointer) }
   size = scalar.size(@target)
+  if scalar is :pointer and size == 8 and @blocks.quick_pointer(at) is some(pointer) {
+    return :pointer(pointer)
+  }
+
   if @blocks.quick_bits(at, size) is some(bits)
       and scalar.decode(in_order(bits, size, @target.byte_order)) is some(value) {
     return value
@@ -138,13 +141,14 @@ fn Memory.read_anything(self, at: Pointer, scalar: Scalar) -> Value fails Fault 
   size = scalar.size(@target)
   spot = @locate(at, size)
   region = @blocks.region(spot.region)
-  if region.numbers(spot.at, spot.at + size) is some(bytes) {
-    return scalar.decode(load_bits(bytes, @target.byte_order))
-      else fail Fault { at, size, problem: :not_a_bool(bytes[0]) }
+  if scalar is :pointer and region.pointer(spot.at, size) is some(pointer) {
+    return :pointer(pointer)
   }
 
-  if scalar is not :pointer { fail @not_numbers(at, size) }
-  :pointer(region.pointer(spot.at, size) else fail @not_a_pointer(at))
+  bytes = region.numbers(spot.at, spot.at + size)
+    else fail if scalar is :pointer { @not_a_pointer(at) } else { @not_numbers(at, size) }
+  scalar.decode(load_bits(bytes, @target.byte_order))
+    else fail Fault { at, size, problem: :not_a_bool(bytes[0]) }
 }
 
 // An integer that's out of range is refused and not wrapped, since wrapping is the language's rule.

@@ -5,6 +5,9 @@ import ./bits { low_bits }
 
 pub const cell_size = 8
 
+// This many positions fit in a word, wherever in a cell they begin.
+pub const most_short_size = 56
+
 // The bits of a cell whose positions are in start..end.
 pub fn bits_in_cell(cell: Size, start: Size, end: Size) -> u8 {
   first = cell * cell_size
@@ -41,15 +44,32 @@ simd fn count_full(cells: [u8]) -> Size {
 pub inline fn set_range(edit bitmap: [u8], start: Size, end: Size, is_set: Bool) {
   require start <= end <= bitmap.size * cell_size
 
-  if start == end { return }
+  if end - start <= most_short_size {
+    return put_short(edit bitmap, start, end - start, if is_set { u64.max_value() } else { 0 })
+  }
+
   bits = if is_set { u8(0xff) } else { 0 }
   (first, last) = (start / cell_size, (end - 1) / cell_size)
   head = u8(0xff) <<% (start % cell_size)
   tail = u8(0xff) >> (cell_size - 1 - (end - 1) % cell_size)
-  if first == last { return blend(edit bitmap[first], bits, head & tail) }
   blend(edit bitmap[first], bits, head)
   bitmap[first + 1..last].fill(bits)
   blend(edit bitmap[last], bits, tail)
+}
+
+// Replaces the bits of the `size` positions at `at` with the lowest of `bits`.
+pub inline fn put_short(edit bitmap: [u8], at: Size, size: Size, bits: u64) {
+  require size <= most_short_size, at + size <= bitmap.size * cell_size
+
+  (first, shift) = (at / cell_size, at % cell_size)
+  (wanted, moved) = (((u64(1) << size) - 1) << shift, bits <<% shift)
+  if first + 8 <= bitmap.size {
+    return bitmap.store_le64(first, (bitmap.load_le64(first) & ~wanted) | (moved & wanted))
+  }
+
+  for i in 0..bitmap.size - first {
+    blend(edit bitmap[first + i], u8.wrap(moved >> (8 * i)), u8.wrap(wanted >> (8 * i)))
+  }
 }
 
 // The bits of start..end, moved along so that `start` is at position `to` of the first cell. The

@@ -5,11 +5,11 @@ fn flags(bitmap: [u8]) -> List<Bool> {
   )
 }
 
-const sample: List<u8> = [0x5a, 0xff, 0xff, 0x0f, 0x00, 0xb3]
+const sample: List<u8> = [0x5a, 0xff, 0xff, 0x0f, 0x00, 0xb3, 0xff, 0x81, 0x7e, 0x00]
 
 test "a range is set, cleared and tested without its neighbors" {
   (start, is_set) = (each(0..=20), each(true, false))
-  for end in start..=48 {
+  for end in start..=80 {
     var bitmap = copy sample, expected = flags(sample)
     expect has_all(bitmap, start, end) == not expected[start..end].has(false)
     set_range(edit bitmap, start, end, is_set)

@@ -9,7 +9,10 @@
 part quick, walks
 
 import hint
-import ./bitmap { bits_in_cell, cell_size, has_all, next_gap, put_range, set_range, shifted }
+import ./bitmap {
+  bits_in_cell, cell_size, has_all, most_short_size, next_gap, put_range, put_short, set_range,
+  shifted,
+}
 import ./bits { line_size, low_bits }
 import ./packed { cut_to, is_packed, is_whole, pack, piece_count, pointer_in }
 import ./pieces { Pieces, SavedShare }
@@ -79,9 +82,13 @@ pub inline fn Region.retire(edit self, first: Size, count: Size, link: u32) {
 // Makes retired cells unset, and returns their link.
 pub inline fn Region.reuse(edit self, first: Size, count: Size) -> u32 {
   link = u32.wrap(@word(first))
+  if not with_constant(count, cells => @clear_cells(first, cells)) { @clear_cells(first, count) }
+  link
+}
+
+inline fn Region.clear_cells(edit self, first: Size, count: Size) {
   @bytes[first * cell_size..(first + count) * cell_size].fill(0)
   @is_number[first..first + count].fill(0)
-  link
 }
 
 inline fn Region.word(self, cell: Size) -> u64 { @bytes.load_le64(cell * cell_size) }
@@ -272,6 +279,12 @@ pub fn Region.copy_from(edit self, to: Size, source: Region, from: Size, size: S
   }
 
   if size == 0 { return }
+  if source.short_marks(from, size) is some(bits) {
+    @make_way(to, to + size)
+    @bytes[to..to + size].copy_from(source.bytes[from..from + size])
+    return put_short(edit @is_number, to, size, bits)
+  }
+
   @unpack_edges(to, to + size)
   @bytes[to..to + size].copy_from(source.bytes[from..from + size])
   @replace_marks(to, to + size, source.save_marks(from, from + size, to % cell_size))
@@ -290,6 +303,11 @@ pub fn Region.copy_within(edit self, to: Size, from: Size, size: Size) {
   }
 
   if size == 0 { return }
+  if @short_marks(from, size) is some(bits) {
+    @make_way(to, to + size)
+    @bytes.copy_items(from, to, size)
+    return put_short(edit @is_number, to, size, bits)
+  }
 
   // An edge may be a part of the source too, so it's unpacked before the marks are saved.
   @unpack_edges(to, to + size)
@@ -310,6 +328,21 @@ inline fn Region.move_cells_from(edit self, to: Size, source: Region, from: Size
 inline fn Region.move_cells(edit self, to: Size, from: Size, count: Size) {
   @bytes.copy_items(from * cell_size, to * cell_size, count * cell_size)
   @is_number.copy_items(from, to, count)
+}
+
+// Which of some bytes are numbers, if they're few and their cells have no pieces.
+inline fn Region.short_marks(self, at: Size, size: Size) -> u64? {
+  claim result is none or size <= most_short_size
+
+  if size > most_short_size { return none }
+  first = at / cell_size
+  var bits = u64(0)
+  for cell in first..(at + size).ceil_div(cell_size) {
+    if has_pieces(@word(cell), @is_number[cell]) { return none }
+    bits |= u64(@is_number[cell]) << (8 * (cell - first))
+  }
+
+  bits >> (at % cell_size)
 }
 
 // Saves the marks of start..end, for a copy that begins at position `to` of a cell.
