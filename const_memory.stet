@@ -300,12 +300,23 @@ pub fn Memory.export_reachable(self, root: BlockId) -> List<Image> fails Fault {
     panic("one of the blocks can't be exported")
   }
 
-  List.filled_by(reach.found.size, index => {
-    @blocks.prefetch(reach.found, index)
-    block = reach.found[index]
-    image_of(block, @block(block), @blocks.alignment(block), @target.pointer_size)
-  })
+  // The images are written in place, since `parallel.map` would hold the list twice to join it.
+  blank = Image { block: root, alignment: 1, bytes: [], relocations: [], unset: [] }
+  var images = List.filled(reach.found.size, blank)
+  images.parallel_chunks(
+    images_per_part,
+    (start, edit part) => for index, edit image in part {
+      @blocks.prefetch(reach.found, start + index)
+      block = reach.found[start + index]
+      image = image_of(block, @block(block), @blocks.alignment(block), @target.pointer_size)
+    },
+  )
+
+  images
 }
+
+// An export of fewer blocks than this stays on the caller's thread.
+const images_per_part = 2048
 
 inline fn Memory.scalar_of(self, place: Place) -> Scalar fails Fault {
   size = place.layout.size

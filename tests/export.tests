@@ -1,4 +1,4 @@
-import const_memory { Image, Memory, Piece, Range, Relocation, Target }
+import const_memory { BlockId, Image, Memory, Piece, Range, Relocation, Target }
 import ./helpers { message_of, problem_of }
 
 test "an image has zeros for pointers and unset bytes, and lists both" {
@@ -62,6 +62,19 @@ test "a cycle is exported once, without the blocks that it doesn't reach" {
   }
 
   expect memory.export_reachable(nodes[2].block).map(image => Int(image.block)) == [2, 0, 3]
+}
+
+test "a long list is exported in order" {
+  var memory = Memory(), head = memory.allocate(0)
+  for n in 0..5000 {
+    node = memory.allocate(12)
+    memory.write(node, :pointer, :pointer(head))
+    memory.write(node.plus(8), :u16, :int(n))
+    head = node
+  }
+
+  expected = List.filled_by(5001, n => memory.export_block(BlockId(5000 - n)))
+  expect memory.export_reachable(head.block) == expected
 }
 
 test "each block is exported once, whether it's one of few or of many" {
