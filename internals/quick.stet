@@ -76,6 +76,18 @@ pub inline fn Region.quick_copy_within(edit self, to: Size, from: Size, count: S
   with_constant(count, cells => @move_cells(to, from, cells))
 }
 
+inline fn Region.move_cells_from(edit self, to: Size, source: Region, from: Size, count: Size) {
+  @bytes[to * cell_size..(to + count) * cell_size].copy_from(
+    source.bytes[from * cell_size..(from + count) * cell_size]
+  )
+  @is_number[to..to + count].copy_from(source.is_number[from..from + count])
+}
+
+inline fn Region.move_cells(edit self, to: Size, from: Size, count: Size) {
+  @bytes.copy_items(from * cell_size, to * cell_size, count * cell_size)
+  @is_number.copy_items(from, to, count)
+}
+
 // Whether up to 8 cells are in the region, with no loose piece in them or near them.
 inline fn Region.is_movable(self, first: Size, count: Size) -> Bool {
   if first + count > @is_number.size { return false }

@@ -14,6 +14,7 @@ import ./bitmap {
   shifted,
 }
 import ./bits { line_size, low_bits }
+import ./moves { move_across, move_within }
 import ./packed { cut_to, is_packed, is_whole, pack, piece_count, pointer_in }
 import ./pieces { Pieces, SavedShare }
 import ./pointer { Byte, Piece, Pointer, Range }
@@ -275,7 +276,11 @@ pub fn Region.copy_from(edit self, to: Size, source: Region, from: Size, size: S
   if (to | from | size) % cell_size == 0
       and not @has_loose(to, size)
       and not source.has_loose(from, size) {
-    return @move_cells_from(to / cell_size, source, from / cell_size, size / cell_size)
+    move_across(edit @bytes[to..to + size], source.bytes[from..from + size])
+    (first, source_first, count) = (to / cell_size, from / cell_size, size / cell_size)
+    return @is_number[first..first + count].copy_from(
+      source.is_number[source_first..source_first + count]
+    )
   }
 
   if size == 0 { return }
@@ -286,7 +291,7 @@ pub fn Region.copy_from(edit self, to: Size, source: Region, from: Size, size: S
   }
 
   @unpack_edges(to, to + size)
-  @bytes[to..to + size].copy_from(source.bytes[from..from + size])
+  move_across(edit @bytes[to..to + size], source.bytes[from..from + size])
   @replace_marks(to, to + size, source.save_marks(from, from + size, to % cell_size))
 }
 
@@ -299,7 +304,8 @@ pub fn Region.copy_within(edit self, to: Size, from: Size, size: Size) {
   if (to | from | size) % cell_size == 0
       and not @has_loose(to, size)
       and not @has_loose(from, size) {
-    return @move_cells(to / cell_size, from / cell_size, size / cell_size)
+    move_within(edit @bytes, to, from, size)
+    return @is_number.copy_items(from / cell_size, to / cell_size, size / cell_size)
   }
 
   if size == 0 { return }
@@ -312,22 +318,8 @@ pub fn Region.copy_within(edit self, to: Size, from: Size, size: Size) {
   // An edge may be a part of the source too, so it's unpacked before the marks are saved.
   @unpack_edges(to, to + size)
   marks = @save_marks(from, from + size, to % cell_size)
-  @bytes.copy_items(from, to, size)
+  move_within(edit @bytes, to, from, size)
   @replace_marks(to, to + size, marks)
-}
-
-// These two are only for cells that have no loose pieces.
-
-inline fn Region.move_cells_from(edit self, to: Size, source: Region, from: Size, count: Size) {
-  @bytes[to * cell_size..(to + count) * cell_size].copy_from(
-    source.bytes[from * cell_size..(from + count) * cell_size]
-  )
-  @is_number[to..to + count].copy_from(source.is_number[from..from + count])
-}
-
-inline fn Region.move_cells(edit self, to: Size, from: Size, count: Size) {
-  @bytes.copy_items(from * cell_size, to * cell_size, count * cell_size)
-  @is_number.copy_items(from, to, count)
 }
 
 // Which of some bytes are numbers, if they're few and their cells have no pieces.

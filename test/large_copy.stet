@@ -37,4 +37,13 @@ fn main() {
   if memory.read(to, :pointer) != :pointer(to) { panic("the pointer changed") }
   unset = [Range { offset: 0, size: 3 }, Range { offset: size + 11, size: 8 }]
   if memory.unset_ranges(to.block) != unset { panic("the unset bytes changed") }
+
+  // A short shift is cut into parts that run on several cores, and has to lose nothing between
+  // them.
+  for (destination, source) in [(9, 8), (8, 9), (4104, 8), (8, 4104)] {
+    length = size - 4096
+    memory.copy_bytes(to.plus(destination), to.plus(source), length)
+    moved.copy_items(source - 8, destination - 8, length)
+    if memory.read_bytes(to.plus(8), size) != moved { panic("a shift changed the numbers") }
+  }
 }
