@@ -252,7 +252,7 @@ fn Memory.copy_anything(edit self, to: Pointer, from: Pointer, size: Int) fails 
   hint.no_inline()
   source = @locate(from, size)
   destination = @locate(to, size)
-  @blocks.copy_bytes(destination.region, destination.at, source.region, source.at, size)
+  @blocks.copy_bytes(destination, source, size)
 }
 
 // The runs of unset bytes in a block, in order.
@@ -329,14 +329,16 @@ inline fn Memory.scalar_of(self, place: Place) -> Scalar fails Fault {
 // Checks that an access is inside a live block.
 inline fn Memory.locate(self, at: Pointer, size: Int) -> Spot fails Fault {
   claim succeeds == @holds(at, size)
+  claim if succeeds { result.at + size <= @blocks.region(result.region).size }
 
-  if Size.of(size) is some(count) and @blocks.locate(at, count) is some(spot) { return spot }
-  fail @outside(at, size)
+  count = Size.of(size) else fail @outside(at, size)
+  spot = @blocks.locate(at, count) else fail @outside(at, size)
+  if spot.at + count > @blocks.region(spot.region).size { panic("a block is inside its region") }
+  spot
 }
 
 inline fn Memory.block(self, id: BlockId) -> Block fails Fault {
-  extent = @blocks.extent(id) else fail @outside(Pointer { block: id }, 0)
-  Block { region: @blocks.region(extent.region), start: extent.start, size: extent.size }
+  @blocks.view(id) else fail @outside(Pointer { block: id }, 0)
 }
 
 // These explain a refusal. They aren't inlined, so that the code for an access stays short.
@@ -353,27 +355,32 @@ fn Memory.outside(self, at: Pointer, size: Int) -> Fault {
 
 fn Memory.not_numbers(self, at: Pointer, size: Size) -> Fault fails Fault {
   hint.no_inline()
-  Fault { at, size, problem: @block(at.block).why_not_numbers(at.offset, at.offset + size) }
+  block = @block(at.block)
+  if not 0 <= at.offset <= block.size - size { panic("the access was located") }
+  Fault { at, size, problem: block.why_not_numbers(at.offset, at.offset + size) }
 }
 
 fn Memory.not_a_pointer(self, at: Pointer) -> Fault fails Fault {
   hint.no_inline()
   size = @target.pointer_size
-  Fault { at, size, problem: @block(at.block).why_not_a_pointer(at.offset, at.offset + size) }
+  block = @block(at.block)
+  if not 0 <= at.offset <= block.size - size { panic("the access was located") }
+  Fault { at, size, problem: block.why_not_a_pointer(at.offset, at.offset + size) }
 }
 
 // The claims are written in terms of these definitions, which are never compiled.
 
 // The byte that's `index` bytes past `at`, or none if that isn't inside a live block.
 pub spec fn Memory.content(self, at: Pointer, index: Int) -> Byte? {
-  extent = try @blocks.extent(at.block)
+  extent = try @blocks.live_extent(at.block)
   if not 0 <= at.offset + index < extent.size { return none }
   @blocks.region(extent.region).content(extent.start + at.offset + index)
 }
 
 // Whether the `size` bytes at `at` are inside a live block.
 pub spec fn Memory.holds(self, at: Pointer, size: Int) -> Bool {
-  @blocks.extent(at.block) is some(extent) and 0 <= at.offset <= at.offset + size <= extent.size
+  @blocks.live_extent(at.block) is some(extent)
+    and 0 <= at.offset <= at.offset + size <= extent.size
 }
 
 pub spec fn Memory.has_numbers(self, at: Pointer, size: Int) -> Bool {

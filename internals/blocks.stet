@@ -3,6 +3,7 @@
 
 import hint
 import ./bitmap { cell_size }
+import ./block { Block }
 import ./packed { pack }
 import ./pointer { BlockId, Byte, Pointer }
 import ./region { Region, ScalarSize }
@@ -32,7 +33,9 @@ pub type Blocks {
 
 // For a small block, `index` is its first cell. For a large one it's its region, which has its
 // size.
-type Slot { index: u32, size: u16, alignment_bits: u8, kind: Kind }
+type Slot { index: u32, size: SmallSize, alignment_bits: Exponent, kind: Kind }
+type SmallSize = u16 where it <= most_small_size
+type Exponent = u8 where it < 63
 type Kind = small | large | freed
 
 // A live block is the `size` bytes at `start` in a region. It always begins a cell.
@@ -62,7 +65,7 @@ pub inline fn Blocks.extent(self, id: BlockId) -> Extent? {
   }
 
   if slot.kind is :freed { return none }
-  Extent { region: slot.index, start: 0, size: @regions[slot.index].size }
+  Extent { region: slot.index, start: 0, size: @region(slot.index).size }
 }
 
 // Returns none unless the `size` bytes at `at` are inside a live block.
@@ -72,16 +75,29 @@ pub inline fn Blocks.locate(self, at: Pointer, size: Size) -> Spot? {
   Spot { region: extent.region, at: extent.start + at.offset }
 }
 
-pub fn Blocks.alignment(self, id: BlockId) -> Alignment { 1 << Int(@slots[Int(id)].alignment_bits) }
+// Returns none unless the block is allocated now.
+pub inline fn Blocks.view(self, id: BlockId) -> Block? {
+  Extent { region: index, start, size } = try @extent(id)
+  region = @region(index)
+  if start % cell_size != 0 or start + size > region.size { panic("a block is inside its region") }
+  Block { region, start, size }
+}
 
-pub inline fn Blocks.region(self, index: Size) -> edit Region { @regions[index] }
+pub fn Blocks.alignment(self, id: BlockId) -> Alignment {
+  slot = @slots.get(Int(id)) else panic("the block was located")
+  1 << Int(slot.alignment_bits)
+}
+
+pub inline fn Blocks.region(self, index: Size) -> edit Region {
+  @regions.get(index) else panic("a live block has a region")
+}
 
 // For a loop that's at `ids[index]`, starts to load what it will need in a few passes. A block's
 // bytes can't be asked for until its slot has come.
 pub inline fn Blocks.prefetch(self, ids: [BlockId], index: Size) {
   if ids.get(index + 32) is some(id) { @slots.prefetch(Int(id)) }
   if ids.get(index + 16) is some(id) and @extent(id) is some(extent) {
-    @regions[extent.region].prefetch(extent.start)
+    @region(extent.region).prefetch(extent.start)
   }
 }
 
@@ -102,7 +118,12 @@ pub inline fn Blocks.add(edit self, size: Size, alignment: Alignment) -> BlockId
 inline fn Blocks.take_cells(edit self, count: Size) -> u32? {
   reused = @first_free[count]
   if reused != no_cell {
-    @first_free[count] = @regions[shared].reuse(reused, count)
+    edit region = @region(shared)
+    if count == 0 or reused + count > region.size / cell_size {
+      panic("free cells are in the shared region")
+    }
+
+    @first_free[count] = region.reuse(reused, count)
     return reused
   }
 
@@ -110,14 +131,14 @@ inline fn Blocks.take_cells(edit self, count: Size) -> u32? {
   if count >= no_cell - first { return none }
   @used_cells += u32(count)
   end = Int(@used_cells) * cell_size
-  if end > @regions[shared].size { @regions[shared].grow_to(end + min(end, growth)) }
+  if end > @region(shared).size { @region(shared).grow_to(end + min(end, growth)) }
   first
 }
 
 fn Blocks.add_region(edit self, size: Size) -> u32 {
   hint.no_inline()
   if @spare_regions.pop() is some(index) {
-    @regions[index] = Region(size)
+    @region(index) = Region(size)
     return index
   }
 
@@ -128,33 +149,31 @@ fn Blocks.add_region(edit self, size: Size) -> u32 {
 
 // The block has to be live.
 pub inline fn Blocks.remove(edit self, id: BlockId) {
-  slot = copy @slots[Int(id)]
-  @slots[Int(id)].kind = :freed
+  edit live = @slots.get(Int(id)) else panic("the block was located")
+  slot = replace(edit live, Slot { ..live, kind: :freed })
   if slot.kind is :large { return @remove_region(slot.index) }
   count = Int(slot.size).ceil_div(cell_size)
   if count == 0 { return }
-  @regions[shared].retire(slot.index, count, @first_free[count])
+  edit region = @region(shared)
+  if slot.index + count > region.size / cell_size { panic("a small block is in the shared region") }
+  region.retire(slot.index, count, @first_free[count])
   @first_free[count] = slot.index
 }
 
 fn Blocks.remove_region(edit self, index: u32) {
   hint.no_inline()
-  @regions[index] = Region(0)
+  @region(index) = Region(0)
   @spare_regions.push(index)
 }
 
-// Copies between positions in two regions, which may be the same one.
-pub fn Blocks.copy_bytes(
-  edit self,
-  to_region: Size,
-  to: Size,
-  from_region: Size,
-  from: Size,
-  size: Size,
-) {
-  if to_region == from_region { return @regions[to_region].copy_within(to, from, size) }
-  @regions.edit_two(to_region, from_region, (edit destination, edit source) => {
-    destination.copy_from(to, source, from, size)
+// The two may be in the same region.
+pub fn Blocks.copy_bytes(edit self, to: Spot, from: Spot, size: Size) {
+  require to.region < @regions.size, to.at + size <= @regions[to.region].size
+  require from.region < @regions.size, from.at + size <= @regions[from.region].size
+
+  if to.region == from.region { return @regions[to.region].copy_within(to.at, from.at, size) }
+  @regions.edit_two(to.region, from.region, (edit destination, edit source) => {
+    destination.copy_from(to.at, source, from.at, size)
   })
 }
 
@@ -162,13 +181,13 @@ pub fn Blocks.copy_bytes(
 
 pub fn Blocks.quick_bits(self, at: Pointer, size: ScalarSize) -> u64? {
   spot = try @locate(at, size)
-  @regions[spot.region].quick_bits(spot.at, size)
+  @region(spot.region).quick_bits(spot.at, size)
 }
 
 pub fn Blocks.quick_pointer(self, at: Pointer) -> Pointer? {
   spot = try @locate(at, cell_size)
   if spot.at % cell_size != 0 { return none }
-  (region, cell) = (@regions[spot.region], spot.at / cell_size)
+  (region, cell) = (@region(spot.region), spot.at / cell_size)
   pointer = try region.quick_pointer(cell)
   if spot.region != shared { @look_ahead(region, cell) }
   pointer
@@ -184,7 +203,7 @@ inline fn Blocks.look_ahead(self, region: Region, cell: Size) {
 
   if region.quick_pointer(cell + look_ahead_cells) is some(near)
       and @locate(near, 1) is some(spot) {
-    @regions[spot.region].prefetch(spot.at)
+    @region(spot.region).prefetch(spot.at)
   }
 }
 
@@ -192,18 +211,18 @@ const look_ahead_cells = 24
 
 pub fn Blocks.quick_write_bits(edit self, at: Pointer, size: ScalarSize, bits: u64) -> Bool {
   spot = @locate(at, size) else return false
-  @regions[spot.region].quick_write_bits(spot.at, size, bits)
+  @region(spot.region).quick_write_bits(spot.at, size, bits)
 }
 
 pub fn Blocks.quick_write_pointer(edit self, at: Pointer, pointer: Pointer) -> Bool {
   word = pack(pointer) else return false
   spot = @locate(at, cell_size) else return false
-  spot.at % cell_size == 0 and @regions[spot.region].quick_write_packed(spot.at / cell_size, word)
+  spot.at % cell_size == 0 and @region(spot.region).quick_write_packed(spot.at / cell_size, word)
 }
 
 pub fn Blocks.quick_write_byte(edit self, at: Pointer, byte: Byte) -> Bool {
   spot = @locate(at, 1) else return false
-  @regions[spot.region].quick_write_byte(spot.at, byte)
+  @region(spot.region).quick_write_byte(spot.at, byte)
 }
 
 pub fn Blocks.quick_copy(edit self, to: Pointer, from: Pointer, size: Size) -> Bool {
@@ -213,10 +232,20 @@ pub fn Blocks.quick_copy(edit self, to: Pointer, from: Pointer, size: Size) -> B
   (first, source_first, count) =
     (destination.at / cell_size, source.at / cell_size, size / cell_size)
   if destination.region == source.region {
-    return @regions[source.region].quick_copy_within(first, source_first, count)
+    return @region(source.region).quick_copy_within(first, source_first, count)
   }
 
   @regions.edit_two(destination.region, source.region, (edit region, edit source_region) => {
     region.quick_copy_from(first, source_region, source_first, count)
   })
+}
+
+// Where a block is, or none unless it's live. The claims use this, which is never compiled.
+pub spec fn Blocks.live_extent(self, id: BlockId) -> Extent? {
+  slot = try @slots.get(Int(id))
+  match slot.kind {
+    :small => Extent { region: shared, start: Int(slot.index) * cell_size, size: slot.size }
+    :large => Extent { region: slot.index, start: 0, size: (try @regions.get(slot.index)).size }
+    :freed => none
+  }
 }

@@ -74,7 +74,8 @@ fn image_of_anything(id: BlockId, block: Block, alignment: Alignment, width: Poi
 }
 
 fn stray_fault(id: BlockId, block: Block, offset: Size) -> Fault {
-  (_, piece) = block.first_piece(offset, block.size) else panic("there's a piece at that offset")
+  found = if offset < block.size { block.first_piece(offset, block.size) } else { none }
+  (_, piece) = found else panic("there's a piece at that offset")
   Fault { at: Pointer { block: id }, size: block.size, problem: :stray_piece(offset, piece) }
 }
 

@@ -1,5 +1,6 @@
 // Finds the blocks that a root leads to.
 
+import ./block { Block }
 import ./blocks { Blocks }
 import ./pointer { BlockId }
 import ./target { PointerSize }
@@ -13,17 +14,17 @@ pub fn reach_from(blocks: Blocks, root: BlockId, width: PointerSize) -> Reach {
   var is_sound = seen.add(root) is not none
   while is_sound and done < found.size {
     blocks.prefetch(found, done)
-    extent = blocks.extent(found[done]) else return Reach { found, is_sound: false }
+    Block { region, start, size } = blocks.view(found[done])
+      else return Reach { found, is_sound: false }
     done += 1
-    if blocks.region(extent.region).is_short_and_plain(extent.start, extent.size) { continue }
-    stray = blocks.region(extent.region)
-      .each_pointer(extent.start, extent.size, width, (_, pointer) => {
-        match seen.add(pointer.block) {
-          some(true) => found.push(pointer.block)
-          some(false) => {}
-          none => is_sound = false
-        }
-      })
+    if region.is_short_and_plain(start, size) { continue }
+    stray = region.each_pointer(start, size, width, (_, pointer) => {
+      match seen.add(pointer.block) {
+        some(true) => found.push(pointer.block)
+        some(false) => {}
+        none => is_sound = false
+      }
+    })
 
     if stray is not none { is_sound = false }
   }
@@ -33,23 +34,26 @@ pub fn reach_from(blocks: Blocks, root: BlockId, width: PointerSize) -> Reach {
 
 // A set of blocks. It takes a bit for every block of the memory only once it has enough of them to
 // pay for that, so a small export from a large memory stays quick.
-type Seen { block_count: Size, few: Set<Int> = Set(), bits: List<u64> = [] }
+type Seen { block_count: Size, few: Set<Size> = Set(), bits: List<u64> = [] }
 
 // Returns whether the block is new, or none if there has never been such a block.
 inline fn Seen.add(edit self, block: BlockId) -> Bool? {
   id = Int(block)
   if not 0 <= id < @block_count { return none }
   edit word = @bits.get(id / 64) else return @add_to_few(id)
-  is_new = (word >> (id % 64)) & 1 == 0
+  if (word >> (id % 64)) & 1 == 1 { return false }
   word |= u64(1) << (id % 64)
-  is_new
+  true
 }
 
 fn Seen.add_to_few(edit self, id: Size) -> Bool {
   is_new = @few.add(id)
   if @few.size > @block_count / 1024 {
     @bits = List.filled(@block_count.ceil_div(64), u64(0))
-    for other in @few { @bits[other / 64] |= u64(1) << (other % 64) }
+    for other in @few {
+      edit word = @bits.get(other / 64) else panic("the set has only the memory's blocks")
+      word |= u64(1) << (other % 64)
+    }
   }
 
   is_new

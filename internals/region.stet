@@ -30,7 +30,7 @@ pub type Region { pub readonly size: Size, bytes: List<u8>, is_number: List<u8>,
 type Marks { is_number: List<u8> = [], loose: List<SavedShare> = [], cuts: List<Cut> = [] }
 
 // The bytes `first..end` of a packed cell, which a copy can't move as a whole. They go at `offset`.
-type Cut { offset: Size, word: u64, first: u8, end: u8 }
+type Cut { offset: Size, word: u64, first: u8, end: u8 } where first < end <= cell_size
 
 // What a byte is. The claims are written in terms of this, which is never compiled.
 pub spec fn Region.content(self, at: Int) -> Byte? {
@@ -74,6 +74,8 @@ pub fn Region.grow_to(edit self, size: Size) {
 
 // Gives up some cells, and keeps `link` in them as a number until they're reused.
 pub inline fn Region.retire(edit self, first: Size, count: Size, link: u32) {
+  require count > 0, first + count <= @size / cell_size
+
   (start, end) = (first * cell_size, (first + count) * cell_size)
   if @loose.present.may_reach(start) { @erase_loose(start, end) }
   @set_word(first, link)
@@ -82,6 +84,8 @@ pub inline fn Region.retire(edit self, first: Size, count: Size, link: u32) {
 
 // Makes retired cells unset, and returns their link.
 pub inline fn Region.reuse(edit self, first: Size, count: Size) -> u32 {
+  require count > 0, first + count <= @size / cell_size
+
   link = u32.wrap(@word(first))
   if not with_constant(count, cells => @clear_cells(first, cells)) { @clear_cells(first, count) }
   link
@@ -159,6 +163,7 @@ pub fn Region.first_piece(self, start: Size, end: Size) -> (Size, Piece)? {
 
 // The first run of unset bytes in start..end.
 pub fn Region.first_unset(self, start: Size, end: Size) -> Range? {
+  require end <= @size
   tested claim if result is some(range) { start <= range.offset < range.offset + range.size <= end }
 
   offset = try @first_where(start, end, cell => @unset_bits(cell))
@@ -364,12 +369,21 @@ fn Region.replace_marks(edit self, start: Size, end: Size, marks: Marks) {
 
   @loose.erase(start, end)
   if marks.is_number.is_empty() { return set_range(edit @is_number, start, end, true) }
+  if marks.is_number.size <= (end - 1) / cell_size - start / cell_size {
+    panic("the marks are for this range")
+  }
+
   put_range(edit @is_number, start, end, marks.is_number)
   @loose.restore(marks.loose, start)
-  for cut in marks.cuts { @loosen(start + cut.offset, cut.word, cut.first, cut.end) }
+  for cut in marks.cuts {
+    if start + cut.offset + cut.end - cut.first > end { panic("the marks are for this range") }
+    @loosen(start + cut.offset, cut.word, cut.first, cut.end)
+  }
 }
 
 fn Region.has_loose(self, at: Size, size: Size) -> Bool {
+  require at + size <= @size
+
   @loose.present.first_in(at, at + size) is not none
 }
 
@@ -396,6 +410,8 @@ inline fn Region.unpack_edges(edit self, start: Size, end: Size) {
 
 // Writes the bytes `first..end` of a packed word at `at`, with its pieces loose.
 fn Region.loosen(edit self, at: Size, word: u64, first: u8, end: u8) {
+  require first < end <= cell_size, at + end - first <= @bytes.size
+
   hint.no_inline()
   count = piece_count(word)
   for index in first..end {

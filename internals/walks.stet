@@ -26,6 +26,8 @@ pub inline fn Region.each_pointer(
   width: Size,
   visit: fn(Size, Pointer),
 ) -> Size? {
+  require start % cell_size == 0, start + size <= @size
+
   var done = start
   @each_gap(start, size, cell => {
     if width == cell_size and @quick_pointer(cell) is some(pointer) {
@@ -52,6 +54,8 @@ type Stray { offset: Size }
 
 // How many bytes are pieces, and how many runs of unset bytes there are.
 pub simd fn Region.count_marks(self, start: Size, size: Size) -> (Size, Size) {
+  require start % cell_size == 0, start + size <= @size
+
   var pieces = 0, runs = 0, open_cell = -1
   @each_gap(start, size, cell => {
     pieces += @piece_bits(cell).count_ones()
@@ -65,6 +69,8 @@ pub simd fn Region.count_marks(self, start: Size, size: Size) -> (Size, Size) {
 
 // The runs of unset bytes, in order. It makes room for `count` of them.
 pub fn Region.unset_ranges(self, start: Size, size: Size, count: Size) -> List<Range> {
+  require start % cell_size == 0, start + size <= @size
+
   var ranges = List<Range>(), last_end = -1
   if count == 0 { return ranges }
   ranges.reserve_exact(count)
@@ -78,6 +84,9 @@ pub fn Region.unset_ranges(self, start: Size, size: Size, count: Size) -> List<R
 
 // All the bytes, with a zero for each piece.
 pub fn Region.without_pieces(self, start: Size, size: Size, is_mixed: Bool) -> List<u8> {
+  require start % cell_size == 0, start + size <= @size
+  claim result.size == size
+
   if not is_mixed { return copy @bytes[start..start + size] }
   var bytes = copy @bytes[start..start + size.round_up(cell_size)]
   @each_gap(start, size, cell => {
@@ -100,6 +109,8 @@ pub inline fn Region.is_short_and_plain(self, start: Size, size: Size) -> Bool {
 
 // How many pointers and runs of unset bytes a block has, or none if it isn't tidy.
 pub inline fn Region.count_tidy(self, start: Size, size: Size) -> (Size, Size)? {
+  require start % cell_size == 0, start + size <= @size
+
   if @loose.present.may_reach(start) and @has_loose(start, size) { return none }
   (first, end) = (start / cell_size, (start + size).ceil_div(cell_size))
   var pointers = 0, runs = 0, carried = 0, cell = first
@@ -137,6 +148,8 @@ pub inline fn Region.walk_tidy(
   edit ranges: List<Range>,
   visit: fn(Size, Pointer),
 ) {
+  require start % cell_size == 0, start + bytes.size <= @size
+
   (first, end) = (start / cell_size, (start + bytes.size).ceil_div(cell_size))
   var last_end = -1, cell = first
   while cell < end {
@@ -149,6 +162,7 @@ pub inline fn Region.walk_tidy(
     offset = (cell - first) * cell_size
     if numbers == 0 and @word(cell) != 0 {
       visit(offset, pointer_in(@word(cell)))
+      if offset + cell_size > bytes.size { panic("a whole pointer is inside its block") }
       bytes.store_le64(offset, 0)
     } else {
       add_runs(edit ranges, edit last_end, offset, ~numbers & bits_before(cell, start + bytes.size))
@@ -166,7 +180,8 @@ inline fn add_runs(edit ranges: List<Range>, edit last_end: Int, offset: Size, b
     carried = rest + (u64(1) << first)
     size = carried.trailing_zeros() - first
     if offset + first == last_end {
-      ranges[ranges.size - 1].size += size
+      edit last = ranges.last() else panic("a run ended there")
+      last.size = Size.of(last.size + size) else panic("a run is inside its block")
     } else {
       ranges.push(Range { offset: offset + first, size })
     }

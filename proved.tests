@@ -1,0 +1,24 @@
+import ./const_memory { Target }
+
+test "a pointer survives a copy byte by byte, from anywhere to anywhere" {
+  (target, from) = (Target { pointer_size: each(2, 4, 8) }, each(8, 11, 16))
+  for to in 0..=24 {
+    if from < to < from + target.pointer_size { continue }
+    var memory = Memory(target)
+    at = memory.allocate(32)
+    pointer = at.plus(to - 3)
+    expect copy_a_pointer(edit memory, pointer, at.plus(from), at.plus(to)) == :pointer(pointer)
+  }
+}
+
+test "one byte of another pointer spoils a pointer" {
+  (target, offset) = (Target { pointer_size: each(2, 4, 8) }, each(0, 3))
+  for index in 0..target.pointer_size {
+    var memory = Memory(target)
+    (at, spare) = (memory.allocate(16).plus(offset), memory.allocate(8))
+    expect mix_two_pointers(edit memory, at, at.plus(1), at, spare, index) fails Fault {
+      problem: :broken_pointer(_),
+      ..,
+    }
+  }
+}
