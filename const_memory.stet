@@ -54,7 +54,7 @@ pub fn Memory.new(target: Target = Target {}) -> Memory { Memory { target, block
 // Adds a block whose bytes are all unset, and returns a pointer to its start. An empty block can
 // stand for a function or an outside symbol. The alignment is only passed on to the block's export.
 pub fn Memory.allocate(edit self, size: Size, alignment: Alignment = 1) -> Pointer fails TooLarge {
-  tested claim succeeds == @target.can_span(size)
+  claim succeeds == @target.can_span(size)
   tested claim if succeeds {
     @holds(result, size) and @is_same_outside(old self, result, size) and every i in 0..size {
       (old self).content(result, i) is none and @content(result, i) == :unset
@@ -80,9 +80,7 @@ pub fn Memory.free(edit self, block: BlockId) fails Fault {
 pub fn Memory.size_of(self, block: BlockId) -> Size? { @blocks.extent(block)?.size }
 
 pub inline fn Memory.load(self, place: Place) -> Value fails Fault {
-  tested claim if succeeds and result is not :pointer(_) {
-    @has_numbers(place.at, place.layout.size)
-  }
+  claim if succeeds and result is not :pointer(_) { @has_numbers(place.at, place.layout.size) }
 
   tested claim if succeeds and result is :pointer(pointer) { @spells(place.at, pointer) }
 
@@ -115,13 +113,13 @@ pub inline fn Memory.assign(edit self, to: Place, from: Place) fails Fault {
 // Reads the bytes as the given type, whatever type wrote them. They don't have to be aligned.
 pub inline fn Memory.read(self, at: Pointer, scalar: Scalar) -> Value fails Fault {
   // A value comes from numbers alone, or from all the pieces of one pointer in order.
-  tested claim if succeeds and result is not :pointer(_) { @has_numbers(at, scalar.size(@target)) }
+  claim if succeeds and result is not :pointer(_) { @has_numbers(at, scalar.size(@target)) }
   tested claim every pointer: Pointer {
     (succeeds and result is :pointer(found) and found == pointer)
       == (scalar is :pointer and @spells(at, pointer))
   }
 
-  tested claim if scalar is not :bool and @has_numbers(at, scalar.size(@target)) { succeeds }
+  claim if scalar is not :bool and @has_numbers(at, scalar.size(@target)) { succeeds }
 
   size = scalar.size(@target)
   if scalar is :pointer and size == 8 and @blocks.quick_pointer(at) is some(pointer) {
@@ -183,15 +181,15 @@ fn Memory.write_anything(edit self, at: Pointer, scalar: Scalar, value: Value) f
 
 // Returns whatever the byte is, so that an evaluator can move it as C's `unsigned char` would.
 pub inline fn Memory.read_byte(self, at: Pointer) -> Byte fails Fault {
-  tested claim succeeds == @holds(at, 1)
-  tested claim if succeeds { @content(at, 0) == result }
+  claim succeeds == @holds(at, 1)
+  claim if succeeds { @content(at, 0) == result }
 
   spot = @locate(at, 1)
   @blocks.region(spot.region).byte(spot.at)
 }
 
 pub inline fn Memory.write_byte(edit self, at: Pointer, byte: Byte) fails Fault {
-  tested claim succeeds == ((old self).holds(at, 1) and @target.has_byte(byte))
+  claim succeeds == ((old self).holds(at, 1) and @target.has_byte(byte))
   tested claim if succeeds { @content(at, 0) == byte }
   tested claim @is_same_outside(old self, at, 1)
 
@@ -200,7 +198,7 @@ pub inline fn Memory.write_byte(edit self, at: Pointer, byte: Byte) fails Fault 
 
 // Like memset. To mark bytes as unset again, pass `:unset`.
 pub fn Memory.fill(edit self, at: Pointer, size: Int, byte: Byte) fails Fault {
-  tested claim succeeds == ((old self).holds(at, size) and @target.has_byte(byte))
+  claim succeeds == ((old self).holds(at, size) and @target.has_byte(byte))
   tested claim if succeeds {
     every i in 0..size { @content(at, i) == byte }
   }
@@ -215,8 +213,8 @@ pub fn Memory.fill(edit self, at: Pointer, size: Int, byte: Byte) fails Fault {
 
 // Borrows bytes that all have to be numbers.
 pub fn Memory.read_bytes(self, at: Pointer, size: Int) -> [u8] fails Fault {
-  tested claim succeeds == (@holds(at, size) and @has_numbers(at, size))
-  tested claim if succeeds {
+  claim succeeds == (@holds(at, size) and @has_numbers(at, size))
+  claim if succeeds {
     result.size == size and every i, number in result { @content(at, i) == :number(number) }
   }
 
@@ -225,7 +223,7 @@ pub fn Memory.read_bytes(self, at: Pointer, size: Int) -> [u8] fails Fault {
 }
 
 pub fn Memory.write_bytes(edit self, at: Pointer, bytes: [u8]) fails Fault {
-  tested claim succeeds == (old self).holds(at, bytes.size)
+  claim succeeds == (old self).holds(at, bytes.size)
   tested claim if succeeds {
     every i, number in bytes { @content(at, i) == :number(number) }
   }
@@ -238,7 +236,7 @@ pub fn Memory.write_bytes(edit self, at: Pointer, bytes: [u8]) fails Fault {
 
 // Like memmove: the ranges may overlap. Unset bytes and pieces of pointers stay what they were.
 pub inline fn Memory.copy_bytes(edit self, to: Pointer, from: Pointer, size: Int) fails Fault {
-  tested claim succeeds == ((old self).holds(from, size) and (old self).holds(to, size))
+  claim succeeds == ((old self).holds(from, size) and (old self).holds(to, size))
   tested claim if succeeds {
     every i in 0..size { @content(to, i) == (old self).content(from, i) }
   }

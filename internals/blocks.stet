@@ -180,6 +180,13 @@ pub fn Blocks.copy_bytes(edit self, to: Spot, from: Spot, size: Size) {
 // The short ways of quick.stet, for a pointer into any block. Each gives up on a bad pointer too.
 
 pub fn Blocks.quick_bits(self, at: Pointer, size: ScalarSize) -> u64? {
+  claim result is none
+    or (@live_extent(at.block) is some(extent)
+      and 0 <= at.offset <= extent.size - size
+      and every i in 0..size {
+        @regions[extent.region].has_number(extent.start + at.offset + i)
+      })
+
   spot = try @locate(at, size)
   @region(spot.region).quick_bits(spot.at, size)
 }

@@ -8,6 +8,8 @@ pub type ScalarSize = Int where 1 <= it <= 8
 
 // The bytes at `at` as a little-endian number, if they're all numbers in one cell.
 pub inline fn Region.quick_bits(self, at: Size, size: ScalarSize) -> u64? {
+  claim result is none or every i in at..at + size { @has_number(i) }
+
   (cell, index) = (at / cell_size, at % cell_size)
   wanted = low_masks[size]
   if cell >= @is_number.size or (@is_number[cell] >> index) & wanted != wanted { return none }

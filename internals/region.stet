@@ -34,7 +34,12 @@ type Cut { offset: Size, word: u64, first: u8, end: u8 } where first < end <= ce
 
 // What a byte is. The claims are written in terms of this, which is never compiled.
 pub spec fn Region.content(self, at: Int) -> Byte? {
+  if @has_number(at) { return :number(@bytes[at]) }
   if 0 <= at < @size { @byte(at) } else { none }
+}
+
+pub spec fn Region.has_number(self, at: Int) -> Bool {
+  0 <= at and @is_number.get(at / cell_size) is some(bits) and has_bit(bits, at % cell_size)
 }
 
 // Whether the `width` bytes at `at` are the pieces of `pointer`, in order.
@@ -54,7 +59,7 @@ pub spec fn Region.is_same_outside(self, before: Region, start: Int, end: Int) -
 
 pub fn Region.new(size: Size) -> Region {
   claim result.size == size
-  tested claim every i in 0..size { result.content(i) == :unset }
+  claim every i in 0..size { result.content(i) == :unset }
 
   cells = size.ceil_div(cell_size)
   bytes = List.filled(cells * cell_size, u8(0))
@@ -138,8 +143,8 @@ fn Region.loose_owner(self, at: Size) -> Pointer {
 // The bytes in start..end, if they're all numbers.
 pub fn Region.numbers(self, start: Size, end: Size) -> [u8]? {
   require start <= end <= @size
-  tested claim (result is not none) == every i in start..end { @content(i) is some(:number(_)) }
-  tested claim if result is some(numbers) {
+  claim (result is not none) == every i in start..end { @content(i) is some(:number(_)) }
+  claim if result is some(numbers) {
     numbers.size == end - start
       and every i in start..end { @content(i) == :number(numbers[i - start]) }
   }
@@ -150,9 +155,7 @@ pub fn Region.numbers(self, start: Size, end: Size) -> [u8]? {
 // The first piece in start..end, with its offset.
 pub fn Region.first_piece(self, start: Size, end: Size) -> (Size, Piece)? {
   require end <= @size
-  tested claim if result is some((at, piece)) {
-    start <= at < end and @content(at) == :piece(piece)
-  }
+  claim if result is some((at, piece)) { start <= at < end and @content(at) == :piece(piece) }
 
   tested claim every i in start..(result?.0 else end) { @content(i) is not some(:piece(_)) }
 
@@ -164,7 +167,7 @@ pub fn Region.first_piece(self, start: Size, end: Size) -> (Size, Piece)? {
 // The first run of unset bytes in start..end.
 pub fn Region.first_unset(self, start: Size, end: Size) -> Range? {
   require end <= @size
-  tested claim if result is some(range) { start <= range.offset < range.offset + range.size <= end }
+  claim if result is some(range) { start <= range.offset < range.offset + range.size <= end }
 
   offset = try @first_where(start, end, cell => @unset_bits(cell))
   for cell in offset / cell_size..end.ceil_div(cell_size) {
@@ -200,7 +203,7 @@ const byte_masks: List<u64> = List.filled_by(256, bits => {
 pub fn Region.pointer(self, at: Size, width: Size) -> Pointer? {
   require 1 <= width <= 8, at + width <= @size
   tested claim if result is some(pointer) { @spells(at, width, pointer) }
-  tested claim if @content(at) is some(:piece(piece)) and @spells(at, width, piece.pointer) {
+  claim if @content(at) is some(:piece(piece)) and @spells(at, width, piece.pointer) {
     result is not none
   }
 
@@ -247,7 +250,7 @@ pub fn Region.write_numbers(edit self, at: Size, numbers: [u8]) {
 
 pub fn Region.write_bits(edit self, at: Size, size: Size, bits: u64, order: ByteOrder) {
   require size is 1 | 2 | 4 | 8, at + size <= @size
-  tested claim every i in at..at + size { @content(i) is some(:number(_)) }
+  claim every i in at..at + size { @content(i) is some(:number(_)) }
   tested claim @is_same_outside(old self, at, at + size)
 
   @make_way(at, at + size)
