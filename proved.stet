@@ -1,4 +1,4 @@
-// Rules that take several calls to state. This file is only here for its proofs, and the package's
+// Rules that take several calls to state. This file is only here for its claims, and the package's
 // users can't import it.
 
 import ./const_memory { Fault, Memory, Pointer, Value }

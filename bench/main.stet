@@ -43,6 +43,13 @@ fn plain_copies(size: Size) {
   })
 
   confirm(memory.read_bytes(to, size) == bytes)
+  blank = memory.allocate(size)
+  measure(
+    "export of unset bytes",
+    kibs,
+    "KiB",
+    () => confirm(memory.export_block(blank.block).unset.size == 1),
+  )
   measure("export of plain bytes", kibs, "KiB", () => {
     confirm(memory.export_block(from.block).relocations.size == 1)
   })

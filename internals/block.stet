@@ -26,8 +26,9 @@ pub fn Block.first_unset(self, start: Size, end: Size) -> Range? {
 }
 
 pub fn Block.unset_ranges(self) -> List<Range> {
-  (_, runs) = @region.count_marks(@start, @size)
-  @region.unset_ranges(@start, @size, runs)
+  var ranges = List<Range>()
+  @region.list_unset(@start, @size, edit ranges)
+  ranges
 }
 
 pub fn Block.why_not_numbers(self, start: Size, end: Size) -> Problem {

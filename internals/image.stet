@@ -30,15 +30,15 @@ pub fn image_of(id: BlockId, block: Block, alignment: Alignment, width: PointerS
     return Image {
       block: id,
       alignment,
-      bytes: region.without_pieces(start, size, false),
+      bytes: region.stored_bytes(start, size),
       relocations: [],
       unset: [],
     }
   }
 
-  counts = if width == 8 { region.count_tidy(start, size) } else { none }
-  (pointers, runs) = counts else return image_of_anything(id, block, alignment, width)
-  var bytes = region.without_pieces(start, size, false)
+  (pointers, runs) =
+    region.count_tidy(start, size) else return image_of_anything(id, block, alignment, width)
+  var bytes = region.stored_bytes(start, size)
   var relocations = List<Relocation>()
   var unset = List<Range>()
   if pointers > 0 { relocations.reserve_exact(pointers) }
@@ -53,24 +53,18 @@ pub fn image_of(id: BlockId, block: Block, alignment: Alignment, width: PointerS
 fn image_of_anything(id: BlockId, block: Block, alignment: Alignment, width: PointerSize) -> Image
     fails Fault {
   hint.no_inline()
-  (pieces, runs) = block.region.count_marks(block.start, block.size)
-  var relocations = List<Relocation>()
-  if pieces > 0 {
-    relocations.reserve_exact(pieces >> width.trailing_zeros())
-    stray = block.region.each_pointer(block.start, block.size, width, (offset, pointer) => {
-      relocations.push(Relocation { offset, pointer })
-    })
+  Block { region, start, size } = block
+  (pieces, runs) = region.count_marks(start, size)
+  var relocations = List<Relocation>(), unset = List<Range>()
+  relocations.reserve_exact(pieces >> width.trailing_zeros())
+  stray = region.each_pointer(start, size, width, (offset, pointer) => {
+    relocations.push(Relocation { offset, pointer })
+  })
 
-    if stray is some(offset) { fail stray_fault(id, block, offset) }
-  }
-
-  Image {
-    block: id,
-    alignment,
-    bytes: block.region.without_pieces(block.start, block.size, pieces > 0),
-    relocations,
-    unset: block.region.unset_ranges(block.start, block.size, runs),
-  }
+  if stray is some(offset) { fail stray_fault(id, block, offset) }
+  unset.reserve_exact(runs)
+  region.list_unset(start, size, edit unset)
+  Image { block: id, alignment, bytes: region.without_pieces(start, size), relocations, unset }
 }
 
 fn stray_fault(id: BlockId, block: Block, offset: Size) -> Fault {

@@ -67,28 +67,44 @@ pub simd fn Region.count_marks(self, start: Size, size: Size) -> (Size, Size) {
   (pieces, runs)
 }
 
-// The runs of unset bytes, in order. It makes room for `count` of them.
-pub fn Region.unset_ranges(self, start: Size, size: Size, count: Size) -> List<Range> {
+// Adds the runs of unset bytes to `ranges`, in order.
+pub fn Region.list_unset(self, start: Size, size: Size, edit ranges: List<Range>) {
   require start % cell_size == 0, start + size <= @size
 
-  var ranges = List<Range>(), last_end = -1
-  if count == 0 { return ranges }
-  ranges.reserve_exact(count)
-  @each_gap(start, size, cell => {
-    unset = @unset_bits(cell) & bits_before(cell, start + size)
-    add_runs(edit ranges, edit last_end, cell * cell_size - start, unset)
-  })
+  end = (start + size).ceil_div(cell_size)
+  var last_end = -1, cell = start / cell_size
+  while cell < end {
+    offset = cell * cell_size - start
+    if @is_number[cell] == 0xff {
+      cell = @skip_plain(cell, end)
+    } else if @begins_blank(cell, start + size) {
+      add_run(edit ranges, edit last_end, offset, blank_size)
+      cell += blank_size / cell_size
+    } else {
+      add_runs(
+        edit ranges,
+        edit last_end,
+        offset,
+        @unset_bits(cell) & bits_before(cell, start + size),
+      )
+      cell += 1
+    }
+  }
+}
 
-  ranges
+// All the bytes as they're stored, which is right for an export only where there's no piece.
+pub inline fn Region.stored_bytes(self, start: Size, size: Size) -> List<u8> {
+  require start + size <= @bytes.size
+  claim result.size == size
+
+  copy @bytes[start..start + size]
 }
 
 // All the bytes, with a zero for each piece.
-pub fn Region.without_pieces(self, start: Size, size: Size, is_mixed: Bool) -> List<u8> {
+pub fn Region.without_pieces(self, start: Size, size: Size) -> List<u8> {
   require start % cell_size == 0, start + size <= @size
-  claim result.size == size
 
-  if not is_mixed { return copy @bytes[start..start + size] }
-  var bytes = copy @bytes[start..start + size.round_up(cell_size)]
+  var bytes = @stored_bytes(start, size.round_up(cell_size))
   @each_gap(start, size, cell => {
     bytes.store_le64(cell * cell_size - start, @word(cell) & byte_masks[@is_number[cell]])
   })
@@ -124,6 +140,10 @@ pub inline fn Region.count_tidy(self, start: Size, size: Size) -> (Size, Size)? 
     if numbers == 0 and @word(cell) != 0 {
       if not is_whole(@word(cell)) { return none }
       (pointers, carried) = (pointers + 1, 0)
+    } else if numbers == 0 and @begins_blank(cell, start + size) {
+      (runs, carried) = (runs + 1 - carried, 1)
+      cell += blank_size / cell_size
+      continue
     } else {
       unset = ~numbers & bits_before(cell, start + size)
       runs += Int(run_counts[unset]) - (carried & Int(unset))
@@ -164,6 +184,10 @@ pub inline fn Region.walk_tidy(
       visit(offset, pointer_in(@word(cell)))
       if offset + cell_size > bytes.size { panic("a whole pointer is inside its block") }
       bytes.store_le64(offset, 0)
+    } else if numbers == 0 and @begins_blank(cell, start + bytes.size) {
+      add_run(edit ranges, edit last_end, offset, blank_size)
+      cell += blank_size / cell_size
+      continue
     } else {
       add_runs(edit ranges, edit last_end, offset, ~numbers & bits_before(cell, start + bytes.size))
     }
@@ -178,17 +202,36 @@ inline fn add_runs(edit ranges: List<Range>, edit last_end: Int, offset: Size, b
   while rest != 0 {
     first = rest.trailing_zeros()
     carried = rest + (u64(1) << first)
-    size = carried.trailing_zeros() - first
-    if offset + first == last_end {
-      edit last = ranges.last() else panic("a run ended there")
-      last.size = Size.of(last.size + size) else panic("a run is inside its block")
-    } else {
-      ranges.push(Range { offset: offset + first, size })
-    }
-
-    last_end = offset + first + size
+    add_run(edit ranges, edit last_end, offset + first, carried.trailing_zeros() - first)
     rest &= carried
   }
+}
+
+inline fn add_run(edit ranges: List<Range>, edit last_end: Int, offset: Size, size: Size) {
+  if offset == last_end {
+    edit last = ranges.last() else panic("a run ended there")
+    last.size = Size.of(last.size + size) else panic("a run is inside its block")
+  } else {
+    ranges.push(Range { offset, size })
+  }
+
+  last_end = offset + size
+}
+
+// A long run of unset bytes is passed this many at a time.
+const blank_size = 256
+
+// Whether `blank_size` unset bytes begin at a cell, and are all before `end`.
+inline fn Region.begins_blank(self, cell: Size, end: Size) -> Bool {
+  at = cell * cell_size
+  if at + blank_size > end or @is_number.load_le64(cell) != 0 { return false }
+  is_zero(@is_number[cell..cell + blank_size / cell_size]) and is_zero(@bytes[at..at + blank_size])
+}
+
+inline fn is_zero(bytes: [u8]) -> Bool {
+  var all = u64(0)
+  for word in 0..bytes.size / 8 { all |= bytes.load_le64(8 * word) }
+  all == 0
 }
 
 // Moves on from a cell that's all numbers, past any long run of others like it.

@@ -1,4 +1,4 @@
-import const_memory { BlockId, Image, Memory, Piece, Range, Relocation, Target }
+import const_memory { BlockId, Image, Memory, Piece, Range, Relocation, Scalar, Target }
 import ./helpers { message_of, problem_of }
 
 test "an image has zeros for pointers and unset bytes, and lists both" {
@@ -90,4 +90,16 @@ test "each block is exported once, whether it's one of few or of many" {
 
   images = memory.export_reachable(nodes[0].block)
   expect images == nodes.map(node => memory.export_block(node.block))
+}
+
+test "a long run of unset bytes ends at the first byte that's set, wherever that is" {
+  (offset, kind) = (each(0, 8, 248, 255, 256, 264, 504, 512, 770, 1016), each(Scalar.u8, :pointer))
+  var memory = Memory()
+  at = memory.allocate(1027)
+  memory.write(at.plus(offset), kind, if kind is :u8 { :int(0) } else { :pointer(at) })
+  end = offset + kind.size(memory.target)
+  unset = [Range { offset: 0, size: offset }, Range { offset: end, size: 1027 - end }].filter(
+    range => range.size > 0
+  )
+  expect memory.unset_ranges(at.block) == unset and memory.export_block(at.block).unset == unset
 }
