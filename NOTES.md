@@ -4,7 +4,8 @@
 - **Are pieces of two equal pointers "mixed"?** No. A piece knows only which pointer it's from (block and offset) and its position in it. Two stores of the same pointer will have the same bytes at run time, so their pieces are interchangeable. Pointers to different offsets of one block are different pointers.
 - **What does a partial overwrite destroy?** Only the bytes that it writes. The other pieces stay, but don't read as a pointer or as a number. Putting the missing piece back makes the pointer whole again.
 - **What does an export do with unset bytes?** Padding has to be exportable, so they come out as zeros, and their ranges are listed. A stray piece has no such stand-in, so it fails the export.
-- **Do unset bytes have to be stored as ranges?** They're reported as ranges, and stored as one bit for each byte. A sorted list of ranges would take quadratic time to fill a large array out of order.
+- **Do unset bytes have to be stored as ranges?** They're reported as ranges, and stored with one bit for each byte. A sorted list of ranges would take quadratic time to fill a large array out of order.
+- **Does every piece have to be in the sparse table?** No. An aligned 8-byte pointer is kept in its own bytes for as long as it's whole, and the table has the pieces of those that are cut, unaligned or of another size. No call can tell the two apart.
 
 ## Rules that must always hold
 1. A pointer that I copy byte by byte, in order, is still the same pointer.

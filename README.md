@@ -45,30 +45,41 @@ demo/main.stet is a longer example. Build it with `stet build demo/main.stet -o 
 
 A refused access fails with a `Fault`, which prints as a message and has a `problem` to match on. The cases are in internals/fault.stet. Targets can have pointers of 2, 4 or 8 bytes, in either byte order.
 
-A block takes its full size in real memory as soon as it's allocated. If evaluated code chooses the size, check it against a budget of your own first.
+A block takes its full size in real memory as soon as it's allocated. If evaluated code chooses the size, check it against a budget of your own first. The room of a freed block of up to 256 bytes is kept for later blocks of its size, until the Memory is dropped.
+
+A copy of 4 MiB or more, and an `export_reachable` of over 2,048 blocks, use several cores. The results are the same on any number of them, and `STET_CORES` sets a limit.
 
 ## What's proved
 These hold for any memory and any arguments, in calls that don't panic.
-- A read gives a number only from bytes that are all numbers, and so never from unset bytes or from a piece. Such bytes can always be read, as any type but a bool.
-- A read of a pointer gives one exactly when all of that pointer's pieces are there, in order. So mixed pieces never form one.
-- A stored pointer that's copied byte by byte, in order, reads back as the same pointer, unless the copy overwrites its own source before reading it (proved.stet).
-- `copy_bytes` succeeds exactly when both ranges are inside live blocks. It leaves in the destination what the source had before, however they overlap.
-- `allocate` gives a block that is all unset. A write or a copy changes no byte outside its range, and a call that fails changes nothing.
-- Each pointer that `export_block` lists is whole, is at that offset, and is to a live block. No piece is left out of the list.
+- A read gives a number only from bytes that are all marked as numbers, and so never from ones that are marked as unset or as a piece. Numbers can always be read, as any type but a bool. That writes and copies leave the right marks is only tested.
+- `copy_bytes` succeeds exactly when both ranges are inside live blocks, and `write_bytes` when its one range is. What they leave there is only tested.
+- A call that fails changes nothing.
 - No index or sum in the package goes out of range, apart from the sizes of lists that outgrow memory.
 
 The package panics if `Pointer.plus` overflows, or if a pointer's layout was made for another target. Its other panics check its own bookkeeping at run time.
 
 ## What's only tested
-Which number a read returns (byte order and sign), the offsets in a layout, `field` and `item`, `free`, the details of a fault, an export's bytes and unset ranges, that an export succeeds when it should, and `export_reachable`. tests/model.tests compares generated runs with a plain version that tags every byte.
+These were proved before the package was tuned, and are now `tested` claims:
+- A read of a pointer gives one exactly when all of that pointer's pieces are there, in order. So mixed pieces never form one.
+- A stored pointer that's copied byte by byte, in order, reads back as the same pointer, unless the copy overwrites its own source before reading it (proved.stet).
+- A write leaves its value, and a copy leaves what the source had before, however the ranges overlap. Neither changes a byte outside its range.
+- `allocate` gives a block that is all unset.
+- Each pointer that `export_block` lists is whole, is at that offset, and is to a live block. No piece is left out of the list.
+
+These have no claims: which number a read returns (byte order and sign), the offsets in a layout, `field` and `item`, `free`, the details of a fault, an export's bytes and unset ranges, that an export succeeds when it should, and `export_reachable`.
+
+tests/model.tests and tests/runs.tests compare generated runs with a plain version that tags every byte. test/evaluate.sh runs a large evaluation, and checks that its checksum is the one from before the tuning.
 
 ## Speed
-test/large_copy.stet checks that a plain copy of 64 MiB stays near the speed of memcpy. For more, build bench/main.stet and give it a block size in MiB. These were measured on one shared x86-64 machine, with blocks of 64 MiB.
+A pointer is fastest when it has 8 bytes, is stored at a multiple of 8, and has an offset from 0 to under 512 MiB. It's then kept in its own bytes. Any other is kept as pieces in a table.
+
+bench/evaluate.stet is ten rounds of a compiler's evaluation, each with 400,000 live blocks and 60 MB of data. It takes 0.9 s on four cores and 1.2 s on one, with a peak of about 260 MB, half of which is the export. test/large_copy.stet checks that a plain copy of 64 MiB stays near the speed of memcpy. For more, build bench/main.stet and give it a block size in MiB. These were measured on one shared x86-64 machine with four cores, with blocks of 64 MiB.
 
 | Job | Time |
 |-|-|
-| Copying plain bytes | 1.0 to 1.2 times memcpy's |
-| Copying records that have padding | 1.2 to 1.8 times memcpy's |
-| Reading or writing a number | 10 to 30 ns |
-| Reading, copying or exporting a pointer | 40 to 70 ns |
-| Writing pointers in a scattered order | 300 to 500 ns each |
+| Copying plain bytes | 0.5 to 0.7 times memcpy's |
+| Copying records that have padding, to an odd offset | 1.5 times memcpy's |
+| Reading or writing a number | 2 to 6 ns |
+| Reading or writing an aligned pointer | 5 to 9 ns, or 60 ns to read in a scattered order |
+| Reading, copying or exporting a pointer in the table | 20 to 40 ns, or 170 ns in a scattered order |
+| Allocating and freeing a small block | 6 ns |
