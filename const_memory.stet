@@ -7,7 +7,6 @@ pub module
 // Evaluated code chooses the offsets and sizes, so no index or sum may be left to a guard.
 must only panic explicitly
 
-import hint
 import ./internals/block { Block }
 import ./internals/blocks { Blocks, Spot }
 import ./internals/fault
@@ -135,7 +134,6 @@ pub inline fn Memory.read(self, at: Pointer, scalar: Scalar) -> Value fails Faul
 }
 
 fn Memory.read_anything(self, at: Pointer, scalar: Scalar) -> Value fails Fault {
-  hint.no_inline()
   size = scalar.size(@target)
   spot = @locate(at, size)
   region = @blocks.region(spot.region)
@@ -167,7 +165,6 @@ pub inline fn Memory.write(edit self, at: Pointer, scalar: Scalar, value: Value)
 }
 
 fn Memory.write_anything(edit self, at: Pointer, scalar: Scalar, value: Value) fails Fault {
-  hint.no_inline()
   size = scalar.size(@target)
   spot = @locate(at, size)
   if scalar is :pointer and value is :pointer(pointer) and @target.can_span(pointer.offset) {
@@ -247,7 +244,6 @@ pub inline fn Memory.copy_bytes(edit self, to: Pointer, from: Pointer, size: Int
 }
 
 fn Memory.copy_anything(edit self, to: Pointer, from: Pointer, size: Int) fails Fault {
-  hint.no_inline()
   source = @locate(from, size)
   destination = @locate(to, size)
   @blocks.copy_bytes(destination, source, size)
@@ -339,10 +335,9 @@ inline fn Memory.block(self, id: BlockId) -> Block fails Fault {
   @blocks.view(id) else fail @outside(Pointer { block: id }, 0)
 }
 
-// These explain a refusal. They aren't inlined, so that the code for an access stays short.
+// These explain a refusal. They're kept apart, so that the code for an access stays short.
 
 fn Memory.outside(self, at: Pointer, size: Int) -> Fault {
-  hint.no_inline()
   if @size_of(at.block) is some(whole) { return Fault { at, size, problem: :out_of_bounds(whole) } }
   Fault {
     at,
@@ -352,14 +347,12 @@ fn Memory.outside(self, at: Pointer, size: Int) -> Fault {
 }
 
 fn Memory.not_numbers(self, at: Pointer, size: Size) -> Fault fails Fault {
-  hint.no_inline()
   block = @block(at.block)
   if not 0 <= at.offset <= block.size - size { panic("the access was located") }
   Fault { at, size, problem: block.why_not_numbers(at.offset, at.offset + size) }
 }
 
 fn Memory.not_a_pointer(self, at: Pointer) -> Fault fails Fault {
-  hint.no_inline()
   size = @target.pointer_size
   block = @block(at.block)
   if not 0 <= at.offset <= block.size - size { panic("the access was located") }

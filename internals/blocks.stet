@@ -1,7 +1,6 @@
 // Where each block's bytes are. Small blocks share one region, so that making one allocates nothing
 // and costs 8 bytes beyond its cells. A larger block has a region of its own.
 
-import hint
 import ./bitmap { cell_size }
 import ./block { Block }
 import ./packed { pack }
@@ -136,7 +135,6 @@ inline fn Blocks.take_cells(edit self, count: Size) -> u32? {
 }
 
 fn Blocks.add_region(edit self, size: Size) -> u32 {
-  hint.no_inline()
   if @spare_regions.pop() is some(index) {
     @region(index) = Region(size)
     return index
@@ -161,7 +159,6 @@ pub inline fn Blocks.remove(edit self, id: BlockId) {
 }
 
 fn Blocks.remove_region(edit self, index: u32) {
-  hint.no_inline()
   @region(index) = Region(0)
   @spare_regions.push(index)
 }

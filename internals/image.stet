@@ -1,6 +1,5 @@
 // A finished block, as a linker wants it.
 
-import hint
 import ./block { Block }
 import ./fault { Fault }
 import ./pointer { BlockId, Pointer, Range }
@@ -52,7 +51,6 @@ pub fn image_of(id: BlockId, block: Block, alignment: Alignment, width: PointerS
 
 fn image_of_anything(id: BlockId, block: Block, alignment: Alignment, width: PointerSize) -> Image
     fails Fault {
-  hint.no_inline()
   Block { region, start, size } = block
   (pieces, runs) = region.count_marks(start, size)
   var relocations = List<Relocation>(), unset = List<Range>()

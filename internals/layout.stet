@@ -1,6 +1,5 @@
 // Types as they lie in memory.
 
-import hint
 import ./scalar { Scalar }
 import ./target { Alignment, Target, TooLarge }
 
@@ -107,6 +106,5 @@ pub inline fn Layout.field(self, name: Str) -> read Field? {
 fn hashed_field(fields: Map<Text, Field>, name: Str) -> read Field? {
   from fields
 
-  hint.no_inline()
   fields.get(name)
 }

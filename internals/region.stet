@@ -8,7 +8,6 @@
 
 part quick, walks
 
-import hint
 import ./bitmap {
   bits_in_cell, cell_size, has_all, most_short_size, next_gap, put_range, put_short, set_range,
   shifted,
@@ -70,7 +69,6 @@ pub fn Region.new(size: Size) -> Region {
 pub fn Region.grow_to(edit self, size: Size) {
   require size >= @size
 
-  hint.no_inline()
   cells = size.ceil_div(cell_size)
   @bytes.grow_to(cells * cell_size, 0)
   @is_number.grow_to(cells, 0)
@@ -136,7 +134,6 @@ pub inline fn Region.byte(self, at: Size) -> Byte {
 }
 
 fn Region.loose_owner(self, at: Size) -> Pointer {
-  hint.no_inline()
   @loose.owner(at) else panic("a loose piece is in the table")
 }
 
@@ -390,10 +387,7 @@ fn Region.has_loose(self, at: Size, size: Size) -> Bool {
   @loose.present.first_in(at, at + size) is not none
 }
 
-fn Region.erase_loose(edit self, start: Size, end: Size) {
-  hint.no_inline()
-  @loose.erase(start, end)
-}
+fn Region.erase_loose(edit self, start: Size, end: Size) { @loose.erase(start, end) }
 
 // Gets start..end ready for its raw bytes and their bits to be overwritten.
 inline fn Region.make_way(edit self, start: Size, end: Size) {
@@ -415,7 +409,6 @@ inline fn Region.unpack_edges(edit self, start: Size, end: Size) {
 fn Region.loosen(edit self, at: Size, word: u64, first: u8, end: u8) {
   require first < end <= cell_size, at + end - first <= @bytes.size
 
-  hint.no_inline()
   count = piece_count(word)
   for index in first..end {
     @bytes[at + index - first] = if index < count { index + 1 } else { 0 }
