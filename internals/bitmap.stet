@@ -8,8 +8,15 @@ pub const cell_size = 8
 // This many positions fit in a word, wherever in a cell they begin.
 pub const most_short_size = 56
 
+// Whether a position is set. The claims are written in terms of this, which is never compiled.
+pub spec fn is_marked(bitmap: [u8], at: Int) -> Bool {
+  0 <= at < bitmap.size * cell_size and has_bit(bitmap[at / cell_size], at % cell_size)
+}
+
 // The bits of a cell whose positions are in start..end.
 pub fn bits_in_cell(cell: Size, start: Size, end: Size) -> u8 {
+  claim every k in 0..8 { has_bit(result, k) == (start <= cell * cell_size + k < end) }
+
   first = cell * cell_size
   u8.wrap(low_bits((end - first).clamp(0, 8)) & ~low_bits((start - first).clamp(0, 8)))
 }
@@ -17,6 +24,7 @@ pub fn bits_in_cell(cell: Size, start: Size, end: Size) -> u8 {
 // Whether every position in start..end is set.
 pub fn has_all(bitmap: [u8], start: Size, end: Size) -> Bool {
   require start <= end <= bitmap.size * cell_size
+  claim result == every i in start..end { is_marked(bitmap, i) }
 
   if start == end { return true }
   (first, last) = (start / cell_size, (end - 1) / cell_size)
@@ -29,6 +37,8 @@ pub fn has_all(bitmap: [u8], start: Size, end: Size) -> Bool {
 pub inline fn next_gap(bitmap: [u8], first: Size, end: Size) -> Size {
   require first <= end <= bitmap.size
   claim first <= result <= end
+  claim every cell in first..result { bitmap[cell] == 0xff }
+  claim result == end or bitmap[result] != 0xff
 
   if first == end or bitmap[first] != 0xff { return first }
   first + count_full(bitmap[first..end])
@@ -36,6 +46,8 @@ pub inline fn next_gap(bitmap: [u8], first: Size, end: Size) -> Size {
 
 simd fn count_full(cells: [u8]) -> Size {
   claim result <= cells.size
+  claim every cell in 0..result { cells[cell] == 0xff }
+  claim result == cells.size or cells[result] != 0xff
 
   cells.find_where(bits => bits != 0xff) else cells.size
 }
@@ -43,6 +55,9 @@ simd fn count_full(cells: [u8]) -> Size {
 // Sets or clears every position in start..end.
 pub inline fn set_range(edit bitmap: [u8], start: Size, end: Size, is_set: Bool) {
   require start <= end <= bitmap.size * cell_size
+  claim every i: Int {
+    is_marked(bitmap, i) == if start <= i < end { is_set } else { is_marked(old bitmap, i) }
+  }
 
   if end - start <= most_short_size {
     return put_short(edit bitmap, start, end - start, if is_set { u64.max_value() } else { 0 })
@@ -60,6 +75,10 @@ pub inline fn set_range(edit bitmap: [u8], start: Size, end: Size, is_set: Bool)
 // Replaces the bits of the `size` positions at `at` with the lowest of `bits`.
 pub inline fn put_short(edit bitmap: [u8], at: Size, size: Size, bits: u64) {
   require size <= most_short_size, at + size <= bitmap.size * cell_size
+  claim every i: Int {
+    is_marked(bitmap, i)
+      == if at <= i < at + size { has_bit(bits, i - at) } else { is_marked(old bitmap, i) }
+  }
 
   (first, shift) = (at / cell_size, at % cell_size)
   (wanted, moved) = (((u64(1) << size) - 1) << shift, bits <<% shift)
@@ -76,32 +95,66 @@ pub inline fn put_short(edit bitmap: [u8], at: Size, size: Size, bits: u64) {
 // positions around them have any bits.
 pub simd fn shifted(bitmap: [u8], start: Size, end: Size, to: Size) -> List<u8> {
   require start < end <= bitmap.size * cell_size, to < cell_size
+  claim to + end - start <= result.size * cell_size
+  claim every i in to..to + end - start {
+    is_marked(result, i) == is_marked(bitmap, i - to + start)
+  }
 
   cells = bitmap[start / cell_size..end.ceil_div(cell_size)]
   skipped = start % cell_size
   var moved = List.filled(cells.size + 1, u8(0))
   if to <= skipped {
     for i in 1..cells.size {
-      moved[i - 1] = u8.wrap(cells.load_le16(i - 1) >> (skipped - to))
+      invariant every k in 0..(i - 1) * cell_size {
+        is_marked(moved, k) == is_marked(cells, k + skipped - to)
+      }
+
+      moved[i - 1] = straddling(cells, i - 1, skipped - to)
     }
 
     moved[cells.size - 1] = cells[cells.size - 1] >> (skipped - to)
   } else {
     moved[0] = cells[0] <<% (to - skipped)
     for i in 1..cells.size {
-      moved[i] = u8.wrap(cells.load_le16(i - 1) >> (8 + skipped - to))
+      invariant every k in to..i * cell_size {
+        is_marked(moved, k) == is_marked(cells, k + skipped - to)
+      }
+
+      moved[i] = straddling(cells, i - 1, 8 + skipped - to)
     }
 
     moved[cells.size] = cells[cells.size - 1] >> (8 + skipped - to)
   }
 
+  prove every k in to..to + end - start {
+    is_marked(moved, k) == is_marked(cells, k + skipped - to)
+  }
+
   moved
+}
+
+// The 8 positions that begin `skipped` into a cell.
+inline fn straddling(cells: [u8], cell: Size, skipped: Size) -> u8 {
+  require cell + 1 < cells.size, skipped < cell_size
+  claim every k in 0..8 {
+    has_bit(result, k) == is_marked(cells, cell * cell_size + skipped + k)
+  }
+
+  u8.wrap(cells.load_le16(cell) >> skipped)
 }
 
 // Replaces the bits of start..end with those from `shifted`.
 pub fn put_range(edit bitmap: [u8], start: Size, end: Size, moved: [u8]) {
   require start < end <= bitmap.size * cell_size
   require (end - 1) / cell_size - start / cell_size < moved.size
+  claim every i: Int {
+    is_marked(bitmap, i)
+      == if start <= i < end {
+        is_marked(moved, i - start + start % cell_size)
+      } else {
+        is_marked(old bitmap, i)
+      }
+  }
 
   (first, last) = (start / cell_size, (end - 1) / cell_size)
   blend(edit bitmap[first], moved[0], bits_in_cell(first, start, end))
@@ -111,5 +164,9 @@ pub fn put_range(edit bitmap: [u8], start: Size, end: Size, moved: [u8]) {
 }
 
 fn blend(edit old_bits: u8, new_bits: u8, wanted: u8) {
+  claim every k in 0..8 {
+    has_bit(old_bits, k) == has_bit(if has_bit(wanted, k) { new_bits } else { old old_bits }, k)
+  }
+
   old_bits = (old_bits & ~wanted) | (new_bits & wanted)
 }
