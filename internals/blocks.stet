@@ -181,7 +181,7 @@ pub fn Blocks.quick_bits(self, at: Pointer, size: ScalarSize) -> u64? {
     or (@live_extent(at.block) is some(extent)
       and 0 <= at.offset <= extent.size - size
       and every i in 0..size {
-        @regions[extent.region].has_number(extent.start + at.offset + i)
+        @regions[extent.region].content(extent.start + at.offset + i) is some(:number(_))
       })
 
   spot = try @locate(at, size)

@@ -2,7 +2,7 @@
 // set bit, 3 bits for how many of the last pieces are missing, 31 for the block and 29 for the
 // offset.
 
-import ./pointer { BlockId, Pointer }
+import ./pointer { BlockId, Byte, Piece, Pointer }
 
 const offset_bits = 29
 const block_bits = 31
@@ -21,6 +21,7 @@ pub inline fn pack(pointer: Pointer) -> u64? {
 pub fn cut_to(word: u64, count: Int) -> u64 {
   require 1 <= count <= 8
   claim piece_count(result) == count and pointer_in(result) == pointer_in(word)
+  claim is_packed(result) == is_packed(word)
 
   (word & ~(u64(7) << 60)) | (u64(8 - count) << 60)
 }
@@ -40,4 +41,12 @@ pub fn pointer_in(word: u64) -> Pointer {
     block: BlockId(Int((word >> offset_bits) & ((1 << block_bits) - 1))),
     offset: Int(word & ((1 << offset_bits) - 1)),
   }
+}
+
+// What a packed word's byte at `index` stands for. The claims use this, which is never compiled.
+pub spec fn packed_byte(word: u64, index: Int) -> Byte {
+  require 0 <= index < 8
+
+  if index >= piece_count(word) { return :unset }
+  :piece(Piece { pointer: pointer_in(word), index: u8(index) })
 }

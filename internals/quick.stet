@@ -8,7 +8,7 @@ pub type ScalarSize = Int where 1 <= it <= 8
 
 // The bytes at `at` as a little-endian number, if they're all numbers in one cell.
 pub inline fn Region.quick_bits(self, at: Size, size: ScalarSize) -> u64? {
-  claim result is none or every i in at..at + size { @has_number(i) }
+  claim result is none or every i in at..at + size { @content(i) is some(:number(_)) }
 
   (cell, index) = (at / cell_size, at % cell_size)
   wanted = low_masks[size]
@@ -30,7 +30,7 @@ pub inline fn Region.quick_write_bits(edit self, at: Size, size: ScalarSize, bit
   if wanted > 0xff or cell >= @is_number.size { return false }
   (word, numbers) = (@word(cell), @is_number[cell])
   if has_pieces(word, numbers) and not (size == cell_size and @has_packed(cell)) { return false }
-  @set_word(cell, word ^ ((word ^ (bits <<% (8 * index))) & byte_masks[wanted]))
+  set_word(edit @bytes, cell, word ^ ((word ^ (bits <<% (8 * index))) & byte_masks[wanted]))
   @is_number[cell] = numbers | u8(wanted)
   true
 }
@@ -39,7 +39,7 @@ pub inline fn Region.quick_write_bits(edit self, at: Size, size: ScalarSize, bit
 pub inline fn Region.quick_write_packed(edit self, cell: Size, word: u64) -> Bool {
   if cell >= @is_number.size { return false }
   if @loose.present.line(cell / 8) != 0 { return false }
-  @set_word(cell, word)
+  set_word(edit @bytes, cell, word)
   @is_number[cell] = 0
   true
 }
@@ -56,7 +56,7 @@ pub inline fn Region.quick_write_byte(edit self, at: Size, byte: Byte) -> Bool {
       whole = pack(piece.pointer) else return false
       before = if index == 0 { 0 } else { cut_to(whole, index) }
       if piece.index != index or @is_number[cell] != 0 or @word(cell) != before { return false }
-      @set_word(cell, cut_to(whole, index + 1))
+      set_word(edit @bytes, cell, cut_to(whole, index + 1))
       true
     }
   }

@@ -6,24 +6,26 @@
 // is *loose*, and is kept in the table. So most reads, writes and copies only touch their own
 // cells.
 
-part quick, walks
+part meaning, quick, walks, proofs/region
 
 import ./bitmap {
-  bits_in_cell, cell_size, has_all, most_short_size, next_gap, put_range, put_short, set_range,
-  shifted,
+  bits_in_cell, cell_size, has_all, is_marked, most_short_size, next_gap, put_range, put_short,
+  set_range, shifted,
 }
-import ./bits { line_size, low_bits }
+import ./bits { line_size, low_bits, lowest_bit }
 import ./moves { move_across, move_within }
-import ./packed { cut_to, is_packed, is_whole, pack, piece_count, pointer_in }
+import ./packed { cut_to, is_packed, is_whole, pack, packed_byte, piece_count, pointer_in }
 import ./pieces { Pieces, SavedShare }
 import ./pointer { Byte, Piece, Pointer, Range }
-import ./scalar { store_bits }
+import ./scalar { byte_in_order, low_bytes, store_bits }
 import ./target { ByteOrder }
 
 // `is_number` has a bit for each byte. Outside a packed cell, `bytes` has 0 for an unset byte, and
 // a loose piece's index plus 1. So fresh memory is unset, and no such cell looks packed.
 pub type Region { pub readonly size: Size, bytes: List<u8>, is_number: List<u8>, loose: Pieces }
-  where bytes.size == is_number.size * cell_size and size <= bytes.size
+  where bytes.size == is_number.size * cell_size and size <= bytes.size < size + cell_size
+  // No byte is two things at once, and the table has exactly the loose pieces.
+  claim is_sound(@bytes, @is_number, @loose)
 
 // What a range holds besides its raw bytes. For plain numbers it's empty, and isn't allocated.
 type Marks { is_number: List<u8> = [], loose: List<SavedShare> = [], cuts: List<Cut> = [] }
@@ -31,34 +33,9 @@ type Marks { is_number: List<u8> = [], loose: List<SavedShare> = [], cuts: List<
 // The bytes `first..end` of a packed cell, which a copy can't move as a whole. They go at `offset`.
 type Cut { offset: Size, word: u64, first: u8, end: u8 } where first < end <= cell_size
 
-// What a byte is. The claims are written in terms of this, which is never compiled.
-pub spec fn Region.content(self, at: Int) -> Byte? {
-  if @has_number(at) { return :number(@bytes[at]) }
-  if 0 <= at < @size { @byte(at) } else { none }
-}
-
-pub spec fn Region.has_number(self, at: Int) -> Bool {
-  0 <= at and @is_number.get(at / cell_size) is some(bits) and has_bit(bits, at % cell_size)
-}
-
-// Whether the `width` bytes at `at` are the pieces of `pointer`, in order.
-pub spec fn Region.spells(self, at: Int, width: Int, pointer: Pointer) -> Bool {
-  every i in at..at + width { is_piece(@content(i), pointer, i - at) }
-}
-
-pub spec fn is_piece(byte: Byte?, pointer: Pointer, index: Int) -> Bool {
-  byte is some(:piece(piece)) and piece.pointer == pointer and piece.index == index
-}
-
-// Whether a region is as it was, apart from the bytes in start..end.
-pub spec fn Region.is_same_outside(self, before: Region, start: Int, end: Int) -> Bool {
-  @size == before.size
-    and every i in 0..@size { start <= i < end or @content(i) == before.content(i) }
-}
-
 pub fn Region.new(size: Size) -> Region {
   claim result.size == size
-  claim every i in 0..size { result.content(i) == :unset }
+  claim every i in 0..size.round_up(cell_size) { result.content(i) == :unset }
 
   cells = size.ceil_div(cell_size)
   bytes = List.filled(cells * cell_size, u8(0))
@@ -68,59 +45,133 @@ pub fn Region.new(size: Size) -> Region {
 // Adds unset bytes at the end.
 pub fn Region.grow_to(edit self, size: Size) {
   require size >= @size
+  claim @size == size
+  claim every i in 0..size {
+    @content(i)
+      == if i < (old @size).round_up(cell_size) { (old self).content(i) } else { some(Byte.unset) }
+  }
 
   cells = size.ceil_div(cell_size)
   @bytes.grow_to(cells * cell_size, 0)
   @is_number.grow_to(cells, 0)
   @size = size
+  proof grew(old self, @bytes, @is_number)
 }
 
-// Gives up some cells, and keeps `link` in them as a number until they're reused.
+// Gives up some cells. The first keeps `link` as a number until they're reused, and the rest are
+// unset.
 pub inline fn Region.retire(edit self, first: Size, count: Size, link: u32) {
   require count > 0, first + count <= @size / cell_size
+  claim @is_retired(first, count) and @link(first) == link
+  claim @is_same_outside(old self, first * cell_size, (first + count) * cell_size)
 
   (start, end) = (first * cell_size, (first + count) * cell_size)
-  if @loose.present.may_reach(start) { @erase_loose(start, end) }
-  @set_word(first, link)
+  erase_any(edit @loose, start, end)
+  clear_cells(edit @bytes, edit @is_number, first, count)
+  set_word(edit @bytes, first, link)
   @is_number[first] = 0xff
+  proof wrote_unpacked(old self, @bytes, @is_number, @loose, start, end)
 }
 
 // Makes retired cells unset, and returns their link.
 pub inline fn Region.reuse(edit self, first: Size, count: Size) -> u32 {
   require count > 0, first + count <= @size / cell_size
+  proved require @is_retired(first, count)
+  claim result == (old self).link(first)
+  claim every i in first * cell_size..(first + count) * cell_size { @content(i) == :unset }
+  claim @is_same_outside(old self, first * cell_size, (first + count) * cell_size)
 
+  proof cell_contents(self, first)
   link = u32.wrap(@word(first))
-  if not with_constant(count, cells => @clear_cells(first, cells)) { @clear_cells(first, count) }
+  set_word(edit @bytes, first, 0)
+  @is_number[first] = 0
+  proof wrote_unpacked(
+    old self,
+    @bytes,
+    @is_number,
+    @loose,
+    first * cell_size,
+    (first + 1) * cell_size,
+  )
   link
 }
 
-inline fn Region.clear_cells(edit self, first: Size, count: Size) {
-  @bytes[first * cell_size..(first + count) * cell_size].fill(0)
-  @is_number[first..first + count].fill(0)
+inline fn clear_cells(edit bytes: [u8], edit is_number: [u8], first: Size, count: Size) {
+  require bytes.size == is_number.size * cell_size, first + count <= is_number.size
+  claim every i, byte in bytes {
+    byte == if first * cell_size <= i < (first + count) * cell_size { 0 } else { (old bytes)[i] }
+  }
+
+  claim every cell, bits in is_number {
+    bits == if first <= cell < first + count { 0 } else { (old is_number)[cell] }
+  }
+
+  if not with_constant(count, cells => zero_cells(edit bytes, edit is_number, first, cells)) {
+    zero_cells(edit bytes, edit is_number, first, count)
+  }
 }
 
-inline fn Region.word(self, cell: Size) -> u64 { @bytes.load_le64(cell * cell_size) }
+inline fn zero_cells(edit bytes: [u8], edit is_number: [u8], first: Size, count: Size) {
+  bytes[first * cell_size..(first + count) * cell_size].fill(0)
+  is_number[first..first + count].fill(0)
+}
 
-inline fn Region.set_word(edit self, cell: Size, word: u64) {
-  @bytes.store_le64(cell * cell_size, word)
+inline fn Region.word(self, cell: Size) -> u64 {
+  require cell < @is_number.size
+  claim result == word_in(@bytes, cell)
+
+  @bytes.load_le64(cell * cell_size)
+}
+
+inline fn set_word(edit bytes: [u8], cell: Size, word: u64) {
+  spec start = cell * cell_size
+
+  require cell * cell_size + 8 <= bytes.size
+  claim word_in(bytes, cell) == word
+  claim every i in 0..bytes.size {
+    bytes[i] == if start <= i < start + 8 { byte_of(word, i - start) } else { (old bytes)[i] }
+  }
+
+  bytes.store_le64(cell * cell_size, word)
+  proof word_has_bytes(bytes, cell)
 }
 
 inline fn Region.has_packed(self, cell: Size) -> Bool {
+  require cell < @is_number.size
+  claim result == is_in_packed(@bytes, @is_number, cell * cell_size)
+
+  proof cell_contents(self, cell)
   @is_number[cell] == 0 and is_packed(@word(cell))
 }
 
 // Which bytes of a cell are pieces.
 inline fn Region.piece_bits(self, cell: Size) -> u8 {
+  require cell < @is_number.size
+  claim every i in cell * cell_size..cell * cell_size + 8 {
+    has_bit(result, i % cell_size) == (@content(i) is some(:piece(_)))
+  }
+
+  proof cell_contents(self, cell)
   if @has_packed(cell) { return u8.wrap(low_bits(piece_count(@word(cell)))) }
   u8.wrap(@loose.present.line(cell / 8) >> (cell % 8 * 8))
 }
 
-inline fn Region.unset_bits(self, cell: Size) -> u8 { ~(@is_number[cell] | @piece_bits(cell)) }
+inline fn Region.unset_bits(self, cell: Size) -> u8 {
+  require cell < @is_number.size
+  claim every i in cell * cell_size..cell * cell_size + 8 {
+    has_bit(result, i % cell_size) == (@content(i) == :unset)
+  }
+
+  proof cell_contents(self, cell)
+  ~(@is_number[cell] | @piece_bits(cell))
+}
 
 pub inline fn Region.byte(self, at: Size) -> Byte {
   require at < @size
+  claim @content(at) == result
 
   (cell, index) = (at / cell_size, at % cell_size)
+  proof cell_contents(self, cell)
   if (@is_number[cell] >> index) & 1 == 1 { return :number(@bytes[at]) }
   if @has_packed(cell) {
     word = @word(cell)
@@ -134,7 +185,10 @@ pub inline fn Region.byte(self, at: Size) -> Byte {
 }
 
 fn Region.loose_owner(self, at: Size) -> Pointer {
-  @loose.owner(at) else panic("a loose piece is in the table")
+  proved require @loose.holder(at) is not none
+  claim @loose.holder(at) == result
+
+  @loose.owner(at) else never
 }
 
 // The bytes in start..end, if they're all numbers.
@@ -146,6 +200,7 @@ pub fn Region.numbers(self, start: Size, end: Size) -> [u8]? {
       and every i in start..end { @content(i) == :number(numbers[i - start]) }
   }
 
+  proof numbers_are_marked(self)
   if has_all(@is_number, start, end) { @bytes[start..end] } else { none }
 }
 
@@ -153,11 +208,10 @@ pub fn Region.numbers(self, start: Size, end: Size) -> [u8]? {
 pub fn Region.first_piece(self, start: Size, end: Size) -> (Size, Piece)? {
   require end <= @size
   claim if result is some((at, piece)) { start <= at < end and @content(at) == :piece(piece) }
+  claim every i in start..(result?.0 else end) { @content(i) is not some(:piece(_)) }
 
-  tested claim every i in start..(result?.0 else end) { @content(i) is not some(:piece(_)) }
-
-  at = try @first_where(start, end, cell => @piece_bits(cell))
-  :piece(piece) = @byte(at) else panic("the byte is a piece")
+  at = try @first_of_kind(start, end, is_unset: false)
+  :piece(piece) = @byte(at) else never
   (at, piece)
 }
 
@@ -165,30 +219,49 @@ pub fn Region.first_piece(self, start: Size, end: Size) -> (Size, Piece)? {
 pub fn Region.first_unset(self, start: Size, end: Size) -> Range? {
   require end <= @size
   claim if result is some(range) { start <= range.offset < range.offset + range.size <= end }
+  claim every i in start..(result?.offset else end) { @content(i) != :unset }
+  claim if result is some(Range { offset, size }) {
+    (every i in offset..offset + size { @content(i) == :unset })
+      and (offset + size == end or @content(offset + size) != :unset)
+  }
 
-  offset = try @first_where(start, end, cell => @unset_bits(cell))
+  offset = try @first_of_kind(start, end, is_unset: true)
   for cell in offset / cell_size..end.ceil_div(cell_size) {
+    invariant every i in offset..min(cell * cell_size, end) { @content(i) == :unset }
+
     others = ~@unset_bits(cell) & bits_in_cell(cell, offset, end)
     if others != 0 {
-      return Range { offset, size: cell * cell_size + others.trailing_zeros() - offset }
+      return Range { offset, size: cell * cell_size + lowest_bit(others) - offset }
     }
   }
 
   Range { offset, size: end - offset }
 }
 
-// The first byte in start..end that `bits_of` its cell has. It's never a number.
-inline fn Region.first_where(self, start: Size, end: Size, bits_of: fn(Size) -> u8) -> Size? {
+// The first unset byte in start..end, or else the first piece.
+inline fn Region.first_of_kind(self, start: Size, end: Size, is_unset: Bool) -> Size? {
+  require end <= @size
+  claim if result is some(at) { start <= at < end and is_of_kind(@content(at), is_unset) }
+  claim every i in start..(result else end) { not is_of_kind(@content(i), is_unset) }
+
   if start >= end { return none }
+  proof numbers_are_marked(self)
   cells = end.ceil_div(cell_size)
   var cell = next_gap(@is_number, start / cell_size, cells)
   while cell < cells {
-    found = bits_of(cell) & bits_in_cell(cell, start, end)
-    if found != 0 { return cell * cell_size + found.trailing_zeros() }
+    invariant every i in start..min(cell * cell_size, end) { not is_of_kind(@content(i), is_unset) }
+
+    bits = if is_unset { @unset_bits(cell) } else { @piece_bits(cell) }
+    found = bits & bits_in_cell(cell, start, end)
+    if found != 0 { return cell * cell_size + lowest_bit(found) }
     cell = next_gap(@is_number, cell + 1, cells)
   }
 
   none
+}
+
+spec fn is_of_kind(byte: Byte?, is_unset: Bool) -> Bool {
+  if is_unset { byte == :unset } else { byte is some(:piece(_)) }
 }
 
 // For the bits of a cell, a word with ones in those bytes.
@@ -199,12 +272,14 @@ const byte_masks: List<u64> = List.filled_by(256, bits => {
 // The pointer at `at`, if all of its pieces are there, in order.
 pub fn Region.pointer(self, at: Size, width: Size) -> Pointer? {
   require 1 <= width <= 8, at + width <= @size
-  tested claim if result is some(pointer) { @spells(at, width, pointer) }
+  claim if result is some(pointer) { @spells(at, width, pointer) }
   claim if @content(at) is some(:piece(piece)) and @spells(at, width, piece.pointer) {
     result is not none
   }
 
   cell = at / cell_size
+  proof cell_contents(self, cell)
+  proof cell_contents(self, (at + width - 1) / cell_size)
   if @has_packed(cell) {
     word = @word(cell)
     return if at % cell_size == 0 and width <= piece_count(word) { pointer_in(word) } else { none }
@@ -219,58 +294,82 @@ pub fn Region.pointer(self, at: Size, width: Size) -> Pointer? {
 
 pub fn Region.write_pointer(edit self, at: Size, width: Size, pointer: Pointer) {
   require 1 <= width <= 8, at + width <= @size
-  tested claim @spells(at, width, pointer) and @is_same_outside(old self, at, at + width)
+  claim @spells(at, width, pointer) and @is_same_outside(old self, at, at + width)
 
   if width == cell_size and at % cell_size == 0 and pack(pointer) is some(word) {
     @loose.erase(at, at + width)
-    @set_word(at / cell_size, word)
+    set_word(edit @bytes, at / cell_size, word)
     @is_number[at / cell_size] = 0
+    proof wrote_packed(old self, @bytes, @is_number, @loose, at / cell_size)
     return
   }
 
   @unpack_edges(at, at + width)
+  spec before = self
   for index in 0..width { @bytes[at + index] = u8(index + 1) }
   set_range(edit @is_number, at, at + width, false)
   @loose.put(at, low_bits(width), pointer)
+  proof wrote_unpacked(before, @bytes, @is_number, @loose, at, at + width)
 }
 
 pub fn Region.write_numbers(edit self, at: Size, numbers: [u8]) {
   require at + numbers.size <= @size
-  tested claim every i in at..at + numbers.size { @content(i) == :number(numbers[i - at]) }
-  tested claim @is_same_outside(old self, at, at + numbers.size)
+  claim every i in at..at + numbers.size { @content(i) == :number(numbers[i - at]) }
+  claim @is_same_outside(old self, at, at + numbers.size)
 
   end = at + numbers.size
-  @make_way(at, end)
+  @unpack_edges(at, end)
+  spec before = self
+  erase_any(edit @loose, at, end)
   @bytes[at..end].copy_from(numbers)
   set_range(edit @is_number, at, end, true)
+  proof wrote_unpacked(before, @bytes, @is_number, @loose, at, end)
 }
 
 pub fn Region.write_bits(edit self, at: Size, size: Size, bits: u64, order: ByteOrder) {
   require size is 1 | 2 | 4 | 8, at + size <= @size
-  claim every i in at..at + size { @content(i) is some(:number(_)) }
-  tested claim @is_same_outside(old self, at, at + size)
+  claim every i in at..at + size {
+    @content(i) == :number(byte_in_order(bits, size, order, i - at))
+  }
 
-  @make_way(at, at + size)
+  claim @is_same_outside(old self, at, at + size)
+
+  @unpack_edges(at, at + size)
+  spec before = self
+  erase_any(edit @loose, at, at + size)
   store_bits(edit @bytes[at..at + size], bits, order)
   set_range(edit @is_number, at, at + size, true)
+  proof wrote_unpacked(before, @bytes, @is_number, @loose, at, at + size)
 }
 
 pub fn Region.fill(edit self, start: Size, end: Size, byte: Byte) {
   require start <= end <= @size
-  tested claim every i in start..end { @content(i) == byte }
-  tested claim @is_same_outside(old self, start, end)
+  require byte is not :piece(Piece { index: 8..=255, .. })
+  claim every i in start..end { @content(i) == byte }
+  claim @is_same_outside(old self, start, end)
 
-  @make_way(start, end)
+  @unpack_edges(start, end)
+  spec before = self
+  erase_any(edit @loose, start, end)
   set_range(edit @is_number, start, end, byte is :number(_))
   match byte {
     :unset => @bytes[start..end].fill(0)
     :number(number) => @bytes[start..end].fill(number)
     :piece(piece) => {
-      if piece.index >= cell_size { panic("a pointer has at most 8 pieces") }
       @bytes[start..end].fill(piece.index + 1)
-      for at in start..end { @loose.put(at, 1, piece.pointer) }
+      give_each(edit @loose, start, end, piece.pointer)
     }
   }
+
+  proof wrote_unpacked(before, @bytes, @is_number, @loose, start, end)
+}
+
+fn give_each(edit loose: Pieces, start: Size, end: Size, pointer: Pointer) {
+  claim every i: Int {
+    loose.holder(i) == if start <= i < end { some(pointer) } else { (old loose).holder(i) }
+  }
+
+  for at in start..end { loose.put(at, 1, pointer) }
 }
 
 pub fn Region.copy_from(edit self, to: Size, source: Region, from: Size, size: Size) {
@@ -290,7 +389,8 @@ pub fn Region.copy_from(edit self, to: Size, source: Region, from: Size, size: S
 
   if size == 0 { return }
   if source.short_marks(from, size) is some(bits) {
-    @make_way(to, to + size)
+    @unpack_edges(to, to + size)
+    erase_any(edit @loose, to, to + size)
     @bytes[to..to + size].copy_from(source.bytes[from..from + size])
     return put_short(edit @is_number, to, size, bits)
   }
@@ -315,7 +415,8 @@ pub fn Region.copy_within(edit self, to: Size, from: Size, size: Size) {
 
   if size == 0 { return }
   if @short_marks(from, size) is some(bits) {
-    @make_way(to, to + size)
+    @unpack_edges(to, to + size)
+    erase_any(edit @loose, to, to + size)
     @bytes.copy_items(from, to, size)
     return put_short(edit @is_number, to, size, bits)
   }
@@ -377,7 +478,7 @@ fn Region.replace_marks(edit self, start: Size, end: Size, marks: Marks) {
   @loose.restore(marks.loose, start)
   for cut in marks.cuts {
     if start + cut.offset + cut.end - cut.first > end { panic("the marks are for this range") }
-    @loosen(start + cut.offset, cut.word, cut.first, cut.end)
+    loosen(edit @bytes, edit @loose, start + cut.offset, cut.word, cut.first, cut.end)
   }
 }
 
@@ -387,34 +488,69 @@ fn Region.has_loose(self, at: Size, size: Size) -> Bool {
   @loose.present.first_in(at, at + size) is not none
 }
 
-fn Region.erase_loose(edit self, start: Size, end: Size) { @loose.erase(start, end) }
+// The functions that do only a part of an edit take fields, since a Region has to be sound whenever
+// it's passed.
 
-// Gets start..end ready for its raw bytes and their bits to be overwritten.
-inline fn Region.make_way(edit self, start: Size, end: Size) {
-  @unpack_edges(start, end)
-  if @loose.present.may_reach(start) { @erase_loose(start, end) }
+// Takes the pieces in start..end out of the table, with no call if it has none that far along.
+inline fn erase_any(edit loose: Pieces, start: Size, end: Size) {
+  claim every i: Int {
+    loose.holder(i) == if start <= i < end { none } else { (old loose).holder(i) }
+  }
+
+  if loose.present.may_reach(start) { loose.erase(start, end) }
 }
 
 // Unpacks the cells that start..end covers only a part of.
 inline fn Region.unpack_edges(edit self, start: Size, end: Size) {
+  require start <= end <= @size
+  claim @is_same_outside(old self, 0, 0) and @has_free_edges(start, end)
+
   for edge in [start, end] {
-    cell = edge / cell_size
-    if edge % cell_size != 0 and @has_packed(cell) {
-      @loosen(cell * cell_size, @word(cell), 0, cell_size)
-    }
+    if edge % cell_size != 0 and @has_packed(edge / cell_size) { @unpack(edge / cell_size) }
   }
 }
 
+fn Region.unpack(edit self, cell: Size) {
+  require cell < @is_number.size
+  proved require is_in_packed(@bytes, @is_number, cell * cell_size)
+  claim @is_same_outside(old self, 0, 0)
+  claim every i: Int {
+    is_in_packed(@bytes, @is_number, i)
+      == (i / cell_size != cell and is_in_packed(old @bytes, old @is_number, i))
+  }
+
+  proof cell_contents(self, cell)
+  loosen(edit @bytes, edit @loose, cell * cell_size, @word(cell), 0, cell_size)
+  proof wrote_unpacked(old self, @bytes, @is_number, @loose, cell * cell_size, cell * cell_size + 8)
+}
+
 // Writes the bytes `first..end` of a packed word at `at`, with its pieces loose.
-fn Region.loosen(edit self, at: Size, word: u64, first: u8, end: u8) {
-  require first < end <= cell_size, at + end - first <= @bytes.size
+fn loosen(edit bytes: [u8], edit loose: Pieces, at: Size, word: u64, first: u8, end: u8) {
+  require first < end <= cell_size, at + end - first <= bytes.size
+  spec pieces_end = at + min(piece_count(word), end) - first
+
+  claim every i in 0..bytes.size {
+    bytes[i]
+      == if at <= i < pieces_end {
+        i - at + first + 1
+      } else if at <= i < at + end - first {
+        0
+      } else {
+        Int((old bytes)[i])
+      }
+  }
+
+  claim every i: Int {
+    loose.holder(i)
+      == if at <= i < pieces_end { some(pointer_in(word)) } else { (old loose).holder(i) }
+  }
 
   count = piece_count(word)
   for index in first..end {
-    @bytes[at + index - first] = if index < count { index + 1 } else { 0 }
+    bytes[at + index - first] = if index < count { index + 1 } else { 0 }
   }
 
   if first < count {
-    @loose.put(at, low_bits(min(count, end) - first), pointer_in(word))
+    loose.put(at, low_bits(min(count, end) - first), pointer_in(word))
   }
 }

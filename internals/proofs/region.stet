@@ -1,0 +1,219 @@
+// Lemmas about a region's cells. Most compare a region with the fields that an edit has left.
+
+part of region
+
+proof fn word_has_bytes(bytes: [u8], cell: Int) {
+  require 0 <= cell, cell * cell_size + 8 <= bytes.size
+  claim word_in(bytes, cell) == bytes.load_le64(cell * cell_size)
+  claim every i in cell * cell_size..cell * cell_size + 8 {
+    bytes[i] == byte_of(word_in(bytes, cell), i - cell * cell_size)
+  }
+
+  unfold word_in(bytes, cell)
+  loaded_word_has_bytes(bytes, cell * cell_size)
+}
+
+proof fn same_word(bytes: [u8], cell: Int, others: [u8], other: Int) {
+  require 0 <= cell, cell * cell_size + 8 <= bytes.size
+  require 0 <= other, other * cell_size + 8 <= others.size
+  require every i in cell * cell_size..cell * cell_size + 8 {
+    bytes[i] == others[i + (other - cell) * cell_size]
+  }
+
+  claim word_in(bytes, cell) == word_in(others, other)
+
+  unfold word_in(bytes, cell)
+  unfold word_in(others, other)
+}
+
+// Whether neither end of start..end is in the middle of a packed cell.
+spec fn Region.has_free_edges(self, start: Int, end: Int) -> Bool {
+  (start % cell_size == 0 or not is_in_packed(@bytes, @is_number, start))
+    and (end % cell_size == 0 or not is_in_packed(@bytes, @is_number, end))
+}
+
+// Whether an edit only touched start..end, and cut no packed cell.
+spec fn is_edit_of(
+  before: Region,
+  bytes: [u8],
+  is_number: [u8],
+  loose: Pieces,
+  start: Int,
+  end: Int,
+) -> Bool {
+  0 <= start <= end <= bytes.size
+    and bytes.size == before.bytes.size
+    and is_number.size == before.is_number.size
+    and before.has_free_edges(start, end)
+    and (every i in 0..bytes.size { start <= i < end or bytes[i] == before.bytes[i] })
+    and (every i: Int {
+      start <= i < end or is_marked(is_number, i) == is_marked(before.is_number, i)
+    })
+    and (every i: Int {
+      start <= i < end or loose.holder(i) == before.loose.holder(i)
+    })
+}
+
+// Whether all of the cell that has `at` is in start..end.
+spec fn is_cell_within(at: Int, start: Int, end: Int) -> Bool {
+  start <= at / cell_size * cell_size and at / cell_size * cell_size + cell_size <= end
+}
+
+// An edit changes nothing outside its range, unless it makes a cell at its edge look packed.
+proof fn keeps_the_rest(
+  before: Region,
+  bytes: [u8],
+  is_number: [u8],
+  loose: Pieces,
+  start: Int,
+  end: Int,
+) {
+  require is_edit_of(before, bytes, is_number, loose, start, end)
+  require every i in start..end {
+    is_cell_within(i, start, end) or is_unpacked(bytes, is_number, loose, i)
+  }
+
+  claim every i in start..end {
+    is_cell_within(i, start, end) or not is_in_packed(bytes, is_number, i)
+  }
+
+  claim every i: Int {
+    start <= i < end
+      or (is_sound_at(bytes, is_number, loose, i)
+        and content_in(bytes, is_number, loose, i) == before.content(i))
+  } by {
+    if not start <= i < end {
+      prove is_sound_at(before.bytes, before.is_number, before.loose, i)
+      prove is_in_packed(bytes, is_number, i) == is_in_packed(before.bytes, before.is_number, i)
+      unfold content_in(bytes, is_number, loose, i)
+      unfold content_in(before.bytes, before.is_number, before.loose, i)
+      if is_in_packed(bytes, is_number, i) {
+        same_word(bytes, i / cell_size, before.bytes, i / cell_size)
+      }
+    }
+  }
+}
+
+// An edit that packs no cell.
+proof fn wrote_unpacked(
+  before: Region,
+  bytes: [u8],
+  is_number: [u8],
+  loose: Pieces,
+  start: Int,
+  end: Int,
+) {
+  require is_edit_of(before, bytes, is_number, loose, start, end)
+  require every i in start..end { is_unpacked(bytes, is_number, loose, i) }
+  claim every i in start..end { not is_in_packed(bytes, is_number, i) }
+  claim is_sound(bytes, is_number, loose)
+  claim every i: Int {
+    content_in(bytes, is_number, loose, i)
+      == if start <= i < end {
+        some(unpacked_byte(bytes, is_number, loose, i))
+      } else {
+        before.content(i)
+      }
+  }
+
+  keeps_the_rest(before, bytes, is_number, loose, start, end)
+  prove every i in start..end { not is_in_packed(bytes, is_number, i) }
+}
+
+// An edit that packs one cell.
+proof fn wrote_packed(before: Region, bytes: [u8], is_number: [u8], loose: Pieces, cell: Int) {
+  spec start = cell * cell_size
+
+  require is_edit_of(before, bytes, is_number, loose, start, start + 8)
+  require is_number[cell] == 0, is_packed(word_in(bytes, cell))
+  require every i in start..start + 8 { loose.holder(i) is none }
+
+  claim is_sound(bytes, is_number, loose)
+  claim every i: Int {
+    content_in(bytes, is_number, loose, i)
+      == if start <= i < start + 8 {
+        some(packed_byte(word_in(bytes, cell), i - start))
+      } else {
+        before.content(i)
+      }
+  }
+
+  keeps_the_rest(before, bytes, is_number, loose, start, start + 8)
+  word_has_bytes(bytes, cell)
+  prove bytes[start + 7] >= 0x80
+  prove every i in start..start + 8 {
+    is_in_packed(bytes, is_number, i) and not is_marked(is_number, i)
+  }
+}
+
+// What the bytes of one cell are, in terms of its word and its bits.
+proof fn cell_contents(region: Region, cell: Int) {
+  spec start = cell * cell_size
+  spec word = word_in(region.bytes, cell)
+  spec is_packed_cell = region.is_number[cell] == 0 and is_packed(word)
+
+  require 0 <= cell < region.is_number.size
+
+  claim every i in start..start + 8 {
+    region.bytes[i] == byte_of(word, i - start)
+      and is_in_packed(region.bytes, region.is_number, i) == is_packed_cell
+  }
+
+  claim every i in start..start + 8 {
+    if is_packed_cell {
+      region.content(i) == packed_byte(word, i - start) and region.loose.holder(i) is none
+    } else {
+      region.content(i) == unpacked_byte(region.bytes, region.is_number, region.loose, i)
+        and is_unpacked(region.bytes, region.is_number, region.loose, i)
+    }
+  }
+
+  word_has_bytes(region.bytes, cell)
+  prove is_packed(word) == (region.bytes[start + 7] >= 0x80)
+  prove every i in start..start + 8 { is_sound_at(region.bytes, region.is_number, region.loose, i) }
+  if is_in_packed(region.bytes, region.is_number, start) {
+    prove every k in 0..8 { not has_bit(region.is_number[cell], k) } by {
+      prove not is_marked(region.is_number, start + k)
+    }
+
+    prove region.is_number[cell] == 0
+  }
+
+  prove every i in start..start + 8 {
+    is_in_packed(region.bytes, region.is_number, i) == is_packed_cell
+  }
+}
+
+proof fn numbers_are_marked(region: Region) {
+  claim every i: Int {
+    (region.content(i) is some(:number(_))) == is_marked(region.is_number, i)
+  }
+
+  claim every i in 0..region.bytes.size {
+    if is_marked(region.is_number, i) { region.content(i) == :number(region.bytes[i]) }
+  }
+
+  prove every i: Int { is_sound_at(region.bytes, region.is_number, region.loose, i) }
+}
+
+// Cells of zeros were added at the end.
+proof fn grew(before: Region, bytes: [u8], is_number: [u8]) {
+  require bytes.size == is_number.size * cell_size, before.bytes.size <= bytes.size
+  require every i, byte in bytes { byte == (before.bytes.get(i) else 0) }
+  require every cell, bits in is_number { bits == (before.is_number.get(cell) else 0) }
+  claim is_sound(bytes, is_number, before.loose)
+  claim every i in 0..bytes.size {
+    content_in(bytes, is_number, before.loose, i)
+      == if i < before.bytes.size { before.content(i) } else { some(Byte.unset) }
+  } by {
+    prove is_sound_at(before.bytes, before.is_number, before.loose, i)
+    unfold content_in(bytes, is_number, before.loose, i)
+    unfold content_in(before.bytes, before.is_number, before.loose, i)
+    if is_in_packed(bytes, is_number, i) {
+      same_word(bytes, i / cell_size, before.bytes, i / cell_size)
+    }
+  }
+
+  prove every i: Int { is_sound_at(before.bytes, before.is_number, before.loose, i) }
+  prove every i: Int { is_sound_at(bytes, is_number, before.loose, i) }
+}
