@@ -20,6 +20,11 @@ pub spec fn Region.is_same_outside(self, before: Region, start: Int, end: Int) -
   @size == before.size and every i: Int { start <= i < end or @content(i) == before.content(i) }
 }
 
+// Whether a byte is a number, or is unset outside a packed cell.
+spec fn Region.is_plain(self, at: Int) -> Bool {
+  not is_in_packed(@bytes, @is_number, at) and @loose.holder(at) is none
+}
+
 // Whether some cells are as `retire` leaves them: one of numbers, and the rest unset.
 pub spec fn Region.is_retired(self, first: Int, count: Int) -> Bool {
   every i in first * cell_size..(first + count) * cell_size {
@@ -101,4 +106,59 @@ spec fn word_in(bytes: [u8], cell: Int) -> u64 {
   require 0 <= cell, cell * cell_size + 8 <= bytes.size
 
   bytes.load_le64(cell * cell_size)
+}
+
+// These say what a copy's saved marks stand for. Their offsets count from the start of its range.
+
+// Whether a copy of start..end, to position `to` of a cell, cuts the packed cell that has `at`.
+spec fn Region.is_cut(self, at: Int, start: Int, end: Int, to: Int) -> Bool {
+  is_in_packed(@bytes, @is_number, at)
+    and not (start % cell_size == to and is_cell_within(at, start, end))
+}
+
+// Whether `cuts` has the bytes before `done` that such a copy cuts, and no others.
+spec fn Region.lists_cuts(self, cuts: [Cut], start: Int, end: Int, to: Int, done: Int) -> Bool {
+  every i: Int {
+    if start <= i < done and @is_cut(i, start, end, to) {
+      word = word_in(@bytes, i / cell_size)
+      cut_byte(cuts, i - start) == loose_byte(word, i % cell_size)
+        and cut_holder(cuts, i - start)
+          == if i % cell_size < piece_count(word) { some(pointer_in(word)) } else { none }
+    } else {
+      cut_byte(cuts, i - start) is none and cut_holder(cuts, i - start) is none
+    }
+  }
+}
+
+// The raw byte that some cuts leave at an offset, if any of them covers it.
+spec fn cut_byte(cuts: [Cut], offset: Int) -> u8? {
+  last = try cuts.last()
+  index = offset - last.offset + last.first
+  if last.first <= index < last.end { return loose_byte(last.word, index) }
+  cut_byte(cuts[..cuts.size - 1], offset)
+}
+
+spec fn cut_holder(cuts: [Cut], offset: Int) -> Pointer? {
+  last = try cuts.last()
+  index = offset - last.offset + last.first
+  if last.first <= index < min(last.end, piece_count(last.word)) { return pointer_in(last.word) }
+  cut_holder(cuts[..cuts.size - 1], offset)
+}
+
+// The raw byte that a packed word's byte becomes when it's loosened.
+spec fn loose_byte(word: u64, index: Int) -> u8 {
+  require 0 <= index < cell_size
+
+  if index < piece_count(word) { u8(index + 1) } else { 0 }
+}
+
+spec fn Marks.has_number(self, at: Int) -> Bool {
+  @is_number.is_empty() or is_marked(@is_number, at)
+}
+
+// Whether the marks are for `size` bytes that begin at position `to` of a cell.
+spec fn Marks.fit(self, to: Int, size: Int) -> Bool {
+  if @is_number.is_empty() { return @loose.is_empty() and @cuts.is_empty() }
+  to + size <= @is_number.size * cell_size
+    and every cut in @cuts { cut.offset + cut.end - cut.first <= size }
 }

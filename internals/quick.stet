@@ -13,7 +13,7 @@ pub inline fn Region.quick_bits(self, at: Size, size: ScalarSize) -> u64? {
   (cell, index) = (at / cell_size, at % cell_size)
   wanted = low_masks[size]
   if cell >= @is_number.size or (@is_number[cell] >> index) & wanted != wanted { return none }
-  (@word(cell) >> (8 * index)) & byte_masks[wanted]
+  (@word(cell) >> (8 * index)) & byte_mask(wanted)
 }
 
 // The whole pointer that's packed in a cell.
@@ -29,7 +29,7 @@ pub inline fn Region.quick_write_bits(edit self, at: Size, size: ScalarSize, bit
   wanted = Int(low_masks[size]) << index
   if wanted > 0xff or cell >= @is_number.size { return false }
   (word, numbers) = (@word(cell), @is_number[cell])
-  if has_pieces(word, numbers) and not (size == cell_size and @has_packed(cell)) { return false }
+  if @has_pieces(cell) and not (size == cell_size and @has_packed(cell)) { return false }
   set_word(edit @bytes, cell, word ^ ((word ^ (bits <<% (8 * index))) & byte_masks[wanted]))
   @is_number[cell] = numbers | u8(wanted)
   true
@@ -51,7 +51,7 @@ pub inline fn Region.quick_write_byte(edit self, at: Size, byte: Byte) -> Bool {
   if cell >= @is_number.size { return false }
   match byte {
     :number(number) => @quick_write_bits(at, 1, number)
-    :unset => (@is_number[cell] >> index) & 1 == 0 and not has_pieces(@word(cell), @is_number[cell])
+    :unset => (@is_number[cell] >> index) & 1 == 0 and not @has_pieces(cell)
     :piece(piece) => {
       whole = pack(piece.pointer) else return false
       before = if index == 0 { 0 } else { cut_to(whole, index) }
@@ -115,6 +115,19 @@ inline fn with_constant(count: Size, move: fn(Size)) -> Bool {
   true
 }
 
-inline fn has_pieces(word: u64, numbers: u8) -> Bool { word & ~byte_masks[numbers] != 0 }
+inline fn Region.has_pieces(self, cell: Size) -> Bool {
+  require cell < @is_number.size
+  claim result or every i in cell * cell_size..cell * cell_size + 8 { @is_plain(i) }
+
+  proof cell_contents(self, cell)
+  others = @word(cell) & ~byte_mask(@is_number[cell])
+  prove if others == 0 {
+    every k in 0..8 {
+      has_bit(@is_number[cell], k) or byte_of(word_in(@bytes, cell), k) == 0
+    }
+  }
+
+  others != 0
+}
 
 const low_masks: [u8; 9] = [0, 1, 3, 7, 15, 31, 63, 127, 255]

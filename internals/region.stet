@@ -15,7 +15,7 @@ import ./bitmap {
 import ./bits { line_size, low_bits, lowest_bit }
 import ./moves { move_across, move_within }
 import ./packed { cut_to, is_packed, is_whole, pack, packed_byte, piece_count, pointer_in }
-import ./pieces { Pieces, SavedShare }
+import ./pieces { Pieces, SavedShare, saved_holder }
 import ./pointer { Byte, Piece, Pointer, Range }
 import ./scalar { byte_in_order, low_bytes, store_bits }
 import ./target { ByteOrder }
@@ -264,7 +264,15 @@ spec fn is_of_kind(byte: Byte?, is_unset: Bool) -> Bool {
   if is_unset { byte == :unset } else { byte is some(:piece(_)) }
 }
 
-// For the bits of a cell, a word with ones in those bytes.
+// A word with ones in the bytes of a cell that `bits` has.
+inline fn byte_mask(bits: u8) -> u64 {
+  claim every k in 0..8 {
+    byte_of(result, k) == if has_bit(bits, k) { 0xff } else { 0 }
+  }
+
+  byte_masks[bits]
+}
+
 const byte_masks: List<u64> = List.filled_by(256, bits => {
   List.filled_by(8, i => if (bits >> i) & 1 == 1 { u8(0xff) } else { 0 }).load_le64(0)
 })
@@ -374,69 +382,96 @@ fn give_each(edit loose: Pieces, start: Size, end: Size, pointer: Pointer) {
 
 pub fn Region.copy_from(edit self, to: Size, source: Region, from: Size, size: Size) {
   require to + size <= @size, from + size <= source.size
-  tested claim every i in to..to + size { @content(i) == source.content(i - to + from) }
-  tested claim @is_same_outside(old self, to, to + size)
+  claim every i in to..to + size { @content(i) == source.content(i - to + from) }
+  claim @is_same_outside(old self, to, to + size)
 
-  if (to | from | size) % cell_size == 0
+  if are_whole_cells(to, from, size)
       and not @has_loose(to, size)
       and not source.has_loose(from, size) {
     move_across(edit @bytes[to..to + size], source.bytes[from..from + size])
     (first, source_first, count) = (to / cell_size, from / cell_size, size / cell_size)
-    return @is_number[first..first + count].copy_from(
-      source.is_number[source_first..source_first + count]
-    )
+    @is_number[first..first + count].copy_from(source.is_number[source_first..source_first + count])
+    proof copied_cells(old self, source, @bytes, @is_number, first, source_first, count)
+    return
   }
 
   if size == 0 { return }
+  @unpack_edges(to, to + size)
+  spec before = self
   if source.short_marks(from, size) is some(bits) {
-    @unpack_edges(to, to + size)
     erase_any(edit @loose, to, to + size)
     @bytes[to..to + size].copy_from(source.bytes[from..from + size])
-    return put_short(edit @is_number, to, size, bits)
+    put_short(edit @is_number, to, size, bits)
+    proof copied(before, source, @bytes, @is_number, @loose, to, from, size)
+    return
   }
 
-  @unpack_edges(to, to + size)
   move_across(edit @bytes[to..to + size], source.bytes[from..from + size])
-  @replace_marks(to, to + size, source.save_marks(from, from + size, to % cell_size))
+  marks = source.save_marks(from, from + size, to % cell_size)
+  marks.restore(edit @bytes, edit @is_number, edit @loose, to, to + size)
+  proof copied(before, source, @bytes, @is_number, @loose, to, from, size)
 }
 
 // The ranges may overlap.
 pub fn Region.copy_within(edit self, to: Size, from: Size, size: Size) {
   require to + size <= @size, from + size <= @size
-  tested claim every i in to..to + size { @content(i) == (old self).content(i - to + from) }
-  tested claim @is_same_outside(old self, to, to + size)
+  claim every i in to..to + size { @content(i) == (old self).content(i - to + from) }
+  claim @is_same_outside(old self, to, to + size)
 
-  if (to | from | size) % cell_size == 0
-      and not @has_loose(to, size)
-      and not @has_loose(from, size) {
+  if are_whole_cells(to, from, size) and not @has_loose(to, size) and not @has_loose(from, size) {
     move_within(edit @bytes, to, from, size)
-    return @is_number.copy_items(from / cell_size, to / cell_size, size / cell_size)
+    (first, source_first, count) = (to / cell_size, from / cell_size, size / cell_size)
+    @is_number.copy_items(source_first, first, count)
+    proof copied_cells(old self, old self, @bytes, @is_number, first, source_first, count)
+    return
   }
 
   if size == 0 { return }
-  if @short_marks(from, size) is some(bits) {
-    @unpack_edges(to, to + size)
-    erase_any(edit @loose, to, to + size)
-    @bytes.copy_items(from, to, size)
-    return put_short(edit @is_number, to, size, bits)
-  }
 
   // An edge may be a part of the source too, so it's unpacked before the marks are saved.
   @unpack_edges(to, to + size)
+  spec before = self
+  if @short_marks(from, size) is some(bits) {
+    erase_any(edit @loose, to, to + size)
+    @bytes.copy_items(from, to, size)
+    put_short(edit @is_number, to, size, bits)
+    proof copied(before, before, @bytes, @is_number, @loose, to, from, size)
+    return
+  }
+
   marks = @save_marks(from, from + size, to % cell_size)
   move_within(edit @bytes, to, from, size)
-  @replace_marks(to, to + size, marks)
+  marks.restore(edit @bytes, edit @is_number, edit @loose, to, to + size)
+  proof copied(before, before, @bytes, @is_number, @loose, to, from, size)
+}
+
+pub inline fn are_whole_cells(to: Size, from: Size, size: Size) -> Bool {
+  claim result == (to % cell_size == 0 and from % cell_size == 0 and size % cell_size == 0)
+
+  (to | from | size) % cell_size == 0
 }
 
 // Which of some bytes are numbers, if they're few and their cells have no pieces.
 inline fn Region.short_marks(self, at: Size, size: Size) -> u64? {
+  require at + size <= @size
   claim result is none or size <= most_short_size
+  claim if result is some(bits) {
+    every i in at..at + size {
+      has_bit(bits, i - at) == is_marked(@is_number, i) and @is_plain(i)
+    }
+  }
 
   if size > most_short_size { return none }
   first = at / cell_size
   var bits = u64(0)
   for cell in first..(at + size).ceil_div(cell_size) {
-    if has_pieces(@word(cell), @is_number[cell]) { return none }
+    invariant every i in first * cell_size..cell * cell_size { @is_plain(i) }
+    invariant every k in 0..64 {
+      has_bit(bits, k)
+        == (k < (cell - first) * cell_size and is_marked(@is_number, first * cell_size + k))
+    }
+
+    if @has_pieces(cell) { return none }
     bits |= u64(@is_number[cell]) << (8 * (cell - first))
   }
 
@@ -446,10 +481,24 @@ inline fn Region.short_marks(self, at: Size, size: Size) -> u64? {
 // Saves the marks of start..end, for a copy that begins at position `to` of a cell.
 fn Region.save_marks(self, start: Size, end: Size, to: Size) -> Marks {
   require start < end <= @size, to < cell_size
+  claim result.fit(to, end - start)
+  claim every i in start..end {
+    result.has_number(to + i - start) == is_marked(@is_number, i)
+  }
 
+  claim every i: Int {
+    saved_holder(result.loose, i - start) == if start <= i < end { @loose.holder(i) } else { none }
+  }
+
+  claim @lists_cuts(result.cuts, start, end, to, end)
+
+  proof numbers_are_marked(self)
   if has_all(@is_number, start, end) { return Marks {} }
   var cuts = List<Cut>()
   for cell in start / cell_size..end.ceil_div(cell_size) {
+    invariant every cut in cuts { cut.offset + cut.end - cut.first <= end - start }
+    invariant @lists_cuts(cuts, start, end, to, min(end, cell * cell_size))
+
     if not @has_packed(cell) { continue }
     at = cell * cell_size
     (first, last) = (max(start - at, 0), min(end - at, cell_size))
@@ -465,26 +514,57 @@ fn Region.save_marks(self, start: Size, end: Size, to: Size) -> Marks {
   Marks { is_number: shifted(@is_number, start, end, to), loose: @loose.save(start, end), cuts }
 }
 
-fn Region.replace_marks(edit self, start: Size, end: Size, marks: Marks) {
-  require start < end <= @size
-
-  @loose.erase(start, end)
-  if marks.is_number.is_empty() { return set_range(edit @is_number, start, end, true) }
-  if marks.is_number.size <= (end - 1) / cell_size - start / cell_size {
-    panic("the marks are for this range")
+// Puts saved marks on start..end, whose raw bytes have been moved there.
+fn Marks.restore(
+  self,
+  edit bytes: [u8],
+  edit is_number: [u8],
+  edit loose: Pieces,
+  start: Size,
+  end: Size,
+) {
+  require start < end <= bytes.size, bytes.size == is_number.size * cell_size
+  proved require @fit(start % cell_size, end - start)
+  claim every i: Int {
+    is_marked(is_number, i)
+      == if start <= i < end {
+        @has_number(start % cell_size + i - start)
+      } else {
+        is_marked(old is_number, i)
+      }
   }
 
-  put_range(edit @is_number, start, end, marks.is_number)
-  @loose.restore(marks.loose, start)
-  for cut in marks.cuts {
-    if start + cut.offset + cut.end - cut.first > end { panic("the marks are for this range") }
-    loosen(edit @bytes, edit @loose, start + cut.offset, cut.word, cut.first, cut.end)
+  claim every i in 0..bytes.size { bytes[i] == (cut_byte(@cuts, i - start) else (old bytes)[i]) }
+  claim every i: Int {
+    loose.holder(i)
+      == (cut_holder(@cuts, i - start)
+        else saved_holder(@loose, i - start)
+        else if start <= i < end { none } else { (old loose).holder(i) })
+  }
+
+  loose.erase(start, end)
+  if @is_number.is_empty() { return set_range(edit is_number, start, end, true) }
+  put_range(edit is_number, start, end, @is_number)
+  loose.restore(@loose, start)
+  spec uncut = loose
+  for done, cut in @cuts {
+    invariant every i in 0..bytes.size {
+      bytes[i] == (cut_byte(@cuts[..done], i - start) else (old bytes)[i])
+    }
+
+    invariant every i: Int {
+      loose.holder(i) == (cut_holder(@cuts[..done], i - start) else uncut.holder(i))
+    }
+
+    loosen(edit bytes, edit loose, start + cut.offset, cut.word, cut.first, cut.end)
   }
 }
 
 fn Region.has_loose(self, at: Size, size: Size) -> Bool {
   require at + size <= @size
+  claim result or every i in at..at + size { @loose.holder(i) is none }
 
+  prove every i: Int { @loose.present.contains(i) == (@loose.holder(i) is not none) }
   @loose.present.first_in(at, at + size) is not none
 }
 

@@ -217,3 +217,146 @@ proof fn grew(before: Region, bytes: [u8], is_number: [u8]) {
   prove every i: Int { is_sound_at(before.bytes, before.is_number, before.loose, i) }
   prove every i: Int { is_sound_at(bytes, is_number, before.loose, i) }
 }
+
+// Whether the byte at `at` has the same raw form as the source's at `from`.
+spec fn is_raw_copy(
+  source: Region,
+  from: Int,
+  bytes: [u8],
+  is_number: [u8],
+  loose: Pieces,
+  at: Int,
+) -> Bool {
+  require 0 <= from < source.bytes.size, 0 <= at < bytes.size
+
+  bytes[at] == source.bytes[from]
+    and is_marked(is_number, at) == is_marked(source.is_number, from)
+    and loose.holder(at) == source.loose.holder(from)
+}
+
+// A copy that loosens the bytes of each packed cell that it cuts, and moves the rest as they are.
+proof fn copied(
+  before: Region,
+  source: Region,
+  bytes: [u8],
+  is_number: [u8],
+  loose: Pieces,
+  to: Int,
+  from: Int,
+  size: Int,
+) {
+  require is_edit_of(before, bytes, is_number, loose, to, to + size)
+  require 0 <= from, from + size <= source.bytes.size
+  require every i in to..to + size {
+    j = i - to + from
+    if source.is_cut(j, from, from + size, to % cell_size) {
+      word = word_in(source.bytes, j / cell_size)
+      bytes[i] == loose_byte(word, j % cell_size)
+        and is_marked(is_number, i) == is_marked(source.is_number, j)
+        and loose.holder(i)
+          == if j % cell_size < piece_count(word) {
+            some(pointer_in(word))
+          } else {
+            source.loose.holder(j)
+          }
+    } else {
+      is_raw_copy(source, j, bytes, is_number, loose, i)
+    }
+  }
+
+  claim is_sound(bytes, is_number, loose)
+  claim every i: Int {
+    content_in(bytes, is_number, loose, i)
+      == if to <= i < to + size { source.content(i - to + from) } else { before.content(i) }
+  }
+
+  prove every i in to..to + size {
+    j = i - to + from
+    if is_in_packed(source.bytes, source.is_number, j)
+        and not source.is_cut(j, from, from + size, to % cell_size) {
+      is_cell_within(i, to, to + size)
+        and is_in_packed(bytes, is_number, i)
+        and not is_marked(is_number, i)
+        and loose.holder(i) is none
+        and content_in(bytes, is_number, loose, i) == source.content(j)
+    } else {
+      is_unpacked(bytes, is_number, loose, i)
+        and unpacked_byte(bytes, is_number, loose, i) == source.content(j)
+    }
+  } by {
+    j = i - to + from
+    prove is_sound_at(source.bytes, source.is_number, source.loose, j)
+    unfold content_in(source.bytes, source.is_number, source.loose, j)
+    if is_in_packed(source.bytes, source.is_number, j)
+        and not source.is_cut(j, from, from + size, to % cell_size) {
+      start = i / cell_size * cell_size
+      prove every k in start..start + 8 {
+        is_raw_copy(source, k - to + from, bytes, is_number, loose, k)
+      }
+
+      prove is_raw_copy(source, start + 7 - to + from, bytes, is_number, loose, start + 7)
+      same_word(bytes, i / cell_size, source.bytes, j / cell_size)
+      unfold content_in(bytes, is_number, loose, i)
+    }
+  }
+
+  keeps_the_rest(before, bytes, is_number, loose, to, to + size)
+  prove every i in to..to + size {
+    is_sound_at(bytes, is_number, loose, i)
+      and content_in(bytes, is_number, loose, i) == source.content(i - to + from)
+  } by {
+    unfold content_in(bytes, is_number, loose, i)
+    last = i / cell_size * cell_size + 7
+    if is_cell_within(i, to, to + size) and is_in_packed(bytes, is_number, i) {
+      prove not is_unpacked(bytes, is_number, loose, last)
+      prove is_in_packed(source.bytes, source.is_number, last - to + from)
+        and from % cell_size == to % cell_size
+    }
+  }
+}
+
+// A copy of whole cells that have no loose pieces.
+proof fn copied_cells(
+  before: Region,
+  source: Region,
+  bytes: [u8],
+  is_number: [u8],
+  to: Int,
+  from: Int,
+  count: Int,
+) {
+  spec start = to * cell_size
+  spec end = (to + count) * cell_size
+  spec distance = (from - to) * cell_size
+
+  require 0 <= count,
+    0 <= to,
+    to + count <= is_number.size,
+    0 <= from,
+    from + count <= source.is_number.size
+  require bytes.size == before.bytes.size, is_number.size == before.is_number.size
+  require every i in start..end {
+    before.loose.holder(i) is none and source.loose.holder(i + distance) is none
+  }
+
+  require every i in 0..bytes.size {
+    bytes[i] == if start <= i < end { source.bytes[i + distance] } else { before.bytes[i] }
+  }
+
+  require every cell in 0..is_number.size {
+    is_number[cell]
+      == if to <= cell < to + count {
+        source.is_number[cell - to + from]
+      } else {
+        before.is_number[cell]
+      }
+  }
+
+  claim is_sound(bytes, is_number, before.loose)
+  claim every i: Int {
+    content_in(bytes, is_number, before.loose, i)
+      == if start <= i < end { source.content(i + distance) } else { before.content(i) }
+  }
+
+  copied(before, source, bytes, is_number, before.loose, start, from * cell_size, count * cell_size)
+}
