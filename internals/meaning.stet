@@ -25,6 +25,10 @@ spec fn Region.is_plain(self, at: Int) -> Bool {
   not is_in_packed(@bytes, @is_number, at) and @loose.holder(at) is none
 }
 
+spec fn Region.has_no_loose(self, first: Int, count: Int) -> Bool {
+  every i in first * cell_size..(first + count) * cell_size { @loose.holder(i) is none }
+}
+
 // Whether some cells are as `retire` leaves them: one of numbers, and the rest unset.
 pub spec fn Region.is_retired(self, first: Int, count: Int) -> Bool {
   every i in first * cell_size..(first + count) * cell_size {
