@@ -43,6 +43,8 @@ pub type TooLarge = targets.TooLarge
 pub type Value = scalars.Value
 
 pub type Memory { pub readonly target: Target, blocks: Blocks }
+  // No two blocks share a byte, and the room of freed blocks is ready for reuse.
+  claim @blocks.is_sound()
   // A call that's refused changes nothing.
   claim every pub method {
     if fails { identical(self, old self) }

@@ -1,11 +1,14 @@
 // Where each block's bytes are. Small blocks share one region, so that making one allocates nothing
 // and costs 8 bytes beyond its cells. A larger block has a region of its own.
 
+part rooms, proofs/blocks
+
 import ./bitmap { cell_size }
 import ./block { Block }
 import ./packed { pack }
 import ./pointer { BlockId, Byte, Pointer }
-import ./region { Region, ScalarSize }
+import ./region { Region, ScalarSize, are_whole_cells, is_piece }
+import ./scalar { low_bytes }
 import ./target { Alignment }
 
 const most_small_size = 256
@@ -27,8 +30,14 @@ pub type Blocks {
   // are in one list for each length, whose links are written in the cells themselves.
   used_cells: u32,
   first_free: [u32; most_small_size / cell_size + 1],
+
+  // What each run of used cells is for, by its first cell. `is_sound` ties this to the rest.
+  rooms: ProofOnly<SpecMap<Int, Room>>,
 }
   claim @regions.size > shared
+  claim every slot in @slots {
+    slot.kind is not :large or shared < slot.index < @regions.size
+  }
 
 // For a small block, `index` is its first cell. For a large one it's its region, which has its
 // size.
@@ -44,12 +53,15 @@ pub data Extent { region: Size, start: Size, size: Size }
 pub data Spot { region: Size, at: Size }
 
 pub fn Blocks.new() -> Blocks {
+  claim result.is_sound() and result.count() == 0
+
   Blocks {
     slots: [],
     regions: [Region(0)],
     spare_regions: [],
     used_cells: 0,
     first_free: [no_cell; most_small_size / cell_size + 1],
+    rooms: proof_only(SpecMap<Int, Room>()),
   }
 }
 
@@ -58,6 +70,8 @@ pub fn Blocks.count(self) -> Size { @slots.size }
 
 // Returns none unless the block is allocated now.
 pub inline fn Blocks.extent(self, id: BlockId) -> Extent? {
+  claim result == @live_extent(id)
+
   slot = try @slots.get(Int(id))
   if slot.kind is :small {
     return Extent { region: shared, start: Int(slot.index) * cell_size, size: slot.size }
@@ -69,6 +83,11 @@ pub inline fn Blocks.extent(self, id: BlockId) -> Extent? {
 
 // Returns none unless the `size` bytes at `at` are inside a live block.
 pub inline fn Blocks.locate(self, at: Pointer, size: Size) -> Spot? {
+  proved require @is_sound()
+  claim (result is not none) == @holds(at, size)
+  claim if result is some(spot) { @has_spot(spot, at, size) }
+
+  proof is_inside_region(self, at.block)
   extent = try @extent(at.block)
   if at.offset < 0 or at.offset > extent.size - size { return none }
   Spot { region: extent.region, at: extent.start + at.offset }
@@ -76,20 +95,25 @@ pub inline fn Blocks.locate(self, at: Pointer, size: Size) -> Spot? {
 
 // Returns none unless the block is allocated now.
 pub inline fn Blocks.view(self, id: BlockId) -> Block? {
+  proved require @is_sound()
+  claim result?.size == @live_extent(id)?.size
+  claim if result is some(block) {
+    every i in 0..block.size { block.region.content(block.start + i) == @content(id, i) }
+  }
+
+  proof is_inside_region(self, id)
   Extent { region: index, start, size } = try @extent(id)
-  region = @region(index)
-  if start % cell_size != 0 or start + size > region.size { panic("a block is inside its region") }
-  Block { region, start, size }
+  Block { region: @region(index), start, size }
 }
 
 pub fn Blocks.alignment(self, id: BlockId) -> Alignment {
-  slot = @slots.get(Int(id)) else panic("the block was located")
-  1 << Int(slot.alignment_bits)
+  require 0 <= Int(id) < @count()
+  claim @alignment_of(id) == result
+
+  1 << Int(@slots[Int(id)].alignment_bits)
 }
 
-pub inline fn Blocks.region(self, index: Size) -> edit Region {
-  @regions.get(index) else panic("a live block has a region")
-}
+pub inline fn Blocks.region(self, index: Size) -> edit Region { @regions.get(index) else never }
 
 // For a loop that's at `ids[index]`, starts to load what it will need in a few passes. A block's
 // bytes can't be asked for until its slot has come.
@@ -102,65 +126,111 @@ pub inline fn Blocks.prefetch(self, ids: [BlockId], index: Size) {
 
 // Adds a block whose bytes are all unset.
 pub inline fn Blocks.add(edit self, size: Size, alignment: Alignment) -> BlockId {
+  proved require @is_sound()
+  claim @is_sound() and @has_added(old self, size)
+  claim Int(result) == (old self).count() and @alignment_of(result) == alignment
+
   alignment_bits = u8(alignment.trailing_zeros())
-  if size <= most_small_size and @take_cells(size.ceil_div(cell_size)) is some(index) {
-    @slots.push(Slot { index, size: u16(size), alignment_bits, kind: :small })
-  } else {
-    index = @add_region(size)
-    @slots.push(Slot { index, size: 0, alignment_bits, kind: :large })
+  if not (size <= most_small_size and @add_small(u16(size), alignment_bits)) {
+    @add_large(size, alignment_bits)
   }
 
   BlockId(@slots.size - 1)
 }
 
-// Returns the first of some unset cells, or none once the shared region is as large as it can be.
-inline fn Blocks.take_cells(edit self, count: Size) -> u32? {
-  reused = @first_free[count]
-  if reused != no_cell {
-    edit region = @region(shared)
-    if count == 0 or reused + count > region.size / cell_size {
-      panic("free cells are in the shared region")
-    }
+// Returns false once the shared region is as large as it can be.
+inline fn Blocks.add_small(edit self, size: SmallSize, alignment_bits: Exponent) -> Bool {
+  proved require @is_sound()
+  claim if result {
+    @is_sound()
+      and @has_added(old self, size)
+      and @slots[@slots.size - 1].alignment_bits == alignment_bits
+  } else {
+    identical(self, old self)
+  }
 
-    @first_free[count] = region.reuse(reused, count)
-    return reused
+  count = Int(size).ceil_div(cell_size)
+  spec room = Room { count, use: :taken_by(@slots.size) }
+  var first = @first_free[count]
+  if first != no_cell {
+    proof first_free_is_retired(self, count)
+    next = @regions[shared].reuse(first, count)
+    @first_free[count] = next
+    @rooms = proof_only(relinked(@rooms.with_entry(first, room), next, count, no_cell))
+    @slots.push(Slot { index: first, size, alignment_bits, kind: :small })
+    proof reused_a_room(old self, self, size, count)
+    return true
   }
 
   first = @used_cells
-  if count >= no_cell - first { return none }
+  if count >= no_cell - first { return false }
   @used_cells += u32(count)
   end = Int(@used_cells) * cell_size
-  if end > @region(shared).size { @region(shared).grow_to(end + min(end, growth)) }
-  first
+  if end > @regions[shared].size { @regions[shared].grow_to(end + min(end, growth)) }
+  @rooms = proof_only(if count == 0 { @rooms } else { @rooms.with_entry(first, room) })
+  @slots.push(Slot { index: first, size, alignment_bits, kind: :small })
+  proof made_a_room(old self, self, size, count)
+  true
 }
 
-fn Blocks.add_region(edit self, size: Size) -> u32 {
-  if @spare_regions.pop() is some(index) {
-    @region(index) = Region(size)
-    return index
+fn Blocks.add_large(edit self, size: Size, alignment_bits: Exponent) {
+  proved require @is_sound()
+  claim @is_sound()
+    and @has_added(old self, size)
+    and @slots[@slots.size - 1].alignment_bits == alignment_bits
+
+  proof unfold @is_sound()
+  index = @spare_regions.pop() else u32.of(@regions.size) else too_many_regions()
+  if index < @regions.size { @regions[index] = Region(size) } else { @regions.push(Region(size)) }
+  @slots.push(Slot { index, size: 0, alignment_bits, kind: :large })
+  prove every id: BlockId {
+    Int(id) == old @slots.size or @live_extent(id) == (old self).live_extent(id)
   }
 
-  index = u32.of(@regions.size) else panic("2^32 large blocks would take terabytes")
-  @regions.push(Region(size))
-  index
+  prove every id: BlockId { @has_unset_tail(id) } by { prove (old self).has_unset_tail(id) }
 }
 
-// The block has to be live.
+pub fn too_many_regions() -> never { panic("2^32 large blocks would take terabytes") }
+
 pub inline fn Blocks.remove(edit self, id: BlockId) {
-  edit live = @slots.get(Int(id)) else panic("the block was located")
-  slot = replace(edit live, Slot { ..live, kind: :freed })
-  if slot.kind is :large { return @remove_region(slot.index) }
+  proved require @is_sound() and @live_extent(id) is not none
+  claim @is_sound() and @count() == (old self).count()
+  claim @live_extent(id) is none and @has_same_others(old self, id)
+
+  proof is_inside_region(self, id)
+  slot = @slots[Int(id)]
+  if slot.kind is :large { return @remove_large(id) }
+  @slots[Int(id)].kind = :freed
   count = Int(slot.size).ceil_div(cell_size)
-  if count == 0 { return }
-  edit region = @region(shared)
-  if slot.index + count > region.size / cell_size { panic("a small block is in the shared region") }
-  region.retire(slot.index, count, @first_free[count])
-  @first_free[count] = slot.index
+  if count > 0 {
+    next = @first_free[count]
+    @regions[shared].retire(slot.index, count, next)
+    @first_free[count] = slot.index
+    spec room = Room { count, use: :free_after(no_cell) }
+    @rooms = proof_only(relinked(@rooms.with_entry(slot.index, room), next, count, slot.index))
+  }
+
+  proof freed_a_room(old self, self, id, count)
 }
 
-fn Blocks.remove_region(edit self, index: u32) {
-  @region(index) = Region(0)
+fn Blocks.remove_large(edit self, id: BlockId) {
+  require 0 <= Int(id) < @slots.size
+  proved require @is_sound() and @slots[Int(id)].kind is :large
+  claim @is_sound() and @count() == (old self).count()
+  claim @live_extent(id) is none and @has_same_others(old self, id)
+
+  proof unfold @is_sound()
+  index = @slots[Int(id)].index
+  @slots[Int(id)].kind = :freed
+  @regions[index] = Region(0)
   @spare_regions.push(index)
+  prove every other: BlockId {
+    other == id or @live_extent(other) == (old self).live_extent(other)
+  }
+
+  prove every other: BlockId { @has_unset_tail(other) } by {
+    prove (old self).has_unset_tail(other)
+  }
 }
 
 // The two may be in the same region.
@@ -242,14 +312,4 @@ pub fn Blocks.quick_copy(edit self, to: Pointer, from: Pointer, size: Size) -> B
   @regions.edit_two(destination.region, source.region, (edit region, edit source_region) => {
     region.quick_copy_from(first, source_region, source_first, count)
   })
-}
-
-// Where a block is, or none unless it's live. The claims use this, which is never compiled.
-pub spec fn Blocks.live_extent(self, id: BlockId) -> Extent? {
-  slot = try @slots.get(Int(id))
-  match slot.kind {
-    :small => Extent { region: shared, start: Int(slot.index) * cell_size, size: slot.size }
-    :large => Extent { region: slot.index, start: 0, size: (try @regions.get(slot.index)).size }
-    :freed => none
-  }
 }

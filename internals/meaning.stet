@@ -20,6 +20,11 @@ pub spec fn Region.is_same_outside(self, before: Region, start: Int, end: Int) -
   @size == before.size and every i: Int { start <= i < end or @content(i) == before.content(i) }
 }
 
+// Whether the bytes from `at` to the next cell are unset.
+pub spec fn Region.ends_unset(self, at: Int) -> Bool {
+  every i in at..(at + 7) / cell_size * cell_size { @content(i) == :unset }
+}
+
 // Whether a byte is a number, or is unset outside a packed cell.
 spec fn Region.is_plain(self, at: Int) -> Bool {
   not is_in_packed(@bytes, @is_number, at) and @loose.holder(at) is none

@@ -1,0 +1,270 @@
+// Lemmas that a change to one block leaves the others alone.
+
+part of blocks
+
+// A live block is inside its region, and begins a cell.
+pub proof fn is_inside_region(blocks: Blocks, id: BlockId) {
+  require blocks.is_sound()
+  claim if blocks.live_extent(id) is some(extent) {
+    blocks.regions.get(extent.region) is some(region)
+      and extent.start + extent.size <= region.size
+      and extent.start % cell_size == 0
+      and region.ends_unset(extent.start + extent.size)
+  }
+
+  unfold blocks.is_sound()
+  prove blocks.has_unset_tail(id)
+}
+
+// No two live blocks share a cell, and so none share a byte.
+pub proof fn share_no_cell(blocks: Blocks, one: BlockId, other: BlockId) {
+  require blocks.is_sound(), one != other
+  claim if blocks.live_extent(one) is some(a) and blocks.live_extent(other) is some(b) {
+    a.region != b.region
+      or a.size == 0
+      or b.size == 0
+      or end_of(a) <= b.start
+      or end_of(b) <= a.start
+  }
+
+  unfold blocks.is_sound()
+}
+
+// Where a block's last cell ends.
+spec fn end_of(extent: Extent) -> Int { (extent.start + extent.size + 7) / cell_size * cell_size }
+
+// Whether only some bytes of one region have changed.
+pub spec fn Blocks.is_edit_of(self, before: Blocks, index: Int, start: Int, end: Int) -> Bool {
+  0 <= index < @regions.size
+    and @regions.size == before.regions.size
+    and @regions[index].is_same_outside(before.regions[index], start, end)
+    and every other in 0..@regions.size {
+      other == index or identical(@regions[other], before.regions[other])
+    }
+}
+
+// Bytes that are written inside a block change no other block, and no free list.
+pub proof fn wrote(before: Blocks, after: Blocks, at: Pointer, size: Int) {
+  require before.is_sound(), before.holds(at, size)
+  require identical(after, Blocks { ..before, regions: after.regions })
+  require before.live_extent(at.block) is some(extent)
+    and after.is_edit_of(
+      before,
+      extent.region,
+      extent.start + at.offset,
+      extent.start + at.offset + size,
+    )
+  claim after.is_sound() and after.is_same_outside(before, at, size)
+
+  unfold before.is_sound()
+  unfold after.is_sound()
+  prove every id: BlockId { after.live_extent(id) == before.live_extent(id) }
+  is_inside_region(before, at.block)
+  prove every id: BlockId {
+    after.has_unset_tail(id) and every i: Int {
+      (id == at.block and at.offset <= i < at.offset + size)
+        or after.content(id, i) == before.content(id, i)
+    }
+  } by {
+    is_inside_region(before, id)
+    if id != at.block { share_no_cell(before, id, at.block) }
+  }
+
+  prove every first, room in before.rooms {
+    if room.use is :free_after(_) {
+      after.regions[shared].is_retired(first, room.count)
+        and after.regions[shared].link(first) == before.regions[shared].link(first)
+    }
+  } by {
+    if room.use is :free_after(_) {
+      prove every i in first * cell_size..(first + room.count) * cell_size {
+        after.regions[shared].content(i) == before.regions[shared].content(i)
+      }
+    }
+  }
+}
+
+proof fn first_free_is_retired(blocks: Blocks, count: Int) {
+  spec first = blocks.first_free[count]
+
+  require blocks.is_sound(), 0 <= count < blocks.first_free.size, first != no_cell
+
+  claim count > 0 and first + count <= blocks.regions[shared].size / cell_size
+  claim blocks.regions[shared].is_retired(first, count)
+
+  unfold blocks.is_sound()
+  prove is_link(blocks.rooms, first, count, no_cell)
+}
+
+// Whether the only change to the slots is a new small block.
+spec fn Blocks.has_new_slot(self, before: Blocks, first: Int, size: Int) -> Bool {
+  @slots.size == before.slots.size + 1
+    and (every id, slot in before.slots { @slots[id] == slot })
+    and @slots[before.slots.size] is Slot { kind: :small, index, size: found, .. }
+    and index == first
+    and found == size
+    and @spare_regions == before.spare_regions
+}
+
+// An edit of one room leaves the blocks and the links that are in other rooms.
+proof fn keeps_other_rooms(before: Blocks, after: Blocks, first: Int, count: Int) {
+  require before.is_sound(), before.rooms.get(first) is some(room) and room.count == count
+  require after.is_edit_of(before, shared, first * cell_size, (first + count) * cell_size)
+  claim every other, room in before.rooms {
+    if other != first and room.use is :free_after(_) {
+      after.regions[shared].is_retired(other, room.count)
+        and after.regions[shared].link(other) == before.regions[shared].link(other)
+    }
+  } by {
+    unfold before.is_sound()
+    if other != first and room.use is :free_after(_) {
+      prove every i in other * cell_size..(other + room.count) * cell_size {
+        after.regions[shared].content(i) == before.regions[shared].content(i)
+      }
+    }
+  }
+
+  claim every id: BlockId {
+    if after.slots.get(Int(id)) == before.slots.get(Int(id))
+        and before.rooms[first].use != :taken_by(Int(id)) {
+      after.has_same_block(before, id)
+    }
+  } by {
+    unfold before.is_sound()
+    is_inside_region(before, id)
+    if before.live_extent(id) is some(extent)
+        and extent.region == shared
+        and extent.size > 0
+        and before.rooms[first].use != :taken_by(Int(id)) {
+      prove end_of(extent) <= first * cell_size or (first + count) * cell_size <= extent.start
+    }
+  }
+}
+
+spec fn Blocks.has_same_block(self, before: Blocks, id: BlockId) -> Bool {
+  @live_extent(id) == before.live_extent(id)
+    and @has_unset_tail(id)
+    and every i: Int { @content(id, i) == before.content(id, i) }
+}
+
+// A new block took the first room of a free list.
+proof fn reused_a_room(before: Blocks, after: Blocks, size: Int, count: Int) {
+  spec first = before.first_free[count]
+  spec next = before.regions[shared].link(first)
+  spec room = Room { count, use: :taken_by(before.slots.size) }
+
+  require before.is_sound(), 0 <= size <= most_small_size, count == (size + 7) / cell_size
+  require first != no_cell,
+    after.has_new_slot(before, first, size),
+    after.used_cells == before.used_cells
+  require every other, link in after.first_free {
+    link == if other == count { next } else { before.first_free[other] }
+  }
+
+  require identical(
+    after.rooms,
+    relinked(before.rooms.with_entry(first, room), next, count, no_cell),
+  )
+  require after.is_edit_of(before, shared, first * cell_size, (first + count) * cell_size)
+  require every i in first * cell_size..(first + count) * cell_size {
+    after.regions[shared].content(i) == :unset
+  }
+
+  claim after.is_sound() and after.has_added(before, size)
+
+  unfold before.is_sound()
+  unfold after.is_sound()
+  prove is_link(before.rooms, first, count, no_cell) and is_link(before.rooms, next, count, first)
+  keeps_other_rooms(before, after, first, count)
+  prove are_apart(after.rooms, after.used_cells)
+  prove have_rooms(after.slots, after.rooms, after.used_cells)
+  prove are_linked(after.rooms, after.first_free, after.regions[shared])
+  prove every id: BlockId {
+    Int(id) == before.slots.size or after.has_same_block(before, id)
+  }
+}
+
+// A new block took cells that had never been used.
+proof fn made_a_room(before: Blocks, after: Blocks, size: Int, count: Int) {
+  spec first = before.used_cells
+  spec room = Room { count, use: :taken_by(before.slots.size) }
+  spec was = before.regions[shared]
+  spec region = after.regions[shared]
+
+  require before.is_sound(), 0 <= size <= most_small_size, count == (size + 7) / cell_size
+  require after.has_new_slot(before, first, size),
+    after.used_cells == first + count,
+    first + count < no_cell
+  require after.first_free == before.first_free
+  require identical(
+    after.rooms,
+    if count == 0 { before.rooms } else { before.rooms.with_entry(first, room) },
+  )
+  require after.regions.size == before.regions.size
+  require every other in 1..after.regions.size {
+    identical(after.regions[other], before.regions[other])
+  }
+
+  require region.size % cell_size == 0,
+    was.size <= region.size,
+    (first + count) * cell_size <= region.size
+  require every i in 0..region.size {
+    region.content(i) == if i < was.size { was.content(i) } else { some(Byte.unset) }
+  }
+
+  claim after.is_sound() and after.has_added(before, size)
+
+  unfold before.is_sound()
+  unfold after.is_sound()
+  prove are_apart(after.rooms, after.used_cells)
+  prove have_rooms(after.slots, after.rooms, after.used_cells)
+  prove every other, free in before.rooms {
+    if free.use is :free_after(_) {
+      region.is_retired(other, free.count) and region.link(other) == was.link(other)
+    }
+  }
+
+  prove are_linked(after.rooms, after.first_free, region)
+  prove every id: BlockId {
+    Int(id) == before.slots.size or after.has_same_block(before, id)
+  } by {
+    is_inside_region(before, id)
+  }
+}
+
+// A small block was freed, and its room is now the first of its free list.
+proof fn freed_a_room(before: Blocks, after: Blocks, block: BlockId, count: Int) {
+  spec slot = before.slots[Int(block)]
+  spec first = slot.index
+  spec next = before.first_free[count]
+  spec room = Room { count, use: :free_after(no_cell) }
+
+  require before.is_sound(), 0 <= Int(block) < before.slots.size, slot.kind is :small
+  require count == (slot.size + 7) / cell_size
+  require after.slots == before.slots.with_item_at(Int(block), Slot { ..slot, kind: :freed })
+  require after.spare_regions == before.spare_regions, after.used_cells == before.used_cells
+  require after.is_edit_of(before, shared, first * cell_size, (first + count) * cell_size)
+  require if count == 0 {
+    identical(after.rooms, before.rooms) and after.first_free == before.first_free
+  } else {
+    identical(after.rooms, relinked(before.rooms.with_entry(first, room), next, count, first))
+      and (every other, link in after.first_free {
+        link == if other == count { first } else { before.first_free[other] }
+      })
+      and after.regions[shared].is_retired(first, count)
+      and after.regions[shared].link(first) == next
+  }
+
+  claim after.is_sound() and after.has_same_others(before, block)
+
+  unfold before.is_sound()
+  unfold after.is_sound()
+  prove is_link(before.rooms, next, count, no_cell)
+  if count > 0 { keeps_other_rooms(before, after, first, count) }
+  prove are_apart(after.rooms, after.used_cells)
+  prove have_rooms(after.slots, after.rooms, after.used_cells)
+  prove are_linked(after.rooms, after.first_free, after.regions[shared])
+  prove every id: BlockId { id == block or after.has_same_block(before, id) } by {
+    is_inside_region(before, id)
+  }
+}

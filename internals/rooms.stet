@@ -1,0 +1,166 @@
+// The rules that keep blocks apart, and what the claims say about a block's bytes. None of this is
+// compiled.
+
+part of blocks
+
+// Where a block is, or none unless it's live.
+pub spec fn Blocks.live_extent(self, id: BlockId) -> Extent? {
+  slot = try @slots.get(Int(id))
+  match slot.kind {
+    :small => Extent { region: shared, start: Int(slot.index) * cell_size, size: slot.size }
+    :large => Extent { region: slot.index, start: 0, size: (try @regions.get(slot.index)).size }
+    :freed => none
+  }
+}
+
+// A byte of a block, or none if it isn't inside a live one.
+pub spec fn Blocks.content(self, id: BlockId, offset: Int) -> Byte? {
+  extent = try @live_extent(id)
+  if not 0 <= offset < extent.size { return none }
+  (try @regions.get(extent.region)).content(extent.start + offset)
+}
+
+// Whether the `size` bytes at `at` are inside a live block.
+pub spec fn Blocks.holds(self, at: Pointer, size: Int) -> Bool {
+  @live_extent(at.block) is some(extent) and 0 <= at.offset <= at.offset + size <= extent.size
+}
+
+// Whether the `size` bytes at `at` are the ones at a spot, and are inside its region.
+pub spec fn Blocks.has_spot(self, spot: Spot, at: Pointer, size: Int) -> Bool {
+  @live_extent(at.block) is some(extent)
+    and spot.region == extent.region
+    and spot.at == extent.start + at.offset
+    and spot.region < @regions.size
+    and spot.at + size <= @regions[spot.region].size
+}
+
+// The alignment that a block was allocated with.
+pub spec fn Blocks.alignment_of(self, id: BlockId) -> Int? {
+  1 << (try @slots.get(Int(id))).alignment_bits
+}
+
+// Whether all the blocks are as they were, apart from the `size` bytes at `at`.
+pub spec fn Blocks.is_same_outside(self, before: Blocks, at: Pointer, size: Int) -> Bool {
+  @slots == before.slots
+    and (every id: BlockId { @live_extent(id) == before.live_extent(id) })
+    and every id: BlockId {
+      every i: Int {
+        (id == at.block and at.offset <= i < at.offset + size)
+          or @content(id, i) == before.content(id, i)
+      }
+    }
+}
+
+// Whether all the blocks but one are as they were.
+pub spec fn Blocks.has_same_others(self, before: Blocks, block: BlockId) -> Bool {
+  every id: BlockId {
+    id == block
+      or (@live_extent(id) == before.live_extent(id)
+        and @alignment_of(id) == before.alignment_of(id)
+        and every i: Int { @content(id, i) == before.content(id, i) })
+  }
+}
+
+// Whether the only change is a new last block, of `size` unset bytes.
+pub spec fn Blocks.has_added(self, before: Blocks, size: Int) -> Bool {
+  id = BlockId(before.slots.size)
+  @slots.size == before.slots.size + 1
+    and @has_same_others(before, id)
+    and @live_extent(id) is some(extent)
+    and extent.size == size
+    and every i in 0..size { @content(id, i) == :unset }
+}
+
+// A room is some cells of the shared region that were handed out together. It keeps its length.
+spec data Room { count: Int, use: Use }
+
+// A room is a block's, or is in a free list after some other room. The first is after `no_cell`.
+spec type Use = taken_by(Int) | free_after(Int)
+
+pub spec fn Blocks.is_sound(self) -> Bool {
+  opaque
+
+  are_apart(@rooms, @used_cells)
+    and have_rooms(@slots, @rooms, @used_cells)
+    and have_own_regions(@slots, @spare_regions, @regions.size)
+    and are_linked(@rooms, @first_free, @regions[shared])
+    and is_unset_from(@regions[shared], @used_cells)
+    and every id: BlockId { @has_unset_tail(id) }
+}
+
+spec fn are_apart(rooms: SpecMap<Int, Room>, used_cells: Int) -> Bool {
+  every first, room in rooms {
+    0 <= first
+      and 1 <= room.count <= most_small_size / cell_size
+      and first + room.count <= used_cells
+      and every other, _ in rooms { other <= first or first + room.count <= other }
+  }
+}
+
+// Whether each small block with any bytes has a room to itself.
+spec fn have_rooms(slots: [Slot], rooms: SpecMap<Int, Room>, used_cells: Int) -> Bool {
+  every id, slot in slots {
+    if slot.kind is :small {
+      slot.index <= used_cells
+        and (slot.size == 0
+          or rooms.get(slot.index)
+            == Room { count: (slot.size + 7) / cell_size, use: :taken_by(id) })
+    }
+  }
+}
+
+// Whether each large block has a region to itself, and the spare ones belong to none.
+spec fn have_own_regions(slots: [Slot], spare: [u32], count: Int) -> Bool {
+  (every id, slot in slots {
+    if slot.kind is :large {
+      (every other in 0..id {
+        slots[other].kind is not :large or slots[other].index != slot.index
+      }) and every index in spare { index != slot.index }
+    }
+  })
+    and every i, index in spare {
+      shared < index < count and every j in 0..i { spare[j] != index }
+    }
+}
+
+// Whether the free lists lead only to free rooms of their length, and to none of those twice.
+spec fn are_linked(rooms: SpecMap<Int, Room>, first_free: [u32], region: Region) -> Bool {
+  (every count, first in first_free { is_link(rooms, first, count, no_cell) })
+    and every first, room in rooms {
+      if room.use is :free_after(_) {
+        region.is_retired(first, room.count)
+          and is_link(rooms, region.link(first), room.count, first)
+      }
+    }
+}
+
+spec fn is_link(rooms: SpecMap<Int, Room>, link: Int, count: Int, previous: Int) -> Bool {
+  link == no_cell or rooms.get(link) == Room { count, use: :free_after(previous) }
+}
+
+spec fn is_unset_from(region: Region, cell: Int) -> Bool {
+  cell < no_cell
+    and region.size % cell_size == 0
+    and cell * cell_size <= region.size
+    and every i in cell * cell_size..region.size { region.content(i) == :unset }
+}
+
+// Whether the rest of a block's last cell is unset.
+spec fn Blocks.has_unset_tail(self, id: BlockId) -> Bool {
+  extent = @live_extent(id) else return true
+  @regions.get(extent.region) is some(region) and region.ends_unset(extent.start + extent.size)
+}
+
+// The rooms, once the one that a link leads to is after `previous` in its list.
+spec fn relinked(
+  rooms: SpecMap<Int, Room>,
+  link: Int,
+  count: Int,
+  previous: Int,
+) -> SpecMap<Int, Room> {
+  if link == no_cell {
+    rooms
+  } else {
+    rooms.with_entry(link, Room { count, use: :free_after(previous) })
+  }
+}
