@@ -8,7 +8,7 @@ pub module
 must only panic explicitly
 
 import ./internals/block { Block }
-import ./internals/blocks { Blocks, Spot }
+import ./internals/blocks { Blocks, Spot, is_inside_region, wrote }
 import ./internals/fault
 import ./internals/image as exports { image_of }
 import ./internals/layout as layouts
@@ -16,7 +16,7 @@ import ./internals/place as places
 import ./internals/pointer as pointers
 import ./internals/reach { reach_from }
 import ./internals/region { is_piece }
-import ./internals/scalar as scalars { in_order, load_bits }
+import ./internals/scalar as scalars { byte_in_order, in_order, load_bits, low_bytes_are_kept }
 import ./internals/target as targets
 
 pub type Alignment = targets.Alignment
@@ -49,6 +49,12 @@ pub type Memory { pub readonly target: Target, blocks: Blocks }
   claim every pub method {
     if fails { identical(self, old self) }
   }
+  // A block that has been freed stays freed.
+  claim every pub method {
+    @blocks.count() >= old @blocks.count() and every id in 0..old @blocks.count() {
+      (old self).size_of(BlockId(id)) is not none or @size_of(BlockId(id)) is none
+    }
+  }
 
 pub fn Memory.new(target: Target = Target {}) -> Memory { Memory { target, blocks: Blocks() } }
 
@@ -56,11 +62,7 @@ pub fn Memory.new(target: Target = Target {}) -> Memory { Memory { target, block
 // stand for a function or an outside symbol. The alignment is only passed on to the block's export.
 pub fn Memory.allocate(edit self, size: Size, alignment: Alignment = 1) -> Pointer fails TooLarge {
   claim succeeds == @target.can_span(size)
-  tested claim if succeeds {
-    @holds(result, size) and @is_same_outside(old self, result, size) and every i in 0..size {
-      (old self).content(result, i) is none and @content(result, i) == :unset
-    }
-  }
+  claim if succeeds { @has_added(old self, result, size, alignment) }
 
   if not @target.can_span(size) { fail TooLarge {} }
   Pointer { block: @blocks.add(size, alignment) }
@@ -68,11 +70,20 @@ pub fn Memory.allocate(edit self, size: Size, alignment: Alignment = 1) -> Point
 
 // Adds a block for one value of a type, such as a variable.
 pub inline fn Memory.declare(edit self, layout: Layout) -> Place fails TooLarge {
+  claim succeeds == @target.can_span(layout.size)
+  claim if succeeds {
+    identical(result.layout, layout)
+      and @has_added(old self, result.at, layout.size, layout.alignment)
+  }
+
   Place { at: @allocate(layout.size, layout.alignment), layout }
 }
 
 // Pointers to a freed block can still be read and copied, but not followed.
 pub fn Memory.free(edit self, block: BlockId) fails Fault {
+  claim succeeds == ((old self).size_of(block) is not none)
+  claim @size_of(block) is none and @has_same_others(old self, block)
+
   _ = @locate(Pointer { block }, 0)
   @blocks.remove(block)
 }
@@ -83,25 +94,25 @@ pub fn Memory.size_of(self, block: BlockId) -> Size? { @blocks.extent(block)?.si
 pub inline fn Memory.load(self, place: Place) -> Value fails Fault {
   claim if succeeds and result is not :pointer(_) { @has_numbers(place.at, place.layout.size) }
 
-  tested claim if succeeds and result is :pointer(pointer) { @spells(place.at, pointer) }
+  claim if succeeds and result is :pointer(pointer) { @spells(place.at, pointer) }
 
   @read(place.at, @scalar_of(place))
 }
 
 // Only the place's own bytes change, so the rest of a union keeps what it had.
 pub inline fn Memory.store(edit self, place: Place, value: Value) fails Fault {
-  tested claim @is_same_outside(old self, place.at, place.layout.size)
+  claim @is_same_outside(old self, place.at, place.layout.size)
 
   @write(place.at, @scalar_of(place), value)
 }
 
 // Copies a whole value with its padding. The places may overlap, but have to be the same size.
 pub inline fn Memory.assign(edit self, to: Place, from: Place) fails Fault {
-  tested claim if succeeds {
+  claim if succeeds {
     every i in 0..to.layout.size { @content(to.at, i) == (old self).content(from.at, i) }
   }
 
-  tested claim @is_same_outside(old self, to.at, to.layout.size)
+  claim @is_same_outside(old self, to.at, to.layout.size)
 
   size = to.layout.size
   if from.layout.size != size {
@@ -115,7 +126,7 @@ pub inline fn Memory.assign(edit self, to: Place, from: Place) fails Fault {
 pub inline fn Memory.read(self, at: Pointer, scalar: Scalar) -> Value fails Fault {
   // A value comes from numbers alone, or from all the pieces of one pointer in order.
   claim if succeeds and result is not :pointer(_) { @has_numbers(at, scalar.size(@target)) }
-  tested claim every pointer: Pointer {
+  claim every pointer: Pointer {
     (succeeds and result is :pointer(found) and found == pointer)
       == (scalar is :pointer and @spells(at, pointer))
   }
@@ -136,6 +147,14 @@ pub inline fn Memory.read(self, at: Pointer, scalar: Scalar) -> Value fails Faul
 }
 
 fn Memory.read_anything(self, at: Pointer, scalar: Scalar) -> Value fails Fault {
+  claim every pointer: Pointer {
+    (succeeds and result is :pointer(found) and found == pointer)
+      == (scalar is :pointer and @spells(at, pointer))
+  }
+
+  claim if succeeds and result is not :pointer(_) { @has_numbers(at, scalar.size(@target)) }
+  claim if scalar is not :bool and @has_numbers(at, scalar.size(@target)) { succeeds }
+
   size = scalar.size(@target)
   spot = @locate(at, size)
   region = @blocks.region(spot.region)
@@ -151,9 +170,9 @@ fn Memory.read_anything(self, at: Pointer, scalar: Scalar) -> Value fails Fault 
 
 // An integer that's out of range is refused and not wrapped, since wrapping is the language's rule.
 pub inline fn Memory.write(edit self, at: Pointer, scalar: Scalar, value: Value) fails Fault {
-  tested claim if succeeds and value is :pointer(pointer) { @spells(at, pointer) }
-  tested claim if succeeds and value is not :pointer(_) { @has_numbers(at, scalar.size(@target)) }
-  tested claim @is_same_outside(old self, at, scalar.size(@target))
+  claim if succeeds and value is :pointer(pointer) { @spells(at, pointer) }
+  claim if succeeds and value is not :pointer(_) { @has_numbers(at, scalar.size(@target)) }
+  claim @is_same_outside(old self, at, scalar.size(@target))
 
   size = scalar.size(@target)
   is_written = if value is :pointer(pointer) {
@@ -167,15 +186,23 @@ pub inline fn Memory.write(edit self, at: Pointer, scalar: Scalar, value: Value)
 }
 
 fn Memory.write_anything(edit self, at: Pointer, scalar: Scalar, value: Value) fails Fault {
+  claim if succeeds and value is :pointer(pointer) { @spells(at, pointer) }
+  claim if succeeds and value is not :pointer(_) { @has_numbers(at, scalar.size(@target)) }
+  claim @is_same_outside(old self, at, scalar.size(@target))
+  claim if fails { identical(self, old self) }
+
   size = scalar.size(@target)
   spot = @locate(at, size)
   if scalar is :pointer and value is :pointer(pointer) and @target.can_span(pointer.offset) {
-    return @blocks.region(spot.region).write_pointer(spot.at, size, pointer)
+    @blocks.region(spot.region).write_pointer(spot.at, size, pointer)
+  } else {
+    bits = scalar.encode(value, @target)
+      else fail Fault { at, size, problem: :does_not_fit(scalar) }
+    order = @target.byte_order
+    @blocks.region(spot.region).write_bits(spot.at, size, bits, order)
   }
 
-  bits = scalar.encode(value, @target) else fail Fault { at, size, problem: :does_not_fit(scalar) }
-  order = @target.byte_order
-  @blocks.region(spot.region).write_bits(spot.at, size, bits, order)
+  proof wrote(old @blocks, @blocks, at, size)
 }
 
 // Returns whatever the byte is, so that an evaluator can move it as C's `unsigned char` would.
@@ -189,8 +216,8 @@ pub inline fn Memory.read_byte(self, at: Pointer) -> Byte fails Fault {
 
 pub inline fn Memory.write_byte(edit self, at: Pointer, byte: Byte) fails Fault {
   claim succeeds == ((old self).holds(at, 1) and @target.has_byte(byte))
-  tested claim if succeeds { @content(at, 0) == byte }
-  tested claim @is_same_outside(old self, at, 1)
+  claim if succeeds { @content(at, 0) == byte }
+  claim @is_same_outside(old self, at, 1)
 
   if not (@target.has_byte(byte) and @blocks.quick_write_byte(at, byte)) { @fill(at, 1, byte) }
 }
@@ -198,16 +225,17 @@ pub inline fn Memory.write_byte(edit self, at: Pointer, byte: Byte) fails Fault 
 // Like memset. To mark bytes as unset again, pass `:unset`.
 pub fn Memory.fill(edit self, at: Pointer, size: Int, byte: Byte) fails Fault {
   claim succeeds == ((old self).holds(at, size) and @target.has_byte(byte))
-  tested claim if succeeds {
+  claim if succeeds {
     every i in 0..size { @content(at, i) == byte }
   }
 
-  tested claim @is_same_outside(old self, at, size)
+  claim @is_same_outside(old self, at, size)
 
   spot = @locate(at, size)
   if not @target.has_byte(byte) { fail Fault { at, size, problem: :does_not_fit(:pointer) } }
 
   @blocks.region(spot.region).fill(spot.at, spot.at + size, byte)
+  proof wrote(old @blocks, @blocks, at, size)
 }
 
 // Borrows bytes that all have to be numbers.
@@ -223,32 +251,43 @@ pub fn Memory.read_bytes(self, at: Pointer, size: Int) -> [u8] fails Fault {
 
 pub fn Memory.write_bytes(edit self, at: Pointer, bytes: [u8]) fails Fault {
   claim succeeds == (old self).holds(at, bytes.size)
-  tested claim if succeeds {
+  claim if succeeds {
     every i, number in bytes { @content(at, i) == :number(number) }
   }
 
-  tested claim @is_same_outside(old self, at, bytes.size)
+  claim @is_same_outside(old self, at, bytes.size)
 
   spot = @locate(at, bytes.size)
   @blocks.region(spot.region).write_numbers(spot.at, bytes)
+  proof wrote(old @blocks, @blocks, at, bytes.size)
 }
 
 // Like memmove: the ranges may overlap. Unset bytes and pieces of pointers stay what they were.
 pub inline fn Memory.copy_bytes(edit self, to: Pointer, from: Pointer, size: Int) fails Fault {
   claim succeeds == ((old self).holds(from, size) and (old self).holds(to, size))
-  tested claim if succeeds {
+  claim if succeeds {
     every i in 0..size { @content(to, i) == (old self).content(from, i) }
   }
 
-  tested claim @is_same_outside(old self, to, size)
+  claim @is_same_outside(old self, to, size)
 
   if not (0 <= size <= 64 and @blocks.quick_copy(to, from, size)) { @copy_anything(to, from, size) }
 }
 
 fn Memory.copy_anything(edit self, to: Pointer, from: Pointer, size: Int) fails Fault {
+  claim succeeds == ((old self).holds(from, size) and (old self).holds(to, size))
+  claim if succeeds {
+    every i in 0..size { @content(to, i) == (old self).content(from, i) }
+  } else {
+    identical(self, old self)
+  }
+
+  claim @is_same_outside(old self, to, size)
+
   source = @locate(from, size)
   destination = @locate(to, size)
   @blocks.copy_bytes(destination, source, size)
+  proof wrote(old @blocks, @blocks, to, size)
 }
 
 // The runs of unset bytes in a block, in order.
@@ -325,12 +364,10 @@ inline fn Memory.scalar_of(self, place: Place) -> Scalar fails Fault {
 // Checks that an access is inside a live block.
 inline fn Memory.locate(self, at: Pointer, size: Int) -> Spot fails Fault {
   claim succeeds == @holds(at, size)
-  claim if succeeds { result.at + size <= @blocks.region(result.region).size }
+  claim if succeeds { @blocks.has_spot(result, at, size) }
 
   count = Size.of(size) else fail @outside(at, size)
-  spot = @blocks.locate(at, count) else fail @outside(at, size)
-  if spot.at + count > @blocks.region(spot.region).size { panic("a block is inside its region") }
-  spot
+  @blocks.locate(at, count) else fail @outside(at, size)
 }
 
 inline fn Memory.block(self, id: BlockId) -> Block fails Fault {
@@ -365,16 +402,11 @@ fn Memory.not_a_pointer(self, at: Pointer) -> Fault fails Fault {
 
 // The byte that's `index` bytes past `at`, or none if that isn't inside a live block.
 pub spec fn Memory.content(self, at: Pointer, index: Int) -> Byte? {
-  extent = try @blocks.live_extent(at.block)
-  if not 0 <= at.offset + index < extent.size { return none }
-  @blocks.region(extent.region).content(extent.start + at.offset + index)
+  @blocks.content(at.block, at.offset + index)
 }
 
 // Whether the `size` bytes at `at` are inside a live block.
-pub spec fn Memory.holds(self, at: Pointer, size: Int) -> Bool {
-  @blocks.live_extent(at.block) is some(extent)
-    and 0 <= at.offset <= at.offset + size <= extent.size
-}
+pub spec fn Memory.holds(self, at: Pointer, size: Int) -> Bool { @blocks.holds(at, size) }
 
 pub spec fn Memory.has_numbers(self, at: Pointer, size: Int) -> Bool {
   every i in 0..size { @content(at, i) is some(:number(_)) }
@@ -385,13 +417,23 @@ pub spec fn Memory.spells(self, at: Pointer, pointer: Pointer) -> Bool {
   every i in 0..@target.pointer_size { is_piece(@content(at, i), pointer, i) }
 }
 
-// Whether every byte of every block is as it was, apart from the `size` bytes at `at`.
+// Whether every block and every byte is as it was, apart from the `size` bytes at `at`.
 pub spec fn Memory.is_same_outside(self, before: Memory, at: Pointer, size: Int) -> Bool {
-  every id in 0..max(@blocks.count(), before.blocks.count()) {
-    other = Pointer { block: BlockId(id) }
-    every i in 0..max(@size_of(other.block) else 0, before.size_of(other.block) else 0) {
-      (other.block == at.block and at.offset <= i < at.offset + size)
-        or @content(other, i) == before.content(other, i)
-    }
-  }
+  @blocks.is_same_outside(before.blocks, at, size)
+}
+
+// Whether every block but one has the size, the alignment and the bytes that it had.
+pub spec fn Memory.has_same_others(self, before: Memory, block: BlockId) -> Bool {
+  @blocks.has_same_others(before.blocks, block)
+}
+
+// Whether the only change is a block of unset bytes at `at`, with an id that no block has had.
+pub spec fn Memory.has_added(self, before: Memory, at: Pointer, size: Int, alignment: Int) -> Bool {
+  Int(at.block) == before.blocks.count()
+    and at.offset == 0
+    and before.size_of(at.block) is none
+    and @size_of(at.block) == size
+    and @blocks.alignment_of(at.block) == alignment
+    and (every i in 0..size { @content(at, i) == :unset })
+    and @has_same_others(before, at.block)
 }

@@ -113,7 +113,11 @@ pub fn Blocks.alignment(self, id: BlockId) -> Alignment {
   1 << Int(@slots[Int(id)].alignment_bits)
 }
 
-pub inline fn Blocks.region(self, index: Size) -> edit Region { @regions.get(index) else never }
+pub inline fn Blocks.region(self, index: Size) -> edit Region {
+  require index < @regions.size
+
+  @regions[index]
+}
 
 // For a loop that's at `ids[index]`, starts to load what it will need in a few passes. A block's
 // bytes can't be asked for until its slot has come.
@@ -237,6 +241,7 @@ fn Blocks.remove_large(edit self, id: BlockId) {
 pub fn Blocks.copy_bytes(edit self, to: Spot, from: Spot, size: Size) {
   require to.region < @regions.size, to.at + size <= @regions[to.region].size
   require from.region < @regions.size, from.at + size <= @regions[from.region].size
+  claim @has_copied(old self, to, from, size)
 
   if to.region == from.region { return @regions[to.region].copy_within(to.at, from.at, size) }
   @regions.edit_two(to.region, from.region, (edit destination, edit source) => {
@@ -247,18 +252,21 @@ pub fn Blocks.copy_bytes(edit self, to: Spot, from: Spot, size: Size) {
 // The short ways of quick.stet, for a pointer into any block. Each gives up on a bad pointer too.
 
 pub fn Blocks.quick_bits(self, at: Pointer, size: ScalarSize) -> u64? {
-  claim result is none
-    or (@live_extent(at.block) is some(extent)
-      and 0 <= at.offset <= extent.size - size
-      and every i in 0..size {
-        @regions[extent.region].content(extent.start + at.offset + i) is some(:number(_))
-      })
+  proved require @is_sound()
+  claim if result is some(bits) {
+    bits == low_bytes(bits, size) and every i in 0..size {
+      @content(at.block, at.offset + i) == :number(byte_of(bits, i))
+    }
+  }
 
   spot = try @locate(at, size)
   @region(spot.region).quick_bits(spot.at, size)
 }
 
 pub fn Blocks.quick_pointer(self, at: Pointer) -> Pointer? {
+  proved require @is_sound()
+  claim if result is some(pointer) { @spells(at, cell_size, pointer) }
+
   spot = try @locate(at, cell_size)
   if spot.at % cell_size != 0 { return none }
   (region, cell) = (@region(spot.region), spot.at / cell_size)
@@ -271,6 +279,8 @@ pub fn Blocks.quick_pointer(self, at: Pointer) -> Pointer? {
 // item's pointers. That would wait on memory twice for each, first for the slot and then for the
 // bytes. So this starts on those of later items. The distance is a multiple of most items' sizes.
 inline fn Blocks.look_ahead(self, region: Region, cell: Size) {
+  proved require @is_sound()
+
   if region.quick_pointer(cell + 2 * look_ahead_cells) is some(far) {
     @slots.prefetch(Int(far.block))
   }
@@ -284,32 +294,66 @@ inline fn Blocks.look_ahead(self, region: Region, cell: Size) {
 const look_ahead_cells = 24
 
 pub fn Blocks.quick_write_bits(edit self, at: Pointer, size: ScalarSize, bits: u64) -> Bool {
+  proved require @is_sound()
+  claim @has_tried_write(old self, at, size, result)
+  claim if result {
+    every i in 0..size {
+      @content(at.block, at.offset + i) == :number(byte_of(bits, i))
+    }
+  }
+
   spot = @locate(at, size) else return false
-  @region(spot.region).quick_write_bits(spot.at, size, bits)
+  is_written = @region(spot.region).quick_write_bits(spot.at, size, bits)
+  proof wrote(old self, self, at, size)
+  is_written
 }
 
 pub fn Blocks.quick_write_pointer(edit self, at: Pointer, pointer: Pointer) -> Bool {
+  proved require @is_sound()
+  claim @has_tried_write(old self, at, cell_size, result)
+  claim if result { @spells(at, cell_size, pointer) }
+
   word = pack(pointer) else return false
   spot = @locate(at, cell_size) else return false
-  spot.at % cell_size == 0 and @region(spot.region).quick_write_packed(spot.at / cell_size, word)
+  if spot.at % cell_size != 0 { return false }
+  is_written = @region(spot.region).quick_write_packed(spot.at / cell_size, word)
+  proof wrote(old self, self, at, cell_size)
+  is_written
 }
 
 pub fn Blocks.quick_write_byte(edit self, at: Pointer, byte: Byte) -> Bool {
+  proved require @is_sound()
+  claim @has_tried_write(old self, at, 1, result)
+  claim if result { @content(at.block, at.offset) == byte }
+
   spot = @locate(at, 1) else return false
-  @region(spot.region).quick_write_byte(spot.at, byte)
+  is_written = @region(spot.region).quick_write_byte(spot.at, byte)
+  proof wrote(old self, self, at, 1)
+  is_written
 }
 
 pub fn Blocks.quick_copy(edit self, to: Pointer, from: Pointer, size: Size) -> Bool {
-  source = @locate(from, size) else return false
-  destination = @locate(to, size) else return false
-  if (source.at | destination.at | size) % cell_size != 0 { return false }
-  (first, source_first, count) =
-    (destination.at / cell_size, source.at / cell_size, size / cell_size)
-  if destination.region == source.region {
-    return @region(source.region).quick_copy_within(first, source_first, count)
+  proved require @is_sound()
+  claim @has_tried_write(old self, to, size, result)
+  claim if result {
+    (old self).holds(from, size) and every i in 0..size {
+      @content(to.block, to.offset + i) == (old self).content(from.block, from.offset + i)
+    }
   }
 
-  @regions.edit_two(destination.region, source.region, (edit region, edit source_region) => {
-    region.quick_copy_from(first, source_region, source_first, count)
-  })
+  source = @locate(from, size) else return false
+  destination = @locate(to, size) else return false
+  if not are_whole_cells(destination.at, source.at, size) { return false }
+  (first, source_first, count) =
+    (destination.at / cell_size, source.at / cell_size, size / cell_size)
+  is_copied = if destination.region == source.region {
+    @region(source.region).quick_copy_within(first, source_first, count)
+  } else {
+    @regions.edit_two(destination.region, source.region, (edit region, edit source_region) => {
+      region.quick_copy_from(first, source_region, source_first, count)
+    })
+  }
+
+  proof wrote(old self, self, to, size)
+  is_copied
 }

@@ -10,6 +10,8 @@ pub data Reach { found: List<BlockId>, is_sound: Bool }
 
 // Follows whole pointers, and lists each block once, with the nearest first.
 pub fn reach_from(blocks: Blocks, root: BlockId, width: PointerSize) -> Reach {
+  proved require blocks.is_sound()
+
   var found: List<BlockId> = [root], seen = Seen { block_count: blocks.count() }, done = 0
   var is_sound = seen.add(root) is not none
   while is_sound and done < found.size {

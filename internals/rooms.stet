@@ -25,6 +25,11 @@ pub spec fn Blocks.holds(self, at: Pointer, size: Int) -> Bool {
   @live_extent(at.block) is some(extent) and 0 <= at.offset <= at.offset + size <= extent.size
 }
 
+// Whether the `width` bytes at `at` are the pieces of `pointer`, in order.
+pub spec fn Blocks.spells(self, at: Pointer, width: Int, pointer: Pointer) -> Bool {
+  every i in 0..width { is_piece(@content(at.block, at.offset + i), pointer, i) }
+}
+
 // Whether the `size` bytes at `at` are the ones at a spot, and are inside its region.
 pub spec fn Blocks.has_spot(self, spot: Spot, at: Pointer, size: Int) -> Bool {
   @live_extent(at.block) is some(extent)
@@ -48,6 +53,28 @@ pub spec fn Blocks.is_same_outside(self, before: Blocks, at: Pointer, size: Int)
         (id == at.block and at.offset <= i < at.offset + size)
           or @content(id, i) == before.content(id, i)
       }
+    }
+}
+
+// Whether a short way either wrote only the `size` bytes at `at`, or gave up and changed nothing.
+pub spec fn Blocks.has_tried_write(
+  self,
+  before: Blocks,
+  at: Pointer,
+  size: Int,
+  is_written: Bool,
+) -> Bool {
+  if not is_written { return identical(self, before) }
+  @is_sound() and before.holds(at, size) and @is_same_outside(before, at, size)
+}
+
+// Whether the only change is that the `size` bytes at `to` are what those at `from` were.
+pub spec fn Blocks.has_copied(self, before: Blocks, to: Spot, from: Spot, size: Int) -> Bool {
+  identical(self, Blocks { ..before, regions: @regions })
+    and @is_edit_of(before, to.region, to.at, to.at + size)
+    and before.regions.get(from.region) is some(source)
+    and every i in to.at..to.at + size {
+      @regions[to.region].content(i) == source.content(i - to.at + from.at)
     }
 }
 
