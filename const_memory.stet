@@ -16,7 +16,9 @@ import ./internals/place as places
 import ./internals/pointer as pointers
 import ./internals/reach { reach_from }
 import ./internals/region { is_piece }
-import ./internals/scalar as scalars { byte_in_order, in_order, load_bits, low_bytes_are_kept }
+import ./internals/scalar as scalars {
+  byte_in_order, bytes_decide_the_number, in_order, load_bits, low_bytes_are_kept,
+}
 import ./internals/target as targets
 
 pub type Alignment = targets.Alignment
@@ -93,14 +95,23 @@ pub fn Memory.size_of(self, block: BlockId) -> Size? { @blocks.extent(block)?.si
 
 pub inline fn Memory.load(self, place: Place) -> Value fails Fault {
   claim if succeeds and result is not :pointer(_) { @has_numbers(place.at, place.layout.size) }
-
   claim if succeeds and result is :pointer(pointer) { @spells(place.at, pointer) }
+  claim every value: Value {
+    (succeeds and result == value)
+      == (place.layout.shape is :scalar(scalar) and @has_value(place.at, scalar, value))
+  }
 
   @read(place.at, @scalar_of(place))
 }
 
 // Only the place's own bytes change, so the rest of a union keeps what it had.
 pub inline fn Memory.store(edit self, place: Place, value: Value) fails Fault {
+  claim succeeds
+    == (place.layout.shape is :scalar(scalar) and (old self).can_write(place.at, scalar, value))
+  claim if succeeds {
+    place.layout.shape is :scalar(scalar) and @has_value(place.at, scalar, value)
+  }
+
   claim @is_same_outside(old self, place.at, place.layout.size)
 
   @write(place.at, @scalar_of(place), value)
@@ -108,6 +119,10 @@ pub inline fn Memory.store(edit self, place: Place, value: Value) fails Fault {
 
 // Copies a whole value with its padding. The places may overlap, but have to be the same size.
 pub inline fn Memory.assign(edit self, to: Place, from: Place) fails Fault {
+  claim succeeds
+    == (to.layout.size == from.layout.size
+      and (old self).holds(from.at, to.layout.size)
+      and (old self).holds(to.at, to.layout.size))
   claim if succeeds {
     every i in 0..to.layout.size { @content(to.at, i) == (old self).content(from.at, i) }
   }
@@ -133,6 +148,14 @@ pub inline fn Memory.read(self, at: Pointer, scalar: Scalar) -> Value fails Faul
 
   claim if scalar is not :bool and @has_numbers(at, scalar.size(@target)) { succeeds }
 
+  // It gives a value exactly when the bytes are that value's.
+  claim if succeeds { @has_value(at, scalar, result) }
+  claim every value: Value {
+    if @has_value(at, scalar, value) { succeeds and result == value }
+  } by {
+    if @has_value(at, scalar, value) and succeeds { has_one_value(self, at, scalar, value, result) }
+  }
+
   size = scalar.size(@target)
   if scalar is :pointer and size == 8 and @blocks.quick_pointer(at) is some(pointer) {
     return :pointer(pointer)
@@ -140,6 +163,7 @@ pub inline fn Memory.read(self, at: Pointer, scalar: Scalar) -> Value fails Faul
 
   if @blocks.quick_bits(at, size) is some(bits)
       and scalar.decode(in_order(bits, size, @target.byte_order)) is some(value) {
+    proof low_bytes_are_kept(value.bits(), size, @target.byte_order)
     return value
   }
 
@@ -154,6 +178,10 @@ fn Memory.read_anything(self, at: Pointer, scalar: Scalar) -> Value fails Fault 
 
   claim if succeeds and result is not :pointer(_) { @has_numbers(at, scalar.size(@target)) }
   claim if scalar is not :bool and @has_numbers(at, scalar.size(@target)) { succeeds }
+  claim if succeeds { @has_value(at, scalar, result) }
+  claim if fails {
+    every value: Value { not @has_value(at, scalar, value) }
+  }
 
   size = scalar.size(@target)
   spot = @locate(at, size)
@@ -164,17 +192,23 @@ fn Memory.read_anything(self, at: Pointer, scalar: Scalar) -> Value fails Fault 
 
   bytes = region.numbers(spot.at, spot.at + size)
     else fail if scalar is :pointer { @not_a_pointer(at) } else { @not_numbers(at, size) }
-  scalar.decode(load_bits(bytes, @target.byte_order))
-    else fail Fault { at, size, problem: :not_a_bool(bytes[0]) }
+  bits = load_bits(bytes, @target.byte_order)
+  prove @has_bits(at, size, bits)
+  value = scalar.decode(bits) else fail Fault { at, size, problem: :not_a_bool(bytes[0]) }
+  proof low_bytes_are_kept(value.bits(), size, @target.byte_order)
+  value
 }
 
 // An integer that's out of range is refused and not wrapped, since wrapping is the language's rule.
 pub inline fn Memory.write(edit self, at: Pointer, scalar: Scalar, value: Value) fails Fault {
+  claim succeeds == (old self).can_write(at, scalar, value)
+  claim if succeeds { @has_value(at, scalar, value) }
   claim if succeeds and value is :pointer(pointer) { @spells(at, pointer) }
   claim if succeeds and value is not :pointer(_) { @has_numbers(at, scalar.size(@target)) }
   claim @is_same_outside(old self, at, scalar.size(@target))
 
   size = scalar.size(@target)
+  proof low_bytes_are_kept(value.bits(), size, @target.byte_order)
   is_written = if value is :pointer(pointer) {
     scalar is :pointer and size == 8 and @blocks.quick_write_pointer(at, pointer)
   } else {
@@ -186,12 +220,15 @@ pub inline fn Memory.write(edit self, at: Pointer, scalar: Scalar, value: Value)
 }
 
 fn Memory.write_anything(edit self, at: Pointer, scalar: Scalar, value: Value) fails Fault {
+  claim succeeds == (old self).can_write(at, scalar, value)
+  claim if succeeds { @has_value(at, scalar, value) }
   claim if succeeds and value is :pointer(pointer) { @spells(at, pointer) }
   claim if succeeds and value is not :pointer(_) { @has_numbers(at, scalar.size(@target)) }
   claim @is_same_outside(old self, at, scalar.size(@target))
   claim if fails { identical(self, old self) }
 
   size = scalar.size(@target)
+  proof low_bytes_are_kept(value.bits(), size, @target.byte_order)
   spot = @locate(at, size)
   if scalar is :pointer and value is :pointer(pointer) and @target.can_span(pointer.offset) {
     @blocks.region(spot.region).write_pointer(spot.at, size, pointer)
@@ -415,6 +452,40 @@ pub spec fn Memory.has_numbers(self, at: Pointer, size: Int) -> Bool {
 // Whether the bytes at `at` are all the pieces of `pointer`, in order.
 pub spec fn Memory.spells(self, at: Pointer, pointer: Pointer) -> Bool {
   every i in 0..@target.pointer_size { is_piece(@content(at, i), pointer, i) }
+}
+
+// Whether the bytes at `at` are the low `size` bytes of `bits`, in the target's order.
+pub spec fn Memory.has_bits(self, at: Pointer, size: Int, bits: u64) -> Bool {
+  size <= 8 and every i in 0..size {
+    @content(at, i) == :number(byte_in_order(bits, size, @target.byte_order, i))
+  }
+}
+
+// Whether the bytes at `at` stand for `value`, when they're taken as the given type.
+pub spec fn Memory.has_value(self, at: Pointer, scalar: Scalar, value: Value) -> Bool {
+  if value is :pointer(pointer) { return scalar is :pointer and @spells(at, pointer) }
+  scalar.has_number(value, @target) and @has_bits(at, scalar.size(@target), value.bits())
+}
+
+// Whether a value is of the given type, and the type fits at `at`.
+pub spec fn Memory.can_write(self, at: Pointer, scalar: Scalar, value: Value) -> Bool {
+  @holds(at, scalar.size(@target))
+    and if value is :pointer(pointer) {
+      scalar is :pointer and @target.can_span(pointer.offset)
+    } else {
+      scalar.has_number(value, @target)
+    }
+}
+
+// Some bytes stand for one value of a type at most.
+proof fn has_one_value(memory: Memory, at: Pointer, scalar: Scalar, one: Value, other: Value) {
+  require memory.has_value(at, scalar, one), memory.has_value(at, scalar, other)
+  claim one == other
+
+  prove (one is :pointer(_)) == (memory.content(at, 0) is some(:piece(_)))
+  prove (other is :pointer(_)) == (memory.content(at, 0) is some(:piece(_)))
+
+  if one is not :pointer(_) { bytes_decide_the_number(scalar, memory.target, one, other) }
 }
 
 // Whether every block and every byte is as it was, apart from the `size` bytes at `at`.

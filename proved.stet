@@ -1,7 +1,7 @@
 // Rules that take several calls to state. This file is only here for its claims, and the package's
 // users can't import it.
 
-import ./const_memory { Fault, Memory, Pointer, Value }
+import ./const_memory { Fault, Memory, Pointer, Scalar, TooLarge, Value }
 import ./internals/region { is_piece }
 
 // A pointer that's stored, and then copied byte by byte to anywhere that it fits, is read back as
@@ -48,4 +48,43 @@ pub fn mix_two_pointers(
   prove is_piece(memory.content(at, index), other, index)
   prove is_piece(memory.content(at, neighbor), one, neighbor)
   memory.read(at, :pointer)
+}
+
+// Any value that can be written is read back as it was, even after a write to other bytes.
+pub fn write_and_read(
+  edit memory: Memory,
+  at: Pointer,
+  scalar: Scalar,
+  value: Value,
+  elsewhere: Pointer,
+  bytes: [u8],
+) -> Value fails Fault {
+  spec size = scalar.size((old memory).target)
+
+  proved require memory.can_write(at, scalar, value) and memory.holds(elsewhere, bytes.size)
+  proved require elsewhere.block != at.block
+    or elsewhere.offset + bytes.size <= at.offset
+    or at.offset + size <= elsewhere.offset
+  claim succeeds and result == value
+
+  memory.write(at, scalar, value)
+  memory.write_bytes(elsewhere, bytes)
+  prove memory.has_value(at, scalar, value)
+  memory.read(at, scalar)
+}
+
+// Nothing can be read from a new block, even if it has the room of one that was just freed.
+pub fn read_a_new_block(
+  edit memory: Memory,
+  freed: Pointer,
+  size: Size,
+  offset: Int,
+  scalar: Scalar,
+) -> Value fails Fault | TooLarge {
+  claim fails
+
+  memory.free(freed.block)
+  at = Pointer { block: memory.allocate(size).block, offset }
+  prove memory.content(at, 0) is none or memory.content(at, 0) == :unset
+  memory.read(at, scalar)
 }

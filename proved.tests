@@ -22,3 +22,19 @@ test "one byte of another pointer spoils a pointer" {
     }
   }
 }
+
+test "a value is read back after a write beside it" {
+  (scalar, value) = each((Scalar.i16, Value.int(-2)), (:f32, :f32_bits(7)), (:bool, :bool(true)))
+  var memory = Memory(Target { byte_order: each(:little, :big) })
+  at = memory.allocate(16).plus(each(1, 7))
+  expect write_and_read(edit memory, at, scalar, value, at.plus(-1), [0xff]) == value
+}
+
+test "the link in a freed block's room can't be read from the next block there" {
+  var memory = Memory()
+  freed = memory.allocate(8)
+  expect read_a_new_block(edit memory, freed, 8, each(0..8), :u8) fails Fault {
+    problem: :unset(_),
+    ..,
+  }
+}

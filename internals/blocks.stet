@@ -33,11 +33,7 @@ pub type Blocks {
 
   // What each run of used cells is for, by its first cell. `is_sound` ties this to the rest.
   rooms: ProofOnly<SpecMap<Int, Room>>,
-}
-  claim @regions.size > shared
-  claim every slot in @slots {
-    slot.kind is not :large or shared < slot.index < @regions.size
-  }
+} where regions.size > shared
 
 // For a small block, `index` is its first cell. For a large one it's its region, which has its
 // size.
@@ -70,8 +66,10 @@ pub fn Blocks.count(self) -> Size { @slots.size }
 
 // Returns none unless the block is allocated now.
 pub inline fn Blocks.extent(self, id: BlockId) -> Extent? {
+  proved require @is_sound()
   claim result == @live_extent(id)
 
+  proof has_its_region(self, id)
   slot = try @slots.get(Int(id))
   if slot.kind is :small {
     return Extent { region: shared, start: Int(slot.index) * cell_size, size: slot.size }
@@ -122,6 +120,8 @@ pub inline fn Blocks.region(self, index: Size) -> edit Region {
 // For a loop that's at `ids[index]`, starts to load what it will need in a few passes. A block's
 // bytes can't be asked for until its slot has come.
 pub inline fn Blocks.prefetch(self, ids: [BlockId], index: Size) {
+  proved require @is_sound()
+
   if ids.get(index + 32) is some(id) { @slots.prefetch(Int(id)) }
   if ids.get(index + 16) is some(id) and @extent(id) is some(extent) {
     @region(extent.region).prefetch(extent.start)

@@ -140,9 +140,11 @@ spec fn have_rooms(slots: [Slot], rooms: SpecMap<Int, Room>, used_cells: Int) ->
 spec fn have_own_regions(slots: [Slot], spare: [u32], count: Int) -> Bool {
   (every id, slot in slots {
     if slot.kind is :large {
-      (every other in 0..id {
-        slots[other].kind is not :large or slots[other].index != slot.index
-      }) and every index in spare { index != slot.index }
+      shared < slot.index < count
+        and (every other in 0..id {
+          slots[other].kind is not :large or slots[other].index != slot.index
+        })
+        and every index in spare { index != slot.index }
     }
   })
     and every i, index in spare {

@@ -2,6 +2,15 @@
 
 part of blocks
 
+proof fn has_its_region(blocks: Blocks, id: BlockId) {
+  require blocks.is_sound()
+  claim if blocks.slots.get(Int(id)) is some(slot) and slot.kind is :large {
+    slot.index < blocks.regions.size
+  }
+
+  unfold blocks.is_sound()
+}
+
 // A live block is inside its region, and begins a cell.
 pub proof fn is_inside_region(blocks: Blocks, id: BlockId) {
   require blocks.is_sound()
