@@ -13,7 +13,7 @@ import ./internals/fault
 import ./internals/image as exports { image_of }
 import ./internals/layout as layouts
 import ./internals/place as places
-import ./internals/pointer as pointers
+import ./internals/pointer as pointers { are_runs, is_in_ranges }
 import ./internals/reach { reach_from }
 import ./internals/region { is_piece }
 import ./internals/scalar as scalars {
@@ -329,6 +329,9 @@ fn Memory.copy_anything(edit self, to: Pointer, from: Pointer, size: Int) fails 
 
 // The runs of unset bytes in a block, in order.
 pub fn Memory.unset_ranges(self, block: BlockId) -> List<Range> fails Fault {
+  claim succeeds == (@size_of(block) is not none)
+  claim if succeeds { @lists_unset(block, result) }
+
   @block(block).unset_ranges()
 }
 
@@ -475,6 +478,13 @@ pub spec fn Memory.can_write(self, at: Pointer, scalar: Scalar, value: Value) ->
     } else {
       scalar.has_number(value, @target)
     }
+}
+
+// Whether `ranges` are a block's runs of unset bytes, in order, with each as long as it can be.
+pub spec fn Memory.lists_unset(self, block: BlockId, ranges: [Range]) -> Bool {
+  @size_of(block) is some(size) and are_runs(ranges, size) and every i in 0..size {
+    is_in_ranges(ranges, i) == (@content(Pointer { block }, i) == :unset)
+  }
 }
 
 // Some bytes stand for one value of a type at most.

@@ -26,6 +26,8 @@ pub fn Block.first_unset(self, start: Size, end: Size) -> Range? {
 }
 
 pub fn Block.unset_ranges(self) -> List<Range> {
+  claim @region.lists_unset(@start, @size, result)
+
   var ranges = List<Range>()
   @region.list_unset(@start, @size, edit ranges)
   ranges

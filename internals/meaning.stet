@@ -58,6 +58,12 @@ pub spec fn number_or_zero(byte: Byte?) -> Int {
   if byte is some(:number(number)) { number } else { 0 }
 }
 
+// Whether `ranges` are the runs of unset bytes among the `size` at `start`.
+pub spec fn Region.lists_unset(self, start: Int, size: Int, ranges: [Range]) -> Bool {
+  are_runs(ranges, size)
+    and every i in 0..size { is_in_ranges(ranges, i) == (@content(start + i) == :unset) }
+}
+
 // The rest take a region's fields, so that they can describe one that's partway through a change.
 
 spec fn content_in(bytes: [u8], is_number: [u8], loose: Pieces, at: Int) -> Byte? {

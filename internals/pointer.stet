@@ -43,3 +43,17 @@ Byte is Shown {
 }
 
 pub data Range { offset: Size, size: Size }
+
+// Whether a byte is in one of the ranges.
+pub spec fn is_in_ranges(ranges: [Range], at: Int) -> Bool {
+  any range in ranges { range.offset <= at < range.offset + range.size }
+}
+
+// Whether ranges are in order and before `end`, and none is empty or touches another.
+pub spec fn are_runs(ranges: [Range], end: Int) -> Bool {
+  every i, range in ranges {
+    range.size > 0
+      and range.offset + range.size <= end
+      and every j in 0..i { ranges[j].offset + ranges[j].size < range.offset }
+  }
+}

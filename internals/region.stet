@@ -16,7 +16,7 @@ import ./bits { line_size, low_bits, lowest_bit }
 import ./moves { move_across, move_within }
 import ./packed { cut_to, is_packed, is_whole, pack, packed_byte, piece_count, pointer_in }
 import ./pieces { Pieces, SavedShare, saved_holder }
-import ./pointer { Byte, Piece, Pointer, Range }
+import ./pointer { Byte, Piece, Pointer, Range, are_runs, is_in_ranges }
 import ./scalar { byte_in_order, low_bytes, store_bits }
 import ./target { ByteOrder }
 

@@ -70,10 +70,16 @@ pub simd fn Region.count_marks(self, start: Size, size: Size) -> (Size, Size) {
 // Adds the runs of unset bytes to `ranges`, in order.
 pub fn Region.list_unset(self, start: Size, size: Size, edit ranges: List<Range>) {
   require start % cell_size == 0, start + size <= @size
+  proved require ranges.is_empty()
+  claim @lists_unset(start, size, ranges)
 
   end = (start + size).ceil_div(cell_size)
   var last_end = -1, cell = start / cell_size
   while cell < end {
+    invariant start <= cell * cell_size and last_end == end_of(ranges)
+    invariant @lists_unset(start, min(cell * cell_size - start, size), ranges)
+    decreases end - cell
+
     offset = cell * cell_size - start
     if @is_number[cell] == 0xff {
       cell = @skip_plain(cell, end)
@@ -169,10 +175,14 @@ pub inline fn Region.walk_tidy(
   visit: fn(Size, Pointer),
 ) {
   require start % cell_size == 0, start + bytes.size <= @size
+  proved require ranges.is_empty()
 
   (first, end) = (start / cell_size, (start + bytes.size).ceil_div(cell_size))
   var last_end = -1, cell = first
   while cell < end {
+    invariant start <= cell * cell_size and last_end == end_of(ranges)
+    invariant are_runs(ranges, min(cell * cell_size - start, bytes.size))
+
     numbers = @is_number[cell]
     if numbers == 0xff {
       cell = @skip_plain(cell, end)
@@ -198,19 +208,57 @@ pub inline fn Region.walk_tidy(
 
 // Adds the runs of `bits`, whose lowest stands for `offset`. `last_end` is where `ranges` ends.
 inline fn add_runs(edit ranges: List<Range>, edit last_end: Int, offset: Size, bits: u8) {
+  proved require are_runs(ranges, offset) and last_end == end_of(ranges)
+  proved require offset + 8 <= 1 << 56
+  claim are_runs(ranges, offset + 8) and last_end == end_of(ranges)
+  claim last_end <= offset or has_bit(bits, last_end - 1 - offset)
+  claim every i: Int {
+    is_in_ranges(ranges, i) == (is_in_ranges(old ranges, i) or has_bit(bits, i - offset))
+  }
+
   var rest = u64(bits)
   while rest != 0 {
-    first = rest.trailing_zeros()
-    carried = rest + (u64(1) << first)
-    add_run(edit ranges, edit last_end, offset + first, carried.trailing_zeros() - first)
-    rest &= carried
+    invariant rest < 256 and are_runs(ranges, offset + 8) and last_end == end_of(ranges)
+    invariant last_end <= offset or has_bit(bits, last_end - 1 - offset)
+    invariant every k in 0..8 {
+      if has_bit(rest, k) { last_end <= offset + k and has_bit(bits, k) }
+    }
+
+    invariant every i: Int {
+      (is_in_ranges(ranges, i) or has_bit(rest, i - offset))
+        == (is_in_ranges(old ranges, i) or has_bit(bits, i - offset))
+    }
+
+    decreases rest
+
+    (first, end) = take_run(edit rest)
+    add_run(edit ranges, edit last_end, offset + first, end - first)
   }
 }
 
+// Clears the lowest run of ones, and returns where it began and ended.
+inline fn take_run(edit bits: u64) -> (Int, Int) {
+  require 0 < bits < 256
+  claim 0 <= result.0 < result.1 <= 8 and bits < old bits
+  claim every k in 0..64 { has_bit(bits, k) == (k >= result.1 and has_bit(old bits, k)) }
+  claim every k in 0..8 { k >= result.1 or has_bit(old bits, k) == (k >= result.0) }
+
+  first = bits.trailing_zeros()
+  carried = bits + (u64(1) << first)
+  bits &= carried
+  (first, carried.trailing_zeros())
+}
+
 inline fn add_run(edit ranges: List<Range>, edit last_end: Int, offset: Size, size: Size) {
+  proved require are_runs(ranges, offset) and last_end == end_of(ranges)
+  proved require 0 < size and offset + size <= 1 << 56
+  claim are_runs(ranges, offset + size) and last_end == end_of(ranges) and last_end == offset + size
+  claim every i: Int {
+    is_in_ranges(ranges, i) == (is_in_ranges(old ranges, i) or offset <= i < offset + size)
+  }
+
   if offset == last_end {
-    edit last = ranges.last() else panic("a run ended there")
-    last.size = Size.of(last.size + size) else panic("a run is inside its block")
+    ranges[ranges.size - 1].size += size
   } else {
     ranges.push(Range { offset, size })
   }
@@ -218,30 +266,69 @@ inline fn add_run(edit ranges: List<Range>, edit last_end: Int, offset: Size, si
   last_end = offset + size
 }
 
+spec fn end_of(ranges: [Range]) -> Int {
+  if ranges.last() is some(last) { last.offset + last.size } else { -1 }
+}
+
 // A long run of unset bytes is passed this many at a time.
 const blank_size = 256
 
 // Whether `blank_size` unset bytes begin at a cell, and are all before `end`.
 inline fn Region.begins_blank(self, cell: Size, end: Size) -> Bool {
+  require end <= @size
+  claim if result { cell * cell_size + blank_size <= end }
+  claim if result {
+    every i in cell * cell_size..cell * cell_size + blank_size {
+      @is_plain(i) and @content(i) == :unset and @bytes[i] == 0
+    }
+  }
+
   at = cell * cell_size
   if at + blank_size > end or @is_number.load_le64(cell) != 0 { return false }
+  proof plain_bytes(self)
   is_zero(@is_number[cell..cell + blank_size / cell_size]) and is_zero(@bytes[at..at + blank_size])
 }
 
 inline fn is_zero(bytes: [u8]) -> Bool {
+  claim if result {
+    every i in 0..bytes.size / 8 * 8 { bytes[i] == 0 }
+  }
+
   var all = u64(0)
-  for word in 0..bytes.size / 8 { all |= bytes.load_le64(8 * word) }
+  for word in 0..bytes.size / 8 {
+    invariant if all == 0 {
+      every i in 0..8 * word { bytes[i] == 0 }
+    }
+
+    proof loaded_word_has_bytes(bytes, 8 * word)
+    all |= bytes.load_le64(8 * word)
+  }
+
   all == 0
 }
 
 // Moves on from a cell that's all numbers, past any long run of others like it.
 inline fn Region.skip_plain(self, cell: Size, end: Size) -> Size {
+  require cell < end <= @is_number.size
+  proved require @is_number[cell] == 0xff
+  claim cell < result <= end
+  claim every i in cell * cell_size..result * cell_size {
+    @is_plain(i) and @content(i) == :number(@bytes[i])
+  }
+
   is_long = cell + 8 <= end and @is_number.load_le64(cell) == u64.max_value()
-  if is_long { next_gap(@is_number, cell + 8, end) } else { cell + 1 }
+  proof if is_long { loaded_word_has_bytes(@is_number, cell) }
+  next = if is_long { next_gap(@is_number, cell + 8, end) } else { cell + 1 }
+  prove every full in cell..next { @is_number[full] == 0xff }
+  proof plain_bytes(self)
+  next
 }
 
 // Which bytes of a cell are before `end`.
 inline fn bits_before(cell: Size, end: Size) -> u8 {
+  require cell * cell_size <= end
+  claim every k in 0..8 { has_bit(result, k) == (cell * cell_size + k < end) }
+
   low_masks[min(end - cell * cell_size, cell_size)]
 }
 

@@ -196,6 +196,19 @@ proof fn numbers_are_marked(region: Region) {
   prove every i: Int { is_sound_at(region.bytes, region.is_number, region.loose, i) }
 }
 
+// A number is never in a packed cell or the table, and nor is a zero in a cell that ends with one.
+proof fn plain_bytes(region: Region) {
+  claim every i in 0..region.bytes.size {
+    if is_marked(region.is_number, i) {
+      region.is_plain(i) and region.content(i) == :number(region.bytes[i])
+    } else if region.bytes[i] == 0 and region.bytes[i / cell_size * cell_size + 7] == 0 {
+      region.is_plain(i) and region.content(i) == :unset
+    }
+  } by {
+    cell_contents(region, i / cell_size)
+  }
+}
+
 // Cells of zeros were added at the end.
 proof fn grew(before: Region, bytes: [u8], is_number: [u8]) {
   require bytes.size == is_number.size * cell_size, before.bytes.size <= bytes.size
