@@ -8,14 +8,14 @@ pub module
 must only panic explicitly
 
 import ./internals/block { Block }
-import ./internals/blocks { Blocks, Spot, is_inside_region, wrote }
+import ./internals/blocks { Blocks, Spot, strays_are_seen, wrote }
 import ./internals/fault
 import ./internals/image as exports { image_of }
 import ./internals/layout as layouts
 import ./internals/place as places
-import ./internals/pointer as pointers { are_runs, is_in_ranges }
+import ./internals/pointer as pointers { are_in_order, are_runs, is_in_ranges, is_relocated }
 import ./internals/reach { reach_from }
-import ./internals/region { is_piece }
+import ./internals/region { is_piece, number_or_zero }
 import ./internals/scalar as scalars {
   byte_in_order, bytes_decide_the_number, in_order, load_bits, low_bytes_are_kept,
 }
@@ -37,7 +37,7 @@ pub type Pointer = pointers.Pointer
 pub type PointerSize = targets.PointerSize
 pub type Problem = fault.Problem
 pub type Range = pointers.Range
-pub type Relocation = exports.Relocation
+pub type Relocation = pointers.Relocation
 pub type Scalar = scalars.Scalar
 pub type Shape = layouts.Shape
 pub type Target = targets.Target
@@ -338,15 +338,18 @@ pub fn Memory.unset_ranges(self, block: BlockId) -> List<Range> fails Fault {
 // Returns a block's bytes, and the pointers to fill in. It fails if the block has a piece that
 // isn't part of a whole pointer, or a pointer to a block that has been freed.
 pub fn Memory.export_block(self, block: BlockId) -> Image fails Fault {
+  claim succeeds == @can_export(block)
+  claim if succeeds { @has_image(block, result) }
+
   // Each relocation is a whole pointer to a live block, and no piece is left out.
-  tested claim if succeeds {
+  claim if succeeds {
     every relocation in result.relocations {
       @spells(Pointer { block, offset: relocation.offset }, relocation.pointer)
         and @size_of(relocation.pointer.block) is not none
     }
   }
 
-  tested claim if succeeds {
+  claim if succeeds {
     every i: Int {
       @content(Pointer { block }, i) is not some(:piece(_))
         or any relocation in result.relocations {
@@ -356,8 +359,9 @@ pub fn Memory.export_block(self, block: BlockId) -> Image fails Fault {
   }
 
   start = Pointer { block }
-  image = image_of(block, @block(block), @blocks.alignment(block), @target.pointer_size)
+  image = @image(block)
   for relocation in image.relocations {
+    prove @blocks.pointee(block, relocation.offset) == relocation.pointer.block
     if @size_of(relocation.pointer.block) is none {
       problem = Problem.dangling_pointer(relocation.offset, relocation.pointer)
       fail Fault { at: start, size: image.bytes.size, problem }
@@ -383,7 +387,7 @@ pub fn Memory.export_reachable(self, root: BlockId) -> List<Image> fails Fault {
     (start, edit part) => for index, edit image in part {
       @blocks.prefetch(reach.found, start + index)
       block = reach.found[start + index]
-      image = image_of(block, @block(block), @blocks.alignment(block), @target.pointer_size)
+      image = @image(block)
     },
   )
 
@@ -392,6 +396,16 @@ pub fn Memory.export_reachable(self, root: BlockId) -> List<Image> fails Fault {
 
 // An export of fewer blocks than this stays on the caller's thread.
 const images_per_part = 2048
+
+// A block's image, whether or not its pointers are to live blocks.
+inline fn Memory.image(self, id: BlockId) -> Image fails Fault {
+  claim succeeds == @blocks.has_whole_pointers(id, @target.pointer_size)
+  claim if succeeds { @has_image(id, result) }
+
+  block = @block(id)
+  proof strays_are_seen(@blocks, id, block, @target.pointer_size)
+  image_of(id, block, @blocks.alignment(id), @target.pointer_size)
+}
 
 inline fn Memory.scalar_of(self, place: Place) -> Scalar fails Fault {
   size = place.layout.size
@@ -485,6 +499,28 @@ pub spec fn Memory.lists_unset(self, block: BlockId, ranges: [Range]) -> Bool {
   @size_of(block) is some(size) and are_runs(ranges, size) and every i in 0..size {
     is_in_ranges(ranges, i) == (@content(Pointer { block }, i) == :unset)
   }
+}
+
+// Whether a block is live, and each of its pieces is part of a whole pointer to a live block.
+pub spec fn Memory.can_export(self, block: BlockId) -> Bool {
+  @blocks.can_export(block, @target.pointer_size)
+}
+
+// Whether an image has a block's numbers, pointers and unset bytes, and nothing else.
+pub spec fn Memory.has_image(self, block: BlockId, image: Image) -> Bool {
+  (start, width) = (Pointer { block }, @target.pointer_size)
+  image.block == block
+    and @size_of(block) == image.bytes.size
+    and @blocks.alignment_of(block) == image.alignment
+    and (every i, byte in image.bytes { byte == number_or_zero(@content(start, i)) })
+    and @lists_unset(block, image.unset)
+    and are_in_order(image.relocations, width, image.bytes.size)
+    and (every relocation in image.relocations {
+      @spells(Pointer { block, offset: relocation.offset }, relocation.pointer)
+    })
+    and every i in 0..image.bytes.size {
+      @content(start, i) is not some(:piece(_)) or is_relocated(image.relocations, width, i)
+    }
 }
 
 // Some bytes stand for one value of a type at most.

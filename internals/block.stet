@@ -9,6 +9,11 @@ import ./region { Region }
 pub data Block { region: read Region, start: Size, size: Size }
   where start % cell_size == 0 and start + size <= region.size
 
+// Whether the block has a piece that isn't part of a whole pointer.
+pub spec fn Block.has_stray(self, width: Int) -> Bool {
+  any i in 0..@size { @region.is_stray(@start, @size, width, i) }
+}
+
 // The first piece in start..end, with its offset.
 pub fn Block.first_piece(self, start: Size, end: Size) -> (Size, Piece)? {
   require start <= end <= @size

@@ -95,9 +95,7 @@ pub inline fn Blocks.locate(self, at: Pointer, size: Size) -> Spot? {
 pub inline fn Blocks.view(self, id: BlockId) -> Block? {
   proved require @is_sound()
   claim result?.size == @live_extent(id)?.size
-  claim if result is some(block) {
-    every i in 0..block.size { block.region.content(block.start + i) == @content(id, i) }
-  }
+  claim if result is some(block) { @has_view(id, block) }
 
   proof is_inside_region(self, id)
   Extent { region: index, start, size } = try @extent(id)

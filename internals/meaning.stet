@@ -64,6 +64,54 @@ pub spec fn Region.lists_unset(self, start: Int, size: Int, ranges: [Range]) -> 
     and every i in 0..size { is_in_ranges(ranges, i) == (@content(start + i) == :unset) }
 }
 
+// Whether `relocations` are whole pointers, and have all the pieces among the `size` bytes at
+// `start`.
+pub spec fn Region.lists_pointers(
+  self,
+  start: Int,
+  size: Int,
+  width: Int,
+  relocations: [Relocation],
+) -> Bool {
+  are_in_order(relocations, width, size)
+    and (every relocation in relocations {
+      @spells(start + relocation.offset, width, relocation.pointer)
+    })
+    and every i in 0..size {
+      @content(start + i) is not some(:piece(_)) or is_relocated(relocations, width, i)
+    }
+}
+
+// Whether `bytes` are the numbers at `start`, with a zero for any other byte.
+pub spec fn Region.exports_as(self, start: Int, bytes: [u8]) -> Bool {
+  every i, byte in bytes { byte == number_or_zero(@content(start + i)) }
+}
+
+// Whether the byte at `offset` is a piece, but not of a whole pointer in the `size` bytes at
+// `start`.
+pub spec fn Region.is_stray(self, start: Int, size: Int, width: Int, offset: Int) -> Bool {
+  some(:piece(piece)) = @content(start + offset) else return false
+  first = offset - piece.index
+  not (piece.index < width
+    and 0 <= first <= size - width
+    and @spells(start + first, width, piece.pointer))
+}
+
+// Whether an offset is 0, or comes just after a pointer's last piece.
+pub spec fn Region.follows_pointer(self, start: Int, width: Int, offset: Int) -> Bool {
+  offset == 0 or (@content(start + offset - 1) is some(:piece(piece)) and piece.index == width - 1)
+}
+
+// Whether the only pieces in start..end are packed pointers, which are whole and `width` long.
+pub spec fn Region.is_tidy(self, start: Int, end: Int, width: Int) -> Bool {
+  every i in start..end {
+    @loose.holder(i) is none
+      and if is_in_packed(@bytes, @is_number, i) {
+        width == cell_size and is_whole(word_in(@bytes, i / cell_size))
+      }
+  }
+}
+
 // The rest take a region's fields, so that they can describe one that's partway through a change.
 
 spec fn content_in(bytes: [u8], is_number: [u8], loose: Pieces, at: Int) -> Byte? {

@@ -44,6 +44,12 @@ Byte is Shown {
 
 pub data Range { offset: Size, size: Size }
 
+// The bytes at `offset` have to be filled in with the address of `pointer.block`, plus
+// `pointer.offset`.
+pub data Relocation { offset: Size, pointer: Pointer }
+
+// The claims are written in terms of these definitions, which are never compiled.
+
 // Whether a byte is in one of the ranges.
 pub spec fn is_in_ranges(ranges: [Range], at: Int) -> Bool {
   any range in ranges { range.offset <= at < range.offset + range.size }
@@ -55,5 +61,18 @@ pub spec fn are_runs(ranges: [Range], end: Int) -> Bool {
     range.size > 0
       and range.offset + range.size <= end
       and every j in 0..i { ranges[j].offset + ranges[j].size < range.offset }
+  }
+}
+
+// Whether a byte is in one of the relocations, each of which is `width` long.
+pub spec fn is_relocated(relocations: [Relocation], width: Int, at: Int) -> Bool {
+  any relocation in relocations { relocation.offset <= at < relocation.offset + width }
+}
+
+// Whether relocations are in order and before `end`, and don't overlap.
+pub spec fn are_in_order(relocations: [Relocation], width: Int, end: Int) -> Bool {
+  every i, relocation in relocations {
+    relocation.offset + width <= end
+      and every j in 0..i { relocations[j].offset + width <= relocation.offset }
   }
 }

@@ -20,15 +20,18 @@ pub fn reach_from(blocks: Blocks, root: BlockId, width: PointerSize) -> Reach {
       else return Reach { found, is_sound: false }
     done += 1
     if region.is_short_and_plain(start, size) { continue }
-    stray = region.each_pointer(start, size, width, (_, pointer) => {
+    var at: Size = 0
+    while region.next_pointer(start, size, width, at) is some((offset, whole)) {
+      invariant at <= size and region.follows_pointer(start, width, at)
+
+      pointer = whole else return Reach { found, is_sound: false }
+      at = offset + width
       match seen.add(pointer.block) {
         some(true) => found.push(pointer.block)
         some(false) => {}
         none => is_sound = false
       }
-    })
-
-    if stray is not none { is_sound = false }
+    }
   }
 
   Reach { found, is_sound }

@@ -16,9 +16,11 @@ import ./bits { line_size, low_bits, lowest_bit }
 import ./moves { move_across, move_within }
 import ./packed { cut_to, is_packed, is_whole, pack, packed_byte, piece_count, pointer_in }
 import ./pieces { Pieces, SavedShare, saved_holder }
-import ./pointer { Byte, Piece, Pointer, Range, are_runs, is_in_ranges }
+import ./pointer {
+  Byte, Piece, Pointer, Range, Relocation, are_in_order, are_runs, is_in_ranges, is_relocated,
+}
 import ./scalar { byte_in_order, low_bytes, store_bits }
-import ./target { ByteOrder }
+import ./target { ByteOrder, PointerSize }
 
 // `is_number` has a bit for each byte. Outside a packed cell, `bytes` has 0 for an unset byte, and
 // a loose piece's index plus 1. So fresh memory is unset, and no such cell looks packed.

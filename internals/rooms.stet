@@ -30,6 +30,28 @@ pub spec fn Blocks.spells(self, at: Pointer, width: Int, pointer: Pointer) -> Bo
   every i in 0..width { is_piece(@content(at.block, at.offset + i), pointer, i) }
 }
 
+// Whether a block is live, and each of its pieces is part of a whole pointer.
+pub spec fn Blocks.has_whole_pointers(self, id: BlockId, width: Int) -> Bool {
+  @live_extent(id) is some(extent) and every i in 0..extent.size {
+    if @content(id, i) is some(:piece(piece)) {
+      piece.index < width
+        and @spells(Pointer { block: id, offset: i - piece.index }, width, piece.pointer)
+    }
+  }
+}
+
+// The block that a byte points to, if it's a piece.
+pub spec fn Blocks.pointee(self, id: BlockId, offset: Int) -> BlockId? {
+  if @content(id, offset) is some(:piece(piece)) { piece.pointer.block } else { none }
+}
+
+// Whether a block has only whole pointers, and they're all to live blocks.
+pub spec fn Blocks.can_export(self, id: BlockId, width: Int) -> Bool {
+  @has_whole_pointers(id, width) and every i: Int {
+    if @pointee(id, i) is some(other) { @live_extent(other) is not none }
+  }
+}
+
 // Whether the `size` bytes at `at` are the ones at a spot, and are inside its region.
 pub spec fn Blocks.has_spot(self, spot: Spot, at: Pointer, size: Int) -> Bool {
   @live_extent(at.block) is some(extent)

@@ -3,8 +3,64 @@
 
 part of region
 
+// The offset of the first piece from `done` on, with the whole pointer that it begins, if it does.
+pub inline fn Region.next_pointer(
+  self,
+  start: Size,
+  size: Size,
+  width: PointerSize,
+  done: Size,
+) -> (Size, Pointer?)? {
+  require start % cell_size == 0, start + size <= @size, done <= size
+  proved require @ends_unset(start + size) and @follows_pointer(start, width, done)
+  claim every i in done..(result?.0 else size) { @content(start + i) is not some(:piece(_)) }
+  claim if result is some((offset, whole)) {
+    done <= offset < size
+      and if whole is some(pointer) {
+        offset + width <= size and @spells(start + offset, width, pointer)
+      } else {
+        @is_stray(start, size, width, offset)
+      }
+  }
+
+  (from, end) = (start + done, (start + size).ceil_div(cell_size))
+  var cell = from / cell_size
+  while cell < end {
+    invariant from / cell_size <= cell <= end
+    invariant every i in from..cell * cell_size { @content(i) is not some(:piece(_)) }
+    decreases end - cell
+
+    if @is_number[cell] == 0xff {
+      cell = @skip_plain(cell, end)
+      continue
+    }
+
+    first = cell * cell_size
+    if width == cell_size and first >= from and @quick_pointer(cell) is some(pointer) {
+      prove @content(first + 7) != :unset and @content(first) != :unset
+      return (first - start, pointer)
+    }
+
+    pieces = @piece_bits(cell) & ~low_masks[max(from - first, 0)]
+    prove every i in first..first + 8 {
+      has_bit(pieces, i - first) == (i >= from and @content(i) is some(:piece(_)))
+    }
+
+    if pieces != 0 {
+      at = first + lowest_bit(pieces)
+      prove @content(at) is some(:piece(_)) and from <= at < start + size
+      prove at == from or @content(at - 1) is not some(:piece(_))
+      return (at - start, if at + width <= start + size { @pointer(at, width) } else { none })
+    }
+
+    cell += 1
+  }
+
+  none
+}
+
 // Calls `visit` for each cell that has anything but numbers.
-inline fn Region.each_gap<E>(self, start: Size, size: Size, visit: fn(Size) fails E) fails E {
+inline fn Region.each_gap(self, start: Size, size: Size, visit: fn(Size)) {
   end = (start + size).ceil_div(cell_size)
   var cell = start / cell_size
   while cell < end {
@@ -16,41 +72,6 @@ inline fn Region.each_gap<E>(self, start: Size, size: Size, visit: fn(Size) fail
     }
   }
 }
-
-// Calls `visit` with the offset of each whole pointer, in order. It stops at the first piece that
-// isn't part of one, and returns its offset.
-pub inline fn Region.each_pointer(
-  self,
-  start: Size,
-  size: Size,
-  width: Size,
-  visit: fn(Size, Pointer),
-) -> Size? {
-  require start % cell_size == 0, start + size <= @size
-
-  var done = start
-  @each_gap(start, size, cell => {
-    if width == cell_size and @quick_pointer(cell) is some(pointer) {
-      visit(cell * cell_size - start, pointer)
-    } else {
-      var pieces = @piece_bits(cell)
-      while pieces != 0 {
-        at = cell * cell_size + pieces.trailing_zeros()
-        pieces &= pieces - 1
-        if at < done { continue }
-        whole = if at + width <= start + size { @pointer(at, width) } else { none }
-        visit(at - start, whole else fail Stray { offset: at - start })
-        done = at + width
-      }
-    }
-  }) catch stray {
-    return stray.offset
-  }
-
-  none
-}
-
-type Stray { offset: Size }
 
 // How many bytes are pieces, and how many runs of unset bytes there are.
 pub simd fn Region.count_marks(self, start: Size, size: Size) -> (Size, Size) {
@@ -102,6 +123,7 @@ pub fn Region.list_unset(self, start: Size, size: Size, edit ranges: List<Range>
 pub inline fn Region.stored_bytes(self, start: Size, size: Size) -> List<u8> {
   require start + size <= @bytes.size
   claim result.size == size
+  claim @is_stored_as(start, result)
 
   copy @bytes[start..start + size]
 }
@@ -109,34 +131,98 @@ pub inline fn Region.stored_bytes(self, start: Size, size: Size) -> List<u8> {
 // All the bytes, with a zero for each piece.
 pub fn Region.without_pieces(self, start: Size, size: Size) -> List<u8> {
   require start % cell_size == 0, start + size <= @size
+  claim result.size == size and @exports_as(start, result)
 
   var bytes = @stored_bytes(start, size.round_up(cell_size))
-  @each_gap(start, size, cell => {
-    bytes.store_le64(cell * cell_size - start, @word(cell) & byte_masks[@is_number[cell]])
-  })
+  end = (start + size).ceil_div(cell_size)
+  var cell = start / cell_size
+  while cell < end {
+    invariant start / cell_size <= cell <= end
+    invariant @exports_until(start, bytes, cell * cell_size - start)
+    decreases end - cell
+
+    if @is_number[cell] == 0xff {
+      cell = @skip_plain(cell, end)
+    } else {
+      proof cell_contents(self, cell)
+      set_word(edit bytes, cell - start / cell_size, only_bytes(@word(cell), @is_number[cell]))
+      cell += 1
+    }
+  }
 
   bytes.truncate(size)
   bytes
 }
 
+inline fn only_bytes(word: u64, wanted: u8) -> u64 {
+  claim every k in 0..8 {
+    byte_of(result, k) == if has_bit(wanted, k) { byte_of(word, k) } else { 0 }
+  }
+
+  word & byte_mask(wanted)
+}
+
+pub spec fn Region.is_stored_as(self, start: Int, bytes: [u8]) -> Bool {
+  @exports_until(start, bytes, 0)
+}
+
+// Whether the first `done` of `bytes` are ready for an export, and the rest are as they're stored.
+spec fn Region.exports_until(self, start: Int, bytes: [u8], done: Int) -> Bool {
+  0 <= start and start + bytes.size <= @bytes.size and every i, byte in bytes {
+    byte == if i < done { number_or_zero(@content(start + i)) } else { Int(@bytes[start + i]) }
+  }
+}
+
 // Whether a block of up to 64 bytes is all numbers. It may say no for one at the region's end.
 pub inline fn Region.is_short_and_plain(self, start: Size, size: Size) -> Bool {
-  size <= 64
-    and @is_number.le64(start / cell_size) is some(numbers)
-    and ~numbers & low_bits(size) == 0
+  require start % cell_size == 0, start + size <= @size
+  claim if result { @has_only_numbers(start, size) }
+
+  if size > 64 { return false }
+  numbers = @is_number.le64(start / cell_size) else return false
+  proof {
+    plain_bytes(self)
+    loaded_word_has_bytes(@is_number, start / cell_size)
+  }
+
+  prove every i in start..start + 64 { is_marked(@is_number, i) == has_bit(numbers, i - start) }
+  has_low_bits(numbers, size)
+}
+
+inline fn has_low_bits(bits: u64, count: Size) -> Bool {
+  require count <= 64
+  claim if result {
+    every k in 0..count { has_bit(bits, k) }
+  }
+
+  ~bits & low_bits(count) == 0
+}
+
+pub spec fn Region.has_only_numbers(self, start: Int, size: Int) -> Bool {
+  0 <= start
+    and start + size <= @bytes.size
+    and every i in start..start + size { @content(i) == :number(@bytes[i]) }
 }
 
 // A block is *tidy* if its only pieces are whole packed pointers, as is usual on a 64-bit target.
 // These two do the work of the four walks above for such a block, in two.
 
 // How many pointers and runs of unset bytes a block has, or none if it isn't tidy.
-pub inline fn Region.count_tidy(self, start: Size, size: Size) -> (Size, Size)? {
+pub inline fn Region.count_tidy(self, start: Size, size: Size, width: Size) -> (Size, Size)? {
   require start % cell_size == 0, start + size <= @size
+  proved require @ends_unset(start + size)
+  claim if result is not none { @is_tidy(start, (start + size).round_up(cell_size), width) }
 
   if @loose.present.may_reach(start) and @has_loose(start, size) { return none }
   (first, end) = (start / cell_size, (start + size).ceil_div(cell_size))
+  proof if size > 0 { cell_contents(self, end - 1) }
+  prove every i in start..end * cell_size { @loose.holder(i) is none }
   var pointers = 0, runs = 0, carried = 0, cell = first
   while cell < end {
+    invariant first <= cell <= end and @is_tidy(start, cell * cell_size, width)
+    decreases end - cell
+
+    proof cell_contents(self, cell)
     numbers = @is_number[cell]
     if numbers == 0xff {
       (cell, carried) = (@skip_plain(cell, end), 0)
@@ -144,7 +230,7 @@ pub inline fn Region.count_tidy(self, start: Size, size: Size) -> (Size, Size)? 
     }
 
     if numbers == 0 and @word(cell) != 0 {
-      if not is_whole(@word(cell)) { return none }
+      if width != cell_size or not is_whole(@word(cell)) { return none }
       (pointers, carried) = (pointers + 1, 0)
     } else if numbers == 0 and @begins_blank(cell, start + size) {
       (runs, carried) = (runs + 1 - carried, 1)
@@ -165,23 +251,34 @@ pub inline fn Region.count_tidy(self, start: Size, size: Size) -> (Size, Size)? 
 // For the bits of a cell, how many runs of ones they have.
 const run_counts: List<u8> = List.filled_by(256, bits => u8((bits & ~(bits << 1)).count_ones()))
 
-// Zeroes each pointer of a tidy block in `bytes`, which is a copy of the block, and passes it to
-// `visit` with its offset. The unset bytes are added to `ranges`.
+// Zeroes each pointer of a tidy block in `bytes`, which is a copy of the block, and adds it to
+// `relocations`. The unset bytes are added to `ranges`.
 pub inline fn Region.walk_tidy(
   self,
   start: Size,
+  width: ProofOnly<Int>,
   edit bytes: [u8],
+  edit relocations: List<Relocation>,
   edit ranges: List<Range>,
-  visit: fn(Size, Pointer),
 ) {
   require start % cell_size == 0, start + bytes.size <= @size
-  proved require ranges.is_empty()
+  proved require @is_tidy(start, (start + bytes.size).round_up(cell_size), width)
+    and @ends_unset(start + bytes.size)
+  proved require @is_stored_as(start, bytes) and relocations.is_empty() and ranges.is_empty()
+  claim @exports_as(start, bytes)
+  claim @lists_pointers(start, bytes.size, width, relocations)
+  claim @lists_unset(start, bytes.size, ranges)
 
   (first, end) = (start / cell_size, (start + bytes.size).ceil_div(cell_size))
   var last_end = -1, cell = first
   while cell < end {
-    invariant start <= cell * cell_size and last_end == end_of(ranges)
-    invariant are_runs(ranges, min(cell * cell_size - start, bytes.size))
+    spec done = min(cell * cell_size - start, bytes.size)
+
+    invariant first <= cell <= end and last_end == end_of(ranges)
+    invariant @exports_until(start, bytes, done)
+    invariant @lists_pointers(start, done, width, relocations)
+    invariant @lists_unset(start, done, ranges)
+    decreases end - cell
 
     numbers = @is_number[cell]
     if numbers == 0xff {
@@ -190,10 +287,11 @@ pub inline fn Region.walk_tidy(
     }
 
     offset = (cell - first) * cell_size
+    proof tidy_cell(self, cell, width)
     if numbers == 0 and @word(cell) != 0 {
-      visit(offset, pointer_in(@word(cell)))
-      if offset + cell_size > bytes.size { panic("a whole pointer is inside its block") }
-      bytes.store_le64(offset, 0)
+      prove @content(cell * cell_size + 7) != :unset
+      relocations.push(Relocation { offset, pointer: pointer_in(@word(cell)) })
+      set_word(edit bytes, cell - first, 0)
     } else if numbers == 0 and @begins_blank(cell, start + bytes.size) {
       add_run(edit ranges, edit last_end, offset, blank_size)
       cell += blank_size / cell_size

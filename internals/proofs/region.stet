@@ -209,6 +209,32 @@ proof fn plain_bytes(region: Region) {
   }
 }
 
+// A tidy cell is a whole pointer, or else has only numbers and zeros that are unset.
+proof fn tidy_cell(region: Region, cell: Int, width: Int) {
+  spec start = cell * cell_size
+  spec word = word_in(region.bytes, cell)
+
+  require 0 <= cell < region.is_number.size, region.is_tidy(start, start + 8, width)
+
+  claim if region.is_number[cell] == 0 and word != 0 {
+    width == cell_size and region.spells(start, width, pointer_in(word))
+  } else {
+    every i in start..start + 8 {
+      if has_bit(region.is_number[cell], i - start) {
+        region.content(i) == :number(region.bytes[i])
+      } else {
+        region.content(i) == :unset and region.bytes[i] == 0
+      }
+    }
+  }
+
+  cell_contents(region, cell)
+  if region.is_number[cell] == 0 and not is_packed(word) {
+    prove every k in 0..8 { byte_of(word, k) == 0 } by { prove region.bytes[start + k] == 0 }
+    prove word == 0
+  }
+}
+
 // Cells of zeros were added at the end.
 proof fn grew(before: Region, bytes: [u8], is_number: [u8]) {
   require bytes.size == is_number.size * cell_size, before.bytes.size <= bytes.size
