@@ -14,7 +14,7 @@ import ./internals/image as exports { image_of }
 import ./internals/layout as layouts
 import ./internals/place as places
 import ./internals/pointer as pointers { are_in_order, are_runs, is_in_ranges, is_relocated }
-import ./internals/reach { reach_from }
+import ./internals/reach { are_reached, reach_from }
 import ./internals/region { is_piece, number_or_zero }
 import ./internals/scalar as scalars {
   byte_in_order, bytes_decide_the_number, in_order, load_bits, low_bytes_are_kept,
@@ -373,25 +373,81 @@ pub fn Memory.export_block(self, block: BlockId) -> Image fails Fault {
 
 // Exports a block and all that it leads to, once each, with the nearest first.
 pub fn Memory.export_reachable(self, root: BlockId) -> List<Image> fails Fault {
-  reach = reach_from(@blocks, root, @target.pointer_size)
-  if not reach.is_sound {
-    for block in reach.found { _ = @export_block(block) }
-    panic("one of the blocks can't be exported")
+  claim succeeds == every block: BlockId { not @leads_to(root, block) or @can_export(block) }
+  claim if succeeds {
+    result.first()?.block == root and every i, image in result {
+      @has_image(image.block, image)
+        and @leads_to(root, image.block)
+        and every j in 0..i { result[j].block != image.block }
+    }
   }
 
-  // The images are written in place, since `parallel.map` would hold the list twice to join it.
-  blank = Image { block: root, alignment: 1, bytes: [], relocations: [], unset: [] }
-  var images = List.filled(reach.found.size, blank)
-  images.parallel_chunks(
-    images_per_part,
-    (start, edit part) => for index, edit image in part {
-      @blocks.prefetch(reach.found, start + index)
-      block = reach.found[start + index]
-      image = @image(block)
-    },
-  )
+  // The linker is never left with a pointer to a block that it wasn't given, or that was freed.
+  claim if succeeds {
+    every image in result {
+      every relocation in image.relocations {
+        @size_of(relocation.pointer.block) is not none
+          and any other in result { other.block == relocation.pointer.block }
+      }
+    }
+  }
+
+  reach = reach_from(@blocks, root, @target.pointer_size)
+  if not reach.is_sound {
+    for done, block in reach.found {
+      invariant every k in 0..done { @can_export(reach.found[k]) }
+
+      _ = @export_block(block)
+    }
+
+    never
+  }
+
+  prove every block: BlockId { not @leads_to(root, block) or reach.found.has(block) } by {
+    unfold @blocks.leads_to(root, block)
+  }
+
+  images = @images(reach.found)
+  prove every i, image in images {
+    every relocation in image.relocations {
+      @blocks.pointee(reach.found[i], relocation.offset) == relocation.pointer.block
+    }
+  }
+
+  prove every block in reach.found {
+    any image in images { image.block == block }
+  }
 
   images
+}
+
+// The images are written in place, since `parallel.map` would hold the list twice to join it.
+fn Memory.images(self, blocks: [BlockId]) -> List<Image> {
+  proved require every block in blocks { @can_export(block) }
+  claim result.size == blocks.size and every i, block in blocks { @has_image(block, result[i]) }
+
+  blank = Image { block: BlockId(0), alignment: 1, bytes: [], relocations: [], unset: [] }
+  var images = List.filled(blocks.size, blank)
+  images.parallel_chunks(images_per_part, (start, edit part) => {
+    invariant every i in 0..min(start, blocks.size) { @has_image(blocks[i], images[i]) }
+
+    @fill_images(blocks, start, edit part)
+  })
+
+  images
+}
+
+inline fn Memory.fill_images(self, blocks: [BlockId], start: Size, edit part: [Image]) {
+  require start + part.size <= blocks.size
+  proved require every block in blocks { @can_export(block) }
+  claim every i, image in part { @has_image(blocks[start + i], image) }
+
+  for index in 0..part.size {
+    invariant every i in 0..index { @has_image(blocks[start + i], part[i]) }
+
+    @blocks.prefetch(blocks, start + index)
+    part[index] = @image(blocks[start + index]) catch _ { never }
+  }
 }
 
 // An export of fewer blocks than this stays on the caller's thread.
@@ -504,6 +560,11 @@ pub spec fn Memory.lists_unset(self, block: BlockId, ranges: [Range]) -> Bool {
 // Whether a block is live, and each of its pieces is part of a whole pointer to a live block.
 pub spec fn Memory.can_export(self, block: BlockId) -> Bool {
   @blocks.can_export(block, @target.pointer_size)
+}
+
+// Whether a block is `root`, or can be reached from it by following pointers.
+pub spec fn Memory.leads_to(self, root: BlockId, block: BlockId) -> Bool {
+  @blocks.leads_to(root, block)
 }
 
 // Whether an image has a block's numbers, pointers and unset bytes, and nothing else.

@@ -52,6 +52,27 @@ pub spec fn Blocks.can_export(self, id: BlockId, width: Int) -> Bool {
   }
 }
 
+// Whether all of a block's pointers are to blocks in `set`.
+pub spec fn Blocks.points_within(self, id: BlockId, set: [BlockId]) -> Bool {
+  every i: Int {
+    if @pointee(id, i) is some(other) { set.has(other) }
+  }
+}
+
+// Whether no pointer leads out of a set of blocks.
+pub spec fn Blocks.is_closed(self, set: [BlockId]) -> Bool {
+  every id in set { @points_within(id, set) }
+}
+
+// Whether `root` leads to a block, which is to say that every closed set with `root` has it too.
+pub spec fn Blocks.leads_to(self, root: BlockId, id: BlockId) -> Bool {
+  opaque
+
+  every set: List<BlockId> {
+    if set.has(root) and @is_closed(set) { set.has(id) }
+  }
+}
+
 // Whether the `size` bytes at `at` are the ones at a spot, and are inside its region.
 pub spec fn Blocks.has_spot(self, spot: Spot, at: Pointer, size: Int) -> Bool {
   @live_extent(at.block) is some(extent)

@@ -70,6 +70,20 @@ pub proof fn strays_are_seen(blocks: Blocks, id: BlockId, block: Block, width: I
   }
 }
 
+pub proof fn leads_to_itself(blocks: Blocks, root: BlockId) {
+  claim blocks.leads_to(root, root)
+
+  unfold blocks.leads_to(root, root)
+}
+
+pub proof fn leads_on(blocks: Blocks, root: BlockId, id: BlockId, offset: Int, next: BlockId) {
+  require blocks.leads_to(root, id), blocks.pointee(id, offset) == next
+  claim blocks.leads_to(root, next)
+
+  unfold blocks.leads_to(root, id)
+  unfold blocks.leads_to(root, next)
+}
+
 // Where a block's last cell ends.
 spec fn end_of(extent: Extent) -> Int { (extent.start + extent.size + 7) / cell_size * cell_size }
 
