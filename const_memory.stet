@@ -8,14 +8,14 @@ pub module
 must only panic explicitly
 
 import ./internals/block { Block }
-import ./internals/blocks { Blocks, Spot, strays_are_seen, wrote }
+import ./internals/blocks { Blocks, Spot, strays_are_seen, too_many_regions, wrote }
 import ./internals/fault
 import ./internals/image as exports { image_of }
 import ./internals/layout as layouts
 import ./internals/place as places
 import ./internals/pointer as pointers { are_in_order, are_runs, is_in_ranges, is_relocated }
 import ./internals/reach { are_reached, reach_from }
-import ./internals/region { is_piece, number_or_zero }
+import ./internals/region { has_content, is_piece, number_or_zero }
 import ./internals/scalar as scalars {
   byte_in_order, bytes_decide_the_number, in_order, load_bits, low_bytes_are_kept,
 }
@@ -63,6 +63,7 @@ pub fn Memory.new(target: Target = Target {}) -> Memory { Memory { target, block
 // Adds a block whose bytes are all unset, and returns a pointer to its start. An empty block can
 // stand for a function or an outside symbol. The alignment is only passed on to the block's export.
 pub fn Memory.allocate(edit self, size: Size, alignment: Alignment = 1) -> Pointer fails TooLarge {
+  claim never panics except [too_many_regions]
   claim succeeds == @target.can_span(size)
   claim if succeeds { @has_added(old self, result, size, alignment) }
 
@@ -72,6 +73,7 @@ pub fn Memory.allocate(edit self, size: Size, alignment: Alignment = 1) -> Point
 
 // Adds a block for one value of a type, such as a variable.
 pub inline fn Memory.declare(edit self, layout: Layout) -> Place fails TooLarge {
+  claim never panics except [too_many_regions]
   claim succeeds == @target.can_span(layout.size)
   claim if succeeds {
     identical(result.layout, layout)
@@ -83,6 +85,7 @@ pub inline fn Memory.declare(edit self, layout: Layout) -> Place fails TooLarge 
 
 // Pointers to a freed block can still be read and copied, but not followed.
 pub fn Memory.free(edit self, block: BlockId) fails Fault {
+  claim never panics
   claim succeeds == ((old self).size_of(block) is not none)
   claim @size_of(block) is none and @has_same_others(old self, block)
 
@@ -94,6 +97,7 @@ pub fn Memory.free(edit self, block: BlockId) fails Fault {
 pub fn Memory.size_of(self, block: BlockId) -> Size? { @blocks.extent(block)?.size }
 
 pub inline fn Memory.load(self, place: Place) -> Value fails Fault {
+  claim never panics except [made_for_another_target]
   claim if succeeds and result is not :pointer(_) { @has_numbers(place.at, place.layout.size) }
   claim if succeeds and result is :pointer(pointer) { @spells(place.at, pointer) }
   claim every value: Value {
@@ -106,6 +110,7 @@ pub inline fn Memory.load(self, place: Place) -> Value fails Fault {
 
 // Only the place's own bytes change, so the rest of a union keeps what it had.
 pub inline fn Memory.store(edit self, place: Place, value: Value) fails Fault {
+  claim never panics except [made_for_another_target]
   claim succeeds
     == (place.layout.shape is :scalar(scalar) and (old self).can_write(place.at, scalar, value))
   claim if succeeds {
@@ -119,6 +124,7 @@ pub inline fn Memory.store(edit self, place: Place, value: Value) fails Fault {
 
 // Copies a whole value with its padding. The places may overlap, but have to be the same size.
 pub inline fn Memory.assign(edit self, to: Place, from: Place) fails Fault {
+  claim never panics
   claim succeeds
     == (to.layout.size == from.layout.size
       and (old self).holds(from.at, to.layout.size)
@@ -139,6 +145,8 @@ pub inline fn Memory.assign(edit self, to: Place, from: Place) fails Fault {
 
 // Reads the bytes as the given type, whatever type wrote them. They don't have to be aligned.
 pub inline fn Memory.read(self, at: Pointer, scalar: Scalar) -> Value fails Fault {
+  claim never panics
+
   // A value comes from numbers alone, or from all the pieces of one pointer in order.
   claim if succeeds and result is not :pointer(_) { @has_numbers(at, scalar.size(@target)) }
   claim every pointer: Pointer {
@@ -201,6 +209,7 @@ fn Memory.read_anything(self, at: Pointer, scalar: Scalar) -> Value fails Fault 
 
 // An integer that's out of range is refused and not wrapped, since wrapping is the language's rule.
 pub inline fn Memory.write(edit self, at: Pointer, scalar: Scalar, value: Value) fails Fault {
+  claim never panics
   claim succeeds == (old self).can_write(at, scalar, value)
   claim if succeeds { @has_value(at, scalar, value) }
   claim if succeeds and value is :pointer(pointer) { @spells(at, pointer) }
@@ -244,6 +253,7 @@ fn Memory.write_anything(edit self, at: Pointer, scalar: Scalar, value: Value) f
 
 // Returns whatever the byte is, so that an evaluator can move it as C's `unsigned char` would.
 pub inline fn Memory.read_byte(self, at: Pointer) -> Byte fails Fault {
+  claim never panics
   claim succeeds == @holds(at, 1)
   claim if succeeds { @content(at, 0) == result }
 
@@ -252,6 +262,7 @@ pub inline fn Memory.read_byte(self, at: Pointer) -> Byte fails Fault {
 }
 
 pub inline fn Memory.write_byte(edit self, at: Pointer, byte: Byte) fails Fault {
+  claim never panics
   claim succeeds == ((old self).holds(at, 1) and @target.has_byte(byte))
   claim if succeeds { @content(at, 0) == byte }
   claim @is_same_outside(old self, at, 1)
@@ -261,6 +272,7 @@ pub inline fn Memory.write_byte(edit self, at: Pointer, byte: Byte) fails Fault 
 
 // Like memset. To mark bytes as unset again, pass `:unset`.
 pub fn Memory.fill(edit self, at: Pointer, size: Int, byte: Byte) fails Fault {
+  claim never panics
   claim succeeds == ((old self).holds(at, size) and @target.has_byte(byte))
   claim if succeeds {
     every i in 0..size { @content(at, i) == byte }
@@ -277,6 +289,7 @@ pub fn Memory.fill(edit self, at: Pointer, size: Int, byte: Byte) fails Fault {
 
 // Borrows bytes that all have to be numbers.
 pub fn Memory.read_bytes(self, at: Pointer, size: Int) -> [u8] fails Fault {
+  claim never panics
   claim succeeds == (@holds(at, size) and @has_numbers(at, size))
   claim if succeeds {
     result.size == size and every i, number in result { @content(at, i) == :number(number) }
@@ -287,6 +300,7 @@ pub fn Memory.read_bytes(self, at: Pointer, size: Int) -> [u8] fails Fault {
 }
 
 pub fn Memory.write_bytes(edit self, at: Pointer, bytes: [u8]) fails Fault {
+  claim never panics
   claim succeeds == (old self).holds(at, bytes.size)
   claim if succeeds {
     every i, number in bytes { @content(at, i) == :number(number) }
@@ -301,6 +315,7 @@ pub fn Memory.write_bytes(edit self, at: Pointer, bytes: [u8]) fails Fault {
 
 // Like memmove: the ranges may overlap. Unset bytes and pieces of pointers stay what they were.
 pub inline fn Memory.copy_bytes(edit self, to: Pointer, from: Pointer, size: Int) fails Fault {
+  claim never panics
   claim succeeds == ((old self).holds(from, size) and (old self).holds(to, size))
   claim if succeeds {
     every i in 0..size { @content(to, i) == (old self).content(from, i) }
@@ -329,6 +344,8 @@ fn Memory.copy_anything(edit self, to: Pointer, from: Pointer, size: Int) fails 
 
 // The runs of unset bytes in a block, in order.
 pub fn Memory.unset_ranges(self, block: BlockId) -> List<Range> fails Fault {
+  claim never panics
+  claim terminates
   claim succeeds == (@size_of(block) is not none)
   claim if succeeds { @lists_unset(block, result) }
 
@@ -338,6 +355,8 @@ pub fn Memory.unset_ranges(self, block: BlockId) -> List<Range> fails Fault {
 // Returns a block's bytes, and the pointers to fill in. It fails if the block has a piece that
 // isn't part of a whole pointer, or a pointer to a block that has been freed.
 pub fn Memory.export_block(self, block: BlockId) -> Image fails Fault {
+  claim never panics
+  claim terminates
   claim succeeds == @can_export(block)
   claim if succeeds { @has_image(block, result) }
 
@@ -373,6 +392,8 @@ pub fn Memory.export_block(self, block: BlockId) -> Image fails Fault {
 
 // Exports a block and all that it leads to, once each, with the nearest first.
 pub fn Memory.export_reachable(self, root: BlockId) -> List<Image> fails Fault {
+  claim never panics
+  claim terminates
   claim succeeds == every block: BlockId { not @leads_to(root, block) or @can_export(block) }
   claim if succeeds {
     result.first()?.block == root and every i, image in result {
@@ -467,9 +488,11 @@ inline fn Memory.scalar_of(self, place: Place) -> Scalar fails Fault {
   size = place.layout.size
   :scalar(scalar) = place.layout.shape
     else fail Fault { at: place.at, size, problem: :not_a_scalar }
-  if scalar.size(@target) != size { panic("the layout was made for another target") }
+  if scalar.size(@target) != size { made_for_another_target() }
   scalar
 }
+
+fn made_for_another_target() -> never { panic("the layout was made for another target") }
 
 // Checks that an access is inside a live block.
 inline fn Memory.locate(self, at: Pointer, size: Int) -> Spot fails Fault {
@@ -495,16 +518,21 @@ fn Memory.outside(self, at: Pointer, size: Int) -> Fault {
   }
 }
 
-fn Memory.not_numbers(self, at: Pointer, size: Size) -> Fault fails Fault {
-  block = @block(at.block)
-  if not 0 <= at.offset <= block.size - size { panic("the access was located") }
+fn Memory.not_numbers(self, at: Pointer, size: Size) -> Fault {
+  proved require @holds(at, size) and not @has_numbers(at, size)
+
+  block = @blocks.view(at.block) else never
+  proof has_content(block.region)
   Fault { at, size, problem: block.why_not_numbers(at.offset, at.offset + size) }
 }
 
-fn Memory.not_a_pointer(self, at: Pointer) -> Fault fails Fault {
+fn Memory.not_a_pointer(self, at: Pointer) -> Fault {
+  proved require @holds(at, @target.pointer_size) and not @has_numbers(at, @target.pointer_size)
+  proved require every pointer: Pointer { not @spells(at, pointer) }
+
   size = @target.pointer_size
-  block = @block(at.block)
-  if not 0 <= at.offset <= block.size - size { panic("the access was located") }
+  block = @blocks.view(at.block) else never
+  proof has_content(block.region)
   Fault { at, size, problem: block.why_not_a_pointer(at.offset, at.offset + size) }
 }
 

@@ -3,7 +3,7 @@
 
 import ./bitmap { cell_size }
 import ./fault { Mismatch, Problem }
-import ./pointer { Piece, Range }
+import ./pointer { Piece, Pointer, Range }
 import ./region { Region }
 
 pub data Block { region: read Region, start: Size, size: Size }
@@ -12,22 +12,6 @@ pub data Block { region: read Region, start: Size, size: Size }
 // Whether the block has a piece that isn't part of a whole pointer.
 pub spec fn Block.has_stray(self, width: Int) -> Bool {
   any i in 0..@size { @region.is_stray(@start, @size, width, i) }
-}
-
-// The first piece in start..end, with its offset.
-pub fn Block.first_piece(self, start: Size, end: Size) -> (Size, Piece)? {
-  require start <= end <= @size
-
-  (at, piece) = try @region.first_piece(@start + start, @start + end)
-  (at - @start, piece)
-}
-
-// The first run of unset bytes in start..end.
-pub fn Block.first_unset(self, start: Size, end: Size) -> Range? {
-  require start <= end <= @size
-
-  range = try @region.first_unset(@start + start, @start + end)
-  Range { offset: range.offset - @start, size: range.size }
 }
 
 pub fn Block.unset_ranges(self) -> List<Range> {
@@ -40,23 +24,36 @@ pub fn Block.unset_ranges(self) -> List<Range> {
 
 pub fn Block.why_not_numbers(self, start: Size, end: Size) -> Problem {
   require start <= end <= @size
+  proved require @has_others(start, end)
 
-  if @first_unset(start, end) is some(range) { return :unset(range) }
-  (offset, piece) = @first_piece(start, end) else panic("the bytes are all numbers")
-  :piece_as_number(offset, piece)
+  if @region.first_unset(@start + start, @start + end) is some(range) {
+    return :unset(Range { offset: range.offset - @start, size: range.size })
+  }
+
+  (at, piece) = @region.first_piece(@start + start, @start + end) else never
+  :piece_as_number(at - @start, piece)
 }
 
 // The first piece is taken to say which pointer was meant.
 pub fn Block.why_not_a_pointer(self, start: Size, end: Size) -> Problem {
   require start <= end <= @size, end - start <= 8
+  proved require @has_others(start, end)
+  proved require every pointer: Pointer { not @region.spells(@start + start, end - start, pointer) }
 
-  if @first_unset(start, end) is some(range) { return :unset(range) }
-  (_, first) = @first_piece(start, end) else panic("the bytes are all numbers")
+  problem = @why_not_numbers(start, end)
+  :piece_as_number(_, first) = problem else return problem
   for offset in start..end {
+    invariant @region.spells(@start + start, offset - start, first.pointer)
+
     expected = Piece { pointer: first.pointer, index: u8(offset - start) }
     found = @region.byte(@start + offset)
     if found != :piece(expected) { return :broken_pointer(Mismatch { offset, expected, found }) }
   }
 
-  panic("the bytes are a pointer")
+  never
+}
+
+// Whether start..end has any byte that isn't a number.
+pub spec fn Block.has_others(self, start: Int, end: Int) -> Bool {
+  any i in @start + start..@start + end { @region.content(i) is some(:unset | :piece(_)) }
 }

@@ -223,5 +223,6 @@ spec fn Marks.has_number(self, at: Int) -> Bool {
 spec fn Marks.fit(self, to: Int, size: Int) -> Bool {
   if @is_number.is_empty() { return @loose.is_empty() and @cuts.is_empty() }
   to + size <= @is_number.size * cell_size
+    and are_before(@loose, size)
     and every cut in @cuts { cut.offset + cut.end - cut.first <= size }
 }

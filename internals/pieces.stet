@@ -53,6 +53,7 @@ fn Pieces.owns_in_line(self, pointer: Pointer, line: Size, start: Size, end: Siz
   claim result
     == every i in max(start, line * 64)..min(end, line * 64 + 64) { @holder(i) == pointer }
 
+  proof has_lines(self)
   owned = if @present.line(line) == 0 { 0 } else { line_in(@pages, line).bits_of(pointer) }
   missing = bits_within(line, start, end) & ~owned
   prove if missing != 0 {
@@ -80,6 +81,7 @@ fn Pieces.put_in_line(edit self, line: Size, bits: u64, pointer: Pointer) {
     @holder(i) == if has_bit(bits, i - line * 64) { some(pointer) } else { (old self).holder(i) }
   }
 
+  proof has_lines(self)
   taken = @present.line(line)
   if taken == 0 { make_room(edit @pages, line) }
   if taken & bits != 0 { line_in(edit @pages, line).release(bits) }
@@ -92,8 +94,10 @@ pub fn Pieces.erase(edit self, start: Size, end: Size) {
     @holder(i) == if start <= i < end { none } else { (old self).holder(i) }
   }
 
+  proof has_lines(self)
   first = @present.first_in(start, end) else return
   for line in first / line_size..end.ceil_div(line_size) {
+    invariant every other: Size { has_line(@pages, other) == has_line(old @pages, other) }
     invariant every i: Int {
       holder_in(@pages, i)
         == if start <= i < min(end, line * 64) { none } else { (old self).holder(i) }
@@ -109,13 +113,16 @@ pub fn Pieces.erase(edit self, start: Size, end: Size) {
 
 // The pieces in start..end, with offsets that count from `start`.
 pub fn Pieces.save(self, start: Size, end: Size) -> List<SavedShare> {
+  claim are_before(result, end - start)
   claim every i: Int {
     saved_holder(result, i - start) == if start <= i < end { @holder(i) } else { none }
   }
 
+  proof has_lines(self)
   var saved = List<SavedShare>()
   first = @present.first_in(start, end) else return saved
   for line in first / line_size..end.ceil_div(line_size) {
+    invariant are_before(saved, end - start)
     invariant every i: Int {
       saved_holder(saved, i - start)
         == if start <= i < min(end, line * 64) { @holder(i) } else { none }
@@ -136,6 +143,13 @@ pub fn Pieces.save(self, start: Size, end: Size) -> List<SavedShare> {
 // Saves the `wanted` bytes of a line, whose first byte is at `offset`.
 fn save_line(edit saved: List<SavedShare>, line: Line, wanted: u64, offset: Int) {
   proved require every bit in 0..64 { not has_bit(wanted, bit) or 0 <= offset + bit <= 1 << 56 }
+  claim every size: Int {
+    if are_before(old saved, size)
+        and every bit in 0..64 { not has_bit(wanted, bit) or offset + bit < size } {
+      are_before(saved, size)
+    }
+  }
+
   claim every i: Int {
     saved_holder(saved, i)
       == if has_bit(wanted, i - offset) and line.holder(i - offset) is not none {
@@ -146,6 +160,13 @@ fn save_line(edit saved: List<SavedShare>, line: Line, wanted: u64, offset: Int)
   }
 
   for done, share in line.shares {
+    invariant every size: Int {
+      if are_before(old saved, size)
+          and every bit in 0..64 { not has_bit(wanted, bit) or offset + bit < size } {
+        are_before(saved, size)
+      }
+    }
+
     invariant every i: Int {
       saved_holder(saved, i)
         == if has_bit(wanted, i - offset)
@@ -168,23 +189,27 @@ fn save_line(edit saved: List<SavedShare>, line: Line, wanted: u64, offset: Int)
 }
 
 pub fn Pieces.restore(edit self, saved: [SavedShare], at: Size) {
+  proved require are_before(saved, (1 << 56) - at)
   claim every i: Int {
     @holder(i) == (saved_holder(saved, i - at) else (old self).holder(i))
   }
 
-  for share in saved {
-    to = Size.of(at + share.offset) else panic("saved pieces are restored inside a block")
-    @put(to, share.bits, share.pointer)
-  }
+  for share in saved { @put(at + share.offset, share.bits, share.pointer) }
 }
 
-// Only for a line that has pieces, or has been given room for them.
 fn line_in(pages: [Page], line: Size) -> edit Line {
-  edit page = pages.get(line / lines_per_page) else panic("a line with pieces has a page")
-  page.lines.get(line % lines_per_page) else panic("a line with pieces is in its page")
+  require has_line(pages, line)
+
+  pages[line / lines_per_page].lines[line % lines_per_page]
+}
+
+fn has_line(pages: [Page], line: Size) -> Bool {
+  line / lines_per_page < pages.size
+    and line % lines_per_page < pages[line / lines_per_page].lines.size
 }
 
 fn make_room(edit pages: List<Page>, line: Size) {
+  claim has_line(pages, line)
   claim every i: Int { holder_in(pages, i) == holder_in(old pages, i) }
 
   pages.grow_to(line / lines_per_page + 1, Page {})
@@ -205,4 +230,18 @@ pub spec fn saved_holder(saved: [SavedShare], at: Int) -> Pointer? {
   last = try saved.last()
   if has_bit(last.bits, at - last.offset) { return last.pointer }
   saved_holder(saved[..saved.size - 1], at)
+}
+
+pub spec fn are_before(saved: [SavedShare], end: Int) -> Bool {
+  every share in saved { share.offset < end }
+}
+
+// The table has room for each line that has a piece.
+proof fn has_lines(pieces: Pieces) {
+  claim every line: Size {
+    pieces.present.line(line) == 0 or has_line(pieces.pages, line)
+  } by {
+    bits = pieces.present.line(line)
+    if bits != 0 { prove pieces.present.contains(line * 64 + lowest_bit(bits)) }
+  }
 }

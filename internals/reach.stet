@@ -25,6 +25,9 @@ pub fn reach_from(blocks: Blocks, root: BlockId, width: PointerSize) -> Reach {
       blocks.has_whole_pointers(found[k], width) and blocks.points_within(found[k], found)
     }
 
+    decreases blocks.count() - done
+
+    proof pigeonhole_in_range(found, id => Int(id), 0, blocks.count())
     blocks.prefetch(found, done)
     id = found[done]
     if not follow(blocks, proof_only(root), id, width, edit found, edit seen) {

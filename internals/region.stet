@@ -15,7 +15,7 @@ import ./bitmap {
 import ./bits { line_size, low_bits, lowest_bit }
 import ./moves { move_across, move_within }
 import ./packed { cut_to, is_packed, is_whole, pack, packed_byte, piece_count, pointer_in }
-import ./pieces { Pieces, SavedShare, saved_holder }
+import ./pieces { Pieces, SavedShare, are_before, saved_holder }
 import ./pointer {
   Byte, Piece, Pointer, Range, Relocation, are_in_order, are_runs, is_in_ranges, is_relocated,
 }

@@ -59,31 +59,27 @@ pub inline fn Region.next_pointer(
   none
 }
 
-// Calls `visit` for each cell that has anything but numbers.
-inline fn Region.each_gap(self, start: Size, size: Size, visit: fn(Size)) {
-  end = (start + size).ceil_div(cell_size)
-  var cell = start / cell_size
-  while cell < end {
-    if @is_number[cell] != 0xff {
-      visit(cell)
-      cell += 1
-    } else {
-      cell = @skip_plain(cell, end)
-    }
-  }
-}
-
 // How many bytes are pieces, and how many runs of unset bytes there are.
 pub simd fn Region.count_marks(self, start: Size, size: Size) -> (Size, Size) {
   require start % cell_size == 0, start + size <= @size
 
-  var pieces = 0, runs = 0, open_cell = -1
-  @each_gap(start, size, cell => {
+  (first, end) = (start / cell_size, (start + size).ceil_div(cell_size))
+  var pieces = 0, runs = 0, open_cell = -1, cell = first
+  while cell < end {
+    invariant first <= cell <= end
+    invariant 0 <= pieces <= (cell - first) * cell_size and 0 <= runs <= (cell - first) * cell_size
+
+    if @is_number[cell] == 0xff {
+      cell = @skip_plain(cell, end)
+      continue
+    }
+
     pieces += @piece_bits(cell).count_ones()
     unset = @unset_bits(cell) & bits_before(cell, start + size)
     runs += (unset & ~((unset <<% 1) | u8(Int(open_cell == cell)))).count_ones()
-    if unset >= 0x80 { open_cell = cell + 1 }
-  })
+    cell += 1
+    if unset >= 0x80 { open_cell = cell }
+  }
 
   (pieces, runs)
 }

@@ -196,6 +196,10 @@ proof fn numbers_are_marked(region: Region) {
   prove every i: Int { is_sound_at(region.bytes, region.is_number, region.loose, i) }
 }
 
+pub proof fn has_content(region: Region) {
+  claim every i in 0..region.size { region.content(i) is not none }
+}
+
 // A number is never in a packed cell or the table, and nor is a zero in a cell that ends with one.
 proof fn plain_bytes(region: Region) {
   claim every i in 0..region.bytes.size {
