@@ -1,7 +1,9 @@
 // A plain version of Memory, which keeps a tag for every byte. It's written from the spec, and uses
 // only the package's data types.
 
-import const_memory { BlockId, Byte, Mismatch, Piece, Pointer, Problem, Range, Relocation, Target }
+import const_memory {
+  BlockId, Byte, Mismatch, Piece, Pointer, Problem, Range, Relocation, Scalar, Target, Value,
+}
 
 pub data Plain { target: Target, blocks: List<List<Byte>>, freed: List<BlockId> = [] }
 
@@ -40,6 +42,60 @@ pub fn Plain.pointer(self, at: Pointer) -> Pointer? {
   bytes = try @get(at, @target.pointer_size)
   :piece(first) = bytes[0] else return none
   if bytes == @pieces_of(first.pointer) { first.pointer } else { none }
+}
+
+pub fn Plain.size_of(self, scalar: Scalar) -> Int {
+  match scalar {
+    :bool | :u8 | :i8 => 1
+    :u16 | :i16 => 2
+    :u32 | :i32 | :f32 => 4
+    :u64 | :i64 | :f64 => 8
+    :pointer => @target.pointer_size
+  }
+}
+
+// How many patterns of bits a type has.
+pub fn Plain.patterns_of(self, scalar: Scalar) -> i128 { i128(1) << (8 * @size_of(scalar)) }
+
+// The bytes for a value, or none if the type doesn't have it.
+pub fn Plain.encode(self, scalar: Scalar, value: Value) -> List<Byte>? {
+  patterns = @patterns_of(scalar)
+  number: i128 = match (scalar, value) {
+    (:pointer, :pointer(pointer)) if -patterns < pointer.offset < patterns =>
+      return @pieces_of(pointer)
+    (:pointer, :address(address)) if address < patterns => address
+    (:u8 | :u16 | :u32 | :u64, :int(n)) if 0 <= n < patterns => n
+    (:i8 | :i16 | :i32 | :i64, :int(n)) if -patterns / 2 <= n < patterns / 2 =>
+      (n + patterns) % patterns
+    (:f32, :f32_bits(bits)) => bits
+    (:f64, :f64_bits(bits)) => bits
+    (:bool, :bool(is_true)) => if is_true { 1 } else { 0 }
+    else => return none
+  }
+
+  @bytes_of(u64(number), @size_of(scalar))
+}
+
+// The value at `at`, which has to be one that `why_no_value` allows.
+pub fn Plain.value(self, at: Pointer, scalar: Scalar) -> Value {
+  if scalar is :pointer and @pointer(at) is some(pointer) { return :pointer(pointer) }
+  number = @number(at, @size_of(scalar)) else panic("the bytes are numbers")
+  patterns = @patterns_of(scalar)
+  match scalar {
+    :u8 | :u16 | :u32 | :u64 => :int(number)
+    :i8 | :i16 | :i32 | :i64 =>
+      :int(if number < patterns / 2 { i128(number) } else { number - patterns })
+    :f32 => :f32_bits(u32(number))
+    :f64 => :f64_bits(number)
+    :bool => :bool(number == 1)
+    :pointer => :address(number)
+  }
+}
+
+pub fn Plain.why_no_value(self, at: Pointer, scalar: Scalar) -> Problem? {
+  if scalar is :pointer { return @why_not_a_pointer(at) }
+  if @why_not_numbers(at, @size_of(scalar)) is some(problem) { return problem }
+  if scalar is :bool and @number(at, 1) is some(n) and n > 1 { :not_a_bool(u8(n)) } else { none }
 }
 
 pub fn Plain.why_not_inside(self, at: Pointer, size: Int) -> Problem? {

@@ -1,7 +1,7 @@
 // Compares a Memory with the plain version on long runs, in which blocks of many sizes come and go.
 // Every answer has to be the same, down to the details of a fault.
 
-import const_memory { BlockId, Byte, Fault, Image, Memory, Piece, Pointer, Scalar, Target }
+import const_memory { BlockId, Byte, Fault, Image, Memory, Piece, Pointer, Scalar, Target, Value }
 import sim
 import ./helpers { problem_of }
 import ./plain as plains { Plain }
@@ -9,8 +9,6 @@ import ./plain as plains { Plain }
 // A tidy run keeps to aligned places and whole pointers, as most programs do, so its exports get
 // far.
 type Run { memory: Memory, plain: Plain, alignments: List<Int> = [], is_tidy: Bool }
-
-const integers = [Scalar.u8, :u16, :u32, :u64]
 
 fn Run.new(target: Target, is_tidy: Bool) -> Run {
   Run { memory: Memory(target), plain: Plain { target, blocks: [] }, is_tidy }
@@ -56,6 +54,24 @@ fn Run.any_byte(self) -> Byte {
   sim.one_of([Byte.unset, :number(0), :number(index + 1), :number(0xff)])
 }
 
+// It's usually of the type's kind, and often at an end of its range or just past one.
+fn Run.any_value(self, scalar: Scalar) -> Value {
+  patterns = @plain.patterns_of(scalar)
+  edge = sim.one_of([0, 1, patterns / 2, -patterns / 2, patterns]) - Sim.below(2)
+  number = sim.one_of([edge, edge, 0x0807_0605_0403_0201 % patterns])
+  match if Sim.below(8) == 0 { sim.one_of(Scalar.all) } else { scalar } {
+    :bool => :bool(Sim.below(2) == 0)
+    :f32 => :f32_bits(u32.wrap(number))
+    :f64 => :f64_bits(u64.wrap(number))
+    :pointer => if Sim.below(2) == 0 {
+      :pointer(@any_pointer())
+    } else {
+      :address(u64.wrap(number))
+    }
+    else => :int(number)
+  }
+}
+
 fn Run.allocate(edit self) {
   (size, alignment) = (@any_size(), 1 << sim.one_of([0, 3, 12, 62]))
   expect @memory.allocate(size, alignment) == Pointer { block: BlockId(@plain.blocks.size) }
@@ -74,6 +90,25 @@ fn Run.expect_write(edit self, at: Pointer, bytes: [Byte], call: fn(edit Memory)
   problem = @plain.why_not_inside(at, bytes.size)
   expect problem_of(() => call(edit @memory)) == problem
   if problem is none { expect @plain.put(at, bytes) }
+}
+
+// The same for a value, which is refused if the type doesn't have it.
+fn Run.expect_store(
+  edit self,
+  at: Pointer,
+  scalar: Scalar,
+  value: Value,
+  call: fn(edit Memory) fails Fault,
+) {
+  if @plain.encode(scalar, value) is some(bytes) { return @expect_write(at, bytes, call) }
+  problem = @plain.why_not_inside(at, @plain.size_of(scalar)) else :does_not_fit(scalar)
+  expect problem_of(() => call(edit @memory)) == problem
+}
+
+fn Run.expect_load(self, at: Pointer, scalar: Scalar, call: fn() -> Value fails Fault) {
+  problem = @plain.why_no_value(at, scalar)
+  expect problem_of(call) == problem
+  if problem is none { expect call() == @plain.value(at, scalar) }
 }
 
 fn Run.copy_bytes(edit self, to: Pointer, from: Pointer, size: Int) {
@@ -103,11 +138,10 @@ fn Run.step(edit self) {
       @expect_write(at, pieces, (edit memory) => memory.write(at, :pointer, :pointer(pointer)))
     }
     6 | 7 => {
-      scalar = if @is_tidy { Scalar.u64 } else { sim.one_of(integers) }
-      size = scalar.size(@plain.target)
-      number = sim.one_of([u64(0), 0x0807_0605_0403_0201, u64.max_value()]) >> (64 - 8 * size)
-      bytes = @plain.bytes_of(number, size)
-      @expect_write(at, bytes, (edit memory) => memory.write(at, scalar, :int(number)))
+      scalar = sim.one_of(Scalar.all.filter(kind => not @is_tidy or kind.most_size == 8))
+      value = @any_value(scalar)
+      @expect_store(at, scalar, value, (edit memory) => memory.write(at, scalar, value))
+      @expect_load(at, scalar, () => @memory.read(at, scalar))
     }
     8 => {
       numbers = List.filled_by(@any_size(), index => u8.wrap(255 - 7 * index))
@@ -126,17 +160,8 @@ fn Run.step(edit self) {
 }
 
 fn Run.expect_same_reads(self, at: Pointer) {
-  scalar = sim.one_of(integers)
-  size = scalar.size(@plain.target)
-  problem = @plain.why_not_numbers(at, size)
-  expect problem_of(() => @memory.read(at, scalar)) == problem
-  if problem is none {
-    expect @plain.number(at, size) is some(n) and @memory.read(at, scalar) == :int(n)
-  }
-
-  expect problem_of(() => @memory.read(at, :pointer)) == @plain.why_not_a_pointer(at)
-  if @plain.why_not_inside(at, 0) is none and @plain.pointer(at) is some(pointer) {
-    expect @memory.read(at, :pointer) == :pointer(pointer)
+  for scalar in [sim.one_of(Scalar.all), :pointer] {
+    @expect_load(at, scalar, () => @memory.read(at, scalar))
   }
 
   length = @any_size()
