@@ -3,6 +3,7 @@
 
 import const_memory { BlockId, Byte, Fault, Image, Memory, Piece, Pointer, Scalar, Target, Value }
 import sim
+import ./c_types { Part, any_type }
 import ./helpers { problem_of }
 import ./plain as plains { Plain }
 
@@ -221,4 +222,57 @@ test "a Memory agrees with the plain version on long runs" (
   for _ in 0..steps { run.step() }
   for block in 0..run.plain.blocks.size { run.expect_same_block(BlockId(block)) }
   for _ in 0..3 { run.expect_same_exports(run.any_block()) }
+}
+
+fn Run.declare(edit self) -> Part {
+  c_type = any_type(2)
+  place = @memory.declare(c_type.layout(@plain))
+  expect place.at == Pointer { block: BlockId(@plain.blocks.size) }
+  @plain.blocks.push(List.filled(c_type.size(@plain), Byte.unset))
+  @alignments.push(c_type.alignment(@plain))
+  Part { place, offset: 0, c_type }
+}
+
+// It's usually a scalar, and sometimes a whole record or array.
+fn Run.any_part(self, variables: [Part]) -> Part {
+  var part = sim.one_of(variables)
+  block = part.place.at.block
+  while Sim.below(6) > 0 and part.any_member(@plain) is some(member) { part = member }
+  expect part.place.at == Pointer { block, offset: part.offset }
+  expect part.place.layout.size == part.c_type.size(@plain)
+  part
+}
+
+fn Run.assign(edit self, to: Part, from: Part) {
+  size = from.c_type.size(@plain)
+  if to.c_type.size(@plain) != size {
+    expect problem_of(() => @memory.assign(to.place, from.place)) == :size_mismatch(size)
+    return
+  }
+
+  saved = @plain.get(from.place.at, size) else panic("a part is inside its variable")
+  @expect_write(to.place.at, saved, (edit memory) => memory.assign(to.place, from.place))
+}
+
+fn Run.use_a_place(edit self, variables: [Part]) {
+  part = @any_part(variables)
+  place = part.place
+  if Sim.below(3) == 0 { @assign(part, @any_part(variables)) }
+  :scalar(scalar) = part.c_type else {
+    expect problem_of(() => @memory.load(place)) == :not_a_scalar
+    expect problem_of(() => @memory.store(place, :int(0))) == :not_a_scalar
+    return
+  }
+
+  @expect_load(place.at, scalar, () => @memory.load(place))
+  value = @any_value(scalar)
+  @expect_store(place.at, scalar, value, (edit memory) => memory.store(place, value))
+  @expect_load(place.at, scalar, () => @memory.load(place))
+}
+
+test "places in generated types agree with the plain version" (target: Target, steps: u8) {
+  var run = Run(target, false), variables = List<Part>()
+  for _ in 0..3 { variables.push(run.declare()) }
+  for _ in 0..steps { run.use_a_place(variables) }
+  for variable in variables { run.expect_same_block(variable.place.at.block) }
 }
