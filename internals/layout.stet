@@ -10,6 +10,9 @@ pub type Layout {
   pub readonly shape: Shape,
 }
   claim if @shape is :array(item, count) { @size == item.size * count }
+  claim if @shape is :record(fields) {
+    every _, field in fields.value { field.offset + field.layout.size <= @size }
+  }
 
 // A union is a record whose fields overlap.
 pub type Shape = scalar(Scalar) | record(Frozen<Map<Text, Field>>) | array(Frozen<Layout>, Size)
@@ -94,6 +97,8 @@ fn checked_size(target: Target, bytes: i128) -> Size fails TooLarge {
 const most_fields_to_scan = 8
 
 pub inline fn Layout.field(self, name: Str) -> read Field? {
+  claim if result is some(field) { field.offset + field.layout.size <= @size }
+
   :record(fields) = @shape else return none
   if fields.value.size > most_fields_to_scan { return hashed_field(fields.value, name) }
   for key, field in fields.value {
