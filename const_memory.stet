@@ -201,7 +201,6 @@ fn Memory.read_anything(self, at: Pointer, scalar: Scalar) -> Value fails Fault 
   bytes = region.numbers(spot.at, spot.at + size)
     else fail if scalar is :pointer { @not_a_pointer(at) } else { @not_numbers(at, size) }
   bits = load_bits(bytes, @target.byte_order)
-  prove @has_bits(at, size, bits)
   value = scalar.decode(bits) else fail Fault { at, size, problem: :not_a_bool(bytes[0]) }
   proof low_bytes_are_kept(value.bits(), size, @target.byte_order)
   value
@@ -424,10 +423,6 @@ pub fn Memory.export_reachable(self, root: BlockId) -> List<Image> fails Fault {
     never
   }
 
-  prove every block: BlockId { not @leads_to(root, block) or reach.found.has(block) } by {
-    unfold @blocks.leads_to(root, block)
-  }
-
   images = @images(reach.found)
   prove every i, image in images {
     every relocation in image.relocations {
@@ -450,8 +445,6 @@ fn Memory.images(self, blocks: [BlockId]) -> List<Image> {
   blank = Image { block: BlockId(0), alignment: 1, bytes: [], relocations: [], unset: [] }
   var images = List.filled(blocks.size, blank)
   images.parallel_chunks(images_per_part, (start, edit part) => {
-    invariant every i in 0..min(start, blocks.size) { @has_image(blocks[i], images[i]) }
-
     @fill_images(blocks, start, edit part)
   })
 
@@ -464,8 +457,6 @@ inline fn Memory.fill_images(self, blocks: [BlockId], start: Size, edit part: [I
   claim every i, image in part { @has_image(blocks[start + i], image) }
 
   for index in 0..part.size {
-    invariant every i in 0..index { @has_image(blocks[start + i], part[i]) }
-
     @blocks.prefetch(blocks, start + index)
     part[index] = @image(blocks[start + index]) catch _ { never }
   }
@@ -617,8 +608,9 @@ proof fn has_one_value(memory: Memory, at: Pointer, scalar: Scalar, one: Value, 
   require memory.has_value(at, scalar, one), memory.has_value(at, scalar, other)
   claim one == other
 
+  // The first byte decides whether they're both pointers or both numbers.
   prove (one is :pointer(_)) == (memory.content(at, 0) is some(:piece(_)))
-  prove (other is :pointer(_)) == (memory.content(at, 0) is some(:piece(_)))
+    and (other is :pointer(_)) == (memory.content(at, 0) is some(:piece(_)))
 
   if one is not :pointer(_) { bytes_decide_the_number(scalar, memory.target, one, other) }
 }

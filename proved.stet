@@ -17,7 +17,6 @@ pub fn copy_a_pointer(edit memory: Memory, pointer: Pointer, from: Pointer, to: 
 
   memory.write(from, :pointer, :pointer(pointer))
   for index in 0..memory.target.pointer_size {
-    invariant memory.holds(from, size) and memory.holds(to, size)
     invariant every i in 0..index { is_piece(memory.content(to, i), pointer, i) }
     invariant every i in index..size { is_piece(memory.content(from, i), pointer, i) }
 
@@ -44,7 +43,6 @@ pub fn mix_two_pointers(
   memory.copy_bytes(at.plus(index), spare.plus(index), 1)
 
   spec neighbor = if index == 0 { 1 } else { 0 }
-  prove is_piece(memory.content(at.plus(index), 0), other, index)
   prove is_piece(memory.content(at, index), other, index)
   prove is_piece(memory.content(at, neighbor), one, neighbor)
   memory.read(at, :pointer)

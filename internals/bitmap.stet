@@ -126,10 +126,6 @@ pub simd fn shifted(bitmap: [u8], start: Size, end: Size, to: Size) -> List<u8> 
     moved[cells.size] = cells[cells.size - 1] >> (8 + skipped - to)
   }
 
-  prove every k in to..to + end - start {
-    is_marked(moved, k) == is_marked(cells, k + skipped - to)
-  }
-
   moved
 }
 

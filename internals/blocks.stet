@@ -69,7 +69,6 @@ pub inline fn Blocks.extent(self, id: BlockId) -> Extent? {
   proved require @is_sound()
   claim result == @live_extent(id)
 
-  proof has_its_region(self, id)
   slot = try @slots.get(Int(id))
   if slot.kind is :small {
     return Extent { region: shared, start: Int(slot.index) * cell_size, size: slot.size }
@@ -85,7 +84,6 @@ pub inline fn Blocks.locate(self, at: Pointer, size: Size) -> Spot? {
   claim (result is not none) == @holds(at, size)
   claim if result is some(spot) { @has_spot(spot, at, size) }
 
-  proof is_inside_region(self, at.block)
   extent = try @extent(at.block)
   if at.offset < 0 or at.offset > extent.size - size { return none }
   Spot { region: extent.region, at: extent.start + at.offset }
@@ -181,15 +179,9 @@ fn Blocks.add_large(edit self, size: Size, alignment_bits: Exponent) {
     and @has_added(old self, size)
     and @slots[@slots.size - 1].alignment_bits == alignment_bits
 
-  proof unfold @is_sound()
   index = @spare_regions.pop() else u32.of(@regions.size) else too_many_regions()
   if index < @regions.size { @regions[index] = Region(size) } else { @regions.push(Region(size)) }
   @slots.push(Slot { index, size: 0, alignment_bits, kind: :large })
-  prove every id: BlockId {
-    Int(id) == old @slots.size or @live_extent(id) == (old self).live_extent(id)
-  }
-
-  prove every id: BlockId { @has_unset_tail(id) } by { prove (old self).has_unset_tail(id) }
 }
 
 pub fn too_many_regions() -> never { panic("2^32 large blocks would take terabytes") }
@@ -199,7 +191,6 @@ pub inline fn Blocks.remove(edit self, id: BlockId) {
   claim @is_sound() and @count() == (old self).count()
   claim @live_extent(id) is none and @has_same_others(old self, id)
 
-  proof is_inside_region(self, id)
   slot = @slots[Int(id)]
   if slot.kind is :large { return @remove_large(id) }
   @slots[Int(id)].kind = :freed
@@ -221,18 +212,10 @@ fn Blocks.remove_large(edit self, id: BlockId) {
   claim @is_sound() and @count() == (old self).count()
   claim @live_extent(id) is none and @has_same_others(old self, id)
 
-  proof unfold @is_sound()
   index = @slots[Int(id)].index
   @slots[Int(id)].kind = :freed
   @regions[index] = Region(0)
   @spare_regions.push(index)
-  prove every other: BlockId {
-    other == id or @live_extent(other) == (old self).live_extent(other)
-  }
-
-  prove every other: BlockId { @has_unset_tail(other) } by {
-    prove (old self).has_unset_tail(other)
-  }
 }
 
 // The two may be in the same region.

@@ -55,7 +55,6 @@ fn image_of_anything(id: BlockId, block: Block, alignment: Alignment, width: Poi
   var relocations = List<Relocation>(), unset = List<Range>(), done: Size = 0
   relocations.reserve_exact(pieces >> width.trailing_zeros())
   while region.next_pointer(start, size, width, done) is some((offset, whole)) {
-    invariant done <= size and region.follows_pointer(start, width, done)
     invariant region.lists_pointers(start, done, width, relocations)
     decreases size - done
 

@@ -97,7 +97,6 @@ pub fn Pieces.erase(edit self, start: Size, end: Size) {
   proof has_lines(self)
   first = @present.first_in(start, end) else return
   for line in first / line_size..end.ceil_div(line_size) {
-    invariant every other: Size { has_line(@pages, other) == has_line(old @pages, other) }
     invariant every i: Int {
       holder_in(@pages, i)
         == if start <= i < min(end, line * 64) { none } else { (old self).holder(i) }
@@ -122,7 +121,6 @@ pub fn Pieces.save(self, start: Size, end: Size) -> List<SavedShare> {
   var saved = List<SavedShare>()
   first = @present.first_in(start, end) else return saved
   for line in first / line_size..end.ceil_div(line_size) {
-    invariant are_before(saved, end - start)
     invariant every i: Int {
       saved_holder(saved, i - start)
         == if start <= i < min(end, line * 64) { @holder(i) } else { none }
@@ -160,13 +158,6 @@ fn save_line(edit saved: List<SavedShare>, line: Line, wanted: u64, offset: Int)
   }
 
   for done, share in line.shares {
-    invariant every size: Int {
-      if are_before(old saved, size)
-          and every bit in 0..64 { not has_bit(wanted, bit) or offset + bit < size } {
-        are_before(saved, size)
-      }
-    }
-
     invariant every i: Int {
       saved_holder(saved, i)
         == if has_bit(wanted, i - offset)

@@ -1,7 +1,7 @@
 // Finds the blocks that a root leads to.
 
 import ./block { Block }
-import ./blocks { Blocks, leads_on, leads_to_itself, strays_are_seen }
+import ./blocks { Blocks, leads_on, strays_are_seen }
 import ./pointer { BlockId }
 import ./target { PointerSize }
 
@@ -16,11 +16,9 @@ pub fn reach_from(blocks: Blocks, root: BlockId, width: PointerSize) -> Reach {
   claim if result.is_sound { blocks.is_closed(result.found) }
 
   var found: List<BlockId> = [root], seen = Seen { block_count: blocks.count() }, done = 0
-  proof leads_to_itself(blocks, root)
   if seen.add(root) is none { return Reach { found, is_sound: false } }
   while done < found.size {
     invariant 0 <= done <= found.size and are_reached(blocks, root, found) and seen.is_set_of(found)
-    invariant seen.block_count == blocks.count()
     invariant every k in 0..done {
       blocks.has_whole_pointers(found[k], width) and blocks.points_within(found[k], found)
     }
@@ -31,7 +29,6 @@ pub fn reach_from(blocks: Blocks, root: BlockId, width: PointerSize) -> Reach {
     blocks.prefetch(found, done)
     id = found[done]
     if not follow(blocks, proof_only(root), id, width, edit found, edit seen) {
-      prove not blocks.can_export(found[done], width)
       return Reach { found, is_sound: false }
     }
 
@@ -70,11 +67,9 @@ inline fn follow(
   if region.is_short_and_plain(start, size) { return true }
   var done: Size = 0
   while region.next_pointer(start, size, width, done) is some((offset, whole)) {
-    invariant done <= size and region.follows_pointer(start, width, done)
     invariant are_reached(blocks, root, found)
       and seen.is_set_of(found)
       and (old found).is_prefix_of(found)
-    invariant seen.block_count == blocks.count()
     invariant every i in 0..done { not region.is_stray(start, size, width, i) }
     invariant every i in 0..done {
       if blocks.pointee(id, i) is some(other) { found.has(other) }
@@ -83,7 +78,6 @@ inline fn follow(
     decreases size - done
 
     pointer = whole else return false
-    prove every i in offset..offset + width { blocks.pointee(id, i) == pointer.block }
     proof leads_on(blocks, root, id, offset, pointer.block)
     is_new = seen.add(pointer.block) else return false
     if is_new { found.push(pointer.block) }

@@ -135,14 +135,12 @@ inline fn set_word(edit bytes: [u8], cell: Size, word: u64) {
   }
 
   bytes.store_le64(cell * cell_size, word)
-  proof word_has_bytes(bytes, cell)
 }
 
 inline fn Region.has_packed(self, cell: Size) -> Bool {
   require cell < @is_number.size
   claim result == is_in_packed(@bytes, @is_number, cell * cell_size)
 
-  proof cell_contents(self, cell)
   @is_number[cell] == 0 and is_packed(@word(cell))
 }
 
@@ -202,7 +200,6 @@ pub fn Region.numbers(self, start: Size, end: Size) -> [u8]? {
       and every i in start..end { @content(i) == :number(numbers[i - start]) }
   }
 
-  proof numbers_are_marked(self)
   if has_all(@is_number, start, end) { @bytes[start..end] } else { none }
 }
 
@@ -467,7 +464,6 @@ inline fn Region.short_marks(self, at: Size, size: Size) -> u64? {
   first = at / cell_size
   var bits = u64(0)
   for cell in first..(at + size).ceil_div(cell_size) {
-    invariant every i in first * cell_size..cell * cell_size { @is_plain(i) }
     invariant every k in 0..64 {
       has_bit(bits, k)
         == (k < (cell - first) * cell_size and is_marked(@is_number, first * cell_size + k))
@@ -498,7 +494,6 @@ fn Region.save_marks(self, start: Size, end: Size, to: Size) -> Marks {
   if has_all(@is_number, start, end) { return Marks {} }
   var cuts = List<Cut>()
   for cell in start / cell_size..end.ceil_div(cell_size) {
-    invariant every cut in cuts { cut.offset + cut.end - cut.first <= end - start }
     invariant @lists_cuts(cuts, start, end, to, min(end, cell * cell_size))
 
     if not @has_packed(cell) { continue }
@@ -548,16 +543,7 @@ fn Marks.restore(
   if @is_number.is_empty() { return set_range(edit is_number, start, end, true) }
   put_range(edit is_number, start, end, @is_number)
   loose.restore(@loose, start)
-  spec uncut = loose
-  for done, cut in @cuts {
-    invariant every i in 0..bytes.size {
-      bytes[i] == (cut_byte(@cuts[..done], i - start) else (old bytes)[i])
-    }
-
-    invariant every i: Int {
-      loose.holder(i) == (cut_holder(@cuts[..done], i - start) else uncut.holder(i))
-    }
-
+  for cut in @cuts {
     loosen(edit bytes, edit loose, start + cut.offset, cut.word, cut.first, cut.end)
   }
 }
@@ -566,7 +552,6 @@ fn Region.has_loose(self, at: Size, size: Size) -> Bool {
   require at + size <= @size
   claim result or every i in at..at + size { @loose.holder(i) is none }
 
-  prove every i: Int { @loose.present.contains(i) == (@loose.holder(i) is not none) }
   @loose.present.first_in(at, at + size) is not none
 }
 

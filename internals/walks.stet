@@ -26,7 +26,6 @@ pub inline fn Region.next_pointer(
   (from, end) = (start + done, (start + size).ceil_div(cell_size))
   var cell = from / cell_size
   while cell < end {
-    invariant from / cell_size <= cell <= end
     invariant every i in from..cell * cell_size { @content(i) is not some(:piece(_)) }
     decreases end - cell
 
@@ -66,7 +65,6 @@ pub simd fn Region.count_marks(self, start: Size, size: Size) -> (Size, Size) {
   (first, end) = (start / cell_size, (start + size).ceil_div(cell_size))
   var pieces = 0, runs = 0, open_cell = -1, cell = first
   while cell < end {
-    invariant first <= cell <= end
     invariant 0 <= pieces <= (cell - first) * cell_size and 0 <= runs <= (cell - first) * cell_size
 
     if @is_number[cell] == 0xff {
@@ -93,7 +91,6 @@ pub fn Region.list_unset(self, start: Size, size: Size, edit ranges: List<Range>
   end = (start + size).ceil_div(cell_size)
   var last_end = -1, cell = start / cell_size
   while cell < end {
-    invariant start <= cell * cell_size and last_end == end_of(ranges)
     invariant @lists_unset(start, min(cell * cell_size - start, size), ranges)
     decreases end - cell
 
@@ -133,7 +130,6 @@ pub fn Region.without_pieces(self, start: Size, size: Size) -> List<u8> {
   end = (start + size).ceil_div(cell_size)
   var cell = start / cell_size
   while cell < end {
-    invariant start / cell_size <= cell <= end
     invariant @exports_until(start, bytes, cell * cell_size - start)
     decreases end - cell
 
@@ -270,7 +266,6 @@ pub inline fn Region.walk_tidy(
   while cell < end {
     spec done = min(cell * cell_size - start, bytes.size)
 
-    invariant first <= cell <= end and last_end == end_of(ranges)
     invariant @exports_until(start, bytes, done)
     invariant @lists_pointers(start, done, width, relocations)
     invariant @lists_unset(start, done, ranges)
@@ -313,7 +308,6 @@ inline fn add_runs(edit ranges: List<Range>, edit last_end: Int, offset: Size, b
   var rest = u64(bits)
   while rest != 0 {
     invariant rest < 256 and are_runs(ranges, offset + 8) and last_end == end_of(ranges)
-    invariant last_end <= offset or has_bit(bits, last_end - 1 - offset)
     invariant every k in 0..8 {
       if has_bit(rest, k) { last_end <= offset + k and has_bit(bits, k) }
     }
@@ -379,7 +373,6 @@ inline fn Region.begins_blank(self, cell: Size, end: Size) -> Bool {
 
   at = cell * cell_size
   if at + blank_size > end or @is_number.load_le64(cell) != 0 { return false }
-  proof plain_bytes(self)
   is_zero(@is_number[cell..cell + blank_size / cell_size]) and is_zero(@bytes[at..at + blank_size])
 }
 
@@ -389,14 +382,7 @@ inline fn is_zero(bytes: [u8]) -> Bool {
   }
 
   var all = u64(0)
-  for word in 0..bytes.size / 8 {
-    invariant if all == 0 {
-      every i in 0..8 * word { bytes[i] == 0 }
-    }
-
-    proof loaded_word_has_bytes(bytes, 8 * word)
-    all |= bytes.load_le64(8 * word)
-  }
+  for word in 0..bytes.size / 8 { all |= bytes.load_le64(8 * word) }
 
   all == 0
 }
@@ -411,11 +397,7 @@ inline fn Region.skip_plain(self, cell: Size, end: Size) -> Size {
   }
 
   is_long = cell + 8 <= end and @is_number.load_le64(cell) == u64.max_value()
-  proof if is_long { loaded_word_has_bytes(@is_number, cell) }
-  next = if is_long { next_gap(@is_number, cell + 8, end) } else { cell + 1 }
-  prove every full in cell..next { @is_number[full] == 0xff }
-  proof plain_bytes(self)
-  next
+  if is_long { next_gap(@is_number, cell + 8, end) } else { cell + 1 }
 }
 
 // Which bytes of a cell are before `end`.
