@@ -51,6 +51,8 @@ pub type Memory { pub readonly target: Target, blocks: Blocks }
   claim every pub method {
     if fails { identical(self, old self) }
   }
+  // The other claims read the target, so it mustn't change under them.
+  claim every pub method { @target == old @target }
   // A block that has been freed stays freed.
   claim every pub method {
     @blocks.count() >= old @blocks.count() and every id in 0..old @blocks.count() {
@@ -58,7 +60,11 @@ pub type Memory { pub readonly target: Target, blocks: Blocks }
     }
   }
 
-pub fn Memory.new(target: Target = Target {}) -> Memory { Memory { target, blocks: Blocks() } }
+pub fn Memory.new(target: Target = Target {}) -> Memory {
+  claim result.target == target and every block: BlockId { result.size_of(block) is none }
+
+  Memory { target, blocks: Blocks() }
+}
 
 // Adds a block whose bytes are all unset, and returns a pointer to its start. An empty block can
 // stand for a function or an outside symbol. The alignment is only passed on to the block's export.
