@@ -15,6 +15,8 @@
 5. A write changes only the bytes that I named, and one that's refused changes nothing.
 6. An export lists every pointer in the block, at its place, and loses no piece silently.
 7. A large copy of plain bytes costs about as much as moving the bytes.
+8. A value that I write reads back as the same value.
+9. A new block is all unset, and allocating or freeing a block changes no other.
 
 ## Other rules
 - Writing one member of a union leaves the union's other bytes as they were. If that leaves pieces of a pointer behind, the block can't be exported until they're overwritten or unset.

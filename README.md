@@ -50,25 +50,42 @@ A block takes its full size in real memory as soon as it's allocated. If evaluat
 A copy of 4 MiB or more, and an `export_reachable` of over 2,048 blocks, use several cores. The results are the same on any number of them, and `STET_CORES` sets a limit.
 
 ## What's proved
-These hold for any memory and any arguments, in calls that don't panic.
-- A read gives a number only from bytes that are all marked as numbers, and so never from ones that are marked as unset or as a piece. Numbers can always be read, as any type but a bool. That writes and copies leave the right marks is only tested.
-- `copy_bytes` succeeds exactly when both ranges are inside live blocks, and `write_bytes` when its one range is. What they leave there is only tested.
-- A call that fails changes nothing.
-- No index or sum in the package goes out of range, apart from the sizes of lists that outgrow memory.
+These hold for any memory and any arguments, on the short ways and the general ones alike. The claims are on Memory's methods in const_memory.stet, and those about several calls are in proved.stet.
 
-The package panics if `Pointer.plus` overflows, or if a pointer's layout was made for another target. Its other panics check its own bookkeeping at run time.
+**Pointers**
+- A stored pointer that's copied byte by byte, in order, reads back as the same pointer, unless the copy overwrites its own source before reading it.
+- A read gives a pointer exactly when all of that pointer's pieces are there, in order. So mixed pieces never form one.
+
+**Numbers**
+- A read gives a number only from bytes that are all numbers, and so never from unset bytes or from a piece. Such bytes can always be read, as any type but a bool.
+- The number is the one that those bytes stand for, in the target's byte order and in two's complement. A value that was written reads back as itself.
+- `write` and `store` succeed exactly when the value is one of the type's and its bytes are inside a live block. `read` and `load` succeed exactly when the bytes stand for a value of the type.
+
+**Writes and copies**
+- `copy_bytes` succeeds exactly when both ranges are inside live blocks, and `assign` when they're also the same size. They leave in the destination what the source had before, however the two overlap.
+- A write or a fill leaves the bytes that it was given. No write or copy changes a byte outside its range, and a call that fails changes nothing.
+- A field or an item is inside the place that it's a part of.
+
+**Blocks**
+- A new block is all unset, even in the room of a freed one. No two live blocks share a byte, and no byte is two things at once, such as unset and a piece.
+- `free` succeeds exactly when the block is live. Neither it nor `allocate` changes any other block, and a freed block stays freed.
+
+**Exports**
+- `export_block` succeeds exactly when the block is live, and each of its pieces is part of a whole pointer to a live block.
+- An image has the block's size, alignment and numbers, with zeros for its other bytes. Its relocations are the block's pointers, in order, with no overlap and no piece left out. Its unset ranges are the runs of unset bytes, in order, and so are those of `unset_ranges`.
+- `export_reachable` succeeds exactly when every block that the root leads to can be exported. It gives such an image of each of those blocks once, with the root first, and of no other. So every relocation is to a block that's in the list.
+- Both exports always come to an end.
+
+**Panics.** No index or sum goes out of range, unless the machine runs out of memory. The package has just three panics: if `Pointer.plus` overflows, if `load` or `store` is given a pointer's layout that was made for another target, and if a Memory would need 2^32 large blocks at once. The claims above say nothing about those calls.
 
 ## What's only tested
-These were proved before the package was tuned, and are now `tested` claims:
-- A read of a pointer gives one exactly when all of that pointer's pieces are there, in order. So mixed pieces never form one.
-- A stored pointer that's copied byte by byte, in order, reads back as the same pointer, unless the copy overwrites its own source before reading it (proved.stet).
-- A write leaves its value, and a copy leaves what the source had before, however the ranges overlap. Neither changes a byte outside its range.
-- `allocate` gives a block that is all unset.
-- Each pointer that `export_block` lists is whole, is at that offset, and is to a live block. No piece is left out of the list.
+- The size of each scalar type, and which sizes, offsets and pieces are too large for a target. The claims ask the same functions that the code does.
+- The sizes, alignments and offsets in a layout, and which field or item `field` and `item` find.
+- Which problem a fault names, its details and its message.
+- That `export_reachable` puts nearer blocks first.
+- That a large copy of plain bytes is fast (test/large_copy.stet).
 
-These have no claims: which number a read returns (byte order and sign), the offsets in a layout, `field` and `item`, `free`, the details of a fault, an export's bytes and unset ranges, that an export succeeds when it should, and `export_reachable`.
-
-tests/model.tests and tests/runs.tests compare generated runs with a plain version that tags every byte. test/evaluate.sh runs a large evaluation, and checks that its checksum is the one from before the tuning.
+tests/model.tests and tests/runs.tests compare generated runs with a plain version that tags every byte. They use every scalar type, and places in generated records, unions and arrays. test/evaluate.sh runs a large evaluation, and checks that its checksum is the one from before the tuning.
 
 ## Speed
 A pointer is fastest when it has 8 bytes, is stored at a multiple of 8, and has an offset from 0 to under 512 MiB. It's then kept in its own bytes. Any other is kept as pieces in a table.
