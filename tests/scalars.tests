@@ -92,3 +92,15 @@ test "a value of another kind is refused" {
 
   expect problem_of(() => memory.write(at, scalar, value)) == :does_not_fit(scalar)
 }
+
+test "bits that a type has no room for aren't decoded" {
+  (scalar, bits) = each(
+    (Scalar.u8, u64(0x100)),
+    (:i8, 0xffff_ffff_ffff_ffff),
+    (:i16, 0x1_8000),
+    (:u32, 0x1_0000_0000),
+    (:f32, 0x1_0000_0000),
+  )
+
+  expect scalar.decode(bits) is none
+}
