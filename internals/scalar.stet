@@ -58,6 +58,12 @@ pub inline fn Scalar.encode(self, value: Value, target: Target) -> u64? {
 // Returns none only for a bool that's neither 0 nor 1.
 pub inline fn Scalar.decode(self, bits: u64) -> Value? {
   claim (result is none) == (self is :bool and bits > 1)
+
+  // Whatever the bits are, a value is one that the type has, and none of them is lost.
+  claim if result is some(value) {
+    @has_number(value, Target {}) and low_bytes(value.bits(), @most_size) == bits
+  }
+
   claim every target: Target {
     if bits == low_bytes(bits, @size(target)) and result is some(value) {
       @has_number(value, target) and low_bytes(value.bits(), @size(target)) == bits
