@@ -42,7 +42,7 @@ pub inline fn Scalar.encode(self, value: Value, target: Target) -> u64? {
   claim if result is some(bits) { bits == low_bytes(value.bits(), @size(target)) }
 
   if value is :int(n) {
-    bits = u64.wrap(n) & (u64.max_value() >> (64 - 8 * @most_size))
+    bits = u64.wrap(n) & @all_bits()
     return if @is_integer and @integer(bits) == n { bits } else { none }
   }
 
@@ -55,9 +55,9 @@ pub inline fn Scalar.encode(self, value: Value, target: Target) -> u64? {
   }
 }
 
-// Returns none only for a bool that's neither 0 nor 1.
+// Returns none if the bits don't fit the type, as for a bool that's neither 0 nor 1.
 pub inline fn Scalar.decode(self, bits: u64) -> Value? {
-  claim (result is none) == (self is :bool and bits > 1)
+  claim (result is none) == (bits != low_bytes(bits, @most_size) or (self is :bool and bits > 1))
 
   // Whatever the bits are, a value is one that the type has, and none of them is lost.
   claim if result is some(value) {
@@ -70,14 +70,17 @@ pub inline fn Scalar.decode(self, bits: u64) -> Value? {
     }
   }
 
+  if bits > @all_bits() { return none }
   match self {
     :u8 | :u16 | :u32 | :u64 | :i8 | :i16 | :i32 | :i64 => :int(@integer(bits))
-    :f32 => :f32_bits(u32.wrap(bits))
+    :f32 => :f32_bits(u32(bits))
     :f64 => :f64_bits(bits)
     :bool => if bits <= 1 { :bool(bits == 1) } else { none }
     :pointer => :address(bits)
   }
 }
+
+inline fn Scalar.all_bits(self) -> u64 { u64.max_value() >> (64 - 8 * @most_size) }
 
 inline fn Scalar.integer(self, bits: u64) -> i128 { i128(bits ^ @sign) - @sign }
 
