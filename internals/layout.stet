@@ -98,6 +98,7 @@ const most_fields_to_scan = 8
 
 pub inline fn Layout.field(self, name: Str) -> read Field? {
   claim if result is some(field) { field.offset + field.layout.size <= @size }
+  claim identical(result, if @shape is :record(fields) { fields.value.get(name) } else { none })
 
   :record(fields) = @shape else return none
   if fields.value.size > most_fields_to_scan { return hashed_field(fields.value, name) }
