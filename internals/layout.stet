@@ -37,14 +37,41 @@ pub fn Layout.scalar(target: Target, scalar: Scalar) -> Layout {
 }
 
 pub fn Layout.array(target: Target, item: Layout, count: Size) -> Layout fails TooLarge {
+  claim if succeeds {
+    result.shape is :array(each_item, length)
+      and identical(each_item.value, item)
+      and length == count
+  }
+
   size = checked_size(target, i128(item.size) * count)
   Layout { size, alignment: item.alignment, shape: :array(Frozen.of(item), count) }
 }
 
 // Lays out the fields in order, as a C struct does.
 pub fn Layout.record(target: Target, fields: [(Str, Layout)]) -> Layout fails BadLayout | TooLarge {
+  // Each field is aligned and comes after those before it, so a write to one changes no other.
+  claim if succeeds {
+    every i, (name, layout) in fields {
+      result.field(name) is some(field)
+        and identical(field.layout, layout)
+        and field.offset % layout.alignment == 0
+        and every j in 0..i {
+          result.field(fields[j].0) is some(before)
+            and before.offset + before.layout.size <= field.offset
+        }
+    }
+  }
+
   var placed = List<(Str, Field)>(), end: Size = 0, alignment: Alignment = 1
-  for (name, layout) in fields {
+  for done, (name, layout) in fields {
+    invariant placed.size == done and every i, (key, field) in placed {
+      key == fields[i].0
+        and identical(field.layout, fields[i].1)
+        and field.offset % field.layout.alignment == 0
+        and field.offset + field.layout.size <= end
+        and every j in 0..i { placed[j].1.offset + placed[j].1.layout.size <= field.offset }
+    }
+
     offset = padded(target, end, layout.alignment)
     placed.push((name, Field { offset, layout }))
     end = checked_size(target, offset + layout.size)
@@ -56,6 +83,12 @@ pub fn Layout.record(target: Target, fields: [(Str, Layout)]) -> Layout fails Ba
 
 // Starts every field at offset 0, as a C union does.
 pub fn Layout.union(target: Target, fields: [(Str, Layout)]) -> Layout fails BadLayout | TooLarge {
+  claim if succeeds {
+    every (name, layout) in fields {
+      identical(result.field(name), some(Field { offset: 0, layout }))
+    }
+  }
+
   var placed = List<(Str, Field)>(), end: Size = 0, alignment: Alignment = 1
   for (name, layout) in fields {
     placed.push((name, Field { offset: 0, layout }))
@@ -73,6 +106,12 @@ pub fn Layout.explicit_record(
   alignment: Alignment,
   fields: [(Str, Field)],
 ) -> Layout fails BadLayout | TooLarge {
+  claim if succeeds {
+    result.size == size
+      and result.alignment == alignment
+      and every (name, field) in fields { identical(result.field(name), some(field)) }
+  }
+
   var by_name = Map<Text, Field>()
   for (name, field) in fields {
     if field.offset + field.layout.size > size { fail BadLayout.field_outside(name) }
@@ -84,6 +123,10 @@ pub fn Layout.explicit_record(
 }
 
 fn padded(target: Target, size: Size, alignment: Alignment) -> Size fails TooLarge {
+  claim if succeeds {
+    size <= result < size + alignment and result % alignment == 0
+  }
+
   checked_size(target, i128(size.ceil_div(alignment)) * alignment)
 }
 
