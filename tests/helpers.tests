@@ -1,4 +1,4 @@
-import const_memory { Fault, Problem }
+import const_memory { Fault, Pointer, Problem }
 
 // What a call was refused for, or none if it wasn't.
 pub fn problem_of<T: Owned>(call: fn() -> T fails Fault) -> Problem? {
@@ -9,4 +9,20 @@ pub fn problem_of<T: Owned>(call: fn() -> T fails Fault) -> Problem? {
 pub fn message_of<T: Owned>(call: fn() -> T fails Fault) -> Text? {
   _ = call() catch fault { return "{fault}" }
   none
+}
+
+// Expects a call to be refused for `problem`, with a fault that names the `size` bytes at `at`.
+// With no problem, it has to succeed.
+pub fn expect_outcome<T: Owned>(
+  at: Pointer,
+  size: Int,
+  problem: Problem?,
+  call: fn() -> T fails Fault,
+) {
+  _ = call() catch fault {
+    expect fault.at == at and fault.size == size and fault.problem == problem
+    return
+  }
+
+  expect problem is none
 }

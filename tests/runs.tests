@@ -4,7 +4,7 @@
 import const_memory { BlockId, Byte, Fault, Image, Memory, Piece, Pointer, Scalar, Target, Value }
 import sim
 import ./c_types { Part, any_type }
-import ./helpers { problem_of }
+import ./helpers { expect_outcome }
 import ./plain as plains { Plain }
 
 // A tidy run keeps to aligned places and whole pointers, as most programs do, so its exports get
@@ -82,14 +82,14 @@ fn Run.allocate(edit self) {
 
 fn Run.free(edit self, block: BlockId) {
   problem = @plain.why_not_inside(Pointer { block }, 0)
-  expect problem_of(() => @memory.free(block)) == problem
+  expect_outcome(Pointer { block }, 0, problem, () => @memory.free(block))
   if problem is none { @plain.freed.push(block) }
 }
 
 // Expects a call to leave `bytes` at `at`, if they fit there.
 fn Run.expect_write(edit self, at: Pointer, bytes: [Byte], call: fn(edit Memory) fails Fault) {
   problem = @plain.why_not_inside(at, bytes.size)
-  expect problem_of(() => call(edit @memory)) == problem
+  expect_outcome(at, bytes.size, problem, () => call(edit @memory))
   if problem is none { expect @plain.put(at, bytes) }
 }
 
@@ -103,18 +103,18 @@ fn Run.expect_store(
 ) {
   if @plain.encode(scalar, value) is some(bytes) { return @expect_write(at, bytes, call) }
   problem = @plain.why_not_inside(at, @plain.size_of(scalar)) else :does_not_fit(scalar)
-  expect problem_of(() => call(edit @memory)) == problem
+  expect_outcome(at, @plain.size_of(scalar), problem, () => call(edit @memory))
 }
 
 fn Run.expect_load(self, at: Pointer, scalar: Scalar, call: fn() -> Value fails Fault) {
   problem = @plain.why_no_value(at, scalar)
-  expect problem_of(call) == problem
+  expect_outcome(at, @plain.size_of(scalar), problem, call)
   if problem is none { expect call() == @plain.value(at, scalar) }
 }
 
 fn Run.copy_bytes(edit self, to: Pointer, from: Pointer, size: Int) {
   if @plain.why_not_inside(from, size) is some(problem) {
-    expect problem_of(() => @memory.copy_bytes(to, from, size)) == problem
+    expect_outcome(from, size, problem, () => @memory.copy_bytes(to, from, size))
   } else if @plain.get(from, size) is some(saved) {
     @expect_write(to, saved, (edit memory) => memory.copy_bytes(to, from, size))
   }
@@ -166,8 +166,9 @@ fn Run.expect_same_reads(self, at: Pointer) {
   }
 
   length = @any_size()
-  expect problem_of(() => @memory.read_bytes(at, length).size) == @plain.why_not_numbers(at, length)
-  if @plain.why_not_numbers(at, length) is none {
+  problem = @plain.why_not_numbers(at, length)
+  expect_outcome(at, length, problem, () => @memory.read_bytes(at, length).size)
+  if problem is none {
     expect @memory.read_bytes(at, length).map(n => Byte.number(n)) == @plain.get(at, length)
   }
 }
@@ -185,7 +186,8 @@ fn Run.expected_image(self, block: BlockId) -> Image {
 
 fn Run.expect_same_block(self, block: BlockId) {
   problem = @plain.why_no_export(block)
-  expect problem_of(() => @memory.export_block(block)) == problem
+  size = @memory.size_of(block) else 0
+  expect_outcome(Pointer { block }, size, problem, () => @memory.export_block(block))
   if problem is none { expect @memory.export_block(block) == @expected_image(block) }
   if problem is some(:freed) {
     expect @memory.size_of(block) is none
@@ -246,7 +248,12 @@ fn Run.any_part(self, variables: [Part]) -> Part {
 fn Run.assign(edit self, to: Part, from: Part) {
   size = from.c_type.size(@plain)
   if to.c_type.size(@plain) != size {
-    expect problem_of(() => @memory.assign(to.place, from.place)) == :size_mismatch(size)
+    expect_outcome(
+      to.place.at,
+      to.c_type.size(@plain),
+      :size_mismatch(size),
+      () => @memory.assign(to.place, from.place),
+    )
     return
   }
 
@@ -259,8 +266,8 @@ fn Run.use_a_place(edit self, variables: [Part]) {
   place = part.place
   if Sim.below(3) == 0 { @assign(part, @any_part(variables)) }
   :scalar(scalar) = part.c_type else {
-    expect problem_of(() => @memory.load(place)) == :not_a_scalar
-    expect problem_of(() => @memory.store(place, :int(0))) == :not_a_scalar
+    expect_outcome(place.at, place.layout.size, :not_a_scalar, () => @memory.load(place))
+    expect_outcome(place.at, place.layout.size, :not_a_scalar, () => @memory.store(place, :int(0)))
     return
   }
 
