@@ -1,0 +1,17 @@
+#!/bin/sh
+# Proves a user's program that says `must only panic explicitly`, as their CI would on a fresh
+# checkout. Such a program proves our claims again, and `stet add` doesn't give it our saved proofs.
+set -eu
+
+package=$PWD
+work=$(mktemp -d)
+trap 'rm -rf "$work"' EXIT
+
+stet new "$work/user" tool empty > /dev/null
+cd "$work/user"
+STET_CACHE="$work/author" stet add "$package" you/const_memory
+
+# The README's example. Its cache has to be empty, or that would answer in the prover's place.
+echo 'must only panic explicitly' > src/main.stet
+sed -n '/^```stet$/,/^```$/p' "$package/README.md" | grep -v '^```' >> src/main.stet
+STET_CACHE="$work/readme" stet prove
