@@ -9,9 +9,14 @@ trap 'rm -rf "$work"' EXIT
 
 stet new "$work/user" tool empty > /dev/null
 cd "$work/user"
-STET_CACHE="$work/author" stet add "$package" you/const_memory
+stet add "$package" you/const_memory
 
 # The README's example. Its cache has to be empty, or that would answer in the prover's place.
 echo 'must only panic explicitly' > src/main.stet
 sed -n '/^```stet$/,/^```$/p' "$package/README.md" | grep -v '^```' >> src/main.stet
 STET_CACHE="$work/readme" stet prove
+
+# Each public call.
+sed 's|^import const_memory|import you/const_memory|' "$package/slow/every_call.stet" > src/main.stet
+rm -rf proofs
+STET_CACHE="$work/every_call" stet prove

@@ -1,0 +1,45 @@
+// Makes each public call on values that the prover can't know, so that none of the package's code
+// is left out of a proof of this program. importer.sh proves it as a user's.
+
+must only panic explicitly
+
+import const_memory { BlockId, Field, Layout, Memory, Pointer, Scalar, Target }
+
+fn layout_of(target: Target, scalar: Scalar, size: Size) -> Layout {
+  item = Layout.scalar(target, scalar)
+  record = Layout.record(target, [("items", Layout.array(target, item, size))])
+  either = Layout.union(target, [("record", record), ("item", item)])
+  Layout.explicit_record(target, size, 1, [("either", Field { offset: 0, layout: either })])
+}
+
+fn use_places(edit memory: Memory, layout: Layout, name: Str, index: Int) {
+  whole = memory.declare(layout)
+  (field, item) = (whole.field(name), whole.item(index))
+  memory.store(field, memory.load(item))
+  memory.assign(item, field)
+}
+
+fn use_pointers(edit memory: Memory, from: Pointer, scalar: Scalar, size: Size) {
+  to = memory.allocate(size).plus(from.offset)
+  memory.write(to, scalar, memory.read(from, scalar))
+  memory.write_byte(to, memory.read_byte(from))
+  memory.fill(to, size, memory.read_byte(from))
+  memory.write_bytes(to, copy memory.read_bytes(from, size))
+  memory.copy_bytes(to, from, size)
+  memory.free(to.block)
+}
+
+fn show(memory: Memory, block: BlockId) {
+  Console.print("{memory.size_of(block) else 0} {memory.unset_ranges(block)}")
+  Console.print("{memory.export_block(block).bytes.size} {memory.export_reachable(block).size}")
+}
+
+fn main() {
+  n = Env.args().size
+  target = Target { pointer_size: if n == 0 { 8 } else { 4 } }
+  scalar = Scalar.all[n % Scalar.all.size]
+  var memory = Memory(target)
+  use_places(edit memory, layout_of(target, scalar, n), "either", n)
+  use_pointers(edit memory, Pointer { block: BlockId(n), offset: n }, scalar, n)
+  show(memory, BlockId(n))
+}
