@@ -81,14 +81,77 @@ pub inline fn put_short(edit bitmap: [u8], at: Size, size: Size, bits: u64) {
   }
 
   (first, shift) = (at / cell_size, at % cell_size)
-  (wanted, moved) = (((u64(1) << size) - 1) << shift, bits <<% shift)
-  if first + 8 <= bitmap.size {
-    return bitmap.store_le64(first, (bitmap.load_le64(first) & ~wanted) | (moved & wanted))
+  blend_word(edit bitmap, first, moved_up(bits, shift), moved_up(low_bits(size), shift))
+}
+
+inline fn moved_up(bits: u64, shift: Size) -> u64 {
+  require shift < cell_size
+  claim every k in 0..64 { has_bit(result, k) == has_bit(bits, k - shift) }
+
+  bits <<% shift
+}
+
+// Replaces the `wanted` bits of the 8 cells from `first` on, or of as many as there are.
+inline fn blend_word(edit bitmap: [u8], first: Size, bits: u64, wanted: u64) {
+  spec start = first * cell_size
+
+  require first <= bitmap.size
+  claim every i in 0..bitmap.size * cell_size {
+    is_marked(bitmap, i)
+      == if has_bit(wanted, i - start) {
+        has_bit(bits, i - start)
+      } else {
+        is_marked(old bitmap, i)
+      }
   }
 
-  for i in 0..bitmap.size - first {
-    blend(edit bitmap[first + i], u8.wrap(moved >> (8 * i)), u8.wrap(wanted >> (8 * i)))
+  if first + 8 <= bitmap.size {
+    store_cells(edit bitmap, first, blended(load_cells(bitmap, first), bits, wanted))
+    return
   }
+
+  for cell in first..bitmap.size {
+    blend(edit bitmap[cell], cell_of(bits, cell - first), cell_of(wanted, cell - first))
+  }
+}
+
+// These keep each claim small. As one, they take a longer search than an importer's proof may make.
+
+inline fn load_cells(bitmap: [u8], first: Size) -> u64 {
+  require first + 8 <= bitmap.size
+  claim every k in 0..64 {
+    has_bit(result, k) == is_marked(bitmap, first * cell_size + k)
+  }
+
+  proof loaded_word_has_bytes(bitmap, first)
+  bitmap.load_le64(first)
+}
+
+inline fn store_cells(edit bitmap: [u8], first: Size, bits: u64) {
+  spec start = first * cell_size
+
+  require first + 8 <= bitmap.size
+  claim every i: Int {
+    is_marked(bitmap, i)
+      == if start <= i < start + 64 { has_bit(bits, i - start) } else { is_marked(old bitmap, i) }
+  }
+
+  bitmap.store_le64(first, bits)
+}
+
+inline fn blended(old_bits: u64, new_bits: u64, wanted: u64) -> u64 {
+  claim every k in 0..64 {
+    has_bit(result, k) == has_bit(if has_bit(wanted, k) { new_bits } else { old_bits }, k)
+  }
+
+  (old_bits & ~wanted) | (new_bits & wanted)
+}
+
+inline fn cell_of(bits: u64, index: Size) -> u8 {
+  require index < 8
+  claim every k in 0..8 { has_bit(result, k) == has_bit(bits, index * cell_size + k) }
+
+  u8.wrap(bits >> (8 * index))
 }
 
 // The bits of start..end, moved along so that `start` is at position `to` of the first cell. The

@@ -113,7 +113,11 @@ pub fn Layout.explicit_record(
   }
 
   var by_name = Map<Text, Field>()
-  for (name, field) in fields {
+  for done, (name, field) in fields {
+    // An importer's proof takes a long search without these.
+    invariant every _, kept in by_name { kept.offset + kept.layout.size <= size }
+    invariant every i in 0..done { identical(by_name.get(fields[i].0), some(fields[i].1)) }
+
     if field.offset + field.layout.size > size { fail BadLayout.field_outside(name) }
     if by_name.has(name) { fail BadLayout.duplicate_field(name) }
     by_name[name] = field
