@@ -421,6 +421,7 @@ pub fn Memory.export_reachable(self, root: BlockId) -> List<Image> fails Fault {
   reach = reach_from(@blocks, root, @target.pointer_size)
   if not reach.is_sound {
     for done, block in reach.found {
+      // One of these blocks can't be exported, so the loop fails before it ends.
       invariant every k in 0..done { @can_export(reach.found[k]) }
 
       _ = @export_block(block)

@@ -123,7 +123,6 @@ inline fn load_cells(bitmap: [u8], first: Size) -> u64 {
     has_bit(result, k) == is_marked(bitmap, first * cell_size + k)
   }
 
-  proof loaded_word_has_bytes(bitmap, first)
   bitmap.load_le64(first)
 }
 
@@ -179,6 +178,7 @@ pub simd fn shifted(bitmap: [u8], start: Size, end: Size, to: Size) -> List<u8> 
   } else {
     moved[0] = cells[0] <<% (to - skipped)
     for i in 1..cells.size {
+      // As above, but the bits move up, so the first `to` positions are left out.
       invariant every k in to..i * cell_size {
         is_marked(moved, k) == is_marked(cells, k + skipped - to)
       }

@@ -307,7 +307,6 @@ inline fn add_runs(edit ranges: List<Range>, edit last_end: Int, offset: Size, b
 
   var rest = u64(bits)
   while rest != 0 {
-    invariant rest < 256 and are_runs(ranges, offset + 8) and last_end == end_of(ranges)
     invariant every k in 0..8 {
       if has_bit(rest, k) { last_end <= offset + k and has_bit(bits, k) }
     }
