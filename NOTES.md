@@ -6,6 +6,9 @@
 - **What does an export do with unset bytes?** Padding has to be exportable, so they come out as zeros, and their ranges are listed. A stray piece has no such stand-in, so it fails the export.
 - **Do unset bytes have to be stored as ranges?** They're reported as ranges, and stored with one bit for each byte. A sorted list of ranges would take quadratic time to fill a large array out of order.
 - **Does every piece have to be in the sparse table?** No. An aligned 8-byte pointer is kept in its own bytes for as long as it's whole, and the table has the pieces of those that are cut, unaligned or of another size. No call can tell the two apart.
+- **Should a block that's too large for this machine be refused?** Only one that's too large for the target is. Evaluating `char a[1ULL << 40]` stops the compiler as out of memory, unless it checks the size first. The alternative is a budget on Memory, which fails with `TooLarge` and needs a default.
+- **Should a Memory notice a pointer or a layout that isn't its own?** It doesn't. Another Memory's pointer reaches whichever block has its number here. A layout for another pointer size is accepted, and panics only when a pointer in it is loaded or stored. The alternative is a tag in each, and a fault.
+- **Should a record's size have to be a multiple of its alignment?** `explicit_record` doesn't ask for that, and an array doesn't pad its items. So with size 5 and alignment 4, the second item is at offset 5. The alternatives are to refuse the record or to pad the items.
 
 ## Rules that must always hold
 1. A pointer that I copy byte by byte, in order, is still the same pointer.
@@ -22,12 +25,11 @@
 - Writing one member of a union leaves the union's other bytes as they were. If that leaves pieces of a pointer behind, the block can't be exported until they're overwritten or unset.
 - A copy or an assignment carries padding as it is, set or not. An assignment compares only the two sizes, and not the types.
 - A pointer can't be read as an integer, even whole. Plain numbers that are read as a pointer give an `:address`, such as null, which can't be followed.
-- An integer that doesn't fit its type is refused, and not wrapped. Integers have at most 64 bits, and there are no bit fields.
+- An integer that doesn't fit its type is refused, and not wrapped, and so are bits that `Scalar.decode`'s type has no room for. Integers have at most 64 bits, and there are no bit fields.
 - Floats are passed as their bits, so a NaN keeps its payload.
 - A bool is read only from the byte 0 or 1.
 - A read that meets both unset bytes and pieces reports the unset bytes.
 - Accesses don't have to be aligned. A scalar's layout is aligned to its size.
-- A pointer may point outside its block, and can be stored and exported that way, if its offset is less than the size of the target's address space in either direction. A block or a layout has to be smaller than that space too.
+- A pointer may point outside its block, and can be stored and exported that way, if its offset is less than the size of the target's address space in either direction. A block or a layout has to be smaller than that space too, and at most 2^56 bytes. An alignment isn't checked against the space.
 - An access of no bytes still needs a live block, and an offset from 0 to its size.
 - A block's id is never reused. A pointer to a freed block can be read and copied, but not followed or exported.
-- A pointer means something only in the Memory that it came from. That isn't checked.

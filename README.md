@@ -45,12 +45,16 @@ demo/main.stet is a longer example. Build it with `stet build demo/main.stet -o 
 
 A refused access fails with a `Fault`, which prints as a message and has a `problem` to match on. The cases are in internals/fault.stet. Targets can have pointers of 2, 4 or 8 bytes, in either byte order.
 
-A block takes its full size in real memory as soon as it's allocated. If evaluated code chooses the size, check it against a budget of your own first. The room of a freed block of up to 256 bytes is kept for later blocks of its size, until the Memory is dropped.
+A block reserves its full size as soon as it's allocated, and your program stops if the machine can't give that. It also panics if it passes a size or a count that's negative or over 2^56, or an alignment that isn't a power of two. So if evaluated code chooses one, check it first, and keep sizes within a budget of your own.
+
+Until the Memory is dropped, it keeps 8 bytes for every block that it has ever had, and keeps the room of a freed block of up to 256 bytes for later blocks of its size.
+
+`==` on layouts or places walks the whole type each time that a part is used, which takes seconds if a type doubles 30 times. To compare types, use ids of your own.
 
 A copy of 4 MiB or more, and an `export_reachable` of over 2,048 blocks, use several cores. The results are the same on any number of them, and `STET_CORES` sets a limit.
 
 ## What's proved
-These hold for any memory and any arguments, on the short ways and the general ones alike. The claims are on Memory's methods in const_memory.stet, and those about several calls are in proved.stet.
+These hold for any memory and any arguments, on the short ways and the general ones alike. The claims are on Memory's methods in const_memory.stet and on the calls of internals/layout.stet and internals/place.stet. Those about several calls are in proved.stet.
 
 **Pointers**
 - A stored pointer that's copied byte by byte, in order, reads back as the same pointer, unless the copy overwrites its own source before reading it.
@@ -64,7 +68,10 @@ These hold for any memory and any arguments, on the short ways and the general o
 **Writes and copies**
 - `copy_bytes` succeeds exactly when both ranges are inside live blocks, and `assign` when they're also the same size. They leave in the destination what the source had before, however the two overlap.
 - A write or a fill leaves the bytes that it was given. No write or copy changes a byte outside its range, and a call that fails changes nothing.
-- A field or an item is inside the place that it's a part of.
+
+**Fields and items**
+- Each field or item of a layout has the type that it was given. The fields of `Layout.record` are in order, at multiples of their alignments, and never overlap. Those of a union all begin at 0, and those of `explicit_record` are where they were put.
+- `field` and `item` succeed exactly when the layout has that part and its offset doesn't overflow. They give that part, which is inside the place that it's a part of.
 
 **Blocks**
 - A new block is all unset, even in the room of a freed one. No two live blocks share a byte, and no byte is two things at once, such as unset and a piece.
@@ -76,16 +83,16 @@ These hold for any memory and any arguments, on the short ways and the general o
 - `export_reachable` succeeds exactly when every block that the root leads to can be exported. It gives such an image of each of those blocks once, with the root first, and of no other. So every relocation is to a block that's in the list.
 - Both exports always come to an end.
 
-**Panics.** No index or sum goes out of range, unless the machine runs out of memory. The package has just three panics: if `Pointer.plus` overflows, if `load` or `store` is given a pointer's layout that was made for another target, and if a Memory would need 2^32 large blocks at once. The claims above say nothing about those calls.
+**Panics.** No index or sum goes out of range, unless the machine runs out of memory. The package has just three panics: if `Pointer.plus` overflows, if `load` or `store` is given a pointer's layout that was made for another pointer size, and if a Memory would need 2^32 large blocks at once. The claims above say nothing about those calls.
 
 ## What's only tested
 - The size of each scalar type, and which sizes, offsets and pieces are too large for a target. The claims ask the same functions that the code does.
-- The sizes, alignments and offsets in a layout, and which field or item `field` and `item` find.
-- Which problem a fault names, its details and its message.
+- A layout's own size and alignment, that it has no more padding than C's, and which layouts are refused.
+- Which access and which problem a fault names, its details and its message.
 - That `export_reachable` puts nearer blocks first.
 - That a large copy of plain bytes is fast (test/large_copy.stet).
 
-tests/model.tests and tests/runs.tests compare generated runs with a plain version that tags every byte. They use every scalar type, and places in generated records, unions and arrays. test/evaluate.sh runs a large evaluation, and checks that its checksum is the one from before the tuning.
+tests/model.tests and tests/runs.tests compare generated runs with a plain version that tags every byte. They use every scalar type, and places in generated records, unions and arrays. test/evaluate.sh runs a large evaluation, and checks that its checksum is the one from before the tuning. slow/importer.sh checks that a user's program with `must only panic explicitly` can be proved on a fresh checkout, which takes that program about a minute the first time.
 
 ## Speed
 A pointer is fastest when it has 8 bytes, is stored at a multiple of 8, and has an offset from 0 to under 512 MiB. It's then kept in its own bytes. Any other is kept as pieces in a table.
