@@ -8,7 +8,9 @@ pub module
 must only panic explicitly
 
 import ./internals/block { Block }
-import ./internals/blocks { Blocks, Spot, strays_are_seen, too_many_regions, wrote }
+import ./internals/blocks {
+  Blocks, Spot, strays_are_seen, too_many_regions, total_changes_with, wrote,
+}
 import ./internals/fault
 import ./internals/image as exports { image_of }
 import ./internals/layout as layouts
@@ -44,15 +46,27 @@ pub type Target = targets.Target
 pub type TooLarge = targets.TooLarge
 pub type Value = scalars.Value
 
-pub type Memory { pub readonly target: Target, blocks: Blocks }
+// Any number from 0 up, so that the largest Int can stand for no limit.
+pub type ByteCount = Int where it >= 0
+
+const default_budget = 1 << 30
+
+pub type Memory {
+  pub readonly target: Target,
+  pub readonly budget: ByteCount,
+  pub readonly bytes_in_use: ByteCount,
+  blocks: Blocks,
+}
+  // The live blocks' sizes never add up to more than the budget.
+  claim @bytes_in_use == @blocks.total_size() and @bytes_in_use <= @budget
   // No two blocks share a byte, and the room of freed blocks is ready for reuse.
   claim @blocks.is_sound()
   // A call that's refused changes nothing.
   claim every pub method {
     if fails { identical(self, old self) }
   }
-  // The other claims read the target, so it mustn't change under them.
-  claim every pub method { @target == old @target }
+  // The other claims read the target and the budget, so those mustn't change under them.
+  claim every pub method { @target == old @target and @budget == old @budget }
   // A block that has been freed stays freed.
   claim every pub method {
     @blocks.count() >= old @blocks.count() and every id in 0..old @blocks.count() {
@@ -60,10 +74,12 @@ pub type Memory { pub readonly target: Target, blocks: Blocks }
     }
   }
 
-pub fn Memory.new(target: Target = Target {}) -> Memory {
-  claim result.target == target and every block: BlockId { result.size_of(block) is none }
+// The budget limits the sum of the live blocks' sizes. README.md says what it doesn't count.
+pub fn Memory.new(target: Target = Target {}, budget: ByteCount = default_budget) -> Memory {
+  claim result.target == target and result.budget == budget and result.bytes_in_use == 0
+  claim every block: BlockId { result.size_of(block) is none }
 
-  Memory { target, blocks: Blocks() }
+  Memory { target, budget, bytes_in_use: 0, blocks: Blocks() }
 }
 
 // Adds a block whose bytes are all unset, and returns a pointer to its start. An empty block can
@@ -74,7 +90,10 @@ pub fn Memory.allocate(edit self, size: Size, alignment: Alignment = 1) -> Point
   claim if succeeds { @has_added(old self, result, size, alignment) }
 
   if not @target.can_span(size) { fail TooLarge {} }
-  Pointer { block: @blocks.add(size, alignment) }
+  block = @blocks.add(size, alignment)
+  @bytes_in_use += size
+  proof total_changes_with(old @blocks, @blocks, block)
+  Pointer { block }
 }
 
 // Adds a block for one value of a type, such as a variable.
@@ -95,8 +114,10 @@ pub fn Memory.free(edit self, block: BlockId) fails Fault {
   claim succeeds == ((old self).size_of(block) is not none)
   claim @size_of(block) is none and @has_same_others(old self, block)
 
-  _ = @locate(Pointer { block }, 0)
+  size = @size_of(block) else fail @outside(Pointer { block }, 0)
   @blocks.remove(block)
+  proof total_changes_with(old @blocks, @blocks, block)
+  @bytes_in_use -= size
 }
 
 // Returns none unless the block is allocated now.

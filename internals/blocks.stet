@@ -49,7 +49,7 @@ pub data Extent { region: Size, start: Size, size: Size }
 pub data Spot { region: Size, at: Size }
 
 pub fn Blocks.new() -> Blocks {
-  claim result.is_sound() and result.count() == 0
+  claim result.is_sound() and result.count() == 0 and result.total_size() == 0
 
   Blocks {
     slots: [],

@@ -13,6 +13,15 @@ pub spec fn Blocks.live_extent(self, id: BlockId) -> Extent? {
   }
 }
 
+// The sum of the live blocks' sizes.
+pub spec fn Blocks.total_size(self) -> Int {
+  opaque
+
+  range_list(0, @slots.size).sum(id => @live_size(BlockId(id)))
+}
+
+pub spec fn Blocks.live_size(self, id: BlockId) -> Int { @live_extent(id)?.size else 0 }
+
 // A byte of a block, or none if it isn't inside a live one.
 pub spec fn Blocks.content(self, id: BlockId, offset: Int) -> Byte? {
   extent = try @live_extent(id)
@@ -90,6 +99,7 @@ pub spec fn Blocks.alignment_of(self, id: BlockId) -> Int? {
 // Whether all the blocks are as they were, apart from the `size` bytes at `at`.
 pub spec fn Blocks.is_same_outside(self, before: Blocks, at: Pointer, size: Int) -> Bool {
   @slots == before.slots
+    and @total_size() == before.total_size()
     and (every id: BlockId { @live_extent(id) == before.live_extent(id) })
     and every id: BlockId {
       every i: Int {

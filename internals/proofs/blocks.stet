@@ -58,6 +58,30 @@ pub proof fn leads_on(blocks: Blocks, root: BlockId, id: BlockId, offset: Int, n
   claim blocks.leads_to(root, next)
 }
 
+// If only one block comes, goes or changes, the total size changes by as much as that block's does.
+pub proof fn total_changes_with(before: Blocks, after: Blocks, block: BlockId) {
+  require 0 <= Int(block) < after.slots.size
+  require after.slots.size == before.slots.size
+    or Int(block) == before.slots.size == after.slots.size - 1
+  require every id: BlockId {
+    id == block or after.live_extent(id) == before.live_extent(id)
+  }
+
+  claim after.total_size() - after.live_size(block) == before.total_size() - before.live_size(block)
+  claim after.total_size() >= 0
+
+  unfold before.total_size()
+  unfold after.total_size()
+  ids = range_list(0, after.slots.size)
+  sum_differs_at(
+    ids,
+    Int(block),
+    id => after.live_size(BlockId(id)),
+    id => before.live_size(BlockId(id)),
+  )
+  sum_bounds(ids, id => after.live_size(BlockId(id)), 0, 1 << 56)
+}
+
 // Where a block's last cell ends.
 spec fn end_of(extent: Extent) -> Int { (extent.start + extent.size + 7) / cell_size * cell_size }
 
@@ -85,6 +109,8 @@ pub proof fn wrote(before: Blocks, after: Blocks, at: Pointer, size: Int) {
   claim after.is_sound() and after.is_same_outside(before, at, size)
 
   prove every id: BlockId { after.live_extent(id) == before.live_extent(id) }
+
+  total_changes_with(before, after, at.block)
 
   is_inside_region(before, at.block)
   prove every id: BlockId {
