@@ -33,6 +33,7 @@ demo/main.stet is a longer example. Build it with `stet build demo/main.stet -o 
 
 | To | Call |
 |-|-|
+| Start | `Memory(target)`, or `Memory(target, budget)` |
 | Describe a type | `Layout.scalar`, `array`, `record` and `union`, or `explicit_record` for your own offsets |
 | Make or drop a block | `declare(layout)`, `allocate(size, alignment)`, `free(block)` |
 | Find a part of a value | `place.field(name)`, `place.item(index)`, or `Place { at, layout }` for a cast |
@@ -41,17 +42,30 @@ demo/main.stet is a longer example. Build it with `stet build demo/main.stet -o 
 | Move one byte, whatever it is | `read_byte(at)`, `write_byte(at, byte)` |
 | Work on a range | `copy_bytes(to, from, size)`, `fill(at, size, byte)`, `read_bytes(at, size)`, `write_bytes(at, bytes)` |
 | Look at a block | `size_of(block)`, `unset_ranges(block)` |
+| Look at the budget | `memory.budget`, `memory.bytes_in_use` |
 | Finish | `export_block(block)`, `export_reachable(root)` |
 
 A refused access fails with a `Fault`, which prints as a message and has a `problem` to match on. The cases are in internals/fault.stet. Targets can have pointers of 2, 4 or 8 bytes, in either byte order.
 
-A block reserves its full size as soon as it's allocated, and your program stops if the machine can't give that. It also panics if it passes a size or a count that's negative or over 2^56, or an alignment that isn't a power of two. So if evaluated code chooses one, check it first, and keep sizes within a budget of your own.
-
-Until the Memory is dropped, it keeps 8 bytes for every block that it has ever had, and keeps the room of a freed block of up to 256 bytes for later blocks of its size.
+Your program panics if it passes a size or a count that's negative or over 2^56, or an alignment that isn't a power of two. So if evaluated code chooses one, check it first.
 
 `==` on layouts or places walks the whole type each time that a part is used, which takes seconds if a type doubles 30 times. To compare types, use ids of your own.
 
 A copy of 4 MiB or more, and an `export_reachable` of over 2,048 blocks, use several cores. The results are the same on any number of them, and `STET_CORES` sets a limit.
+
+## The budget
+A Memory has a budget in bytes, which is 2^30 unless you give another. The bytes in use are the sum of the sizes of the live blocks. They may reach the budget exactly, and freeing a block gives its size back.
+
+`allocate` and `declare` fail with `TooLarge`. It's `:for_target` if the target can't address the block, and otherwise `:for_budget(size, left)`, which prints as "can't allocate 401 bytes: the budget has 400 left". A refusal changes nothing, and uses up no block id.
+
+Your program still stops if the machine runs out of memory, so leave room for what the budget doesn't count:
+- A bit for each byte, and the rounding of each block up to a multiple of 8 bytes. A block's alignment takes no room.
+- 8 bytes for every block that the Memory has ever had, even an empty or a freed one, and about 200 more for a block of over 256 bytes.
+- The room of a freed block of up to 256 bytes, which is kept for later blocks of its size until the Memory is dropped, and the spare room of lists that have grown.
+- The table of pointers that are cut, unaligned or not of 8 bytes.
+- Layouts, exported images, and what a copy saves while it runs.
+
+With a budget of 16 MiB, the peak was 1.1 times the budget for one block of numbers, 8 times for one of 4-byte pointers, and 17 times for blocks of 1 byte. Using it all up with each small size in turn, and freeing those, took 40 times. So if evaluated code can make blocks in a loop, limit its steps too.
 
 ## What's proved
 These hold for any memory and any arguments, on the short ways and the general ones alike. The claims are on Memory's methods in const_memory.stet and on the calls of internals/layout.stet and internals/place.stet. Those about several calls are in proved.stet.
@@ -77,6 +91,10 @@ These hold for any memory and any arguments, on the short ways and the general o
 - A new block is all unset, even in the room of a freed one. No two live blocks share a byte, and no byte is two things at once, such as unset and a piece.
 - `free` succeeds exactly when the block is live. Neither it nor `allocate` changes any other block, and a freed block stays freed.
 
+**The budget**
+- `bytes_in_use` is the sum of the live blocks' sizes, and is never over the budget, which never changes.
+- `allocate` and `declare` succeed exactly when the block fits both the target and what's left of the budget.
+
 **Exports**
 - `export_block` succeeds exactly when the block is live, and each of its pieces is part of a whole pointer to a live block.
 - An image has the block's size, alignment and numbers, with zeros for its other bytes. Its relocations are the block's pointers, in order, with no overlap and no piece left out. Its unset ranges are the runs of unset bytes, in order, and so are those of `unset_ranges`.
@@ -88,7 +106,8 @@ These hold for any memory and any arguments, on the short ways and the general o
 ## What's only tested
 - The size of each scalar type, and which sizes, offsets and pieces are too large for a target. The claims ask the same functions that the code does.
 - A layout's own size and alignment, that it has no more padding than C's, and which layouts are refused.
-- Which access and which problem a fault names, its details and its message.
+- Which access and which problem a fault names, its details and its message. The same goes for which case a `TooLarge` is.
+- That the default budget is 2^30.
 - That `export_reachable` puts nearer blocks first.
 - That a large copy of plain bytes is fast (test/large_copy.stet).
 

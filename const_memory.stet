@@ -86,10 +86,13 @@ pub fn Memory.new(target: Target = Target {}, budget: ByteCount = default_budget
 // stand for a function or an outside symbol. The alignment is only passed on to the block's export.
 pub fn Memory.allocate(edit self, size: Size, alignment: Alignment = 1) -> Pointer fails TooLarge {
   claim never panics except [too_many_regions]
-  claim succeeds == @target.can_span(size)
+  claim succeeds == (old self).has_room_for(size)
   claim if succeeds { @has_added(old self, result, size, alignment) }
 
-  if not @target.can_span(size) { fail TooLarge {} }
+  if not @target.can_span(size) { fail TooLarge.for_target }
+  left = @budget - @bytes_in_use
+  if size > left { fail TooLarge.for_budget(size, left) }
+
   block = @blocks.add(size, alignment)
   @bytes_in_use += size
   proof total_changes_with(old @blocks, @blocks, block)
@@ -99,7 +102,7 @@ pub fn Memory.allocate(edit self, size: Size, alignment: Alignment = 1) -> Point
 // Adds a block for one value of a type, such as a variable.
 pub inline fn Memory.declare(edit self, layout: Layout) -> Place fails TooLarge {
   claim never panics except [too_many_regions]
-  claim succeeds == @target.can_span(layout.size)
+  claim succeeds == (old self).has_room_for(layout.size)
   claim if succeeds {
     identical(result.layout, layout)
       and @has_added(old self, result.at, layout.size, layout.alignment)
@@ -108,11 +111,13 @@ pub inline fn Memory.declare(edit self, layout: Layout) -> Place fails TooLarge 
   Place { at: @allocate(layout.size, layout.alignment), layout }
 }
 
-// Pointers to a freed block can still be read and copied, but not followed.
+// The block's size goes back to the budget. Pointers to it can still be read and copied, but not
+// followed.
 pub fn Memory.free(edit self, block: BlockId) fails Fault {
   claim never panics
   claim succeeds == ((old self).size_of(block) is not none)
   claim @size_of(block) is none and @has_same_others(old self, block)
+  claim @bytes_in_use == old @bytes_in_use - ((old self).size_of(block) else 0)
 
   size = @size_of(block) else fail @outside(Pointer { block }, 0)
   @blocks.remove(block)
@@ -557,6 +562,11 @@ fn Memory.not_a_pointer(self, at: Pointer) -> Fault {
 
 // The claims are written in terms of these definitions, which are never compiled.
 
+// Whether a new block of this size fits both the target and the budget.
+pub spec fn Memory.has_room_for(self, size: Int) -> Bool {
+  @target.can_span(size) and @bytes_in_use + size <= @budget
+}
+
 // The byte that's `index` bytes past `at`, or none if that isn't inside a live block.
 pub spec fn Memory.content(self, at: Pointer, index: Int) -> Byte? {
   @blocks.content(at.block, at.offset + index)
@@ -659,6 +669,7 @@ pub spec fn Memory.has_added(self, before: Memory, at: Pointer, size: Int, align
     and at.offset == 0
     and before.size_of(at.block) is none
     and @size_of(at.block) == size
+    and @bytes_in_use == before.bytes_in_use + size
     and @blocks.alignment_of(at.block) == alignment
     and (every i in 0..size { @content(at, i) == :unset })
     and @has_same_others(before, at.block)

@@ -176,7 +176,8 @@ fn evaluate(count: Int, edit watch: Stopwatch) -> u64 {
     ("other", pointer),
   ])
 
-  var memory = Memory(target)
+  // The largest counts need more than the default budget.
+  var memory = Memory(target, budget: Int.max_value())
   records = build_records(edit memory, record, count)
   watch.finish(:build)
   swap_records(edit memory, records, record, count)

@@ -6,6 +6,9 @@ import const_memory { Layout, Memory, Pointer, Target }
 // A step that's odd, and far from small, visits the slots of a block in a scattered order.
 const scatter = 1_000_003
 
+// The largest blocks here are over the default budget.
+const no_limit = Int.max_value()
+
 // Prints the best of at least three runs, since the first ones pay for fresh pages of memory.
 fn measure<E>(name: Str, count: Int, unit: Str, job: fn() fails E) fails E {
   var best = Int.max_value(), runs = 0
@@ -31,7 +34,7 @@ fn plain_copies(size: Size) {
   var moved = List.filled(size, u8(0))
   measure("memcpy, for comparison", kibs, "KiB", () => moved.copy_from(bytes))
 
-  var memory = Memory()
+  var memory = Memory(budget: no_limit)
   (from, to) = (memory.allocate(size + 8), memory.allocate(size + 8))
   memory.write_bytes(from, bytes)
   memory.write(from.plus(size), :pointer, :pointer(to))
@@ -58,7 +61,7 @@ fn plain_copies(size: Size) {
 // The block is an array of `struct { uint32_t n; uint8_t tag; }`, which has padding.
 fn padded_records(size: Size) {
   count = size / 8
-  var memory = Memory()
+  var memory = Memory(budget: no_limit)
   (from, to) = (memory.allocate(size), memory.allocate(size + 1).plus(1))
   measure(
     "write of two fields",
@@ -111,7 +114,7 @@ fn confirm_pointers(memory: Memory, at: Pointer, count: Int, base: Pointer) {
 fn pointers(size: Size, target: Target) {
   Console.print("With {target.pointer_size}-byte pointers, {target.byte_order}-endian:")
   count = size / 8
-  var memory = Memory(target)
+  var memory = Memory(target, no_limit)
   (from, to) = (memory.allocate(size), memory.allocate(size + 3).plus(3))
   measure(
     "write of a pointer, scattered",
@@ -153,7 +156,7 @@ fn pointers(size: Size, target: Target) {
 }
 
 fn small_blocks(count: Size) {
-  var memory = Memory()
+  var memory = Memory(budget: no_limit)
   measure(
     "allocate and free",
     count,

@@ -135,8 +135,8 @@ fn padded(target: Target, size: Size, alignment: Alignment) -> Size fails TooLar
 }
 
 fn checked_size(target: Target, bytes: i128) -> Size fails TooLarge {
-  size = Size.of(bytes) else fail TooLarge {}
-  if not target.can_span(size) { fail TooLarge {} }
+  size = Size.of(bytes) else fail TooLarge.for_target
+  if not target.can_span(size) { fail TooLarge.for_target }
   size
 }
 

@@ -58,8 +58,8 @@ test "impossible layouts are refused" {
   ]) fails BadLayout.field_outside("a")
 
   half = Layout.array(target, word, 0x2000)
-  expect Layout.record(target, [("a", half), ("b", half)]) fails TooLarge {}
-  expect Layout.array(Target {}, word, 1 << 56) fails TooLarge {}
+  expect Layout.record(target, [("a", half), ("b", half)]) fails TooLarge.for_target
+  expect Layout.array(Target {}, word, 1 << 56) fails TooLarge.for_target
 }
 
 test "a field is found by its whole name, in a record of any size" {

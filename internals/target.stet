@@ -25,9 +25,17 @@ pub fn Target.has_address(self, address: u64) -> Bool {
   @pointer_size == 8 or address >> (8 * @pointer_size) == 0
 }
 
-// A block or a layout would be larger than the target can address.
-pub data TooLarge {}
+// Why a block or a layout was refused. The target is checked first.
+pub type TooLarge =
+  | for_target
+  | for_budget(Size, Size)  // It has the size that was asked for, and the bytes left.
 
 TooLarge is Shown {
-  fn text(self) -> Text { "the object is too large for the target" }
+  fn text(self) -> Text {
+    match self {
+      :for_target => "the object is too large for the target"
+      :for_budget(1, left) => "can't allocate 1 byte: the budget has {left} left"
+      :for_budget(size, left) => "can't allocate {size} bytes: the budget has {left} left"
+    }
+  }
 }

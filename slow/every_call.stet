@@ -30,6 +30,7 @@ fn use_pointers(edit memory: Memory, from: Pointer, scalar: Scalar, size: Size) 
 }
 
 fn show(memory: Memory, block: BlockId) {
+  Console.print("{memory.bytes_in_use} of {memory.budget}")
   Console.print("{memory.size_of(block) else 0} {memory.unset_ranges(block)}")
   Console.print("{memory.export_block(block).bytes.size} {memory.export_reachable(block).size}")
 }
@@ -38,7 +39,7 @@ fn main() {
   n = Env.args().size
   target = Target { pointer_size: if n == 0 { 8 } else { 4 } }
   scalar = Scalar.all[n % Scalar.all.size]
-  var memory = Memory(target)
+  var memory = Memory(target, budget: n)
   use_places(edit memory, layout_of(target, scalar, n), "either", n)
   use_pointers(edit memory, Pointer { block: BlockId(n), offset: n }, scalar, n)
   show(memory, BlockId(n))

@@ -81,7 +81,7 @@ test "a freed block stays freed when others are allocated" {
 test "a block has to fit the target's addresses" {
   var memory = Memory(Target { pointer_size: 2 })
   _ = memory.allocate(0xffff)
-  expect memory.allocate(0x1_0000) fails TooLarge {}
+  expect memory.allocate(0x1_0000) fails TooLarge.for_target
 }
 
 test "moving a pointer too far is noticed" {
