@@ -84,3 +84,16 @@ test "the budget agrees with a list of the live sizes" (budget: Amount, steps: L
 
   expect memory.bytes_in_use == sizes.sum(size => size else 0)
 }
+
+test "a size or a count that's negative or over 2^56 is too large for the target" {
+  var memory = Memory()
+  byte = Layout.scalar(target, :u8)
+  for size in [-1, (1 << 56) + 1] {
+    expect refusal_of(() => memory.allocate(size)) == "the object is too large for the target"
+  }
+
+  for count in [-1, 1 << 60] {
+    expect refusal_of(() => Layout.array(target, byte, count))
+      == "the object is too large for the target"
+  }
+}
