@@ -5,9 +5,9 @@ must only panic explicitly
 
 import const_memory { BlockId, Field, Layout, Memory, Pointer, Scalar, Target }
 
-fn layout_of(target: Target, scalar: Scalar, size: Size) -> Layout {
+fn layout_of(target: Target, scalar: Scalar, size: Size, count: Int) -> Layout {
   item = Layout.scalar(target, scalar)
-  record = Layout.record(target, [("items", Layout.array(target, item, size))])
+  record = Layout.record(target, [("items", Layout.array(target, item, count))])
   either = Layout.union(target, [("record", record), ("item", item)])
   Layout.explicit_record(target, size, 1, [("either", Field { offset: 0, layout: either })])
 }
@@ -19,7 +19,7 @@ fn use_places(edit memory: Memory, layout: Layout, name: Str, index: Int) {
   memory.assign(item, field)
 }
 
-fn use_pointers(edit memory: Memory, from: Pointer, scalar: Scalar, size: Size) {
+fn use_pointers(edit memory: Memory, from: Pointer, scalar: Scalar, size: Int) {
   to = memory.allocate(size).plus(from.offset)
   memory.write(to, scalar, memory.read(from, scalar))
   memory.write_byte(to, memory.read_byte(from))
@@ -37,10 +37,11 @@ fn show(memory: Memory, block: BlockId) {
 
 fn main() {
   n = Env.args().size
+  any_int = Env.args().first()?.to_int() else 0
   target = Target { pointer_size: if n == 0 { 8 } else { 4 } }
   scalar = Scalar.all[n % Scalar.all.size]
   var memory = Memory(target, budget: n)
-  use_places(edit memory, layout_of(target, scalar, n), "either", n)
-  use_pointers(edit memory, Pointer { block: BlockId(n), offset: n }, scalar, n)
+  use_places(edit memory, layout_of(target, scalar, n, any_int), "either", n)
+  use_pointers(edit memory, Pointer { block: BlockId(n), offset: n }, scalar, any_int)
   show(memory, BlockId(n))
 }

@@ -97,3 +97,43 @@ test "a size or a count that's negative or over 2^56 is too large for the target
       == "the object is too large for the target"
   }
 }
+
+// A number that evaluated code might choose. Most are beside a power of two, where the limits are.
+type Number = anything(Int) | near(Power, Nudge) | near_negative(Power, Nudge)
+type Power = Int where it == 0 or it == 16 or it == 32 or it == 48 or it == 56 or it == 62
+type Nudge = Int where -1 <= it <= 1
+
+fn Number.value(self) -> Int {
+  match self {
+    :anything(number) => number
+    :near(power, nudge) => (1 << power) + nudge
+    :near_negative(power, nudge) => nudge - (1 << power)
+  }
+}
+
+fn fits(machine: Target, bytes: i128) -> Bool {
+  0 <= bytes <= 1 << 56 and bytes < i128(1) << (8 * machine.pointer_size)
+}
+
+test "any size is allocated or refused" (machine: Target, number: Number) {
+  (size, budget) = (number.value(), 1 << 16)
+  var memory = Memory(machine, budget)
+  if not fits(machine, size) {
+    expect memory.allocate(size) fails :for_target
+  } else if size > budget {
+    expect memory.allocate(size) fails :for_budget(asked, left) and asked == size and left == budget
+  } else {
+    at = memory.allocate(size)
+    expect memory.size_of(at.block) == size
+  }
+}
+
+test "any count gives an array or is refused" (machine: Target, number: Number) {
+  count = number.value()
+  item = Layout.array(machine, Layout.scalar(machine, :u8), each(0, 1, 256))
+  if 0 <= count <= 1 << 56 and fits(machine, i128(count) * item.size) {
+    expect Layout.array(machine, item, count).size == count * item.size
+  } else {
+    expect Layout.array(machine, item, count) fails :for_target
+  }
+}
