@@ -33,5 +33,6 @@
 - A read that meets both unset bytes and pieces reports the unset bytes.
 - Accesses don't have to be aligned. A scalar's layout is aligned to its size.
 - A pointer may point outside its block, and can be stored and exported that way, if its offset is less than the size of the target's address space in either direction. A block or a layout has to be smaller than that space too, and at most 2^56 bytes. An alignment isn't checked against the space.
+- An array's count is refused if it's negative or over 2^56, even if its items are empty.
 - An access of no bytes still needs a live block, and an offset from 0 to its size.
 - A block's id is never reused. A pointer to a freed block can be read and copied, but not followed or exported.

@@ -47,7 +47,7 @@ demo/main.stet is a longer example. Build it with `stet build demo/main.stet -o 
 
 A refused access fails with a `Fault`, which prints as a message and has a `problem` to match on. The cases are in internals/fault.stet. Targets can have pointers of 2, 4 or 8 bytes, in either byte order.
 
-Your program panics if it passes a size or a count that's negative or over 2^56, or an alignment that isn't a power of two. So if evaluated code chooses one, check it first.
+`allocate` takes any Int as its size, and `Layout.array` as its count. One that's negative or over 2^56 is refused as too large for the target. Your program still panics if it passes such a size or offset for `explicit_record`, a negative budget, or an alignment that isn't a power of two. So if evaluated code chooses one of those, check it first.
 
 `==` on layouts or places walks the whole type each time that a part is used, which takes seconds if a type doubles 30 times. To compare types, use ids of your own.
 
@@ -85,6 +85,7 @@ These hold for any memory and any arguments, on the short ways and the general o
 
 **Fields and items**
 - Each field or item of a layout has the type that it was given. The fields of `Layout.record` are in order, at multiples of their alignments, and never overlap. Those of a union all begin at 0, and those of `explicit_record` are where they were put.
+- `Layout.array` succeeds exactly when its count is from 0 to 2^56 and its size fits the target.
 - `field` and `item` succeed exactly when the layout has that part and its offset doesn't overflow. They give that part, which is inside the place that it's a part of.
 
 **Blocks**
@@ -93,7 +94,7 @@ These hold for any memory and any arguments, on the short ways and the general o
 
 **The budget**
 - `bytes_in_use` is the sum of the live blocks' sizes, and is never over the budget, which never changes.
-- `allocate` and `declare` succeed exactly when the block fits both the target and what's left of the budget.
+- `allocate` and `declare` succeed exactly when the block fits both the target and what's left of the budget. It fits the target if its size is from 0 to 2^56, and less than the size of the address space.
 
 **Exports**
 - `export_block` succeeds exactly when the block is live, and each of its pieces is part of a whole pointer to a live block.
@@ -104,8 +105,8 @@ These hold for any memory and any arguments, on the short ways and the general o
 **Panics.** No index or sum goes out of range, unless the machine runs out of memory. The package has just three panics: if `Pointer.plus` overflows, if `load` or `store` is given a pointer's layout that was made for another pointer size, and if a Memory would need 2^32 large blocks at once. The claims above say nothing about those calls.
 
 ## What's only tested
-- The size of each scalar type, and which sizes, offsets and pieces are too large for a target. The claims ask the same functions that the code does.
-- A layout's own size and alignment, that it has no more padding than C's, and which layouts are refused.
+- The size of each scalar type, and which offsets and pieces are too large for a target. The claims ask the same functions that the code does.
+- A layout's own size and alignment, that it has no more padding than C's, and which records and unions are refused.
 - Which access and which problem a fault names, its details and its message. The same goes for which case a `TooLarge` is.
 - That the default budget is 2^30.
 - That `export_reachable` puts nearer blocks first.

@@ -84,17 +84,17 @@ pub fn Memory.new(target: Target = Target {}, budget: ByteCount = default_budget
 
 // Adds a block whose bytes are all unset, and returns a pointer to its start. An empty block can
 // stand for a function or an outside symbol. The alignment is only passed on to the block's export.
-pub fn Memory.allocate(edit self, size: Size, alignment: Alignment = 1) -> Pointer fails TooLarge {
+pub fn Memory.allocate(edit self, size: Int, alignment: Alignment = 1) -> Pointer fails TooLarge {
   claim never panics except [too_many_regions]
   claim succeeds == (old self).has_room_for(size)
   claim if succeeds { @has_added(old self, result, size, alignment) }
 
-  if not @target.can_span(size) { fail TooLarge.for_target }
+  bytes = @target.checked_size(size)
   left = @budget - @bytes_in_use
-  if size > left { fail TooLarge.for_budget(size, left) }
+  if bytes > left { fail TooLarge.for_budget(bytes, left) }
 
-  block = @blocks.add(size, alignment)
-  @bytes_in_use += size
+  block = @blocks.add(bytes, alignment)
+  @bytes_in_use += bytes
   proof total_changes_with(old @blocks, @blocks, block)
   Pointer { block }
 }
@@ -564,7 +564,7 @@ fn Memory.not_a_pointer(self, at: Pointer) -> Fault {
 
 // Whether a new block of this size fits both the target and the budget.
 pub spec fn Memory.has_room_for(self, size: Int) -> Bool {
-  @target.can_span(size) and @bytes_in_use + size <= @budget
+  @target.has_size(size) and @bytes_in_use + size <= @budget
 }
 
 // The byte that's `index` bytes past `at`, or none if that isn't inside a live block.

@@ -36,15 +36,19 @@ pub fn Layout.scalar(target: Target, scalar: Scalar) -> Layout {
   Layout { size, alignment: size, shape: :scalar(scalar) }
 }
 
-pub fn Layout.array(target: Target, item: Layout, count: Size) -> Layout fails TooLarge {
+pub fn Layout.array(target: Target, item: Layout, count: Int) -> Layout fails TooLarge {
+  claim never panics
+  claim succeeds == (0 <= count <= 1 << 56 and target.has_size(item.size * count))
   claim if succeeds {
     result.shape is :array(each_item, length)
       and identical(each_item.value, item)
       and length == count
   }
 
-  size = checked_size(target, i128(item.size) * count)
-  Layout { size, alignment: item.alignment, shape: :array(Frozen.of(item), count) }
+  // The count is checked by itself, since any number of empty items has size 0.
+  items = Size.of(count) else fail TooLarge.for_target
+  size = target.checked_size(i128(item.size) * items)
+  Layout { size, alignment: item.alignment, shape: :array(Frozen.of(item), items) }
 }
 
 // Lays out the fields in order, as a C struct does.
@@ -74,7 +78,7 @@ pub fn Layout.record(target: Target, fields: [(Str, Layout)]) -> Layout fails Ba
 
     offset = padded(target, end, layout.alignment)
     placed.push((name, Field { offset, layout }))
-    end = checked_size(target, offset + layout.size)
+    end = target.checked_size(offset + layout.size)
     alignment = max(alignment, layout.alignment)
   }
 
@@ -123,7 +127,7 @@ pub fn Layout.explicit_record(
     by_name[name] = field
   }
 
-  Layout { size: checked_size(target, size), alignment, shape: :record(Frozen.of(by_name)) }
+  Layout { size: target.checked_size(size), alignment, shape: :record(Frozen.of(by_name)) }
 }
 
 fn padded(target: Target, size: Size, alignment: Alignment) -> Size fails TooLarge {
@@ -131,13 +135,7 @@ fn padded(target: Target, size: Size, alignment: Alignment) -> Size fails TooLar
     size <= result < size + alignment and result % alignment == 0
   }
 
-  checked_size(target, i128(size.ceil_div(alignment)) * alignment)
-}
-
-fn checked_size(target: Target, bytes: i128) -> Size fails TooLarge {
-  size = Size.of(bytes) else fail TooLarge.for_target
-  if not target.can_span(size) { fail TooLarge.for_target }
-  size
+  target.checked_size(i128(size.ceil_div(alignment)) * alignment)
 }
 
 // With this many fields or fewer, comparing their names is quicker than hashing one.

@@ -15,6 +15,20 @@ pub fn Target.can_span(self, distance: Int) -> Bool {
   -addresses < distance < addresses
 }
 
+// Refuses a number of bytes that no block or layout can have on this target.
+pub fn Target.checked_size(self, bytes: i128) -> Size fails TooLarge {
+  claim if @has_size(bytes) { succeeds and result == bytes } else { fails TooLarge.for_target }
+
+  size = Size.of(bytes) else fail TooLarge.for_target
+  if not @can_span(size) { fail TooLarge.for_target }
+  size
+}
+
+// The same rule, for the claims. It's never compiled.
+pub spec fn Target.has_size(self, bytes: Int) -> Bool {
+  0 <= bytes <= 1 << 56 and bytes < 1 << (8 * @pointer_size)
+}
+
 // False only for a piece that no pointer of this target could have.
 pub fn Target.has_byte(self, byte: Byte) -> Bool {
   :piece(piece) = byte else return true
