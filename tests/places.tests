@@ -88,3 +88,24 @@ test "a place that's cast from a bad pointer is refused" {
   far = Place { at: small.plus(Int.max_value()), layout: node_layout() }
   expect problem_of(() => far.field("next")) == :offset_overflow
 }
+
+test "a pointer's layout for another pointer size is refused, before the block is looked at" {
+  narrow = Target { pointer_size: 4 }
+  layout = Layout.record(narrow, [
+    ("next", Layout.scalar(narrow, :pointer)),
+    ("value", Layout.scalar(narrow, :i32)),
+  ])
+  var memory = Memory()
+  node = memory.declare(layout)
+  (next, value) = (node.field("next"), node.field("value"))
+  message = "can't use 4 bytes at block0+0: the layout is for 4-byte pointers, but the target's have 8 bytes"
+
+  memory.store(value, :int(7))
+  expect message_of(() => memory.store(next, :pointer(node.at))) == message
+  expect message_of(() => memory.load(next)) == message
+  expect memory.unset_ranges(node.at.block) == [Range { offset: 0, size: 4 }]
+  expect memory.load(value) == :int(7)
+
+  memory.free(node.at.block)
+  expect message_of(() => memory.load(next)) == message
+}
