@@ -129,7 +129,7 @@ pub fn Memory.free(edit self, block: BlockId) fails Fault {
 pub fn Memory.size_of(self, block: BlockId) -> Size? { @blocks.extent(block)?.size }
 
 pub inline fn Memory.load(self, place: Place) -> Value fails Fault {
-  claim never panics except [made_for_another_target]
+  claim never panics
   claim if succeeds and result is not :pointer(_) { @has_numbers(place.at, place.layout.size) }
   claim if succeeds and result is :pointer(pointer) { @spells(place.at, pointer) }
   claim every value: Value {
@@ -142,7 +142,7 @@ pub inline fn Memory.load(self, place: Place) -> Value fails Fault {
 
 // Only the place's own bytes change, so the rest of a union keeps what it had.
 pub inline fn Memory.store(edit self, place: Place, value: Value) fails Fault {
-  claim never panics except [made_for_another_target]
+  claim never panics
   claim succeeds
     == (place.layout.shape is :scalar(scalar) and (old self).can_write(place.at, scalar, value))
   claim if succeeds {
