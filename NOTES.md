@@ -7,7 +7,6 @@
 - **Do unset bytes have to be stored as ranges?** They're reported as ranges, and stored with one bit for each byte. A sorted list of ranges would take quadratic time to fill a large array out of order.
 - **Does every piece have to be in the sparse table?** No. An aligned 8-byte pointer is kept in its own bytes for as long as it's whole, and the table has the pieces of those that are cut, unaligned or of another size. No call can tell the two apart.
 - **Does "the machine can hold my budget" include what the budget doesn't count?** I took it to, since a block that fits is never refused and bookkeeping isn't charged. So no one size stops a program, but very many small blocks still can: they took 17 times the budget at 1 byte each, and 40 times when each small size in turn was allocated and freed. The alternative is a second limit, on the number of blocks.
-- **Should a Memory notice a pointer or a layout that isn't its own?** It doesn't. Another Memory's pointer reaches whichever block has its number here. A layout for another pointer size is accepted, and panics only when a pointer in it is loaded or stored. The alternative is a tag in each, and a fault.
 - **Should a record's size have to be a multiple of its alignment?** `explicit_record` doesn't ask for that, and an array doesn't pad its items. So with size 5 and alignment 4, the second item is at offset 5. The alternatives are to refuse the record or to pad the items.
 
 ## Rules that must always hold
@@ -21,7 +20,7 @@
 8. A value that I write reads back as the same value.
 9. A new block is all unset, and allocating or freeing a block changes no other.
 10. The sizes of my live blocks never add up to more than my budget, and a block that fits both the budget and the target is never refused.
-11. If the machine can hold my budget, no size that I pass to `allocate` stops my program.
+11. If the machine can hold my budget, no size that I pass to `allocate` stops my program. No layout that I pass to `load` or `store` ever does.
 
 ## Other rules
 - Writing one member of a union leaves the union's other bytes as they were. If that leaves pieces of a pointer behind, the block can't be exported until they're overwritten or unset.

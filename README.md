@@ -45,7 +45,9 @@ demo/main.stet is a longer example. Build it with `stet build demo/main.stet -o 
 | Look at the budget | `memory.budget`, `memory.bytes_in_use` |
 | Finish | `export_block(block)`, `export_reachable(root)` |
 
-A refused access fails with a `Fault`, which prints as a message and has a `problem` to match on. The cases are in internals/fault.stet. Targets can have pointers of 2, 4 or 8 bytes, in either byte order.
+A refused access fails with a `Fault`, which prints as a message and has a `problem` to match on. The cases are in internals/fault.stet. Targets can have pointers of 2, 4 or 8 bytes, in either byte order. `load` and `store` refuse a pointer's layout that was made for another pointer size, before they look at the block or the value. Other calls take such a layout as it is.
+
+**Don't pass one Memory's pointers to another.** That isn't noticed. The pointer reaches whichever block has its number there, so it can read, overwrite or free an unrelated one.
 
 `allocate` takes any Int as its size, and `Layout.array` as its count. One that's negative or over 2^56 is refused as too large for the target. Your program still panics if it passes such a size or offset for `explicit_record`, a negative budget, or an alignment that isn't a power of two. So if evaluated code chooses one of those, check it first.
 
@@ -77,7 +79,7 @@ These hold for any memory and any arguments, on the short ways and the general o
 **Numbers**
 - A read gives a number only from bytes that are all numbers, and so never from unset bytes or from a piece. Such bytes can always be read, as any type but a bool.
 - The number is the one that those bytes stand for, in the target's byte order and in two's complement. A value that was written reads back as itself.
-- `write` and `store` succeed exactly when the value is one of the type's and its bytes are inside a live block. `read` and `load` succeed exactly when the bytes stand for a value of the type.
+- `write` and `store` succeed exactly when the value is one of the type's and its bytes are inside a live block. `read` and `load` succeed exactly when the bytes stand for a value of the type. For `load` and `store`, the layout also has to be a scalar's, with the size that it has on the Memory's target.
 
 **Writes and copies**
 - `copy_bytes` succeeds exactly when both ranges are inside live blocks, and `assign` when they're also the same size. They leave in the destination what the source had before, however the two overlap.
@@ -102,7 +104,7 @@ These hold for any memory and any arguments, on the short ways and the general o
 - `export_reachable` succeeds exactly when every block that the root leads to can be exported. It gives such an image of each of those blocks once, with the root first, and of no other. So every relocation is to a block that's in the list.
 - Both exports always come to an end.
 
-**Panics.** No index or sum goes out of range, unless the machine runs out of memory. The package has just three panics: if `Pointer.plus` overflows, if `load` or `store` is given a pointer's layout that was made for another pointer size, and if a Memory would need 2^32 large blocks at once. The claims above say nothing about those calls.
+**Panics.** No index or sum goes out of range, unless the machine runs out of memory. The package has just two panics: if `Pointer.plus` overflows, and if a Memory would need 2^32 large blocks at once. The claims above say nothing about those calls. `load` and `store` never panic, whatever the layout.
 
 ## What's only tested
 - The size of each scalar type, and which offsets and pieces are too large for a target. The claims ask the same functions that the code does.

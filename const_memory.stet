@@ -134,7 +134,7 @@ pub inline fn Memory.load(self, place: Place) -> Value fails Fault {
   claim if succeeds and result is :pointer(pointer) { @spells(place.at, pointer) }
   claim every value: Value {
     (succeeds and result == value)
-      == (place.layout.shape is :scalar(scalar) and @has_value(place.at, scalar, value))
+      == (@scalar_in(place.layout) is some(scalar) and @has_value(place.at, scalar, value))
   }
 
   @read(place.at, @scalar_of(place))
@@ -144,9 +144,9 @@ pub inline fn Memory.load(self, place: Place) -> Value fails Fault {
 pub inline fn Memory.store(edit self, place: Place, value: Value) fails Fault {
   claim never panics
   claim succeeds
-    == (place.layout.shape is :scalar(scalar) and (old self).can_write(place.at, scalar, value))
+    == (@scalar_in(place.layout) is some(scalar) and (old self).can_write(place.at, scalar, value))
   claim if succeeds {
-    place.layout.shape is :scalar(scalar) and @has_value(place.at, scalar, value)
+    @scalar_in(place.layout) is some(scalar) and @has_value(place.at, scalar, value)
   }
 
   claim @is_same_outside(old self, place.at, place.layout.size)
@@ -512,11 +512,14 @@ inline fn Memory.scalar_of(self, place: Place) -> Scalar fails Fault {
   size = place.layout.size
   :scalar(scalar) = place.layout.shape
     else fail Fault { at: place.at, size, problem: :not_a_scalar }
-  if scalar.size(@target) != size { made_for_another_target() }
+
+  // Only a pointer's size depends on the target.
+  if scalar.size(@target) != size {
+    fail Fault { at: place.at, size, problem: :pointer_size_mismatch(size, @target.pointer_size) }
+  }
+
   scalar
 }
-
-fn made_for_another_target() -> never { panic("the layout was made for another target") }
 
 // Checks that an access is inside a live block.
 inline fn Memory.locate(self, at: Pointer, size: Int) -> Spot fails Fault {
@@ -595,6 +598,15 @@ pub spec fn Memory.has_bits(self, at: Pointer, size: Int, bits: u64) -> Bool {
 pub spec fn Memory.has_value(self, at: Pointer, scalar: Scalar, value: Value) -> Bool {
   if value is :pointer(pointer) { return scalar is :pointer and @spells(at, pointer) }
   scalar.has_number(value, @target) and @has_bits(at, scalar.size(@target), value.bits())
+}
+
+// A layout's type, if it's a scalar that has the same size on this target.
+pub spec fn Memory.scalar_in(self, layout: Layout) -> Scalar? {
+  if layout.shape is :scalar(scalar) and scalar.size(@target) == layout.size {
+    scalar
+  } else {
+    none
+  }
 }
 
 // Whether a value is of the given type, and the type fits at `at`.

@@ -20,7 +20,8 @@ pub type Problem =
   | no_such_item(Int, Size)  // It has the index, and the number of items.
   | not_an_array
   | not_a_scalar
-  | size_mismatch(Size)  // It has the size of an assignment's source.
+  | size_mismatch(Size)                // It has the size of an assignment's source.
+  | pointer_size_mismatch(Size, Size)  // It has the layout's pointer size, and the target's.
   | offset_overflow
   | stray_piece(Size, Piece)
   | dangling_pointer(Size, Pointer)
@@ -52,6 +53,8 @@ Problem is Shown {
       :not_an_array => "the type isn't an array"
       :not_a_scalar => "the type is a record or an array, and not a single value"
       :size_mismatch(size) => "the source has {size.with_noun("byte", "bytes")}"
+      :pointer_size_mismatch(layout, target) =>
+        "the layout is for {layout}-byte pointers, but the target's have {target} bytes"
       :offset_overflow => "the pointer's offset would overflow"
       :stray_piece(offset, piece) => "byte {offset} is {piece}, but not part of a whole one"
       :dangling_pointer(offset, pointer) =>

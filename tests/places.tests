@@ -1,5 +1,5 @@
-import const_memory { Layout, Memory, Place, Range, Scalar, Target }
-import ./helpers { message_of, problem_of }
+import const_memory { BlockId, Layout, Memory, Place, Pointer, Problem, Range, Scalar, Target }
+import ./helpers { expect_outcome, message_of, problem_of }
 
 const target = Target {}
 
@@ -108,4 +108,21 @@ test "a pointer's layout for another pointer size is refused, before the block i
 
   memory.free(node.at.block)
   expect message_of(() => memory.load(next)) == message
+}
+
+test "only loads and stores of a pointer mind which target a layout is for" {
+  (ours, theirs, kind) = (each(2, 4, 8), each(2, 4, 8), each(Scalar.all))
+  layout = Layout.scalar(Target { pointer_size: theirs }, kind)
+  var memory = Memory(Target { pointer_size: ours })
+  place = memory.declare(layout)
+  memory.fill(place.at, layout.size, :number(0))
+  memory.assign(memory.declare(layout), place)
+  if kind is not :pointer or ours == theirs { return memory.store(place, memory.load(place)) }
+
+  // Neither a missing block nor a value of the wrong kind is noticed first.
+  problem = Problem.pointer_size_mismatch(theirs, ours)
+  for at in [place.at, Pointer { block: BlockId(9) }] {
+    expect_outcome(at, theirs, problem, () => memory.load(Place { at, layout }))
+    expect_outcome(at, theirs, problem, () => memory.store(Place { at, layout }, :bool(true)))
+  }
 }
