@@ -69,3 +69,14 @@ test "a field is found by its whole name, in a record of any size" {
   for index, name in names { expect record.field(name)?.offset == index }
   for name in ["", "f", "f00", "f{count}"] { expect record.field(name) is none }
 }
+
+test "a record whose size isn't a multiple of its alignment is refused" {
+  target = Target {}
+  (word, byte) = (Layout.scalar(target, :i32), Layout.scalar(target, :u8))
+  fields: List<(Str, Field)> = [
+    ("n", Field { offset: 0, layout: word }),
+    ("tag", Field { offset: 4, layout: byte }),
+  ]
+  expect Layout.explicit_record(target, 5, 4, fields) fails BadLayout(bad)
+    and "{bad}" == "the size 5 isn't a multiple of the alignment 4"
+}
