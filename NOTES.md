@@ -7,7 +7,6 @@
 - **Do unset bytes have to be stored as ranges?** They're reported as ranges, and stored with one bit for each byte. A sorted list of ranges would take quadratic time to fill a large array out of order.
 - **Does every piece have to be in the sparse table?** No. An aligned 8-byte pointer is kept in its own bytes for as long as it's whole, and the table has the pieces of those that are cut, unaligned or of another size. No call can tell the two apart.
 - **Does "the machine can hold my budget" include what the budget doesn't count?** I took it to, since a block that fits is never refused and bookkeeping isn't charged. So no one size stops a program, but very many small blocks still can: they took 17 times the budget at 1 byte each, and 40 times when each small size in turn was allocated and freed. The alternative is a second limit, on the number of blocks.
-- **Should a record's size have to be a multiple of its alignment?** `explicit_record` doesn't ask for that, and an array doesn't pad its items. So with size 5 and alignment 4, the second item is at offset 5. The alternatives are to refuse the record or to pad the items.
 
 ## Rules that must always hold
 1. A pointer that I copy byte by byte, in order, is still the same pointer.
@@ -21,6 +20,7 @@
 9. A new block is all unset, and allocating or freeing a block changes no other.
 10. The sizes of my live blocks never add up to more than my budget, and a block that fits both the budget and the target is never refused.
 11. If the machine can hold my budget, no size that I pass to `allocate` stops my program. No layout that I pass to `load` or `store` ever does.
+12. Each item of an array is at a multiple of its alignment from the array's start.
 
 ## Other rules
 - Writing one member of a union leaves the union's other bytes as they were. If that leaves pieces of a pointer behind, the block can't be exported until they're overwritten or unset.
@@ -32,6 +32,7 @@
 - A read that meets both unset bytes and pieces reports the unset bytes.
 - Accesses don't have to be aligned. A scalar's layout is aligned to its size.
 - A pointer may point outside its block, and can be stored and exported that way, if its offset is less than the size of the target's address space in either direction. A block or a layout has to be smaller than that space too, and at most 2^56 bytes. An alignment isn't checked against the space.
+- `explicit_record` checks that its size is a multiple of its alignment last, after its fields and the target. Its fields may be at any offset.
 - An array's count is refused if it's negative or over 2^56, even if its items are empty.
 - An access of no bytes still needs a live block, and an offset from 0 to its size.
 - A block's id is never reused. A pointer to a freed block can be read and copied, but not followed or exported.

@@ -34,7 +34,7 @@ demo/main.stet is a longer example. Build it with `stet build demo/main.stet -o 
 | To | Call |
 |-|-|
 | Start | `Memory(target)`, or `Memory(target, budget)` |
-| Describe a type | `Layout.scalar`, `array`, `record` and `union`, or `explicit_record` for your own offsets |
+| Describe a type | `Layout.scalar`, `array`, `record` and `union`, or `explicit_record` for your own offsets and a size that's a multiple of the alignment |
 | Make or drop a block | `declare(layout)`, `allocate(size, alignment)`, `free(block)` |
 | Find a part of a value | `place.field(name)`, `place.item(index)`, or `Place { at, layout }` for a cast |
 | Use a place | `load(place)`, `store(place, value)`, `assign(to, from)` |
@@ -87,6 +87,7 @@ These hold for any memory and any arguments, on the short ways and the general o
 
 **Fields and items**
 - Each field or item of a layout has the type that it was given. The fields of `Layout.record` are in order, at multiples of their alignments, and never overlap. Those of a union all begin at 0, and those of `explicit_record` are where they were put.
+- A layout's size is a multiple of its alignment, and each item of an array is at a multiple of its alignment from the array's start.
 - `Layout.array` succeeds exactly when its count is from 0 to 2^56 and its size fits the target.
 - `field` and `item` succeed exactly when the layout has that part and its offset doesn't overflow. They give that part, which is inside the place that it's a part of.
 
@@ -108,7 +109,7 @@ These hold for any memory and any arguments, on the short ways and the general o
 
 ## What's only tested
 - The size of each scalar type, and which offsets and pieces are too large for a target. The claims ask the same functions that the code does.
-- A layout's own size and alignment, that it has no more padding than C's, and which records and unions are refused.
+- Which size and alignment a layout gets, that it has no more padding than C's, and which records and unions are refused.
 - Which access and which problem a fault names, its details and its message. The same goes for which case a `TooLarge` is.
 - That the default budget is 2^30.
 - That `export_reachable` puts nearer blocks first.

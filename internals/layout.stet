@@ -9,6 +9,8 @@ pub type Layout {
   pub readonly alignment: Alignment,
   pub readonly shape: Shape,
 }
+  // An array doesn't pad its items, so this is what keeps them aligned.
+  claim @size % @alignment == 0
   claim if @shape is :array(item, count) { @size == item.size * count }
   claim if @shape is :record(fields) {
     every _, field in fields.value { field.offset + field.layout.size <= @size }
@@ -19,13 +21,15 @@ pub type Shape = scalar(Scalar) | record(Frozen<Map<Text, Field>>) | array(Froze
 
 pub data Field { offset: Size, layout: Layout }
 
-pub type BadLayout = duplicate_field(Text) | field_outside(Text)
+pub type BadLayout = duplicate_field(Text) | field_outside(Text) | misaligned_size(Size, Alignment)
 
 BadLayout is Shown {
   fn text(self) -> Text {
     match self {
       :duplicate_field(name) => "there are two fields named {name}"
       :field_outside(name) => "the field {name} doesn't fit inside its record"
+      :misaligned_size(size, alignment) =>
+        "the size {size} isn't a multiple of the alignment {alignment}"
     }
   }
 }
@@ -103,7 +107,8 @@ pub fn Layout.union(target: Target, fields: [(Str, Layout)]) -> Layout fails Bad
   Layout.explicit_record(target, padded(target, end, alignment), alignment, placed)
 }
 
-// For a compiler that packs, reorders or aligns fields by rules of its own. They may overlap.
+// For a compiler that packs, reorders or aligns fields by rules of its own. They may overlap, and
+// be at any offset, but the size has to be a multiple of the alignment.
 pub fn Layout.explicit_record(
   target: Target,
   size: Size,
@@ -127,7 +132,9 @@ pub fn Layout.explicit_record(
     by_name[name] = field
   }
 
-  Layout { size: target.checked_size(size), alignment, shape: :record(Frozen.of(by_name)) }
+  _ = target.checked_size(size)
+  if size % alignment != 0 { fail BadLayout.misaligned_size(size, alignment) }
+  Layout { size, alignment, shape: :record(Frozen.of(by_name)) }
 }
 
 fn padded(target: Target, size: Size, alignment: Alignment) -> Size fails TooLarge {

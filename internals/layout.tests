@@ -80,3 +80,29 @@ test "a record whose size isn't a multiple of its alignment is refused" {
   expect Layout.explicit_record(target, 5, 4, fields) fails BadLayout(bad)
     and "{bad}" == "the size 5 isn't a multiple of the alignment 4"
 }
+
+test "a record's other refusals come before the one for its size" {
+  target = Target { pointer_size: 2 }
+  first = Field { offset: 0, layout: Layout.scalar(target, :i32) }
+  outside = Field { offset: 5, layout: Layout.scalar(target, :u8) }
+  expect Layout.explicit_record(target, 5, 4, [
+    ("n", first),
+    ("tag", outside),
+  ]) fails BadLayout.field_outside("tag")
+  expect Layout.explicit_record(target, 5, 4, [
+    ("n", first),
+    ("n", first),
+  ]) fails BadLayout.duplicate_field("n")
+  expect Layout.explicit_record(target, 0x1_0001, 4, []) fails TooLarge.for_target
+}
+
+test "an explicit record may have any size that's a multiple of its alignment" {
+  (size, alignment) = (each(0..=17), each(1, 2, 4, 16))
+  if size % alignment == 0 {
+    expect Layout.explicit_record(Target {}, size, alignment, []).size == size
+  } else {
+    expect Layout.explicit_record(Target {}, size, alignment, []) fails BadLayout.misaligned_size(
+      _, _,
+    )
+  }
+}

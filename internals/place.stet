@@ -31,7 +31,9 @@ pub inline fn Place.item(self, index: Int) -> Place fails Fault {
   }
 
   // An item is aligned from the array's start, however its layout was made.
-  claim if succeeds { (result.at.offset - @at.offset) % result.layout.alignment == 0 }
+  claim if succeeds {
+    (result.at.offset - @at.offset) % result.layout.alignment == 0
+  }
 
   :array(item, count) = @layout.shape else fail @fault(:not_an_array)
   if not 0 <= index < count { fail @fault(:no_such_item(index, count)) }

@@ -1,4 +1,6 @@
-import const_memory { BlockId, Layout, Memory, Place, Pointer, Problem, Range, Scalar, Target }
+import const_memory {
+  BlockId, Field, Layout, Memory, Place, Pointer, Problem, Range, Scalar, Target,
+}
 import ./helpers { expect_outcome, message_of, problem_of }
 
 const target = Target {}
@@ -125,4 +127,15 @@ test "only loads and stores of a pointer mind which target a layout is for" {
     expect_outcome(at, theirs, problem, () => memory.load(Place { at, layout }))
     expect_outcome(at, theirs, problem, () => memory.store(Place { at, layout }, :bool(true)))
   }
+}
+
+test "a packed record's fields may be at any offset, and an array doesn't pad it" {
+  fields: List<(Str, Field)> = [
+    ("tag", Field { offset: 0, layout: scalar(:u8) }),
+    ("n", Field { offset: 1, layout: scalar(:i32) }),
+  ]
+  var memory = Memory()
+  items = memory.declare(Layout.array(target, Layout.explicit_record(target, 5, 1, fields), 3))
+  expect List.filled_by(3, index => items.item(index).at.offset) == [0, 5, 10]
+  expect Layout.explicit_record(target, 8, 4, fields).field("n")?.offset == 1
 }
