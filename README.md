@@ -113,14 +113,14 @@ These hold for any memory and any arguments, on the short ways and the general o
 - Which access and which problem a fault names, its details and its message. The same goes for which case a `TooLarge` is.
 - That the default budget is 2^30.
 - That `export_reachable` puts nearer blocks first.
-- That a large copy of plain bytes is fast (test/large_copy.stet).
+- That a large copy of plain bytes is fast (test/large_copy.stet), and that one inside a block doesn't save its source first (tests/large_copy.tests, which counts the bytes allocated and uses no clock).
 
 tests/model.tests and tests/runs.tests compare generated runs with a plain version that tags every byte. They use every scalar type, and places in generated records, unions and arrays. test/evaluate.sh runs a large evaluation, and checks that its checksum is the one from before the tuning. slow/importer.sh checks that a user's program with `must only panic explicitly` can be proved on a fresh checkout, which takes that program about a minute the first time.
 
 ## Speed
 A pointer is fastest when it has 8 bytes, is stored at a multiple of 8, and has an offset from 0 to under 512 MiB. It's then kept in its own bytes. Any other is kept as pieces in a table.
 
-bench/evaluate.stet is ten rounds of a compiler's evaluation, each with 400,000 live blocks and 60 MB of data. It takes 0.9 s on four cores and 1.2 s on one, with a peak of about 260 MB, half of which is the export. test/large_copy.stet checks that a plain copy of 64 MiB stays near the speed of memcpy. For more, build bench/main.stet and give it a block size in MiB. These were measured on one shared x86-64 machine with four cores, with blocks of 64 MiB.
+bench/evaluate.stet is ten rounds of a compiler's evaluation, each with 400,000 live blocks and 60 MB of data. It takes 0.9 s on four cores and 1.2 s on one, with a peak of about 260 MB, half of which is the export. test/large_copy.stet checks that a plain copy of 64 MiB stays near the speed of memcpy, and one of 32 MiB inside a block near that of memmove. For more, build bench/main.stet and give it a block size in MiB. These were measured on one shared x86-64 machine with four cores, with blocks of 64 MiB.
 
 | Job | Time |
 |-|-|

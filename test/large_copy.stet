@@ -1,5 +1,5 @@
 // Checks that a large plain copy takes about as long as moving its bytes, even next to a pointer
-// and unset bytes, and that a copy of the whole block carries those too.
+// and unset bytes or inside one block, and that a copy of the whole block carries those too.
 
 import const_memory { Memory, Range }
 
@@ -14,22 +14,36 @@ fn micros_of<E>(job: fn() fails E) -> Int fails E {
   (Clock.monotonic() - start).micros()
 }
 
-fn main() {
-  bytes = List.filled_by(size, index => u8.wrap(index + index / 251))
-  var moved = List.filled(size, u8(0)), memory = Memory()
-  (from, to) = (memory.allocate(size + 16), memory.allocate(size + 19).plus(3))
-  memory.write(from, :pointer, :pointer(to))
-  memory.write_bytes(from.plus(8), bytes)
-
-  // The two take turns, so that a busy machine slows both.
+// The two take turns, so that a busy machine slows both.
+fn compare<E>(plain_move: fn(), our_copy: fn() fails E) fails E {
   var plain = Int.max_value(), ours = Int.max_value()
   for _ in 0..10 {
-    plain = min(plain, micros_of(() => moved.copy_from(bytes)))
-    ours = min(ours, micros_of(() => memory.copy_bytes(to.plus(8), from.plus(8), size)))
+    plain = min(plain, micros_of(plain_move))
+    ours = min(ours, micros_of(our_copy))
   }
 
   Console.print("{ours} us, against {plain} us for the bytes alone")
   if ours > most_times_slower * plain { panic("the copy was too slow") }
+}
+
+// This is too loose to notice a second move of the bytes, which tests/large_copy.tests catches.
+fn copy_inside_a_block(bytes: [u8]) {
+  var moved = copy bytes, memory = Memory()
+  (at, half) = (memory.allocate(size), size / 2)
+  memory.write_bytes(at, bytes)
+  compare(() => moved.copy_items(0, half, half), () => memory.copy_bytes(at.plus(half), at, half))
+  if memory.read_bytes(at, size) != moved { panic("the halves differ") }
+}
+
+fn main() {
+  bytes = List.filled_by(size, index => u8.wrap(index + index / 251))
+  copy_inside_a_block(bytes)
+
+  var moved = List.filled(size, u8(0)), memory = Memory()
+  (from, to) = (memory.allocate(size + 16), memory.allocate(size + 19).plus(3))
+  memory.write(from, :pointer, :pointer(to))
+  memory.write_bytes(from.plus(8), bytes)
+  compare(() => moved.copy_from(bytes), () => memory.copy_bytes(to.plus(8), from.plus(8), size))
 
   memory.fill(to, size + 16, :number(0))
   memory.copy_bytes(to, from, size + 16)
