@@ -1,11 +1,6 @@
 # Notes
 
 ## Open questions about the spec
-- **Are pieces of two equal pointers "mixed"?** No. A piece knows only which pointer it's from (block and offset) and its position in it. Two stores of the same pointer will have the same bytes at run time, so their pieces are interchangeable. Pointers to different offsets of one block are different pointers.
-- **What does a partial overwrite destroy?** Only the bytes that it writes. The other pieces stay, but don't read as a pointer or as a number. Putting the missing piece back makes the pointer whole again.
-- **What does an export do with unset bytes?** Padding has to be exportable, so they come out as zeros, and their ranges are listed. A stray piece has no such stand-in, so it fails the export.
-- **Do unset bytes have to be stored as ranges?** They're reported as ranges, and stored with one bit for each byte. A sorted list of ranges would take quadratic time to fill a large array out of order.
-- **Does every piece have to be in the sparse table?** No. An aligned 8-byte pointer is kept in its own bytes for as long as it's whole, and the table has the pieces of those that are cut, unaligned or of another size. No call can tell the two apart.
 - **Does "the machine can hold my budget" include what the budget doesn't count?** I took it to, since a block that fits is never refused and bookkeeping isn't charged. So no one size stops a program, but very many small blocks still can: they took 17 times the budget at 1 byte each, and 40 times when each small size in turn was allocated and freed. The alternative is a second limit, on the number of blocks.
 
 ## Rules that must always hold
@@ -23,6 +18,12 @@
 12. Each item of an array is at a multiple of its alignment from the array's start.
 
 ## Other rules
+- Pieces of two equal pointers aren't mixed. A piece knows only which pointer it's from (block and offset) and its position in it, so those of two stores of the same pointer are interchangeable. Pointers to different offsets of one block are different pointers.
+- A partial overwrite destroys only the bytes that it writes. The other pieces stay, but don't read as a pointer or as a number. Putting the missing piece back makes the pointer whole again.
+- An export gives unset bytes as zeros, and lists their ranges. A stray piece fails the export.
+- Unset bytes are reported as ranges, and stored with one bit for each byte, so filling a large array out of order doesn't take quadratic time.
+- An aligned 8-byte pointer is kept in its own bytes for as long as it's whole, and the sparse table has the pieces of those that are cut, unaligned or of another size. No call can tell the two apart.
+- A pointer from another Memory isn't noticed, and reaches whichever block has its number here.
 - Writing one member of a union leaves the union's other bytes as they were. If that leaves pieces of a pointer behind, the block can't be exported until they're overwritten or unset.
 - A copy or an assignment carries padding as it is, set or not. An assignment compares only the two sizes, and not the types.
 - A pointer can't be read as an integer, even whole. Plain numbers that are read as a pointer give an `:address`, such as null, which can't be followed.
