@@ -70,8 +70,6 @@ pub proof fn total_changes_with(before: Blocks, after: Blocks, block: BlockId) {
   claim after.total_size() - after.live_size(block) == before.total_size() - before.live_size(block)
   claim after.total_size() >= 0
 
-  unfold before.total_size()
-  unfold after.total_size()
   ids = range_list(0, after.slots.size)
   sum_differs_at(
     ids,
@@ -79,7 +77,6 @@ pub proof fn total_changes_with(before: Blocks, after: Blocks, block: BlockId) {
     id => after.live_size(BlockId(id)),
     id => before.live_size(BlockId(id)),
   )
-  sum_bounds(ids, id => after.live_size(BlockId(id)), 0, 1 << 56)
 }
 
 // Where a block's last cell ends.
@@ -119,7 +116,6 @@ pub proof fn wrote(before: Blocks, after: Blocks, at: Pointer, size: Int) {
         or after.content(id, i) == before.content(id, i)
     }
   } by {
-    is_inside_region(before, id)
     if id != at.block { share_no_cell(before, id, at.block) }
   }
 
