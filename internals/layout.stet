@@ -98,7 +98,12 @@ pub fn Layout.union(target: Target, fields: [(Str, Layout)]) -> Layout fails Bad
   }
 
   var placed = List<(Str, Field)>(), end: Size = 0, alignment: Alignment = 1
-  for (name, layout) in fields {
+  for done, (name, layout) in fields {
+    // The proof takes a long search without this.
+    invariant placed.size == done and every i, (key, field) in placed {
+      key == fields[i].0 and field.offset == 0 and identical(field.layout, fields[i].1)
+    }
+
     placed.push((name, Field { offset: 0, layout }))
     end = max(end, layout.size)
     alignment = max(alignment, layout.alignment)
