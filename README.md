@@ -64,7 +64,7 @@ Your program still stops if the machine runs out of memory, so leave room for wh
 - A bit for each byte, and the rounding of each block up to a multiple of 8 bytes. A block's alignment takes no room.
 - 8 bytes for every block that the Memory has ever had, even an empty or a freed one, and about 200 more for a block of over 256 bytes.
 - The room of a freed block of up to 256 bytes, which is kept for later blocks of its size until the Memory is dropped, and the spare room of lists that have grown.
-- The table of pointers that are cut, unaligned or not of 8 bytes.
+- The table of pointers that aren't kept in their own bytes (see Speed).
 - Layouts, exported images, and what a copy saves while it runs.
 
 With a budget of 16 MiB, the peak was 1.1 times the budget for one block of numbers, 8 times for one of 4-byte pointers, and 17 times for blocks of 1 byte. Using it all up with each small size in turn, and freeing those, took 40 times. So if evaluated code can make blocks in a loop, limit its steps too.
