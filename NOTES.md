@@ -1,7 +1,7 @@
 # Notes
 
 ## Open questions about the spec
-- **Does "the machine can hold my budget" include what the budget doesn't count?** I took it to, since a block that fits is never refused and bookkeeping isn't charged. So no one size stops a program, but very many small blocks still can: they took 17 times the budget at 1 byte each, and 40 times when each small size in turn was allocated and freed. The alternative is a second limit, on the number of blocks.
+None.
 
 ## Rules that must always hold
 1. A pointer that I copy byte by byte, in order, is still the same pointer.
@@ -10,12 +10,16 @@
 4. An overlapping copy gives what I'd get if I had saved the source first.
 5. A write changes only the bytes that I named, and one that's refused changes nothing.
 6. An export lists every pointer in the block, at its place, and loses no piece silently.
-7. A large copy of plain bytes costs about as much as moving the bytes.
+7. A large copy of plain bytes costs about as much as moving the bytes, apart from saving those that it overwrites, once in each attempt.
 8. A value that I write reads back as the same value.
 9. A new block is all unset, and allocating or freeing a block changes no other.
 10. The sizes of my live blocks never add up to more than my budget, and a block that fits both the budget and the target is never refused.
-11. If the machine can hold my budget, no size that I pass to `allocate` stops my program. No layout that I pass to `load` or `store` ever does.
+11. If the machine can hold my budget and what the budget doesn't count, no size that I pass to `allocate` stops my program. No layout that I pass to `load` or `store` ever does.
 12. Each item of an array is at a multiple of its alignment from the array's start.
+13. After I undo an attempt, every block that was live when it began is exactly as it was then, and no other block is live.
+14. No attempt makes a pointer reach a different block from the one that it was made for.
+15. A freed block stays freed, unless I undo an attempt that began while it was live.
+16. An attempt's time and memory go with what it touches. What's saved doesn't grow with writing the same bytes again or with inner attempts that have ended, and nothing stays saved once no attempt is open.
 
 ## Other rules
 - Pieces of two equal pointers aren't mixed. A piece knows only which pointer it's from (block and offset) and its position in it, so those of two stores of the same pointer are interchangeable. Pointers to different offsets of one block are different pointers.
@@ -36,4 +40,7 @@
 - `explicit_record` checks that its size is a multiple of its alignment last, after its fields and the target. Its fields may be at any offset.
 - An array's count is refused if it's negative or over 2^56, even if its items are empty.
 - An access of no bytes still needs a live block, and an offset from 0 to its size.
-- A block's id is never reused. A pointer to a freed block can be read and copied, but not followed or exported.
+- A block's id is never reused, even if the attempt that allocated it is undone. A pointer to a freed block can be read and copied, but not followed or exported.
+- There's no limit on the number of blocks, or on how deep attempts nest.
+- Freeing an empty block touches it, and so does copying some of a block's bytes onto themselves.
+- An attempt from another Memory isn't noticed, and stands for whichever attempt has its number here.
