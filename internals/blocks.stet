@@ -132,7 +132,7 @@ pub inline fn Blocks.add(edit self, size: Size, alignment: Alignment) -> BlockId
 
   alignment_bits = u8(alignment.trailing_zeros())
   if not (size <= most_small_size and @add_small(u16(size), alignment_bits)) {
-    @add_large(size, alignment_bits)
+    @add_large(Region(size), alignment_bits)
   }
 
   BlockId(@slots.size - 1)
@@ -173,14 +173,15 @@ inline fn Blocks.add_small(edit self, size: SmallSize, alignment_bits: Exponent)
   true
 }
 
-fn Blocks.add_large(edit self, size: Size, alignment_bits: Exponent) {
-  proved require @is_sound()
-  claim @is_sound()
-    and @has_added(old self, size)
-    and @slots[@slots.size - 1].alignment_bits == alignment_bits
+fn Blocks.add_large(edit self, take region: Region, alignment_bits: Exponent) {
+  proved require @is_sound() and region.ends_unset(region.size)
+  claim @is_sound() and @count() == (old self).count() + 1
+  claim @has_same_others(old self, BlockId((old self).count()))
+  claim @has_block(BlockId((old self).count()), old region)
+  claim @slots[@slots.size - 1].alignment_bits == alignment_bits
 
   index = @spare_regions.pop() else u32.of(@regions.size) else too_many_regions()
-  if index < @regions.size { @regions[index] = Region(size) } else { @regions.push(Region(size)) }
+  if index < @regions.size { @regions[index] = region } else { @regions.push(region) }
   @slots.push(Slot { index, size: 0, alignment_bits, kind: :large })
 }
 
@@ -192,7 +193,11 @@ pub inline fn Blocks.remove(edit self, id: BlockId) {
   claim @live_extent(id) is none and @has_same_others(old self, id)
 
   slot = @slots[Int(id)]
-  if slot.kind is :large { return @remove_large(id) }
+  if slot.kind is :large {
+    _ = @remove_large(id)
+    return
+  }
+
   @slots[Int(id)].kind = :freed
   count = Int(slot.size).ceil_div(cell_size)
   if count > 0 {
@@ -206,7 +211,7 @@ pub inline fn Blocks.remove(edit self, id: BlockId) {
   proof freed_a_room(old self, self, id, count)
 }
 
-fn Blocks.remove_large(edit self, id: BlockId) {
+fn Blocks.remove_large(edit self, id: BlockId) -> Region {
   require 0 <= Int(id) < @slots.size
   proved require @is_sound() and @slots[Int(id)].kind is :large
   claim @is_sound() and @count() == (old self).count()
@@ -214,8 +219,55 @@ fn Blocks.remove_large(edit self, id: BlockId) {
 
   index = @slots[Int(id)].index
   @slots[Int(id)].kind = :freed
-  @regions[index] = Region(0)
   @spare_regions.push(index)
+  replace(edit @regions[index], Region(0))
+}
+
+// Removes a block, and returns its bytes. Those of a large block aren't copied.
+pub fn Blocks.take_out(edit self, id: BlockId) -> Region {
+  proved require @is_sound() and @live_extent(id) is not none
+
+  slot = @slots[Int(id)]
+  if slot.kind is :large { return @remove_large(id) }
+  bytes = @copy_out(Pointer { block: id }, slot.size)
+  @remove(id)
+  bytes
+}
+
+// Makes a freed block live again, with these bytes and the alignment that it had. Its old room may
+// be another block's by now, so it's added as a new block, whose slot is then moved.
+pub fn Blocks.put_back(edit self, id: BlockId, take bytes: Region) {
+  proved require @is_sound() and 0 <= Int(id) < @count() and @live_extent(id) is none
+
+  alignment_bits = @slots[Int(id)].alignment_bits
+  if bytes.size <= most_small_size and @add_small(u16(bytes.size), alignment_bits) {
+    @copy_in(Pointer { block: BlockId(@slots.size - 1) }, bytes)
+  } else {
+    @add_large(bytes, alignment_bits)
+  }
+
+  @move_last_slot(id)
+}
+
+fn Blocks.move_last_slot(edit self, id: BlockId) {
+  slot = @slots.pop() else never
+  @slots[Int(id)] = slot
+}
+
+pub fn Blocks.copy_out(self, at: Pointer, size: Size) -> Region {
+  proved require @is_sound() and @holds(at, size)
+
+  spot = @locate(at, size) else never
+  var bytes = Region(size)
+  bytes.copy_from(0, @region(spot.region), spot.at, size)
+  bytes
+}
+
+pub fn Blocks.copy_in(edit self, at: Pointer, bytes: Region) {
+  proved require @is_sound() and @holds(at, bytes.size)
+
+  spot = @locate(at, bytes.size) else never
+  @region(spot.region).copy_from(spot.at, bytes, 0, bytes.size)
 }
 
 // The two may be in the same region.

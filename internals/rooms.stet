@@ -141,6 +141,12 @@ pub spec fn Blocks.has_same_others(self, before: Blocks, block: BlockId) -> Bool
   }
 }
 
+// Whether a block is live, and has just the bytes of a region.
+pub spec fn Blocks.has_block(self, id: BlockId, bytes: Region) -> Bool {
+  @live_extent(id)?.size == bytes.size
+    and every i in 0..bytes.size { @content(id, i) == bytes.content(i) }
+}
+
 // Whether the only change is a new last block, of `size` unset bytes.
 pub spec fn Blocks.has_added(self, before: Blocks, size: Int) -> Bool {
   id = BlockId(before.slots.size)
