@@ -7,6 +7,7 @@ pub module
 // Evaluated code chooses the offsets and sizes, so no index or sum may be left to a guard.
 must only panic explicitly
 
+import ./internals/attempts as tries { Attempts }
 import ./internals/block { Block }
 import ./internals/blocks {
   Blocks, Spot, strays_are_seen, too_many_regions, total_changes_with, wrote,
@@ -24,6 +25,7 @@ import ./internals/scalar as scalars {
 import ./internals/target as targets
 
 pub type Alignment = targets.Alignment
+pub type Attempt = tries.Attempt
 pub type BadLayout = layouts.BadLayout
 pub type BlockId = pointers.BlockId
 pub type Byte = pointers.Byte
@@ -33,6 +35,7 @@ pub type Field = layouts.Field
 pub type Image = exports.Image
 pub type Layout = layouts.Layout
 pub type Mismatch = fault.Mismatch
+pub type NotOpen = tries.NotOpen
 pub type Piece = pointers.Piece
 pub type Place = places.Place
 pub type Pointer = pointers.Pointer
@@ -56,6 +59,7 @@ pub type Memory {
   pub readonly budget: ByteCount,
   pub readonly bytes_in_use: ByteCount,
   blocks: Blocks,
+  attempts: Attempts,
 }
   // The live blocks' sizes never add up to more than the budget.
   claim @bytes_in_use == @blocks.total_size() and @bytes_in_use <= @budget
@@ -67,9 +71,11 @@ pub type Memory {
   }
   // The other claims read the target and the budget, so those mustn't change under them.
   claim every pub method { @target == old @target and @budget == old @budget }
-  // A block that has been freed stays freed.
-  claim every pub method {
-    @blocks.count() >= old @blocks.count() and every id in 0..old @blocks.count() {
+  // No block's id is handed out again.
+  claim every pub method { @blocks.count() >= old @blocks.count() }
+  // A block that has been freed stays freed, unless that's undone.
+  claim every pub method except [undo] {
+    every id in 0..old @blocks.count() {
       (old self).size_of(BlockId(id)) is not none or @size_of(BlockId(id)) is none
     }
   }
@@ -79,7 +85,7 @@ pub fn Memory.new(target: Target = Target {}, budget: ByteCount = default_budget
   claim result.target == target and result.budget == budget and result.bytes_in_use == 0
   claim every block: BlockId { result.size_of(block) is none }
 
-  Memory { target, budget, bytes_in_use: 0, blocks: Blocks() }
+  Memory { target, budget, bytes_in_use: 0, blocks: Blocks(), attempts: Attempts() }
 }
 
 // Adds a block whose bytes are all unset, and returns a pointer to its start. An empty block can
@@ -120,7 +126,7 @@ pub fn Memory.free(edit self, block: BlockId) fails Fault {
   claim @bytes_in_use == old @bytes_in_use - ((old self).size_of(block) else 0)
 
   size = @size_of(block) else fail @outside(Pointer { block }, 0)
-  @blocks.remove(block)
+  @attempts.free(edit @blocks, block)
   proof total_changes_with(old @blocks, @blocks, block)
   @bytes_in_use -= size
 }
@@ -249,7 +255,9 @@ pub inline fn Memory.write(edit self, at: Pointer, scalar: Scalar, value: Value)
 
   size = scalar.size(@target)
   proof low_bytes_are_kept(value.bits(), size, @target.byte_order)
-  is_written = if value is :pointer(pointer) {
+  is_written = if @attempts.protects(at.block) {
+    false
+  } else if value is :pointer(pointer) {
     scalar is :pointer and size == 8 and @blocks.quick_write_pointer(at, pointer)
   } else {
     scalar.encode(value, @target) is some(bits)
@@ -271,11 +279,13 @@ fn Memory.write_anything(edit self, at: Pointer, scalar: Scalar, value: Value) f
   proof low_bytes_are_kept(value.bits(), size, @target.byte_order)
   spot = @locate(at, size)
   if scalar is :pointer and value is :pointer(pointer) and @target.can_span(pointer.offset) {
+    @attempts.save(@blocks, at, size)
     @blocks.region(spot.region).write_pointer(spot.at, size, pointer)
   } else {
     bits = scalar.encode(value, @target)
       else fail Fault { at, size, problem: :does_not_fit(scalar) }
     order = @target.byte_order
+    @attempts.save(@blocks, at, size)
     @blocks.region(spot.region).write_bits(spot.at, size, bits, order)
   }
 
@@ -298,7 +308,18 @@ pub inline fn Memory.write_byte(edit self, at: Pointer, byte: Byte) fails Fault 
   claim if succeeds { @content(at, 0) == byte }
   claim @is_same_outside(old self, at, 1)
 
+  if @attempts.protects(at.block) { return @write_protected_byte(at, byte) }
   if not (@target.has_byte(byte) and @blocks.quick_write_byte(at, byte)) { @fill(at, 1, byte) }
+}
+
+// This tries the short way too, since `fill` would put every piece in the table.
+fn Memory.write_protected_byte(edit self, at: Pointer, byte: Byte) fails Fault {
+  if @target.has_byte(byte) and @blocks.locate(at, 1) is not none {
+    @attempts.save(@blocks, at, 1)
+    if @blocks.quick_write_byte(at, byte) { return }
+  }
+
+  @fill(at, 1, byte)
 }
 
 // Like memset. To mark bytes as unset again, pass `:unset`.
@@ -314,6 +335,7 @@ pub fn Memory.fill(edit self, at: Pointer, size: Int, byte: Byte) fails Fault {
   spot = @locate(at, size)
   if not @target.has_byte(byte) { fail Fault { at, size, problem: :does_not_fit(:pointer) } }
 
+  @attempts.save(@blocks, at, size)
   @blocks.region(spot.region).fill(spot.at, spot.at + size, byte)
   proof wrote(old @blocks, @blocks, at, size)
 }
@@ -340,6 +362,7 @@ pub fn Memory.write_bytes(edit self, at: Pointer, bytes: [u8]) fails Fault {
   claim @is_same_outside(old self, at, bytes.size)
 
   spot = @locate(at, bytes.size)
+  @attempts.save(@blocks, at, bytes.size)
   @blocks.region(spot.region).write_numbers(spot.at, bytes)
   proof wrote(old @blocks, @blocks, at, bytes.size)
 }
@@ -354,7 +377,9 @@ pub inline fn Memory.copy_bytes(edit self, to: Pointer, from: Pointer, size: Int
 
   claim @is_same_outside(old self, to, size)
 
-  if not (0 <= size <= 64 and @blocks.quick_copy(to, from, size)) { @copy_anything(to, from, size) }
+  is_copied =
+    0 <= size <= 64 and not @attempts.protects(to.block) and @blocks.quick_copy(to, from, size)
+  if not is_copied { @copy_anything(to, from, size) }
 }
 
 fn Memory.copy_anything(edit self, to: Pointer, from: Pointer, size: Int) fails Fault {
@@ -369,8 +394,20 @@ fn Memory.copy_anything(edit self, to: Pointer, from: Pointer, size: Int) fails 
 
   source = @locate(from, size)
   destination = @locate(to, size)
+  @attempts.save(@blocks, to, size)
   @blocks.copy_bytes(destination, source, size)
   proof wrote(old @blocks, @blocks, to, size)
+}
+
+// Begins an attempt, inside any that are open.
+pub fn Memory.begin_attempt(edit self) -> Attempt { @attempts.begin(@blocks, @bytes_in_use) }
+
+pub fn Memory.open_attempt_count(self) -> Size { @attempts.count() }
+
+// Ends an attempt and those inside it, and takes back all that they did. The blocks that they
+// allocated are freed, and those that they freed are live again.
+pub fn Memory.undo(edit self, attempt: Attempt) fails NotOpen {
+  @bytes_in_use = @attempts.undo(edit @blocks, @attempts.depth_of(attempt))
 }
 
 // The runs of unset bytes in a block, in order.

@@ -1,0 +1,74 @@
+// The attempts that are open. Each has a journal, and a change is only saved in the innermost one.
+
+import ./blocks { Blocks }
+import ./journal { Journal }
+import ./pointer { BlockId, Pointer }
+
+// Attempts are numbered from 0, in the order that they began.
+pub data Attempt { number: Int }
+
+Attempt is Shown {
+  fn text(self) -> Text { "attempt {@number}" }
+}
+
+// The attempt has ended, or never began.
+pub data NotOpen { attempt: Attempt }
+
+NotOpen is Shown {
+  fn text(self) -> Text { "{@attempt} isn't open" }
+}
+
+// The outermost attempt is first in `open`, so their numbers go up.
+pub type Attempts { open: List<Level> = [], next_number: Int = 0 }
+
+type Level { attempt: Attempt, journal: Journal }
+
+pub fn Attempts.new() -> Attempts { Attempts {} }
+
+pub fn Attempts.count(self) -> Size { @open.size }
+
+pub fn Attempts.begin(edit self, blocks: Blocks, bytes_in_use: Size) -> Attempt {
+  attempt = Attempt { number: @next_number }
+  @next_number += 1
+  @open.push(Level { attempt, journal: Journal(blocks, bytes_in_use) })
+  attempt
+}
+
+// How many attempts are open around this one.
+pub fn Attempts.depth_of(self, attempt: Attempt) -> Size fails NotOpen {
+  depth = @open.partition_point(level => level.attempt.number < attempt.number)
+  if @open.get(depth)?.attempt != attempt { fail NotOpen { attempt } }
+  depth
+}
+
+// Whether a change to a block has to be saved, as it's from before the innermost attempt.
+pub inline fn Attempts.protects(self, block: BlockId) -> Bool {
+  @open.last() is some(level) and Int(block) < level.journal.block_count
+}
+
+// This has to come before each write, and after all that could refuse it.
+pub inline fn Attempts.save(edit self, blocks: Blocks, at: Pointer, size: Size) {
+  if @protects(at.block) { @open[@open.size - 1].journal.save(blocks, at, size) }
+}
+
+pub inline fn Attempts.free(edit self, edit blocks: Blocks, id: BlockId) {
+  if @protects(id) {
+    @open[@open.size - 1].journal.free(edit blocks, id)
+  } else {
+    blocks.remove(id)
+  }
+}
+
+// Undoes the attempt at `depth` and those inside it, and returns the bytes in use when it began.
+pub fn Attempts.undo(edit self, edit blocks: Blocks, depth: Size) -> Size {
+  require depth < @open.size
+
+  bytes_in_use = @open[depth].journal.bytes_in_use
+  while @open.size > depth {
+    var level = @open.pop() else never
+    level.journal.undo(edit blocks)
+  }
+
+  if depth == 0 { @open = [] }  // This frees the list's room too.
+  bytes_in_use
+}

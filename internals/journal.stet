@@ -1,0 +1,61 @@
+// What it takes to undo one attempt. Only the blocks from before the attempt need anything saved,
+// since undoing frees the rest.
+
+import sorted { SortedMap }
+import ./blocks { Blocks }
+import ./pointer { BlockId, Pointer }
+import ./region { Region }
+
+// A block is saved a chunk at a time, just before the first write to that chunk.
+const chunk_size = 256
+
+// A key is a block's id and a chunk's index. With `whole` as its index, it stands for all that a
+// block had when it was freed. That comes after the block's chunks, and may be newer than they are.
+type Key = (Int, Int)
+
+const whole = Int.max_value()
+
+// `block_count` and `bytes_in_use` are from when the attempt began.
+pub type Journal {
+  pub readonly block_count: Size,
+  pub readonly bytes_in_use: Size,
+  saved: SortedMap<Key, Box<Region>>,
+}
+
+pub fn Journal.new(blocks: Blocks, bytes_in_use: Size) -> Journal {
+  Journal { block_count: blocks.count(), bytes_in_use, saved: SortedMap.new() }
+}
+
+// Saves whichever of the `size` bytes at `at` haven't been saved yet.
+pub fn Journal.save(edit self, blocks: Blocks, at: Pointer, size: Size) {
+  if size == 0 { return }
+  block_size = blocks.extent(at.block)?.size else never
+  for chunk in at.offset / chunk_size..(at.offset + size).ceil_div(chunk_size) {
+    key = (Int(at.block), chunk)
+    if @saved.has(key) { continue }
+    offset = chunk * chunk_size
+    bytes = blocks.copy_out(Pointer { ..at, offset }, min(chunk_size, block_size - offset))
+    _ = @saved.put(key, Box.of(bytes))
+  }
+}
+
+// Frees a block, and keeps its bytes.
+pub fn Journal.free(edit self, edit blocks: Blocks, id: BlockId) {
+  _ = @saved.put((Int(id), whole), Box.of(blocks.take_out(id)))
+}
+
+pub fn Journal.undo(edit self, edit blocks: Blocks) {
+  for id in @block_count..blocks.count() {
+    if blocks.extent(BlockId(id)) is not none { blocks.remove(BlockId(id)) }
+  }
+
+  // In this order, a freed block is back before its chunks are written over it.
+  while @saved.pop_last() is some(entry) {
+    (id, chunk) = entry.key
+    if chunk == whole {
+      blocks.put_back(BlockId(id), take entry.value.value)
+    } else {
+      blocks.copy_in(Pointer { block: BlockId(id), offset: chunk * chunk_size }, entry.value.value)
+    }
+  }
+}

@@ -1,0 +1,111 @@
+import const_memory { Attempt, BlockId, Memory, NotOpen, Piece, Pointer }
+import ./helpers { message_of }
+
+fn refusal_of<T: Owned>(call: fn() -> T fails NotOpen) -> Text? {
+  _ = call() catch refusal { return "{refusal}" }
+  none
+}
+
+test "undoing takes back writes and new blocks, but no id or number" {
+  var memory = Memory()
+  at = memory.allocate(8)
+  memory.write(at, :u32, :int(7))
+
+  attempt = memory.begin_attempt()
+  memory.write(at, :u32, :int(9))
+  memory.write(at.plus(4), :u32, :int(5))
+  local = memory.allocate(4)
+  expect attempt.number == 0 and memory.read(at, :u32) == :int(9)
+
+  memory.undo(attempt)
+  expect memory.read(at, :u32) == :int(7)
+  expect message_of(() => memory.read(at.plus(4), :u32))
+    == "can't use 4 bytes at block0+4: bytes 4 to 7 are unset"
+  expect message_of(() => memory.read(local, :u32))
+    == "can't use 4 bytes at block1+0: the block has been freed"
+  expect memory.allocate(4).block == BlockId(2)
+  expect memory.begin_attempt().number == 1
+}
+
+test "undoing mends a pointer that was cut, and cuts one that was mended" {
+  var memory = Memory()
+  at = memory.allocate(24)
+  memory.write(at, :pointer, :pointer(at.plus(1)))
+  memory.write(at.plus(11), :pointer, :pointer(at.plus(2)))
+  memory.write_byte(at.plus(13), :number(0))
+
+  attempt = memory.begin_attempt()
+  memory.write_byte(at.plus(13), :piece(Piece { pointer: at.plus(2), index: 2 }))
+  memory.write_byte(at.plus(3), :number(0))
+  expect memory.read(at, :pointer) fails
+  expect memory.read(at.plus(11), :pointer) == :pointer(at.plus(2))
+
+  memory.undo(attempt)
+  expect memory.read(at, :pointer) == :pointer(at.plus(1))
+  expect message_of(() => memory.read(at.plus(11), :pointer))
+    == "can't use 8 bytes at block0+11: byte 13 should be piece 2 of a pointer to block0+2, "
+      + "but is the number 0"
+}
+
+test "a block that's freed gives its size back at once, and undoing brings it back" {
+  var memory = Memory(budget: 1000)
+  (large, root) = (memory.allocate(600, 16), memory.allocate(8))
+  memory.write(large.plus(599), :u8, :int(1))
+  memory.write(root, :pointer, :pointer(large))
+  images = memory.export_reachable(root.block)
+
+  attempt = memory.begin_attempt()
+  memory.free(large.block)
+  expect memory.export_block(root.block) fails const_memory.Fault {
+    problem: :dangling_pointer(0, _),
+    ..,
+  }
+
+  expect memory.allocate(992).block == BlockId(2)
+
+  memory.undo(attempt)
+  expect memory.bytes_in_use == 608
+  expect images.size == 2 and memory.export_reachable(root.block) == images
+  expect memory.allocate(393) fails refusal
+    and "{refusal}" == "can't allocate 393 bytes: the budget has 392 left"
+}
+
+test "an image that was exported in an attempt stays as it is" {
+  var memory = Memory()
+  at = memory.allocate(2)
+  attempt = memory.begin_attempt()
+  memory.write_bytes(at, [1, 2])
+  image = memory.export_block(at.block)
+  memory.undo(attempt)
+  expect image.bytes == [1, 2] and image.unset.is_empty()
+}
+
+test "a block that's written to and then freed comes back as it was before the write" {
+  var memory = Memory()
+  size = each(8, 256, 600)
+  at = memory.allocate(size)
+  memory.fill(at, size, :number(1))
+  image = memory.export_block(at.block)
+
+  attempt = memory.begin_attempt()
+  memory.write(at.plus(size - 8), :pointer, :pointer(at))
+  if each(false, true) { _ = memory.begin_attempt() }
+  memory.free(at.block)
+  other = memory.allocate(size)
+  memory.fill(other, size, :number(2))
+
+  memory.undo(attempt)
+  expect memory.export_block(at.block) == image and memory.size_of(other.block) is none
+  expect memory.open_attempt_count() == 0
+}
+
+test "an attempt that has ended or never began can't be undone" {
+  var memory = Memory()
+  (outer, inner) = (memory.begin_attempt(), memory.begin_attempt())
+  memory.undo(inner)
+  _ = memory.begin_attempt()
+  number = each(-1, 1, 3, 1000)
+  expect refusal_of(() => memory.undo(Attempt { number })) == "attempt {number} isn't open"
+  expect memory.open_attempt_count() == 2
+  memory.undo(outer)
+}
