@@ -404,6 +404,11 @@ pub fn Memory.begin_attempt(edit self) -> Attempt { @attempts.begin(@blocks, @by
 
 pub fn Memory.open_attempt_count(self) -> Size { @attempts.count() }
 
+// Ends an attempt and those inside it. Their changes stay, as part of any attempt around them.
+pub fn Memory.keep(edit self, attempt: Attempt) fails NotOpen {
+  @attempts.keep(@attempts.depth_of(attempt))
+}
+
 // Ends an attempt and those inside it, and takes back all that they did. The blocks that they
 // allocated are freed, and those that they freed are live again.
 pub fn Memory.undo(edit self, attempt: Attempt) fails NotOpen {

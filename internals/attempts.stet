@@ -59,6 +59,17 @@ pub inline fn Attempts.free(edit self, edit blocks: Blocks, id: BlockId) {
   }
 }
 
+// Keeps the attempt at `depth` and those inside it.
+pub fn Attempts.keep(edit self, depth: Size) {
+  require depth < @open.size
+
+  if depth == 0 { @open = [] }
+  while @open.size > depth {
+    level = @open.pop() else never
+    @open[@open.size - 1].journal.absorb(level.journal)
+  }
+}
+
 // Undoes the attempt at `depth` and those inside it, and returns the bytes in use when it began.
 pub fn Attempts.undo(edit self, edit blocks: Blocks, depth: Size) -> Size {
   require depth < @open.size

@@ -44,6 +44,23 @@ pub fn Journal.free(edit self, edit blocks: Blocks, id: BlockId) {
   _ = @saved.put((Int(id), whole), Box.of(blocks.take_out(id)))
 }
 
+// Takes over the changes of the attempt just inside this one. Where both have saved a chunk, this
+// one's is older, and so it stays.
+pub fn Journal.absorb(edit self, take inner: Journal) {
+  var newer = take inner.saved
+  while newer.last() is some(entry) and entry.key.0 >= @block_count { _ = newer.pop_last() }
+
+  // Moving the smaller into the larger keeps a deep nest from taking quadratic time.
+  if newer.size > @saved.size {
+    var older = replace(edit @saved, newer)
+    while older.pop_last() is some(entry) { _ = @saved.put(entry.key, entry.value) }
+  } else {
+    while newer.pop_last() is some(entry) {
+      if not @saved.has(entry.key) { _ = @saved.put(entry.key, entry.value) }
+    }
+  }
+}
+
 pub fn Journal.undo(edit self, edit blocks: Blocks) {
   for id in @block_count..blocks.count() {
     if blocks.extent(BlockId(id)) is not none { blocks.remove(BlockId(id)) }

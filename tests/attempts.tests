@@ -99,13 +99,74 @@ test "a block that's written to and then freed comes back as it was before the w
   expect memory.open_attempt_count() == 0
 }
 
-test "an attempt that has ended or never began can't be undone" {
+test "an attempt that has ended or never began can't be kept or undone" {
   var memory = Memory()
   (outer, inner) = (memory.begin_attempt(), memory.begin_attempt())
   memory.undo(inner)
   _ = memory.begin_attempt()
   number = each(-1, 1, 3, 1000)
   expect refusal_of(() => memory.undo(Attempt { number })) == "attempt {number} isn't open"
+  expect refusal_of(() => memory.keep(Attempt { number })) == "attempt {number} isn't open"
   expect memory.open_attempt_count() == 2
   memory.undo(outer)
+}
+
+test "an attempt that's kept becomes part of the one around it" {
+  var memory = Memory()
+  at = memory.allocate(1)
+  memory.write(at, :u8, :int(1))
+
+  outer = memory.begin_attempt()
+  memory.write(at, :u8, :int(2))
+  kept = memory.begin_attempt()
+  memory.write(at, :u8, :int(3))
+  memory.keep(kept)
+  undone = memory.begin_attempt()
+  memory.write(at, :u8, :int(4))
+  expect memory.open_attempt_count() == 2 and undone.number == 2
+
+  memory.undo(undone)
+  expect memory.read(at, :u8) == :int(3)
+  memory.undo(outer)
+  expect memory.read(at, :u8) == :int(1)
+}
+
+test "ending an attempt ends those inside it" {
+  var memory = Memory()
+  at = memory.allocate(1)
+  memory.write(at, :u8, :int(1))
+
+  first = memory.begin_attempt()
+  memory.write(at, :u8, :int(2))
+  second = memory.begin_attempt()
+  memory.write(at, :u8, :int(3))
+  memory.keep(first)
+  expect memory.open_attempt_count() == 0
+  expect refusal_of(() => memory.undo(second)) == "attempt 1 isn't open"
+  expect memory.read(at, :u8) == :int(3)
+
+  (third, fourth) = (memory.begin_attempt(), memory.begin_attempt())
+  memory.free(at.block)
+  memory.undo(third)
+  expect memory.read(at, :u8) == :int(3)
+  expect refusal_of(() => memory.keep(fourth)) == "attempt 3 isn't open"
+}
+
+test "the outer attempt's bytes come back, whichever of the two wrote more" {
+  var memory = Memory()
+  at = memory.allocate(2000)
+  memory.fill(at, 2000, :number(1))
+  image = memory.export_block(at.block)
+  (outer_size, inner_size) = each((1, 2000), (2000, 1))
+
+  outer = memory.begin_attempt()
+  memory.fill(at, outer_size, :number(2))
+  local = memory.allocate(8)
+  inner = memory.begin_attempt()
+  memory.fill(at, inner_size, :unset)
+  memory.free(local.block)
+  memory.keep(inner)
+
+  memory.undo(outer)
+  expect memory.export_block(at.block) == image and memory.size_of(local.block) is none
 }
