@@ -404,6 +404,12 @@ pub fn Memory.begin_attempt(edit self) -> Attempt { @attempts.begin(@blocks, @by
 
 pub fn Memory.open_attempt_count(self) -> Size { @attempts.count() }
 
+// The blocks that were live when an attempt began and have since been written to or freed, in order
+// of id. A write counts even if it changed nothing, unless it was of no bytes or has been undone.
+pub fn Memory.touched_blocks(self, attempt: Attempt) -> List<BlockId> fails NotOpen {
+  @attempts.touched(@attempts.depth_of(attempt))
+}
+
 // Ends an attempt and those inside it. Their changes stay, as part of any attempt around them.
 pub fn Memory.keep(edit self, attempt: Attempt) fails NotOpen {
   @attempts.keep(@attempts.depth_of(attempt))

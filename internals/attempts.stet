@@ -59,6 +59,18 @@ pub inline fn Attempts.free(edit self, edit blocks: Blocks, id: BlockId) {
   }
 }
 
+// The blocks from before the attempt at `depth` that it has touched, or one inside it has.
+pub fn Attempts.touched(self, depth: Size) -> List<BlockId> {
+  require depth < @open.size
+
+  var touched = List<BlockId>()
+  end = @open[depth].journal.block_count
+  for level in @open[depth..] { level.journal.list_touched(end, edit touched) }
+  touched.sort()
+  touched.dedup()
+  touched
+}
+
 // Keeps the attempt at `depth` and those inside it.
 pub fn Attempts.keep(edit self, depth: Size) {
   require depth < @open.size

@@ -44,6 +44,15 @@ pub fn Journal.free(edit self, edit blocks: Blocks, id: BlockId) {
   _ = @saved.put((Int(id), whole), Box.of(blocks.take_out(id)))
 }
 
+// Adds each block that was written to or freed, if its id is less than `end`.
+pub fn Journal.list_touched(self, end: Size, edit touched: List<BlockId>) {
+  var next: Size = 0
+  while @saved.iter().at_least((next, 0)).next() is some(entry) and entry.key.0 < end {
+    touched.push(BlockId(entry.key.0))
+    next = entry.key.0 + 1
+  }
+}
+
 // Takes over the changes of the attempt just inside this one. Where both have saved a chunk, this
 // one's is older, and so it stays.
 pub fn Journal.absorb(edit self, take inner: Journal) {

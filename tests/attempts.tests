@@ -1,4 +1,4 @@
-import const_memory { Attempt, BlockId, Memory, NotOpen, Piece, Pointer }
+import const_memory { Attempt, BlockId, Fault, Layout, Memory, NotOpen, Piece, Place, Pointer }
 import ./helpers { message_of }
 
 fn refusal_of<T: Owned>(call: fn() -> T fails NotOpen) -> Text? {
@@ -56,10 +56,7 @@ test "a block that's freed gives its size back at once, and undoing brings it ba
 
   attempt = memory.begin_attempt()
   memory.free(large.block)
-  expect memory.export_block(root.block) fails const_memory.Fault {
-    problem: :dangling_pointer(0, _),
-    ..,
-  }
+  expect memory.export_block(root.block) fails Fault { problem: :dangling_pointer(0, _), .. }
 
   expect memory.allocate(992).block == BlockId(2)
 
@@ -99,7 +96,7 @@ test "a block that's written to and then freed comes back as it was before the w
   expect memory.open_attempt_count() == 0
 }
 
-test "an attempt that has ended or never began can't be kept or undone" {
+test "an attempt that has ended or never began can't be kept, undone or asked about" {
   var memory = Memory()
   (outer, inner) = (memory.begin_attempt(), memory.begin_attempt())
   memory.undo(inner)
@@ -107,6 +104,7 @@ test "an attempt that has ended or never began can't be kept or undone" {
   number = each(-1, 1, 3, 1000)
   expect refusal_of(() => memory.undo(Attempt { number })) == "attempt {number} isn't open"
   expect refusal_of(() => memory.keep(Attempt { number })) == "attempt {number} isn't open"
+  expect memory.touched_blocks(Attempt { number }) fails NotOpen { .. }
   expect memory.open_attempt_count() == 2
   memory.undo(outer)
 }
@@ -169,4 +167,72 @@ test "the outer attempt's bytes come back, whichever of the two wrote more" {
 
   memory.undo(outer)
   expect memory.export_block(at.block) == image and memory.size_of(local.block) is none
+}
+
+fn ids_touched(memory: Memory, attempt: Attempt) -> List<Int> {
+  memory.touched_blocks(attempt).map(block => Int(block))
+}
+
+test "an attempt lists the older blocks that it wrote to or freed" {
+  var memory = Memory()
+  at = List.filled_by(5, _ => memory.allocate(8))
+  memory.write(at[4], :u8, :int(7))
+
+  outer = memory.begin_attempt()
+  memory.write(at[4], :u8, :int(7))
+  memory.free(at[1].block)
+  memory.fill(at[0], 0, :number(1))
+  expect memory.write(at[0], :u8, :int(256)) fails
+  local = memory.allocate(8)
+  memory.copy_bytes(local, at[3], 8)
+
+  inner = memory.begin_attempt()
+  memory.write(local, :u8, :int(1))
+  memory.write(at[2], :u8, :int(1))
+  expect ids_touched(memory, inner) == [2, 5]
+  expect ids_touched(memory, outer) == [1, 2, 4]
+
+  memory.undo(inner)
+  expect ids_touched(memory, outer) == [1, 4]
+}
+
+test "every call that writes touches its block, even if it changes nothing" {
+  var memory = Memory()
+  (at, source) = (memory.allocate(8), memory.allocate(8))
+  for block in [at, source] { memory.write(block, :u64, :int(0)) }
+  place = Place { at, layout: Layout.scalar(memory.target, :u64) }
+
+  attempt = memory.begin_attempt()
+  match each(0..8) {
+    0 => memory.write(at, :u64, :int(0))
+    1 => memory.store(place, :int(0))
+    2 => memory.assign(place, Place { ..place, at: source })
+    3 => memory.write_byte(at, :number(0))
+    4 => memory.write_bytes(at, [0])
+    5 => memory.fill(at, 8, :number(0))
+    6 => memory.copy_bytes(at, source, 8)
+    else => memory.copy_bytes(at, at, 8)
+  }
+
+  expect ids_touched(memory, attempt) == [0]
+}
+
+test "a refused call or an access of no bytes touches nothing, but freeing an empty block does" {
+  var memory = Memory()
+  (at, empty) = (memory.allocate(8), memory.allocate(0))
+  no_piece = Piece { pointer: at, index: 8 }
+
+  attempt = memory.begin_attempt()
+  expect memory.write(at.plus(5), :u32, :int(0)) fails
+  expect memory.write_byte(at, :piece(no_piece)) fails
+  expect memory.write_byte(at.plus(8), :unset) fails
+  expect memory.fill(at, 8, :piece(no_piece)) fails
+  expect memory.copy_bytes(at, empty, 8) fails
+  expect memory.write_byte(Pointer { block: BlockId(-1) }, :unset) fails
+  memory.write_bytes(at.plus(3), [])
+  memory.copy_bytes(at.plus(3), at, 0)
+  expect ids_touched(memory, attempt).is_empty()
+
+  memory.free(empty.block)
+  expect ids_touched(memory, attempt) == [1]
 }
