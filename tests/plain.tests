@@ -5,7 +5,13 @@ import const_memory {
   BlockId, Byte, Mismatch, Piece, Pointer, Problem, Range, Relocation, Scalar, Target, Value,
 }
 
-pub data Plain { target: Target, blocks: List<List<Byte>>, freed: List<BlockId> = [] }
+// `changes` has a block for each call that wrote to one or freed one.
+pub data Plain {
+  target: Target,
+  blocks: List<List<Byte>>,
+  freed: List<BlockId> = [],
+  changes: List<BlockId> = [],
+}
 
 pub fn Plain.get(self, at: Pointer, size: Int) -> List<Byte>? {
   (try @blocks[Int(at.block)].slice(at.offset, at.offset + size)).list()
@@ -15,7 +21,41 @@ pub fn Plain.get(self, at: Pointer, size: Int) -> List<Byte>? {
 pub fn Plain.put(edit self, at: Pointer, bytes: [Byte]) -> Bool {
   if @get(at, bytes.size) is none { return false }
   for index, byte in bytes { @blocks[Int(at.block)][at.offset + index] = byte }
+  if not bytes.is_empty() { @changes.push(at.block) }
   true
+}
+
+pub fn Plain.free(edit self, block: BlockId) {
+  @freed.push(block)
+  @changes.push(block)
+}
+
+pub fn Plain.is_live(self, block: BlockId) -> Bool {
+  0 <= Int(block) < @blocks.size and not @freed.has(block)
+}
+
+// An attempt is just a copy of the whole memory, as it was at the start.
+pub fn Plain.go_back_to(edit self, start: Plain) {
+  count = @blocks.size
+  self = start
+  while @blocks.size < count {
+    @freed.push(BlockId(@blocks.size))
+    @blocks.push([])
+  }
+}
+
+pub fn Plain.touched_since(self, start: Plain) -> List<BlockId> {
+  ids = List.filled_by(@blocks.size, id => BlockId(id))
+  ids.filter(id => start.is_live(id) and @changes[start.changes.size..].has(id))
+}
+
+pub fn Plain.bytes_in_use(self) -> Int {
+  var total = 0
+  for id, bytes in @blocks {
+    if @is_live(BlockId(id)) { total += bytes.size }
+  }
+
+  total
 }
 
 pub fn Plain.pieces_of(self, pointer: Pointer) -> List<Byte> {

@@ -1,7 +1,9 @@
 // Compares a Memory with the plain version on long runs, in which blocks of many sizes come and go.
 // Every answer has to be the same, down to the details of a fault.
 
-import const_memory { BlockId, Byte, Fault, Image, Memory, Piece, Pointer, Scalar, Target, Value }
+import const_memory {
+  Attempt, BlockId, Byte, Fault, Image, Memory, NotOpen, Piece, Pointer, Scalar, Target, Value,
+}
 import sim
 import ./c_types { Part, any_type }
 import ./helpers { expect_outcome }
@@ -83,7 +85,7 @@ fn Run.allocate(edit self) {
 fn Run.free(edit self, block: BlockId) {
   problem = @plain.why_not_inside(Pointer { block }, 0)
   expect_outcome(Pointer { block }, 0, problem, () => @memory.free(block))
-  if problem is none { @plain.freed.push(block) }
+  if problem is none { @plain.free(block) }
 }
 
 // Expects a call to leave `bytes` at `at`, if they fit there.
@@ -224,6 +226,63 @@ test "a Memory agrees with the plain version on long runs" (
   for _ in 0..steps { run.step() }
   for block in 0..run.plain.blocks.size { run.expect_same_block(BlockId(block)) }
   for _ in 0..3 { run.expect_same_exports(run.any_block()) }
+}
+
+// An open attempt, and the plain version as it was when that began.
+type Begun { attempt: Attempt, start: Plain }
+
+fn Run.expect_not_open(edit self, attempt: Attempt) {
+  expect @memory.keep(attempt) fails NotOpen { attempt: named } and named == attempt
+  expect @memory.undo(attempt) fails NotOpen { attempt: named } and named == attempt
+  expect @memory.touched_blocks(attempt) fails NotOpen { attempt: named } and named == attempt
+}
+
+// It's usually the innermost attempt that ends.
+fn Run.end_an_attempt(edit self, edit open: List<Begun>) {
+  depth = if Sim.below(4) == 0 { Sim.below(open.size) } else { open.size - 1 }
+  if Sim.below(2) == 0 {
+    @memory.keep(open[depth].attempt)
+  } else {
+    @memory.undo(open[depth].attempt)
+    @plain.go_back_to(open[depth].start)
+    for block in 0..@plain.blocks.size { @expect_same_block(BlockId(block)) }
+  }
+
+  for ended in open.split_off(depth) { @expect_not_open(ended.attempt) }
+}
+
+test "attempts agree with copies of the plain version" (
+  is_usual: Bool,
+  target: Target,
+  is_tidy: Bool,
+  steps: u8,
+) {
+  var run = Run(if is_usual { Target {} } else { target }, is_tidy)
+  var open = List<Begun>(), next_number = 0
+  for _ in 0..4 { run.allocate() }
+  for _ in 0..steps {
+    match Sim.below(16) {
+      0..=2 => {
+        attempt = run.memory.begin_attempt()
+        expect attempt.number == next_number
+        next_number += 1
+        open.push(Begun { attempt, start: run.plain })
+      }
+      3 | 4 if not open.is_empty() => run.end_an_attempt(edit open)
+      5 => run.allocate()
+      else => run.step()
+    }
+
+    expect run.memory.open_attempt_count() == open.size
+    expect run.memory.bytes_in_use == run.plain.bytes_in_use()
+    for Begun { attempt, start } in open {
+      expect run.memory.touched_blocks(attempt) == run.plain.touched_since(start)
+    }
+  }
+
+  while not open.is_empty() { run.end_an_attempt(edit open) }
+  for block in 0..run.plain.blocks.size { run.expect_same_block(BlockId(block)) }
+  run.expect_same_exports(run.any_block())
 }
 
 fn Run.declare(edit self) -> Part {
