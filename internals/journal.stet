@@ -29,14 +29,21 @@ pub fn Journal.new(blocks: Blocks, bytes_in_use: Size) -> Journal {
 // Saves whichever of the `size` bytes at `at` haven't been saved yet.
 pub fn Journal.save(edit self, blocks: Blocks, at: Pointer, size: Size) {
   if size == 0 { return }
+  (id, first, end) =
+    (Int(at.block), at.offset / chunk_size, (at.offset + size).ceil_div(chunk_size))
+  if end - first > 1 and @has_chunks(id, first, end) { return }
   block_size = blocks.extent(at.block)?.size else never
-  for chunk in at.offset / chunk_size..(at.offset + size).ceil_div(chunk_size) {
-    key = (Int(at.block), chunk)
-    if @saved.has(key) { continue }
+  for chunk in first..end {
+    if @saved.has((id, chunk)) { continue }
     offset = chunk * chunk_size
     bytes = blocks.copy_out(Pointer { ..at, offset }, min(chunk_size, block_size - offset))
-    _ = @saved.put(key, Box.of(bytes))
+    _ = @saved.put((id, chunk), Box.of(bytes))
   }
+}
+
+// Counting is far quicker than looking each one up, which would take longer than a copy does.
+fn Journal.has_chunks(self, id: Int, first: Size, end: Size) -> Bool {
+  @saved.iter().at_least((id, first)).less_than((id, end)).count() == end - first
 }
 
 // Frees a block, and keeps its bytes.

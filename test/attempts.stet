@@ -1,0 +1,72 @@
+// Checks that an attempt's time goes with what it touches, at full size. tests/saved.tests checks
+// its memory.
+
+import const_memory { Memory, Pointer }
+
+const size = 64 << 20
+
+fn time_of<E>(job: fn() fails E) -> Duration fails E {
+  start = Clock.monotonic()
+  job()
+  Clock.monotonic() - start
+}
+
+fn confirm(is_right: Bool, what: Str) {
+  if not is_right { panic("it isn't so that {what}") }
+}
+
+fn numbers(edit memory: Memory) -> Pointer {
+  at = memory.allocate(size)
+  memory.write_bytes(at, List.filled_by(size, index => u8.wrap(index + index / 251)))
+  at
+}
+
+fn small_attempts() {
+  var memory = Memory()
+  table = numbers(edit memory)
+  for _ in 0..200_000 { _ = memory.allocate(16) }
+  image = memory.export_block(table.block)
+
+  took = time_of(
+    () => for n in 0..100_000 {
+      attempt = memory.begin_attempt()
+      _ = memory.allocate(16)
+      memory.write(table.plus(n * 1_000_003 % (size - 3)), :u32, :int(n))
+      memory.undo(attempt)
+    }
+  )
+
+  Console.print("100,000 small attempts: {took}")
+  confirm(took < 1s, "small attempts are fast")
+  confirm(memory.export_block(table.block) == image, "small attempts are undone")
+}
+
+// The two memories take turns, so that a busy machine slows both.
+fn large_copies(is_plain: Bool) {
+  var memory = Memory()
+  at = numbers(edit memory)
+  if not is_plain {
+    memory.write(at.plus(4096), :pointer, :pointer(at))
+    memory.fill(at.plus(8192), 100, :unset)
+  }
+
+  image = memory.export_block(at.block)
+  var other = copy memory, inside = 1h, outside = 1h
+  attempt = memory.begin_attempt()
+  first = time_of(() => memory.copy_bytes(at.plus(1), at, size - 1))
+  other.copy_bytes(at.plus(1), at, size - 1)
+  for _ in 1..10 {
+    inside = min(inside, time_of(() => memory.copy_bytes(at.plus(1), at, size - 1)))
+    outside = min(outside, time_of(() => other.copy_bytes(at.plus(1), at, size - 1)))
+  }
+
+  Console.print("A large copy: {first} at first, then {inside}, against {outside} with no attempt")
+  confirm(inside < outside * 2, "a later copy is as fast as one with no attempt")
+  memory.undo(attempt)
+  confirm(memory.export_block(at.block) == image, "large copies are undone")
+}
+
+fn main() {
+  small_attempts()
+  for is_plain in [false, true] { large_copies(is_plain) }
+}
