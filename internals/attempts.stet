@@ -90,6 +90,9 @@ pub fn Attempts.undo(edit self, edit blocks: Blocks, depth: Size) -> Size {
   while @open.size > depth {
     var level = @open.pop() else never
     level.journal.undo(edit blocks)
+    if edit @open.last() is some(outer) {
+      outer.journal.note_undone(level.journal.block_count, blocks.count())
+    }
   }
 
   if depth == 0 { @open = [] }  // This frees the list's room too.

@@ -20,10 +20,19 @@ pub type Journal {
   pub readonly block_count: Size,
   pub readonly bytes_in_use: Size,
   saved: SortedMap<Key, Box<Region>>,
+
+  // The longest run of ids that an inner attempt allocated before it was undone. Undoing this one
+  // skips them, or a deep nest would take quadratic time. An id is then only visited again by an
+  // attempt that allocated at least twice as many.
+  undone: Ids,
 }
 
+type Ids { first: Size, end: Size } where first <= end
+
 pub fn Journal.new(blocks: Blocks, bytes_in_use: Size) -> Journal {
-  Journal { block_count: blocks.count(), bytes_in_use, saved: SortedMap.new() }
+  block_count = blocks.count()
+  undone = Ids { first: block_count, end: block_count }
+  Journal { block_count, bytes_in_use, saved: SortedMap.new(), undone }
 }
 
 // Saves whichever of the `size` bytes at `at` haven't been saved yet.
@@ -63,6 +72,7 @@ pub fn Journal.list_touched(self, end: Size, edit touched: List<BlockId>) {
 // Takes over the changes of the attempt just inside this one. Where both have saved a chunk, this
 // one's is older, and so it stays.
 pub fn Journal.absorb(edit self, take inner: Journal) {
+  @note_undone(inner.undone.first, inner.undone.end)
   var newer = take inner.saved
   while newer.last() is some(entry) and entry.key.0 >= @block_count { _ = newer.pop_last() }
 
@@ -77,10 +87,14 @@ pub fn Journal.absorb(edit self, take inner: Journal) {
   }
 }
 
+// Notes that the blocks first..end were allocated by an inner attempt, which has been undone.
+pub fn Journal.note_undone(edit self, first: Size, end: Size) {
+  if end - first > @undone.end - @undone.first { @undone = Ids { first, end } }
+}
+
 pub fn Journal.undo(edit self, edit blocks: Blocks) {
-  for id in @block_count..blocks.count() {
-    if blocks.extent(BlockId(id)) is not none { blocks.remove(BlockId(id)) }
-  }
+  remove_all(edit blocks, @block_count, @undone.first)
+  remove_all(edit blocks, @undone.end, blocks.count())
 
   // In this order, a freed block is back before its chunks are written over it.
   while @saved.pop_last() is some(entry) {
@@ -90,5 +104,11 @@ pub fn Journal.undo(edit self, edit blocks: Blocks) {
     } else {
       blocks.copy_in(Pointer { block: BlockId(id), offset: chunk * chunk_size }, entry.value.value)
     }
+  }
+}
+
+fn remove_all(edit blocks: Blocks, first: Size, end: Size) {
+  for id in first..end {
+    if blocks.extent(BlockId(id)) is not none { blocks.remove(BlockId(id)) }
   }
 }

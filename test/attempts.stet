@@ -1,7 +1,7 @@
 // Checks that an attempt's time goes with what it touches, at full size. tests/saved.tests checks
 // its memory.
 
-import const_memory { Memory, Pointer }
+import const_memory { Attempt, Memory, Pointer }
 
 const size = 64 << 20
 
@@ -66,7 +66,37 @@ fn large_copies(is_plain: Bool) {
   confirm(memory.export_block(at.block) == image, "large copies are undone")
 }
 
+// Each level has a block of its own, and writes to its caller's and to a new part of the table. If
+// ending one went through all that those inside it had done, this would take minutes.
+fn deep_nest(is_kept: Bool) {
+  var memory = Memory(), attempts = List<Attempt>()
+  table = numbers(edit memory)
+  image = memory.export_block(table.block)
+  var local = memory.allocate(8)
+
+  took = time_of(() => {
+    for depth in 0..200_000 {
+      attempts.push(memory.begin_attempt())
+      memory.write(local, :u64, :int(depth))
+      memory.write(table.plus(300 * depth), :u32, :int(depth))
+      local = memory.allocate(8)
+    }
+
+    for attempt in reverse attempts[1..] {
+      if is_kept { memory.keep(attempt) } else { memory.undo(attempt) }
+    }
+
+    memory.undo(attempts[0])
+  })
+
+  Console.print("200,000 nested attempts, {if is_kept { "kept" } else { "undone" }}: {took}")
+  confirm(took < 5s, "a deep nest is fast")
+  confirm(memory.export_block(table.block) == image, "a deep nest is undone")
+  confirm(memory.bytes_in_use == size + 8, "its blocks are freed")
+}
+
 fn main() {
   small_attempts()
   for is_plain in [false, true] { large_copies(is_plain) }
+  for is_kept in [true, false] { deep_nest(is_kept) }
 }
