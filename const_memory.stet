@@ -255,12 +255,14 @@ pub inline fn Memory.write(edit self, at: Pointer, scalar: Scalar, value: Value)
 
   size = scalar.size(@target)
   proof low_bytes_are_kept(value.bits(), size, @target.byte_order)
-  is_written = if @attempts.protects(at.block) {
-    false
-  } else if value is :pointer(pointer) {
-    scalar is :pointer and size == 8 and @blocks.quick_write_pointer(at, pointer)
+  is_written = if value is :pointer(pointer) {
+    scalar is :pointer
+      and size == 8
+      and not @attempts.protects(at.block)
+      and @blocks.quick_write_pointer(at, pointer)
   } else {
     scalar.encode(value, @target) is some(bits)
+      and not @attempts.protects(at.block)
       and @blocks.quick_write_bits(at, size, in_order(bits, size, @target.byte_order))
   }
 
@@ -308,13 +310,15 @@ pub inline fn Memory.write_byte(edit self, at: Pointer, byte: Byte) fails Fault 
   claim if succeeds { @content(at, 0) == byte }
   claim @is_same_outside(old self, at, 1)
 
-  if @attempts.protects(at.block) { return @write_protected_byte(at, byte) }
-  if not (@target.has_byte(byte) and @blocks.quick_write_byte(at, byte)) { @fill(at, 1, byte) }
+  is_written = not @attempts.protects(at.block)
+    and @target.has_byte(byte)
+    and @blocks.quick_write_byte(at, byte)
+  if not is_written { @write_any_byte(at, byte) }
 }
 
-// This tries the short way too, since `fill` would put every piece in the table.
-fn Memory.write_protected_byte(edit self, at: Pointer, byte: Byte) fails Fault {
-  if @target.has_byte(byte) and @blocks.locate(at, 1) is not none {
+// Once the byte is saved, this tries the short way, since `fill` puts every piece in the table.
+fn Memory.write_any_byte(edit self, at: Pointer, byte: Byte) fails Fault {
+  if @attempts.protects(at.block) and @target.has_byte(byte) and @blocks.locate(at, 1) is not none {
     @attempts.save(@blocks, at, 1)
     if @blocks.quick_write_byte(at, byte) { return }
   }

@@ -19,7 +19,13 @@ NotOpen is Shown {
 }
 
 // The outermost attempt is first in `open`, so their numbers go up.
-pub type Attempts { open: List<Level> = [], next_number: Int = 0 }
+pub type Attempts {
+  open: List<Level> = [],
+  next_number: Int = 0,
+
+  // The innermost journal's `block_count`, or 0. Every write reads this, so it's kept at hand.
+  protected_count: Size = 0,
+}
 
 type Level { attempt: Attempt, journal: Journal }
 
@@ -31,6 +37,7 @@ pub fn Attempts.begin(edit self, blocks: Blocks, bytes_in_use: Size) -> Attempt 
   attempt = Attempt { number: @next_number }
   @next_number += 1
   @open.push(Level { attempt, journal: Journal(blocks, bytes_in_use) })
+  @protected_count = blocks.count()
   attempt
 }
 
@@ -42,9 +49,7 @@ pub fn Attempts.depth_of(self, attempt: Attempt) -> Size fails NotOpen {
 }
 
 // Whether a change to a block has to be saved, as it's from before the innermost attempt.
-pub inline fn Attempts.protects(self, block: BlockId) -> Bool {
-  @open.last() is some(level) and Int(block) < level.journal.block_count
-}
+pub inline fn Attempts.protects(self, block: BlockId) -> Bool { Int(block) < @protected_count }
 
 // This has to come before each write, and after all that could refuse it.
 pub inline fn Attempts.save(edit self, blocks: Blocks, at: Pointer, size: Size) {
@@ -80,6 +85,8 @@ pub fn Attempts.keep(edit self, depth: Size) {
     level = @open.pop() else never
     @open[@open.size - 1].journal.absorb(level.journal)
   }
+
+  @protected_count = @open.last()?.journal.block_count else 0
 }
 
 // Undoes the attempt at `depth` and those inside it, and returns the bytes in use when it began.
@@ -96,5 +103,6 @@ pub fn Attempts.undo(edit self, edit blocks: Blocks, depth: Size) -> Size {
   }
 
   if depth == 0 { @open = [] }  // This frees the list's room too.
+  @protected_count = @open.last()?.journal.block_count else 0
   bytes_in_use
 }
