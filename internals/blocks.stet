@@ -189,8 +189,7 @@ pub fn too_many_regions() -> never { panic("2^32 large blocks would take terabyt
 
 pub inline fn Blocks.remove(edit self, id: BlockId) {
   proved require @is_sound() and @live_extent(id) is not none
-  claim @is_sound() and @count() == (old self).count()
-  claim @live_extent(id) is none and @has_same_others(old self, id)
+  claim @is_sound() and @has_removed(old self, id)
 
   slot = @slots[Int(id)]
   if slot.kind is :large {
@@ -214,8 +213,8 @@ pub inline fn Blocks.remove(edit self, id: BlockId) {
 fn Blocks.remove_large(edit self, id: BlockId) -> Region {
   require 0 <= Int(id) < @slots.size
   proved require @is_sound() and @slots[Int(id)].kind is :large
-  claim @is_sound() and @count() == (old self).count()
-  claim @live_extent(id) is none and @has_same_others(old self, id)
+  claim @is_sound() and @has_removed(old self, id)
+  claim (old self).has_block(id, result) and result.ends_unset(result.size)
 
   index = @slots[Int(id)].index
   @slots[Int(id)].kind = :freed
@@ -226,6 +225,8 @@ fn Blocks.remove_large(edit self, id: BlockId) -> Region {
 // Removes a block, and returns its bytes. Those of a large block aren't copied.
 pub fn Blocks.take_out(edit self, id: BlockId) -> Region {
   proved require @is_sound() and @live_extent(id) is not none
+  claim @is_sound() and @has_removed(old self, id)
+  claim (old self).has_block(id, result) and result.ends_unset(result.size)
 
   slot = @slots[Int(id)]
   if slot.kind is :large { return @remove_large(id) }
@@ -238,6 +239,9 @@ pub fn Blocks.take_out(edit self, id: BlockId) -> Region {
 // be another block's by now, so it's added as a new block, whose slot is then moved.
 pub fn Blocks.put_back(edit self, id: BlockId, take bytes: Region) {
   proved require @is_sound() and 0 <= Int(id) < @count() and @live_extent(id) is none
+  proved require bytes.ends_unset(bytes.size)
+  claim @is_sound() and @count() == (old self).count() and @has_same_others(old self, id)
+  claim @has_block(id, old bytes) and @alignment_of(id) == (old self).alignment_of(id)
 
   alignment_bits = @slots[Int(id)].alignment_bits
   if bytes.size <= most_small_size and @add_small(u16(bytes.size), alignment_bits) {
@@ -250,12 +254,27 @@ pub fn Blocks.put_back(edit self, id: BlockId, take bytes: Region) {
 }
 
 fn Blocks.move_last_slot(edit self, id: BlockId) {
+  spec last = BlockId((old self).count() - 1)
+
+  proved require @is_sound() and 0 <= Int(id) < Int(last) and @live_extent(id) is none
+  claim @is_sound() and @count() == Int(last)
+  claim every other: BlockId {
+    other == last or @has_block_of(other, old self, if other == id { last } else { other })
+  }
+
   slot = @slots.pop() else never
   @slots[Int(id)] = slot
+  spec room = Room { count: (slot.size + 7) / cell_size, use: :taken_by(Int(id)) }
+  @rooms = proof_only(
+    if slot.kind is :small and slot.size > 0 { @rooms.with_entry(slot.index, room) } else { @rooms }
+  )
+  proof moved_a_slot(old self, self, id)
 }
 
 pub fn Blocks.copy_out(self, at: Pointer, size: Size) -> Region {
   proved require @is_sound() and @holds(at, size)
+  claim result.size == size and result.ends_unset(size)
+  claim every i in 0..size { result.content(i) == @content(at.block, at.offset + i) }
 
   spot = @locate(at, size) else never
   var bytes = Region(size)
@@ -265,9 +284,14 @@ pub fn Blocks.copy_out(self, at: Pointer, size: Size) -> Region {
 
 pub fn Blocks.copy_in(edit self, at: Pointer, bytes: Region) {
   proved require @is_sound() and @holds(at, bytes.size)
+  claim @is_sound() and @is_same_outside(old self, at, bytes.size)
+  claim every i in at.offset..at.offset + bytes.size {
+    @content(at.block, i) == bytes.content(i - at.offset)
+  }
 
   spot = @locate(at, bytes.size) else never
   @region(spot.region).copy_from(spot.at, bytes, 0, bytes.size)
+  proof wrote(old self, self, at, bytes.size)
 }
 
 // The two may be in the same region.

@@ -141,6 +141,21 @@ pub spec fn Blocks.has_same_others(self, before: Blocks, block: BlockId) -> Bool
   }
 }
 
+// Whether the only change is that a block has been freed.
+pub spec fn Blocks.has_removed(self, before: Blocks, id: BlockId) -> Bool {
+  @slots.size == before.slots.size
+    and @live_extent(id) is none
+    and @alignment_of(id) == before.alignment_of(id)
+    and @has_same_others(before, id)
+}
+
+// Whether the block `id` is just as the block `was` is in `before`, down to where it is.
+spec fn Blocks.has_block_of(self, id: BlockId, before: Blocks, was: BlockId) -> Bool {
+  @live_extent(id) == before.live_extent(was)
+    and @alignment_of(id) == before.alignment_of(was)
+    and every i: Int { @content(id, i) == before.content(was, i) }
+}
+
 // Whether a block is live, and has just the bytes of a region.
 pub spec fn Blocks.has_block(self, id: BlockId, bytes: Region) -> Bool {
   @live_extent(id)?.size == bytes.size
