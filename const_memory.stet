@@ -10,7 +10,7 @@ must only panic explicitly
 import ./internals/attempts as tries { Attempts }
 import ./internals/block { Block }
 import ./internals/blocks {
-  Blocks, Spot, strays_are_seen, too_many_regions, total_changes_with, wrote,
+  Blocks, Spot, strays_are_seen, too_many_regions, total_changes_with, total_is_back, wrote,
 }
 import ./internals/fault
 import ./internals/image as exports { image_of }
@@ -29,6 +29,7 @@ pub type Attempt = tries.Attempt
 pub type BadLayout = layouts.BadLayout
 pub type BlockId = pointers.BlockId
 pub type Byte = pointers.Byte
+pub type ByteCount = targets.ByteCount
 pub type ByteOrder = targets.ByteOrder
 pub type Fault = fault.Fault
 pub type Field = layouts.Field
@@ -49,9 +50,6 @@ pub type Target = targets.Target
 pub type TooLarge = targets.TooLarge
 pub type Value = scalars.Value
 
-// Any number from 0 up, so that the largest Int can stand for no limit.
-pub type ByteCount = Int where it >= 0
-
 const default_budget = 1 << 30
 
 pub type Memory {
@@ -65,6 +63,13 @@ pub type Memory {
   claim @bytes_in_use == @blocks.total_size() and @bytes_in_use <= @budget
   // No two blocks share a byte, and the room of freed blocks is ready for reuse.
   claim @blocks.is_sound()
+  // Each open attempt can be undone, and that would stay within the budget.
+  claim @attempts.lead_back(@blocks)
+  claim every depth in 0..@attempts.count() { @attempts.start_at(depth).total_size() <= @budget }
+  // No other call opens or ends an attempt, or changes what undoing it goes back to.
+  claim every pub method except [begin_attempt, keep, undo] {
+    @attempts.has_same_open(old @attempts)
+  }
   // A call that's refused changes nothing.
   claim every pub method {
     if fails { identical(self, old self) }
@@ -84,6 +89,7 @@ pub type Memory {
 pub fn Memory.new(target: Target = Target {}, budget: ByteCount = default_budget) -> Memory {
   claim result.target == target and result.budget == budget and result.bytes_in_use == 0
   claim every block: BlockId { result.size_of(block) is none }
+  claim result.open_attempt_count() == 0 and result.next_attempt_number() == 0
 
   Memory { target, budget, bytes_in_use: 0, blocks: Blocks(), attempts: Attempts() }
 }
@@ -102,6 +108,7 @@ pub fn Memory.allocate(edit self, size: Int, alignment: Alignment = 1) -> Pointe
   block = @blocks.add(bytes, alignment)
   @bytes_in_use += bytes
   proof total_changes_with(old @blocks, @blocks, block)
+  proof @attempts.ignore(old @blocks, @blocks, block)
   Pointer { block }
 }
 
@@ -266,6 +273,7 @@ pub inline fn Memory.write(edit self, at: Pointer, scalar: Scalar, value: Value)
       and @blocks.quick_write_bits(at, size, in_order(bits, size, @target.byte_order))
   }
 
+  proof if is_written { @attempts.wrote(old @blocks, @blocks, at, size) }
   if not is_written { @write_anything(at, scalar, value) }
 }
 
@@ -276,6 +284,7 @@ fn Memory.write_anything(edit self, at: Pointer, scalar: Scalar, value: Value) f
   claim if succeeds and value is not :pointer(_) { @has_numbers(at, scalar.size(@target)) }
   claim @is_same_outside(old self, at, scalar.size(@target))
   claim if fails { identical(self, old self) }
+  claim @attempts.has_same_open(old @attempts)
 
   size = scalar.size(@target)
   proof low_bytes_are_kept(value.bits(), size, @target.byte_order)
@@ -292,6 +301,7 @@ fn Memory.write_anything(edit self, at: Pointer, scalar: Scalar, value: Value) f
   }
 
   proof wrote(old @blocks, @blocks, at, size)
+  proof @attempts.wrote(old @blocks, @blocks, at, size)
 }
 
 // Returns whatever the byte is, so that an evaluator can move it as C's `unsigned char` would.
@@ -313,14 +323,22 @@ pub inline fn Memory.write_byte(edit self, at: Pointer, byte: Byte) fails Fault 
   is_written = not @attempts.protects(at.block)
     and @target.has_byte(byte)
     and @blocks.quick_write_byte(at, byte)
+  proof if is_written { @attempts.wrote(old @blocks, @blocks, at, 1) }
   if not is_written { @write_any_byte(at, byte) }
 }
 
 // Once the byte is saved, this tries the short way, since `fill` puts every piece in the table.
 fn Memory.write_any_byte(edit self, at: Pointer, byte: Byte) fails Fault {
+  claim succeeds == ((old self).holds(at, 1) and @target.has_byte(byte))
+  claim if succeeds { @content(at, 0) == byte } else { identical(self, old self) }
+  claim @is_same_outside(old self, at, 1) and @attempts.has_same_open(old @attempts)
+
   if @attempts.protects(at.block) and @target.has_byte(byte) and @blocks.locate(at, 1) is not none {
     @attempts.save(@blocks, at, 1)
-    if @blocks.quick_write_byte(at, byte) { return }
+    if @blocks.quick_write_byte(at, byte) {
+      proof @attempts.wrote(old @blocks, @blocks, at, 1)
+      return
+    }
   }
 
   @fill(at, 1, byte)
@@ -342,6 +360,7 @@ pub fn Memory.fill(edit self, at: Pointer, size: Int, byte: Byte) fails Fault {
   @attempts.save(@blocks, at, size)
   @blocks.region(spot.region).fill(spot.at, spot.at + size, byte)
   proof wrote(old @blocks, @blocks, at, size)
+  proof @attempts.wrote(old @blocks, @blocks, at, size)
 }
 
 // Borrows bytes that all have to be numbers.
@@ -369,6 +388,7 @@ pub fn Memory.write_bytes(edit self, at: Pointer, bytes: [u8]) fails Fault {
   @attempts.save(@blocks, at, bytes.size)
   @blocks.region(spot.region).write_numbers(spot.at, bytes)
   proof wrote(old @blocks, @blocks, at, bytes.size)
+  proof @attempts.wrote(old @blocks, @blocks, at, bytes.size)
 }
 
 // Like memmove: the ranges may overlap. Unset bytes and pieces of pointers stay what they were.
@@ -383,6 +403,7 @@ pub inline fn Memory.copy_bytes(edit self, to: Pointer, from: Pointer, size: Int
 
   is_copied =
     0 <= size <= 64 and not @attempts.protects(to.block) and @blocks.quick_copy(to, from, size)
+  proof if is_copied { @attempts.wrote(old @blocks, @blocks, to, size) }
   if not is_copied { @copy_anything(to, from, size) }
 }
 
@@ -394,17 +415,28 @@ fn Memory.copy_anything(edit self, to: Pointer, from: Pointer, size: Int) fails 
     identical(self, old self)
   }
 
-  claim @is_same_outside(old self, to, size)
+  claim @is_same_outside(old self, to, size) and @attempts.has_same_open(old @attempts)
 
   source = @locate(from, size)
   destination = @locate(to, size)
   @attempts.save(@blocks, to, size)
   @blocks.copy_bytes(destination, source, size)
   proof wrote(old @blocks, @blocks, to, size)
+  proof @attempts.wrote(old @blocks, @blocks, to, size)
 }
 
 // Begins an attempt, inside any that are open.
-pub fn Memory.begin_attempt(edit self) -> Attempt { @attempts.begin(@blocks, @bytes_in_use) }
+pub fn Memory.begin_attempt(edit self) -> Attempt {
+  spec depth = (old self).open_attempt_count()
+
+  claim identical(@blocks, old @blocks)
+  claim result.number == (old self).next_attempt_number()
+    and @next_attempt_number() == result.number + 1
+  claim @open_attempt_count() == depth + 1 and @attempts.has_same_outer(old @attempts, depth)
+  claim @began_from(result, depth, old self)
+
+  @attempts.begin(@blocks, @bytes_in_use)
+}
 
 pub fn Memory.open_attempt_count(self) -> Size { @attempts.count() }
 
@@ -416,13 +448,27 @@ pub fn Memory.touched_blocks(self, attempt: Attempt) -> List<BlockId> fails NotO
 
 // Ends an attempt and those inside it. Their changes stay, as part of any attempt around them.
 pub fn Memory.keep(edit self, attempt: Attempt) fails NotOpen {
-  @attempts.keep(@attempts.depth_of(attempt))
+  claim never panics
+  claim succeeds == (old self).is_open(attempt)
+  claim if succeeds { @has_ended(old self, attempt) }
+  claim identical(@blocks, old @blocks)
+
+  @attempts.keep(@attempts.depth_of(attempt), proof_only(@blocks))
 }
 
 // Ends an attempt and those inside it, and takes back all that they did. The blocks that they
 // allocated are freed, and those that they freed are live again.
 pub fn Memory.undo(edit self, attempt: Attempt) fails NotOpen {
-  @bytes_in_use = @attempts.undo(edit @blocks, @attempts.depth_of(attempt))
+  claim never panics except [too_many_regions]
+  claim succeeds == (old self).is_open(attempt)
+  claim if succeeds {
+    @has_ended(old self, attempt)
+      and @blocks.is_back_at((old @attempts).start_at(@open_attempt_count()))
+  }
+
+  depth = @attempts.depth_of(attempt)
+  @bytes_in_use = @attempts.undo(edit @blocks, depth)
+  proof total_is_back((old @attempts).start_at(depth), @blocks)
 }
 
 // The runs of unset bytes in a block, in order.
@@ -620,6 +666,25 @@ fn Memory.not_a_pointer(self, at: Pointer) -> Fault {
 // Whether a new block of this size fits both the target and the budget.
 pub spec fn Memory.has_room_for(self, size: Int) -> Bool {
   @target.has_size(size) and @bytes_in_use + size <= @budget
+}
+
+pub spec fn Memory.next_attempt_number(self) -> Int { @attempts.next_number }
+
+pub spec fn Memory.is_open(self, attempt: Attempt) -> Bool {
+  any depth in 0..@attempts.count() { @attempts.at(depth) == attempt }
+}
+
+// Whether an attempt is open inside `depth` others, and began when the blocks were those of
+// `start`.
+pub spec fn Memory.began_from(self, attempt: Attempt, depth: Int, start: Memory) -> Bool {
+  @attempts.at(depth) == attempt and identical(@attempts.start_at(depth), start.blocks)
+}
+
+// Whether the attempts that are still open are just those that were around `attempt`.
+pub spec fn Memory.has_ended(self, before: Memory, attempt: Attempt) -> Bool {
+  before.attempts.at(@attempts.count()) == attempt
+    and @attempts.has_same_outer(before.attempts, @attempts.count())
+    and @next_attempt_number() == before.next_attempt_number()
 }
 
 // The byte that's `index` bytes past `at`, or none if that isn't inside a live block.

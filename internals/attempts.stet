@@ -1,8 +1,11 @@
 // The attempts that are open. Each has a journal, and a change is only saved in the innermost one.
 
+part proofs/attempts
+
 import ./blocks { Blocks }
 import ./journal { Journal }
 import ./pointer { BlockId, Pointer }
+import ./target { ByteCount }
 
 // Attempts are numbered from 0, in the order that they began.
 pub data Attempt { number: Int }
@@ -21,19 +24,33 @@ NotOpen is Shown {
 // The outermost attempt is first in `open`, so their numbers go up.
 pub type Attempts {
   open: List<Level> = [],
-  next_number: Int = 0,
+  pub readonly next_number: Int = 0,
 
   // The innermost journal's `block_count`, or 0. Every write reads this, so it's kept at hand.
   protected_count: Size = 0,
 }
+  claim are_numbered(@open, @next_number)
+  claim @protected_count == (@open.last()?.journal.block_count else 0)
 
 type Level { attempt: Attempt, journal: Journal }
 
-pub fn Attempts.new() -> Attempts { Attempts {} }
+pub fn Attempts.new() -> Attempts {
+  claim result.count() == 0 and result.next_number == 0
+  claim every blocks: Blocks { result.lead_back(blocks) }
+
+  Attempts {}
+}
 
 pub fn Attempts.count(self) -> Size { @open.size }
 
-pub fn Attempts.begin(edit self, blocks: Blocks, bytes_in_use: Size) -> Attempt {
+pub fn Attempts.begin(edit self, blocks: Blocks, bytes_in_use: ByteCount) -> Attempt {
+  proved require @lead_back(blocks) and bytes_in_use == blocks.total_size()
+  spec depth = (old self).count()
+
+  claim result.number == old @next_number and @next_number == result.number + 1
+  claim @lead_back(blocks) and @count() == depth + 1 and @has_same_outer(old self, depth)
+  claim @at(depth) == result and identical(@start_at(depth), blocks)
+
   attempt = Attempt { number: @next_number }
   @next_number += 1
   @open.push(Level { attempt, journal: Journal(blocks, bytes_in_use) })
@@ -43,6 +60,11 @@ pub fn Attempts.begin(edit self, blocks: Blocks, bytes_in_use: Size) -> Attempt 
 
 // How many attempts are open around this one.
 pub fn Attempts.depth_of(self, attempt: Attempt) -> Size fails NotOpen {
+  claim if succeeds { @at(result) == attempt }
+  claim every depth in 0..@count() {
+    if @at(depth) == attempt { succeeds and result == depth }
+  }
+
   depth = @open.partition_point(level => level.attempt.number < attempt.number)
   if @open.get(depth)?.attempt != attempt { fail NotOpen { attempt } }
   depth
@@ -53,14 +75,22 @@ pub inline fn Attempts.protects(self, block: BlockId) -> Bool { Int(block) < @pr
 
 // This has to come before each write, and after all that could refuse it.
 pub inline fn Attempts.save(edit self, blocks: Blocks, at: Pointer, size: Size) {
+  proved require blocks.is_sound() and blocks.holds(at, size) and @lead_back(blocks)
+  claim @lead_back(blocks) and @has_same_open(old self) and @allow(at, size)
+
   if @protects(at.block) { @open[@open.size - 1].journal.save(blocks, at, size) }
 }
 
 pub inline fn Attempts.free(edit self, edit blocks: Blocks, id: BlockId) {
+  proved require blocks.is_sound() and blocks.live_extent(id) is not none and @lead_back(blocks)
+  claim blocks.is_sound() and blocks.has_removed(old blocks, id)
+  claim @lead_back(blocks) and @has_same_open(old self)
+
   if @protects(id) {
     @open[@open.size - 1].journal.free(edit blocks, id)
   } else {
     blocks.remove(id)
+    proof @ignore(old blocks, blocks, id)
   }
 }
 
@@ -77,28 +107,46 @@ pub fn Attempts.touched(self, depth: Size) -> List<BlockId> {
 }
 
 // Keeps the attempt at `depth` and those inside it.
-pub fn Attempts.keep(edit self, depth: Size) {
+pub fn Attempts.keep(edit self, depth: Size, now: ProofOnly<Blocks>) {
   require depth < @open.size
+  proved require @lead_back(now)
+  claim @lead_back(now) and @next_number == old @next_number
+  claim @count() == depth and @has_same_outer(old self, depth)
 
   if depth == 0 { @open = [] }
   while @open.size > depth {
+    invariant depth <= @open.size and (depth > 0 or @open.is_empty())
+    invariant are_chained(@open, now) and have_same_outer(@open, old @open, @open.size)
+
     level = @open.pop() else never
-    @open[@open.size - 1].journal.absorb(level.journal)
+    @open[@open.size - 1].journal.absorb(level.journal, now)
   }
 
   @protected_count = @open.last()?.journal.block_count else 0
 }
 
 // Undoes the attempt at `depth` and those inside it, and returns the bytes in use when it began.
-pub fn Attempts.undo(edit self, edit blocks: Blocks, depth: Size) -> Size {
+pub fn Attempts.undo(edit self, edit blocks: Blocks, depth: Size) -> ByteCount {
   require depth < @open.size
+  proved require blocks.is_sound() and @lead_back(blocks)
+  claim blocks.is_sound() and blocks.count() == (old blocks).count()
+  claim blocks.is_back_at((old self).start_at(depth))
+    and result == (old self).start_at(depth).total_size()
+  claim @lead_back(blocks) and @next_number == old @next_number
+  claim @count() == depth and @has_same_outer(old self, depth)
 
   bytes_in_use = @open[depth].journal.bytes_in_use
   while @open.size > depth {
+    invariant depth <= @open.size and blocks.is_sound() and blocks.count() == (old blocks).count()
+    invariant are_chained(@open, blocks) and have_same_outer(@open, old @open, @open.size)
+    invariant if (old @open).get(@open.size) is some(last) { blocks.is_back_at(last.journal.start) }
+
     var level = @open.pop() else never
     level.journal.undo(edit blocks)
     if edit @open.last() is some(outer) {
-      outer.journal.note_undone(level.journal.block_count, blocks.count())
+      proof outer.journal.knows_of_changes(level.journal.start)
+      proof outer.journal.ignores(level.journal.start, blocks)
+      outer.journal.note_undone(blocks, level.journal.block_count)
     }
   }
 

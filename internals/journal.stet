@@ -1,14 +1,17 @@
 // What it takes to undo one attempt. Only the blocks from before the attempt need anything saved,
 // since undoing frees the rest.
 
+part proofs/journal
+
 import ./blocks { Blocks }
 import ./pointer { BlockId, Pointer }
-import ./saved { Saved, joined, pop }
+import ./saved { Saved, can_restore, is_join, join_leads_back, joined, pop }
+import ./target { ByteCount }
 
 // `block_count` and `bytes_in_use` are from when the attempt began.
 pub type Journal {
   pub readonly block_count: Size,
-  pub readonly bytes_in_use: Size,
+  pub readonly bytes_in_use: ByteCount,
 
   // By the block's id. A SortedMap would be simpler to prune, but its `put` may panic.
   touched: Map<Int, Saved>,
@@ -17,26 +20,44 @@ pub type Journal {
   // skips them, or a deep nest would take quadratic time. An id is then only visited again by an
   // attempt that allocated at least twice as many.
   undone: Ids,
+
+  // The blocks as they were. Only the claims have this, and `leads_back` ties it to the rest.
+  pub readonly start: ProofOnly<Blocks>,
 }
+  claim @block_count == @start.count() and @bytes_in_use == @start.total_size()
 
 type Ids { first: Size, end: Size } where first <= end
 
-pub fn Journal.new(blocks: Blocks, bytes_in_use: Size) -> Journal {
+pub fn Journal.new(blocks: Blocks, bytes_in_use: ByteCount) -> Journal {
+  proved require bytes_in_use == blocks.total_size()
+  claim identical(result.start, blocks) and result.leads_back(blocks)
+
   block_count = blocks.count()
   undone = Ids { first: block_count, end: block_count }
-  Journal { block_count, bytes_in_use, touched: Map(), undone }
+  Journal { block_count, bytes_in_use, touched: Map(), undone, start: proof_only(blocks) }
 }
 
 // Saves whichever of the `size` bytes at `at` haven't been saved yet.
 pub fn Journal.save(edit self, blocks: Blocks, at: Pointer, size: Size) {
+  proved require blocks.is_sound() and blocks.holds(at, size)
+  proved require @leads_back(blocks) and Int(at.block) < @block_count
+  claim @leads_back(blocks) and identical(@start, old @start)
+  claim every i in at.offset..at.offset + size { @allows(at.block, i) }
+
   if size > 0 {
-    @touched.get_or_insert(Int(at.block), Saved()).save(blocks, at, size)
+    @touched.get_or_insert(Int(at.block), Saved()).save(blocks, at, size, @start)
   }
 }
 
 // Frees a block, and keeps its bytes.
 pub fn Journal.free(edit self, edit blocks: Blocks, id: BlockId) {
-  @touched.get_or_insert(Int(id), Saved()).free(edit blocks, id)
+  proved require blocks.is_sound() and blocks.live_extent(id) is not none
+  proved require @leads_back(blocks) and Int(id) < @block_count
+  claim blocks.is_sound() and blocks.has_removed(old blocks, id)
+  claim @leads_back(blocks) and identical(@start, old @start)
+
+  @touched.get_or_insert(Int(id), Saved()).free(edit blocks, id, @start)
+  proof changed_one(old @touched, @touched, @start, old blocks, blocks, id)
 }
 
 // Adds each block that was written to or freed, if its id is less than `end`.
@@ -47,22 +68,69 @@ pub fn Journal.list_touched(self, end: Size, edit found: List<BlockId>) {
 }
 
 // Takes over the changes of the attempt just inside this one, apart from those to its own blocks.
-pub fn Journal.absorb(edit self, take inner: Journal) {
-  @note_undone(inner.undone.first, inner.undone.end)
+pub fn Journal.absorb(edit self, take inner: Journal, now: ProofOnly<Blocks>) {
+  proved require @leads_back(inner.start) and inner.leads_back(now)
+  claim @leads_back(now) and identical(@start, old @start)
+
+  proof inner.knows_of_changes(now)
+  @undone = longer(@undone, inner.undone)
   merge(edit @touched, take inner.touched, Ids { first: @block_count, end: inner.block_count })
+  prove every id: BlockId {
+    not 0 <= Int(id) < @block_count or can_restore(@touched.get(Int(id)), id, @start, now)
+  } by {
+    if 0 <= Int(id) < @block_count {
+      (older, newer) = ((old @touched).get(Int(id)), (old inner).touched.get(Int(id)))
+      join_leads_back(@touched.get(Int(id)), older, newer, id, @start, (old inner).start, now)
+    }
+  }
 }
 
 // Adds the newer entries to the older, without the `dropped` ones. It goes through whichever side
 // is smaller, or a deep nest would take quadratic time.
 fn merge(edit touched: Map<Int, Saved>, take newer: Map<Int, Saved>, dropped: Ids) {
+  proved require every id, _ in touched { id < dropped.first }
+  proved require every id, _ in newer { id < dropped.end }
+  claim every id: Int {
+    if id < dropped.first {
+      is_join(touched.get(id), (old touched).get(id), (old newer).get(id))
+    } else {
+      not touched.has(id)
+    }
+  }
+
   var from = newer
   is_swapped = from.size - touched.size > dropped.end - dropped.first
   if is_swapped {
-    for id in dropped.first..dropped.end { from.swap_remove(id) }
+    for id in dropped.first..dropped.end {
+      invariant every other: Int {
+        if dropped.first <= other < id {
+          not from.has(other)
+        } else {
+          identical(from.get(other), (old newer).get(other))
+        }
+      }
+
+      from.swap_remove(id)
+    }
+
     swap(edit touched, edit from)
   }
 
   while pop(edit from) is some((id, moved)) {
+    invariant every other: Int {
+      if other >= dropped.first {
+        not touched.has(other)
+      } else if not from.has(other) {
+        is_join(touched.get(other), (old touched).get(other), (old newer).get(other))
+      } else {
+        identical((if is_swapped { from } else { touched }).get(other), (old touched).get(other))
+          and identical(
+            (if is_swapped { touched } else { from }).get(other),
+            (old newer).get(other),
+          )
+      }
+    }
+
     if id >= dropped.first { continue }
     both = match touched.swap_remove(id) {
       none => moved
@@ -73,19 +141,63 @@ fn merge(edit touched: Map<Int, Saved>, take newer: Map<Int, Saved>, dropped: Id
   }
 }
 
-// Notes that the blocks first..end were allocated by an inner attempt, which has been undone.
-pub fn Journal.note_undone(edit self, first: Size, end: Size) {
-  if end - first > @undone.end - @undone.first { @undone = Ids { first, end } }
+// Notes that the blocks from `first` on were allocated by an inner attempt, which has been undone.
+pub fn Journal.note_undone(edit self, blocks: Blocks, first: Size) {
+  proved require @leads_back(blocks)
+    and @block_count <= first
+    and blocks.are_freed(first, blocks.count())
+  claim @leads_back(blocks) and identical(@start, old @start)
+
+  @undone = longer(@undone, Ids { first, end: blocks.count() })
+}
+
+fn longer(one: Ids, other: Ids) -> Ids {
+  if other.end - other.first > one.end - one.first { other } else { one }
 }
 
 pub fn Journal.undo(edit self, edit blocks: Blocks) {
+  proved require blocks.is_sound() and @leads_back(blocks)
+  claim blocks.is_sound() and blocks.is_back_at(@start) and blocks.count() == (old blocks).count()
+  claim identical(@start, old @start)
+
   remove_all(edit blocks, @block_count, @undone.first)
   remove_all(edit blocks, @undone.end, blocks.count())
-  while pop(edit @touched) is some((id, saved)) { saved.restore(edit blocks, BlockId(id)) }
+  proof @ignores(old blocks, blocks)
+  while not @touched.is_empty() {
+    invariant blocks.is_sound() and blocks.count() == (old blocks).count()
+    invariant blocks.are_freed(@block_count, blocks.count())
+      and can_restore_all(@touched, @start, blocks)
+
+    spec was = @touched
+    spec before = blocks
+    (id, saved) = pop(edit @touched) else never
+    saved.restore(edit blocks, BlockId(id), @start)
+    proof changed_one(was, @touched, @start, before, blocks, BlockId(id))
+  }
 }
 
 fn remove_all(edit blocks: Blocks, first: Size, end: Size) {
+  proved require blocks.is_sound() and first <= end <= blocks.count()
+  claim blocks.is_sound()
+    and blocks.count() == (old blocks).count()
+    and blocks.are_freed(first, end)
+  claim every id: BlockId { blocks.alignment_of(id) == (old blocks).alignment_of(id) }
+  claim every id: BlockId {
+    first <= Int(id) < end or blocks.has_same_bytes(old blocks, id)
+  }
+
   for id in first..end {
+    invariant blocks.is_sound()
+      and blocks.count() == (old blocks).count()
+      and blocks.are_freed(first, id)
+    invariant every other: BlockId {
+      blocks.alignment_of(other) == (old blocks).alignment_of(other)
+    }
+
+    invariant every other: BlockId {
+      first <= Int(other) < id or blocks.has_same_bytes(old blocks, other)
+    }
+
     if blocks.extent(BlockId(id)) is not none { blocks.remove(BlockId(id)) }
   }
 }

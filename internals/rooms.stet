@@ -141,6 +141,35 @@ pub spec fn Blocks.has_same_others(self, before: Blocks, block: BlockId) -> Bool
   }
 }
 
+// Whether a block has the size, the alignment and the bytes that it had, or is freed as it was.
+pub spec fn Blocks.has_same_bytes(self, before: Blocks, id: BlockId) -> Bool {
+  @live_extent(id)?.size == before.live_extent(id)?.size
+    and @alignment_of(id) == before.alignment_of(id)
+    and every i: Int { @content(id, i) == before.content(id, i) }
+}
+
+// Whether each block of `start` is as it was then, and no later one is live.
+pub spec fn Blocks.is_back_at(self, start: Blocks) -> Bool {
+  @are_freed(start.slots.size, @slots.size)
+    and every id: BlockId { Int(id) >= start.slots.size or @has_same_bytes(start, id) }
+}
+
+// Whether first..end are the ids of blocks that have been freed.
+pub spec fn Blocks.are_freed(self, first: Int, end: Int) -> Bool {
+  first <= end <= @slots.size
+    and every id: BlockId { not first <= Int(id) < end or @live_extent(id) is none }
+}
+
+// Whether each block of `before` has its alignment still, and has its size too unless it's freed.
+pub spec fn Blocks.is_later_than(self, before: Blocks) -> Bool {
+  before.slots.size <= @slots.size and every id: BlockId {
+    if Int(id) < before.slots.size {
+      @alignment_of(id) == before.alignment_of(id)
+        and (@live_extent(id) is none or @live_extent(id)?.size == before.live_extent(id)?.size)
+    }
+  }
+}
+
 // Whether the only change is that a block has been freed.
 pub spec fn Blocks.has_removed(self, before: Blocks, id: BlockId) -> Bool {
   @slots.size == before.slots.size

@@ -6,6 +6,9 @@ pub type ByteOrder = little | big
 pub type PointerSize = Int where 2 <= it <= 8 and it.is_power_of_two()
 pub type Alignment = Int where it > 0 and it.is_power_of_two()
 
+// Any number from 0 up, so that the largest Int can stand for no limit.
+pub type ByteCount = Int where it >= 0
+
 pub data Target { pointer_size: PointerSize = 8, byte_order: ByteOrder = :little }
 
 // Whether a pointer can span this many bytes, forward or backward.

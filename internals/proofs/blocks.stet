@@ -79,6 +79,15 @@ pub proof fn total_changes_with(before: Blocks, after: Blocks, block: BlockId) {
   )
 }
 
+pub proof fn total_is_back(start: Blocks, now: Blocks) {
+  require now.is_back_at(start)
+  claim now.total_size() == start.total_size()
+
+  (older, newer) = (range_list(0, start.slots.size), range_list(start.slots.size, now.slots.size))
+  sum_same(older, id => now.live_size(BlockId(id)), id => start.live_size(BlockId(id)))
+  prove newer.sum(id => now.live_size(BlockId(id))) == 0
+}
+
 // Where a block's last cell ends.
 spec fn end_of(extent: Extent) -> Int { (extent.start + extent.size + 7) / cell_size * cell_size }
 

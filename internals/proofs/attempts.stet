@@ -1,0 +1,81 @@
+// What the claims say about the open attempts, and lemmas that a change keeps it true.
+
+part of attempts
+
+// Whether the numbers go up, and none is still to be given out.
+spec fn are_numbered(open: [Level], next_number: Int) -> Bool {
+  every depth, level in open {
+    level.attempt.number < next_number
+      and every outer in 0..depth { open[outer].attempt.number < level.attempt.number }
+  }
+}
+
+// Whether each journal leads back from the start of the next, and the last from the blocks.
+pub spec fn Attempts.lead_back(self, blocks: Blocks) -> Bool {
+  opaque
+
+  are_chained(@open, blocks)
+}
+
+spec fn are_chained(open: [Level], blocks: Blocks) -> Bool {
+  every depth, level in open { level.journal.leads_back(end_of(open, depth, blocks)) }
+}
+
+// The blocks as they were when the attempt at `depth` was last the innermost.
+spec fn end_of(open: [Level], depth: Int, blocks: Blocks) -> Blocks {
+  if open.get(depth + 1) is some(inner) { inner.journal.start } else { blocks }
+}
+
+// The open attempt that has `depth` others around it.
+pub spec fn Attempts.at(self, depth: Int) -> Attempt? { @open.get(depth)?.attempt }
+
+// The blocks as they were when that attempt began.
+pub spec fn Attempts.start_at(self, depth: Int) -> Blocks {
+  require 0 <= depth < @count()
+
+  @open[depth].journal.start
+}
+
+// Whether the `count` outermost attempts are those of `before`, with the same starts.
+pub spec fn Attempts.has_same_outer(self, before: Attempts, count: Int) -> Bool {
+  have_same_outer(@open, before.open, count)
+}
+
+spec fn have_same_outer(open: [Level], before: [Level], count: Int) -> Bool {
+  count <= open.size and count <= before.size and every depth in 0..count {
+    open[depth].attempt == before[depth].attempt
+      and identical(open[depth].journal.start, before[depth].journal.start)
+  }
+}
+
+// Whether no attempt has begun or ended.
+pub spec fn Attempts.has_same_open(self, before: Attempts) -> Bool {
+  @next_number == before.next_number
+    and @count() == before.count()
+    and @has_same_outer(before, @count())
+}
+
+// Whether the `size` bytes at `at` can be written to, with nothing more saved.
+pub spec fn Attempts.allow(self, at: Pointer, size: Int) -> Bool {
+  level = @open.last() else return true
+  every i in at.offset..at.offset + size { level.journal.allows(at.block, i) }
+}
+
+// Every write to a block ends by citing this.
+pub proof fn Attempts.wrote(self, before: Blocks, after: Blocks, at: Pointer, size: Int) {
+  require @lead_back(before), after.is_same_outside(before, at, size)
+  require not @protects(at.block) or @allow(at, size)
+  claim @lead_back(after)
+
+  if @open.last() is some(level) { level.journal.ignores(before, after) }
+}
+
+// The innermost attempt has added or removed a block of its own.
+pub proof fn Attempts.ignore(self, before: Blocks, after: Blocks, id: BlockId) {
+  require @lead_back(before), after.has_same_others(before, id)
+  require (Int(id) == before.count() and after.count() > before.count())
+    or (after.has_removed(before, id) and not @protects(id))
+  claim @lead_back(after)
+
+  if @open.last() is some(level) { level.journal.ignores(before, after) }
+}
