@@ -443,7 +443,22 @@ pub fn Memory.open_attempt_count(self) -> Size { @attempts.count() }
 // The blocks that were live when an attempt began and have since been written to or freed, in order
 // of id. A write counts even if it changed nothing, unless it was of no bytes or has been undone.
 pub fn Memory.touched_blocks(self, attempt: Attempt) -> List<BlockId> fails NotOpen {
-  @attempts.touched(@attempts.depth_of(attempt))
+  claim never panics
+  claim succeeds == @is_open(attempt)
+  claim if succeeds {
+    every i in 1..result.size { result[i - 1] < result[i] }
+  }
+
+  // Each block in the list was live at the start, and no change to such a block goes unlisted.
+  claim every depth in 0..@attempts.count() {
+    if succeeds and @attempts.at(depth) == attempt {
+      @lists_changes(@attempts.start_at(depth), result)
+    }
+  }
+
+  found = @attempts.depth_of(attempt)
+  proof @attempts.know_of_changes(found, @blocks)
+  @attempts.touched(found)
 }
 
 // Ends an attempt and those inside it. Their changes stay, as part of any attempt around them.
@@ -462,8 +477,7 @@ pub fn Memory.undo(edit self, attempt: Attempt) fails NotOpen {
   claim never panics except [too_many_regions]
   claim succeeds == (old self).is_open(attempt)
   claim if succeeds {
-    @has_ended(old self, attempt)
-      and @blocks.is_back_at((old @attempts).start_at(@open_attempt_count()))
+    @has_ended(old self, attempt) and @is_back_at((old @attempts).start_at(@open_attempt_count()))
   }
 
   depth = @attempts.depth_of(attempt)
@@ -668,6 +682,8 @@ pub spec fn Memory.has_room_for(self, size: Int) -> Bool {
   @target.has_size(size) and @bytes_in_use + size <= @budget
 }
 
+pub spec fn Memory.alignment_of(self, block: BlockId) -> Int? { @blocks.alignment_of(block) }
+
 pub spec fn Memory.next_attempt_number(self) -> Int { @attempts.next_number }
 
 pub spec fn Memory.is_open(self, attempt: Attempt) -> Bool {
@@ -678,6 +694,22 @@ pub spec fn Memory.is_open(self, attempt: Attempt) -> Bool {
 // `start`.
 pub spec fn Memory.began_from(self, attempt: Attempt, depth: Int, start: Memory) -> Bool {
   @attempts.at(depth) == attempt and identical(@attempts.start_at(depth), start.blocks)
+}
+
+// Whether the live blocks are just those of `start`, each with its size, alignment and bytes.
+spec fn Memory.is_back_at(self, start: Blocks) -> Bool {
+  @blocks.is_back_at(start) and @bytes_in_use == start.total_size()
+}
+
+// Whether `touched` has only blocks that were live in `start`, and the others are as they were.
+spec fn Memory.lists_changes(self, start: Blocks, touched: [BlockId]) -> Bool {
+  every id: BlockId {
+    if start.live_extent(id) is none {
+      not touched.has(id)
+    } else {
+      touched.has(id) or @blocks.has_same_bytes(start, id)
+    }
+  }
 }
 
 // Whether the attempts that are still open are just those that were around `attempt`.

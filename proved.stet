@@ -1,7 +1,9 @@
 // Rules that take several calls to state. This file is only here for its claims, and the package's
 // users can't import it.
 
-import ./const_memory { Fault, Memory, Pointer, Scalar, TooLarge, Value }
+import ./const_memory {
+  Attempt, BlockId, Byte, Fault, Memory, NotOpen, Pointer, Scalar, TooLarge, Value,
+}
 import ./internals/region { is_piece }
 
 // A pointer that's stored, and then copied byte by byte to anywhere that it fits, is read back as
@@ -85,4 +87,71 @@ pub fn read_a_new_block(
   at = Pointer { block: memory.allocate(size).block, offset }
   prove memory.content(at, 0) is none or memory.content(at, 0) == :unset
   memory.read(at, scalar)
+}
+
+// A call that changes a Memory. `store`, `assign` and `declare` only make one of these.
+pub type Step =
+  | allocate(Int)
+  | free(BlockId)
+  | write(Pointer, Scalar, Value)
+  | write_byte(Pointer, Byte)
+  | write_bytes(Pointer, List<u8>)
+  | fill(Pointer, Int, Byte)
+  | copy_bytes(Pointer, Pointer, Int)
+  | begin_attempt
+  | keep(Attempt)
+  | undo(Attempt)
+
+// Whatever an attempt does, and whichever inner attempts it keeps, undoes or leaves open, undoing
+// it leaves just the blocks that there were, as they were.
+pub fn try_and_undo(edit memory: Memory, steps: [Step]) fails NotOpen {
+  spec depth = (old memory).open_attempt_count()
+
+  claim succeeds and memory.open_attempt_count() == depth
+  claim memory.bytes_in_use == old memory.bytes_in_use
+  claim every block: BlockId { memory.size_of(block) == (old memory).size_of(block) }
+  claim every block: BlockId {
+    memory.size_of(block) is none or memory.alignment_of(block) == (old memory).alignment_of(block)
+  }
+
+  claim every at: Pointer { memory.content(at, 0) == (old memory).content(at, 0) }
+
+  attempt = memory.begin_attempt()
+  for step in steps {
+    invariant memory.began_from(attempt, depth, old memory)
+
+    take_step(edit memory, step, attempt) catch _ {}
+  }
+
+  memory.undo(attempt)
+}
+
+// The step is skipped if it would end `attempt`.
+inline fn take_step(edit memory: Memory, step: Step, attempt: Attempt)
+    fails Fault | NotOpen | TooLarge {
+  match step {
+    :allocate(size) => { _ = memory.allocate(size) }
+    :free(block) => memory.free(block)
+    :write(at, scalar, value) => memory.write(at, scalar, value)
+    :write_byte(at, byte) => memory.write_byte(at, byte)
+    :write_bytes(at, bytes) => memory.write_bytes(at, bytes)
+    :fill(at, size, byte) => memory.fill(at, size, byte)
+    :copy_bytes(to, from, size) => memory.copy_bytes(to, from, size)
+    :begin_attempt => { _ = memory.begin_attempt() }
+    :keep(inner) => if inner.number > attempt.number { memory.keep(inner) }
+    :undo(inner) => if inner.number > attempt.number { memory.undo(inner) }
+  }
+}
+
+// A pointer from an attempt that was undone reaches nothing, not even the block that's made next.
+pub fn read_after_undoing(edit memory: Memory, size: Size, scalar: Scalar, value: Value) -> Value
+    fails Fault | NotOpen | TooLarge {
+  claim fails
+
+  attempt = memory.begin_attempt()
+  stale = memory.allocate(size)
+  memory.undo(attempt)
+  memory.write(memory.allocate(size), scalar, value)
+  prove memory.content(stale, 0) is none
+  memory.read(stale, scalar)
 }

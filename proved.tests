@@ -38,3 +38,25 @@ test "the link in a freed block's room can't be read from the next block there" 
     ..,
   }
 }
+
+test "an attempt is undone with all that's inside it" {
+  var memory = Memory()
+  (at, freed) = (memory.allocate(8), memory.allocate(8))
+  memory.write(at, :pointer, :pointer(freed))
+  images = memory.export_reachable(at.block)
+  try_and_undo(edit memory, [
+    :begin_attempt,
+    :free(freed.block),
+    :keep(Attempt { number: 1 }),
+    :begin_attempt,
+    :write_bytes(at, [1]),
+    :allocate(8),
+  ])
+
+  expect memory.export_reachable(at.block) == images and memory.bytes_in_use == 16
+}
+
+test "a pointer from an undone attempt can't read the next block" {
+  var memory = Memory()
+  expect read_after_undoing(edit memory, 8, :u8, :int(1)) fails Fault { problem: :freed, .. }
+}

@@ -97,10 +97,22 @@ pub inline fn Attempts.free(edit self, edit blocks: Blocks, id: BlockId) {
 // The blocks from before the attempt at `depth` that it has touched, or one inside it has.
 pub fn Attempts.touched(self, depth: Size) -> List<BlockId> {
   require depth < @open.size
+  claim every i in 1..result.size { result[i - 1] < result[i] }
+  claim every id: BlockId {
+    result.has(id) == (Int(id) < @start_at(depth).count() and @have_touched(depth, id))
+  }
 
   var touched = List<BlockId>()
   end = @open[depth].journal.block_count
-  for level in @open[depth..] { level.journal.list_touched(end, edit touched) }
+  for inner in depth..@open.size {
+    invariant every id: BlockId {
+      touched.has(id)
+        == (Int(id) < end and any done in depth..inner { @open[done].journal.has_touched(id) })
+    }
+
+    @open[inner].journal.list_touched(end, edit touched)
+  }
+
   touched.sort()
   touched.dedup()
   touched

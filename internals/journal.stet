@@ -62,6 +62,10 @@ pub fn Journal.free(edit self, edit blocks: Blocks, id: BlockId) {
 
 // Adds each block that was written to or freed, if its id is less than `end`.
 pub fn Journal.list_touched(self, end: Size, edit found: List<BlockId>) {
+  claim every id: BlockId {
+    found.has(id) == ((old found).has(id) or (Int(id) < end and @has_touched(id)))
+  }
+
   for id, _ in @touched {
     if id < end { found.push(BlockId(id)) }
   }

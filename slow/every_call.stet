@@ -3,7 +3,7 @@
 
 must only panic explicitly
 
-import const_memory { BlockId, Field, Layout, Memory, Pointer, Scalar, Target }
+import const_memory { Attempt, BlockId, Field, Layout, Memory, Pointer, Scalar, Target }
 
 fn layout_of(target: Target, scalar: Scalar, size: Size, count: Int) -> Layout {
   item = Layout.scalar(target, scalar)
@@ -29,6 +29,13 @@ fn use_pointers(edit memory: Memory, from: Pointer, scalar: Scalar, size: Int) {
   memory.free(to.block)
 }
 
+fn use_attempts(edit memory: Memory, other: Attempt) {
+  attempt = memory.begin_attempt()
+  Console.print("{memory.open_attempt_count()} {memory.touched_blocks(other).size}")
+  memory.keep(other)
+  memory.undo(attempt)
+}
+
 fn show(memory: Memory, block: BlockId) {
   Console.print("{memory.bytes_in_use} of {memory.budget}")
   Console.print("{memory.size_of(block) else 0} {memory.unset_ranges(block)}")
@@ -43,5 +50,6 @@ fn main() {
   var memory = Memory(target, budget: n)
   use_places(edit memory, layout_of(target, scalar, n, any_int), "either", n)
   use_pointers(edit memory, Pointer { block: BlockId(n), offset: n }, scalar, any_int)
+  use_attempts(edit memory, Attempt { number: any_int })
   show(memory, BlockId(n))
 }

@@ -79,3 +79,30 @@ pub proof fn Attempts.ignore(self, before: Blocks, after: Blocks, id: BlockId) {
 
   if @open.last() is some(level) { level.journal.ignores(before, after) }
 }
+
+// Whether the attempt at `depth` has touched a block, or one inside it has.
+pub spec fn Attempts.have_touched(self, depth: Int, id: BlockId) -> Bool {
+  any inner in depth..@open.size { inner >= 0 and @open[inner].journal.has_touched(id) }
+}
+
+// A block from before an attempt is as it was, unless it has been touched.
+pub proof fn Attempts.know_of_changes(self, depth: Int, blocks: Blocks) {
+  require @lead_back(blocks), 0 <= depth < @open.size
+
+  spec start = @start_at(depth)
+
+  decreases @open.size - depth
+
+  claim every id: BlockId {
+    if Int(id) < start.count() {
+      if @have_touched(depth, id) {
+        start.live_extent(id) is not none
+      } else {
+        blocks.has_same_bytes(start, id)
+      }
+    }
+  }
+
+  @open[depth].journal.knows_of_changes(end_of(@open, depth, blocks))
+  if depth + 1 < @open.size { @know_of_changes(depth + 1, blocks) }
+}
