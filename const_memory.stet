@@ -444,6 +444,7 @@ pub fn Memory.open_attempt_count(self) -> Size { @attempts.count() }
 // of id. A write counts even if it changed nothing, unless it was of no bytes or has been undone.
 pub fn Memory.touched_blocks(self, attempt: Attempt) -> List<BlockId> fails NotOpen {
   claim never panics
+  claim terminates
   claim succeeds == @is_open(attempt)
   claim if succeeds {
     every i in 1..result.size { result[i - 1] < result[i] }
@@ -464,6 +465,7 @@ pub fn Memory.touched_blocks(self, attempt: Attempt) -> List<BlockId> fails NotO
 // Ends an attempt and those inside it. Their changes stay, as part of any attempt around them.
 pub fn Memory.keep(edit self, attempt: Attempt) fails NotOpen {
   claim never panics
+  claim terminates
   claim succeeds == (old self).is_open(attempt)
   claim if succeeds { @has_ended(old self, attempt) }
   claim identical(@blocks, old @blocks)
@@ -475,6 +477,7 @@ pub fn Memory.keep(edit self, attempt: Attempt) fails NotOpen {
 // allocated are freed, and those that they freed are live again.
 pub fn Memory.undo(edit self, attempt: Attempt) fails NotOpen {
   claim never panics except [too_many_regions]
+  claim terminates
   claim succeeds == (old self).is_open(attempt)
   claim if succeeds {
     @has_ended(old self, attempt) and @is_back_at((old @attempts).start_at(@open_attempt_count()))

@@ -129,6 +129,7 @@ pub fn Attempts.keep(edit self, depth: Size, now: ProofOnly<Blocks>) {
   while @open.size > depth {
     invariant depth <= @open.size and (depth > 0 or @open.is_empty())
     invariant are_chained(@open, now) and have_same_outer(@open, old @open, @open.size)
+    decreases @open.size
 
     level = @open.pop() else never
     @open[@open.size - 1].journal.absorb(level.journal, now)
@@ -152,6 +153,7 @@ pub fn Attempts.undo(edit self, edit blocks: Blocks, depth: Size) -> ByteCount {
     invariant depth <= @open.size and blocks.is_sound() and blocks.count() == (old blocks).count()
     invariant are_chained(@open, blocks) and have_same_outer(@open, old @open, @open.size)
     invariant if (old @open).get(@open.size) is some(last) { blocks.is_back_at(last.journal.start) }
+    decreases @open.size
 
     var level = @open.pop() else never
     level.journal.undo(edit blocks)

@@ -135,6 +135,8 @@ fn merge(edit touched: Map<Int, Saved>, take newer: Map<Int, Saved>, dropped: Id
       }
     }
 
+    decreases from.size
+
     if id >= dropped.first { continue }
     both = match touched.swap_remove(id) {
       none => moved
@@ -171,6 +173,7 @@ pub fn Journal.undo(edit self, edit blocks: Blocks) {
     invariant blocks.is_sound() and blocks.count() == (old blocks).count()
     invariant blocks.are_freed(@block_count, blocks.count())
       and can_restore_all(@touched, @start, blocks)
+    decreases @touched.size
 
     spec was = @touched
     spec before = blocks

@@ -88,6 +88,8 @@ pub fn joined(take older: Saved, take newer: Saved) -> Saved {
       )
     }
 
+    decreases from.size
+
     if is_swapped or not into.has(index) { into[index] = chunk }
   }
 
