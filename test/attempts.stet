@@ -21,7 +21,8 @@ fn numbers(edit memory: Memory) -> Pointer {
   at
 }
 
-fn small_attempts() {
+// Most of the pointers aren't aligned, so they go in the block's table.
+fn small_attempts(is_pointer: Bool) {
   var memory = Memory()
   table = numbers(edit memory)
   for _ in 0..200_000 { _ = memory.allocate(16) }
@@ -31,7 +32,13 @@ fn small_attempts() {
     () => for n in 0..100_000 {
       attempt = memory.begin_attempt()
       _ = memory.allocate(16)
-      memory.write(table.plus(n * 1_000_003 % (size - 3)), :u32, :int(n))
+      at = table.plus(n * 1_000_003 % (size - 7))
+      if is_pointer {
+        memory.write(at, :pointer, :pointer(at))
+      } else {
+        memory.write(at, :u32, :int(n))
+      }
+
       memory.undo(attempt)
     }
   )
@@ -96,7 +103,7 @@ fn deep_nest(is_kept: Bool) {
 }
 
 fn main() {
-  small_attempts()
+  for is_pointer in [false, true] { small_attempts(is_pointer) }
   for is_plain in [false, true] { large_copies(is_plain) }
   for is_kept in [true, false] { deep_nest(is_kept) }
 }
