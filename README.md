@@ -43,11 +43,13 @@ demo/main.stet is a longer example. Build it with `stet build demo/main.stet -o 
 | Work on a range | `copy_bytes(to, from, size)`, `fill(at, size, byte)`, `read_bytes(at, size)`, `write_bytes(at, bytes)` |
 | Look at a block | `size_of(block)`, `unset_ranges(block)` |
 | Look at the budget | `memory.budget`, `memory.bytes_in_use` |
+| Try something | `begin_attempt()`, then `keep(attempt)` or `undo(attempt)` |
+| Look at attempts | `touched_blocks(attempt)`, `open_attempt_count()`, `attempt.number` |
 | Finish | `export_block(block)`, `export_reachable(root)` |
 
 A refused access fails with a `Fault`, which prints as a message and has a `problem` to match on. The cases are in internals/fault.stet. Targets can have pointers of 2, 4 or 8 bytes, in either byte order. `load` and `store` refuse a pointer's layout that was made for another pointer size, before they look at the block or the value. Other calls take such a layout as it is.
 
-**Don't pass one Memory's pointers to another.** That isn't noticed. The pointer reaches whichever block has its number there, so it can read, overwrite or free an unrelated one.
+**Don't pass one Memory's pointers to another.** That isn't noticed. The pointer reaches whichever block has its number there, so it can read, overwrite or free an unrelated one. The same goes for its attempts.
 
 `allocate` takes any Int as its size, and `Layout.array` as its count. One that's negative or over 2^56 is refused as too large for the target. Your program still panics if it passes such a size or offset for `explicit_record`, a negative budget, or an alignment that isn't a power of two. So if evaluated code chooses one of those, check it first.
 
@@ -55,8 +57,35 @@ A refused access fails with a `Fault`, which prints as a message and has a `prob
 
 A copy of 4 MiB or more, and an `export_reachable` of over 2,048 blocks, use several cores. The results are the same on any number of them, and `STET_CORES` sets a limit.
 
+## Attempts
+An attempt lets you evaluate something, and take it back if it turns out not to be constant.
+
+```stet
+// Returns whether the evaluation was constant. If it wasn't, it leaves no trace.
+fn try_constant(edit memory: Memory, evaluate: fn(edit Memory) -> Bool) -> Bool {
+  attempt = memory.begin_attempt()
+  is_constant = evaluate(edit memory) and memory.touched_blocks(attempt).is_empty()
+  if is_constant { memory.keep(attempt) } else { memory.undo(attempt) }
+  is_constant
+}
+```
+
+- **Beginning.** Attempts are numbered from 0, and no number is reused. They nest to any depth, and every call answers inside one as it does outside.
+- **Undoing** makes each block that was live at the start what it was then, even if it has been freed since, and puts `bytes_in_use` back. The blocks that the attempt allocated are freed, and their ids are never reused. Images that you've exported don't change.
+- **Keeping** leaves the changes, as part of any attempt around it.
+- **Ending** an attempt either way ends those inside it the same way. Nothing else ends one, so catch a failure of your evaluation and undo it, or the attempt stays open.
+- `touched_blocks` lists the blocks that were live at the start and have since been written to or freed, once each and in order of id. A write counts even if it changed nothing, and so do inner attempts that are open or kept. A refused call, an access of no bytes, a copy's source and whatever has been undone don't count.
+
+`keep`, `undo` and `touched_blocks` fail with `NotOpen`, which prints as "attempt 1 isn't open", if that's so. They never fail otherwise.
+
+**What's saved** for undoing isn't charged to the budget. An attempt only saves from blocks that were live when it began:
+- Each aligned 256 bytes that it writes to, once, with about 200 bytes of bookkeeping. Overwriting all of a large block saved 1.8 times its size, or 9 times if it was all 4-byte pointers, which are in the table. Writing to a block of 16 bytes saved about 300.
+- Each block that it frees, which is kept and not copied if it's over 256 bytes. That's on top of what it saved by writing to the block, and the block's size can be allocated again meanwhile.
+
+So for blocks of numbers, an attempt can hold about 3 times the bytes that were in use when it began, and up to about 450 bytes more for each block. **Each open attempt can hold that much,** since nested ones save the same bytes separately, and each takes about 100 bytes itself. If evaluated code decides how deep they nest, limit that. Keeping an inner attempt drops what the outer one doesn't need. Apart from the spare room of lists that have grown, an attempt that has ended takes nothing more, and once none is open that room goes too.
+
 ## The budget
-A Memory has a budget in bytes, which is 2^30 unless you give another. The bytes in use are the sum of the sizes of the live blocks. They may reach the budget exactly, and freeing a block gives its size back.
+A Memory has a budget in bytes, which is 2^30 unless you give another. The bytes in use are the sum of the sizes of the live blocks. They may reach the budget exactly, and freeing a block gives its size back at once, even inside an attempt.
 
 `allocate` and `declare` fail with `TooLarge`. It's `:for_target` if the target can't address the block, and otherwise `:for_budget(size, left)`, which prints as "can't allocate 401 bytes: the budget has 400 left". A refusal changes nothing, and uses up no block id.
 
@@ -65,7 +94,7 @@ Your program still stops if the machine runs out of memory, so leave room for wh
 - 8 bytes for every block that the Memory has ever had, even an empty or a freed one, and about 200 more for a block of over 256 bytes.
 - The room of a freed block of up to 256 bytes, which is kept for later blocks of its size until the Memory is dropped, and the spare room of lists that have grown.
 - The table of pointers that aren't kept in their own bytes (see Speed).
-- Layouts, exported images, and what a copy saves while it runs.
+- Layouts, exported images, what a copy saves while it runs, and what open attempts have saved.
 
 With a budget of 16 MiB, the peak was 1.1 times the budget for one block of numbers, 8 times for one of 4-byte pointers, and 17 times for blocks of 1 byte. Using it all up with each small size in turn, and freeing those, took 40 times. So if evaluated code can make blocks in a loop, limit its steps too.
 
@@ -93,7 +122,13 @@ These hold for any memory and any arguments, on the short ways and the general o
 
 **Blocks**
 - A new block is all unset, even in the room of a freed one. No two live blocks share a byte, and no byte is two things at once, such as unset and a piece.
-- `free` succeeds exactly when the block is live. Neither it nor `allocate` changes any other block, and a freed block stays freed.
+- `free` succeeds exactly when the block is live. Neither it nor `allocate` changes any other block, and a freed block stays freed unless an attempt is undone. No id is given out twice.
+
+**Attempts**
+- After `undo`, each block that was live when the attempt began has the size, the alignment and the bytes that it had then, no other block is live, and `bytes_in_use` is what it was. That holds whatever was done in between, with any inner attempts. So a pointer reaches the block that it was made for, or none.
+- Beginning or keeping an attempt changes no block. Each attempt gets the next number. Ending one leaves open just those around it, and no other call ends one.
+- `keep`, `undo` and `touched_blocks` succeed exactly when the attempt is open, and always come to an end.
+- `touched_blocks` is in order, has no block twice, and has only blocks that were live at the start. Any such block that it leaves out is exactly as it was.
 
 **The budget**
 - `bytes_in_use` is the sum of the live blocks' sizes, and is never over the budget, which never changes.
@@ -105,20 +140,24 @@ These hold for any memory and any arguments, on the short ways and the general o
 - `export_reachable` succeeds exactly when every block that the root leads to can be exported. It gives such an image of each of those blocks once, with the root first, and of no other. So every relocation is to a block that's in the list.
 - Both exports always come to an end.
 
-**Panics.** No index or sum goes out of range, unless the machine runs out of memory. The package has just two panics: if `Pointer.plus` overflows, and if a Memory would need 2^32 large blocks at once. The claims above say nothing about those calls. `load` and `store` never panic, whatever the layout.
+**Panics.** No index or sum goes out of range, unless the machine runs out of memory. The package has just three panics: if `Pointer.plus` overflows, if a Memory would need 2^32 large blocks at once, and if it would begin its 2^63rd attempt. The claims above say nothing about those calls. `load` and `store` never panic, whatever the layout.
 
 ## What's only tested
 - The size of each scalar type, and which offsets and pieces are too large for a target. The claims ask the same functions that the code does.
 - Which size and alignment a layout gets, that it has no more padding than C's, and which records and unions are refused.
 - Which access and which problem a fault names, its details and its message. The same goes for which case a `TooLarge` is.
 - That the default budget is 2^30.
+- That `touched_blocks` lists a write that changed nothing, and leaves out the blocks that weren't touched.
+- How long attempts take (test/attempts.stet), and how much they save (tests/saved.tests). The sizes above were measured by hand.
 - That `export_reachable` puts nearer blocks first.
 - That a large copy of plain bytes is fast (test/large_copy.stet), and that one inside a block doesn't save its source first (tests/large_copy.tests, which counts the bytes allocated and uses no clock).
 
-tests/model.tests and tests/runs.tests compare generated runs with a plain version that tags every byte. They use every scalar type, and places in generated records, unions and arrays. test/evaluate.sh runs a large evaluation, and checks that its checksum is the one from before the tuning. slow/importer.sh checks that a user's program with `must only panic explicitly` can be proved on a fresh checkout, which takes that program about a minute the first time.
+tests/model.tests and tests/runs.tests compare generated runs with a plain version that tags every byte. They use every scalar type, and places in generated records, unions and arrays. In runs with attempts, the plain version is copied whole at the start of each. test/evaluate.sh runs a large evaluation, and checks that its checksum is the one from before the tuning. slow/importer.sh checks that a user's program with `must only panic explicitly` can be proved on a fresh checkout, which takes that program about a minute the first time.
 
 ## Speed
-A pointer is fastest when it has 8 bytes, is stored at a multiple of 8, and has an offset from 0 to under 512 MiB. It's then kept in its own bytes. Any other is kept as pieces in a table.
+A pointer is fastest when it has 8 bytes, is stored at a multiple of 8, and has an offset from 0 to under 512 MiB. It's then kept in its own bytes. Any other is kept as pieces in a table. The first one there costs a bit for each byte before it in its block, and undoing doesn't give that room back.
+
+With no attempt open, a write or a free pays one comparison for attempts, and other calls nothing. Inside one, so does a write to a block that it allocated.
 
 bench/evaluate.stet is ten rounds of a compiler's evaluation, each with 400,000 live blocks and 60 MB of data. It takes 0.9 s on four cores and 1.2 s on one, with a peak of about 260 MB, half of which is the export. test/large_copy.stet checks that a plain copy of 64 MiB stays near the speed of memcpy, and one of 32 MiB inside a block near that of memmove. For more, build bench/main.stet and give it a block size in MiB. These were measured on one shared x86-64 machine with four cores, with blocks of 64 MiB.
 
@@ -130,3 +169,6 @@ bench/evaluate.stet is ten rounds of a compiler's evaluation, each with 400,000 
 | Reading or writing an aligned pointer | 5 to 9 ns, or 60 ns to read in a scattered order |
 | Reading, copying or exporting a pointer in the table | 20 to 40 ns, or 170 ns in a scattered order |
 | Allocating and freeing a small block | 6 ns |
+| An attempt that allocates, writes a number and is undone | 400 ns |
+| Writing in an attempt to an older block's bytes, once they're saved | 27 ns |
+| A large copy in an attempt | 35 to 170 ms the first time, and then the same as outside one |
