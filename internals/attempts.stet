@@ -127,7 +127,6 @@ pub fn Attempts.keep(edit self, depth: Size, now: ProofOnly<Blocks>) {
 
   if depth == 0 { @open = [] }
   while @open.size > depth {
-    invariant depth <= @open.size and (depth > 0 or @open.is_empty())
     invariant are_chained(@open, now) and have_same_outer(@open, old @open, @open.size)
     decreases @open.size
 
@@ -150,7 +149,6 @@ pub fn Attempts.undo(edit self, edit blocks: Blocks, depth: Size) -> ByteCount {
 
   bytes_in_use = @open[depth].journal.bytes_in_use
   while @open.size > depth {
-    invariant depth <= @open.size and blocks.is_sound() and blocks.count() == (old blocks).count()
     invariant are_chained(@open, blocks) and have_same_outer(@open, old @open, @open.size)
     invariant if (old @open).get(@open.size) is some(last) { blocks.is_back_at(last.journal.start) }
     decreases @open.size

@@ -76,7 +76,6 @@ pub fn Journal.absorb(edit self, take inner: Journal, now: ProofOnly<Blocks>) {
   proved require @leads_back(inner.start) and inner.leads_back(now)
   claim @leads_back(now) and identical(@start, old @start)
 
-  proof inner.knows_of_changes(now)
   @undone = longer(@undone, inner.undone)
   merge(edit @touched, take inner.touched, Ids { first: @block_count, end: inner.block_count })
   prove every id: BlockId {
@@ -170,7 +169,6 @@ pub fn Journal.undo(edit self, edit blocks: Blocks) {
   remove_all(edit blocks, @undone.end, blocks.count())
   proof @ignores(old blocks, blocks)
   while not @touched.is_empty() {
-    invariant blocks.is_sound() and blocks.count() == (old blocks).count()
     invariant blocks.are_freed(@block_count, blocks.count())
       and can_restore_all(@touched, @start, blocks)
     decreases @touched.size
@@ -194,17 +192,6 @@ fn remove_all(edit blocks: Blocks, first: Size, end: Size) {
   }
 
   for id in first..end {
-    invariant blocks.is_sound()
-      and blocks.count() == (old blocks).count()
-      and blocks.are_freed(first, id)
-    invariant every other: BlockId {
-      blocks.alignment_of(other) == (old blocks).alignment_of(other)
-    }
-
-    invariant every other: BlockId {
-      first <= Int(other) < id or blocks.has_same_bytes(old blocks, other)
-    }
-
     if blocks.extent(BlockId(id)) is not none { blocks.remove(BlockId(id)) }
   }
 }

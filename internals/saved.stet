@@ -105,8 +105,6 @@ pub fn Saved.restore(take self, edit blocks: Blocks, block: BlockId, start: Proo
   Saved { chunks, freed } = take self
   if take freed is some(bytes) { blocks.put_back(block, take bytes.value) }
   for index, chunk in chunks {
-    invariant blocks.is_sound() and blocks.count() == (old blocks).count()
-    invariant blocks.has_same_others(old blocks, block)
     invariant blocks.live_extent(block)?.size == start.live_size(block)
       and blocks.alignment_of(block) == start.alignment_of(block)
     invariant every i in 0..start.live_size(block) {

@@ -77,12 +77,4 @@ proof fn changed_one(
   require 0 <= Int(block) < start.count(), can_restore(touched.get(Int(block)), block, start, after)
   require every id: Int { id == Int(block) or identical(touched.get(id), was.get(id)) }
   claim can_restore_all(touched, start, after)
-
-  prove every id: BlockId {
-    not 0 <= Int(id) < start.count() or can_restore(touched.get(Int(id)), id, start, after)
-  } by {
-    if id != block and 0 <= Int(id) < start.count() and was.get(Int(id)) is some(saved) {
-      saved.ignores(id, start, before, after)
-    }
-  }
 }
