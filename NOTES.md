@@ -1,7 +1,9 @@
 # Notes
 
 ## Open questions about the spec
-None.
+The ticket for read-only blocks doesn't mention attempts.
+- Should undoing an attempt take back a mark that was made in it? It does, since rule 13 asks for each block exactly as it was. That's the only way for a block to become writable again.
+- Should `touched_blocks` list an older block that the attempt only made read-only? It does, so that a block that it leaves out is still exactly as it was. Marking a block that's read-only already doesn't touch it.
 
 ## Rules that must always hold
 1. A pointer that I copy byte by byte, in order, is still the same pointer.
@@ -20,6 +22,8 @@ None.
 14. No attempt makes a pointer reach a different block from the one that it was made for.
 15. A freed block stays freed, unless I undo an attempt that began while it was live.
 16. An attempt's time and memory go with what it touches. What's saved doesn't grow with writing the same bytes again or with inner attempts that have ended, and nothing stays saved once no attempt is open.
+17. No write, store, fill, copy or assignment changes a byte of a read-only block.
+18. A block is only read-only if I made that block so.
 
 ## Other rules
 - Pieces of two equal pointers aren't mixed. A piece knows only which pointer it's from (block and offset) and its position in it, so those of two stores of the same pointer are interchangeable. Pointers to different offsets of one block are different pointers.
@@ -40,6 +44,7 @@ None.
 - `explicit_record` checks that its size is a multiple of its alignment last, after its fields and the target. Its fields may be at any offset.
 - An array's count is refused if it's negative or over 2^56, even if its items are empty.
 - An access of no bytes still needs a live block, and an offset from 0 to its size.
+- A write to a read-only block is refused for that only if nothing else refuses it, and only if it has at least one byte.
 - A block's id is never reused, even if the attempt that allocated it is undone. A pointer to a freed block can be read and copied, but not followed or exported.
 - There's no limit on the number of blocks, or on how deep attempts nest.
 - Freeing an empty block touches it, and so does copying some of a block's bytes onto themselves.
