@@ -141,6 +141,16 @@ pub fn Memory.free(edit self, block: BlockId) fails Fault {
 // Returns none unless the block is allocated now.
 pub fn Memory.size_of(self, block: BlockId) -> Size? { @blocks.extent(block)?.size }
 
+// From now on, a call that would write any byte of the block is refused. It can still be freed.
+pub fn Memory.make_read_only(edit self, block: BlockId) fails Fault {
+  if not @is_read_only(block) { @blocks.set_read_only(block, true) }
+}
+
+pub fn Memory.is_read_only(self, block: BlockId) -> Bool fails Fault {
+  if @size_of(block) is none { fail @outside(Pointer { block }, 0) }
+  @blocks.is_read_only(block)
+}
+
 pub inline fn Memory.load(self, place: Place) -> Value fails Fault {
   claim never panics
   claim if succeeds and result is not :pointer(_) { @has_numbers(place.at, place.layout.size) }

@@ -40,7 +40,14 @@ pub type Blocks {
 type Slot { index: u32, size: SmallSize, alignment_bits: Exponent, kind: Kind }
 type SmallSize = u16 where it <= most_small_size
 type Exponent = u8 where it < 63
-type Kind = small | large | freed
+
+// Being read-only is part of the kind, so a slot takes 8 bytes, and one test of it tells a write
+// both where the block is and that it may go ahead.
+type Kind = small | small_read_only | large | large_read_only | freed
+
+inline fn Kind.is_small(self) -> Bool { self is :small | :small_read_only }
+
+inline fn Kind.is_large(self) -> Bool { self is :large | :large_read_only }
 
 // A live block is the `size` bytes at `start` in a region. It always begins a cell.
 pub data Extent { region: Size, start: Size, size: Size }
@@ -70,7 +77,7 @@ pub inline fn Blocks.extent(self, id: BlockId) -> Extent? {
   claim result == @live_extent(id)
 
   slot = try @slots.get(Int(id))
-  if slot.kind is :small {
+  if slot.kind.is_small() {
     return Extent { region: shared, start: Int(slot.index) * cell_size, size: slot.size }
   }
 
@@ -105,6 +112,22 @@ pub fn Blocks.alignment(self, id: BlockId) -> Alignment {
   claim @alignment_of(id) == result
 
   1 << Int(@slots[Int(id)].alignment_bits)
+}
+
+// Whether a block is live and read-only.
+pub inline fn Blocks.is_read_only(self, id: BlockId) -> Bool {
+  @slots.get(Int(id))?.kind is some(:small_read_only | :large_read_only)
+}
+
+pub fn Blocks.set_read_only(edit self, id: BlockId, is_read_only: Bool) {
+  proved require @is_sound() and @live_extent(id) is not none
+
+  edit slot = @slots[Int(id)]
+  slot.kind = if slot.kind.is_small() {
+    if is_read_only { :small_read_only } else { :small }
+  } else {
+    if is_read_only { :large_read_only } else { :large }
+  }
 }
 
 pub inline fn Blocks.region(self, index: Size) -> edit Region {
@@ -192,7 +215,7 @@ pub inline fn Blocks.remove(edit self, id: BlockId) {
   claim @is_sound() and @has_removed(old self, id)
 
   slot = @slots[Int(id)]
-  if slot.kind is :large {
+  if slot.kind.is_large() {
     _ = @remove_large(id)
     return
   }
@@ -212,7 +235,7 @@ pub inline fn Blocks.remove(edit self, id: BlockId) {
 
 fn Blocks.remove_large(edit self, id: BlockId) -> Region {
   require 0 <= Int(id) < @slots.size
-  proved require @is_sound() and @slots[Int(id)].kind is :large
+  proved require @is_sound() and @slots[Int(id)].kind.is_large()
   claim @is_sound() and @has_removed(old self, id)
   claim (old self).has_block(id, result) and result.ends_unset(result.size)
 
@@ -229,7 +252,7 @@ pub fn Blocks.take_out(edit self, id: BlockId) -> Region {
   claim (old self).has_block(id, result) and result.ends_unset(result.size)
 
   slot = @slots[Int(id)]
-  if slot.kind is :large { return @remove_large(id) }
+  if slot.kind.is_large() { return @remove_large(id) }
   bytes = @copy_out(Pointer { block: id }, slot.size)
   @remove(id)
   bytes
@@ -266,7 +289,11 @@ fn Blocks.move_last_slot(edit self, id: BlockId) {
   @slots[Int(id)] = slot
   spec room = Room { count: (slot.size + 7) / cell_size, use: :taken_by(Int(id)) }
   @rooms = proof_only(
-    if slot.kind is :small and slot.size > 0 { @rooms.with_entry(slot.index, room) } else { @rooms }
+    if slot.kind.is_small() and slot.size > 0 {
+      @rooms.with_entry(slot.index, room)
+    } else {
+      @rooms
+    }
   )
   proof moved_a_slot(old self, self, id)
 }

@@ -1,3 +1,5 @@
+import sim
+
 test "blocks that come and go reuse the same room" {
   var blocks = Blocks()
   for _ in 0..100 {
@@ -31,4 +33,9 @@ test "a block that's taken out can be put back, after another has taken its room
 
   // A small block is small again, and doesn't keep a region to itself.
   expect (blocks.extent(id)?.region == shared) == (size <= most_small_size)
+}
+
+test "a slot takes 8 bytes" {
+  var slots = List<Slot>()
+  expect sim.bytes_allocated(() => slots.reserve_exact(1000)) == 8000
 }

@@ -7,8 +7,16 @@ part of blocks
 pub spec fn Blocks.live_extent(self, id: BlockId) -> Extent? {
   slot = try @slots.get(Int(id))
   match slot.kind {
-    :small => Extent { region: shared, start: Int(slot.index) * cell_size, size: slot.size }
-    :large => Extent { region: slot.index, start: 0, size: (try @regions.get(slot.index)).size }
+    :small | :small_read_only => Extent {
+      region: shared,
+      start: Int(slot.index) * cell_size,
+      size: slot.size,
+    }
+    :large | :large_read_only => Extent {
+      region: slot.index,
+      start: 0,
+      size: (try @regions.get(slot.index)).size,
+    }
     :freed => none
   }
 }
@@ -230,7 +238,7 @@ spec fn are_apart(rooms: SpecMap<Int, Room>, used_cells: Int) -> Bool {
 // Whether each small block with any bytes has a room to itself.
 spec fn have_rooms(slots: [Slot], rooms: SpecMap<Int, Room>, used_cells: Int) -> Bool {
   every id, slot in slots {
-    if slot.kind is :small {
+    if slot.kind.is_small() {
       slot.index <= used_cells
         and (slot.size == 0
           or rooms.get(slot.index)
@@ -242,10 +250,10 @@ spec fn have_rooms(slots: [Slot], rooms: SpecMap<Int, Room>, used_cells: Int) ->
 // Whether each large block has a region to itself, and the spare ones belong to none.
 spec fn have_own_regions(slots: [Slot], spare: [u32], count: Int) -> Bool {
   (every id, slot in slots {
-    if slot.kind is :large {
+    if slot.kind.is_large() {
       shared < slot.index < count
         and (every other in 0..id {
-          slots[other].kind is not :large or slots[other].index != slot.index
+          not slots[other].kind.is_large() or slots[other].index != slot.index
         })
         and every index in spare { index != slot.index }
     }

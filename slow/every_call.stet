@@ -26,6 +26,7 @@ fn use_pointers(edit memory: Memory, from: Pointer, scalar: Scalar, size: Int) {
   memory.fill(to, size, memory.read_byte(from))
   memory.write_bytes(to, copy memory.read_bytes(from, size))
   memory.copy_bytes(to, from, size)
+  if not memory.is_read_only(from.block) { memory.make_read_only(to.block) }
   memory.free(to.block)
 }
 
