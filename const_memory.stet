@@ -143,7 +143,7 @@ pub fn Memory.size_of(self, block: BlockId) -> Size? { @blocks.extent(block)?.si
 
 // From now on, a call that would write any byte of the block is refused. It can still be freed.
 pub fn Memory.make_read_only(edit self, block: BlockId) fails Fault {
-  if not @is_read_only(block) { @blocks.set_read_only(block, true) }
+  if not @is_read_only(block) { @attempts.make_read_only(edit @blocks, block) }
 }
 
 pub fn Memory.is_read_only(self, block: BlockId) -> Bool fails Fault {
@@ -450,8 +450,9 @@ pub fn Memory.begin_attempt(edit self) -> Attempt {
 
 pub fn Memory.open_attempt_count(self) -> Size { @attempts.count() }
 
-// The blocks that were live when an attempt began and have since been written to or freed, in order
-// of id. A write counts even if it changed nothing, unless it was of no bytes or has been undone.
+// The blocks that were live when an attempt began and have since been written to, freed or turned
+// read-only, in order of id. A write counts even if it changed nothing, unless it was of no bytes
+// or has been undone.
 pub fn Memory.touched_blocks(self, attempt: Attempt) -> List<BlockId> fails NotOpen {
   claim never panics
   claim terminates
@@ -484,7 +485,7 @@ pub fn Memory.keep(edit self, attempt: Attempt) fails NotOpen {
 }
 
 // Ends an attempt and those inside it, and takes back all that they did. The blocks that they
-// allocated are freed, and those that they freed are live again.
+// allocated are freed, those that they freed are live again, and their read-only marks are gone.
 pub fn Memory.undo(edit self, attempt: Attempt) fails NotOpen {
   claim never panics except [too_many_regions]
   claim terminates

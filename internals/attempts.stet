@@ -94,6 +94,16 @@ pub inline fn Attempts.free(edit self, edit blocks: Blocks, id: BlockId) {
   }
 }
 
+pub fn Attempts.make_read_only(edit self, edit blocks: Blocks, id: BlockId) {
+  proved require blocks.is_sound() and blocks.live_extent(id) is not none and @lead_back(blocks)
+
+  if @protects(id) {
+    @open[@open.size - 1].journal.make_read_only(edit blocks, id)
+  } else {
+    blocks.set_read_only(id, true)
+  }
+}
+
 // The blocks from before the attempt at `depth` that it has touched, or one inside it has.
 pub fn Attempts.touched(self, depth: Size) -> List<BlockId> {
   require depth < @open.size

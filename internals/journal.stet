@@ -44,9 +44,7 @@ pub fn Journal.save(edit self, blocks: Blocks, at: Pointer, size: Size) {
   claim @leads_back(blocks) and identical(@start, old @start)
   claim every i in at.offset..at.offset + size { @allows(at.block, i) }
 
-  if size > 0 {
-    @touched.get_or_insert(Int(at.block), Saved()).save(blocks, at, size, @start)
-  }
+  if size > 0 { @touch(blocks, at.block).save(blocks, at, size, @start) }
 }
 
 // Frees a block, and keeps its bytes.
@@ -56,11 +54,24 @@ pub fn Journal.free(edit self, edit blocks: Blocks, id: BlockId) {
   claim blocks.is_sound() and blocks.has_removed(old blocks, id)
   claim @leads_back(blocks) and identical(@start, old @start)
 
-  @touched.get_or_insert(Int(id), Saved()).free(edit blocks, id, @start)
+  @touch(blocks, id).free(edit blocks, id, @start)
   proof changed_one(old @touched, @touched, @start, old blocks, blocks, id)
 }
 
-// Adds each block that was written to or freed, if its id is less than `end`.
+// Makes a block read-only, which takes none of its bytes to undo.
+pub fn Journal.make_read_only(edit self, edit blocks: Blocks, id: BlockId) {
+  proved require blocks.is_sound() and blocks.live_extent(id) is not none
+  proved require @leads_back(blocks) and Int(id) < @block_count
+
+  _ = @touch(blocks, id)
+  blocks.set_read_only(id, true)
+}
+
+inline fn Journal.touch(edit self, blocks: Blocks, id: BlockId) -> edit Saved {
+  @touched.get_or_insert_by(Int(id), () => Saved(blocks, id))
+}
+
+// Adds each block that was written to, made read-only or freed, if its id is less than `end`.
 pub fn Journal.list_touched(self, end: Size, edit found: List<BlockId>) {
   claim every id: BlockId {
     found.has(id) == ((old found).has(id) or (Int(id) < end and @has_touched(id)))

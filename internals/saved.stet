@@ -10,17 +10,18 @@ import ./region { Region }
 const chunk_size = 256
 
 // `freed` is all that the block had when it was freed, which may be newer than the chunks.
-pub type Saved { chunks: Map<Int, Chunk> = Map(), freed: Box<Region>? = none }
+pub type Saved { was_read_only: Bool, chunks: Map<Int, Chunk> = Map(), freed: Box<Region>? = none }
   claim have_runs(@chunks, 0, 0)
 
 // All the chunks from this one up to `run_end` have been saved. That lets a large copy skip them,
 // where looking up each would take longer than the copy does.
 type Chunk { bytes: Box<Region>, run_end: Size }
 
-pub fn Saved.new() -> Saved {
+// This is made just before the attempt first changes the block.
+pub fn Saved.new(blocks: Blocks, id: BlockId) -> Saved {
   claim result.is_empty()
 
-  Saved {}
+  Saved { was_read_only: blocks.is_read_only(id) }
 }
 
 // Saves whichever of the `size` bytes at `at` haven't been saved yet.
@@ -93,7 +94,7 @@ pub fn joined(take older: Saved, take newer: Saved) -> Saved {
     if is_swapped or not into.has(index) { into[index] = chunk }
   }
 
-  Saved { chunks: into, freed }
+  Saved { was_read_only: older.was_read_only, chunks: into, freed }
 }
 
 // Makes the block what it was when the attempt began.
@@ -102,8 +103,9 @@ pub fn Saved.restore(take self, edit blocks: Blocks, block: BlockId, start: Proo
   claim blocks.is_sound() and blocks.count() == (old blocks).count()
   claim blocks.has_same_bytes(start, block) and blocks.has_same_others(old blocks, block)
 
-  Saved { chunks, freed } = take self
+  Saved { was_read_only, chunks, freed } = take self
   if take freed is some(bytes) { blocks.put_back(block, take bytes.value) }
+  blocks.set_read_only(block, was_read_only)
   for index, chunk in chunks {
     invariant blocks.live_extent(block)?.size == start.live_size(block)
       and blocks.alignment_of(block) == start.alignment_of(block)

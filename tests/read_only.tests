@@ -36,3 +36,62 @@ test "a read-only block can be freed, and the next one in its room is writable" 
   expect message_of(() => memory.make_read_only(BlockId(id))) == unknown
   expect message_of(() => memory.is_read_only(BlockId(id))) == unknown
 }
+
+test "undoing takes back a mark, and the writes that came before it" {
+  var memory = Memory()
+  size = each(8, 600)
+  at = memory.allocate(size)
+  memory.fill(at, size, :number(1))
+
+  attempt = memory.begin_attempt()
+  if each(false, true) { memory.fill(at, size, :number(2)) }
+  if each(false, true) { _ = memory.begin_attempt() }
+  memory.make_read_only(at.block)
+  if each(false, true) { memory.free(at.block) }
+
+  memory.undo(attempt)
+  expect not memory.is_read_only(at.block)
+  expect memory.read_bytes(at, size) == List.filled(size, u8(1))
+  memory.write(at, :u8, :int(3))
+}
+
+test "a block that was read-only when an attempt began still is once that's undone" {
+  var memory = Memory()
+  block = memory.allocate(each(0, 8, 600)).block
+  memory.make_read_only(block)
+
+  attempt = memory.begin_attempt()
+  if each(false, true) { memory.make_read_only(block) }
+  if each(false, true) { memory.free(block) }
+  memory.undo(attempt)
+  expect memory.is_read_only(block)
+}
+
+test "a mark that's kept becomes part of the attempt around it" {
+  var memory = Memory()
+  block = memory.allocate(8).block
+  (outer, inner) = (memory.begin_attempt(), memory.begin_attempt())
+  memory.make_read_only(block)
+  memory.keep(inner)
+
+  last = memory.begin_attempt()
+  memory.free(block)
+  is_freed = each(false, true)
+  if is_freed { memory.keep(last) } else { memory.undo(last) }
+  expect is_freed or memory.is_read_only(block)
+
+  memory.undo(outer)
+  expect not memory.is_read_only(block)
+}
+
+test "marking an older block touches it, unless it was read-only already" {
+  var memory = Memory()
+  (marked, writable) = (memory.allocate(8).block, memory.allocate(8).block)
+  memory.make_read_only(marked)
+
+  attempt = memory.begin_attempt()
+  for block in [marked, writable, memory.allocate(8).block] { memory.make_read_only(block) }
+  expect memory.touched_blocks(attempt) == [writable]
+  memory.keep(attempt)
+  expect memory.is_read_only(writable)
+}

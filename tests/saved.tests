@@ -98,3 +98,10 @@ test "a pointer that's copied byte by byte in an attempt doesn't need the table"
 
   expect allocated < 2000 and memory.read(to, :pointer) == :pointer(to)
 }
+
+test "making a large block read-only in an attempt saves none of its bytes" {
+  var memory = Memory()
+  at = numbers(edit memory, 1 << 20)
+  _ = memory.begin_attempt()
+  expect sim.bytes_allocated(() => memory.make_read_only(at.block)) < 2000
+}
