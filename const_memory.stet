@@ -300,13 +300,13 @@ fn Memory.write_anything(edit self, at: Pointer, scalar: Scalar, value: Value) f
   proof low_bytes_are_kept(value.bits(), size, @target.byte_order)
   spot = @locate(at, size)
   if scalar is :pointer and value is :pointer(pointer) and @target.can_span(pointer.offset) {
-    @attempts.save(@blocks, at, size)
+    @prepare_write(at, size)
     @blocks.region(spot.region).write_pointer(spot.at, size, pointer)
   } else {
     bits = scalar.encode(value, @target)
       else fail Fault { at, size, problem: :does_not_fit(scalar) }
     order = @target.byte_order
-    @attempts.save(@blocks, at, size)
+    @prepare_write(at, size)
     @blocks.region(spot.region).write_bits(spot.at, size, bits, order)
   }
 
@@ -344,7 +344,7 @@ fn Memory.write_any_byte(edit self, at: Pointer, byte: Byte) fails Fault {
   claim @is_same_outside(old self, at, 1) and @attempts.has_same_open(old @attempts)
 
   if @attempts.protects(at.block) and @target.has_byte(byte) and @blocks.locate(at, 1) is not none {
-    @attempts.save(@blocks, at, 1)
+    @prepare_write(at, 1)
     if @blocks.quick_write_byte(at, byte) {
       proof @attempts.wrote(old @blocks, @blocks, at, 1)
       return
@@ -367,7 +367,7 @@ pub fn Memory.fill(edit self, at: Pointer, size: Int, byte: Byte) fails Fault {
   spot = @locate(at, size)
   if not @target.has_byte(byte) { fail Fault { at, size, problem: :does_not_fit(:pointer) } }
 
-  @attempts.save(@blocks, at, size)
+  @prepare_write(at, size)
   @blocks.region(spot.region).fill(spot.at, spot.at + size, byte)
   proof wrote(old @blocks, @blocks, at, size)
   proof @attempts.wrote(old @blocks, @blocks, at, size)
@@ -395,7 +395,7 @@ pub fn Memory.write_bytes(edit self, at: Pointer, bytes: [u8]) fails Fault {
   claim @is_same_outside(old self, at, bytes.size)
 
   spot = @locate(at, bytes.size)
-  @attempts.save(@blocks, at, bytes.size)
+  @prepare_write(at, bytes.size)
   @blocks.region(spot.region).write_numbers(spot.at, bytes)
   proof wrote(old @blocks, @blocks, at, bytes.size)
   proof @attempts.wrote(old @blocks, @blocks, at, bytes.size)
@@ -429,7 +429,7 @@ fn Memory.copy_anything(edit self, to: Pointer, from: Pointer, size: Int) fails 
 
   source = @locate(from, size)
   destination = @locate(to, size)
-  @attempts.save(@blocks, to, size)
+  @prepare_write(to, size)
   @blocks.copy_bytes(destination, source, size)
   proof wrote(old @blocks, @blocks, to, size)
   proof @attempts.wrote(old @blocks, @blocks, to, size)
@@ -654,6 +654,15 @@ inline fn Memory.locate(self, at: Pointer, size: Int) -> Spot fails Fault {
 
   count = Size.of(size) else fail @outside(at, size)
   @blocks.locate(at, count) else fail @outside(at, size)
+}
+
+// Refuses to write to a read-only block, and otherwise saves the bytes for any open attempt. This
+// has to come before each write, and after all else that could refuse it.
+inline fn Memory.prepare_write(edit self, at: Pointer, size: Size) fails Fault {
+  proved require @holds(at, size)
+
+  if size > 0 and @blocks.is_read_only(at.block) { fail Fault { at, size, problem: :read_only } }
+  @attempts.save(@blocks, at, size)
 }
 
 inline fn Memory.block(self, id: BlockId) -> Block fails Fault {

@@ -96,6 +96,13 @@ pub inline fn Blocks.locate(self, at: Pointer, size: Size) -> Spot? {
   Spot { region: extent.region, at: extent.start + at.offset }
 }
 
+// The same, but it returns none for a read-only block too.
+inline fn Blocks.locate_writable(self, at: Pointer, size: Size) -> Spot? {
+  proved require @is_sound()
+
+  if @is_read_only(at.block) { none } else { @locate(at, size) }
+}
+
 // Returns none unless the block is allocated now.
 pub inline fn Blocks.view(self, id: BlockId) -> Block? {
   proved require @is_sound()
@@ -333,7 +340,8 @@ pub fn Blocks.copy_bytes(edit self, to: Spot, from: Spot, size: Size) {
   })
 }
 
-// The short ways of quick.stet, for a pointer into any block. Each gives up on a bad pointer too.
+// The short ways of quick.stet, for a pointer into any block. Each gives up on a bad pointer too,
+// and on a write to a read-only block.
 
 pub fn Blocks.quick_bits(self, at: Pointer, size: ScalarSize) -> u64? {
   proved require @is_sound()
@@ -386,7 +394,7 @@ pub fn Blocks.quick_write_bits(edit self, at: Pointer, size: ScalarSize, bits: u
     }
   }
 
-  spot = @locate(at, size) else return false
+  spot = @locate_writable(at, size) else return false
   is_written = @region(spot.region).quick_write_bits(spot.at, size, bits)
   proof wrote(old self, self, at, size)
   is_written
@@ -398,7 +406,7 @@ pub fn Blocks.quick_write_pointer(edit self, at: Pointer, pointer: Pointer) -> B
   claim if result { @spells(at, cell_size, pointer) }
 
   word = pack(pointer) else return false
-  spot = @locate(at, cell_size) else return false
+  spot = @locate_writable(at, cell_size) else return false
   if spot.at % cell_size != 0 { return false }
   is_written = @region(spot.region).quick_write_packed(spot.at / cell_size, word)
   proof wrote(old self, self, at, cell_size)
@@ -410,7 +418,7 @@ pub fn Blocks.quick_write_byte(edit self, at: Pointer, byte: Byte) -> Bool {
   claim @has_tried_write(old self, at, 1, result)
   claim if result { @content(at.block, at.offset) == byte }
 
-  spot = @locate(at, 1) else return false
+  spot = @locate_writable(at, 1) else return false
   is_written = @region(spot.region).quick_write_byte(spot.at, byte)
   proof wrote(old self, self, at, 1)
   is_written
@@ -426,7 +434,7 @@ pub fn Blocks.quick_copy(edit self, to: Pointer, from: Pointer, size: Size) -> B
   }
 
   source = @locate(from, size) else return false
-  destination = @locate(to, size) else return false
+  destination = @locate_writable(to, size) else return false
   if not are_whole_cells(destination.at, source.at, size) { return false }
   (first, source_first, count) =
     (destination.at / cell_size, source.at / cell_size, size / cell_size)

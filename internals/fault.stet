@@ -25,6 +25,7 @@ pub type Problem =
   | offset_overflow
   | stray_piece(Size, Piece)
   | dangling_pointer(Size, Pointer)
+  | read_only
 
 // The first byte that keeps some pieces from being a pointer.
 pub data Mismatch { offset: Size, expected: Piece, found: Byte }
@@ -59,6 +60,7 @@ Problem is Shown {
       :stray_piece(offset, piece) => "byte {offset} is {piece}, but not part of a whole one"
       :dangling_pointer(offset, pointer) =>
         "the pointer at byte {offset} is to {pointer}, which isn't allocated"
+      :read_only => "the block is read-only"
     }
   }
 }
