@@ -6,7 +6,7 @@ import ./fault { Mismatch, Problem }
 import ./pointer { Piece, Pointer, Range }
 import ./region { Region }
 
-pub data Block { region: read Region, start: Size, size: Size }
+pub data Block { region: read Region, start: Size, size: Size, is_read_only: Bool }
   where start % cell_size == 0 and start + size <= region.size
 
 // Whether the block has a piece that isn't part of a whole pointer.

@@ -111,7 +111,7 @@ pub inline fn Blocks.view(self, id: BlockId) -> Block? {
 
   proof is_inside_region(self, id)
   Extent { region: index, start, size } = try @extent(id)
-  Block { region: @region(index), start, size }
+  Block { region: @region(index), start, size, is_read_only: @is_read_only(id) }
 }
 
 pub fn Blocks.alignment(self, id: BlockId) -> Alignment {

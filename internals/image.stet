@@ -12,6 +12,7 @@ pub data Image {
   bytes: List<u8>,
   relocations: List<Relocation>,
   unset: List<Range>,
+  is_read_only: Bool = false,
 }
 
 // A linker can only fill in whole pointers, so any other piece is refused. The lists are counted
@@ -22,7 +23,7 @@ pub fn image_of(id: BlockId, block: Block, alignment: Alignment, width: PointerS
   claim fails == block.has_stray(width)
   claim if succeeds { describes(result, id, block, alignment, width) }
 
-  Block { region, start, size } = block
+  Block { region, start, size, is_read_only } = block
   if region.is_short_and_plain(start, size) {
     return Image {
       block: id,
@@ -30,6 +31,7 @@ pub fn image_of(id: BlockId, block: Block, alignment: Alignment, width: PointerS
       bytes: region.stored_bytes(start, size),
       relocations: [],
       unset: [],
+      is_read_only,
     }
   }
 
@@ -41,7 +43,7 @@ pub fn image_of(id: BlockId, block: Block, alignment: Alignment, width: PointerS
   if pointers > 0 { relocations.reserve_exact(pointers) }
   if runs > 0 { unset.reserve_exact(runs) }
   region.walk_tidy(start, proof_only(width), edit bytes, edit relocations, edit unset)
-  Image { block: id, alignment, bytes, relocations, unset }
+  Image { block: id, alignment, bytes, relocations, unset, is_read_only }
 }
 
 fn image_of_anything(id: BlockId, block: Block, alignment: Alignment, width: PointerSize) -> Image
@@ -50,7 +52,7 @@ fn image_of_anything(id: BlockId, block: Block, alignment: Alignment, width: Poi
   claim fails == block.has_stray(width)
   claim if succeeds { describes(result, id, block, alignment, width) }
 
-  Block { region, start, size } = block
+  Block { region, start, size, is_read_only } = block
   (pieces, runs) = region.count_marks(start, size)
   var relocations = List<Relocation>(), unset = List<Range>(), done: Size = 0
   relocations.reserve_exact(pieces >> width.trailing_zeros())
@@ -65,7 +67,8 @@ fn image_of_anything(id: BlockId, block: Block, alignment: Alignment, width: Poi
 
   unset.reserve_exact(runs)
   region.list_unset(start, size, edit unset)
-  Image { block: id, alignment, bytes: region.without_pieces(start, size), relocations, unset }
+  bytes = region.without_pieces(start, size)
+  Image { block: id, alignment, bytes, relocations, unset, is_read_only }
 }
 
 fn stray_fault(id: BlockId, block: Block, offset: Size) -> Fault {

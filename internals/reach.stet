@@ -63,7 +63,7 @@ inline fn follow(
 
   block = blocks.view(id) else return false
   proof strays_are_seen(blocks, id, block, width)
-  Block { region, start, size } = block
+  Block { region, start, size, .. } = block
   if region.is_short_and_plain(start, size) { return true }
   var done: Size = 0
   while region.next_pointer(start, size, width, done) is some((offset, whole)) {

@@ -1,4 +1,4 @@
-import const_memory { BlockId, Byte, Layout, Memory, Piece, Place, Pointer }
+import const_memory { BlockId, Byte, Image, Layout, Memory, Piece, Place, Pointer }
 import ./helpers { expect_outcome, message_of, problem_of }
 
 test "a mark covers one block, changes no byte and can be repeated" {
@@ -50,7 +50,8 @@ test "a literal can be read, but not written to or unset" {
     == "can't use 3 bytes at block0+0: the block is read-only"
 
   memory.make_read_only(at.block)
-  expect memory.export_block(at.block).bytes == [104, 105, 0]
+  image = memory.export_block(at.block)
+  expect image.bytes == [104, 105, 0] and image.is_read_only
 }
 
 test "a mark doesn't cover a copy, or a block that's pointed to" {
@@ -68,7 +69,8 @@ test "a mark doesn't cover a copy, or a block that's pointed to" {
       == "can't use 16 bytes at block0+0: the block is read-only"
   }
 
-  expect memory.export_reachable(constant.block).map(image => image.bytes[0]) == [7, 9]
+  images = memory.export_reachable(constant.block)
+  expect images.map(image => (image.bytes[0], image.is_read_only)) == [(7, true), (9, false)]
 }
 
 test "every other refusal comes first, and an access of no bytes succeeds" {
@@ -154,6 +156,19 @@ test "every call that writes is refused, and changes and touches nothing" {
 
   expect memory.export_block(at.block) == image
   if attempt is some(open) { expect memory.touched_blocks(open).is_empty() }
+}
+
+test "a mark changes nothing else in an image, or in one that was exported before it" {
+  var memory = Memory()
+  size = each(16, 600)
+  at = memory.allocate(size, 8)
+  memory.fill(at, size, each(Byte.unset, :number(1)))
+  if each(false, true) { memory.write(at.plus(each(0, 3)), :pointer, :pointer(at)) }
+
+  before = memory.export_block(at.block)
+  memory.make_read_only(at.block)
+  expect memory.export_block(at.block) == Image { ..before, is_read_only: true }
+  expect not before.is_read_only
 }
 
 test "undoing takes back a mark, and the writes that came before it" {
