@@ -96,11 +96,14 @@ pub inline fn Blocks.locate(self, at: Pointer, size: Size) -> Spot? {
   Spot { region: extent.region, at: extent.start + at.offset }
 }
 
-// The same, but it returns none for a read-only block too.
+// The same, but it returns none for a read-only block too. Each kind has its own call, in which the
+// compiler drops `locate`'s tests of the kind.
 inline fn Blocks.locate_writable(self, at: Pointer, size: Size) -> Spot? {
   proved require @is_sound()
 
-  if @is_read_only(at.block) { none } else { @locate(at, size) }
+  kind = (try @slots.get(Int(at.block))).kind
+  if kind is :small { return @locate(at, size) }
+  if kind is :large { @locate(at, size) } else { none }
 }
 
 // Returns none unless the block is allocated now.
