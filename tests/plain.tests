@@ -5,11 +5,12 @@ import const_memory {
   BlockId, Byte, Mismatch, Piece, Pointer, Problem, Range, Relocation, Scalar, Target, Value,
 }
 
-// `changes` has a block for each call that wrote to one or freed one.
+// `changes` has a block for each call that wrote to one, freed one or turned one read-only.
 pub data Plain {
   target: Target,
   blocks: List<List<Byte>>,
   freed: List<BlockId> = [],
+  marked: List<BlockId> = [],
   changes: List<BlockId> = [],
 }
 
@@ -27,6 +28,12 @@ pub fn Plain.put(edit self, at: Pointer, bytes: [Byte]) -> Bool {
 
 pub fn Plain.free(edit self, block: BlockId) {
   @freed.push(block)
+  @changes.push(block)
+}
+
+pub fn Plain.make_read_only(edit self, block: BlockId) {
+  if @marked.has(block) { return }
+  @marked.push(block)
   @changes.push(block)
 }
 
@@ -142,6 +149,11 @@ pub fn Plain.why_not_inside(self, at: Pointer, size: Int) -> Problem? {
   bytes = @blocks.get(Int(at.block)) else return :no_such_block
   if @freed.has(at.block) { return :freed }
   if 0 <= at.offset <= at.offset + size <= bytes.size { none } else { :out_of_bounds(bytes.size) }
+}
+
+pub fn Plain.why_no_write(self, at: Pointer, size: Int) -> Problem? {
+  if @why_not_inside(at, size) is some(problem) { return problem }
+  if size > 0 and @marked.has(at.block) { :read_only } else { none }
 }
 
 pub fn Plain.why_not_numbers(self, at: Pointer, size: Int) -> Problem? {

@@ -88,9 +88,16 @@ fn Run.free(edit self, block: BlockId) {
   if problem is none { @plain.free(block) }
 }
 
-// Expects a call to leave `bytes` at `at`, if they fit there.
+fn Run.make_read_only(edit self, block: BlockId) {
+  problem = @plain.why_not_inside(Pointer { block }, 0)
+  expect_outcome(Pointer { block }, 0, problem, () => @memory.is_read_only(block))
+  expect_outcome(Pointer { block }, 0, problem, () => @memory.make_read_only(block))
+  if problem is none { @plain.make_read_only(block) }
+}
+
+// Expects a call to leave `bytes` at `at`, if they fit there and the block is writable.
 fn Run.expect_write(edit self, at: Pointer, bytes: [Byte], call: fn(edit Memory) fails Fault) {
-  problem = @plain.why_not_inside(at, bytes.size)
+  problem = @plain.why_no_write(at, bytes.size)
   expect_outcome(at, bytes.size, problem, () => call(edit @memory))
   if problem is none { expect @plain.put(at, bytes) }
 }
@@ -183,6 +190,7 @@ fn Run.expected_image(self, block: BlockId) -> Image {
     bytes: bytes.map(byte => if byte is :number(number) { number } else { 0 }),
     relocations: @plain.relocations(block),
     unset: @plain.unset_ranges(Pointer { block }, bytes.size),
+    is_read_only: @plain.marked.has(block),
   }
 }
 
@@ -198,6 +206,7 @@ fn Run.expect_same_block(self, block: BlockId) {
 
   bytes = @plain.blocks[Int(block)]
   expect @memory.size_of(block) == bytes.size
+  expect @memory.is_read_only(block) == @plain.marked.has(block)
   expect @memory.unset_ranges(block) == @plain.unset_ranges(Pointer { block }, bytes.size)
   expect List.filled_by(bytes.size, offset => @memory.read_byte(Pointer { block, offset })) == bytes
 }
@@ -219,11 +228,16 @@ test "a Memory agrees with the plain version on long runs" (
   is_usual: Bool,
   target: Target,
   is_tidy: Bool,
+  has_marks: Bool,
   steps: u8,
 ) {
   var run = Run(if is_usual { Target {} } else { target }, is_tidy)
   for _ in 0..4 { run.allocate() }
-  for _ in 0..steps { run.step() }
+  for _ in 0..steps {
+    if has_marks and Sim.below(16) == 0 { run.make_read_only(run.any_block()) }
+    run.step()
+  }
+
   for block in 0..run.plain.blocks.size { run.expect_same_block(BlockId(block)) }
   for _ in 0..3 { run.expect_same_exports(run.any_block()) }
 }
@@ -255,6 +269,7 @@ test "attempts agree with copies of the plain version" (
   is_usual: Bool,
   target: Target,
   is_tidy: Bool,
+  has_marks: Bool,
   steps: u8,
 ) {
   var run = Run(if is_usual { Target {} } else { target }, is_tidy)
@@ -270,6 +285,7 @@ test "attempts agree with copies of the plain version" (
       }
       3 | 4 if not open.is_empty() => run.end_an_attempt(edit open)
       5 => run.allocate()
+      6 if has_marks => run.make_read_only(run.any_block())
       else => run.step()
     }
 
@@ -336,9 +352,17 @@ fn Run.use_a_place(edit self, variables: [Part]) {
   @expect_load(place.at, scalar, () => @memory.load(place))
 }
 
-test "places in generated types agree with the plain version" (target: Target, steps: u8) {
+test "places in generated types agree with the plain version" (
+  target: Target,
+  has_marks: Bool,
+  steps: u8,
+) {
   var run = Run(target, false), variables = List<Part>()
   for _ in 0..3 { variables.push(run.declare()) }
-  for _ in 0..steps { run.use_a_place(variables) }
+  for _ in 0..steps {
+    if has_marks and Sim.below(32) == 0 { run.make_read_only(run.any_block()) }
+    run.use_a_place(variables)
+  }
+
   for variable in variables { run.expect_same_block(variable.place.at.block) }
 }
