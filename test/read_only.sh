@@ -1,0 +1,6 @@
+#!/bin/sh
+# Times read-only blocks at full size. The limits are for an optimized build, so this makes one.
+set -eu
+
+stet build bench/read_only.stet -o tmp/read_only
+tmp/read_only
