@@ -84,6 +84,16 @@ pub type Memory {
       (old self).size_of(BlockId(id)) is not none or @size_of(BlockId(id)) is none
     }
   }
+  // A read-only block keeps its bytes and its mark, until it's freed or the mark is undone.
+  claim every pub method except [free, undo] {
+    every block: BlockId {
+      not (old self).has_mark(block) or @blocks.has_as_it_was(old @blocks, block)
+    }
+  }
+  // No other call makes a block read-only. Undoing only brings back the marks that there were.
+  claim every pub method except [make_read_only, undo] {
+    every block: BlockId { (old self).has_mark(block) or not @has_mark(block) }
+  }
 
 // The budget limits the sum of the live blocks' sizes. README.md says what it doesn't count.
 pub fn Memory.new(target: Target = Target {}, budget: ByteCount = default_budget) -> Memory {
@@ -143,10 +153,19 @@ pub fn Memory.size_of(self, block: BlockId) -> Size? { @blocks.extent(block)?.si
 
 // From now on, a call that would write any byte of the block is refused. It can still be freed.
 pub fn Memory.make_read_only(edit self, block: BlockId) fails Fault {
+  claim never panics
+  claim succeeds == ((old self).size_of(block) is not none)
+  claim if succeeds { @has_mark(block) }
+  claim @blocks.is_same_but_mark(old @blocks, block)
+
   if not @is_read_only(block) { @attempts.make_read_only(edit @blocks, block) }
 }
 
 pub fn Memory.is_read_only(self, block: BlockId) -> Bool fails Fault {
+  claim never panics
+  claim succeeds == (@size_of(block) is not none)
+  claim if succeeds { result == @has_mark(block) }
+
   if @size_of(block) is none { fail @outside(Pointer { block }, 0) }
   @blocks.is_read_only(block)
 }
@@ -183,7 +202,7 @@ pub inline fn Memory.assign(edit self, to: Place, from: Place) fails Fault {
   claim succeeds
     == (to.layout.size == from.layout.size
       and (old self).holds(from.at, to.layout.size)
-      and (old self).holds(to.at, to.layout.size))
+      and (old self).is_writable(to.at, to.layout.size))
   claim if succeeds {
     every i in 0..to.layout.size { @content(to.at, i) == (old self).content(from.at, i) }
   }
@@ -326,7 +345,7 @@ pub inline fn Memory.read_byte(self, at: Pointer) -> Byte fails Fault {
 
 pub inline fn Memory.write_byte(edit self, at: Pointer, byte: Byte) fails Fault {
   claim never panics
-  claim succeeds == ((old self).holds(at, 1) and @target.has_byte(byte))
+  claim succeeds == ((old self).is_writable(at, 1) and @target.has_byte(byte))
   claim if succeeds { @content(at, 0) == byte }
   claim @is_same_outside(old self, at, 1)
 
@@ -339,7 +358,7 @@ pub inline fn Memory.write_byte(edit self, at: Pointer, byte: Byte) fails Fault 
 
 // Once the byte is saved, this tries the short way, since `fill` puts every piece in the table.
 fn Memory.write_any_byte(edit self, at: Pointer, byte: Byte) fails Fault {
-  claim succeeds == ((old self).holds(at, 1) and @target.has_byte(byte))
+  claim succeeds == ((old self).is_writable(at, 1) and @target.has_byte(byte))
   claim if succeeds { @content(at, 0) == byte } else { identical(self, old self) }
   claim @is_same_outside(old self, at, 1) and @attempts.has_same_open(old @attempts)
 
@@ -357,7 +376,7 @@ fn Memory.write_any_byte(edit self, at: Pointer, byte: Byte) fails Fault {
 // Like memset. To mark bytes as unset again, pass `:unset`.
 pub fn Memory.fill(edit self, at: Pointer, size: Int, byte: Byte) fails Fault {
   claim never panics
-  claim succeeds == ((old self).holds(at, size) and @target.has_byte(byte))
+  claim succeeds == ((old self).is_writable(at, size) and @target.has_byte(byte))
   claim if succeeds {
     every i in 0..size { @content(at, i) == byte }
   }
@@ -387,7 +406,7 @@ pub fn Memory.read_bytes(self, at: Pointer, size: Int) -> [u8] fails Fault {
 
 pub fn Memory.write_bytes(edit self, at: Pointer, bytes: [u8]) fails Fault {
   claim never panics
-  claim succeeds == (old self).holds(at, bytes.size)
+  claim succeeds == (old self).is_writable(at, bytes.size)
   claim if succeeds {
     every i, number in bytes { @content(at, i) == :number(number) }
   }
@@ -404,7 +423,7 @@ pub fn Memory.write_bytes(edit self, at: Pointer, bytes: [u8]) fails Fault {
 // Like memmove: the ranges may overlap. Unset bytes and pieces of pointers stay what they were.
 pub inline fn Memory.copy_bytes(edit self, to: Pointer, from: Pointer, size: Int) fails Fault {
   claim never panics
-  claim succeeds == ((old self).holds(from, size) and (old self).holds(to, size))
+  claim succeeds == ((old self).holds(from, size) and (old self).is_writable(to, size))
   claim if succeeds {
     every i in 0..size { @content(to, i) == (old self).content(from, i) }
   }
@@ -418,7 +437,7 @@ pub inline fn Memory.copy_bytes(edit self, to: Pointer, from: Pointer, size: Int
 }
 
 fn Memory.copy_anything(edit self, to: Pointer, from: Pointer, size: Int) fails Fault {
-  claim succeeds == ((old self).holds(from, size) and (old self).holds(to, size))
+  claim succeeds == ((old self).holds(from, size) and (old self).is_writable(to, size))
   claim if succeeds {
     every i in 0..size { @content(to, i) == (old self).content(from, i) }
   } else {
@@ -719,7 +738,7 @@ pub spec fn Memory.began_from(self, attempt: Attempt, depth: Int, start: Memory)
   @attempts.at(depth) == attempt and identical(@attempts.start_at(depth), start.blocks)
 }
 
-// Whether the live blocks are just those of `start`, each with its size, alignment and bytes.
+// Whether the live blocks are just those of `start`, each with its size, alignment, mark and bytes.
 spec fn Memory.is_back_at(self, start: Blocks) -> Bool {
   @blocks.is_back_at(start) and @bytes_in_use == start.total_size()
 }
@@ -730,7 +749,7 @@ spec fn Memory.lists_changes(self, start: Blocks, touched: [BlockId]) -> Bool {
     if start.live_extent(id) is none {
       not touched.has(id)
     } else {
-      touched.has(id) or @blocks.has_same_bytes(start, id)
+      touched.has(id) or @blocks.has_as_it_was(start, id)
     }
   }
 }
@@ -749,6 +768,14 @@ pub spec fn Memory.content(self, at: Pointer, index: Int) -> Byte? {
 
 // Whether the `size` bytes at `at` are inside a live block.
 pub spec fn Memory.holds(self, at: Pointer, size: Int) -> Bool { @blocks.holds(at, size) }
+
+// Whether a block is live and read-only.
+pub spec fn Memory.has_mark(self, block: BlockId) -> Bool { @blocks.is_read_only(block) }
+
+// Whether the `size` bytes at `at` are inside a live block, and none is in a read-only one.
+pub spec fn Memory.is_writable(self, at: Pointer, size: Int) -> Bool {
+  @blocks.is_writable(at, size)
+}
 
 pub spec fn Memory.has_numbers(self, at: Pointer, size: Int) -> Bool {
   every i in 0..size { @content(at, i) is some(:number(_)) }
@@ -781,9 +808,9 @@ pub spec fn Memory.scalar_in(self, layout: Layout) -> Scalar? {
   }
 }
 
-// Whether a value is of the given type, and the type fits at `at`.
+// Whether a value is of the given type, and there are writable bytes for it at `at`.
 pub spec fn Memory.can_write(self, at: Pointer, scalar: Scalar, value: Value) -> Bool {
-  @holds(at, scalar.size(@target))
+  @is_writable(at, scalar.size(@target))
     and if value is :pointer(pointer) {
       scalar is :pointer and @target.can_span(pointer.offset)
     } else {
@@ -814,6 +841,7 @@ pub spec fn Memory.has_image(self, block: BlockId, image: Image) -> Bool {
   image.block == block
     and @size_of(block) == image.bytes.size
     and @blocks.alignment_of(block) == image.alignment
+    and @has_mark(block) == image.is_read_only
     and (every i, byte in image.bytes { byte == number_or_zero(@content(start, i)) })
     and @lists_unset(block, image.unset)
     and are_in_order(image.relocations, width, image.bytes.size)
@@ -842,12 +870,12 @@ pub spec fn Memory.is_same_outside(self, before: Memory, at: Pointer, size: Int)
   @blocks.is_same_outside(before.blocks, at, size)
 }
 
-// Whether every block but one has the size, the alignment and the bytes that it had.
+// Whether every block but one has the size, the alignment, the mark and the bytes that it had.
 pub spec fn Memory.has_same_others(self, before: Memory, block: BlockId) -> Bool {
   @blocks.has_same_others(before.blocks, block)
 }
 
-// Whether the only change is a block of unset bytes at `at`, with an id that no block has had.
+// Whether the only change is a writable block of unset bytes at `at`, with an id that's new.
 pub spec fn Memory.has_added(self, before: Memory, at: Pointer, size: Int, alignment: Int) -> Bool {
   Int(at.block) == before.blocks.count()
     and at.offset == 0
@@ -855,6 +883,7 @@ pub spec fn Memory.has_added(self, before: Memory, at: Pointer, size: Int, align
     and @size_of(at.block) == size
     and @bytes_in_use == before.bytes_in_use + size
     and @blocks.alignment_of(at.block) == alignment
+    and not @has_mark(at.block)
     and (every i in 0..size { @content(at, i) == :unset })
     and @has_same_others(before, at.block)
 }

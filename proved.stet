@@ -6,13 +6,13 @@ import ./const_memory {
 }
 import ./internals/region { is_piece }
 
-// A pointer that's stored, and then copied byte by byte to anywhere that it fits, is read back as
+// A pointer that's stored, and then copied byte by byte to any writable place, is read back as
 // the same pointer. The copy mustn't overwrite a byte before it reads it.
 pub fn copy_a_pointer(edit memory: Memory, pointer: Pointer, from: Pointer, to: Pointer) -> Value
     fails Fault {
   spec size = (old memory).target.pointer_size
 
-  proved require memory.holds(from, size) and memory.holds(to, size)
+  proved require memory.is_writable(from, size) and memory.is_writable(to, size)
   proved require memory.target.can_span(pointer.offset)
   proved require to.block != from.block or not from.offset < to.offset < from.offset + size
   claim succeeds and result is :pointer(copied) and copied == pointer
@@ -61,7 +61,7 @@ pub fn write_and_read(
 ) -> Value fails Fault {
   spec size = scalar.size((old memory).target)
 
-  proved require memory.can_write(at, scalar, value) and memory.holds(elsewhere, bytes.size)
+  proved require memory.can_write(at, scalar, value) and memory.is_writable(elsewhere, bytes.size)
   proved require elsewhere.block != at.block
     or elsewhere.offset + bytes.size <= at.offset
     or at.offset + size <= elsewhere.offset
@@ -93,6 +93,7 @@ pub fn read_a_new_block(
 pub type Step =
   | allocate(Int)
   | free(BlockId)
+  | make_read_only(BlockId)
   | write(Pointer, Scalar, Value)
   | write_byte(Pointer, Byte)
   | write_bytes(Pointer, List<u8>)
@@ -114,6 +115,7 @@ pub fn try_and_undo(edit memory: Memory, steps: [Step]) fails NotOpen {
     memory.size_of(block) is none or memory.alignment_of(block) == (old memory).alignment_of(block)
   }
 
+  claim every block: BlockId { memory.has_mark(block) == (old memory).has_mark(block) }
   claim every at: Pointer { memory.content(at, 0) == (old memory).content(at, 0) }
 
   attempt = memory.begin_attempt()
@@ -132,6 +134,7 @@ inline fn take_step(edit memory: Memory, step: Step, attempt: Attempt)
   match step {
     :allocate(size) => { _ = memory.allocate(size) }
     :free(block) => memory.free(block)
+    :make_read_only(block) => memory.make_read_only(block)
     :write(at, scalar, value) => memory.write(at, scalar, value)
     :write_byte(at, byte) => memory.write_byte(at, byte)
     :write_bytes(at, bytes) => memory.write_bytes(at, bytes)

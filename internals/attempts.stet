@@ -96,11 +96,14 @@ pub inline fn Attempts.free(edit self, edit blocks: Blocks, id: BlockId) {
 
 pub fn Attempts.make_read_only(edit self, edit blocks: Blocks, id: BlockId) {
   proved require blocks.is_sound() and blocks.live_extent(id) is not none and @lead_back(blocks)
+  claim blocks.is_sound() and blocks.is_same_but_mark(old blocks, id) and blocks.is_read_only(id)
+  claim @lead_back(blocks) and @has_same_open(old self)
 
   if @protects(id) {
     @open[@open.size - 1].journal.make_read_only(edit blocks, id)
   } else {
     blocks.set_read_only(id, true)
+    proof @ignore(old blocks, blocks, id)
   }
 }
 

@@ -100,6 +100,7 @@ pub inline fn Blocks.locate(self, at: Pointer, size: Size) -> Spot? {
 // compiler drops `locate`'s tests of the kind.
 inline fn Blocks.locate_writable(self, at: Pointer, size: Size) -> Spot? {
   proved require @is_sound()
+  claim if result is some(spot) { @is_writable(at, size) and @has_spot(spot, at, size) }
 
   kind = (try @slots.get(Int(at.block))).kind
   if kind is :small { return @locate(at, size) }
@@ -131,6 +132,7 @@ pub inline fn Blocks.is_read_only(self, id: BlockId) -> Bool {
 
 pub fn Blocks.set_read_only(edit self, id: BlockId, is_read_only: Bool) {
   proved require @is_sound() and @live_extent(id) is not none
+  claim @is_sound() and @is_same_but_mark(old self, id) and @is_read_only(id) == is_read_only
 
   edit slot = @slots[Int(id)]
   slot.kind = if slot.kind.is_small() {
@@ -138,6 +140,8 @@ pub fn Blocks.set_read_only(edit self, id: BlockId, is_read_only: Bool) {
   } else {
     if is_read_only { :large_read_only } else { :large }
   }
+
+  proof marked_a_slot(old self, self, id)
 }
 
 pub inline fn Blocks.region(self, index: Size) -> edit Region {
@@ -212,6 +216,7 @@ fn Blocks.add_large(edit self, take region: Region, alignment_bits: Exponent) {
   claim @has_same_others(old self, BlockId((old self).count()))
   claim @has_block(BlockId((old self).count()), old region)
   claim @slots[@slots.size - 1].alignment_bits == alignment_bits
+  claim @slots[@slots.size - 1].kind is :large
 
   index = @spare_regions.pop() else u32.of(@regions.size) else too_many_regions()
   if index < @regions.size { @regions[index] = region } else { @regions.push(region) }
@@ -268,8 +273,8 @@ pub fn Blocks.take_out(edit self, id: BlockId) -> Region {
   bytes
 }
 
-// Makes a freed block live again, with these bytes and the alignment that it had. Its old room may
-// be another block's by now, so it's added as a new block, whose slot is then moved.
+// Makes a freed block live and writable, with these bytes and the alignment that it had. Its old
+// room may be another block's by now, so it's added as a new block, whose slot is then moved.
 pub fn Blocks.put_back(edit self, id: BlockId, take bytes: Region) {
   proved require @is_sound() and 0 <= Int(id) < @count() and @live_extent(id) is none
   proved require bytes.ends_unset(bytes.size)

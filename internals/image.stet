@@ -83,6 +83,7 @@ fn stray_fault(id: BlockId, block: Block, offset: Size) -> Fault {
 spec fn describes(image: Image, id: BlockId, block: Block, alignment: Int, width: Int) -> Bool {
   image.block == id
     and image.alignment == alignment
+    and image.is_read_only == block.is_read_only
     and image.bytes.size == block.size
     and block.region.exports_as(block.start, image.bytes)
     and block.region.lists_pointers(block.start, block.size, width, image.relocations)

@@ -62,9 +62,12 @@ pub fn Journal.free(edit self, edit blocks: Blocks, id: BlockId) {
 pub fn Journal.make_read_only(edit self, edit blocks: Blocks, id: BlockId) {
   proved require blocks.is_sound() and blocks.live_extent(id) is not none
   proved require @leads_back(blocks) and Int(id) < @block_count
+  claim blocks.is_sound() and blocks.is_same_but_mark(old blocks, id) and blocks.is_read_only(id)
+  claim @leads_back(blocks) and identical(@start, old @start)
 
   _ = @touch(blocks, id)
   blocks.set_read_only(id, true)
+  proof @ignores(old blocks, blocks)
 }
 
 inline fn Journal.touch(edit self, blocks: Blocks, id: BlockId) -> edit Saved {
@@ -199,7 +202,7 @@ fn remove_all(edit blocks: Blocks, first: Size, end: Size) {
     and blocks.are_freed(first, end)
   claim every id: BlockId { blocks.alignment_of(id) == (old blocks).alignment_of(id) }
   claim every id: BlockId {
-    first <= Int(id) < end or blocks.has_same_bytes(old blocks, id)
+    first <= Int(id) < end or blocks.has_as_it_was(old blocks, id)
   }
 
   for id in first..end {

@@ -42,6 +42,11 @@ pub spec fn Blocks.holds(self, at: Pointer, size: Int) -> Bool {
   @live_extent(at.block) is some(extent) and 0 <= at.offset <= at.offset + size <= extent.size
 }
 
+// Whether those bytes can be written to as well.
+pub spec fn Blocks.is_writable(self, at: Pointer, size: Int) -> Bool {
+  @holds(at, size) and (size == 0 or not @is_read_only(at.block))
+}
+
 // Whether the `width` bytes at `at` are the pieces of `pointer`, in order.
 pub spec fn Blocks.spells(self, at: Pointer, width: Int, pointer: Pointer) -> Bool {
   every i in 0..width { is_piece(@content(at.block, at.offset + i), pointer, i) }
@@ -126,7 +131,7 @@ pub spec fn Blocks.has_tried_write(
   is_written: Bool,
 ) -> Bool {
   if not is_written { return identical(self, before) }
-  @is_sound() and before.holds(at, size) and @is_same_outside(before, at, size)
+  @is_sound() and before.is_writable(at, size) and @is_same_outside(before, at, size)
 }
 
 // Whether the only change is that the `size` bytes at `to` are what those at `from` were.
@@ -145,6 +150,7 @@ pub spec fn Blocks.has_same_others(self, before: Blocks, block: BlockId) -> Bool
     id == block
       or (@live_extent(id) == before.live_extent(id)
         and @alignment_of(id) == before.alignment_of(id)
+        and @is_read_only(id) == before.is_read_only(id)
         and every i: Int { @content(id, i) == before.content(id, i) })
   }
 }
@@ -156,10 +162,23 @@ pub spec fn Blocks.has_same_bytes(self, before: Blocks, id: BlockId) -> Bool {
     and every i: Int { @content(id, i) == before.content(id, i) }
 }
 
+// Whether a block has its mark as it was, too.
+pub spec fn Blocks.has_as_it_was(self, before: Blocks, id: BlockId) -> Bool {
+  @has_same_bytes(before, id) and @is_read_only(id) == before.is_read_only(id)
+}
+
+// Whether the only change is to a block's mark.
+pub spec fn Blocks.is_same_but_mark(self, before: Blocks, id: BlockId) -> Bool {
+  @slots.size == before.slots.size
+    and @total_size() == before.total_size()
+    and @has_same_others(before, id)
+    and @has_same_bytes(before, id)
+}
+
 // Whether each block of `start` is as it was then, and no later one is live.
 pub spec fn Blocks.is_back_at(self, start: Blocks) -> Bool {
   @are_freed(start.slots.size, @slots.size)
-    and every id: BlockId { Int(id) >= start.slots.size or @has_same_bytes(start, id) }
+    and every id: BlockId { Int(id) >= start.slots.size or @has_as_it_was(start, id) }
 }
 
 // Whether first..end are the ids of blocks that have been freed.
@@ -190,6 +209,7 @@ pub spec fn Blocks.has_removed(self, before: Blocks, id: BlockId) -> Bool {
 spec fn Blocks.has_block_of(self, id: BlockId, before: Blocks, was: BlockId) -> Bool {
   @live_extent(id) == before.live_extent(was)
     and @alignment_of(id) == before.alignment_of(was)
+    and @is_read_only(id) == before.is_read_only(was)
     and every i: Int { @content(id, i) == before.content(was, i) }
 }
 
@@ -206,6 +226,7 @@ pub spec fn Blocks.has_added(self, before: Blocks, size: Int) -> Bool {
     and @has_same_others(before, id)
     and @live_extent(id) is some(extent)
     and extent.size == size
+    and not @is_read_only(id)
     and every i in 0..size { @content(id, i) == :unset }
 }
 

@@ -10,7 +10,11 @@ import ./region { Region }
 const chunk_size = 256
 
 // `freed` is all that the block had when it was freed, which may be newer than the chunks.
-pub type Saved { was_read_only: Bool, chunks: Map<Int, Chunk> = Map(), freed: Box<Region>? = none }
+pub type Saved {
+  pub readonly was_read_only: Bool,
+  chunks: Map<Int, Chunk> = Map(),
+  freed: Box<Region>? = none,
+}
   claim have_runs(@chunks, 0, 0)
 
 // All the chunks from this one up to `run_end` have been saved. That lets a large copy skip them,
@@ -19,7 +23,7 @@ type Chunk { bytes: Box<Region>, run_end: Size }
 
 // This is made just before the attempt first changes the block.
 pub fn Saved.new(blocks: Blocks, id: BlockId) -> Saved {
-  claim result.is_empty()
+  claim result.is_empty() and result.was_read_only == blocks.is_read_only(id)
 
   Saved { was_read_only: blocks.is_read_only(id) }
 }
@@ -101,7 +105,7 @@ pub fn joined(take older: Saved, take newer: Saved) -> Saved {
 pub fn Saved.restore(take self, edit blocks: Blocks, block: BlockId, start: ProofOnly<Blocks>) {
   proved require blocks.is_sound() and @leads_back(block, start, blocks)
   claim blocks.is_sound() and blocks.count() == (old blocks).count()
-  claim blocks.has_same_bytes(start, block) and blocks.has_same_others(old blocks, block)
+  claim blocks.has_as_it_was(start, block) and blocks.has_same_others(old blocks, block)
 
   Saved { was_read_only, chunks, freed } = take self
   if take freed is some(bytes) { blocks.put_back(block, take bytes.value) }
@@ -109,6 +113,7 @@ pub fn Saved.restore(take self, edit blocks: Blocks, block: BlockId, start: Proo
   for index, chunk in chunks {
     invariant blocks.live_extent(block)?.size == start.live_size(block)
       and blocks.alignment_of(block) == start.alignment_of(block)
+      and blocks.is_read_only(block) == start.is_read_only(block)
     invariant every i in 0..start.live_size(block) {
       _rest.has(i / chunk_size) or blocks.content(block, i) == start.content(block, i)
     }

@@ -70,11 +70,11 @@ pub proof fn Attempts.wrote(self, before: Blocks, after: Blocks, at: Pointer, si
   if @open.last() is some(level) { level.journal.ignores(before, after) }
 }
 
-// The innermost attempt has added or removed a block of its own.
+// The innermost attempt has added, marked or removed a block of its own.
 pub proof fn Attempts.ignore(self, before: Blocks, after: Blocks, id: BlockId) {
   require @lead_back(before), after.has_same_others(before, id)
   require (Int(id) == before.count() and after.count() > before.count())
-    or (after.has_removed(before, id) and not @protects(id))
+    or ((after.has_removed(before, id) or after.is_same_but_mark(before, id)) and not @protects(id))
   claim @lead_back(after)
 
   if @open.last() is some(level) { level.journal.ignores(before, after) }
@@ -98,7 +98,7 @@ pub proof fn Attempts.know_of_changes(self, depth: Int, blocks: Blocks) {
       if @have_touched(depth, id) {
         start.live_extent(id) is not none
       } else {
-        blocks.has_same_bytes(start, id)
+        blocks.has_as_it_was(start, id)
       }
     }
   }

@@ -8,6 +8,7 @@ pub spec fn Saved.leads_back(self, id: BlockId, start: Blocks, now: Blocks) -> B
 
   size = start.live_extent(id)?.size else return false
   now.alignment_of(id) == start.alignment_of(id)
+    and @was_read_only == start.is_read_only(id)
     and (every index, chunk in @chunks { is_chunk_of(start, id, index, chunk.bytes.value) })
     and if @freed is some(bytes) {
       now.live_extent(id) is none
@@ -47,6 +48,7 @@ pub spec fn Saved.is_join_of(self, older: Saved, newer: Saved) -> Bool {
   opaque
 
   identical(@freed, if older.freed is none { newer.freed } else { older.freed })
+    and @was_read_only == older.was_read_only
     and every index: Int {
       identical(@chunks.get(index), first_of(older.chunks, newer.chunks, index))
     }
@@ -58,11 +60,7 @@ spec fn first_of(one: Map<Int, Chunk>, other: Map<Int, Chunk>, index: Int) -> Ch
 
 // Whether a block can be made what it was, from what's saved of it if anything is.
 pub spec fn can_restore(saved: Saved?, id: BlockId, start: Blocks, now: Blocks) -> Bool {
-  if saved is some(found) {
-    found.leads_back(id, start, now)
-  } else {
-    now.has_same_bytes(start, id)
-  }
+  if saved is some(found) { found.leads_back(id, start, now) } else { now.has_as_it_was(start, id) }
 }
 
 pub spec fn is_join(both: Saved?, older: Saved?, newer: Saved?) -> Bool {
@@ -87,7 +85,7 @@ pub proof fn join_leads_back(
   claim can_restore(both, id, start, now)
 }
 
-// Bytes that have been saved can change.
+// The mark can change, and so can bytes that have been saved.
 pub proof fn Saved.ignores(self, id: BlockId, start: Blocks, before: Blocks, after: Blocks) {
   require @leads_back(id, start, before), after.alignment_of(id) == before.alignment_of(id)
   require after.live_extent(id)?.size == before.live_extent(id)?.size
