@@ -772,6 +772,12 @@ pub spec fn Memory.holds(self, at: Pointer, size: Int) -> Bool { @blocks.holds(a
 // Whether a block is live and read-only.
 pub spec fn Memory.has_mark(self, block: BlockId) -> Bool { @blocks.is_read_only(block) }
 
+// Whether a block is read-only, or undoing some open attempt would make it so.
+pub spec fn Memory.may_have_mark(self, block: BlockId) -> Bool {
+  @has_mark(block)
+    or any depth in 0..@attempts.count() { @attempts.start_at(depth).is_read_only(block) }
+}
+
 // Whether the `size` bytes at `at` are inside a live block, and none is in a read-only one.
 pub spec fn Memory.is_writable(self, at: Pointer, size: Int) -> Bool {
   @blocks.is_writable(at, size)

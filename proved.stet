@@ -2,7 +2,7 @@
 // users can't import it.
 
 import ./const_memory {
-  Attempt, BlockId, Byte, Fault, Memory, NotOpen, Pointer, Scalar, TooLarge, Value,
+  Attempt, BlockId, Byte, Fault, Memory, NotOpen, Pointer, Scalar, Target, TooLarge, Value,
 }
 import ./internals/region { is_piece }
 
@@ -126,6 +126,25 @@ pub fn try_and_undo(edit memory: Memory, steps: [Step]) fails NotOpen {
   }
 
   memory.undo(attempt)
+}
+
+// Whatever is done to a new Memory, with any attempts, a block is only read-only if it was made so.
+pub fn ask_after_steps(target: Target, budget: Size, steps: [Step], block: BlockId) -> Bool
+    fails Fault {
+  claim if succeeds and result {
+    any step in steps { step is :make_read_only(marked) and marked == block }
+  }
+
+  var memory = Memory(target, budget)
+  for done, step in steps {
+    invariant not memory.may_have_mark(block)
+      or any k in 0..done { steps[k] is :make_read_only(marked) and marked == block }
+
+    // Numbers start at 0, so no step that could succeed is skipped.
+    take_step(edit memory, step, Attempt { number: -1 }) catch _ {}
+  }
+
+  memory.is_read_only(block)
 }
 
 // The step is skipped if it would end `attempt`.

@@ -1,5 +1,3 @@
-import ./const_memory { Target }
-
 test "a pointer survives a copy byte by byte, from anywhere to anywhere" {
   (target, from) = (Target { pointer_size: each(2, 4, 8) }, each(8, 11, 16))
   for to in 0..=24 {
@@ -46,6 +44,7 @@ test "an attempt is undone with all that's inside it" {
   images = memory.export_reachable(at.block)
   try_and_undo(edit memory, [
     :begin_attempt,
+    :make_read_only(freed.block),
     :free(freed.block),
     :keep(Attempt { number: 1 }),
     :begin_attempt,
@@ -59,4 +58,19 @@ test "an attempt is undone with all that's inside it" {
 test "a pointer from an undone attempt can't read the next block" {
   var memory = Memory()
   expect read_after_undoing(edit memory, 8, :u8, :int(1)) fails Fault { problem: :freed, .. }
+}
+
+test "a block that's brought back by undoing has its own mark, and not that of the next in its room" {
+  marked = BlockId(each(0, 1))
+  steps: List<Step> = [
+    :allocate(8),
+    :make_read_only(marked),
+    :begin_attempt,
+    :free(BlockId(0)),
+    :allocate(8),
+    :make_read_only(marked),
+    :undo(Attempt { number: 0 }),
+  ]
+
+  expect ask_after_steps(Target {}, 8, steps, BlockId(0)) == (marked == BlockId(0))
 }
