@@ -140,8 +140,6 @@ pub fn Blocks.set_read_only(edit self, id: BlockId, is_read_only: Bool) {
   } else {
     if is_read_only { :large_read_only } else { :large }
   }
-
-  proof marked_a_slot(old self, self, id)
 }
 
 pub inline fn Blocks.region(self, index: Size) -> edit Region {

@@ -18,6 +18,7 @@ pub fn reach_from(blocks: Blocks, root: BlockId, width: PointerSize) -> Reach {
   var found: List<BlockId> = [root], seen = Seen { block_count: blocks.count() }, done = 0
   if seen.add(root) is none { return Reach { found, is_sound: false } }
   while done < found.size {
+    // The root leads to each block that has been found, and `seen` has just those.
     invariant 0 <= done <= found.size and are_reached(blocks, root, found) and seen.is_set_of(found)
     invariant every k in 0..done {
       blocks.has_whole_pointers(found[k], width) and blocks.points_within(found[k], found)
