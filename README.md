@@ -41,7 +41,8 @@ demo/main.stet is a longer example. Build it with `stet build demo/main.stet -o 
 | Use a pointer | `read(at, scalar)`, `write(at, scalar, value)`, `at.checked_plus(bytes)` |
 | Move one byte, whatever it is | `read_byte(at)`, `write_byte(at, byte)` |
 | Work on a range | `copy_bytes(to, from, size)`, `fill(at, size, byte)`, `read_bytes(at, size)`, `write_bytes(at, bytes)` |
-| Look at a block | `size_of(block)`, `unset_ranges(block)` |
+| Protect a literal or a `const` | `make_read_only(block)` |
+| Look at a block | `size_of(block)`, `unset_ranges(block)`, `is_read_only(block)` |
 | Look at the budget | `memory.budget`, `memory.bytes_in_use` |
 | Try something | `begin_attempt()`, then `keep(attempt)` or `undo(attempt)` |
 | Look at attempts | `touched_blocks(attempt)`, `open_attempt_count()`, `attempt.number` |
@@ -57,6 +58,14 @@ A refused access fails with a `Fault`, which prints as a message and has a `prob
 
 A copy of 4 MiB or more, and an `export_reachable` of over 2,048 blocks, use several cores. The results are the same on any number of them, and `STET_CORES` sets a limit.
 
+## Read-only blocks
+A new block is writable. Once you've initialized it, `make_read_only(block)` marks it, in the same time whatever its size, and can be repeated. That and `is_read_only(block)` fail as `free` does if the block isn't live.
+
+- A write, store, fill, copy or assignment of at least one byte to a read-only block fails with the problem `:read_only`, as in "can't use 1 byte at block0+1: the block is read-only". That's so even if it would change nothing, or only unset bytes. Any other reason to refuse it comes first.
+- You can still read the block, copy from it, point to it, export it and free it. The mark doesn't pass to a copy of its bytes, or to the blocks that it points to.
+- Each `Image` has `is_read_only`, for choosing its section.
+- A block only becomes writable again if you undo the attempt that marked it.
+
 ## Attempts
 An attempt lets you evaluate something, and take it back if it turns out not to be constant.
 
@@ -71,16 +80,17 @@ fn try_constant(edit memory: Memory, evaluate: fn(edit Memory) -> Bool) -> Bool 
 ```
 
 - **Beginning.** Attempts are numbered from 0, and no number is reused. They nest to any depth, and every call answers inside one as it does outside.
-- **Undoing** makes each block that was live at the start what it was then, even if it has been freed since, and puts `bytes_in_use` back. The blocks that the attempt allocated are freed, and their ids are never reused. Images that you've exported don't change.
+- **Undoing** makes each block that was live at the start what it was then, read-only or not, even if it has been freed since, and puts `bytes_in_use` back. The blocks that the attempt allocated are freed, and their ids are never reused. Images that you've exported don't change.
 - **Keeping** leaves the changes, as part of any attempt around it.
 - **Ending** an attempt either way ends those inside it the same way. Nothing else ends one, so catch a failure of your evaluation and undo it, or the attempt stays open.
-- `touched_blocks` lists the blocks that were live at the start and have since been written to or freed, once each and in order of id. A write counts even if it changed nothing, and so do inner attempts that are open or kept. A refused call, an access of no bytes, a copy's source and whatever has been undone don't count.
+- `touched_blocks` lists the blocks that were live at the start and have since been written to, freed or turned read-only, once each and in order of id. A write counts even if it changed nothing, and so do inner attempts that are open or kept. A refused call, an access of no bytes, a copy's source, marking a block that's read-only already, and whatever has been undone don't count.
 
 `keep`, `undo` and `touched_blocks` fail with `NotOpen`, which prints as "attempt 1 isn't open", if that's so. They never fail otherwise.
 
 **What's saved** for undoing isn't charged to the budget. An attempt only saves from blocks that were live when it began:
 - Each aligned 256 bytes that it writes to, once, with about 200 bytes of bookkeeping. Overwriting all of a large block saved 1.8 times its size, or 9 times if it was all 4-byte pointers, which are in the table. Writing to a block of 16 bytes saved about 300.
 - Each block that it frees, which is kept and not copied if it's over 256 bytes. That's on top of what it saved by writing to the block, and the block's size can be allocated again meanwhile.
+- About 100 bytes for each block that it makes read-only, and none of the block's own.
 
 So for blocks of numbers, an attempt can hold about 3 times the bytes that were in use when it began, and up to about 450 bytes more for each block. **Each open attempt can hold that much,** since nested ones save the same bytes separately, and each takes about 100 bytes itself. If evaluated code decides how deep they nest, limit that. Keeping an inner attempt drops what the outer one doesn't need. Apart from the spare room of lists that have grown, an attempt that has ended takes nothing more, and once none is open that room goes too.
 
@@ -108,10 +118,10 @@ These hold for any memory and any arguments, on the short ways and the general o
 **Numbers**
 - A read gives a number only from bytes that are all numbers, and so never from unset bytes or from a piece. Such bytes can always be read, as any type but a bool.
 - The number is the one that those bytes stand for, in the target's byte order and in two's complement. A value that was written reads back as itself.
-- `write` and `store` succeed exactly when the value is one of the type's and its bytes are inside a live block. `read` and `load` succeed exactly when the bytes stand for a value of the type. For `load` and `store`, the layout also has to be a scalar's, with the size that it has on the Memory's target.
+- `write` and `store` succeed exactly when the value is one of the type's and its bytes are inside a live block that's writable. `read` and `load` succeed exactly when the bytes stand for a value of the type. For `load` and `store`, the layout also has to be a scalar's, with the size that it has on the Memory's target.
 
 **Writes and copies**
-- `copy_bytes` succeeds exactly when both ranges are inside live blocks, and `assign` when they're also the same size. They leave in the destination what the source had before, however the two overlap.
+- `copy_bytes` succeeds exactly when both ranges are inside live blocks and no byte of the destination is read-only, and `assign` when they're also the same size. They leave in the destination what the source had before, however the two overlap.
 - A write or a fill leaves the bytes that it was given. No write or copy changes a byte outside its range, and a call that fails changes nothing.
 
 **Fields and items**
@@ -124,8 +134,13 @@ These hold for any memory and any arguments, on the short ways and the general o
 - A new block is all unset, even in the room of a freed one. No two live blocks share a byte, and no byte is two things at once, such as unset and a piece.
 - `free` succeeds exactly when the block is live. Neither it nor `allocate` changes any other block, and a freed block stays freed unless an attempt is undone. No id is given out twice.
 
+**Read-only blocks**
+- No call but `free` and `undo` changes a read-only block's bytes or takes its mark away. Every write, store, fill, copy or assignment of at least one byte to it fails, and one of no bytes is no more refused than on any other block.
+- A new block is writable. After any calls on a new Memory, with any attempts, a block is only read-only if `make_read_only` was called on that block.
+- `make_read_only` and `is_read_only` succeed exactly when the block is live. The first leaves that block read-only, and changes no byte and no other block.
+
 **Attempts**
-- After `undo`, each block that was live when the attempt began has the size, the alignment and the bytes that it had then, no other block is live, and `bytes_in_use` is what it was. That holds whatever was done in between, with any inner attempts. So a pointer reaches the block that it was made for, or none.
+- After `undo`, each block that was live when the attempt began has the size, the alignment, the bytes and the read-only mark that it had then, no other block is live, and `bytes_in_use` is what it was. That holds whatever was done in between, with any inner attempts. So a pointer reaches the block that it was made for, or none.
 - Beginning or keeping an attempt changes no block. Each attempt gets the next number. Ending one leaves open just those around it, and no other call ends one.
 - `keep`, `undo` and `touched_blocks` succeed exactly when the attempt is open, and always come to an end.
 - `touched_blocks` is in order, has no block twice, and has only blocks that were live at the start. Any such block that it leaves out is exactly as it was.
@@ -136,7 +151,7 @@ These hold for any memory and any arguments, on the short ways and the general o
 
 **Exports**
 - `export_block` succeeds exactly when the block is live, and each of its pieces is part of a whole pointer to a live block.
-- An image has the block's size, alignment and numbers, with zeros for its other bytes. Its relocations are the block's pointers, in order, with no overlap and no piece left out. Its unset ranges are the runs of unset bytes, in order, and so are those of `unset_ranges`.
+- An image has the block's size, alignment and numbers, with zeros for its other bytes, and is read-only exactly when the block is. Its relocations are the block's pointers, in order, with no overlap and no piece left out. Its unset ranges are the runs of unset bytes, in order, and so are those of `unset_ranges`.
 - `export_reachable` succeeds exactly when every block that the root leads to can be exported. It gives such an image of each of those blocks once, with the root first, and of no other. So every relocation is to a block that's in the list.
 - Both exports always come to an end.
 
@@ -145,10 +160,11 @@ These hold for any memory and any arguments, on the short ways and the general o
 ## What's only tested
 - The size of each scalar type, and which offsets and pieces are too large for a target. The claims ask the same functions that the code does.
 - Which size and alignment a layout gets, that it has no more padding than C's, and which records and unions are refused.
-- Which access and which problem a fault names, its details and its message. The same goes for which case a `TooLarge` is.
+- Which access and which problem a fault names, its details and its message, and so that `:read_only` comes after every other problem. The same goes for which case a `TooLarge` is.
 - That the default budget is 2^30.
 - That `touched_blocks` lists a write that changed nothing, and leaves out the blocks that weren't touched.
 - How long attempts take (test/attempts.stet), and how much they save (tests/saved.tests). The sizes above were measured by hand.
+- How long marking takes (test/read_only.sh).
 - That `export_reachable` puts nearer blocks first.
 - That a large copy of plain bytes is fast (test/large_copy.stet), and that one inside a block doesn't save its source first (tests/large_copy.tests, which counts the bytes allocated and uses no clock).
 
@@ -157,7 +173,7 @@ tests/model.tests and tests/runs.tests compare generated runs with a plain versi
 ## Speed
 A pointer is fastest when it has 8 bytes, is stored at a multiple of 8, and has an offset from 0 to under 512 MiB. It's then kept in its own bytes. Any other is kept as pieces in a table. The first one there costs a bit for each byte before it in its block, and undoing doesn't give that room back.
 
-With no attempt open, a write or a free pays one comparison for attempts, and other calls nothing. Inside one, so does a write to a block that it allocated.
+With no attempt open, a write or a free pays one comparison for attempts, and other calls nothing. Inside one, so does a write to a block that it allocated. A read-only mark takes no room, and the usual writes test it in the same comparison that finds the block. The others pay a few instructions for it.
 
 bench/evaluate.stet is ten rounds of a compiler's evaluation, each with 400,000 live blocks and 60 MB of data. It takes 0.9 s on four cores and 1.2 s on one, with a peak of about 260 MB, half of which is the export. test/large_copy.stet checks that a plain copy of 64 MiB stays near the speed of memcpy, and one of 32 MiB inside a block near that of memmove. For more, build bench/main.stet and give it a block size in MiB. These were measured on one shared x86-64 machine with four cores, with blocks of 64 MiB.
 
