@@ -135,7 +135,7 @@ These hold for any memory and any arguments, on the short ways and the general o
 - `free` succeeds exactly when the block is live. Neither it nor `allocate` changes any other block, and a freed block stays freed unless an attempt is undone. No id is given out twice.
 
 **Read-only blocks**
-- No call but `free` and `undo` changes a read-only block's bytes or takes its mark away. Every write, store, fill, copy or assignment of at least one byte to it fails, and one of no bytes is no more refused than on any other block.
+- No call but `free` and `undo` changes a read-only block's bytes or takes its mark away. Every write, store, fill, copy or assignment of at least one byte to it fails. The mark never refuses one of no bytes.
 - A new block is writable. After any calls on a new Memory, with any attempts, a block is only read-only if `make_read_only` was called on that block.
 - `make_read_only` and `is_read_only` succeed exactly when the block is live. The first leaves that block read-only, and changes no byte and no other block.
 

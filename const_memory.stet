@@ -504,7 +504,7 @@ pub fn Memory.keep(edit self, attempt: Attempt) fails NotOpen {
 }
 
 // Ends an attempt and those inside it, and takes back all that they did. The blocks that they
-// allocated are freed, those that they freed are live again, and their read-only marks are gone.
+// allocated are freed, those that they freed are live again, and the marks that they made are gone.
 pub fn Memory.undo(edit self, attempt: Attempt) fails NotOpen {
   claim never panics except [too_many_regions]
   claim terminates
