@@ -109,11 +109,11 @@ Your program still stops if the machine runs out of memory, so leave room for wh
 With a budget of 16 MiB, the peak was 1.1 times the budget for one block of numbers, 8 times for one of 4-byte pointers, and 17 times for blocks of 1 byte. Using it all up with each small size in turn, and freeing those, took 40 times. So if evaluated code can make blocks in a loop, limit its steps too.
 
 ## What's proved
-These hold for any memory and any arguments, on the short ways and the general ones alike. The claims are on Memory's methods in const_memory.stet and on the calls of internals/layout.stet and internals/place.stet. Those about several calls are in proved.stet.
+These hold for any Memory and any arguments, but say nothing about a call that panics or runs out of memory (see Panics, below), or about how long a call takes. They take each pointer and attempt to be that Memory's own. The claims are on Memory's methods in const_memory.stet and on the calls of internals/layout.stet and internals/place.stet. Those about several calls are in proved.stet.
 
 **Pointers**
 - A stored pointer that's copied byte by byte, in order, reads back as the same pointer, unless the copy overwrites its own source before reading it.
-- A read gives a pointer exactly when all of that pointer's pieces are there, in order. So mixed pieces never form one.
+- Reading bytes as a pointer gives a pointer to a block exactly when all of that pointer's pieces are there, in order. So mixed pieces never form one.
 
 **Numbers**
 - A read gives a number only from bytes that are all numbers, and so never from unset bytes or from a piece. Such bytes can always be read, as any type but a bool.
@@ -125,7 +125,7 @@ These hold for any memory and any arguments, on the short ways and the general o
 - A write or a fill leaves the bytes that it was given. No write or copy changes a byte outside its range, and a call that fails changes nothing.
 
 **Fields and items**
-- Each field or item of a layout has the type that it was given. The fields of `Layout.record` are in order, at multiples of their alignments, and never overlap. Those of a union all begin at 0, and those of `explicit_record` are where they were put.
+- Each field or item of a layout has the type that it was given. The fields of `Layout.record` are in order, at multiples of their alignments from the record's start, and never overlap. Those of a union all begin at 0, and those of `explicit_record` are where they were put.
 - A layout's size is a multiple of its alignment, and each item of an array is at a multiple of its alignment from the array's start.
 - `Layout.array` succeeds exactly when its count is from 0 to 2^56 and its size fits the target.
 - `field` and `item` succeed exactly when the layout has that part and its offset doesn't overflow. They give that part, which is inside the place that it's a part of.
@@ -135,15 +135,15 @@ These hold for any memory and any arguments, on the short ways and the general o
 - `free` succeeds exactly when the block is live. Neither it nor `allocate` changes any other block, and a freed block stays freed unless an attempt is undone. No id is given out twice.
 
 **Read-only blocks**
-- No call but `free` and `undo` changes a read-only block's bytes or takes its mark away. Every write, store, fill, copy or assignment of at least one byte to it fails. The mark never refuses one of no bytes.
+- A read-only block keeps its bytes and stays read-only, unless you call `free` or `undo`. Every write, store, fill, copy or assignment of at least one byte to it fails. One of no bytes is never refused for being read-only.
 - A new block is writable. After any calls on a new Memory, with any attempts, a block is only read-only if `make_read_only` was called on that block.
-- `make_read_only` and `is_read_only` succeed exactly when the block is live. The first leaves that block read-only, and changes no byte and no other block.
+- `make_read_only` and `is_read_only` succeed exactly when the block is live. Making a block read-only leaves it so, and changes no byte and no other block.
 
 **Attempts**
 - After `undo`, each block that was live when the attempt began has the size, the alignment, the bytes and the read-only mark that it had then, no other block is live, and `bytes_in_use` is what it was. That holds whatever was done in between, with any inner attempts. So a pointer reaches the block that it was made for, or none.
 - Beginning or keeping an attempt changes no block. Each attempt gets the next number. Ending one leaves open just those around it, and no other call ends one.
 - `keep`, `undo` and `touched_blocks` succeed exactly when the attempt is open, and always come to an end.
-- `touched_blocks` is in order, has no block twice, and has only blocks that were live at the start. Any such block that it leaves out is exactly as it was.
+- `touched_blocks` is in order, has no block twice, and has only blocks that were live when the attempt began. It lists every one of those that has changed.
 
 **The budget**
 - `bytes_in_use` is the sum of the live blocks' sizes, and is never over the budget, which never changes.
@@ -155,7 +155,10 @@ These hold for any memory and any arguments, on the short ways and the general o
 - `export_reachable` succeeds exactly when every block that the root leads to can be exported. It gives such an image of each of those blocks once, with the root first, and of no other. So every relocation is to a block that's in the list.
 - Both exports always come to an end.
 
-**Panics.** No index or sum goes out of range, unless the machine runs out of memory. The package has just three panics: if `Pointer.plus` overflows, if a Memory would need 2^32 large blocks at once, and if it would begin its 2^63rd attempt. The claims above say nothing about those calls. `load` and `store` never panic, whatever the layout.
+**Panics**
+- The package's own code panics in just three cases: if `Pointer.plus` overflows, if a Memory would need 2^32 large blocks at once, and if it would begin its 2^63rd attempt. `load` and `store` never panic, whatever the layout.
+- That doesn't cover an argument that's outside its type, which panics in your code: a pointer size other than 2, 4 or 8, an alignment that isn't a power of two, a negative budget, or a size or offset for `explicit_record` that's negative or over 2^56.
+- Nor does it cover running out of memory, which stops your program. Staying within the budget doesn't rule that out (see The budget).
 
 ## What's only tested
 - The size of each scalar type, and which offsets and pieces are too large for a target. The claims ask the same functions that the code does.
