@@ -106,3 +106,25 @@ test "an explicit record may have any size that's a multiple of its alignment" {
     )
   }
 }
+
+// Why a record with a u8 named `a` is refused, or none if it isn't.
+fn refusal_of(size: Int, alignment: Int, offset: Int) -> Text? {
+  field = Field { offset, layout: Layout.scalar(Target {}, :u8) }
+  _ = Layout.explicit_record(Target {}, size, alignment, [("a", field)]) catch refusal {
+    return "{refusal}"
+  }
+
+  none
+}
+
+test "a record's alignment is checked first, and then its size" {
+  expect refusal_of(-1, 0, 0) == "the alignment 0 isn't a power of two"
+  expect refusal_of(each(-1, (1 << 56) + 1), 1, each(0, -1))
+    == "the object is too large for the target"
+}
+
+test "a field at any offset outside its record is refused" {
+  expect refusal_of(8, 1, each(-1, 8, Int.max_value()))
+    == "the field a doesn't fit inside its record"
+  expect refusal_of(8, 1, 7) is none
+}

@@ -137,3 +137,11 @@ test "any count gives an array or is refused" (machine: Target, number: Number) 
     expect Layout.array(machine, item, count) fails :for_target
   }
 }
+
+test "an alignment that isn't a power of two is refused first, and uses up no block id" {
+  var memory = Memory()
+  (size, alignment) = (each(8, -1, 1 << 40), each(3, 0, -8, Int.min_value()))
+  expect refusal_of(() => memory.allocate(size, alignment))
+    == "the alignment {alignment} isn't a power of two"
+  expect "{memory.allocate(8, 1 << 62)}" == "block0+0" and memory.bytes_in_use == 8
+}
