@@ -1,4 +1,4 @@
-import const_memory { BlockId, Layout, Memory, Pointer, Target, TooLarge }
+import const_memory { BlockId, Field, Layout, Memory, Pointer, Target, TooLarge }
 import ./helpers { problem_of }
 
 const target = Target {}
@@ -144,4 +144,51 @@ test "an alignment that isn't a power of two is refused first, and uses up no bl
   expect refusal_of(() => memory.allocate(size, alignment))
     == "the alignment {alignment} isn't a power of two"
   expect "{memory.allocate(8, 1 << 62)}" == "block0+0" and memory.bytes_in_use == 8
+}
+
+fn is_alignment(number: Int) -> Bool { List.filled_by(63, power => 1 << power).has(number) }
+
+test "any alignment gives a block or is refused" (machine: Target, number: Number, amount: Number) {
+  (alignment, size) = (number.value(), each(8, amount.value()))
+  var memory = Memory(machine, 100)
+  refusal = refusal_of(() => memory.allocate(size, alignment))
+  if not is_alignment(alignment) {
+    expect refusal == "the alignment {alignment} isn't a power of two"
+  } else if 0 <= size <= 100 {
+    expect refusal is none and memory.export_block(BlockId(0)).alignment == alignment
+    return
+  } else {
+    expect refusal == refusal_of(() => memory.allocate(size))
+  }
+
+  expect memory.bytes_in_use == 0 and memory.allocate(0).block == BlockId(0)
+}
+
+test "any size, alignment and offset give a record or are refused" (
+  machine: Target,
+  numbers: [Number; 3],
+) {
+  (size, alignment) = (numbers[0].value(), each(1, 4, numbers[1].value()))
+  field = Field { offset: each(0, numbers[2].value()), layout: Layout.scalar(machine, :u16) }
+  expected: Text? = if not is_alignment(alignment) {
+    "the alignment {alignment} isn't a power of two"
+  } else if not 0 <= size <= 1 << 56 {
+    "the object is too large for the target"
+  } else if not 0 <= field.offset <= size - 2 {
+    "the field a doesn't fit inside its record"
+  } else if not fits(machine, size) {
+    "the object is too large for the target"
+  } else if size % alignment != 0 {
+    "the size {size} isn't a multiple of the alignment {alignment}"
+  } else {
+    none
+  }
+
+  record = Layout.explicit_record(machine, size, alignment, [("a", field)]) catch refusal {
+    expect expected == "{refusal}"
+    return
+  }
+
+  expect expected is none and record.size == size and record.alignment == alignment
+  expect record.field("a")?.offset == field.offset
 }
