@@ -15,7 +15,7 @@ The ticket for read-only blocks doesn't mention attempts.
 7. A large copy of plain bytes costs about as much as moving the bytes, apart from saving those that it overwrites, once in each attempt.
 8. A value that I write reads back as the same value.
 9. A new block is all unset, and allocating or freeing a block changes no other.
-10. The sizes of my live blocks never add up to more than my budget, and a block that fits both the budget and the target is never refused.
+10. The sizes of my live blocks never add up to more than my budget, and a block that fits both the budget and the target is never refused, unless its alignment isn't a power of two.
 11. If the machine can hold my budget and what the budget doesn't count, no size that I pass to `allocate` stops my program. No layout that I pass to `load` or `store` ever does.
 12. Each item of an array is at a multiple of its alignment from the array's start.
 13. After I undo an attempt, every block that was live when it began is exactly as it was then, and no other block is live.
@@ -24,6 +24,7 @@ The ticket for read-only blocks doesn't mention attempts.
 16. An attempt's time and memory go with what it touches. What's saved doesn't grow with writing the same bytes again or with inner attempts that have ended, and nothing stays saved once no attempt is open.
 17. No write, store, fill, copy or assignment changes a byte of a read-only block.
 18. A block is only read-only if I made that block so.
+19. No alignment, and no size or offset for a record, stops my program.
 
 ## Other rules
 - Pieces of two equal pointers aren't mixed. A piece knows only which pointer it's from (block and offset) and its position in it, so those of two stores of the same pointer are interchangeable. Pointers to different offsets of one block are different pointers.
@@ -41,7 +42,7 @@ The ticket for read-only blocks doesn't mention attempts.
 - A read that meets both unset bytes and pieces reports the unset bytes.
 - Accesses don't have to be aligned. A scalar's layout is aligned to its size.
 - A pointer may point outside its block, and can be stored and exported that way, if its offset is less than the size of the target's address space in either direction. A block or a layout has to be smaller than that space too, and at most 2^56 bytes. An alignment isn't checked against the space.
-- `explicit_record` checks that its size is a multiple of its alignment last, after its fields and the target. Its fields may be at any offset.
+- `explicit_record` checks its alignment, that its size is from 0 to 2^56, each field in turn, that the target can address the size, and last that the size is a multiple of the alignment. Its fields don't have to be aligned.
 - An array's count is refused if it's negative or over 2^56, even if its items are empty.
 - An access of no bytes still needs a live block, and an offset from 0 to its size.
 - A write to a read-only block is refused for that only if nothing else refuses it, and only if it has at least one byte.

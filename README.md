@@ -52,7 +52,10 @@ A refused access fails with a `Fault`, which prints as a message and has a `prob
 
 **Don't pass one Memory's pointers to another.** That isn't noticed. The pointer reaches whichever block has its number there, so it can read, overwrite or free an unrelated one. The same goes for its attempts.
 
-`allocate` takes any Int as its size, and `Layout.array` as its count. One that's negative or over 2^56 is refused as too large for the target. Your program still panics if it passes such a size or offset for `explicit_record`, a negative budget, or an alignment that isn't a power of two. So if evaluated code chooses one of those, check it first.
+A size, a count, an alignment or a field's offset can be any Int, so evaluated code may choose them. Your program only panics for a negative budget.
+- An alignment that isn't a positive power of two is refused before anything else, with `TooLarge.bad_alignment(3)`, which prints as "the alignment 3 isn't a power of two".
+- Next, a size or a count that's negative or over 2^56 is refused as too large for the target.
+- A field at a negative offset doesn't fit inside its record, just like one past its end.
 
 `==` on layouts or places walks the whole type each time that a part is used, which takes seconds if a type doubles 30 times. To compare types, use ids of your own.
 
@@ -97,7 +100,7 @@ So for blocks of numbers, an attempt can hold about 3 times the bytes that were 
 ## The budget
 A Memory has a budget in bytes, which is 2^30 unless you give another. The bytes in use are the sum of the sizes of the live blocks. They may reach the budget exactly, and freeing a block gives its size back at once, even inside an attempt.
 
-`allocate` and `declare` fail with `TooLarge`. It's `:for_target` if the target can't address the block, and otherwise `:for_budget(size, left)`, which prints as "can't allocate 401 bytes: the budget has 400 left". A refusal changes nothing, and uses up no block id.
+`allocate` and `declare` fail with `TooLarge`. It's `:bad_alignment` as above, or else `:for_target` if the target can't address the block, and otherwise `:for_budget(size, left)`, which prints as "can't allocate 401 bytes: the budget has 400 left". A refusal changes nothing, and uses up no block id.
 
 Your program still stops if the machine runs out of memory, so leave room for what the budget doesn't count:
 - A bit for each byte, and the rounding of each block up to a multiple of 8 bytes. A block's alignment takes no room.
@@ -127,6 +130,7 @@ These hold for any Memory and any arguments, but say nothing about a call that p
 **Fields and items**
 - Each field or item of a layout has the type that it was given. The fields of `Layout.record` are in order, at multiples of their alignments from the record's start, and never overlap. Those of a union all begin at 0, and those of `explicit_record` are where they were put.
 - A layout's size is a multiple of its alignment, and each item of an array is at a multiple of its alignment from the array's start.
+- `allocate` and `explicit_record` refuse an alignment that isn't a power of two as `:bad_alignment`, whatever else is wrong. With any other, `explicit_record` refuses a size that's negative or over 2^56 as `:for_target`. Every field of a record is inside it.
 - `Layout.array` succeeds exactly when its count is from 0 to 2^56 and its size fits the target.
 - `field` and `item` succeed exactly when the layout has that part and its offset doesn't overflow. They give that part, which is inside the place that it's a part of.
 
@@ -147,7 +151,7 @@ These hold for any Memory and any arguments, but say nothing about a call that p
 
 **The budget**
 - `bytes_in_use` is the sum of the live blocks' sizes, and is never over the budget, which never changes.
-- `allocate` and `declare` succeed exactly when the block fits both the target and what's left of the budget. It fits the target if its size is from 0 to 2^56, and less than the size of the address space.
+- `allocate` and `declare` succeed exactly when the alignment is a power of two, and the block fits both the target and what's left of the budget. It fits the target if its size is from 0 to 2^56, and less than the size of the address space.
 
 **Exports**
 - `export_block` succeeds exactly when the block is live, and each of its pieces is part of a whole pointer to a live block.
@@ -156,14 +160,14 @@ These hold for any Memory and any arguments, but say nothing about a call that p
 - Both exports always come to an end.
 
 **Panics**
-- The package's own code panics in just three cases: if `Pointer.plus` overflows, if a Memory would need 2^32 large blocks at once, and if it would begin its 2^63rd attempt. `load` and `store` never panic, whatever the layout.
-- That doesn't cover an argument that's outside its type, which panics in your code: a pointer size other than 2, 4 or 8, an alignment that isn't a power of two, a negative budget, or a size or offset for `explicit_record` that's negative or over 2^56.
+- The package's own code panics in just three cases: if `Pointer.plus` overflows, if a Memory would need 2^32 large blocks at once, and if it would begin its 2^63rd attempt. `load` and `store` never panic, whatever the layout, and nor does `explicit_record`, whatever its numbers.
+- That doesn't cover an argument that's outside its type, which panics in your code: a pointer size other than 2, 4 or 8, or a negative budget.
 - Nor does it cover running out of memory, which stops your program. Staying within the budget doesn't rule that out (see The budget).
 
 ## What's only tested
 - The size of each scalar type, and which offsets and pieces are too large for a target. The claims ask the same functions that the code does.
-- Which size and alignment a layout gets, that it has no more padding than C's, and which records and unions are refused.
-- Which access and which problem a fault names, its details and its message, and so that `:read_only` comes after every other problem. The same goes for which case a `TooLarge` is.
+- Which size and alignment a layout gets, that it has no more padding than C's, and which other records and unions are refused.
+- Which access and which problem a fault names, its details and its message, and so that `:read_only` comes after every other problem. The same goes for whether `allocate` blames the target or the budget.
 - That the default budget is 2^30.
 - That `touched_blocks` lists a write that changed nothing, and leaves out the blocks that weren't touched.
 - How long attempts take (test/attempts.stet), and how much they save (tests/saved.tests). The sizes above were measured by hand.

@@ -22,7 +22,7 @@ import ./internals/region { has_content, is_piece, number_or_zero }
 import ./internals/scalar as scalars {
   byte_in_order, bytes_decide_the_number, in_order, load_bits, low_bytes_are_kept,
 }
-import ./internals/target as targets
+import ./internals/target as targets { checked_alignment }
 
 pub type Alignment = targets.Alignment
 pub type Attempt = tries.Attempt
@@ -106,16 +106,22 @@ pub fn Memory.new(target: Target = Target {}, budget: ByteCount = default_budget
 
 // Adds a block whose bytes are all unset, and returns a pointer to its start. An empty block can
 // stand for a function or an outside symbol. The alignment is only passed on to the block's export.
-pub fn Memory.allocate(edit self, size: Int, alignment: Alignment = 1) -> Pointer fails TooLarge {
+pub fn Memory.allocate(edit self, size: Int, alignment: Int = 1) -> Pointer fails TooLarge {
   claim never panics except [too_many_regions]
-  claim succeeds == (old self).has_room_for(size)
+  claim if alignment.is_power_of_two() {
+    succeeds == (old self).has_room_for(size)
+  } else {
+    fails TooLarge.bad_alignment(refused) and refused == alignment
+  }
+
   claim if succeeds { @has_added(old self, result, size, alignment) }
 
+  aligned_to = checked_alignment(alignment)
   bytes = @target.checked_size(size)
   left = @budget - @bytes_in_use
   if bytes > left { fail TooLarge.for_budget(bytes, left) }
 
-  block = @blocks.add(bytes, alignment)
+  block = @blocks.add(bytes, aligned_to)
   @bytes_in_use += bytes
   proof total_changes_with(old @blocks, @blocks, block)
   proof @attempts.ignore(old @blocks, @blocks, block)

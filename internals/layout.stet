@@ -1,7 +1,7 @@
 // Types as they lie in memory.
 
 import ./scalar { Scalar }
-import ./target { Alignment, Target, TooLarge }
+import ./target { Alignment, Target, TooLarge, checked_alignment }
 
 // The parts of a layout are shared, so it's cheap to copy.
 pub type Layout {
@@ -13,13 +13,13 @@ pub type Layout {
   claim @size % @alignment == 0
   claim if @shape is :array(item, count) { @size == item.size * count }
   claim if @shape is :record(fields) {
-    every _, field in fields.value { field.offset + field.layout.size <= @size }
+    every _, field in fields.value { 0 <= field.offset <= @size - field.layout.size }
   }
 
 // A union is a record whose fields overlap.
 pub type Shape = scalar(Scalar) | record(Frozen<Map<Text, Field>>) | array(Frozen<Layout>, Size)
 
-pub data Field { offset: Size, layout: Layout }
+pub data Field { offset: Int, layout: Layout }
 
 pub type BadLayout = duplicate_field(Text) | field_outside(Text) | misaligned_size(Size, Alignment)
 
@@ -113,33 +113,42 @@ pub fn Layout.union(target: Target, fields: [(Str, Layout)]) -> Layout fails Bad
 }
 
 // For a compiler that packs, reorders or aligns fields by rules of its own. They may overlap, and
-// be at any offset, but the size has to be a multiple of the alignment.
+// be at any offset inside it, but the size has to be a multiple of the alignment.
 pub fn Layout.explicit_record(
   target: Target,
-  size: Size,
-  alignment: Alignment,
+  size: Int,
+  alignment: Int,
   fields: [(Str, Field)],
 ) -> Layout fails BadLayout | TooLarge {
+  claim never panics
+  claim if not alignment.is_power_of_two() {
+    fails TooLarge.bad_alignment(refused) and refused == alignment
+  } else if not 0 <= size <= 1 << 56 {
+    fails TooLarge.for_target
+  }
+
   claim if succeeds {
     result.size == size
       and result.alignment == alignment
       and every (name, field) in fields { identical(result.field(name), some(field)) }
   }
 
+  aligned_to = checked_alignment(alignment)
+  bytes = Size.of(size) else fail TooLarge.for_target
   var by_name = Map<Text, Field>()
   for done, (name, field) in fields {
     // An importer's proof takes a long search without these.
-    invariant every _, kept in by_name { kept.offset + kept.layout.size <= size }
+    invariant every _, kept in by_name { 0 <= kept.offset <= bytes - kept.layout.size }
     invariant every i in 0..done { identical(by_name.get(fields[i].0), some(fields[i].1)) }
 
-    if field.offset + field.layout.size > size { fail BadLayout.field_outside(name) }
+    if not 0 <= field.offset <= bytes - field.layout.size { fail BadLayout.field_outside(name) }
     if by_name.has(name) { fail BadLayout.duplicate_field(name) }
     by_name[name] = field
   }
 
-  _ = target.checked_size(size)
-  if size % alignment != 0 { fail BadLayout.misaligned_size(size, alignment) }
-  Layout { size, alignment, shape: :record(Frozen.of(by_name)) }
+  _ = target.checked_size(bytes)
+  if bytes % aligned_to != 0 { fail BadLayout.misaligned_size(bytes, aligned_to) }
+  Layout { size: bytes, alignment: aligned_to, shape: :record(Frozen.of(by_name)) }
 }
 
 fn padded(target: Target, size: Size, alignment: Alignment) -> Size fails TooLarge {
@@ -154,7 +163,7 @@ fn padded(target: Target, size: Size, alignment: Alignment) -> Size fails TooLar
 const most_fields_to_scan = 8
 
 pub inline fn Layout.field(self, name: Str) -> read Field? {
-  claim if result is some(field) { field.offset + field.layout.size <= @size }
+  claim if result is some(field) { 0 <= field.offset <= @size - field.layout.size }
   claim identical(result, if @shape is :record(fields) { fields.value.get(name) } else { none })
 
   :record(fields) = @shape else return none

@@ -32,6 +32,11 @@ pub spec fn Target.has_size(self, bytes: Int) -> Bool {
   0 <= bytes <= 1 << 56 and bytes < 1 << (8 * @pointer_size)
 }
 
+pub inline fn checked_alignment(alignment: Int) -> Alignment fails TooLarge {
+  if not alignment.is_power_of_two() { fail TooLarge.bad_alignment(alignment) }
+  alignment
+}
+
 // False only for a piece that no pointer of this target could have.
 pub fn Target.has_byte(self, byte: Byte) -> Bool {
   :piece(piece) = byte else return true
@@ -42,14 +47,16 @@ pub fn Target.has_address(self, address: u64) -> Bool {
   @pointer_size == 8 or address >> (8 * @pointer_size) == 0
 }
 
-// Why a block or a layout was refused. The target is checked first.
+// Why a block or a layout was refused. The cases are checked in this order.
 pub type TooLarge =
+  | bad_alignment(Int)
   | for_target
   | for_budget(Size, Size)  // It has the size that was asked for, and the bytes left.
 
 TooLarge is Shown {
   fn text(self) -> Text {
     match self {
+      :bad_alignment(alignment) => "the alignment {alignment} isn't a power of two"
       :for_target => "the object is too large for the target"
       :for_budget(1, left) => "can't allocate 1 byte: the budget has {left} left"
       :for_budget(size, left) => "can't allocate {size} bytes: the budget has {left} left"
