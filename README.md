@@ -106,10 +106,17 @@ Your program still stops if the machine runs out of memory, so leave room for wh
 - A bit for each byte, and the rounding of each block up to a multiple of 8 bytes. A block's alignment takes no room.
 - 8 bytes for every block that the Memory has ever had, even an empty or a freed one, and about 200 more for a block of over 256 bytes.
 - The room of a freed block of up to 256 bytes, which is kept for later blocks of its size until the Memory is dropped, and the spare room of lists that have grown.
-- The table of pointers that aren't kept in their own bytes (see Speed).
+- The room of a freed block of over 256 bytes. That goes back to the allocator, but while a few of its neighbors stay live, it may only be used for later blocks of about its size.
+- The table of pointers that aren't kept in their own bytes (see Speed). Freeing a block gives back the room that its pointers took. For small blocks, the table keeps a bit for each byte of their room, up to 768 bytes for each 2 KiB that still has a piece, and the room of the pointers in the last 64 KiB or so that were freed.
 - Layouts, exported images, what a copy saves while it runs, and what open attempts have saved.
 
-With a budget of 16 MiB, the peak was 1.1 times the budget for one block of numbers, 8 times for one of 4-byte pointers, and 17 times for blocks of 1 byte. Using it all up with each small size in turn, and freeing those, took 40 times. So if evaluated code can make blocks in a loop, limit its steps too.
+With a budget of 16 MiB, the peak was 1.1 times the budget for one block of numbers, 8 times for one of 4-byte pointers, and 17 times for blocks of 1 byte. Freed blocks can take far more, so if evaluated code can make blocks in a loop, limit its steps too:
+
+| Budget | What uses it up | In use at the end | Peak |
+|-|-|-|-|
+| 16 MiB | Blocks of each multiple of 8 bytes up to 256 in turn, which are filled with numbers and all freed | Nothing | 650 MB, or 40 times |
+| 16 MiB | The same, filled with 4-byte pointers | Nothing | 820 MB, or 51 times |
+| 64 MiB | Filled blocks of 264 bytes, of which all but every 64th are freed, and so on with sizes a quarter larger each time, up to 1 MB | 30 MiB | 650 MB, or 10 times |
 
 ## What's proved
 These hold for any Memory and any arguments, but say nothing about a call that panics or runs out of memory (see Panics, below), or about how long a call takes. They take each pointer and attempt to be that Memory's own. The claims are on Memory's methods in const_memory.stet and on the calls of internals/layout.stet and internals/place.stet. Those about several calls are in proved.stet.
@@ -171,6 +178,7 @@ These hold for any Memory and any arguments, but say nothing about a call that p
 - That the default budget is 2^30.
 - That `touched_blocks` lists a write that changed nothing, and leaves out the blocks that weren't touched.
 - How long attempts take (test/attempts.stet), and how much they save (tests/saved.tests). The sizes above were measured by hand.
+- That freed pointers give back their room (test/freed_pointers.sh).
 - How long marking takes (test/read_only.sh).
 - That `export_reachable` puts nearer blocks first.
 - That a large copy of plain bytes is fast (test/large_copy.stet), and that one inside a block doesn't save its source first (tests/large_copy.tests, which counts the bytes allocated and uses no clock).
@@ -178,7 +186,7 @@ These hold for any Memory and any arguments, but say nothing about a call that p
 tests/model.tests and tests/runs.tests compare generated runs with a plain version that tags every byte. They use every scalar type, and places in generated records, unions and arrays. In runs with attempts, the plain version is copied whole at the start of each. test/evaluate.sh runs a large evaluation, and checks that its checksum is the one from before the tuning. slow/importer.sh checks that a user's program with `must only panic explicitly` can be proved on a fresh checkout, which takes that program about a minute the first time.
 
 ## Speed
-A pointer is fastest when it has 8 bytes, is stored at a multiple of 8, and has an offset from 0 to under 512 MiB. It's then kept in its own bytes. Any other is kept as pieces in a table. The first one there costs a bit for each byte before it in its block, and undoing doesn't give that room back.
+A pointer is fastest when it has 8 bytes, is stored at a multiple of 8, and has an offset from 0 to under 512 MiB. It's then kept in its own bytes. Any other is kept as pieces in a table. The first one there costs a bit for each byte before it in its block, and undoing doesn't give that room back. Freeing small blocks with such pointers pays for giving back their room, which adds about a third to the time to make, fill and free them by the hundred thousand.
 
 With no attempt open, a write or a free pays one comparison for attempts, and other calls nothing. Inside one, so does a write to a block that it allocated. A read-only mark takes no room, and the usual writes test it in the same comparison that finds the block. The others pay a few instructions for it.
 

@@ -6,6 +6,7 @@ part rooms, proofs/blocks
 import ./bitmap { cell_size }
 import ./block { Block }
 import ./packed { pack }
+import ./pieces { Untrimmed }
 import ./pointer { BlockId, Byte, Pointer }
 import ./region { Region, ScalarSize, are_whole_cells, is_piece }
 import ./scalar { low_bytes }
@@ -30,6 +31,7 @@ pub type Blocks {
   // are in one list for each length, whose links are written in the cells themselves.
   used_cells: u32,
   first_free: [u32; most_small_size / cell_size + 1],
+  untrimmed: Untrimmed,
 
   // What each run of used cells is for, by its first cell. `is_sound` ties this to the rest.
   rooms: ProofOnly<SpecMap<Int, Room>>,
@@ -64,6 +66,7 @@ pub fn Blocks.new() -> Blocks {
     spare_regions: [],
     used_cells: 0,
     first_free: [no_cell; most_small_size / cell_size + 1],
+    untrimmed: Untrimmed {},
     rooms: proof_only(SpecMap<Int, Room>()),
   }
 }
@@ -237,7 +240,7 @@ pub inline fn Blocks.remove(edit self, id: BlockId) {
   count = Int(slot.size).ceil_div(cell_size)
   if count > 0 {
     next = @first_free[count]
-    @regions[shared].retire(slot.index, count, next)
+    @regions[shared].retire(slot.index, count, next, edit @untrimmed)
     @first_free[count] = slot.index
     spec room = Room { count, use: :free_after(no_cell) }
     @rooms = proof_only(relinked(@rooms.with_entry(slot.index, room), next, count, slot.index))

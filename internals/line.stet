@@ -54,6 +54,12 @@ pub fn Line.release(edit self, bits: u64) {
   @shares.retain(share => share.bits != 0)
 }
 
+pub fn Line.trim(edit self) {
+  claim every bit: Int { @holder(bit) == (old self).holder(bit) }
+
+  @shares.shrink_to_fit()
+}
+
 // Gives a pointer some bytes that nobody has.
 pub fn Line.give(edit self, bits: u64, pointer: Pointer) {
   proved require every bit in 0..64 { not has_bit(bits, bit) or @holder(bit) is none }

@@ -8,6 +8,8 @@ import ./mask { Mask }
 import ./pointer { Pointer }
 
 const lines_per_page = 32
+const page_size = lines_per_page * line_size
+const most_untrimmed = 1024
 
 // An edit costs the same however many pointers the block holds, and `present` tells plain bytes
 // from pieces without a lookup.
@@ -17,6 +19,10 @@ pub type Pieces { pub readonly present: Mask, pages: List<Page> }
 // A page lists its lines only as far as the last that ever had a piece, so a stretch of plain bytes
 // costs next to nothing. Unlike a hash table, this keeps neighboring lines close in memory.
 type Page { lines: List<Line> = [] }
+
+// The lines of the blocks that were freed last, each at its number modulo `most_untrimmed`. The
+// next blocks often take their places, so a line keeps its spare room until another pushes it out.
+pub data Untrimmed { lines: List<Size> = [] }
 
 // Some pieces of one pointer that were saved for a copy. The lowest bit stands for `offset`.
 pub type SavedShare { offset: Size, bits: u64, pointer: Pointer }
@@ -108,6 +114,41 @@ pub fn Pieces.erase(edit self, start: Size, end: Size) {
   }
 
   @present.remove_range(start, end)
+}
+
+// If this is false, the table has neither pieces nor spare room from `at` on.
+pub inline fn Pieces.may_have_room(self, at: Size) -> Bool {
+  claim result or every i: Int { i < at or @holder(i) is none }
+
+  at / page_size < @pages.size
+}
+
+// Erases the pieces of a freed block, and gives back the room of all that it ever had.
+pub fn Pieces.free(edit self, start: Size, end: Size, edit untrimmed: Untrimmed) {
+  claim every i: Int {
+    @holder(i) == if start <= i < end { none } else { (old self).holder(i) }
+  }
+
+  @erase(start, end)
+  for line in start / line_size..end.ceil_div(line_size) {
+    if not has_line(@pages, line) { continue }
+    untrimmed.lines.grow_to(line % most_untrimmed + 1, 0)
+    earlier = replace(edit untrimmed.lines[line % most_untrimmed], line)
+    if earlier != line { @trim(earlier) }
+  }
+}
+
+// Gives back a line's spare room, or its whole page if that has no pieces.
+fn Pieces.trim(edit self, line: Size) {
+  claim every i: Int { @holder(i) == (old self).holder(i) }
+
+  if not has_line(@pages, line) { return }
+  page = line / lines_per_page
+  if @present.line(line) == 0 and @pages[page].lines.all(other => other.shares.is_empty()) {
+    @pages[page] = Page {}
+  } else {
+    line_in(edit @pages, line).trim()
+  }
 }
 
 // The pieces in start..end, with offsets that count from `start`.

@@ -10,6 +10,7 @@ type Offset = Int where 0 <= it <= 2  // With so few pointers, neighbors are oft
 type Step =
   | put(Position, Width, Offset)
   | erase(Position, Position)
+  | free(Position, Position)
   | move(Position, Position, Position)
 
 fn pointer_to(offset: Int) -> Pointer { Pointer { block: BlockId(0), offset } }
@@ -32,7 +33,7 @@ fn Pieces.is_tidy(self) -> Bool {
 }
 
 test "the table agrees with a list of each byte's owner" (steps: List<Step>, width: Width) {
-  var pieces = Pieces(), model = List<Pointer?>.filled(2 * size + 8, none)
+  var pieces = Pieces(), untrimmed = Untrimmed {}, model = List<Pointer?>.filled(2 * size + 8, none)
   for step in steps {
     match step {
       :put(at, count, offset) => {
@@ -41,6 +42,11 @@ test "the table agrees with a list of each byte's owner" (steps: List<Step>, wid
       }
       :erase(start, end) => {
         pieces.erase(start, end)
+        for at in start..end { model[at] = none }
+      }
+      :free(start, end) => {
+        pieces.free(start, end, edit untrimmed)
+        for line in 0..end / line_size { pieces.trim(line) }
         for at in start..end { model[at] = none }
       }
       :move(a, b, to) => {
@@ -83,4 +89,15 @@ test "pointers that are far apart need no room for the lines between them" {
   expect pieces.pages.sum(page => page.lines.size) == 2
   pieces.restore(pieces.save(0, 2 << 20), 5001)
   expect pieces.sole_owner((1 << 20) + 5001, (1 << 20) + 5009) == pointer_to(1 << 20)
+}
+
+test "freeing gives back each page that has no piece left, apart from the latest" {
+  var pieces = Pieces(), untrimmed = Untrimmed {}
+  end = 3 * most_untrimmed * line_size
+  for at in 0..end by 8 { pieces.put(at, 0xff, pointer_to(at)) }
+  if each(false, true) { pieces.erase(8, end) }
+  for at in 8..end by 8 { pieces.free(at, at + 8, edit untrimmed) }
+  expect pieces.pages.count(page => not page.lines.is_empty())
+    == 1 + most_untrimmed / lines_per_page
+  expect pieces.sole_owner(0, 8) == pointer_to(0)
 }

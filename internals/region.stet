@@ -15,7 +15,7 @@ import ./bitmap {
 import ./bits { line_size, low_bits, lowest_bit }
 import ./moves { move_across, move_within }
 import ./packed { cut_to, is_packed, is_whole, pack, packed_byte, piece_count, pointer_in }
-import ./pieces { Pieces, SavedShare, are_before, saved_holder }
+import ./pieces { Pieces, SavedShare, Untrimmed, are_before, saved_holder }
 import ./pointer {
   Byte, Piece, Pointer, Range, Relocation, are_in_order, are_runs, is_in_ranges, is_relocated,
 }
@@ -62,13 +62,19 @@ pub fn Region.grow_to(edit self, size: Size) {
 
 // Gives up some cells. The first keeps `link` as a number until they're reused, and the rest are
 // unset.
-pub inline fn Region.retire(edit self, first: Size, count: Size, link: u32) {
+pub inline fn Region.retire(
+  edit self,
+  first: Size,
+  count: Size,
+  link: u32,
+  edit untrimmed: Untrimmed,
+) {
   require count > 0, first + count <= @size / cell_size
   claim @is_retired(first, count) and @link(first) == link
   claim @is_same_outside(old self, first * cell_size, (first + count) * cell_size)
 
   (start, end) = (first * cell_size, (first + count) * cell_size)
-  erase_any(edit @loose, start, end)
+  if @loose.may_have_room(start) { @loose.free(start, end, edit untrimmed) }
   clear_cells(edit @bytes, edit @is_number, first, count)
   set_word(edit @bytes, first, link)
   @is_number[first] = 0xff
