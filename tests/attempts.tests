@@ -196,6 +196,22 @@ test "an attempt lists the older blocks that it wrote to or freed" {
   expect ids_touched(memory, outer) == [1, 4]
 }
 
+test "what an inner attempt touched is listed until it's undone" {
+  var memory = Memory()
+  at = List.filled_by(2, _ => memory.allocate(8))
+  (outer, middle) = (memory.begin_attempt(), memory.begin_attempt())
+  memory.write(at[1], :u8, :int(1))
+  expect ids_touched(memory, outer) == [1]
+
+  inner = memory.begin_attempt()
+  for block in at { memory.write(block, :u8, :int(2)) }
+  expect ids_touched(memory, outer) == [0, 1]
+  memory.undo(inner)
+  expect ids_touched(memory, outer) == [1]
+  memory.undo(middle)
+  expect ids_touched(memory, outer).is_empty()
+}
+
 test "every call that writes touches its block, even if it changes nothing" {
   var memory = Memory()
   (at, source) = (memory.allocate(8), memory.allocate(8))
