@@ -26,6 +26,7 @@ The ticket for read-only blocks doesn't mention attempts.
 18. A block is only read-only if I made that block so.
 19. No alignment, and no size or offset for a record, stops my program.
 20. The room that a freed block's pointers took is given back or used again.
+21. Asking again what an attempt has touched costs only as much as the answer and what has changed since.
 
 ## Other rules
 - Pieces of two equal pointers aren't mixed. A piece knows only which pointer it's from (block and offset) and its position in it, so those of two stores of the same pointer are interchangeable. Pointers to different offsets of one block are different pointers.

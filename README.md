@@ -86,7 +86,7 @@ fn try_constant(edit memory: Memory, evaluate: fn(edit Memory) -> Bool) -> Bool 
 - **Undoing** makes each block that was live at the start what it was then, read-only or not, even if it has been freed since, and puts `bytes_in_use` back. The blocks that the attempt allocated are freed, and their ids are never reused. Images that you've exported don't change.
 - **Keeping** leaves the changes, as part of any attempt around it.
 - **Ending** an attempt either way ends those inside it the same way. Nothing else ends one, so catch a failure of your evaluation and undo it, or the attempt stays open.
-- `touched_blocks` lists the blocks that were live at the start and have since been written to, freed or turned read-only, once each and in order of id. A write counts even if it changed nothing, and so do inner attempts that are open or kept. A refused call, an access of no bytes, a copy's source, marking a block that's read-only already, and whatever has been undone don't count.
+- `touched_blocks` lists the blocks that were live at the start and have since been written to, freed or turned read-only, once each and in order of id. A write counts even if it changed nothing, and so do inner attempts that are open or kept. A refused call, an access of no bytes, a copy's source, marking a block that's read-only already, and whatever has been undone don't count. The time to ask goes with the length of the list, whatever else the attempts inside have touched and however many they are, so you can ask after each write.
 
 `keep`, `undo` and `touched_blocks` fail with `NotOpen`, which prints as "attempt 1 isn't open", if that's so. They never fail otherwise.
 
@@ -94,6 +94,7 @@ fn try_constant(edit memory: Memory, evaluate: fn(edit Memory) -> Bool) -> Bool 
 - Each aligned 256 bytes that it writes to, once, with about 200 bytes of bookkeeping. Overwriting all of a large block saved 1.8 times its size, or 9 times if it was all 4-byte pointers, which are in the table. Writing to a block of 16 bytes saved about 300.
 - Each block that it frees, which is kept and not copied if it's over 256 bytes. That's on top of what it saved by writing to the block, and the block's size can be allocated again meanwhile.
 - About 100 bytes for each block that it makes read-only, and none of the block's own.
+- If it's inside another attempt, 10 to about 200 bytes for each block that it touches from before that one, which is how the outer ones find it quickly. The more scattered the ids, the more it takes.
 
 So for blocks of numbers, an attempt can hold about 3 times the bytes that were in use when it began, and up to about 450 bytes more for each block. **Each open attempt can hold that much,** since nested ones save the same bytes separately, and each takes about 100 bytes itself. If evaluated code decides how deep they nest, limit that. Keeping an inner attempt drops what the outer one doesn't need. Apart from the spare room of lists that have grown, an attempt that has ended takes nothing more, and once none is open that room goes too.
 
@@ -177,7 +178,7 @@ These hold for any Memory and any arguments, but say nothing about a call that p
 - Which access and which problem a fault names, its details and its message, and so that `:read_only` comes after every other problem. The same goes for whether `allocate` blames the target or the budget.
 - That the default budget is 2^30.
 - That `touched_blocks` lists a write that changed nothing, and leaves out the blocks that weren't touched.
-- How long attempts take (test/attempts.stet), and how much they save (tests/saved.tests). The sizes above were measured by hand.
+- How long attempts and `touched_blocks` take (test/attempts.stet and test/touched.stet), and how much attempts save (tests/saved.tests). The sizes above were measured by hand.
 - That freed pointers give back their room (test/freed_pointers.sh).
 - How long marking takes (test/read_only.sh).
 - That `export_reachable` puts nearer blocks first.
@@ -188,7 +189,7 @@ tests/model.tests and tests/runs.tests compare generated runs with a plain versi
 ## Speed
 A pointer is fastest when it has 8 bytes, is stored at a multiple of 8, and has an offset from 0 to under 512 MiB. It's then kept in its own bytes. Any other is kept as pieces in a table. The first one there costs a bit for each byte before it in its block, and undoing doesn't give that room back. Freeing small blocks with such pointers pays for giving back their room, which adds about a third to the time to make, fill and free them by the hundred thousand.
 
-With no attempt open, a write or a free pays one comparison for attempts, and other calls nothing. Inside one, so does a write to a block that it allocated. A read-only mark takes no room, and the usual writes test it in the same comparison that finds the block. The others pay a few instructions for it.
+With no attempt open, a write or a free pays one comparison for attempts, and other calls nothing. Inside one, so does a write to a block that it allocated. An inner attempt's first change to a block from before the enclosing one also pays to keep `touched_blocks` quick. That's a few percent while up to 8 blocks have been changed in that way, and up to about 40% with more. A read-only mark takes no room, and the usual writes test it in the same comparison that finds the block. The others pay a few instructions for it.
 
 bench/evaluate.stet is ten rounds of a compiler's evaluation, each with 400,000 live blocks and 60 MB of data. It takes 0.9 s on four cores and 1.2 s on one, with a peak of about 260 MB, half of which is the export. test/large_copy.stet checks that a plain copy of 64 MiB stays near the speed of memcpy, and one of 32 MiB inside a block near that of memmove. For more, build bench/main.stet and give it a block size in MiB. These were measured on one shared x86-64 machine with four cores, with blocks of 64 MiB.
 

@@ -3,8 +3,9 @@
 part proofs/attempts
 
 import ./blocks { Blocks }
-import ./journal { Journal }
+import ./journal { AttemptNumber, Journal }
 import ./pointer { BlockId, Pointer }
+import ./stamps { Stamps }
 import ./target { ByteCount }
 
 // Attempts are numbered from 0, in the order that they began.
@@ -24,10 +25,14 @@ NotOpen is Shown {
 // The outermost attempt is first in `open`, so their numbers go up.
 pub type Attempts {
   open: List<Level> = [],
-  pub readonly next_number: Int = 0,
+  pub readonly next_number: AttemptNumber = 0,
 
   // The innermost journal's `block_count`, or 0. Every write reads this, so it's kept at hand.
   protected_count: Size = 0,
+
+  // For each block that an attempt and the one around it both protect, the number of the last
+  // attempt to touch it. Any attempt with a lower number that's still open is around that one.
+  stamps: Stamps = Stamps(),
 }
   claim are_numbered(@open, @next_number)
   claim @protected_count == (@open.last()?.journal.block_count else 0)
@@ -53,7 +58,11 @@ pub fn Attempts.begin(edit self, blocks: Blocks, bytes_in_use: ByteCount) -> Att
 
   attempt = Attempt { number: @next_number }
   @next_number += 1
-  @open.push(Level { attempt, journal: Journal(blocks, bytes_in_use) })
+  @open.push(Level {
+    attempt,
+    journal: Journal(blocks, bytes_in_use, @protected_count, attempt.number),
+  })
+
   @protected_count = blocks.count()
   attempt
 }
@@ -78,7 +87,9 @@ pub inline fn Attempts.save(edit self, blocks: Blocks, at: Pointer, size: Size) 
   proved require blocks.is_sound() and blocks.holds(at, size) and @lead_back(blocks)
   claim @lead_back(blocks) and @has_same_open(old self) and @allow(at, size)
 
-  if @protects(at.block) { @open[@open.size - 1].journal.save(blocks, at, size) }
+  if @protects(at.block) {
+    @open[@open.size - 1].journal.save(blocks, edit @stamps, at, size)
+  }
 }
 
 pub inline fn Attempts.free(edit self, edit blocks: Blocks, id: BlockId) {
@@ -87,7 +98,7 @@ pub inline fn Attempts.free(edit self, edit blocks: Blocks, id: BlockId) {
   claim @lead_back(blocks) and @has_same_open(old self)
 
   if @protects(id) {
-    @open[@open.size - 1].journal.free(edit blocks, id)
+    @open[@open.size - 1].journal.free(edit blocks, edit @stamps, id)
   } else {
     blocks.remove(id)
     proof @ignore(old blocks, blocks, id)
@@ -100,7 +111,7 @@ pub fn Attempts.make_read_only(edit self, edit blocks: Blocks, id: BlockId) {
   claim @lead_back(blocks) and @has_same_open(old self)
 
   if @protects(id) {
-    @open[@open.size - 1].journal.make_read_only(edit blocks, id)
+    @open[@open.size - 1].journal.make_read_only(edit blocks, edit @stamps, id)
   } else {
     blocks.set_read_only(id, true)
     proof @ignore(old blocks, blocks, id)
@@ -116,16 +127,11 @@ pub fn Attempts.touched(self, depth: Size) -> List<BlockId> {
   }
 
   var touched = List<BlockId>()
-  end = @open[depth].journal.block_count
-  for inner in depth..@open.size {
-    invariant every id: BlockId {
-      touched.has(id)
-        == (Int(id) < end and any done in depth..inner { @open[done].journal.has_touched(id) })
-    }
-
-    @open[inner].journal.list_touched(end, edit touched)
+  if @open.get(depth + 1) is some(inner) {
+    touched = @stamps.since(inner.journal.number, inner.journal.outer_count)
   }
 
+  @open[depth].journal.list_touched(edit touched)
   touched.sort()
   touched.dedup()
   touched
@@ -138,13 +144,15 @@ pub fn Attempts.keep(edit self, depth: Size, now: ProofOnly<Blocks>) {
   claim @lead_back(now) and @next_number == old @next_number
   claim @count() == depth and @has_same_outer(old self, depth)
 
-  if depth == 0 { @open = [] }
+  if depth == 0 { (@open, @stamps) = ([], Stamps()) }
   while @open.size > depth {
     invariant are_chained(@open, now) and have_same_outer(@open, old @open, @open.size)
     decreases @open.size
 
     level = @open.pop() else never
-    @open[@open.size - 1].journal.absorb(level.journal, now)
+    edit outer = @open[@open.size - 1]
+    level.journal.drop_stamps(outer.journal.outer_count, edit @stamps)
+    outer.journal.absorb(level.journal, now)
   }
 
   @protected_count = @open.last()?.journal.block_count else 0
@@ -167,7 +175,7 @@ pub fn Attempts.undo(edit self, edit blocks: Blocks, depth: Size) -> ByteCount {
     decreases @open.size
 
     var level = @open.pop() else never
-    level.journal.undo(edit blocks)
+    level.journal.undo(edit blocks, edit @stamps)
     if edit @open.last() is some(outer) {
       proof outer.journal.knows_of_changes(level.journal.start)
       proof outer.journal.ignores(level.journal.start, blocks)
@@ -175,7 +183,7 @@ pub fn Attempts.undo(edit self, edit blocks: Blocks, depth: Size) -> ByteCount {
     }
   }
 
-  if depth == 0 { @open = [] }  // This frees the list's room too.
+  if depth == 0 { (@open, @stamps) = ([], Stamps()) }  // This frees their room too.
   @protected_count = @open.last()?.journal.block_count else 0
   bytes_in_use
 }

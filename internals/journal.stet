@@ -6,12 +6,19 @@ part proofs/journal
 import ./blocks { Blocks }
 import ./pointer { BlockId, Pointer }
 import ./saved { Saved, can_restore, is_join, join_leads_back, joined, pop }
+import ./stamp_tree { no_stamp }
+import ./stamps { Stamps }
 import ./target { ByteCount }
 
 // `block_count` and `bytes_in_use` are from when the attempt began.
 pub type Journal {
   pub readonly block_count: Size,
   pub readonly bytes_in_use: ByteCount,
+
+  // The ids below `outer_count` are from before the enclosing attempt too. Touching one of those
+  // stamps it with this attempt's `number`, for the attempts around it to find.
+  pub readonly outer_count: Size,
+  pub readonly number: AttemptNumber,
 
   // By the block's id. A SortedMap would be simpler to prune, but its `put` may panic.
   touched: Map<Int, Saved>,
@@ -26,62 +33,91 @@ pub type Journal {
 }
   claim @block_count == @start.count() and @bytes_in_use == @start.total_size()
 
+pub type AttemptNumber = Int where it >= 0
+
 type Ids { first: Size, end: Size } where first <= end
 
-pub fn Journal.new(blocks: Blocks, bytes_in_use: ByteCount) -> Journal {
+pub fn Journal.new(
+  blocks: Blocks,
+  bytes_in_use: ByteCount,
+  outer_count: Size,
+  number: AttemptNumber,
+) -> Journal {
   proved require bytes_in_use == blocks.total_size()
   claim identical(result.start, blocks) and result.leads_back(blocks)
 
   block_count = blocks.count()
   undone = Ids { first: block_count, end: block_count }
-  Journal { block_count, bytes_in_use, touched: Map(), undone, start: proof_only(blocks) }
+  Journal {
+    block_count,
+    bytes_in_use,
+    outer_count,
+    number,
+    touched: Map(),
+    undone,
+    start: proof_only(blocks),
+  }
 }
 
 // Saves whichever of the `size` bytes at `at` haven't been saved yet.
-pub fn Journal.save(edit self, blocks: Blocks, at: Pointer, size: Size) {
+pub fn Journal.save(edit self, blocks: Blocks, edit stamps: Stamps, at: Pointer, size: Size) {
   proved require blocks.is_sound() and blocks.holds(at, size)
   proved require @leads_back(blocks) and Int(at.block) < @block_count
   claim @leads_back(blocks) and identical(@start, old @start)
   claim every i in at.offset..at.offset + size { @allows(at.block, i) }
 
-  if size > 0 { @touch(blocks, at.block).save(blocks, at, size, @start) }
+  if size > 0 {
+    @touch(blocks, edit stamps, at.block).save(blocks, at, size, @start)
+  }
 }
 
 // Frees a block, and keeps its bytes.
-pub fn Journal.free(edit self, edit blocks: Blocks, id: BlockId) {
+pub fn Journal.free(edit self, edit blocks: Blocks, edit stamps: Stamps, id: BlockId) {
   proved require blocks.is_sound() and blocks.live_extent(id) is not none
   proved require @leads_back(blocks) and Int(id) < @block_count
   claim blocks.is_sound() and blocks.has_removed(old blocks, id)
   claim @leads_back(blocks) and identical(@start, old @start)
 
-  @touch(blocks, id).free(edit blocks, id, @start)
+  @touch(blocks, edit stamps, id).free(edit blocks, id, @start)
   proof changed_one(old @touched, @touched, @start, old blocks, blocks, id)
 }
 
 // Makes a block read-only, which takes none of its bytes to undo.
-pub fn Journal.make_read_only(edit self, edit blocks: Blocks, id: BlockId) {
+pub fn Journal.make_read_only(edit self, edit blocks: Blocks, edit stamps: Stamps, id: BlockId) {
   proved require blocks.is_sound() and blocks.live_extent(id) is not none
   proved require @leads_back(blocks) and Int(id) < @block_count
   claim blocks.is_sound() and blocks.is_same_but_mark(old blocks, id) and blocks.is_read_only(id)
   claim @leads_back(blocks) and identical(@start, old @start)
 
-  _ = @touch(blocks, id)
+  _ = @touch(blocks, edit stamps, id)
   blocks.set_read_only(id, true)
   proof @ignores(old blocks, blocks)
 }
 
-inline fn Journal.touch(edit self, blocks: Blocks, id: BlockId) -> edit Saved {
-  @touched.get_or_insert_by(Int(id), () => Saved(blocks, id))
+inline fn Journal.touch(edit self, blocks: Blocks, edit stamps: Stamps, id: BlockId) -> edit Saved {
+  @touched.get_or_insert_by(Int(id), () => {
+    Saved(blocks, id, if Int(id) < @outer_count { stamps.set(Int(id), @number) } else { no_stamp })
+  })
 }
 
-// Adds each block that was written to, made read-only or freed, if its id is less than `end`.
-pub fn Journal.list_touched(self, end: Size, edit found: List<BlockId>) {
-  claim every id: BlockId {
-    found.has(id) == ((old found).has(id) or (Int(id) < end and @has_touched(id)))
-  }
+// Adds each block that was written to, made read-only or freed.
+pub fn Journal.list_touched(self, edit found: List<BlockId>) {
+  claim every id: BlockId { found.has(id) == ((old found).has(id) or @has_touched(id)) }
 
-  for id, _ in @touched {
-    if id < end { found.push(BlockId(id)) }
+  for id, _ in @touched { found.push(BlockId(id)) }
+}
+
+// Takes back the stamps that this attempt gave to the ids from `first` on. It goes through those
+// ids or its own, whichever are fewer, or a deep nest would take quadratic time.
+pub fn Journal.drop_stamps(self, first: Size, edit stamps: Stamps) {
+  if first == 0 {
+    stamps.clear()
+  } else if @outer_count - first < @touched.size {
+    for id in first..@outer_count { stamps.set(id, no_stamp) }
+  } else {
+    for id, _ in @touched {
+      if first <= id < @outer_count { stamps.set(id, no_stamp) }
+    }
   }
 }
 
@@ -174,7 +210,7 @@ fn longer(one: Ids, other: Ids) -> Ids {
   if other.end - other.first > one.end - one.first { other } else { one }
 }
 
-pub fn Journal.undo(edit self, edit blocks: Blocks) {
+pub fn Journal.undo(edit self, edit blocks: Blocks, edit stamps: Stamps) {
   proved require blocks.is_sound() and @leads_back(blocks)
   claim blocks.is_sound() and blocks.is_back_at(@start) and blocks.count() == (old blocks).count()
   claim identical(@start, old @start)
@@ -190,6 +226,7 @@ pub fn Journal.undo(edit self, edit blocks: Blocks) {
     spec was = @touched
     spec before = blocks
     (id, saved) = pop(edit @touched) else never
+    if id < @outer_count { stamps.set(id, saved.old_stamp) }
     saved.restore(edit blocks, BlockId(id), @start)
     proof changed_one(was, @touched, @start, before, blocks, BlockId(id))
   }

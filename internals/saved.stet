@@ -6,12 +6,14 @@ part proofs/saved
 import ./blocks { Blocks }
 import ./pointer { BlockId, Pointer }
 import ./region { Region }
+import ./stamp_tree { Stamp }
 
 const chunk_size = 256
 
 // `freed` is all that the block had when it was freed, which may be newer than the chunks.
 pub type Saved {
   pub readonly was_read_only: Bool,
+  pub readonly old_stamp: Stamp,
   chunks: Map<Int, Chunk> = Map(),
   freed: Box<Region>? = none,
 }
@@ -22,10 +24,11 @@ pub type Saved {
 type Chunk { bytes: Box<Region>, run_end: Size }
 
 // This is made just before the attempt first changes the block.
-pub fn Saved.new(blocks: Blocks, id: BlockId) -> Saved {
+pub fn Saved.new(blocks: Blocks, id: BlockId, old_stamp: Stamp) -> Saved {
   claim result.is_empty() and result.was_read_only == blocks.is_read_only(id)
+  claim result.old_stamp == old_stamp
 
-  Saved { was_read_only: blocks.is_read_only(id) }
+  Saved { was_read_only: blocks.is_read_only(id), old_stamp }
 }
 
 // Saves whichever of the `size` bytes at `at` haven't been saved yet.
@@ -98,7 +101,7 @@ pub fn joined(take older: Saved, take newer: Saved) -> Saved {
     if is_swapped or not into.has(index) { into[index] = chunk }
   }
 
-  Saved { was_read_only: older.was_read_only, chunks: into, freed }
+  Saved { was_read_only: older.was_read_only, old_stamp: older.old_stamp, chunks: into, freed }
 }
 
 // Makes the block what it was when the attempt began.
@@ -107,7 +110,7 @@ pub fn Saved.restore(take self, edit blocks: Blocks, block: BlockId, start: Proo
   claim blocks.is_sound() and blocks.count() == (old blocks).count()
   claim blocks.has_as_it_was(start, block) and blocks.has_same_others(old blocks, block)
 
-  Saved { was_read_only, chunks, freed } = take self
+  Saved { was_read_only, chunks, freed, .. } = take self
   if take freed is some(bytes) { blocks.put_back(block, take bytes.value) }
   blocks.set_read_only(block, was_read_only)
   for index, chunk in chunks {

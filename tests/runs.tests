@@ -301,6 +301,46 @@ test "attempts agree with copies of the plain version" (
   run.expect_same_exports(run.any_block())
 }
 
+// The runs above have few blocks. This one has hundreds, whose ids are far apart, and deeper nests.
+test "attempts among many blocks agree with a list of the changes" (steps: u8) {
+  var memory = Memory(), ids = List<BlockId>()
+  var open = List<(Attempt, Size, Size)>(), changes = List<BlockId>()
+  for _ in 0..steps {
+    match Sim.below(10) {
+      0 | 1 => for _ in 0..sim.one_of([1, 1, 20]) {
+        for _ in 0..sim.one_of([0, 0, 100]) { _ = memory.allocate(0) }
+        ids.push(memory.allocate(1).block)
+      }
+      2..=4 => open.push((memory.begin_attempt(), ids.size, changes.size))
+      5 | 6 if not open.is_empty() => {
+        depth = if Sim.below(8) == 0 { Sim.below(open.size) } else { open.size - 1 }
+        (attempt, _, first_change) = open[depth]
+        open.truncate(depth)
+        if Sim.below(2) == 0 {
+          memory.keep(attempt)
+        } else {
+          memory.undo(attempt)
+          changes.truncate(first_change)
+        }
+      }
+      else => for _ in 0..min(sim.one_of([1, 3, 30]), ids.size) {
+        block = sim.one_of(ids)
+        memory.write(Pointer { block }, :u8, :int(1)) catch Fault { problem: :freed, .. } {
+          continue
+        }
+
+        changes.push(block)
+      }
+    }
+
+    if open.is_empty() { continue }
+    for (attempt, id_count, first_change) in [open[0], sim.one_of(open)] {
+      changed = Set.of(changes[first_change..])
+      expect memory.touched_blocks(attempt) == ids[..id_count].filter(id => changed.has(id))
+    }
+  }
+}
+
 fn Run.declare(edit self) -> Part {
   c_type = any_type(2)
   place = @memory.declare(c_type.layout(@plain))

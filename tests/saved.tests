@@ -73,6 +73,23 @@ test "keeping an attempt drops what it saved of the outer attempt's own blocks" 
   expect bytes_held(memory) < at_first - 10_000
 }
 
+test "what inner attempts leave for an outer one to ask about goes when they end" {
+  (depth, count, is_kept) = (each(1, 2), each(1, 8, 9, 500), each(false, true))
+  var memory = Memory()
+  for _ in 0..depth {
+    _ = memory.allocate(8)
+    _ = memory.begin_attempt()
+  }
+
+  blocks = List.filled_by(count, _ => memory.allocate(8))
+  at_first = bytes_held(memory)
+  (middle, inner) = (memory.begin_attempt(), memory.begin_attempt())
+  for at in blocks { memory.write(at, :u8, :int(1)) }
+  if is_kept { memory.keep(inner) } else { memory.undo(inner) }
+  memory.keep(middle)
+  expect bytes_held(memory) == at_first
+}
+
 test "freeing a large block in an attempt doesn't copy it, and nor does undoing that" {
   var memory = Memory()
   at = numbers(edit memory, 1 << 20)
