@@ -1,9 +1,7 @@
 # Notes
 
 ## Open questions about the spec
-The ticket for read-only blocks doesn't mention attempts.
-- Should undoing an attempt take back a mark that was made in it? It does, since rule 13 asks for each block exactly as it was. That's the only way for a block to become writable again.
-- Should `touched_blocks` list an older block that the attempt only made read-only? It does, so that a block that it leaves out is still exactly as it was. Marking a block that's read-only already doesn't touch it.
+None.
 
 ## Rules that must always hold
 1. A pointer that I copy byte by byte, in order, is still the same pointer.
@@ -22,11 +20,12 @@ The ticket for read-only blocks doesn't mention attempts.
 14. No attempt makes a pointer reach a different block from the one that it was made for.
 15. A freed block stays freed, unless I undo an attempt that began while it was live.
 16. An attempt's time and memory go with what it touches. What's saved doesn't grow with writing the same bytes again or with inner attempts that have ended, and nothing stays saved once no attempt is open.
-17. No write, store, fill, copy or assignment changes a byte of a read-only block.
+17. No write, store, fill, copy, assignment or clearing changes a byte of a read-only block.
 18. A block is only read-only if I made that block so.
 19. No alignment, and no size or offset for a record, stops my program.
 20. The room that a freed block's pointers took is given back or used again.
 21. Asking again what an attempt has touched costs only as much as the answer and what has changed since.
+22. Clearing leftover pieces never changes a number, a whole pointer, or a byte outside the place.
 
 ## Other rules
 - Pieces of two equal pointers aren't mixed. A piece knows only which pointer it's from (block and offset) and its position in it, so those of two stores of the same pointer are interchangeable. Pointers to different offsets of one block are different pointers.
@@ -35,7 +34,8 @@ The ticket for read-only blocks doesn't mention attempts.
 - Unset bytes are reported as ranges, and stored with one bit for each byte, so filling a large array out of order doesn't take quadratic time.
 - An aligned 8-byte pointer is kept in its own bytes for as long as it's whole, and the sparse table has the pieces of those that are cut, unaligned or of another size. No call can tell the two apart.
 - A pointer from another Memory isn't noticed, and reaches whichever block has its number here.
-- Writing one member of a union leaves the union's other bytes as they were. If that leaves pieces of a pointer behind, the block can't be exported until they're overwritten or unset.
+- Writing one member of a union leaves the union's other bytes as they were. If that leaves pieces of a pointer behind, the block can't be exported until they're overwritten, unset or cleared.
+- A piece is left over unless all of its pointer's pieces are there, in order and in the same block. That pointer may reach outside the place that's cleared, and may be to a freed block.
 - A copy or an assignment carries padding as it is, set or not. An assignment compares only the two sizes, and not the types.
 - A pointer can't be read as an integer, even whole. Plain numbers that are read as a pointer give an `:address`, such as null, which can't be followed.
 - An integer that doesn't fit its type is refused, and not wrapped, and so are bits that `Scalar.decode`'s type has no room for. Integers have at most 64 bits, and there are no bit fields.
