@@ -38,6 +38,7 @@ demo/main.stet is a longer example. Build it with `stet build demo/main.stet -o 
 | Make or drop a block | `declare(layout)`, `allocate(size, alignment)`, `free(block)` |
 | Find a part of a value | `place.field(name)`, `place.item(index)`, or `Place { at, layout }` for a cast |
 | Use a place | `load(place)`, `store(place, value)`, `assign(to, from)` |
+| Switch a union's member | `store`, and then `clear_leftover_pieces(place)` |
 | Use a pointer | `read(at, scalar)`, `write(at, scalar, value)`, `at.checked_plus(bytes)` |
 | Move one byte, whatever it is | `read_byte(at)`, `write_byte(at, byte)` |
 | Work on a range | `copy_bytes(to, from, size)`, `fill(at, size, byte)`, `read_bytes(at, size)`, `write_bytes(at, bytes)` |
@@ -61,10 +62,29 @@ A size, a count, an alignment or a field's offset can be any Int, so evaluated c
 
 A copy of 4 MiB or more, and an `export_reachable` of over 2,048 blocks, use several cores. The results are the same on any number of them, and `STET_CORES` sets a limit.
 
+## Unions
+A store only changes its own bytes. So if a union held a pointer and you store a smaller member, the pointer's other pieces stay, and the block can't be exported. Clear the union's leftover pieces after you switch members:
+
+```stet
+// Like `u.p = &x; u.c = 1` in C.
+fn switch_members(edit memory: Memory, x: const_memory.Pointer) -> const_memory.Image {
+  either = memory.declare(Layout.union(memory.target, [
+    ("p", Layout.scalar(memory.target, :pointer)),
+    ("c", Layout.scalar(memory.target, :u8)),
+  ]))
+  memory.store(either.field("p"), :pointer(x))
+  memory.store(either.field("c"), :int(1))
+  memory.clear_leftover_pieces(either)
+  memory.export_block(either.at.block)  // It has the byte 1, and the rest is unset.
+}
+```
+
+`clear_leftover_pieces(place)` unsets each piece in the place that isn't part of a whole pointer in its block, and changes nothing else. It's refused just as filling the place would be. In an attempt it touches the block and saves its bytes as that would, even if there's nothing to clear.
+
 ## Read-only blocks
 A new block is writable. Once you've initialized it, `make_read_only(block)` marks it, in the same time whatever its size, and can be repeated. That and `is_read_only(block)` fail as `free` does if the block isn't live.
 
-- A write, store, fill, copy or assignment of at least one byte to a read-only block fails with the problem `:read_only`, as in "can't use 1 byte at block0+1: the block is read-only". That's so even if it would change nothing, or only unset bytes. Any other reason to refuse it comes first.
+- A write, store, fill, copy, assignment or clearing of at least one byte to a read-only block fails with the problem `:read_only`, as in "can't use 1 byte at block0+1: the block is read-only". That's so even if it would change nothing, or only unset bytes. Any other reason to refuse it comes first.
 - You can still read the block, copy from it, point to it, export it and free it. The mark doesn't pass to a copy of its bytes, or to the blocks that it points to.
 - Each `Image` has `is_read_only`, for choosing its section.
 - A block only becomes writable again if you undo the attempt that marked it.

@@ -223,6 +223,33 @@ pub inline fn Memory.assign(edit self, to: Place, from: Place) fails Fault {
   @copy_bytes(to.at, from.at, size)
 }
 
+// Unsets each piece in the place that isn't part of a whole pointer in its block, such as those
+// that a union's old member leaves. It's refused as a fill would be, and touches the block as one
+// would.
+pub fn Memory.clear_leftover_pieces(edit self, place: Place) fails Fault {
+  claim never panics
+  claim terminates
+  claim succeeds == (old self).is_writable(place.at, place.layout.size)
+  claim if succeeds {
+    every i in 0..place.layout.size {
+      @content(place.at, i)
+        == if (old self).is_leftover(place.at, i) {
+          some(Byte.unset)
+        } else {
+          (old self).content(place.at, i)
+        }
+    }
+  }
+
+  claim @is_same_outside(old self, place.at, place.layout.size)
+
+  (at, size) = (place.at, place.layout.size)
+  _ = @locate(at, size)
+  @prepare_write(at, size)
+  @blocks.clear_strays(at, size, @target.pointer_size)
+  proof @attempts.wrote(old @blocks, @blocks, at, size)
+}
+
 // Reads the bytes as the given type, whatever type wrote them. They don't have to be aligned.
 pub inline fn Memory.read(self, at: Pointer, scalar: Scalar) -> Value fails Fault {
   claim never panics
@@ -796,6 +823,11 @@ pub spec fn Memory.has_numbers(self, at: Pointer, size: Int) -> Bool {
 // Whether the bytes at `at` are all the pieces of `pointer`, in order.
 pub spec fn Memory.spells(self, at: Pointer, pointer: Pointer) -> Bool {
   every i in 0..@target.pointer_size { is_piece(@content(at, i), pointer, i) }
+}
+
+// Whether the byte that's `index` bytes past `at` is a piece, but not of a whole pointer.
+pub spec fn Memory.is_leftover(self, at: Pointer, index: Int) -> Bool {
+  @blocks.is_stray(at.block, at.offset + index, @target.pointer_size)
 }
 
 // Whether the bytes at `at` are the low `size` bytes of `bits`, in the target's order.

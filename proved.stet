@@ -2,7 +2,7 @@
 // users can't import it.
 
 import ./const_memory {
-  Attempt, BlockId, Byte, Fault, Memory, NotOpen, Pointer, Scalar, Target, TooLarge, Value,
+  Attempt, BlockId, Byte, Fault, Memory, NotOpen, Place, Pointer, Scalar, Target, TooLarge, Value,
 }
 import ./internals/region { is_piece }
 
@@ -99,6 +99,7 @@ pub type Step =
   | write_bytes(Pointer, List<u8>)
   | fill(Pointer, Int, Byte)
   | copy_bytes(Pointer, Pointer, Int)
+  | clear_leftover_pieces(Place)
   | begin_attempt
   | keep(Attempt)
   | undo(Attempt)
@@ -159,6 +160,7 @@ inline fn take_step(edit memory: Memory, step: Step, attempt: Attempt)
     :write_bytes(at, bytes) => memory.write_bytes(at, bytes)
     :fill(at, size, byte) => memory.fill(at, size, byte)
     :copy_bytes(to, from, size) => memory.copy_bytes(to, from, size)
+    :clear_leftover_pieces(place) => memory.clear_leftover_pieces(place)
     :begin_attempt => { _ = memory.begin_attempt() }
     :keep(inner) => if inner.number > attempt.number { memory.keep(inner) }
     :undo(inner) => if inner.number > attempt.number { memory.undo(inner) }

@@ -10,7 +10,7 @@ import ./pieces { Untrimmed }
 import ./pointer { BlockId, Byte, Pointer }
 import ./region { Region, ScalarSize, are_whole_cells, is_piece }
 import ./scalar { low_bytes }
-import ./target { Alignment }
+import ./target { Alignment, PointerSize }
 
 const most_small_size = 256
 
@@ -335,6 +335,25 @@ pub fn Blocks.copy_in(edit self, at: Pointer, bytes: Region) {
   spot = @locate(at, bytes.size) else never
   @region(spot.region).copy_from(spot.at, bytes, 0, bytes.size)
   proof wrote(old self, self, at, bytes.size)
+}
+
+// Unsets the pieces among the `size` bytes at `at` that aren't part of a whole pointer.
+pub fn Blocks.clear_strays(edit self, at: Pointer, size: Size, width: PointerSize) {
+  proved require @is_sound() and @holds(at, size)
+  claim @is_sound() and @is_same_outside(old self, at, size)
+  claim every i in at.offset..at.offset + size {
+    @content(at.block, i)
+      == if (old self).is_stray(at.block, i, width) {
+        some(Byte.unset)
+      } else {
+        (old self).content(at.block, i)
+      }
+  }
+
+  proof is_inside_region(self, at.block)
+  extent = @extent(at.block) else never
+  @region(extent.region).clear_strays(extent.start, extent.size, width, at.offset, at.offset + size)
+  proof wrote(old self, self, at, size)
 }
 
 // The two may be in the same region.

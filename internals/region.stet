@@ -377,6 +377,43 @@ pub fn Region.fill(edit self, start: Size, end: Size, byte: Byte) {
   proof wrote_unpacked(before, @bytes, @is_number, @loose, start, end)
 }
 
+// Unsets the pieces in from..to that aren't part of a whole pointer. Those are offsets in a block,
+// which is the `size` bytes at `start`.
+pub fn Region.clear_strays(
+  edit self,
+  start: Size,
+  size: Size,
+  width: PointerSize,
+  from: Size,
+  to: Size,
+) {
+  require from <= to <= size, start + size <= @size
+  claim every i in start + from..start + to {
+    @content(i)
+      == if (old self).is_stray(start, size, width, i - start) {
+        some(Byte.unset)
+      } else {
+        (old self).content(i)
+      }
+  }
+
+  claim @is_same_outside(old self, start + from, start + to)
+
+  var done = start + from
+  while @first_piece(done, start + to) is some((at, piece)) {
+    decreases start + to - done
+
+    first = at - piece.index
+    is_inside = piece.index < width and start <= first <= start + size - width
+    if is_inside and @pointer(first, width) is not none {
+      done = min(first + width, start + to)
+    } else {
+      @fill(at, at + 1, :unset)
+      done = at + 1
+    }
+  }
+}
+
 fn give_each(edit loose: Pieces, start: Size, end: Size, pointer: Pointer) {
   claim every i: Int {
     loose.holder(i) == if start <= i < end { some(pointer) } else { (old loose).holder(i) }

@@ -62,6 +62,14 @@ pub spec fn Blocks.has_whole_pointers(self, id: BlockId, width: Int) -> Bool {
   }
 }
 
+// Whether a byte is a piece, but not of a whole pointer in its block.
+pub spec fn Blocks.is_stray(self, id: BlockId, offset: Int, width: Int) -> Bool {
+  some(:piece(piece)) = @content(id, offset) else return false
+  first = offset - piece.index
+  not (piece.index < width
+    and every i in first..first + width { is_piece(@content(id, i), piece.pointer, i - first) })
+}
+
 // The block that a byte points to, if it's a piece.
 pub spec fn Blocks.pointee(self, id: BlockId, offset: Int) -> BlockId? {
   if @content(id, offset) is some(:piece(piece)) { piece.pointer.block } else { none }

@@ -21,6 +21,7 @@ fn use_places(edit memory: Memory, layout: Layout, name: Str, index: Int) {
   (field, item) = (whole.field(name), whole.item(index))
   memory.store(field, memory.load(item))
   memory.assign(item, field)
+  memory.clear_leftover_pieces(whole)
 }
 
 fn use_pointers(edit memory: Memory, from: Pointer, scalar: Scalar, size: Int) {

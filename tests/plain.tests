@@ -206,6 +206,17 @@ pub fn Plain.relocations(self, block: BlockId) -> List<Relocation> {
   relocations
 }
 
+// The bytes at `at`, with each piece unset unless a whole pointer in the block covers it.
+pub fn Plain.without_leftovers(self, at: Pointer, size: Int) -> List<Byte> {
+  whole = @relocations(at.block)
+  List.filled_by(size, index => {
+    offset = at.offset + index
+    byte = @blocks[Int(at.block)][offset]
+    is_covered = whole.any(found => found.offset <= offset < found.offset + @target.pointer_size)
+    if byte is :piece(_) and not is_covered { Byte.unset } else { byte }
+  })
+}
+
 pub fn Plain.why_no_export(self, block: BlockId) -> Problem? {
   if @why_not_inside(Pointer { block }, 0) is some(problem) { return problem }
   relocations = @relocations(block)

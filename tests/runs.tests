@@ -2,7 +2,8 @@
 // Every answer has to be the same, down to the details of a fault.
 
 import const_memory {
-  Attempt, BlockId, Byte, Fault, Image, Memory, NotOpen, Piece, Pointer, Scalar, Target, Value,
+  Attempt, BlockId, Byte, Fault, Image, Layout, Memory, NotOpen, Piece, Place, Pointer, Scalar,
+  Target, Value,
 }
 import sim
 import ./c_types { Part, any_type }
@@ -137,9 +138,20 @@ fn Run.copy_each_byte(edit self, to: Pointer, from: Pointer, size: Int) {
   }
 }
 
+fn Run.clear_leftover_pieces(edit self, place: Place) {
+  (at, size) = (place.at, place.layout.size)
+  if @plain.why_not_inside(at, size) is some(problem) {
+    expect_outcome(at, size, problem, () => @memory.clear_leftover_pieces(place))
+  } else {
+    cleared = @plain.without_leftovers(at, size)
+    @expect_write(at, cleared, (edit memory) => memory.clear_leftover_pieces(place))
+    @expect_same_block(at.block)
+  }
+}
+
 fn Run.step(edit self) {
   at = @any_place()
-  match Sim.below(16) {
+  match Sim.below(17) {
     0 => @allocate()
     1 => if not @is_tidy or Sim.below(8) == 0 { @free(at.block) }
     2..=5 => {
@@ -163,6 +175,10 @@ fn Run.step(edit self) {
       @expect_write(at, List.filled(size, byte), (edit memory) => memory.fill(at, size, byte))
     }
     10..=13 => @copy_bytes(at, @any_place(), @any_size())
+    14 => {
+      layout = Layout.array(@plain.target, Layout.scalar(@plain.target, :u8), @any_size())
+      @clear_leftover_pieces(Place { at, layout })
+    }
     else => @copy_each_byte(at, @any_place(), if @is_tidy { 16 } else { Sim.below(20) })
   }
 
@@ -380,6 +396,7 @@ fn Run.use_a_place(edit self, variables: [Part]) {
   part = @any_part(variables)
   place = part.place
   if Sim.below(3) == 0 { @assign(part, @any_part(variables)) }
+  if Sim.below(8) == 0 { @clear_leftover_pieces(place) }
   :scalar(scalar) = part.c_type else {
     expect_outcome(place.at, place.layout.size, :not_a_scalar, () => @memory.load(place))
     expect_outcome(place.at, place.layout.size, :not_a_scalar, () => @memory.store(place, :int(0)))
