@@ -154,6 +154,7 @@ These hold for any Memory and any arguments, but say nothing about a call that p
 **Writes and copies**
 - `copy_bytes` succeeds exactly when both ranges are inside live blocks and no byte of the destination is read-only, and `assign` when they're also the same size. They leave in the destination what the source had before, however the two overlap.
 - A write or a fill leaves the bytes that it was given. No write or copy changes a byte outside its range, and a call that fails changes nothing.
+- `clear_leftover_pieces` succeeds exactly when the place is inside a live block and none of its bytes is read-only. It unsets just those pieces in the place that aren't part of a whole pointer in the block. It changes no number, no whole pointer and no byte outside the place, and always comes to an end.
 
 **Fields and items**
 - Each field or item of a layout has the type that it was given. The fields of `Layout.record` are in order, at multiples of their alignments from the record's start, and never overlap. Those of a union all begin at 0, and those of `explicit_record` are where they were put.
@@ -167,7 +168,7 @@ These hold for any Memory and any arguments, but say nothing about a call that p
 - `free` succeeds exactly when the block is live. Neither it nor `allocate` changes any other block, and a freed block stays freed unless an attempt is undone. No id is given out twice.
 
 **Read-only blocks**
-- A read-only block keeps its bytes and stays read-only, unless you call `free` or `undo`. Every write, store, fill, copy or assignment of at least one byte to it fails. One of no bytes is never refused for being read-only.
+- A read-only block keeps its bytes and stays read-only, unless you call `free` or `undo`. Every write, store, fill, copy, assignment or clearing of at least one byte of it fails. One of no bytes is never refused for being read-only.
 - A new block is writable. After any calls on a new Memory, with any attempts, a block is only read-only if `make_read_only` was called on that block.
 - `make_read_only` and `is_read_only` succeed exactly when the block is live. Making a block read-only leaves it so, and changes no byte and no other block.
 
@@ -197,7 +198,7 @@ These hold for any Memory and any arguments, but say nothing about a call that p
 - Which size and alignment a layout gets, that it has no more padding than C's, and which other records and unions are refused.
 - Which access and which problem a fault names, its details and its message, and so that `:read_only` comes after every other problem. The same goes for whether `allocate` blames the target or the budget.
 - That the default budget is 2^30.
-- That `touched_blocks` lists a write that changed nothing, and leaves out the blocks that weren't touched.
+- That `touched_blocks` lists a write or a clearing that changed nothing, and leaves out the blocks that weren't touched.
 - How long attempts and `touched_blocks` take (test/attempts.stet and test/touched.stet), and how much attempts save (tests/saved.tests). The sizes above were measured by hand.
 - That freed pointers give back their room (test/freed_pointers.sh).
 - How long marking takes (test/read_only.sh).

@@ -243,6 +243,18 @@ pub fn Memory.clear_leftover_pieces(edit self, place: Place) fails Fault {
 
   claim @is_same_outside(old self, place.at, place.layout.size)
 
+  // No number and no whole pointer is lost, wherever it is.
+  claim every other: Pointer {
+    (old self).content(other, 0) is not some(:number(_))
+      or @content(other, 0) == (old self).content(other, 0)
+  }
+
+  claim every other: Pointer {
+    every pointer: Pointer {
+      not (old self).spells(other, pointer) or @spells(other, pointer)
+    }
+  }
+
   (at, size) = (place.at, place.layout.size)
   _ = @locate(at, size)
   @prepare_write(at, size)
@@ -522,7 +534,7 @@ pub fn Memory.touched_blocks(self, attempt: Attempt) -> List<BlockId> fails NotO
 
   found = @attempts.depth_of(attempt)
   proof @attempts.know_of_changes(found, @blocks)
-  @attempts.touched(found)
+  @attempts.touched(found, proof_only(@blocks))
 }
 
 // Ends an attempt and those inside it. Their changes stay, as part of any attempt around them.

@@ -3,7 +3,7 @@
 part proofs/attempts
 
 import ./blocks { Blocks }
-import ./journal { AttemptNumber, Journal }
+import ./journal { Journal }
 import ./pointer { BlockId, Pointer }
 import ./stamps { Stamps }
 import ./target { ByteCount }
@@ -25,7 +25,7 @@ NotOpen is Shown {
 // The outermost attempt is first in `open`, so their numbers go up.
 pub type Attempts {
   open: List<Level> = [],
-  pub readonly next_number: AttemptNumber = 0,
+  pub readonly next_number: Int = 0,
 
   // The innermost journal's `block_count`, or 0. Every write reads this, so it's kept at hand.
   protected_count: Size = 0,
@@ -34,8 +34,9 @@ pub type Attempts {
   // attempt to touch it. Any attempt with a lower number that's still open is around that one.
   stamps: Stamps = Stamps(),
 }
-  claim are_numbered(@open, @next_number)
+  claim @next_number >= 0 and are_numbered(@open, @next_number)
   claim @protected_count == (@open.last()?.journal.block_count else 0)
+  claim are_stamped(@open, @stamps) and @stamps.are_before(@next_number)
 
 type Level { attempt: Attempt, journal: Journal }
 
@@ -56,11 +57,12 @@ pub fn Attempts.begin(edit self, blocks: Blocks, bytes_in_use: ByteCount) -> Att
   claim @lead_back(blocks) and @count() == depth + 1 and @has_same_outer(old self, depth)
   claim @at(depth) == result and identical(@start_at(depth), blocks)
 
+  proof if @open.last() is some(outer) { outer.journal.knows_of_changes(blocks) }
   attempt = Attempt { number: @next_number }
   @next_number += 1
   @open.push(Level {
     attempt,
-    journal: Journal(blocks, bytes_in_use, @protected_count, attempt.number),
+    journal: Journal(blocks, bytes_in_use, @protected_count, attempt.number, proof_only(@stamps)),
   })
 
   @protected_count = blocks.count()
@@ -119,15 +121,20 @@ pub fn Attempts.make_read_only(edit self, edit blocks: Blocks, id: BlockId) {
 }
 
 // The blocks from before the attempt at `depth` that it has touched, or one inside it has.
-pub fn Attempts.touched(self, depth: Size) -> List<BlockId> {
+pub fn Attempts.touched(self, depth: Size, now: ProofOnly<Blocks>) -> List<BlockId> {
   require depth < @open.size
+  proved require @lead_back(now)
   claim every i in 1..result.size { result[i - 1] < result[i] }
   claim every id: BlockId {
     result.has(id) == (Int(id) < @start_at(depth).count() and @have_touched(depth, id))
   }
 
+  proof @know_of_changes(depth, now)
+  proof if depth + 1 < @open.size { @know_of_changes(depth + 1, now) }
+  proof @open[depth].journal.knows_of_changes(end_of(@open, depth, now))
   var touched = List<BlockId>()
   if @open.get(depth + 1) is some(inner) {
+    proof @know_of_stamps(depth + 1)
     touched = @stamps.since(inner.journal.number, inner.journal.outer_count)
   }
 
@@ -147,12 +154,15 @@ pub fn Attempts.keep(edit self, depth: Size, now: ProofOnly<Blocks>) {
   if depth == 0 { (@open, @stamps) = ([], Stamps()) }
   while @open.size > depth {
     invariant are_chained(@open, now) and have_same_outer(@open, old @open, @open.size)
+    invariant are_stamped(@open, @stamps) and @stamps.are_before(@next_number)
     decreases @open.size
 
     level = @open.pop() else never
     edit outer = @open[@open.size - 1]
+    spec before = @stamps
     level.journal.drop_stamps(outer.journal.outer_count, edit @stamps)
-    outer.journal.absorb(level.journal, now)
+    outer.journal.absorb(level.journal, now, proof_only(before))
+    proof outer.journal.ignores_stamps(before, @stamps)
   }
 
   @protected_count = @open.last()?.journal.block_count else 0
@@ -171,6 +181,7 @@ pub fn Attempts.undo(edit self, edit blocks: Blocks, depth: Size) -> ByteCount {
   bytes_in_use = @open[depth].journal.bytes_in_use
   while @open.size > depth {
     invariant are_chained(@open, blocks) and have_same_outer(@open, old @open, @open.size)
+    invariant are_stamped(@open, @stamps) and @stamps.are_before(@next_number)
     invariant if (old @open).get(@open.size) is some(last) { blocks.is_back_at(last.journal.start) }
     decreases @open.size
 
@@ -179,6 +190,7 @@ pub fn Attempts.undo(edit self, edit blocks: Blocks, depth: Size) -> ByteCount {
     if edit @open.last() is some(outer) {
       proof outer.journal.knows_of_changes(level.journal.start)
       proof outer.journal.ignores(level.journal.start, blocks)
+      proof outer.journal.ignores_stamps(level.journal.start_stamps, @stamps)
       outer.journal.note_undone(blocks, level.journal.block_count)
     }
   }

@@ -350,8 +350,9 @@ pub fn Blocks.clear_strays(edit self, at: Pointer, size: Size, width: PointerSiz
       }
   }
 
-  proof is_inside_region(self, at.block)
   extent = @extent(at.block) else never
+  proof is_inside_region(self, at.block)
+  proof strays_are_in_region(self, at.block, extent, width)
   @region(extent.region).clear_strays(extent.start, extent.size, width, at.offset, at.offset + size)
   proof wrote(old self, self, at, size)
 }

@@ -18,7 +18,7 @@ pub type Journal {
   // The ids below `outer_count` are from before the enclosing attempt too. Touching one of those
   // stamps it with this attempt's `number`, for the attempts around it to find.
   pub readonly outer_count: Size,
-  pub readonly number: AttemptNumber,
+  pub readonly number: Int,
 
   // By the block's id. A SortedMap would be simpler to prune, but its `put` may panic.
   touched: Map<Int, Saved>,
@@ -30,10 +30,12 @@ pub type Journal {
 
   // The blocks as they were. Only the claims have this, and `leads_back` ties it to the rest.
   pub readonly start: ProofOnly<Blocks>,
+
+  // The same for the stamps, and `has_stamped`.
+  pub readonly start_stamps: ProofOnly<Stamps>,
 }
   claim @block_count == @start.count() and @bytes_in_use == @start.total_size()
-
-pub type AttemptNumber = Int where it >= 0
+  claim @outer_count <= @block_count and @number >= 0
 
 type Ids { first: Size, end: Size } where first <= end
 
@@ -41,10 +43,14 @@ pub fn Journal.new(
   blocks: Blocks,
   bytes_in_use: ByteCount,
   outer_count: Size,
-  number: AttemptNumber,
+  number: Int,
+  stamps: ProofOnly<Stamps>,
 ) -> Journal {
   proved require bytes_in_use == blocks.total_size()
+  proved require outer_count <= blocks.count() and number >= 0 and stamps.are_before(number)
   claim identical(result.start, blocks) and result.leads_back(blocks)
+  claim identical(result.start_stamps, stamps) and result.has_stamped(stamps)
+  claim result.outer_count == outer_count and result.number == number
 
   block_count = blocks.count()
   undone = Ids { first: block_count, end: block_count }
@@ -56,14 +62,15 @@ pub fn Journal.new(
     touched: Map(),
     undone,
     start: proof_only(blocks),
+    start_stamps: stamps,
   }
 }
 
 // Saves whichever of the `size` bytes at `at` haven't been saved yet.
 pub fn Journal.save(edit self, blocks: Blocks, edit stamps: Stamps, at: Pointer, size: Size) {
   proved require blocks.is_sound() and blocks.holds(at, size)
-  proved require @leads_back(blocks) and Int(at.block) < @block_count
-  claim @leads_back(blocks) and identical(@start, old @start)
+  proved require @leads_back(blocks) and Int(at.block) < @block_count and @has_stamped(stamps)
+  claim @leads_back(blocks) and @has_restamped(stamps, old self, old stamps)
   claim every i in at.offset..at.offset + size { @allows(at.block, i) }
 
   if size > 0 {
@@ -74,9 +81,9 @@ pub fn Journal.save(edit self, blocks: Blocks, edit stamps: Stamps, at: Pointer,
 // Frees a block, and keeps its bytes.
 pub fn Journal.free(edit self, edit blocks: Blocks, edit stamps: Stamps, id: BlockId) {
   proved require blocks.is_sound() and blocks.live_extent(id) is not none
-  proved require @leads_back(blocks) and Int(id) < @block_count
+  proved require @leads_back(blocks) and Int(id) < @block_count and @has_stamped(stamps)
   claim blocks.is_sound() and blocks.has_removed(old blocks, id)
-  claim @leads_back(blocks) and identical(@start, old @start)
+  claim @leads_back(blocks) and @has_restamped(stamps, old self, old stamps)
 
   @touch(blocks, edit stamps, id).free(edit blocks, id, @start)
   proof changed_one(old @touched, @touched, @start, old blocks, blocks, id)
@@ -85,9 +92,9 @@ pub fn Journal.free(edit self, edit blocks: Blocks, edit stamps: Stamps, id: Blo
 // Makes a block read-only, which takes none of its bytes to undo.
 pub fn Journal.make_read_only(edit self, edit blocks: Blocks, edit stamps: Stamps, id: BlockId) {
   proved require blocks.is_sound() and blocks.live_extent(id) is not none
-  proved require @leads_back(blocks) and Int(id) < @block_count
+  proved require @leads_back(blocks) and Int(id) < @block_count and @has_stamped(stamps)
   claim blocks.is_sound() and blocks.is_same_but_mark(old blocks, id) and blocks.is_read_only(id)
-  claim @leads_back(blocks) and identical(@start, old @start)
+  claim @leads_back(blocks) and @has_restamped(stamps, old self, old stamps)
 
   _ = @touch(blocks, edit stamps, id)
   blocks.set_read_only(id, true)
@@ -110,6 +117,10 @@ pub fn Journal.list_touched(self, edit found: List<BlockId>) {
 // Takes back the stamps that this attempt gave to the ids from `first` on. It goes through those
 // ids or its own, whichever are fewer, or a deep nest would take quadratic time.
 pub fn Journal.drop_stamps(self, first: Size, edit stamps: Stamps) {
+  claim every id: Size {
+    stamps.at(id) == (old stamps).at(id) or (id >= first and stamps.at(id) == no_stamp)
+  }
+
   if first == 0 {
     stamps.clear()
   } else if @outer_count - first < @touched.size {
@@ -122,9 +133,16 @@ pub fn Journal.drop_stamps(self, first: Size, edit stamps: Stamps) {
 }
 
 // Takes over the changes of the attempt just inside this one, apart from those to its own blocks.
-pub fn Journal.absorb(edit self, take inner: Journal, now: ProofOnly<Blocks>) {
+pub fn Journal.absorb(
+  edit self,
+  take inner: Journal,
+  now: ProofOnly<Blocks>,
+  stamps: ProofOnly<Stamps>,
+) {
   proved require @leads_back(inner.start) and inner.leads_back(now)
-  claim @leads_back(now) and identical(@start, old @start)
+  proved require @has_stamped(inner.start_stamps) and inner.has_stamped(stamps)
+  proved require inner.outer_count == @block_count and @number < inner.number
+  claim @leads_back(now) and @has_stamped(stamps) and @has_same_start(old self)
 
   @undone = longer(@undone, inner.undone)
   merge(edit @touched, take inner.touched, Ids { first: @block_count, end: inner.block_count })
@@ -201,7 +219,8 @@ pub fn Journal.note_undone(edit self, blocks: Blocks, first: Size) {
   proved require @leads_back(blocks)
     and @block_count <= first
     and blocks.are_freed(first, blocks.count())
-  claim @leads_back(blocks) and identical(@start, old @start)
+  claim @leads_back(blocks) and @has_same_start(old self)
+  claim every stamps: Stamps { @has_stamped(stamps) == (old self).has_stamped(stamps) }
 
   @undone = longer(@undone, Ids { first, end: blocks.count() })
 }
@@ -211,9 +230,12 @@ fn longer(one: Ids, other: Ids) -> Ids {
 }
 
 pub fn Journal.undo(edit self, edit blocks: Blocks, edit stamps: Stamps) {
-  proved require blocks.is_sound() and @leads_back(blocks)
+  proved require blocks.is_sound() and @leads_back(blocks) and @has_stamped(stamps)
   claim blocks.is_sound() and blocks.is_back_at(@start) and blocks.count() == (old blocks).count()
-  claim identical(@start, old @start)
+  claim @has_same_start(old self) and stamps.are_same_below(@start_stamps, @outer_count)
+  claim every id: Size {
+    stamps.at(id) == (old stamps).at(id) or stamps.at(id) < @number
+  }
 
   remove_all(edit blocks, @block_count, @undone.first)
   remove_all(edit blocks, @undone.end, blocks.count())
@@ -221,6 +243,11 @@ pub fn Journal.undo(edit self, edit blocks: Blocks, edit stamps: Stamps) {
   while not @touched.is_empty() {
     invariant blocks.are_freed(@block_count, blocks.count())
       and can_restore_all(@touched, @start, blocks)
+    invariant @has_stamped(stamps)
+    invariant every id: Size {
+      stamps.at(id) == (old stamps).at(id) or stamps.at(id) < @number
+    }
+
     decreases @touched.size
 
     spec was = @touched

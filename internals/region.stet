@@ -401,6 +401,16 @@ pub fn Region.clear_strays(
 
   var done = start + from
   while @first_piece(done, start + to) is some((at, piece)) {
+    invariant start + from <= done <= start + to and @is_same_outside(old self, start + from, done)
+    invariant every i in start + from..done {
+      @content(i)
+        == if (old self).is_stray(start, size, width, i - start) {
+          some(Byte.unset)
+        } else {
+          (old self).content(i)
+        }
+    }
+
     decreases start + to - done
 
     first = at - piece.index

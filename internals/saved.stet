@@ -35,7 +35,7 @@ pub fn Saved.new(blocks: Blocks, id: BlockId, old_stamp: Stamp) -> Saved {
 pub fn Saved.save(edit self, blocks: Blocks, at: Pointer, size: Size, start: ProofOnly<Blocks>) {
   proved require blocks.is_sound() and blocks.holds(at, size) and size > 0
   proved require @leads_back(at.block, start, blocks)
-  claim @leads_back(at.block, start, blocks)
+  claim @leads_back(at.block, start, blocks) and @old_stamp == old @old_stamp
   claim every i in at.offset..at.offset + size { @has(i) }
 
   end = (at.offset + size).ceil_div(chunk_size)

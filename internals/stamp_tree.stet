@@ -44,6 +44,20 @@ pub fn StampTree.set(edit self, id: Size, stamp: Stamp) -> ignorable Stamp {
   (before, changed) = @layers[0].set(id, stamp)
   var index = id, latest = changed
   for height in 1..@layers.size {
+    // Only the group that has just changed may be later than the layer above it says.
+    invariant @layers.size == max((old @layers).size, 1)
+    invariant every other: Size {
+      @layers[0].at(other) == if other == id { stamp } else { (old self).at(other) }
+    }
+
+    invariant latest is none or latest == @layers[height - 1].latest(index / group_size)
+    invariant every above in 1..@layers.size {
+      every key: Size {
+        @layers[above].at(key) >= @layers[above - 1].latest(key)
+          or (above == height and key == index / group_size and latest is not none)
+      }
+    }
+
     index /= group_size
     latest = @layers[height].set(index, latest else break).1
   }
@@ -61,15 +75,46 @@ pub fn StampTree.since(self, earliest: Int, end: Size) -> List<Size> {
 
   top = @layers.last() else return []
   var ends: List<Size> = [end]
-  for height in 1..@layers.size { ends.push(ends[height - 1].ceil_div(group_size)) }
+  for height in 1..@layers.size {
+    invariant ends.size == height and ends[0] == end
+    invariant every above in 1..height { ends[above] * group_size >= ends[above - 1] }
+
+    ends.push(ends[height - 1].ceil_div(group_size))
+  }
 
   var keys = top.groups.keys()
-  for height, layer in reverse @layers { keys = layer.since(keys, earliest, ends[height]) }
+  for height, layer in reverse @layers {
+    invariant every index: Size {
+      keys.has(index)
+        == if height == @layers.size {
+          top.groups.has(index)
+        } else {
+          index < ends[height] and @layers[height].at(index) >= earliest
+        }
+    }
+
+    keys = layer.since(keys, earliest, ends[height])
+  }
+
   keys
 }
 
 // Returns the stamp that was there, and the latest of its group if that has changed.
 inline fn Layer.set(edit self, index: Size, stamp: Stamp) -> (Stamp, Stamp?) {
+  claim result.0 == (old self).at(index)
+  claim every other: Size {
+    @at(other) == if other == index { stamp } else { (old self).at(other) }
+  }
+
+  claim every other: Size {
+    @latest(other)
+      == if other == index / group_size and result.1 is some(changed) {
+        changed
+      } else {
+        (old self).latest(other)
+      }
+  }
+
   key = index / group_size
   edit group = @groups.get_or_insert_by(key, () => Group {})
   was_latest = group.latest
@@ -98,7 +143,12 @@ fn Layer.summary(self) -> Layer {
   claim result.covers(self)
 
   var above = Layer {}
-  for key, group in @groups { _ = above.set(key, group.latest) }
+  for key, group in @groups {
+    invariant every done: Size { _rest.has(done) or above.at(done) >= @latest(done) }
+
+    _ = above.set(key, group.latest)
+  }
+
   above
 }
 
@@ -110,9 +160,21 @@ fn Layer.since(self, keys: [Size], earliest: Int, end: Size) -> List<Size> {
   }
 
   var found = List<Size>()
-  for key in keys {
+  for done, key in keys {
+    invariant every index: Size {
+      found.has(index)
+        == (index < end and keys[..done].has(index / group_size) and @at(index) >= earliest)
+    }
+
     group = @groups.get(key) else continue
+    spec before = found
     for offset, stamp in group.stamps {
+      invariant every index: Size {
+        found.has(index)
+          == (before.has(index)
+            or (index < end and 0 <= index - key * group_size < offset and @at(index) >= earliest))
+      }
+
       index = key * group_size + offset
       if stamp >= earliest and index < end { found.push(index) }
     }
@@ -130,6 +192,8 @@ spec fn Layer.at(self, index: Size) -> Int {
   group.stamps[index % group_size]
 }
 
+spec fn Layer.latest(self, key: Size) -> Int { @groups.get(key)?.latest else no_stamp }
+
 spec fn Layer.covers(self, below: Layer) -> Bool {
-  every index: Size { @at(index / group_size) >= below.at(index) }
+  every key: Size { @at(key) >= below.latest(key) }
 }

@@ -15,10 +15,6 @@ pub type Stamps { few: List<Entry> = [], tree: StampTree = StampTree() }
 
 type Entry { id: Size, stamp: Stamp }
 
-pub spec fn Stamps.at(self, id: Size) -> Int {
-  @few.first_where(entry => entry.id == id)?.stamp else @tree.at(id)
-}
-
 pub fn Stamps.new() -> Stamps {
   claim every id: Size { result.at(id) == no_stamp }
 
@@ -36,12 +32,23 @@ pub fn Stamps.set(edit self, id: Size, stamp: Stamp) -> ignorable Stamp {
   found = @few.find_where(entry => entry.id == id)
   before = if found is some(index) { @few.swap_remove(index).stamp } else { no_stamp }
   if stamp != no_stamp { @few.push(Entry { id, stamp }) }
-  if @few.size > most_few {
-    for entry in @few { @tree.set(entry.id, entry.stamp) }
-    @few.clear()
+  if @few.size > most_few { @move_to_tree() }
+  before
+}
+
+fn Stamps.move_to_tree(edit self) {
+  claim every id: Size { @at(id) == (old self).at(id) }
+
+  for done, entry in @few {
+    invariant every k in 0..done { @tree.at(@few[k].id) == @few[k].stamp }
+    invariant every id: Size {
+      @tree.at(id) == (old @tree).at(id) or any other in @few { other.id == id }
+    }
+
+    @tree.set(entry.id, entry.stamp)
   }
 
-  before
+  @few.clear()
 }
 
 pub fn Stamps.clear(edit self) {
@@ -64,4 +71,23 @@ pub fn Stamps.since(self, earliest: Int, end: Size) -> List<BlockId> {
   }
 
   found
+}
+
+// The claims are written in terms of these definitions, which are never compiled.
+
+pub spec fn Stamps.at(self, id: Size) -> Int {
+  opaque
+
+  claim every entry in @few { entry.id != id or result == entry.stamp }
+  claim result == @tree.at(id) or any entry in @few { entry.id == id }
+
+  @few.first_where(entry => entry.id == id)?.stamp else @tree.at(id)
+}
+
+pub spec fn Stamps.are_before(self, number: Int) -> Bool {
+  every id: Size { @at(id) < number }
+}
+
+pub spec fn Stamps.are_same_below(self, before: Stamps, end: Int) -> Bool {
+  every id: Size { id >= end or @at(id) == before.at(id) }
 }

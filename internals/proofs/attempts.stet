@@ -26,6 +26,19 @@ spec fn end_of(open: [Level], depth: Int, blocks: Blocks) -> Blocks {
   if open.get(depth + 1) is some(inner) { inner.journal.start } else { blocks }
 }
 
+// The same for the stamps. Each journal also has its attempt's number, and the outer one's count.
+spec fn are_stamped(open: [Level], stamps: Stamps) -> Bool {
+  every depth, level in open {
+    level.journal.has_stamped(last_stamps_of(open, depth, stamps))
+      and level.journal.number == level.attempt.number
+      and level.journal.outer_count == (open.get(depth - 1)?.journal.block_count else 0)
+  }
+}
+
+spec fn last_stamps_of(open: [Level], depth: Int, stamps: Stamps) -> Stamps {
+  if open.get(depth + 1) is some(inner) { inner.journal.start_stamps } else { stamps }
+}
+
 // The open attempt that has `depth` others around it.
 pub spec fn Attempts.at(self, depth: Int) -> Attempt? { @open.get(depth)?.attempt }
 
@@ -105,4 +118,27 @@ pub proof fn Attempts.know_of_changes(self, depth: Int, blocks: Blocks) {
 
   @open[depth].journal.knows_of_changes(end_of(@open, depth, blocks))
   if depth + 1 < @open.size { @know_of_changes(depth + 1, blocks) }
+}
+
+// The stamps tell whether the attempt at `depth`, or one inside it, has touched a block from before
+// the one around it.
+proof fn Attempts.know_of_stamps(self, depth: Int) {
+  require 0 <= depth < @open.size
+
+  spec journal = @open[depth].journal
+
+  decreases @open.size - depth
+
+  claim every id: Size {
+    if id < journal.outer_count {
+      if @have_touched(depth, BlockId(id)) {
+        @stamps.at(id) >= journal.number
+      } else {
+        @stamps.at(id) == journal.start_stamps.at(id) and @stamps.at(id) < journal.number
+      }
+    }
+  }
+
+  journal.knows_of_stamps(last_stamps_of(@open, depth, @stamps))
+  if depth + 1 < @open.size { @know_of_stamps(depth + 1) }
 }

@@ -28,6 +28,58 @@ pub spec fn Journal.allows(self, id: BlockId, offset: Int) -> Bool {
 
 pub spec fn Journal.has_touched(self, id: BlockId) -> Bool { @touched.has(Int(id)) }
 
+// Whether the stamps tell which of the ids below `outer_count` the attempt has touched, and the
+// journal has those that they had before.
+pub spec fn Journal.has_stamped(self, now: Stamps) -> Bool {
+  opaque
+
+  @start_stamps.are_before(@number) and every id: Size {
+    if id < @outer_count {
+      if @touched.get(id) is some(saved) {
+        saved.old_stamp == @start_stamps.at(id) and now.at(id) >= @number
+      } else {
+        now.at(id) == @start_stamps.at(id)
+      }
+    }
+  }
+}
+
+// Whether a journal is of the same attempt as it was.
+pub spec fn Journal.has_same_start(self, before: Journal) -> Bool {
+  identical(@start, before.start)
+    and identical(@start_stamps, before.start_stamps)
+    and @outer_count == before.outer_count
+    and @number == before.number
+}
+
+// Whether a change to a block has kept the journal and the stamps in step.
+pub spec fn Journal.has_restamped(self, stamps: Stamps, before: Journal, was: Stamps) -> Bool {
+  @has_same_start(before)
+    and @has_stamped(stamps)
+    and every id: Size { stamps.at(id) == was.at(id) or stamps.at(id) == @number }
+}
+
+// A block has a stamp as late as the attempt's number just if it has been touched.
+pub proof fn Journal.knows_of_stamps(self, now: Stamps) {
+  require @has_stamped(now)
+  claim @start_stamps.are_before(@number)
+  claim every id: Size {
+    if id < @outer_count {
+      if @has_touched(BlockId(id)) {
+        now.at(id) >= @number
+      } else {
+        now.at(id) == @start_stamps.at(id)
+      }
+    }
+  }
+}
+
+// A journal needn't hear of a change to the other ids' stamps.
+pub proof fn Journal.ignores_stamps(self, before: Stamps, after: Stamps) {
+  require @has_stamped(before), after.are_same_below(before, @outer_count)
+  claim @has_stamped(after)
+}
+
 // A journal needn't hear of a change to the attempt's own blocks, or to what it has saved.
 pub proof fn Journal.ignores(self, before: Blocks, after: Blocks) {
   require @leads_back(before), after.is_later_than(before)
