@@ -57,7 +57,6 @@ pub fn Attempts.begin(edit self, blocks: Blocks, bytes_in_use: ByteCount) -> Att
   claim @lead_back(blocks) and @count() == depth + 1 and @has_same_outer(old self, depth)
   claim @at(depth) == result and identical(@start_at(depth), blocks)
 
-  proof if @open.last() is some(outer) { outer.journal.knows_of_changes(blocks) }
   attempt = Attempt { number: @next_number }
   @next_number += 1
   @open.push(Level {
@@ -130,7 +129,6 @@ pub fn Attempts.touched(self, depth: Size, now: ProofOnly<Blocks>) -> List<Block
   }
 
   proof @know_of_changes(depth, now)
-  proof if depth + 1 < @open.size { @know_of_changes(depth + 1, now) }
   proof @open[depth].journal.knows_of_changes(end_of(@open, depth, now))
   var touched = List<BlockId>()
   if @open.get(depth + 1) is some(inner) {

@@ -44,12 +44,9 @@ pub fn StampTree.set(edit self, id: Size, stamp: Stamp) -> ignorable Stamp {
   (before, changed) = @layers[0].set(id, stamp)
   var index = id, latest = changed
   for height in 1..@layers.size {
-    // Only the group that has just changed may be later than the layer above it says.
     invariant @layers.size == max((old @layers).size, 1)
-    invariant every other: Size {
-      @layers[0].at(other) == if other == id { stamp } else { (old self).at(other) }
-    }
 
+    // Only the group that has just changed may be later than the layer above it says.
     invariant latest is none or latest == @layers[height - 1].latest(index / group_size)
     invariant every above in 1..@layers.size {
       every key: Size {
@@ -143,12 +140,7 @@ fn Layer.summary(self) -> Layer {
   claim result.covers(self)
 
   var above = Layer {}
-  for key, group in @groups {
-    invariant every done: Size { _rest.has(done) or above.at(done) >= @latest(done) }
-
-    _ = above.set(key, group.latest)
-  }
-
+  for key, group in @groups { _ = above.set(key, group.latest) }
   above
 }
 
@@ -160,12 +152,7 @@ fn Layer.since(self, keys: [Size], earliest: Int, end: Size) -> List<Size> {
   }
 
   var found = List<Size>()
-  for done, key in keys {
-    invariant every index: Size {
-      found.has(index)
-        == (index < end and keys[..done].has(index / group_size) and @at(index) >= earliest)
-    }
-
+  for key in keys {
     group = @groups.get(key) else continue
     spec before = found
     for offset, stamp in group.stamps {

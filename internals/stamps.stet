@@ -41,9 +41,6 @@ fn Stamps.move_to_tree(edit self) {
 
   for done, entry in @few {
     invariant every k in 0..done { @tree.at(@few[k].id) == @few[k].stamp }
-    invariant every id: Size {
-      @tree.at(id) == (old @tree).at(id) or any other in @few { other.id == id }
-    }
 
     @tree.set(entry.id, entry.stamp)
   }

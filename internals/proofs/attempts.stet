@@ -116,7 +116,6 @@ pub proof fn Attempts.know_of_changes(self, depth: Int, blocks: Blocks) {
     }
   }
 
-  @open[depth].journal.knows_of_changes(end_of(@open, depth, blocks))
   if depth + 1 < @open.size { @know_of_changes(depth + 1, blocks) }
 }
 
@@ -139,6 +138,5 @@ proof fn Attempts.know_of_stamps(self, depth: Int) {
     }
   }
 
-  journal.knows_of_stamps(last_stamps_of(@open, depth, @stamps))
   if depth + 1 < @open.size { @know_of_stamps(depth + 1) }
 }

@@ -59,21 +59,6 @@ pub spec fn Journal.has_restamped(self, stamps: Stamps, before: Journal, was: St
     and every id: Size { stamps.at(id) == was.at(id) or stamps.at(id) == @number }
 }
 
-// A block has a stamp as late as the attempt's number just if it has been touched.
-pub proof fn Journal.knows_of_stamps(self, now: Stamps) {
-  require @has_stamped(now)
-  claim @start_stamps.are_before(@number)
-  claim every id: Size {
-    if id < @outer_count {
-      if @has_touched(BlockId(id)) {
-        now.at(id) >= @number
-      } else {
-        now.at(id) == @start_stamps.at(id)
-      }
-    }
-  }
-}
-
 // A journal needn't hear of a change to the other ids' stamps.
 pub proof fn Journal.ignores_stamps(self, before: Stamps, after: Stamps) {
   require @has_stamped(before), after.are_same_below(before, @outer_count)
