@@ -114,9 +114,9 @@ fn try_constant(edit memory: Memory, evaluate: fn(edit Memory) -> Bool) -> Bool 
 - Each aligned 256 bytes that it writes to, once, with about 200 bytes of bookkeeping. Overwriting all of a large block saved 1.8 times its size, or 9 times if it was all 4-byte pointers, which are in the table. Writing to a block of 16 bytes saved about 300.
 - Each block that it frees, which is kept and not copied if it's over 256 bytes. That's on top of what it saved by writing to the block, and the block's size can be allocated again meanwhile.
 - About 100 bytes for each block that it makes read-only, and none of the block's own.
-- If it's inside another attempt, 10 to about 200 bytes for each block that it touches from before that one, which is how the outer ones find it quickly. The more scattered the ids, the more it takes.
+- If it's inside another attempt, a stamp for each block that it touches from before that one, so that `touched_blocks` finds it quickly. That's about 10 bytes each if their ids are close together, and a few hundred if they're far apart.
 
-So for blocks of numbers, an attempt can hold about 3 times the bytes that were in use when it began, and up to about 450 bytes more for each block. **Each open attempt can hold that much,** since nested ones save the same bytes separately, and each takes about 100 bytes itself. If evaluated code decides how deep they nest, limit that. Keeping an inner attempt drops what the outer one doesn't need. Apart from the spare room of lists that have grown, an attempt that has ended takes nothing more, and once none is open that room goes too.
+So for blocks of numbers, an attempt can hold about 3 times the bytes that were in use when it began, and up to about 500 bytes more for each block. **Each open attempt can hold that much,** since nested ones save the same bytes separately, and each takes about 100 bytes itself. If evaluated code decides how deep they nest, limit that. Keeping an inner attempt drops what the outer one doesn't need. Apart from the spare room of lists that have grown, an attempt that has ended takes nothing more, and once none is open that room goes too.
 
 ## The budget
 A Memory has a budget in bytes, which is 2^30 unless you give another. The bytes in use are the sum of the sizes of the live blocks. They may reach the budget exactly, and freeing a block gives its size back at once, even inside an attempt.
