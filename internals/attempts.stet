@@ -183,17 +183,34 @@ pub fn Attempts.undo(edit self, edit blocks: Blocks, depth: Size) -> ByteCount {
     invariant if (old @open).get(@open.size) is some(last) { blocks.is_back_at(last.journal.start) }
     decreases @open.size
 
-    var level = @open.pop() else never
-    level.journal.undo(edit blocks, edit @stamps)
-    if edit @open.last() is some(outer) {
-      proof outer.journal.knows_of_changes(level.journal.start)
-      proof outer.journal.ignores(level.journal.start, blocks)
-      proof outer.journal.ignores_stamps(level.journal.start_stamps, @stamps)
-      outer.journal.note_undone(blocks, level.journal.block_count)
-    }
+    undo_innermost(edit @open, edit blocks, edit @stamps, proof_only(@next_number))
   }
 
   if depth == 0 { (@open, @stamps) = ([], Stamps()) }  // This frees their room too.
   @protected_count = @open.last()?.journal.block_count else 0
   bytes_in_use
+}
+
+fn undo_innermost(
+  edit open: List<Level>,
+  edit blocks: Blocks,
+  edit stamps: Stamps,
+  next_number: ProofOnly<Int>,
+) {
+  proved require not open.is_empty() and are_numbered(open, next_number)
+  proved require blocks.is_sound() and are_chained(open, blocks)
+  proved require are_stamped(open, stamps) and stamps.are_before(next_number)
+  claim open.size == (old open).size - 1 and have_same_outer(open, old open, open.size)
+  claim blocks.is_sound() and blocks.count() == (old blocks).count()
+  claim are_chained(open, blocks) and blocks.is_back_at((old open)[open.size].journal.start)
+  claim are_stamped(open, stamps) and stamps.are_before(next_number)
+
+  var level = open.pop() else never
+  level.journal.undo(edit blocks, edit stamps)
+  if edit open.last() is some(outer) {
+    proof outer.journal.knows_of_changes(level.journal.start)
+    proof outer.journal.ignores(level.journal.start, blocks)
+    proof outer.journal.ignores_stamps(level.journal.start_stamps, stamps)
+    outer.journal.note_undone(blocks, level.journal.block_count)
+  }
 }
