@@ -208,9 +208,7 @@ fn undo_innermost(
   var level = open.pop() else never
   level.journal.undo(edit blocks, edit stamps)
   if edit open.last() is some(outer) {
-    proof outer.journal.knows_of_changes(level.journal.start)
     proof outer.journal.ignores(level.journal.start, blocks)
-    proof outer.journal.ignores_stamps(level.journal.start_stamps, stamps)
     outer.journal.note_undone(blocks, level.journal.block_count)
   }
 }

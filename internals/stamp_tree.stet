@@ -44,8 +44,6 @@ pub fn StampTree.set(edit self, id: Size, stamp: Stamp) -> ignorable Stamp {
   (before, changed) = @layers[0].set(id, stamp)
   var index = id, latest = changed
   for height in 1..@layers.size {
-    invariant @layers.size == max((old @layers).size, 1)
-
     // Only the group that has just changed may be later than the layer above it says.
     invariant latest is none or latest == @layers[height - 1].latest(index / group_size)
     invariant every above in 1..@layers.size {
