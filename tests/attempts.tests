@@ -1,5 +1,5 @@
 import const_memory { Attempt, BlockId, Fault, Layout, Memory, NotOpen, Piece, Place, Pointer }
-import ./helpers { message_of }
+import ./helpers { ids_touched, message_of }
 
 fn refusal_of<T: Owned>(call: fn() -> T fails NotOpen) -> Text? {
   _ = call() catch refusal { return "{refusal}" }
@@ -167,10 +167,6 @@ test "the outer attempt's bytes come back, whichever of the two wrote more" {
 
   memory.undo(outer)
   expect memory.export_block(at.block) == image and memory.size_of(local.block) is none
-}
-
-fn ids_touched(memory: Memory, attempt: Attempt) -> List<Int> {
-  memory.touched_blocks(attempt).map(block => Int(block))
 }
 
 test "an attempt lists the older blocks that it wrote to or freed" {

@@ -1,4 +1,4 @@
-import const_memory { Fault, Pointer, Problem }
+import const_memory { Attempt, Fault, Layout, Memory, Place, Pointer, Problem }
 
 // What a call was refused for, or none if it wasn't.
 pub fn problem_of<T: Owned>(call: fn() -> T fails Fault) -> Problem? {
@@ -25,4 +25,12 @@ pub fn expect_outcome<T: Owned>(
   }
 
   expect problem is none
+}
+
+pub fn bytes_at(memory: Memory, at: Pointer, size: Int) -> Place {
+  Place { at, layout: Layout.array(memory.target, Layout.scalar(memory.target, :u8), size) }
+}
+
+pub fn ids_touched(memory: Memory, attempt: Attempt) -> List<Int> {
+  memory.touched_blocks(attempt).map(block => Int(block))
 }

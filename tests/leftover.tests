@@ -1,9 +1,5 @@
 import const_memory { BlockId, Layout, Memory, Piece, Place, Pointer, Range, Target }
-import ./helpers { message_of, problem_of }
-
-fn bytes_at(memory: Memory, at: Pointer, size: Int) -> Place {
-  Place { at, layout: Layout.array(memory.target, Layout.scalar(memory.target, :u8), size) }
-}
+import ./helpers { bytes_at, message_of, problem_of }
 
 test "a union that once held a pointer can be exported after it's cleared" {
   var memory = Memory()
