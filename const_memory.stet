@@ -1,11 +1,17 @@
 // Memory for a compile-time evaluator. It remembers which bytes are unset, and which are pieces of
 // a pointer that has no address yet. A read returns a value or fails with a Fault that says why,
 // and a call that fails changes nothing.
+//
+// This file has the public calls and their claims. The words that the claims use, such as `holds`
+// and `has_value`, are defined in internals/memory/terms.stet.
 
 pub module
 
 // Evaluated code chooses the offsets and sizes, so no index or sum may be left to a guard.
 must only panic explicitly
+
+part internals/memory/general, internals/memory/faults, internals/memory/images
+part internals/memory/terms
 
 import ./internals/attempts as tries { Attempts }
 import ./internals/block { Block }
@@ -297,34 +303,6 @@ pub inline fn Memory.read(self, at: Pointer, scalar: Scalar) -> Value fails Faul
   @read_anything(at, scalar)
 }
 
-fn Memory.read_anything(self, at: Pointer, scalar: Scalar) -> Value fails Fault {
-  claim every pointer: Pointer {
-    (succeeds and result is :pointer(found) and found == pointer)
-      == (scalar is :pointer and @spells(at, pointer))
-  }
-
-  claim if succeeds and result is not :pointer(_) { @has_numbers(at, scalar.size(@target)) }
-  claim if scalar is not :bool and @has_numbers(at, scalar.size(@target)) { succeeds }
-  claim if succeeds { @has_value(at, scalar, result) }
-  claim if fails {
-    every value: Value { not @has_value(at, scalar, value) }
-  }
-
-  size = scalar.size(@target)
-  spot = @locate(at, size)
-  region = @blocks.region(spot.region)
-  if scalar is :pointer and region.pointer(spot.at, size) is some(pointer) {
-    return :pointer(pointer)
-  }
-
-  bytes = region.numbers(spot.at, spot.at + size)
-    else fail if scalar is :pointer { @not_a_pointer(at) } else { @not_numbers(at, size) }
-  bits = load_bits(bytes, @target.byte_order)
-  value = scalar.decode(bits) else fail Fault { at, size, problem: :not_a_bool(bytes[0]) }
-  proof low_bytes_are_kept(value.bits(), size, @target.byte_order)
-  value
-}
-
 // An integer that's out of range is refused and not wrapped, since wrapping is the language's rule.
 pub inline fn Memory.write(edit self, at: Pointer, scalar: Scalar, value: Value) fails Fault {
   claim never panics
@@ -351,33 +329,6 @@ pub inline fn Memory.write(edit self, at: Pointer, scalar: Scalar, value: Value)
   if not is_written { @write_anything(at, scalar, value) }
 }
 
-fn Memory.write_anything(edit self, at: Pointer, scalar: Scalar, value: Value) fails Fault {
-  claim succeeds == (old self).can_write(at, scalar, value)
-  claim if succeeds { @has_value(at, scalar, value) }
-  claim if succeeds and value is :pointer(pointer) { @spells(at, pointer) }
-  claim if succeeds and value is not :pointer(_) { @has_numbers(at, scalar.size(@target)) }
-  claim @is_same_outside(old self, at, scalar.size(@target))
-  claim if fails { identical(self, old self) }
-  claim @attempts.has_same_open(old @attempts)
-
-  size = scalar.size(@target)
-  proof low_bytes_are_kept(value.bits(), size, @target.byte_order)
-  spot = @locate(at, size)
-  if scalar is :pointer and value is :pointer(pointer) and @target.can_span(pointer.offset) {
-    @prepare_write(at, size)
-    @blocks.region(spot.region).write_pointer(spot.at, size, pointer)
-  } else {
-    bits = scalar.encode(value, @target)
-      else fail Fault { at, size, problem: :does_not_fit(scalar) }
-    order = @target.byte_order
-    @prepare_write(at, size)
-    @blocks.region(spot.region).write_bits(spot.at, size, bits, order)
-  }
-
-  proof wrote(old @blocks, @blocks, at, size)
-  proof @attempts.wrote(old @blocks, @blocks, at, size)
-}
-
 // Returns whatever the byte is, so that an evaluator can move it as C's `unsigned char` would.
 pub inline fn Memory.read_byte(self, at: Pointer) -> Byte fails Fault {
   claim never panics
@@ -399,23 +350,6 @@ pub inline fn Memory.write_byte(edit self, at: Pointer, byte: Byte) fails Fault 
     and @blocks.quick_write_byte(at, byte)
   proof if is_written { @attempts.wrote(old @blocks, @blocks, at, 1) }
   if not is_written { @write_any_byte(at, byte) }
-}
-
-// Once the byte is saved, this tries the short way, since `fill` puts every piece in the table.
-fn Memory.write_any_byte(edit self, at: Pointer, byte: Byte) fails Fault {
-  claim succeeds == ((old self).is_writable(at, 1) and @target.has_byte(byte))
-  claim if succeeds { @content(at, 0) == byte } else { identical(self, old self) }
-  claim @is_same_outside(old self, at, 1) and @attempts.has_same_open(old @attempts)
-
-  if @attempts.protects(at.block) and @target.has_byte(byte) and @blocks.locate(at, 1) is not none {
-    @prepare_write(at, 1)
-    if @blocks.quick_write_byte(at, byte) {
-      proof @attempts.wrote(old @blocks, @blocks, at, 1)
-      return
-    }
-  }
-
-  @fill(at, 1, byte)
 }
 
 // Like memset. To mark bytes as unset again, pass `:unset`.
@@ -479,24 +413,6 @@ pub inline fn Memory.copy_bytes(edit self, to: Pointer, from: Pointer, size: Int
     0 <= size <= 64 and not @attempts.protects(to.block) and @blocks.quick_copy(to, from, size)
   proof if is_copied { @attempts.wrote(old @blocks, @blocks, to, size) }
   if not is_copied { @copy_anything(to, from, size) }
-}
-
-fn Memory.copy_anything(edit self, to: Pointer, from: Pointer, size: Int) fails Fault {
-  claim succeeds == ((old self).holds(from, size) and (old self).is_writable(to, size))
-  claim if succeeds {
-    every i in 0..size { @content(to, i) == (old self).content(from, i) }
-  } else {
-    identical(self, old self)
-  }
-
-  claim @is_same_outside(old self, to, size) and @attempts.has_same_open(old @attempts)
-
-  source = @locate(from, size)
-  destination = @locate(to, size)
-  @prepare_write(to, size)
-  @blocks.copy_bytes(destination, source, size)
-  proof wrote(old @blocks, @blocks, to, size)
-  proof @attempts.wrote(old @blocks, @blocks, to, size)
 }
 
 // Begins an attempt, inside any that are open.
@@ -658,288 +574,4 @@ pub fn Memory.export_reachable(self, root: BlockId) -> List<Image> fails Fault {
   }
 
   images
-}
-
-// The images are written in place, since `parallel.map` would hold the list twice to join it.
-fn Memory.images(self, blocks: [BlockId]) -> List<Image> {
-  proved require every block in blocks { @can_export(block) }
-  claim result.size == blocks.size and every i, block in blocks { @has_image(block, result[i]) }
-
-  blank = Image { block: BlockId(0), alignment: 1, bytes: [], relocations: [], unset: [] }
-  var images = List.filled(blocks.size, blank)
-  images.parallel_chunks(images_per_part, (start, edit part) => {
-    @fill_images(blocks, start, edit part)
-  })
-
-  images
-}
-
-inline fn Memory.fill_images(self, blocks: [BlockId], start: Size, edit part: [Image]) {
-  require start + part.size <= blocks.size
-  proved require every block in blocks { @can_export(block) }
-  claim every i, image in part { @has_image(blocks[start + i], image) }
-
-  for index in 0..part.size {
-    @blocks.prefetch(blocks, start + index)
-    part[index] = @image(blocks[start + index]) catch _ { never }
-  }
-}
-
-// An export of fewer blocks than this stays on the caller's thread.
-const images_per_part = 2048
-
-// A block's image, whether or not its pointers are to live blocks.
-inline fn Memory.image(self, id: BlockId) -> Image fails Fault {
-  claim succeeds == @blocks.has_whole_pointers(id, @target.pointer_size)
-  claim if succeeds { @has_image(id, result) }
-
-  block = @block(id)
-  proof strays_are_seen(@blocks, id, block, @target.pointer_size)
-  image_of(id, block, @blocks.alignment(id), @target.pointer_size)
-}
-
-inline fn Memory.scalar_of(self, place: Place) -> Scalar fails Fault {
-  size = place.layout.size
-  :scalar(scalar) = place.layout.shape
-    else fail Fault { at: place.at, size, problem: :not_a_scalar }
-
-  // Only a pointer's size depends on the target.
-  if scalar.size(@target) != size {
-    fail Fault { at: place.at, size, problem: :pointer_size_mismatch(size, @target.pointer_size) }
-  }
-
-  scalar
-}
-
-// Checks that an access is inside a live block.
-inline fn Memory.locate(self, at: Pointer, size: Int) -> Spot fails Fault {
-  claim succeeds == @holds(at, size)
-  claim if succeeds { @blocks.has_spot(result, at, size) }
-
-  count = Size.of(size) else fail @outside(at, size)
-  @blocks.locate(at, count) else fail @outside(at, size)
-}
-
-// Refuses to write to a read-only block, and otherwise saves the bytes for any open attempt. This
-// has to come before each write, and after all else that could refuse it.
-inline fn Memory.prepare_write(edit self, at: Pointer, size: Size) fails Fault {
-  proved require @holds(at, size)
-
-  if size > 0 and @blocks.is_read_only(at.block) { fail Fault { at, size, problem: :read_only } }
-  @attempts.save(@blocks, at, size)
-}
-
-inline fn Memory.block(self, id: BlockId) -> Block fails Fault {
-  @blocks.view(id) else fail @outside(Pointer { block: id }, 0)
-}
-
-// These explain a refusal. They're kept apart, so that the code for an access stays short.
-
-fn Memory.outside(self, at: Pointer, size: Int) -> Fault {
-  if @size_of(at.block) is some(whole) { return Fault { at, size, problem: :out_of_bounds(whole) } }
-  Fault {
-    at,
-    size,
-    problem: if 0 <= Int(at.block) < @blocks.count() { :freed } else { :no_such_block },
-  }
-}
-
-fn Memory.not_numbers(self, at: Pointer, size: Size) -> Fault {
-  proved require @holds(at, size) and not @has_numbers(at, size)
-
-  block = @blocks.view(at.block) else never
-  proof has_content(block.region)
-  Fault { at, size, problem: block.why_not_numbers(at.offset, at.offset + size) }
-}
-
-fn Memory.not_a_pointer(self, at: Pointer) -> Fault {
-  proved require @holds(at, @target.pointer_size) and not @has_numbers(at, @target.pointer_size)
-  proved require every pointer: Pointer { not @spells(at, pointer) }
-
-  size = @target.pointer_size
-  block = @blocks.view(at.block) else never
-  proof has_content(block.region)
-  Fault { at, size, problem: block.why_not_a_pointer(at.offset, at.offset + size) }
-}
-
-// The claims are written in terms of these definitions, which are never compiled.
-
-// Whether a new block of this size fits both the target and the budget.
-pub spec fn Memory.has_room_for(self, size: Int) -> Bool {
-  @target.has_size(size) and @bytes_in_use + size <= @budget
-}
-
-pub spec fn Memory.alignment_of(self, block: BlockId) -> Int? { @blocks.alignment_of(block) }
-
-pub spec fn Memory.next_attempt_number(self) -> Int { @attempts.next_number }
-
-pub spec fn Memory.is_open(self, attempt: Attempt) -> Bool {
-  any depth in 0..@attempts.count() { @attempts.at(depth) == attempt }
-}
-
-// Whether an attempt is open inside `depth` others, and began when the blocks were those of
-// `start`.
-pub spec fn Memory.began_from(self, attempt: Attempt, depth: Int, start: Memory) -> Bool {
-  @attempts.at(depth) == attempt and identical(@attempts.start_at(depth), start.blocks)
-}
-
-// Whether the live blocks are just those of `start`, each with its size, alignment, mark and bytes.
-spec fn Memory.is_back_at(self, start: Blocks) -> Bool {
-  @blocks.is_back_at(start) and @bytes_in_use == start.total_size()
-}
-
-// Whether `touched` has only blocks that were live in `start`, and the others are as they were.
-spec fn Memory.lists_changes(self, start: Blocks, touched: [BlockId]) -> Bool {
-  every id: BlockId {
-    if start.live_extent(id) is none {
-      not touched.has(id)
-    } else {
-      touched.has(id) or @blocks.has_as_it_was(start, id)
-    }
-  }
-}
-
-// Whether the attempts that are still open are just those that were around `attempt`.
-pub spec fn Memory.has_ended(self, before: Memory, attempt: Attempt) -> Bool {
-  before.attempts.at(@attempts.count()) == attempt
-    and @attempts.has_same_outer(before.attempts, @attempts.count())
-    and @next_attempt_number() == before.next_attempt_number()
-}
-
-// The byte that's `index` bytes past `at`, or none if that isn't inside a live block.
-pub spec fn Memory.content(self, at: Pointer, index: Int) -> Byte? {
-  @blocks.content(at.block, at.offset + index)
-}
-
-// Whether the `size` bytes at `at` are inside a live block.
-pub spec fn Memory.holds(self, at: Pointer, size: Int) -> Bool { @blocks.holds(at, size) }
-
-// Whether a block is live and read-only.
-pub spec fn Memory.has_mark(self, block: BlockId) -> Bool { @blocks.is_read_only(block) }
-
-// Whether a block is read-only, or undoing some open attempt would make it so.
-pub spec fn Memory.may_have_mark(self, block: BlockId) -> Bool {
-  @has_mark(block)
-    or any depth in 0..@attempts.count() { @attempts.start_at(depth).is_read_only(block) }
-}
-
-// Whether the `size` bytes at `at` are inside a live block, and none is in a read-only one.
-pub spec fn Memory.is_writable(self, at: Pointer, size: Int) -> Bool {
-  @blocks.is_writable(at, size)
-}
-
-pub spec fn Memory.has_numbers(self, at: Pointer, size: Int) -> Bool {
-  every i in 0..size { @content(at, i) is some(:number(_)) }
-}
-
-// Whether the bytes at `at` are all the pieces of `pointer`, in order.
-pub spec fn Memory.spells(self, at: Pointer, pointer: Pointer) -> Bool {
-  every i in 0..@target.pointer_size { is_piece(@content(at, i), pointer, i) }
-}
-
-// Whether the byte that's `index` bytes past `at` is a piece, but not of a whole pointer.
-pub spec fn Memory.is_leftover(self, at: Pointer, index: Int) -> Bool {
-  @blocks.is_stray(at.block, at.offset + index, @target.pointer_size)
-}
-
-// Whether the bytes at `at` are the low `size` bytes of `bits`, in the target's order.
-pub spec fn Memory.has_bits(self, at: Pointer, size: Int, bits: u64) -> Bool {
-  size <= 8 and every i in 0..size {
-    @content(at, i) == :number(byte_in_order(bits, size, @target.byte_order, i))
-  }
-}
-
-// Whether the bytes at `at` stand for `value`, when they're taken as the given type.
-pub spec fn Memory.has_value(self, at: Pointer, scalar: Scalar, value: Value) -> Bool {
-  if value is :pointer(pointer) { return scalar is :pointer and @spells(at, pointer) }
-  scalar.has_number(value, @target) and @has_bits(at, scalar.size(@target), value.bits())
-}
-
-// A layout's type, if it's a scalar that has the same size on this target.
-pub spec fn Memory.scalar_in(self, layout: Layout) -> Scalar? {
-  if layout.shape is :scalar(scalar) and scalar.size(@target) == layout.size {
-    scalar
-  } else {
-    none
-  }
-}
-
-// Whether a value is of the given type, and there are writable bytes for it at `at`.
-pub spec fn Memory.can_write(self, at: Pointer, scalar: Scalar, value: Value) -> Bool {
-  @is_writable(at, scalar.size(@target))
-    and if value is :pointer(pointer) {
-      scalar is :pointer and @target.can_span(pointer.offset)
-    } else {
-      scalar.has_number(value, @target)
-    }
-}
-
-// Whether `ranges` are a block's runs of unset bytes, in order, with each as long as it can be.
-pub spec fn Memory.lists_unset(self, block: BlockId, ranges: [Range]) -> Bool {
-  @size_of(block) is some(size) and are_runs(ranges, size) and every i in 0..size {
-    is_in_ranges(ranges, i) == (@content(Pointer { block }, i) == :unset)
-  }
-}
-
-// Whether a block is live, and each of its pieces is part of a whole pointer to a live block.
-pub spec fn Memory.can_export(self, block: BlockId) -> Bool {
-  @blocks.can_export(block, @target.pointer_size)
-}
-
-// Whether a block is `root`, or can be reached from it by following pointers.
-pub spec fn Memory.leads_to(self, root: BlockId, block: BlockId) -> Bool {
-  @blocks.leads_to(root, block)
-}
-
-// Whether an image has a block's numbers, pointers and unset bytes, and nothing else.
-pub spec fn Memory.has_image(self, block: BlockId, image: Image) -> Bool {
-  (start, width) = (Pointer { block }, @target.pointer_size)
-  image.block == block
-    and @size_of(block) == image.bytes.size
-    and @blocks.alignment_of(block) == image.alignment
-    and @has_mark(block) == image.is_read_only
-    and (every i, byte in image.bytes { byte == number_or_zero(@content(start, i)) })
-    and @lists_unset(block, image.unset)
-    and are_in_order(image.relocations, width, image.bytes.size)
-    and (every relocation in image.relocations {
-      @spells(Pointer { block, offset: relocation.offset }, relocation.pointer)
-    })
-    and every i in 0..image.bytes.size {
-      @content(start, i) is not some(:piece(_)) or is_relocated(image.relocations, width, i)
-    }
-}
-
-// Some bytes stand for one value of a type at most.
-proof fn has_one_value(memory: Memory, at: Pointer, scalar: Scalar, one: Value, other: Value) {
-  require memory.has_value(at, scalar, one), memory.has_value(at, scalar, other)
-  claim one == other
-
-  // The first byte decides whether they're both pointers or both numbers.
-  prove (one is :pointer(_)) == (memory.content(at, 0) is some(:piece(_)))
-    and (other is :pointer(_)) == (memory.content(at, 0) is some(:piece(_)))
-
-  if one is not :pointer(_) { bytes_decide_the_number(scalar, memory.target, one, other) }
-}
-
-// Whether every block and every byte is as it was, apart from the `size` bytes at `at`.
-pub spec fn Memory.is_same_outside(self, before: Memory, at: Pointer, size: Int) -> Bool {
-  @blocks.is_same_outside(before.blocks, at, size)
-}
-
-// Whether every block but one has the size, the alignment, the mark and the bytes that it had.
-pub spec fn Memory.has_same_others(self, before: Memory, block: BlockId) -> Bool {
-  @blocks.has_same_others(before.blocks, block)
-}
-
-// Whether the only change is a writable block of unset bytes at `at`, with an id that's new.
-pub spec fn Memory.has_added(self, before: Memory, at: Pointer, size: Int, alignment: Int) -> Bool {
-  Int(at.block) == before.blocks.count()
-    and at.offset == 0
-    and before.size_of(at.block) is none
-    and @size_of(at.block) == size
-    and @bytes_in_use == before.bytes_in_use + size
-    and @blocks.alignment_of(at.block) == alignment
-    and not @has_mark(at.block)
-    and (every i in 0..size { @content(at, i) == :unset })
-    and @has_same_others(before, at.block)
 }
