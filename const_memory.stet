@@ -16,7 +16,7 @@ part internals/memory/terms
 import ./internals/attempts as tries { Attempts }
 import ./internals/block { Block }
 import ./internals/blocks {
-  Blocks, Spot, strays_are_seen, too_many_regions, total_changes_with, total_is_back, wrote,
+  Blocks, Spot, strays_are_seen, too_many_regions, total_changes_with, total_is_back,
 }
 import ./internals/fault
 import ./internals/image as exports { image_of }
@@ -262,8 +262,7 @@ pub fn Memory.clear_leftover_pieces(edit self, place: Place) fails Fault {
   }
 
   (at, size) = (place.at, place.layout.size)
-  _ = @locate(at, size)
-  @prepare_write(at, size)
+  _ = @prepare_write(at, size)
   @blocks.clear_strays(at, size, @target.pointer_size)
   proof @attempts.wrote(old @blocks, @blocks, at, size)
 }
@@ -300,7 +299,7 @@ pub inline fn Memory.read(self, at: Pointer, scalar: Scalar) -> Value fails Faul
     return value
   }
 
-  @read_anything(at, scalar)
+  @general_read(at, scalar)
 }
 
 // An integer that's out of range is refused and not wrapped, since wrapping is the language's rule.
@@ -326,7 +325,7 @@ pub inline fn Memory.write(edit self, at: Pointer, scalar: Scalar, value: Value)
   }
 
   proof if is_written { @attempts.wrote(old @blocks, @blocks, at, size) }
-  if not is_written { @write_anything(at, scalar, value) }
+  if not is_written { @general_write(at, scalar, value) }
 }
 
 // Returns whatever the byte is, so that an evaluator can move it as C's `unsigned char` would.
@@ -349,7 +348,7 @@ pub inline fn Memory.write_byte(edit self, at: Pointer, byte: Byte) fails Fault 
     and @target.has_byte(byte)
     and @blocks.quick_write_byte(at, byte)
   proof if is_written { @attempts.wrote(old @blocks, @blocks, at, 1) }
-  if not is_written { @write_any_byte(at, byte) }
+  if not is_written { @general_write_byte(at, byte) }
 }
 
 // Like memset. To mark bytes as unset again, pass `:unset`.
@@ -362,12 +361,9 @@ pub fn Memory.fill(edit self, at: Pointer, size: Int, byte: Byte) fails Fault {
 
   claim @is_same_outside(old self, at, size)
 
-  spot = @locate(at, size)
-  if not @target.has_byte(byte) { fail Fault { at, size, problem: :does_not_fit(:pointer) } }
-
-  @prepare_write(at, size)
+  if not @target.has_byte(byte) { fail @does_not_fit(at, size, :pointer) }
+  spot = @prepare_write(at, size)
   @blocks.region(spot.region).fill(spot.at, spot.at + size, byte)
-  proof wrote(old @blocks, @blocks, at, size)
   proof @attempts.wrote(old @blocks, @blocks, at, size)
 }
 
@@ -392,10 +388,8 @@ pub fn Memory.write_bytes(edit self, at: Pointer, bytes: [u8]) fails Fault {
 
   claim @is_same_outside(old self, at, bytes.size)
 
-  spot = @locate(at, bytes.size)
-  @prepare_write(at, bytes.size)
+  spot = @prepare_write(at, bytes.size)
   @blocks.region(spot.region).write_numbers(spot.at, bytes)
-  proof wrote(old @blocks, @blocks, at, bytes.size)
   proof @attempts.wrote(old @blocks, @blocks, at, bytes.size)
 }
 
@@ -412,7 +406,7 @@ pub inline fn Memory.copy_bytes(edit self, to: Pointer, from: Pointer, size: Int
   is_copied =
     0 <= size <= 64 and not @attempts.protects(to.block) and @blocks.quick_copy(to, from, size)
   proof if is_copied { @attempts.wrote(old @blocks, @blocks, to, size) }
-  if not is_copied { @copy_anything(to, from, size) }
+  if not is_copied { @general_copy(to, from, size) }
 }
 
 // Begins an attempt, inside any that are open.

@@ -2,7 +2,7 @@
 
 part proofs/attempts
 
-import ./blocks { Blocks }
+import ./blocks { Blocks, wrote }
 import ./journal { Journal }
 import ./pointer { BlockId, Pointer }
 import ./stamps { Stamps }

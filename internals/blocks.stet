@@ -340,7 +340,7 @@ pub fn Blocks.copy_in(edit self, at: Pointer, bytes: Region) {
 // Unsets the pieces among the `size` bytes at `at` that aren't part of a whole pointer.
 pub fn Blocks.clear_strays(edit self, at: Pointer, size: Size, width: PointerSize) {
   proved require @is_sound() and @holds(at, size)
-  claim @is_sound() and @is_same_outside(old self, at, size)
+  claim @has_written(old self, at, size)
   claim every i in at.offset..at.offset + size {
     @content(at.block, i)
       == if (old self).is_stray(at.block, i, width) {
@@ -354,7 +354,6 @@ pub fn Blocks.clear_strays(edit self, at: Pointer, size: Size, width: PointerSiz
   proof is_inside_region(self, at.block)
   proof strays_are_in_region(self, at.block, extent, width)
   @region(extent.region).clear_strays(extent.start, extent.size, width, at.offset, at.offset + size)
-  proof wrote(old self, self, at, size)
 }
 
 // The two may be in the same region.
@@ -424,9 +423,7 @@ pub fn Blocks.quick_write_bits(edit self, at: Pointer, size: ScalarSize, bits: u
   }
 
   spot = @locate_writable(at, size) else return false
-  is_written = @region(spot.region).quick_write_bits(spot.at, size, bits)
-  proof wrote(old self, self, at, size)
-  is_written
+  @region(spot.region).quick_write_bits(spot.at, size, bits)
 }
 
 pub fn Blocks.quick_write_pointer(edit self, at: Pointer, pointer: Pointer) -> Bool {
@@ -437,9 +434,7 @@ pub fn Blocks.quick_write_pointer(edit self, at: Pointer, pointer: Pointer) -> B
   word = pack(pointer) else return false
   spot = @locate_writable(at, cell_size) else return false
   if spot.at % cell_size != 0 { return false }
-  is_written = @region(spot.region).quick_write_packed(spot.at / cell_size, word)
-  proof wrote(old self, self, at, cell_size)
-  is_written
+  @region(spot.region).quick_write_packed(spot.at / cell_size, word)
 }
 
 pub fn Blocks.quick_write_byte(edit self, at: Pointer, byte: Byte) -> Bool {
@@ -448,9 +443,7 @@ pub fn Blocks.quick_write_byte(edit self, at: Pointer, byte: Byte) -> Bool {
   claim if result { @content(at.block, at.offset) == byte }
 
   spot = @locate_writable(at, 1) else return false
-  is_written = @region(spot.region).quick_write_byte(spot.at, byte)
-  proof wrote(old self, self, at, 1)
-  is_written
+  @region(spot.region).quick_write_byte(spot.at, byte)
 }
 
 pub fn Blocks.quick_copy(edit self, to: Pointer, from: Pointer, size: Size) -> Bool {
@@ -467,14 +460,11 @@ pub fn Blocks.quick_copy(edit self, to: Pointer, from: Pointer, size: Size) -> B
   if not are_whole_cells(destination.at, source.at, size) { return false }
   (first, source_first, count) =
     (destination.at / cell_size, source.at / cell_size, size / cell_size)
-  is_copied = if destination.region == source.region {
+  if destination.region == source.region {
     @region(source.region).quick_copy_within(first, source_first, count)
   } else {
     @regions.edit_two(destination.region, source.region, (edit region, edit source_region) => {
       region.quick_copy_from(first, source_region, source_first, count)
     })
   }
-
-  proof wrote(old self, self, to, size)
-  is_copied
 }

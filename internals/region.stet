@@ -355,6 +355,15 @@ pub fn Region.write_bits(edit self, at: Size, size: Size, bits: u64, order: Byte
   proof wrote_unpacked(before, @bytes, @is_number, @loose, at, at + size)
 }
 
+// Unlike `fill`, this can keep a pointer that's written a piece at a time out of the table.
+pub inline fn Region.write_byte(edit self, at: Size, byte: Byte) {
+  require at < @size
+  require byte is not :piece(Piece { index: 8..=255, .. })
+  claim @content(at) == byte and @is_same_outside(old self, at, at + 1)
+
+  if not @quick_write_byte(at, byte) { @fill(at, at + 1, byte) }
+}
+
 pub fn Region.fill(edit self, start: Size, end: Size, byte: Byte) {
   require start <= end <= @size
   require byte is not :piece(Piece { index: 8..=255, .. })

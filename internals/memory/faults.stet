@@ -11,6 +11,12 @@ fn Memory.outside(self, at: Pointer, size: Int) -> Fault {
   }
 }
 
+// An access that's outside its block is refused for that first.
+fn Memory.does_not_fit(self, at: Pointer, size: Int, scalar: Scalar) -> Fault {
+  _ = @locate(at, size) catch outside { return outside }
+  Fault { at, size, problem: :does_not_fit(scalar) }
+}
+
 fn Memory.not_numbers(self, at: Pointer, size: Size) -> Fault {
   proved require @holds(at, size) and not @has_numbers(at, size)
 

@@ -3,7 +3,7 @@
 
 part of const_memory
 
-fn Memory.read_anything(self, at: Pointer, scalar: Scalar) -> Value fails Fault {
+fn Memory.general_read(self, at: Pointer, scalar: Scalar) -> Value fails Fault {
   claim every pointer: Pointer {
     (succeeds and result is :pointer(found) and found == pointer)
       == (scalar is :pointer and @spells(at, pointer))
@@ -31,7 +31,7 @@ fn Memory.read_anything(self, at: Pointer, scalar: Scalar) -> Value fails Fault 
   value
 }
 
-fn Memory.write_anything(edit self, at: Pointer, scalar: Scalar, value: Value) fails Fault {
+fn Memory.general_write(edit self, at: Pointer, scalar: Scalar, value: Value) fails Fault {
   claim succeeds == (old self).can_write(at, scalar, value)
   claim if succeeds { @has_value(at, scalar, value) }
   claim if succeeds and value is :pointer(pointer) { @spells(at, pointer) }
@@ -42,40 +42,31 @@ fn Memory.write_anything(edit self, at: Pointer, scalar: Scalar, value: Value) f
 
   size = scalar.size(@target)
   proof low_bytes_are_kept(value.bits(), size, @target.byte_order)
-  spot = @locate(at, size)
   if scalar is :pointer and value is :pointer(pointer) and @target.can_span(pointer.offset) {
-    @prepare_write(at, size)
+    spot = @prepare_write(at, size)
     @blocks.region(spot.region).write_pointer(spot.at, size, pointer)
   } else {
-    bits = scalar.encode(value, @target)
-      else fail Fault { at, size, problem: :does_not_fit(scalar) }
+    bits = scalar.encode(value, @target) else fail @does_not_fit(at, size, scalar)
     order = @target.byte_order
-    @prepare_write(at, size)
+    spot = @prepare_write(at, size)
     @blocks.region(spot.region).write_bits(spot.at, size, bits, order)
   }
 
-  proof wrote(old @blocks, @blocks, at, size)
   proof @attempts.wrote(old @blocks, @blocks, at, size)
 }
 
-// Once the byte is saved, this tries the short way, since `fill` puts every piece in the table.
-fn Memory.write_any_byte(edit self, at: Pointer, byte: Byte) fails Fault {
+fn Memory.general_write_byte(edit self, at: Pointer, byte: Byte) fails Fault {
   claim succeeds == ((old self).is_writable(at, 1) and @target.has_byte(byte))
   claim if succeeds { @content(at, 0) == byte } else { identical(self, old self) }
   claim @is_same_outside(old self, at, 1) and @attempts.has_same_open(old @attempts)
 
-  if @attempts.protects(at.block) and @target.has_byte(byte) and @blocks.locate(at, 1) is not none {
-    @prepare_write(at, 1)
-    if @blocks.quick_write_byte(at, byte) {
-      proof @attempts.wrote(old @blocks, @blocks, at, 1)
-      return
-    }
-  }
-
-  @fill(at, 1, byte)
+  if not @target.has_byte(byte) { fail @does_not_fit(at, 1, :pointer) }
+  spot = @prepare_write(at, 1)
+  @blocks.region(spot.region).write_byte(spot.at, byte)
+  proof @attempts.wrote(old @blocks, @blocks, at, 1)
 }
 
-fn Memory.copy_anything(edit self, to: Pointer, from: Pointer, size: Int) fails Fault {
+fn Memory.general_copy(edit self, to: Pointer, from: Pointer, size: Int) fails Fault {
   claim succeeds == ((old self).holds(from, size) and (old self).is_writable(to, size))
   claim if succeeds {
     every i in 0..size { @content(to, i) == (old self).content(from, i) }
@@ -86,11 +77,19 @@ fn Memory.copy_anything(edit self, to: Pointer, from: Pointer, size: Int) fails 
   claim @is_same_outside(old self, to, size) and @attempts.has_same_open(old @attempts)
 
   source = @locate(from, size)
-  destination = @locate(to, size)
-  @prepare_write(to, size)
+  destination = @prepare_write(to, size)
   @blocks.copy_bytes(destination, source, size)
-  proof wrote(old @blocks, @blocks, to, size)
   proof @attempts.wrote(old @blocks, @blocks, to, size)
+}
+
+// Checks that some bytes are writable, saves them for any open attempt, and returns where they are.
+// This has to come before each write that doesn't take a short way, and after all else that could
+// refuse it.
+inline fn Memory.prepare_write(edit self, at: Pointer, size: Int) -> Spot fails Fault {
+  spot = @locate(at, size)
+  if size > 0 and @blocks.is_read_only(at.block) { fail Fault { at, size, problem: :read_only } }
+  @attempts.save(@blocks, at, size)
+  spot
 }
 
 inline fn Memory.scalar_of(self, place: Place) -> Scalar fails Fault {
@@ -113,15 +112,6 @@ inline fn Memory.locate(self, at: Pointer, size: Int) -> Spot fails Fault {
 
   count = Size.of(size) else fail @outside(at, size)
   @blocks.locate(at, count) else fail @outside(at, size)
-}
-
-// Refuses to write to a read-only block, and otherwise saves the bytes for any open attempt. This
-// has to come before each write, and after all else that could refuse it.
-inline fn Memory.prepare_write(edit self, at: Pointer, size: Size) fails Fault {
-  proved require @holds(at, size)
-
-  if size > 0 and @blocks.is_read_only(at.block) { fail Fault { at, size, problem: :read_only } }
-  @attempts.save(@blocks, at, size)
 }
 
 inline fn Memory.block(self, id: BlockId) -> Block fails Fault {

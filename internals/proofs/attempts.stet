@@ -74,12 +74,13 @@ pub spec fn Attempts.allow(self, at: Pointer, size: Int) -> Bool {
   every i in at.offset..at.offset + size { level.journal.allows(at.block, i) }
 }
 
-// Every write to a block ends by citing this.
+// A write changes only its own bytes, and can be undone. Each of Memory's ends by citing this.
 pub proof fn Attempts.wrote(self, before: Blocks, after: Blocks, at: Pointer, size: Int) {
-  require @lead_back(before), after.is_same_outside(before, at, size)
-  require not @protects(at.block) or @allow(at, size)
-  claim @lead_back(after)
+  require before.is_sound(), before.holds(at, size), after.has_written(before, at, size)
+  require @lead_back(before), not @protects(at.block) or @allow(at, size)
+  claim after.is_sound() and after.is_same_outside(before, at, size) and @lead_back(after)
 
+  wrote(before, after, at, size)
   if @open.last() is some(level) { level.journal.ignores(before, after) }
 }
 
