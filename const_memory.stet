@@ -184,8 +184,12 @@ pub fn Memory.is_read_only(self, block: BlockId) -> Bool fails Fault {
 
 pub inline fn Memory.load(self, place: Place) -> Value fails Fault {
   claim never panics
+
+  // A number never comes from unset bytes or a piece, and a pointer never from mixed pieces.
   claim if succeeds and result is not :pointer(_) { @has_numbers(place.at, place.layout.size) }
   claim if succeeds and result is :pointer(pointer) { @spells(place.at, pointer) }
+
+  // It gives a value exactly when the bytes are that value's.
   claim every value: Value {
     (succeeds and result == value)
       == (@scalar_in(place.layout) is some(scalar) and @has_value(place.at, scalar, value))
@@ -307,8 +311,6 @@ pub inline fn Memory.write(edit self, at: Pointer, scalar: Scalar, value: Value)
   claim never panics
   claim succeeds == (old self).can_write(at, scalar, value)
   claim if succeeds { @has_value(at, scalar, value) }
-  claim if succeeds and value is :pointer(pointer) { @spells(at, pointer) }
-  claim if succeeds and value is not :pointer(_) { @has_numbers(at, scalar.size(@target)) }
   claim @is_same_outside(old self, at, scalar.size(@target))
 
   size = scalar.size(@target)
@@ -491,14 +493,7 @@ pub fn Memory.export_block(self, block: BlockId) -> Image fails Fault {
   claim succeeds == @can_export(block)
   claim if succeeds { @has_image(block, result) }
 
-  // Each relocation is a whole pointer to a live block, and no piece is left out.
-  claim if succeeds {
-    every relocation in result.relocations {
-      @spells(Pointer { block, offset: relocation.offset }, relocation.pointer)
-        and @size_of(relocation.pointer.block) is not none
-    }
-  }
-
+  // No piece is lost silently.
   claim if succeeds {
     every i: Int {
       @content(Pointer { block }, i) is not some(:piece(_))

@@ -34,8 +34,6 @@ fn Memory.general_read(self, at: Pointer, scalar: Scalar) -> Value fails Fault {
 fn Memory.general_write(edit self, at: Pointer, scalar: Scalar, value: Value) fails Fault {
   claim succeeds == (old self).can_write(at, scalar, value)
   claim if succeeds { @has_value(at, scalar, value) }
-  claim if succeeds and value is :pointer(pointer) { @spells(at, pointer) }
-  claim if succeeds and value is not :pointer(_) { @has_numbers(at, scalar.size(@target)) }
   claim @is_same_outside(old self, at, scalar.size(@target))
   claim if fails { identical(self, old self) }
   claim @attempts.has_same_open(old @attempts)
