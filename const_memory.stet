@@ -16,7 +16,7 @@ part internals/memory/terms
 import ./internals/attempts as tries { Attempts }
 import ./internals/block { Block }
 import ./internals/blocks {
-  Blocks, Spot, strays_are_seen, too_many_regions, total_changes_with, total_is_back,
+  Blocks, Spot, leftovers_are_seen, too_many_regions, total_changes_with, total_is_back,
 }
 import ./internals/fault
 import ./internals/image as exports { image_of }
@@ -267,7 +267,7 @@ pub fn Memory.clear_leftover_pieces(edit self, place: Place) fails Fault {
 
   (at, size) = (place.at, place.layout.size)
   _ = @prepare_write(at, size)
-  @blocks.clear_strays(at, size, @target.pointer_size)
+  @blocks.clear_leftovers(at, size, @target.pointer_size)
   proof @attempts.wrote(old @blocks, @blocks, at, size)
 }
 

@@ -10,8 +10,8 @@ pub data Block { region: read Region, start: Size, size: Size, is_read_only: Boo
   where start % cell_size == 0 and start + size <= region.size
 
 // Whether the block has a piece that isn't part of a whole pointer.
-pub spec fn Block.has_stray(self, width: Int) -> Bool {
-  any i in 0..@size { @region.is_stray(@start, @size, width, i) }
+pub spec fn Block.has_leftover(self, width: Int) -> Bool {
+  any i in 0..@size { @region.is_leftover(@start, @size, width, i) }
 }
 
 pub fn Block.unset_ranges(self) -> List<Range> {

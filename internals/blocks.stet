@@ -338,12 +338,12 @@ pub fn Blocks.copy_in(edit self, at: Pointer, bytes: Region) {
 }
 
 // Unsets the pieces among the `size` bytes at `at` that aren't part of a whole pointer.
-pub fn Blocks.clear_strays(edit self, at: Pointer, size: Size, width: PointerSize) {
+pub fn Blocks.clear_leftovers(edit self, at: Pointer, size: Size, width: PointerSize) {
   proved require @is_sound() and @holds(at, size)
   claim @has_written(old self, at, size)
   claim every i in at.offset..at.offset + size {
     @content(at.block, i)
-      == if (old self).is_stray(at.block, i, width) {
+      == if (old self).is_leftover(at.block, i, width) {
         some(Byte.unset)
       } else {
         (old self).content(at.block, i)
@@ -352,8 +352,9 @@ pub fn Blocks.clear_strays(edit self, at: Pointer, size: Size, width: PointerSiz
 
   extent = @extent(at.block) else never
   proof is_inside_region(self, at.block)
-  proof strays_are_in_region(self, at.block, extent, width)
-  @region(extent.region).clear_strays(extent.start, extent.size, width, at.offset, at.offset + size)
+  proof leftovers_are_in_region(self, at.block, extent, width)
+  @region(extent.region)
+    .clear_leftovers(extent.start, extent.size, width, at.offset, at.offset + size)
 }
 
 // The two may be in the same region.

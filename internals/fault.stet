@@ -23,7 +23,7 @@ pub type Problem =
   | size_mismatch(Size)                // It has the size of an assignment's source.
   | pointer_size_mismatch(Size, Size)  // It has the layout's pointer size, and the target's.
   | offset_overflow
-  | stray_piece(Size, Piece)
+  | stray_piece(Size, Piece)  // An export met a leftover piece.
   | dangling_pointer(Size, Pointer)
   | read_only
 

@@ -20,7 +20,7 @@ pub data Image {
 pub fn image_of(id: BlockId, block: Block, alignment: Alignment, width: PointerSize) -> Image
     fails Fault {
   proved require block.region.ends_unset(block.start + block.size)
-  claim fails == block.has_stray(width)
+  claim fails == block.has_leftover(width)
   claim if succeeds { describes(result, id, block, alignment, width) }
 
   Block { region, start, size, is_read_only } = block
@@ -49,7 +49,7 @@ pub fn image_of(id: BlockId, block: Block, alignment: Alignment, width: PointerS
 fn image_of_anything(id: BlockId, block: Block, alignment: Alignment, width: PointerSize) -> Image
     fails Fault {
   proved require block.region.ends_unset(block.start + block.size)
-  claim fails == block.has_stray(width)
+  claim fails == block.has_leftover(width)
   claim if succeeds { describes(result, id, block, alignment, width) }
 
   Block { region, start, size, is_read_only } = block
@@ -60,7 +60,7 @@ fn image_of_anything(id: BlockId, block: Block, alignment: Alignment, width: Poi
     invariant region.lists_pointers(start, done, width, relocations)
     decreases size - done
 
-    pointer = whole else fail stray_fault(id, block, offset)
+    pointer = whole else fail leftover_fault(id, block, offset)
     relocations.push(Relocation { offset, pointer })
     done = offset + width
   }
@@ -71,7 +71,7 @@ fn image_of_anything(id: BlockId, block: Block, alignment: Alignment, width: Poi
   Image { block: id, alignment, bytes, relocations, unset, is_read_only }
 }
 
-fn stray_fault(id: BlockId, block: Block, offset: Size) -> Fault {
+fn leftover_fault(id: BlockId, block: Block, offset: Size) -> Fault {
   require offset < block.size
   proved require block.region.content(block.start + offset) is some(:piece(_))
 

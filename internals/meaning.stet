@@ -89,7 +89,7 @@ pub spec fn Region.exports_as(self, start: Int, bytes: [u8]) -> Bool {
 
 // Whether the byte at `offset` is a piece, but not of a whole pointer in the `size` bytes at
 // `start`.
-pub spec fn Region.is_stray(self, start: Int, size: Int, width: Int, offset: Int) -> Bool {
+pub spec fn Region.is_leftover(self, start: Int, size: Int, width: Int, offset: Int) -> Bool {
   some(:piece(piece)) = @content(start + offset) else return false
   first = offset - piece.index
   not (piece.index < width

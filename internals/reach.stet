@@ -1,7 +1,7 @@
 // Finds the blocks that a root leads to.
 
 import ./block { Block }
-import ./blocks { Blocks, leads_on, strays_are_seen }
+import ./blocks { Blocks, leads_on, leftovers_are_seen }
 import ./pointer { BlockId }
 import ./target { PointerSize }
 
@@ -63,7 +63,7 @@ inline fn follow(
   }
 
   block = blocks.view(id) else return false
-  proof strays_are_seen(blocks, id, block, width)
+  proof leftovers_are_seen(blocks, id, block, width)
   Block { region, start, size, .. } = block
   if region.is_short_and_plain(start, size) { return true }
   var done: Size = 0
@@ -71,7 +71,7 @@ inline fn follow(
     invariant are_reached(blocks, root, found)
       and seen.is_set_of(found)
       and (old found).is_prefix_of(found)
-    invariant every i in 0..done { not region.is_stray(start, size, width, i) }
+    invariant every i in 0..done { not region.is_leftover(start, size, width, i) }
     invariant every i in 0..done {
       if blocks.pointee(id, i) is some(other) { found.has(other) }
     }

@@ -388,7 +388,7 @@ pub fn Region.fill(edit self, start: Size, end: Size, byte: Byte) {
 
 // Unsets the pieces in from..to that aren't part of a whole pointer. Those are offsets in a block,
 // which is the `size` bytes at `start`.
-pub fn Region.clear_strays(
+pub fn Region.clear_leftovers(
   edit self,
   start: Size,
   size: Size,
@@ -399,7 +399,7 @@ pub fn Region.clear_strays(
   require from <= to <= size, start + size <= @size
   claim every i in start + from..start + to {
     @content(i)
-      == if (old self).is_stray(start, size, width, i - start) {
+      == if (old self).is_leftover(start, size, width, i - start) {
         some(Byte.unset)
       } else {
         (old self).content(i)
@@ -413,7 +413,7 @@ pub fn Region.clear_strays(
     invariant start + from <= done <= start + to and @is_same_outside(old self, start + from, done)
     invariant every i in start + from..done {
       @content(i)
-        == if (old self).is_stray(start, size, width, i - start) {
+        == if (old self).is_leftover(start, size, width, i - start) {
           some(Byte.unset)
         } else {
           (old self).content(i)

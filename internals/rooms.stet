@@ -63,7 +63,7 @@ pub spec fn Blocks.has_whole_pointers(self, id: BlockId, width: Int) -> Bool {
 }
 
 // Whether a byte is a piece, but not of a whole pointer in its block.
-pub spec fn Blocks.is_stray(self, id: BlockId, offset: Int, width: Int) -> Bool {
+pub spec fn Blocks.is_leftover(self, id: BlockId, offset: Int, width: Int) -> Bool {
   some(:piece(piece)) = @content(id, offset) else return false
   first = offset - piece.index
   not (piece.index < width

@@ -19,7 +19,7 @@ pub inline fn Region.next_pointer(
       and if whole is some(pointer) {
         offset + width <= size and @spells(start + offset, width, pointer)
       } else {
-        @is_stray(start, size, width, offset)
+        @is_leftover(start, size, width, offset)
       }
   }
 

@@ -36,6 +36,6 @@ inline fn Memory.image(self, id: BlockId) -> Image fails Fault {
   claim if succeeds { @has_image(id, result) }
 
   block = @block(id)
-  proof strays_are_seen(@blocks, id, block, @target.pointer_size)
+  proof leftovers_are_seen(@blocks, id, block, @target.pointer_size)
   image_of(id, block, @blocks.alignment(id), @target.pointer_size)
 }

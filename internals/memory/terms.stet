@@ -77,7 +77,7 @@ pub spec fn Memory.spells(self, at: Pointer, pointer: Pointer) -> Bool {
 
 // Whether the byte that's `index` bytes past `at` is a piece, but not of a whole pointer.
 pub spec fn Memory.is_leftover(self, at: Pointer, index: Int) -> Bool {
-  @blocks.is_stray(at.block, at.offset + index, @target.pointer_size)
+  @blocks.is_leftover(at.block, at.offset + index, @target.pointer_size)
 }
 
 // Whether the bytes at `at` are the low `size` bytes of `bits`, in the target's order.

@@ -33,13 +33,13 @@ pub spec fn Blocks.has_view(self, id: BlockId, block: Block) -> Bool {
     and every i in 0..block.size { block.region.content(block.start + i) == @content(id, i) }
 }
 
-pub proof fn strays_are_seen(blocks: Blocks, id: BlockId, block: Block, width: Int) {
+pub proof fn leftovers_are_seen(blocks: Blocks, id: BlockId, block: Block, width: Int) {
   require blocks.has_view(id, block), 1 <= width <= 8
-  claim blocks.has_whole_pointers(id, width) == not block.has_stray(width)
+  claim blocks.has_whole_pointers(id, width) == not block.has_leftover(width)
 
   prove every i in 0..block.size {
     if blocks.content(id, i) is some(:piece(piece)) {
-      block.region.is_stray(block.start, block.size, width, i)
+      block.region.is_leftover(block.start, block.size, width, i)
         != (piece.index < width
           and blocks.spells(Pointer { block: id, offset: i - piece.index }, width, piece.pointer))
     }
@@ -55,17 +55,17 @@ pub proof fn strays_are_seen(blocks: Blocks, id: BlockId, block: Block, width: I
 }
 
 // A pointer that's whole in a block is whole in that part of its region.
-proof fn strays_are_in_region(blocks: Blocks, id: BlockId, extent: Extent, width: Int) {
+proof fn leftovers_are_in_region(blocks: Blocks, id: BlockId, extent: Extent, width: Int) {
   require blocks.is_sound(), blocks.live_extent(id) == extent, 1 <= width <= 8
   claim blocks.regions.get(extent.region) is some(region) and every i in 0..extent.size {
-    blocks.is_stray(id, i, width) == region.is_stray(extent.start, extent.size, width, i)
+    blocks.is_leftover(id, i, width) == region.is_leftover(extent.start, extent.size, width, i)
   }
 
   region = blocks.regions[extent.region]
   prove every i in 0..extent.size {
-    blocks.is_stray(id, i, width) == region.is_stray(extent.start, extent.size, width, i)
+    blocks.is_leftover(id, i, width) == region.is_leftover(extent.start, extent.size, width, i)
   } by {
-    if blocks.content(id, i) is some(:piece(piece)) and not blocks.is_stray(id, i, width) {
+    if blocks.content(id, i) is some(:piece(piece)) and not blocks.is_leftover(id, i, width) {
       first = i - piece.index
       prove blocks.content(id, first) is not none
         and blocks.content(id, first + width - 1) is not none
