@@ -353,7 +353,7 @@ pub inline fn Memory.write_byte(edit self, at: Pointer, byte: Byte) fails Fault 
   if not is_written { @general_write_byte(at, byte) }
 }
 
-// Like memset. To mark bytes as unset again, pass `:unset`.
+// Like memset. To make bytes unset again, pass `:unset`.
 pub fn Memory.fill(edit self, at: Pointer, size: Int, byte: Byte) fails Fault {
   claim never panics
   claim succeeds == ((old self).is_writable(at, size) and @target.has_byte(byte))

@@ -9,7 +9,7 @@ pub const cell_size = 8
 pub const most_short_size = 56
 
 // Whether a position is set. The claims are written in terms of this, which is never compiled.
-pub spec fn is_marked(bitmap: [u8], at: Int) -> Bool {
+pub spec fn is_set_at(bitmap: [u8], at: Int) -> Bool {
   0 <= at < bitmap.size * cell_size and has_bit(bitmap[at / cell_size], at % cell_size)
 }
 
@@ -24,7 +24,7 @@ pub fn bits_in_cell(cell: Size, start: Size, end: Size) -> u8 {
 // Whether every position in start..end is set.
 pub fn has_all(bitmap: [u8], start: Size, end: Size) -> Bool {
   require start <= end <= bitmap.size * cell_size
-  claim result == every i in start..end { is_marked(bitmap, i) }
+  claim result == every i in start..end { is_set_at(bitmap, i) }
 
   if start == end { return true }
   (first, last) = (start / cell_size, (end - 1) / cell_size)
@@ -56,7 +56,7 @@ simd fn count_full(cells: [u8]) -> Size {
 pub inline fn set_range(edit bitmap: [u8], start: Size, end: Size, is_set: Bool) {
   require start <= end <= bitmap.size * cell_size
   claim every i: Int {
-    is_marked(bitmap, i) == if start <= i < end { is_set } else { is_marked(old bitmap, i) }
+    is_set_at(bitmap, i) == if start <= i < end { is_set } else { is_set_at(old bitmap, i) }
   }
 
   if end - start <= most_short_size {
@@ -76,8 +76,8 @@ pub inline fn set_range(edit bitmap: [u8], start: Size, end: Size, is_set: Bool)
 pub inline fn put_short(edit bitmap: [u8], at: Size, size: Size, bits: u64) {
   require size <= most_short_size, at + size <= bitmap.size * cell_size
   claim every i: Int {
-    is_marked(bitmap, i)
-      == if at <= i < at + size { has_bit(bits, i - at) } else { is_marked(old bitmap, i) }
+    is_set_at(bitmap, i)
+      == if at <= i < at + size { has_bit(bits, i - at) } else { is_set_at(old bitmap, i) }
   }
 
   (first, shift) = (at / cell_size, at % cell_size)
@@ -97,11 +97,11 @@ inline fn blend_word(edit bitmap: [u8], first: Size, bits: u64, wanted: u64) {
 
   require first <= bitmap.size
   claim every i in 0..bitmap.size * cell_size {
-    is_marked(bitmap, i)
+    is_set_at(bitmap, i)
       == if has_bit(wanted, i - start) {
         has_bit(bits, i - start)
       } else {
-        is_marked(old bitmap, i)
+        is_set_at(old bitmap, i)
       }
   }
 
@@ -120,7 +120,7 @@ inline fn blend_word(edit bitmap: [u8], first: Size, bits: u64, wanted: u64) {
 inline fn load_cells(bitmap: [u8], first: Size) -> u64 {
   require first + 8 <= bitmap.size
   claim every k in 0..64 {
-    has_bit(result, k) == is_marked(bitmap, first * cell_size + k)
+    has_bit(result, k) == is_set_at(bitmap, first * cell_size + k)
   }
 
   bitmap.load_le64(first)
@@ -131,8 +131,8 @@ inline fn store_cells(edit bitmap: [u8], first: Size, bits: u64) {
 
   require first + 8 <= bitmap.size
   claim every i: Int {
-    is_marked(bitmap, i)
-      == if start <= i < start + 64 { has_bit(bits, i - start) } else { is_marked(old bitmap, i) }
+    is_set_at(bitmap, i)
+      == if start <= i < start + 64 { has_bit(bits, i - start) } else { is_set_at(old bitmap, i) }
   }
 
   bitmap.store_le64(first, bits)
@@ -159,7 +159,7 @@ pub simd fn shifted(bitmap: [u8], start: Size, end: Size, to: Size) -> List<u8> 
   require start < end <= bitmap.size * cell_size, to < cell_size
   claim to + end - start <= result.size * cell_size
   claim every i in to..to + end - start {
-    is_marked(result, i) == is_marked(bitmap, i - to + start)
+    is_set_at(result, i) == is_set_at(bitmap, i - to + start)
   }
 
   cells = bitmap[start / cell_size..end.ceil_div(cell_size)]
@@ -168,7 +168,7 @@ pub simd fn shifted(bitmap: [u8], start: Size, end: Size, to: Size) -> List<u8> 
   if to <= skipped {
     for i in 1..cells.size {
       invariant every k in 0..(i - 1) * cell_size {
-        is_marked(moved, k) == is_marked(cells, k + skipped - to)
+        is_set_at(moved, k) == is_set_at(cells, k + skipped - to)
       }
 
       moved[i - 1] = straddling(cells, i - 1, skipped - to)
@@ -180,7 +180,7 @@ pub simd fn shifted(bitmap: [u8], start: Size, end: Size, to: Size) -> List<u8> 
     for i in 1..cells.size {
       // As above, but the bits move up, so the first `to` positions are left out.
       invariant every k in to..i * cell_size {
-        is_marked(moved, k) == is_marked(cells, k + skipped - to)
+        is_set_at(moved, k) == is_set_at(cells, k + skipped - to)
       }
 
       moved[i] = straddling(cells, i - 1, 8 + skipped - to)
@@ -196,7 +196,7 @@ pub simd fn shifted(bitmap: [u8], start: Size, end: Size, to: Size) -> List<u8> 
 inline fn straddling(cells: [u8], cell: Size, skipped: Size) -> u8 {
   require cell + 1 < cells.size, skipped < cell_size
   claim every k in 0..8 {
-    has_bit(result, k) == is_marked(cells, cell * cell_size + skipped + k)
+    has_bit(result, k) == is_set_at(cells, cell * cell_size + skipped + k)
   }
 
   u8.wrap(cells.load_le16(cell) >> skipped)
@@ -207,11 +207,11 @@ pub fn put_range(edit bitmap: [u8], start: Size, end: Size, moved: [u8]) {
   require start < end <= bitmap.size * cell_size
   require (end - 1) / cell_size - start / cell_size < moved.size
   claim every i: Int {
-    is_marked(bitmap, i)
+    is_set_at(bitmap, i)
       == if start <= i < end {
-        is_marked(moved, i - start + start % cell_size)
+        is_set_at(moved, i - start + start % cell_size)
       } else {
-        is_marked(old bitmap, i)
+        is_set_at(old bitmap, i)
       }
   }
 

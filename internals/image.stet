@@ -53,7 +53,7 @@ fn image_of_anything(id: BlockId, block: Block, alignment: Alignment, width: Poi
   claim if succeeds { describes(result, id, block, alignment, width) }
 
   Block { region, start, size, is_read_only } = block
-  (pieces, runs) = region.count_marks(start, size)
+  (pieces, runs) = region.count_pieces_and_runs(start, size)
   var relocations = List<Relocation>(), unset = List<Range>(), done: Size = 0
   relocations.reserve_exact(pieces >> width.trailing_zeros())
   while region.next_pointer(start, size, width, done) is some((offset, whole)) {

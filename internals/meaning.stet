@@ -128,7 +128,7 @@ spec fn content_in(bytes: [u8], is_number: [u8], loose: Pieces, at: Int) -> Byte
 spec fn unpacked_byte(bytes: [u8], is_number: [u8], loose: Pieces, at: Int) -> Byte {
   require 0 <= at < bytes.size
 
-  if is_marked(is_number, at) { return :number(bytes[at]) }
+  if is_set_at(is_number, at) { return :number(bytes[at]) }
   pointer = loose.holder(at) else return :unset
   :piece(Piece { pointer, index: bytes[at] -% 1 })
 }
@@ -143,7 +143,7 @@ spec fn is_sound(bytes: [u8], is_number: [u8], loose: Pieces) -> Bool {
 spec fn is_sound_at(bytes: [u8], is_number: [u8], loose: Pieces, at: Int) -> Bool {
   if not 0 <= at < bytes.size { return loose.holder(at) is none }
   if is_in_packed(bytes, is_number, at) {
-    return not is_marked(is_number, at) and loose.holder(at) is none
+    return not is_set_at(is_number, at) and loose.holder(at) is none
   }
 
   is_unpacked(bytes, is_number, loose, at)
@@ -153,14 +153,14 @@ spec fn is_sound_at(bytes: [u8], is_number: [u8], loose: Pieces, at: Int) -> Boo
 spec fn is_unpacked(bytes: [u8], is_number: [u8], loose: Pieces, at: Int) -> Bool {
   require 0 <= at < bytes.size
 
-  if is_marked(is_number, at) { return loose.holder(at) is none }
+  if is_set_at(is_number, at) { return loose.holder(at) is none }
   if loose.holder(at) is none { bytes[at] == 0 } else { 1 <= bytes[at] <= cell_size }
 }
 
 // A cell's last byte tells whether it's packed.
 spec fn is_in_packed(bytes: [u8], is_number: [u8], at: Int) -> Bool {
   last = at / cell_size * cell_size + 7
-  0 <= at and last < bytes.size and bytes[last] >= 0x80 and not is_marked(is_number, last)
+  0 <= at and last < bytes.size and bytes[last] >= 0x80 and not is_set_at(is_number, last)
 }
 
 spec fn word_in(bytes: [u8], cell: Int) -> u64 {
@@ -171,7 +171,7 @@ spec fn word_in(bytes: [u8], cell: Int) -> u64 {
   bytes.load_le64(cell * cell_size)
 }
 
-// These say what a copy's saved marks stand for. Their offsets count from the start of its range.
+// These say what a copy's metadata stands for. Its offsets count from the start of its range.
 
 // Whether a copy of start..end, to position `to` of a cell, cuts the packed cell that has `at`.
 spec fn Region.is_cut(self, at: Int, start: Int, end: Int, to: Int) -> Bool {
@@ -215,12 +215,12 @@ spec fn loose_byte(word: u64, index: Int) -> u8 {
   if index < piece_count(word) { u8(index + 1) } else { 0 }
 }
 
-spec fn Marks.has_number(self, at: Int) -> Bool {
-  @is_number.is_empty() or is_marked(@is_number, at)
+spec fn Metadata.has_number(self, at: Int) -> Bool {
+  @is_number.is_empty() or is_set_at(@is_number, at)
 }
 
-// Whether the marks are for `size` bytes that begin at position `to` of a cell.
-spec fn Marks.fit(self, to: Int, size: Int) -> Bool {
+// Whether the metadata is for `size` bytes that begin at position `to` of a cell.
+spec fn Metadata.fits(self, to: Int, size: Int) -> Bool {
   if @is_number.is_empty() { return @loose.is_empty() and @cuts.is_empty() }
   to + size <= @is_number.size * cell_size
     and are_before(@loose, size)

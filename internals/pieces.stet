@@ -24,8 +24,8 @@ type Page { lines: List<Line> = [] }
 // next blocks often take their places, so a line keeps its spare room until another pushes it out.
 pub data Untrimmed { lines: List<Size> = [] }
 
-// Some pieces of one pointer that were saved for a copy. The lowest bit stands for `offset`.
-pub type SavedShare { offset: Size, bits: u64, pointer: Pointer }
+// Some pieces of one pointer that a copy is carrying. The lowest bit stands for `offset`.
+pub type CopiedShare { offset: Size, bits: u64, pointer: Pointer }
 
 pub fn Pieces.new() -> Pieces {
   claim every i: Int { result.holder(i) is none }
@@ -152,67 +152,67 @@ fn Pieces.trim(edit self, line: Size) {
 }
 
 // The pieces in start..end, with offsets that count from `start`.
-pub fn Pieces.save(self, start: Size, end: Size) -> List<SavedShare> {
+pub fn Pieces.copy_out(self, start: Size, end: Size) -> List<CopiedShare> {
   claim are_before(result, end - start)
   claim every i: Int {
-    saved_holder(result, i - start) == if start <= i < end { @holder(i) } else { none }
+    copied_holder(result, i - start) == if start <= i < end { @holder(i) } else { none }
   }
 
   proof has_lines(self)
-  var saved = List<SavedShare>()
-  first = @present.first_in(start, end) else return saved
+  var copied = List<CopiedShare>()
+  first = @present.first_in(start, end) else return copied
   for line in first / line_size..end.ceil_div(line_size) {
     invariant every i: Int {
-      saved_holder(saved, i - start)
+      copied_holder(copied, i - start)
         == if start <= i < min(end, line * 64) { @holder(i) } else { none }
     }
 
     if @present.line(line) == 0 { continue }
-    save_line(
-      edit saved,
+    copy_line(
+      edit copied,
       line_in(@pages, line),
       bits_within(line, start, end),
       line * line_size - start,
     )
   }
 
-  saved
+  copied
 }
 
-// Saves the `wanted` bytes of a line, whose first byte is at `offset`.
-fn save_line(edit saved: List<SavedShare>, line: Line, wanted: u64, offset: Int) {
+// Copies the `wanted` bytes of a line, whose first byte is at `offset`.
+fn copy_line(edit copied: List<CopiedShare>, line: Line, wanted: u64, offset: Int) {
   proved require every bit in 0..64 { not has_bit(wanted, bit) or 0 <= offset + bit <= 1 << 56 }
   claim every size: Int {
-    if are_before(old saved, size)
+    if are_before(old copied, size)
         and every bit in 0..64 { not has_bit(wanted, bit) or offset + bit < size } {
-      are_before(saved, size)
+      are_before(copied, size)
     }
   }
 
   claim every i: Int {
-    saved_holder(saved, i)
+    copied_holder(copied, i)
       == if has_bit(wanted, i - offset) and line.holder(i - offset) is not none {
         line.holder(i - offset)
       } else {
-        saved_holder(old saved, i)
+        copied_holder(old copied, i)
       }
   }
 
   for done, share in line.shares {
     invariant every i: Int {
-      saved_holder(saved, i)
+      copied_holder(copied, i)
         == if has_bit(wanted, i - offset)
             and any k in 0..done { has_bit(line.shares[k].bits, i - offset) } {
               line.holder(i - offset)
             } else {
-              saved_holder(old saved, i)
+              copied_holder(old copied, i)
             }
     }
 
     bits = share.bits & wanted
     if bits == 0 { continue }
     skipped = lowest_bit(bits)
-    saved.push(SavedShare {
+    copied.push(CopiedShare {
       offset: offset + skipped,
       bits: bits >> skipped,
       pointer: share.pointer,
@@ -220,13 +220,13 @@ fn save_line(edit saved: List<SavedShare>, line: Line, wanted: u64, offset: Int)
   }
 }
 
-pub fn Pieces.restore(edit self, saved: [SavedShare], at: Size) {
-  proved require are_before(saved, (1 << 56) - at)
+pub fn Pieces.copy_in(edit self, copied: [CopiedShare], at: Size) {
+  proved require are_before(copied, (1 << 56) - at)
   claim every i: Int {
-    @holder(i) == (saved_holder(saved, i - at) else (old self).holder(i))
+    @holder(i) == (copied_holder(copied, i - at) else (old self).holder(i))
   }
 
-  for share in saved { @put(at + share.offset, share.bits, share.pointer) }
+  for share in copied { @put(at + share.offset, share.bits, share.pointer) }
 }
 
 fn line_in(pages: [Page], line: Size) -> edit Line {
@@ -258,14 +258,14 @@ spec fn holder_in(pages: [Page], at: Int) -> Pointer? {
   (try page.lines.get(at / 64 % lines_per_page)).holder(at % 64)
 }
 
-pub spec fn saved_holder(saved: [SavedShare], at: Int) -> Pointer? {
-  last = try saved.last()
+pub spec fn copied_holder(copied: [CopiedShare], at: Int) -> Pointer? {
+  last = try copied.last()
   if has_bit(last.bits, at - last.offset) { return last.pointer }
-  saved_holder(saved[..saved.size - 1], at)
+  copied_holder(copied[..copied.size - 1], at)
 }
 
-pub spec fn are_before(saved: [SavedShare], end: Int) -> Bool {
-  every share in saved { share.offset < end }
+pub spec fn are_before(copied: [CopiedShare], end: Int) -> Bool {
+  every share in copied { share.offset < end }
 }
 
 // The table has room for each line that has a piece.

@@ -50,7 +50,7 @@ test "the table agrees with a list of each byte's owner" (steps: List<Step>, wid
         for at in start..end { model[at] = none }
       }
       :move(a, b, to) => {
-        pieces.restore(pieces.save(min(a, b), max(a, b)), to)
+        pieces.copy_in(pieces.copy_out(min(a, b), max(a, b)), to)
         for at, owner in copy model[min(a, b)..max(a, b)] {
           if owner is not none { model[to + at] = owner }
         }
@@ -87,7 +87,7 @@ test "pointers that are far apart need no room for the lines between them" {
   var pieces = Pieces()
   for at in [0, 1 << 20] { pieces.put(at, 0xff, pointer_to(at)) }
   expect pieces.pages.sum(page => page.lines.size) == 2
-  pieces.restore(pieces.save(0, 2 << 20), 5001)
+  pieces.copy_in(pieces.copy_out(0, 2 << 20), 5001)
   expect pieces.sole_owner((1 << 20) + 5001, (1 << 20) + 5009) == pointer_to(1 << 20)
 }
 

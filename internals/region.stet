@@ -9,13 +9,13 @@
 part meaning, quick, walks, proofs/region
 
 import ./bitmap {
-  bits_in_cell, cell_size, has_all, is_marked, most_short_size, next_gap, put_range, put_short,
+  bits_in_cell, cell_size, has_all, is_set_at, most_short_size, next_gap, put_range, put_short,
   set_range, shifted,
 }
 import ./bits { line_size, low_bits, lowest_bit }
 import ./moves { move_across, move_within }
 import ./packed { cut_to, is_packed, is_whole, pack, packed_byte, piece_count, pointer_in }
-import ./pieces { Pieces, SavedShare, Untrimmed, are_before, saved_holder }
+import ./pieces { Pieces, CopiedShare, Untrimmed, are_before, copied_holder }
 import ./pointer {
   Byte, Piece, Pointer, Range, Relocation, are_in_order, are_runs, is_in_ranges, is_relocated,
 }
@@ -30,7 +30,7 @@ pub type Region { pub readonly size: Size, bytes: List<u8>, is_number: List<u8>,
   claim is_sound(@bytes, @is_number, @loose)
 
 // What a range holds besides its raw bytes. For plain numbers it's empty, and isn't allocated.
-type Marks { is_number: List<u8> = [], loose: List<SavedShare> = [], cuts: List<Cut> = [] }
+type Metadata { is_number: List<u8> = [], loose: List<CopiedShare> = [], cuts: List<Cut> = [] }
 
 // The bytes `first..end` of a packed cell, which a copy can't move as a whole. They go at `offset`.
 type Cut { offset: Size, word: u64, first: u8, end: u8 } where first < end <= cell_size
@@ -250,7 +250,7 @@ inline fn Region.first_of_kind(self, start: Size, end: Size, is_unset: Bool) -> 
   claim every i in start..(result else end) { not is_of_kind(@content(i), is_unset) }
 
   if start >= end { return none }
-  proof numbers_are_marked(self)
+  proof numbers_have_their_bits(self)
   cells = end.ceil_div(cell_size)
   var cell = next_gap(@is_number, start / cell_size, cells)
   while cell < cells {
@@ -459,7 +459,7 @@ pub fn Region.copy_from(edit self, to: Size, source: Region, from: Size, size: S
   if size == 0 { return }
   @unpack_edges(to, to + size)
   spec before = self
-  if source.short_marks(from, size) is some(bits) {
+  if source.short_number_bits(from, size) is some(bits) {
     erase_any(edit @loose, to, to + size)
     @bytes[to..to + size].copy_from(source.bytes[from..from + size])
     put_short(edit @is_number, to, size, bits)
@@ -468,8 +468,8 @@ pub fn Region.copy_from(edit self, to: Size, source: Region, from: Size, size: S
   }
 
   move_across(edit @bytes[to..to + size], source.bytes[from..from + size])
-  marks = source.save_marks(from, from + size, to % cell_size)
-  marks.restore(edit @bytes, edit @is_number, edit @loose, to, to + size)
+  metadata = source.metadata(from, from + size, to % cell_size)
+  metadata.put(edit @bytes, edit @is_number, edit @loose, to, to + size)
   proof copied(before, source, @bytes, @is_number, @loose, to, from, size)
 }
 
@@ -489,10 +489,10 @@ pub fn Region.copy_within(edit self, to: Size, from: Size, size: Size) {
 
   if size == 0 { return }
 
-  // An edge may be a part of the source too, so it's unpacked before the marks are saved.
+  // An edge may be a part of the source too, so it's unpacked before the metadata is read.
   @unpack_edges(to, to + size)
   spec before = self
-  if @short_marks(from, size) is some(bits) {
+  if @short_number_bits(from, size) is some(bits) {
     erase_any(edit @loose, to, to + size)
     @bytes.copy_items(from, to, size)
     put_short(edit @is_number, to, size, bits)
@@ -500,9 +500,9 @@ pub fn Region.copy_within(edit self, to: Size, from: Size, size: Size) {
     return
   }
 
-  marks = @save_marks(from, from + size, to % cell_size)
+  metadata = @metadata(from, from + size, to % cell_size)
   move_within(edit @bytes, to, from, size)
-  marks.restore(edit @bytes, edit @is_number, edit @loose, to, to + size)
+  metadata.put(edit @bytes, edit @is_number, edit @loose, to, to + size)
   proof copied(before, before, @bytes, @is_number, @loose, to, from, size)
 }
 
@@ -513,12 +513,12 @@ pub inline fn are_whole_cells(to: Size, from: Size, size: Size) -> Bool {
 }
 
 // Which of some bytes are numbers, if they're few and their cells have no pieces.
-inline fn Region.short_marks(self, at: Size, size: Size) -> u64? {
+inline fn Region.short_number_bits(self, at: Size, size: Size) -> u64? {
   require at + size <= @size
   claim result is none or size <= most_short_size
   claim if result is some(bits) {
     every i in at..at + size {
-      has_bit(bits, i - at) == is_marked(@is_number, i) and @is_plain(i)
+      has_bit(bits, i - at) == is_set_at(@is_number, i) and @is_plain(i)
     }
   }
 
@@ -528,7 +528,7 @@ inline fn Region.short_marks(self, at: Size, size: Size) -> u64? {
   for cell in first..(at + size).ceil_div(cell_size) {
     invariant every k in 0..64 {
       has_bit(bits, k)
-        == (k < (cell - first) * cell_size and is_marked(@is_number, first * cell_size + k))
+        == (k < (cell - first) * cell_size and is_set_at(@is_number, first * cell_size + k))
     }
 
     if @has_pieces(cell) { return none }
@@ -538,22 +538,22 @@ inline fn Region.short_marks(self, at: Size, size: Size) -> u64? {
   bits >> (at % cell_size)
 }
 
-// Saves the marks of start..end, for a copy that begins at position `to` of a cell.
-fn Region.save_marks(self, start: Size, end: Size, to: Size) -> Marks {
+// The metadata of start..end, for a copy that begins at position `to` of a cell.
+fn Region.metadata(self, start: Size, end: Size, to: Size) -> Metadata {
   require start < end <= @size, to < cell_size
-  claim result.fit(to, end - start)
+  claim result.fits(to, end - start)
   claim every i in start..end {
-    result.has_number(to + i - start) == is_marked(@is_number, i)
+    result.has_number(to + i - start) == is_set_at(@is_number, i)
   }
 
   claim every i: Int {
-    saved_holder(result.loose, i - start) == if start <= i < end { @loose.holder(i) } else { none }
+    copied_holder(result.loose, i - start) == if start <= i < end { @loose.holder(i) } else { none }
   }
 
   claim @lists_cuts(result.cuts, start, end, to, end)
 
-  proof numbers_are_marked(self)
-  if has_all(@is_number, start, end) { return Marks {} }
+  proof numbers_have_their_bits(self)
+  if has_all(@is_number, start, end) { return Metadata {} }
   var cuts = List<Cut>()
   for cell in start / cell_size..end.ceil_div(cell_size) {
     invariant @lists_cuts(cuts, start, end, to, min(end, cell * cell_size))
@@ -570,11 +570,15 @@ fn Region.save_marks(self, start: Size, end: Size, to: Size) -> Marks {
     })
   }
 
-  Marks { is_number: shifted(@is_number, start, end, to), loose: @loose.save(start, end), cuts }
+  Metadata {
+    is_number: shifted(@is_number, start, end, to),
+    loose: @loose.copy_out(start, end),
+    cuts,
+  }
 }
 
-// Puts saved marks on start..end, whose raw bytes have been moved there.
-fn Marks.restore(
+// Puts the metadata on start..end, whose raw bytes have been moved there.
+fn Metadata.put(
   self,
   edit bytes: [u8],
   edit is_number: [u8],
@@ -583,13 +587,13 @@ fn Marks.restore(
   end: Size,
 ) {
   require start < end <= bytes.size, bytes.size == is_number.size * cell_size
-  proved require @fit(start % cell_size, end - start)
+  proved require @fits(start % cell_size, end - start)
   claim every i: Int {
-    is_marked(is_number, i)
+    is_set_at(is_number, i)
       == if start <= i < end {
         @has_number(start % cell_size + i - start)
       } else {
-        is_marked(old is_number, i)
+        is_set_at(old is_number, i)
       }
   }
 
@@ -597,14 +601,14 @@ fn Marks.restore(
   claim every i: Int {
     loose.holder(i)
       == (cut_holder(@cuts, i - start)
-        else saved_holder(@loose, i - start)
+        else copied_holder(@loose, i - start)
         else if start <= i < end { none } else { (old loose).holder(i) })
   }
 
   loose.erase(start, end)
   if @is_number.is_empty() { return set_range(edit is_number, start, end, true) }
   put_range(edit is_number, start, end, @is_number)
-  loose.restore(@loose, start)
+  loose.copy_in(@loose, start)
   for cut in @cuts {
     loosen(edit bytes, edit loose, start + cut.offset, cut.word, cut.first, cut.end)
   }

@@ -59,7 +59,7 @@ pub inline fn Region.next_pointer(
 }
 
 // How many bytes are pieces, and how many runs of unset bytes there are.
-pub simd fn Region.count_marks(self, start: Size, size: Size) -> (Size, Size) {
+pub simd fn Region.count_pieces_and_runs(self, start: Size, size: Size) -> (Size, Size) {
   require start % cell_size == 0, start + size <= @size
 
   (first, end) = (start / cell_size, (start + size).ceil_div(cell_size))
@@ -177,7 +177,7 @@ pub inline fn Region.is_short_and_plain(self, start: Size, size: Size) -> Bool {
     loaded_word_has_bytes(@is_number, start / cell_size)
   }
 
-  prove every i in start..start + 64 { is_marked(@is_number, i) == has_bit(numbers, i - start) }
+  prove every i in start..start + 64 { is_set_at(@is_number, i) == has_bit(numbers, i - start) }
   has_low_bits(numbers, size)
 }
 
