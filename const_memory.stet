@@ -93,7 +93,7 @@ pub type Memory {
   // A read-only block keeps its bytes and its mark, until it's freed or the mark is undone.
   claim every pub method except [free, undo] {
     every block: BlockId {
-      not (old self).has_mark(block) or @blocks.has_as_it_was(old @blocks, block)
+      not (old self).has_mark(block) or @blocks.has_same_bytes_and_mark(old @blocks, block)
     }
   }
   // No other call makes a block read-only. Undoing only brings back the marks that there were.

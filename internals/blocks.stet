@@ -298,7 +298,7 @@ fn Blocks.move_last_slot(edit self, id: BlockId) {
   proved require @is_sound() and 0 <= Int(id) < Int(last) and @live_extent(id) is none
   claim @is_sound() and @count() == Int(last)
   claim every other: BlockId {
-    other == last or @has_block_of(other, old self, if other == id { last } else { other })
+    other == last or @has_renumbered(other, old self, if other == id { last } else { other })
   }
 
   slot = @slots.pop() else never

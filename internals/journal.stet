@@ -266,7 +266,7 @@ fn remove_all(edit blocks: Blocks, first: Size, end: Size) {
     and blocks.are_freed(first, end)
   claim every id: BlockId { blocks.alignment_of(id) == (old blocks).alignment_of(id) }
   claim every id: BlockId {
-    first <= Int(id) < end or blocks.has_as_it_was(old blocks, id)
+    first <= Int(id) < end or blocks.has_same_bytes_and_mark(old blocks, id)
   }
 
   for id in first..end {

@@ -170,8 +170,9 @@ pub spec fn Blocks.has_same_bytes(self, before: Blocks, id: BlockId) -> Bool {
     and every i: Int { @content(id, i) == before.content(id, i) }
 }
 
-// Whether a block has its mark as it was, too.
-pub spec fn Blocks.has_as_it_was(self, before: Blocks, id: BlockId) -> Bool {
+// The same, with its read-only mark too. That's all that a user can see of a block, so it may have
+// moved.
+pub spec fn Blocks.has_same_bytes_and_mark(self, before: Blocks, id: BlockId) -> Bool {
   @has_same_bytes(before, id) and @is_read_only(id) == before.is_read_only(id)
 }
 
@@ -185,8 +186,9 @@ pub spec fn Blocks.is_same_but_mark(self, before: Blocks, id: BlockId) -> Bool {
 
 // Whether each block of `start` is as it was then, and no later one is live.
 pub spec fn Blocks.is_back_at(self, start: Blocks) -> Bool {
-  @are_freed(start.slots.size, @slots.size)
-    and every id: BlockId { Int(id) >= start.slots.size or @has_as_it_was(start, id) }
+  @are_freed(start.slots.size, @slots.size) and every id: BlockId {
+    Int(id) >= start.slots.size or @has_same_bytes_and_mark(start, id)
+  }
 }
 
 // Whether first..end are the ids of blocks that have been freed.
@@ -213,8 +215,8 @@ pub spec fn Blocks.has_removed(self, before: Blocks, id: BlockId) -> Bool {
     and @has_same_others(before, id)
 }
 
-// Whether the block `id` is just as the block `was` is in `before`, down to where it is.
-spec fn Blocks.has_block_of(self, id: BlockId, before: Blocks, was: BlockId) -> Bool {
+// Whether the block that was `was` in `before` is now `id`, with nothing changed or moved.
+spec fn Blocks.has_renumbered(self, id: BlockId, before: Blocks, was: BlockId) -> Bool {
   @live_extent(id) == before.live_extent(was)
     and @alignment_of(id) == before.alignment_of(was)
     and @is_read_only(id) == before.is_read_only(was)

@@ -108,7 +108,7 @@ pub fn joined(take older: Saved, take newer: Saved) -> Saved {
 pub fn Saved.restore(take self, edit blocks: Blocks, block: BlockId, start: ProofOnly<Blocks>) {
   proved require blocks.is_sound() and @leads_back(block, start, blocks)
   claim blocks.is_sound() and blocks.count() == (old blocks).count()
-  claim blocks.has_as_it_was(start, block) and blocks.has_same_others(old blocks, block)
+  claim blocks.has_same_bytes_and_mark(start, block) and blocks.has_same_others(old blocks, block)
 
   Saved { was_read_only, chunks, freed, .. } = take self
   if take freed is some(bytes) { blocks.put_back(block, take bytes.value) }

@@ -32,7 +32,7 @@ spec fn Memory.lists_changes(self, start: Blocks, touched: [BlockId]) -> Bool {
     if start.live_extent(id) is none {
       not touched.has(id)
     } else {
-      touched.has(id) or @blocks.has_as_it_was(start, id)
+      touched.has(id) or @blocks.has_same_bytes_and_mark(start, id)
     }
   }
 }

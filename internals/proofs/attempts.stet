@@ -112,7 +112,7 @@ pub proof fn Attempts.know_of_changes(self, depth: Int, blocks: Blocks) {
       if @have_touched(depth, id) {
         start.live_extent(id) is not none
       } else {
-        blocks.has_as_it_was(start, id)
+        blocks.has_same_bytes_and_mark(start, id)
       }
     }
   }

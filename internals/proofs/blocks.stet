@@ -189,7 +189,7 @@ proof fn keeps_other_rooms(before: Blocks, after: Blocks, first: Int, count: Int
   claim every id: BlockId {
     if after.slots.get(Int(id)) == before.slots.get(Int(id))
         and before.rooms[first].use != :taken_by(Int(id)) {
-      after.has_same_block(before, id)
+      after.has_same_cells(before, id)
     }
   } by {
     if before.live_extent(id) is some(extent)
@@ -201,7 +201,8 @@ proof fn keeps_other_rooms(before: Blocks, after: Blocks, first: Int, count: Int
   }
 }
 
-spec fn Blocks.has_same_block(self, before: Blocks, id: BlockId) -> Bool {
+// Whether a block is in the cells that it was, and they hold what they did.
+spec fn Blocks.has_same_cells(self, before: Blocks, id: BlockId) -> Bool {
   @live_extent(id) == before.live_extent(id)
     and @has_unset_tail(id)
     and every i: Int { @content(id, i) == before.content(id, i) }
@@ -240,7 +241,7 @@ proof fn reused_a_room(before: Blocks, after: Blocks, size: Int, count: Int) {
   prove have_rooms(after.slots, after.rooms, after.used_cells)
   prove are_linked(after.rooms, after.first_free, after.regions[shared])
   prove every id: BlockId {
-    Int(id) == before.slots.size or after.has_same_block(before, id)
+    Int(id) == before.slots.size or after.has_same_cells(before, id)
   }
 }
 
@@ -286,7 +287,7 @@ proof fn made_a_room(before: Blocks, after: Blocks, size: Int, count: Int) {
 
   prove are_linked(after.rooms, after.first_free, region)
   prove every id: BlockId {
-    Int(id) == before.slots.size or after.has_same_block(before, id)
+    Int(id) == before.slots.size or after.has_same_cells(before, id)
   } by {
     is_inside_region(before, id)
   }
@@ -324,7 +325,7 @@ proof fn freed_a_room(before: Blocks, after: Blocks, block: BlockId, count: Int)
   prove are_apart(after.rooms, after.used_cells)
   prove have_rooms(after.slots, after.rooms, after.used_cells)
   prove are_linked(after.rooms, after.first_free, after.regions[shared])
-  prove every id: BlockId { id == block or after.has_same_block(before, id) } by {
+  prove every id: BlockId { id == block or after.has_same_cells(before, id) } by {
     is_inside_region(before, id)
   }
 }

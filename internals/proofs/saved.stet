@@ -61,7 +61,11 @@ spec fn first_of(one: Map<Int, Chunk>, other: Map<Int, Chunk>, index: Int) -> Ch
 
 // Whether a block can be made what it was, from what's saved of it if anything is.
 pub spec fn can_restore(saved: Saved?, id: BlockId, start: Blocks, now: Blocks) -> Bool {
-  if saved is some(found) { found.leads_back(id, start, now) } else { now.has_as_it_was(start, id) }
+  if saved is some(found) {
+    found.leads_back(id, start, now)
+  } else {
+    now.has_same_bytes_and_mark(start, id)
+  }
 }
 
 pub spec fn is_join(both: Saved?, older: Saved?, newer: Saved?) -> Bool {
