@@ -149,7 +149,7 @@ pub fn Attempts.keep(edit self, depth: Size, now: ProofOnly<Blocks>) {
   claim @lead_back(now) and @next_number == old @next_number
   claim @count() == depth and @has_same_outer(old self, depth)
 
-  if depth == 0 { (@open, @stamps) = ([], Stamps()) }
+  if depth == 0 { @open.clear() }  // No attempt is left to take over their changes.
   while @open.size > depth {
     invariant are_chained(@open, now) and have_same_outer(@open, old @open, @open.size)
     invariant are_stamped(@open, @stamps) and @stamps.are_before(@next_number)
@@ -163,7 +163,7 @@ pub fn Attempts.keep(edit self, depth: Size, now: ProofOnly<Blocks>) {
     proof outer.journal.ignores_stamps(before, @stamps)
   }
 
-  @protected_count = @open.last()?.journal.block_count else 0
+  clean_up(edit @open, edit @stamps, edit @protected_count)
 }
 
 // Undoes the attempt at `depth` and those inside it, and returns the bytes in use when it began.
@@ -186,8 +186,7 @@ pub fn Attempts.undo(edit self, edit blocks: Blocks, depth: Size) -> ByteCount {
     undo_innermost(edit @open, edit blocks, edit @stamps, proof_only(@next_number))
   }
 
-  if depth == 0 { (@open, @stamps) = ([], Stamps()) }  // This frees their room too.
-  @protected_count = @open.last()?.journal.block_count else 0
+  clean_up(edit @open, edit @stamps, edit @protected_count)
   bytes_in_use
 }
 
@@ -211,4 +210,10 @@ fn undo_innermost(
     proof outer.journal.ignores(level.journal.start, blocks)
     outer.journal.note_undone(blocks, level.journal.block_count)
   }
+}
+
+// This follows the end of any attempts. It takes fields, since they don't yet fit together.
+inline fn clean_up(edit open: List<Level>, edit stamps: Stamps, edit protected_count: Size) {
+  if open.is_empty() { (open, stamps) = ([], Stamps()) }  // This frees their room too.
+  protected_count = open.last()?.journal.block_count else 0
 }

@@ -4,8 +4,9 @@
 part proofs/journal
 
 import ./blocks { Blocks }
+import ./maps
 import ./pointer { BlockId, Pointer }
-import ./saved { Saved, can_restore, is_join, join_leads_back, joined, pop }
+import ./saved { Saved, can_restore, is_join, join_leads_back, joined }
 import ./stamp_tree { no_stamp }
 import ./stamps { Stamps }
 import ./target { ByteCount }
@@ -187,7 +188,7 @@ fn merge(edit touched: Map<Int, Saved>, take newer: Map<Int, Saved>, dropped: Id
     swap(edit touched, edit from)
   }
 
-  while pop(edit from) is some((id, moved)) {
+  while maps.pop(edit from) is some((id, moved)) {
     invariant every other: Int {
       if other >= dropped.first {
         not touched.has(other)
@@ -252,7 +253,7 @@ pub fn Journal.undo(edit self, edit blocks: Blocks, edit stamps: Stamps) {
 
     spec was = @touched
     spec before = blocks
-    (id, saved) = pop(edit @touched) else never
+    (id, saved) = maps.pop(edit @touched) else never
     if id < @outer_count { stamps.set(id, saved.old_stamp) }
     saved.restore(edit blocks, BlockId(id), @start)
     proof changed_one(was, @touched, @start, before, blocks, BlockId(id))

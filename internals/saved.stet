@@ -7,6 +7,7 @@ import ./blocks { Blocks }
 import ./pointer { BlockId, Pointer }
 import ./region { Region }
 import ./stamp_tree { Stamp }
+import ./maps
 
 const chunk_size = 256
 
@@ -88,7 +89,7 @@ pub fn joined(take older: Saved, take newer: Saved) -> Saved {
   // Moving the fewer chunks keeps a deep nest from taking quadratic time.
   is_swapped = from.size > into.size
   if is_swapped { swap(edit into, edit from) }
-  while pop(edit from) is some((index, chunk)) {
+  while maps.pop(edit from) is some((index, chunk)) {
     invariant every other: Int {
       identical(
         first_of((old older).chunks, (old newer).chunks, other),
@@ -123,11 +124,4 @@ pub fn Saved.restore(take self, edit blocks: Blocks, block: BlockId, start: Proo
 
     blocks.copy_in(Pointer { block, offset: index * chunk_size }, chunk.bytes.value)
   }
-}
-
-// Removes any one entry.
-pub fn pop<V: Owned>(edit map: Map<Int, V>) -> (Int, V)? {
-  if map.is_empty() { return none }
-  key = map.key_at(map.size - 1)
-  (key, map.swap_remove(key) else never)
 }
