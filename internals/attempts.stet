@@ -1,10 +1,11 @@
 // The attempts that are open. Each has a journal, and a change is only saved in the innermost one.
 
-part proofs/attempts
+part touched, proofs/attempts
 
 import ./blocks { Blocks, wrote }
 import ./journal { Journal }
 import ./pointer { BlockId, Pointer }
+import ./stamp_tree { no_stamp }
 import ./stamps { Stamps }
 import ./target { ByteCount }
 
@@ -27,18 +28,22 @@ pub type Attempts {
   open: List<Level> = [],
   pub readonly next_number: Int = 0,
 
-  // The innermost journal's `block_count`, or 0. Every write reads this, so it's kept at hand.
+  // The innermost journal's `protected_count`, or 0. Every write reads this, so it's kept at hand.
   protected_count: Size = 0,
 
-  // For each block that an attempt and the one around it both protect, the number of the last
-  // attempt to touch it. Any attempt with a lower number that's still open is around that one.
+  // These make it quick to list what an attempt has touched. touched.stet says how.
   stamps: Stamps = Stamps(),
 }
   claim @next_number >= 0 and are_numbered(@open, @next_number)
-  claim @protected_count == (@open.last()?.journal.block_count else 0)
+  claim @protected_count == protected_at(@open, @open.size - 1)
   claim are_stamped(@open, @stamps) and @stamps.are_before(@next_number)
 
-type Level { attempt: Attempt, journal: Journal }
+type Level { attempt: Attempt, journal: Journal, start_stamps: ProofOnly<Stamps> }
+
+// The `protected_count` of the attempt at `depth`. Outside every attempt, nothing is protected.
+inline fn protected_at(open: [Level], depth: Int) -> Size {
+  open.get(depth)?.journal.protected_count else 0
+}
 
 pub fn Attempts.new() -> Attempts {
   claim result.count() == 0 and result.next_number == 0
@@ -59,11 +64,8 @@ pub fn Attempts.begin(edit self, blocks: Blocks, bytes_in_use: ByteCount) -> Att
 
   attempt = Attempt { number: @next_number }
   @next_number += 1
-  @open.push(Level {
-    attempt,
-    journal: Journal(blocks, bytes_in_use, @protected_count, attempt.number, proof_only(@stamps)),
-  })
-
+  journal = Journal(blocks, bytes_in_use)
+  @open.push(Level { attempt, journal, start_stamps: proof_only(@stamps) })
   @protected_count = blocks.count()
   attempt
 }
@@ -88,9 +90,18 @@ pub inline fn Attempts.save(edit self, blocks: Blocks, at: Pointer, size: Size) 
   proved require blocks.is_sound() and blocks.holds(at, size) and @lead_back(blocks)
   claim @lead_back(blocks) and @has_same_open(old self) and @allow(at, size)
 
-  if @protects(at.block) {
-    @open[@open.size - 1].journal.save(blocks, edit @stamps, at, size)
-  }
+  if @protects(at.block) { @save_protected(blocks, at, size) }
+}
+
+// This is kept apart, so that the code for a write stays short.
+fn Attempts.save_protected(edit self, blocks: Blocks, at: Pointer, size: Size) {
+  proved require blocks.is_sound() and blocks.holds(at, size) and @lead_back(blocks)
+  proved require @protects(at.block)
+  claim @lead_back(blocks) and @has_same_open(old self) and @allow(at, size)
+
+  if size == 0 { return }
+  position = @touch(blocks, at.block)
+  @open[@open.size - 1].journal.save(position, blocks, at, size)
 }
 
 pub inline fn Attempts.free(edit self, edit blocks: Blocks, id: BlockId) {
@@ -99,7 +110,8 @@ pub inline fn Attempts.free(edit self, edit blocks: Blocks, id: BlockId) {
   claim @lead_back(blocks) and @has_same_open(old self)
 
   if @protects(id) {
-    @open[@open.size - 1].journal.free(edit blocks, edit @stamps, id)
+    @touch(blocks, id)
+    @open[@open.size - 1].journal.free(edit blocks, id)
   } else {
     blocks.remove(id)
     proof @ignore(old blocks, blocks, id)
@@ -111,35 +123,10 @@ pub fn Attempts.make_read_only(edit self, edit blocks: Blocks, id: BlockId) {
   claim blocks.is_sound() and blocks.is_same_but_mark(old blocks, id) and blocks.is_read_only(id)
   claim @lead_back(blocks) and @has_same_open(old self)
 
-  if @protects(id) {
-    @open[@open.size - 1].journal.make_read_only(edit blocks, edit @stamps, id)
-  } else {
-    blocks.set_read_only(id, true)
-    proof @ignore(old blocks, blocks, id)
-  }
-}
-
-// The blocks from before the attempt at `depth` that it has touched, or one inside it has.
-pub fn Attempts.touched(self, depth: Size, now: ProofOnly<Blocks>) -> List<BlockId> {
-  require depth < @open.size
-  proved require @lead_back(now)
-  claim every i in 1..result.size { result[i - 1] < result[i] }
-  claim every id: BlockId {
-    result.has(id) == (Int(id) < @start_at(depth).count() and @have_touched(depth, id))
-  }
-
-  proof @know_of_changes(depth, now)
-  proof @open[depth].journal.knows_of_changes(end_of(@open, depth, now))
-  var touched = List<BlockId>()
-  if @open.get(depth + 1) is some(inner) {
-    proof @know_of_stamps(depth + 1)
-    touched = @stamps.since(inner.journal.number, inner.journal.outer_count)
-  }
-
-  @open[depth].journal.list_touched(edit touched)
-  touched.sort()
-  touched.dedup()
-  touched
+  // Undoing this takes none of the block's bytes.
+  if @protects(id) { @touch(blocks, id) }
+  blocks.set_read_only(id, true)
+  proof if @open.last() is some(level) { level.journal.ignores(old blocks, blocks) }
 }
 
 // Keeps the attempt at `depth` and those inside it.
@@ -156,11 +143,12 @@ pub fn Attempts.keep(edit self, depth: Size, now: ProofOnly<Blocks>) {
     decreases @open.size
 
     level = @open.pop() else never
-    edit outer = @open[@open.size - 1]
-    spec before = @stamps
-    level.journal.drop_stamps(outer.journal.outer_count, edit @stamps)
-    outer.journal.absorb(level.journal, now, proof_only(before))
-    proof outer.journal.ignores_stamps(before, @stamps)
+    level.drop_stamps(
+      protected_at(@open, @open.size - 2),
+      protected_at(@open, @open.size - 1),
+      edit @stamps,
+    )
+    @open[@open.size - 1].journal.absorb(level.journal, now)
   }
 
   clean_up(edit @open, edit @stamps, edit @protected_count)
@@ -204,16 +192,19 @@ fn undo_innermost(
   claim are_chained(open, blocks) and blocks.is_back_at((old open)[open.size].journal.start)
   claim are_stamped(open, stamps) and stamps.are_before(next_number)
 
-  var level = open.pop() else never
-  level.journal.undo(edit blocks, edit stamps)
+  level = open.pop() else never
+  level.restore_stamps(protected_at(open, open.size - 1), edit stamps)
+  first_own = level.journal.protected_count
+  spec start = level.journal.start
+  level.journal.undo(edit blocks)
   if edit open.last() is some(outer) {
-    proof outer.journal.ignores(level.journal.start, blocks)
-    outer.journal.note_undone(blocks, level.journal.block_count)
+    proof outer.journal.ignores(start, blocks)
+    outer.journal.record_undone(blocks, first_own)
   }
 }
 
 // This follows the end of any attempts. It takes fields, since they don't yet fit together.
 inline fn clean_up(edit open: List<Level>, edit stamps: Stamps, edit protected_count: Size) {
   if open.is_empty() { (open, stamps) = ([], Stamps()) }  // This frees their room too.
-  protected_count = open.last()?.journal.block_count else 0
+  protected_count = protected_at(open, open.size - 1)
 }

@@ -6,23 +6,17 @@ part proofs/journal
 import ./blocks { Blocks }
 import ./maps
 import ./pointer { BlockId, Pointer }
-import ./saved { Saved, can_restore, is_join, join_leads_back, joined }
-import ./stamp_tree { no_stamp }
-import ./stamps { Stamps }
+import ./saved { Saved, can_restore, is_join, join_leads_back }
 import ./target { ByteCount }
 
-// `block_count` and `bytes_in_use` are from when the attempt began.
+// `protected_count` and `bytes_in_use` are from when the attempt began. The attempt *protects* the
+// blocks that there were then, whose ids are those below `protected_count`.
 pub type Journal {
-  pub readonly block_count: Size,
+  pub readonly protected_count: Size,
   pub readonly bytes_in_use: ByteCount,
 
-  // The ids below `outer_count` are from before the enclosing attempt too. Touching one of those
-  // stamps it with this attempt's `number`, for the attempts around it to find.
-  pub readonly outer_count: Size,
-  pub readonly number: Int,
-
   // By the block's id. A SortedMap would be simpler to prune, but its `put` may panic.
-  touched: Map<Int, Saved>,
+  pub readonly touched: Map<Int, Entry>,
 
   // The longest run of ids that an inner attempt allocated before it was undone. Undoing this one
   // skips them, or a deep nest would take quadratic time. An id is then only visited again by an
@@ -31,140 +25,89 @@ pub type Journal {
 
   // The blocks as they were. Only the claims have this, and `leads_back` ties it to the rest.
   pub readonly start: ProofOnly<Blocks>,
-
-  // The same for the stamps, and `has_stamped`.
-  pub readonly start_stamps: ProofOnly<Stamps>,
 }
-  claim @block_count == @start.count() and @bytes_in_use == @start.total_size()
-  claim @outer_count <= @block_count and @number >= 0
+  claim @protected_count == @start.count() and @bytes_in_use == @start.total_size()
+
+// `note` is for the journal's owner, who would otherwise need a second map with the same keys. The
+// journal never reads it.
+pub type Entry { saved: Saved, pub readonly note: Int }
 
 type Ids { first: Size, end: Size } where first <= end
 
-pub fn Journal.new(
-  blocks: Blocks,
-  bytes_in_use: ByteCount,
-  outer_count: Size,
-  number: Int,
-  stamps: ProofOnly<Stamps>,
-) -> Journal {
+pub fn Journal.new(blocks: Blocks, bytes_in_use: ByteCount) -> Journal {
   proved require bytes_in_use == blocks.total_size()
-  proved require outer_count <= blocks.count() and number >= 0 and stamps.are_before(number)
-  claim identical(result.start, blocks) and result.leads_back(blocks)
-  claim identical(result.start_stamps, stamps) and result.has_stamped(stamps)
-  claim result.outer_count == outer_count and result.number == number
+  claim identical(result.start, blocks) and result.leads_back(blocks) and result.touched.is_empty()
 
-  block_count = blocks.count()
-  undone = Ids { first: block_count, end: block_count }
-  Journal {
-    block_count,
-    bytes_in_use,
-    outer_count,
-    number,
-    touched: Map(),
-    undone,
-    start: proof_only(blocks),
-    start_stamps: stamps,
-  }
+  protected_count = blocks.count()
+  undone = Ids { first: protected_count, end: protected_count }
+  Journal { protected_count, bytes_in_use, touched: Map(), undone, start: proof_only(blocks) }
 }
 
-// Saves whichever of the `size` bytes at `at` haven't been saved yet.
-pub fn Journal.save(edit self, blocks: Blocks, edit stamps: Stamps, at: Pointer, size: Size) {
-  proved require blocks.is_sound() and blocks.holds(at, size)
-  proved require @leads_back(blocks) and Int(at.block) < @block_count and @has_stamped(stamps)
-  claim @leads_back(blocks) and @has_restamped(stamps, old self, old stamps)
+// Gives a block its entry, just before the attempt first changes it. Returns the entry's position.
+pub inline fn Journal.add(edit self, blocks: Blocks, id: BlockId, note: Int) -> Int {
+  proved require blocks.live_extent(id) is not none and @leads_back(blocks)
+  proved require Int(id) < @protected_count and not @has_touched(id)
+  claim @leads_back(blocks) and identical(@start, old @start)
+  claim @touched.position(Int(id)) == result
+  claim every other: Int {
+    @note(other) == if other == Int(id) { some(note) } else { (old self).note(other) }
+  }
+
+  @touched[Int(id)] = Entry { saved: Saved(blocks, id), note }
+  @touched.size - 1
+}
+
+// Saves whichever of the `size` bytes at `at` haven't been saved yet, in the entry at `position`.
+pub inline fn Journal.save(edit self, position: Int, blocks: Blocks, at: Pointer, size: Size) {
+  proved require blocks.is_sound() and blocks.holds(at, size) and size > 0
+  proved require @leads_back(blocks) and @touched.position(Int(at.block)) == position
+  claim @leads_back(blocks) and @has_same_notes(old self)
   claim every i in at.offset..at.offset + size { @allows(at.block, i) }
 
-  if size > 0 {
-    @touch(blocks, edit stamps, at.block).save(blocks, at, size, @start)
-  }
+  @touched.value_at(position).saved.save(blocks, at, size, @start)
 }
 
 // Frees a block, and keeps its bytes.
-pub fn Journal.free(edit self, edit blocks: Blocks, edit stamps: Stamps, id: BlockId) {
+pub fn Journal.free(edit self, edit blocks: Blocks, id: BlockId) {
   proved require blocks.is_sound() and blocks.live_extent(id) is not none
-  proved require @leads_back(blocks) and Int(id) < @block_count and @has_stamped(stamps)
+  proved require @leads_back(blocks) and @has_touched(id)
   claim blocks.is_sound() and blocks.has_removed(old blocks, id)
-  claim @leads_back(blocks) and @has_restamped(stamps, old self, old stamps)
+  claim @leads_back(blocks) and @has_same_notes(old self)
 
-  @touch(blocks, edit stamps, id).free(edit blocks, id, @start)
+  @touched[Int(id)].saved.free(edit blocks, id, @start)
   proof changed_one(old @touched, @touched, @start, old blocks, blocks, id)
 }
 
-// Makes a block read-only, which takes none of its bytes to undo.
-pub fn Journal.make_read_only(edit self, edit blocks: Blocks, edit stamps: Stamps, id: BlockId) {
-  proved require blocks.is_sound() and blocks.live_extent(id) is not none
-  proved require @leads_back(blocks) and Int(id) < @block_count and @has_stamped(stamps)
-  claim blocks.is_sound() and blocks.is_same_but_mark(old blocks, id) and blocks.is_read_only(id)
-  claim @leads_back(blocks) and @has_restamped(stamps, old self, old stamps)
-
-  _ = @touch(blocks, edit stamps, id)
-  blocks.set_read_only(id, true)
-  proof @ignores(old blocks, blocks)
-}
-
-inline fn Journal.touch(edit self, blocks: Blocks, edit stamps: Stamps, id: BlockId) -> edit Saved {
-  @touched.get_or_insert_by(Int(id), () => {
-    Saved(blocks, id, if Int(id) < @outer_count { stamps.set(Int(id), @number) } else { no_stamp })
-  })
-}
-
-// Adds each block that was written to, made read-only or freed.
-pub fn Journal.list_touched(self, edit found: List<BlockId>) {
-  claim every id: BlockId { found.has(id) == ((old found).has(id) or @has_touched(id)) }
-
-  for id, _ in @touched { found.push(BlockId(id)) }
-}
-
-// Takes back the stamps that this attempt gave to the ids from `first` on. It goes through those
-// ids or its own, whichever are fewer, or a deep nest would take quadratic time.
-pub fn Journal.drop_stamps(self, first: Size, edit stamps: Stamps) {
-  claim every id: Size {
-    stamps.at(id) == (old stamps).at(id) or (id >= first and stamps.at(id) == no_stamp)
-  }
-
-  if first == 0 {
-    stamps.clear()
-  } else if @outer_count - first < @touched.size {
-    for id in first..@outer_count { stamps.set(id, no_stamp) }
-  } else {
-    for id, _ in @touched {
-      if first <= id < @outer_count { stamps.set(id, no_stamp) }
-    }
-  }
-}
-
 // Takes over the changes of the attempt just inside this one, apart from those to its own blocks.
-pub fn Journal.absorb(
-  edit self,
-  take inner: Journal,
-  now: ProofOnly<Blocks>,
-  stamps: ProofOnly<Stamps>,
-) {
+// Where both have touched a block, this one's note stays.
+pub fn Journal.absorb(edit self, take inner: Journal, now: ProofOnly<Blocks>) {
   proved require @leads_back(inner.start) and inner.leads_back(now)
-  proved require @has_stamped(inner.start_stamps) and inner.has_stamped(stamps)
-  proved require inner.outer_count == @block_count and @number < inner.number
-  claim @leads_back(now) and @has_stamped(stamps) and @has_same_start(old self)
+  claim @leads_back(now) and identical(@start, old @start)
+  claim every id: Int {
+    id >= @protected_count or @note(id) == ((old self).note(id) else (old inner).note(id))
+  }
 
   @undone = longer(@undone, inner.undone)
-  merge(edit @touched, take inner.touched, Ids { first: @block_count, end: inner.block_count })
+  own_ids = Ids { first: @protected_count, end: inner.protected_count }
+  merge(edit @touched, take inner.touched, own_ids)
   prove every id: BlockId {
-    not 0 <= Int(id) < @block_count or can_restore(@touched.get(Int(id)), id, @start, now)
+    not 0 <= Int(id) < @protected_count or can_restore(@saved(id), id, @start, now)
   } by {
-    if 0 <= Int(id) < @block_count {
-      (older, newer) = ((old @touched).get(Int(id)), (old inner).touched.get(Int(id)))
-      join_leads_back(@touched.get(Int(id)), older, newer, id, @start, (old inner).start, now)
+    if 0 <= Int(id) < @protected_count {
+      (older, newer) = ((old self).saved(id), (old inner).saved(id))
+      join_leads_back(@saved(id), older, newer, id, @start, (old inner).start, now)
     }
   }
 }
 
 // Adds the newer entries to the older, without the `dropped` ones. It goes through whichever side
 // is smaller, or a deep nest would take quadratic time.
-fn merge(edit touched: Map<Int, Saved>, take newer: Map<Int, Saved>, dropped: Ids) {
+fn merge(edit touched: Map<Int, Entry>, take newer: Map<Int, Entry>, dropped: Ids) {
   proved require every id, _ in touched { id < dropped.first }
   proved require every id, _ in newer { id < dropped.end }
   claim every id: Int {
     if id < dropped.first {
-      is_join(touched.get(id), (old touched).get(id), (old newer).get(id))
+      is_merge(touched.get(id), (old touched).get(id), (old newer).get(id))
     } else {
       not touched.has(id)
     }
@@ -193,7 +136,7 @@ fn merge(edit touched: Map<Int, Saved>, take newer: Map<Int, Saved>, dropped: Id
       if other >= dropped.first {
         not touched.has(other)
       } else if not from.has(other) {
-        is_join(touched.get(other), (old touched).get(other), (old newer).get(other))
+        is_merge(touched.get(other), (old touched).get(other), (old newer).get(other))
       } else {
         identical((if is_swapped { from } else { touched }).get(other), (old touched).get(other))
           and identical(
@@ -206,22 +149,21 @@ fn merge(edit touched: Map<Int, Saved>, take newer: Map<Int, Saved>, dropped: Id
     decreases from.size
 
     if id >= dropped.first { continue }
-    both = match touched.swap_remove(id) {
-      none => moved
-      some(found) => if is_swapped { joined(moved, found) } else { joined(found, moved) }
+    if edit touched.get(id) is some(found) {
+      newer_entry = if is_swapped { replace(edit found, moved) } else { moved }
+      found.saved.absorb(newer_entry.saved)
+    } else {
+      touched[id] = moved
     }
-
-    touched[id] = both
   }
 }
 
-// Notes that the blocks from `first` on were allocated by an inner attempt, which has been undone.
-pub fn Journal.note_undone(edit self, blocks: Blocks, first: Size) {
+// Records that an inner attempt allocated the blocks from `first` on, and has been undone.
+pub fn Journal.record_undone(edit self, blocks: Blocks, first: Size) {
   proved require @leads_back(blocks)
-    and @block_count <= first
+    and @protected_count <= first
     and blocks.are_freed(first, blocks.count())
-  claim @leads_back(blocks) and @has_same_start(old self)
-  claim every stamps: Stamps { @has_stamped(stamps) == (old self).has_stamped(stamps) }
+  claim @leads_back(blocks) and identical(@start, old @start) and identical(@touched, old @touched)
 
   @undone = longer(@undone, Ids { first, end: blocks.count() })
 }
@@ -230,33 +172,22 @@ fn longer(one: Ids, other: Ids) -> Ids {
   if other.end - other.first > one.end - one.first { other } else { one }
 }
 
-pub fn Journal.undo(edit self, edit blocks: Blocks, edit stamps: Stamps) {
-  proved require blocks.is_sound() and @leads_back(blocks) and @has_stamped(stamps)
-  claim blocks.is_sound() and blocks.is_back_at(@start) and blocks.count() == (old blocks).count()
-  claim @has_same_start(old self) and stamps.are_same_below(@start_stamps, @outer_count)
-  claim every id: Size {
-    stamps.at(id) == (old stamps).at(id) or stamps.at(id) < @number
-  }
+pub fn Journal.undo(take self, edit blocks: Blocks) {
+  proved require blocks.is_sound() and @leads_back(blocks)
+  claim blocks.is_sound() and blocks.count() == (old blocks).count()
+  claim blocks.is_back_at(old @start)
 
-  remove_all(edit blocks, @block_count, @undone.first)
+  remove_all(edit blocks, @protected_count, @undone.first)
   remove_all(edit blocks, @undone.end, blocks.count())
   proof @ignores(old blocks, blocks)
-  while not @touched.is_empty() {
-    invariant blocks.are_freed(@block_count, blocks.count())
-      and can_restore_all(@touched, @start, blocks)
-    invariant @has_stamped(stamps)
-    invariant every id: Size {
-      stamps.at(id) == (old stamps).at(id) or stamps.at(id) < @number
+  for id, edit entry in @touched {
+    invariant blocks.are_freed(@protected_count, blocks.count())
+    invariant every other: BlockId {
+      not 0 <= Int(other) < @protected_count
+        or can_restore(_rest.get(Int(other))?.saved, other, @start, blocks)
     }
 
-    decreases @touched.size
-
-    spec was = @touched
-    spec before = blocks
-    (id, saved) = maps.pop(edit @touched) else never
-    if id < @outer_count { stamps.set(id, saved.old_stamp) }
-    saved.restore(edit blocks, BlockId(id), @start)
-    proof changed_one(was, @touched, @start, before, blocks, BlockId(id))
+    entry.saved.restore(edit blocks, BlockId(id), @start)
   }
 }
 

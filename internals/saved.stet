@@ -6,7 +6,6 @@ part proofs/saved
 import ./blocks { Blocks }
 import ./pointer { BlockId, Pointer }
 import ./region { Region }
-import ./stamp_tree { Stamp }
 import ./maps
 
 const chunk_size = 256
@@ -14,7 +13,6 @@ const chunk_size = 256
 // `freed` is all that the block had when it was freed, which may be newer than the chunks.
 pub type Saved {
   pub readonly was_read_only: Bool,
-  pub readonly old_stamp: Stamp,
   chunks: Map<Int, Chunk> = Map(),
   freed: Box<Region>? = none,
 }
@@ -25,18 +23,17 @@ pub type Saved {
 type Chunk { bytes: Box<Region>, run_end: Size }
 
 // This is made just before the attempt first changes the block.
-pub fn Saved.new(blocks: Blocks, id: BlockId, old_stamp: Stamp) -> Saved {
+pub fn Saved.new(blocks: Blocks, id: BlockId) -> Saved {
   claim result.is_empty() and result.was_read_only == blocks.is_read_only(id)
-  claim result.old_stamp == old_stamp
 
-  Saved { was_read_only: blocks.is_read_only(id), old_stamp }
+  Saved { was_read_only: blocks.is_read_only(id) }
 }
 
 // Saves whichever of the `size` bytes at `at` haven't been saved yet.
 pub fn Saved.save(edit self, blocks: Blocks, at: Pointer, size: Size, start: ProofOnly<Blocks>) {
   proved require blocks.is_sound() and blocks.holds(at, size) and size > 0
   proved require @leads_back(at.block, start, blocks)
-  claim @leads_back(at.block, start, blocks) and @old_stamp == old @old_stamp
+  claim @leads_back(at.block, start, blocks)
   claim every i in at.offset..at.offset + size { @has(i) }
 
   end = (at.offset + size).ceil_div(chunk_size)
@@ -80,11 +77,11 @@ pub fn Saved.free(edit self, edit blocks: Blocks, id: BlockId, start: ProofOnly<
 }
 
 // Adds what an inner attempt saved. Where both have a chunk, the older one stays.
-pub fn joined(take older: Saved, take newer: Saved) -> Saved {
-  claim result.is_join_of(old older, old newer)
+pub fn Saved.absorb(edit self, take newer: Saved) {
+  claim @is_join_of(old self, old newer)
 
-  freed = take older.freed else take newer.freed
-  var into = take older.chunks, from = take newer.chunks
+  if @freed is none { @freed = take newer.freed }
+  var into = replace(edit @chunks, Map()), from = take newer.chunks
 
   // Moving the fewer chunks keeps a deep nest from taking quadratic time.
   is_swapped = from.size > into.size
@@ -92,7 +89,7 @@ pub fn joined(take older: Saved, take newer: Saved) -> Saved {
   while maps.pop(edit from) is some((index, chunk)) {
     invariant every other: Int {
       identical(
-        first_of((old older).chunks, (old newer).chunks, other),
+        first_of(old @chunks, (old newer).chunks, other),
         if is_swapped { first_of(from, into, other) } else { first_of(into, from, other) },
       )
     }
@@ -102,19 +99,18 @@ pub fn joined(take older: Saved, take newer: Saved) -> Saved {
     if is_swapped or not into.has(index) { into[index] = chunk }
   }
 
-  Saved { was_read_only: older.was_read_only, old_stamp: older.old_stamp, chunks: into, freed }
+  @chunks = into
 }
 
 // Makes the block what it was when the attempt began.
-pub fn Saved.restore(take self, edit blocks: Blocks, block: BlockId, start: ProofOnly<Blocks>) {
+pub fn Saved.restore(edit self, edit blocks: Blocks, block: BlockId, start: ProofOnly<Blocks>) {
   proved require blocks.is_sound() and @leads_back(block, start, blocks)
   claim blocks.is_sound() and blocks.count() == (old blocks).count()
   claim blocks.has_same_bytes_and_mark(start, block) and blocks.has_same_others(old blocks, block)
 
-  Saved { was_read_only, chunks, freed, .. } = take self
-  if take freed is some(bytes) { blocks.put_back(block, take bytes.value) }
-  blocks.set_read_only(block, was_read_only)
-  for index, chunk in chunks {
+  if @freed.take() is some(bytes) { blocks.put_back(block, take bytes.value) }
+  blocks.set_read_only(block, @was_read_only)
+  for index, chunk in @chunks {
     invariant blocks.live_extent(block)?.size == start.live_size(block)
       and blocks.alignment_of(block) == start.alignment_of(block)
       and blocks.is_read_only(block) == start.is_read_only(block)

@@ -84,7 +84,3 @@ pub spec fn Stamps.at(self, id: Size) -> Int {
 pub spec fn Stamps.are_before(self, number: Int) -> Bool {
   every id: Size { @at(id) < number }
 }
-
-pub spec fn Stamps.are_same_below(self, before: Stamps, end: Int) -> Bool {
-  every id: Size { id >= end or @at(id) == before.at(id) }
-}

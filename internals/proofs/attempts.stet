@@ -26,19 +26,6 @@ spec fn end_of(open: [Level], depth: Int, blocks: Blocks) -> Blocks {
   if open.get(depth + 1) is some(inner) { inner.journal.start } else { blocks }
 }
 
-// The same for the stamps. Each journal also has its attempt's number, and the outer one's count.
-spec fn are_stamped(open: [Level], stamps: Stamps) -> Bool {
-  every depth, level in open {
-    level.journal.has_stamped(last_stamps_of(open, depth, stamps))
-      and level.journal.number == level.attempt.number
-      and level.journal.outer_count == (open.get(depth - 1)?.journal.block_count else 0)
-  }
-}
-
-spec fn last_stamps_of(open: [Level], depth: Int, stamps: Stamps) -> Stamps {
-  if open.get(depth + 1) is some(inner) { inner.journal.start_stamps } else { stamps }
-}
-
 // The open attempt that has `depth` others around it.
 pub spec fn Attempts.at(self, depth: Int) -> Attempt? { @open.get(depth)?.attempt }
 
@@ -84,11 +71,11 @@ pub proof fn Attempts.wrote(self, before: Blocks, after: Blocks, at: Pointer, si
   if @open.last() is some(level) { level.journal.ignores(before, after) }
 }
 
-// The innermost attempt has added, marked or removed a block of its own.
+// The innermost attempt has added or removed a block of its own.
 pub proof fn Attempts.ignore(self, before: Blocks, after: Blocks, id: BlockId) {
   require @lead_back(before), after.has_same_others(before, id)
   require (Int(id) == before.count() and after.count() > before.count())
-    or ((after.has_removed(before, id) or after.is_same_but_mark(before, id)) and not @protects(id))
+    or (after.has_removed(before, id) and not @protects(id))
   claim @lead_back(after)
 
   if @open.last() is some(level) { level.journal.ignores(before, after) }
@@ -118,26 +105,4 @@ pub proof fn Attempts.know_of_changes(self, depth: Int, blocks: Blocks) {
   }
 
   if depth + 1 < @open.size { @know_of_changes(depth + 1, blocks) }
-}
-
-// The stamps tell whether the attempt at `depth`, or one inside it, has touched a block from before
-// the one around it.
-proof fn Attempts.know_of_stamps(self, depth: Int) {
-  require 0 <= depth < @open.size
-
-  spec journal = @open[depth].journal
-
-  decreases @open.size - depth
-
-  claim every id: Size {
-    if id < journal.outer_count {
-      if @have_touched(depth, BlockId(id)) {
-        @stamps.at(id) >= journal.number
-      } else {
-        @stamps.at(id) == journal.start_stamps.at(id) and @stamps.at(id) < journal.number
-      }
-    }
-  }
-
-  if depth + 1 < @open.size { @know_of_stamps(depth + 1) }
 }

@@ -49,7 +49,6 @@ pub spec fn Saved.is_join_of(self, older: Saved, newer: Saved) -> Bool {
 
   identical(@freed, if older.freed is none { newer.freed } else { older.freed })
     and @was_read_only == older.was_read_only
-    and @old_stamp == older.old_stamp
     and every index: Int {
       identical(@chunks.get(index), first_of(older.chunks, newer.chunks, index))
     }
