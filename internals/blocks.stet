@@ -31,6 +31,8 @@ pub type Blocks {
   // are in one list for each length, whose links are written in the cells themselves.
   used_cells: u32,
   first_free: [u32; most_small_size / cell_size + 1],
+
+  // This is for the shared region's table of pieces. Its type says why it's kept here.
   untrimmed: Untrimmed,
 
   // What each run of used cells is for, by its first cell. `is_sound` ties this to the rest.

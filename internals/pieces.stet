@@ -22,6 +22,10 @@ type Page { lines: List<Line> = [] }
 
 // The lines of the blocks that were freed last, each at its number modulo `most_untrimmed`. The
 // next blocks often take their places, so a line keeps its spare room until another pushes it out.
+//
+// This isn't a field of Pieces, since only the shared region's table outlives its blocks. Every
+// large block and every chunk that an attempt saves has a table too, and would pay for the field.
+// So Blocks has the only one, and lends it for each free.
 pub data Untrimmed { lines: List<Size> = [] }
 
 // Some pieces of one pointer that a copy is carrying. The lowest bit stands for `offset`.
@@ -123,7 +127,8 @@ pub inline fn Pieces.may_have_room(self, at: Size) -> Bool {
   at / page_size < @pages.size
 }
 
-// Erases the pieces of a freed block, and gives back the room of all that it ever had.
+// Erases the pieces of a freed block. Its lines keep their room for now, and join `untrimmed`. The
+// lines that they push out, which were freed earlier, are the ones that give theirs back.
 pub fn Pieces.free(edit self, start: Size, end: Size, edit untrimmed: Untrimmed) {
   claim every i: Int {
     @holder(i) == if start <= i < end { none } else { (old self).holder(i) }

@@ -3,7 +3,7 @@
 part of region
 
 // Gives up some cells. The first keeps `link` as a number until they're reused, and the rest are
-// unset.
+// unset. `untrimmed` is only passed on to the table.
 pub inline fn Region.retire(
   edit self,
   first: Size,
