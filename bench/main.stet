@@ -2,6 +2,7 @@
 // size of a block in MiB.
 
 import const_memory { Layout, Memory, Pointer, Target }
+import ../test/checks { confirm, time_of }
 
 // A step that's odd, and far from small, visits the slots of a block in a scattered order.
 const scatter = 1_000_003
@@ -15,17 +16,11 @@ fn measure<E>(name: Str, count: Int, unit: Str, job: fn() fails E) fails E {
   deadline = Clock.monotonic() + 100ms
   while runs < 3 or Clock.monotonic() < deadline {
     runs += 1
-    start = Clock.monotonic()
-    job()
-    best = min(best, (Clock.monotonic() - start).micros())
+    best = min(best, time_of(job).micros())
   }
 
   each_one = (1000.0 * F64(best) / F64(count)).to_fixed(1)
   Console.print("{name.pad_end(36)}{each_one.pad_start(8)} ns per {unit}")
-}
-
-fn confirm(is_right: Bool) {
-  if not is_right { panic("a job gave the wrong answer") }
 }
 
 fn plain_copies(size: Size) {
@@ -39,22 +34,22 @@ fn plain_copies(size: Size) {
   memory.write_bytes(from, bytes)
   memory.write(from.plus(size), :pointer, :pointer(to))
   measure("plain copy", kibs, "KiB", () => memory.copy_bytes(to, from, size))
-  confirm(memory.read_bytes(to, size) == moved)
+  confirm(memory.read_bytes(to, size) == moved, "the bytes were copied")
   measure("plain copy, overlapping", 2 * kibs, "KiB", () => {
     memory.copy_bytes(to.plus(1), to, size)
     memory.copy_bytes(to, to.plus(1), size)
   })
 
-  confirm(memory.read_bytes(to, size) == bytes)
+  confirm(memory.read_bytes(to, size) == bytes, "the bytes came back")
   blank = memory.allocate(size)
   measure(
     "export of unset bytes",
     kibs,
     "KiB",
-    () => confirm(memory.export_block(blank.block).unset.size == 1),
+    () => confirm(memory.export_block(blank.block).unset.size == 1, "it's all unset"),
   )
   measure("export of plain bytes", kibs, "KiB", () => {
-    confirm(memory.export_block(from.block).relocations.size == 1)
+    confirm(memory.export_block(from.block).relocations.size == 1, "it has one pointer")
   })
 }
 
@@ -85,7 +80,9 @@ fn padded_records(size: Size) {
     "read of a field",
     count,
     "record",
-    () => for n in 0..count { confirm(memory.read(to.plus(8 * n), :u32) == :int(n)) },
+    () => for n in 0..count {
+      confirm(memory.read(to.plus(8 * n), :u32) == :int(n), "the field is right")
+    },
   )
 
   target = memory.target
@@ -96,17 +93,19 @@ fn padded_records(size: Size) {
     "read of a field, by name",
     count,
     "record",
-    () => for n in 0..count { confirm(memory.load(array.item(n).field("n")) == :int(n)) },
+    () => for n in 0..count {
+      confirm(memory.load(array.item(n).field("n")) == :int(n), "the field is right")
+    },
   )
 
   measure("export of padded records", count, "record", () => {
-    confirm(memory.export_block(from.block).unset.size == count)
+    confirm(memory.export_block(from.block).unset.size == count, "each record has padding")
   })
 }
 
 fn confirm_pointers(memory: Memory, at: Pointer, count: Int, base: Pointer) {
   for n in 0..count {
-    confirm(memory.read(at.plus(8 * n), :pointer) == :pointer(base.plus(n)))
+    confirm(memory.read(at.plus(8 * n), :pointer) == :pointer(base.plus(n)), "the pointer is right")
   }
 }
 
@@ -133,7 +132,10 @@ fn pointers(size: Size, target: Target) {
     "pointer",
     () => for step in 0..count {
       n = step * scatter % count
-      confirm(memory.read(from.plus(8 * n), :pointer) == :pointer(from.plus(n)))
+      confirm(
+        memory.read(from.plus(8 * n), :pointer) == :pointer(from.plus(n)),
+        "the pointer is right",
+      )
     },
   )
 
@@ -151,7 +153,7 @@ fn pointers(size: Size, target: Target) {
 
   confirm_pointers(memory, to, count, from)
   measure("export of pointers", count, "pointer", () => {
-    confirm(memory.export_block(to.block).relocations.size == count)
+    confirm(memory.export_block(to.block).relocations.size == count, "each pointer is listed")
   })
 }
 
@@ -172,7 +174,7 @@ fn small_blocks(count: Size) {
   }
 
   measure("export of a linked list", count, "block", () => {
-    confirm(memory.export_reachable(head.block).size == count + 1)
+    confirm(memory.export_reachable(head.block).size == count + 1, "each node is exported")
   })
 }
 

@@ -1,10 +1,7 @@
 // Checks that marking blocks is fast, however many there are and however large.
 
 import const_memory { Fault, Memory, Pointer }
-
-fn confirm(is_right: Bool, what: Str) {
-  if not is_right { panic("it isn't so that {what}") }
-}
+import ../test/checks { confirm }
 
 fn takes_a_write(edit memory: Memory, at: Pointer) -> Bool {
   memory.write(at, :u32, :int(7)) catch Fault { problem: :read_only, .. } { return false }

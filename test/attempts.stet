@@ -2,18 +2,9 @@
 // its memory.
 
 import const_memory { Attempt, Memory, Pointer }
+import ./checks { confirm, time_of }
 
 const size = 64 << 20
-
-fn time_of<E>(job: fn() fails E) -> Duration fails E {
-  start = Clock.monotonic()
-  job()
-  Clock.monotonic() - start
-}
-
-fn confirm(is_right: Bool, what: Str) {
-  if not is_right { panic("it isn't so that {what}") }
-}
 
 fn numbers(edit memory: Memory) -> Pointer {
   at = memory.allocate(size)

@@ -2,24 +2,19 @@
 // and unset bytes or inside one block, and that a copy of the whole block carries those too.
 
 import const_memory { Memory, Range }
+import ./checks { time_of }
 
 const size = 64 << 20
 
 // This leaves room for an unoptimized build and a busy machine, but not for work on each byte.
 const most_times_slower = 4
 
-fn micros_of<E>(job: fn() fails E) -> Int fails E {
-  start = Clock.monotonic()
-  job()
-  (Clock.monotonic() - start).micros()
-}
-
 // The two take turns, so that a busy machine slows both.
 fn compare<E>(plain_move: fn(), our_copy: fn() fails E) fails E {
   var plain = Int.max_value(), ours = Int.max_value()
   for _ in 0..10 {
-    plain = min(plain, micros_of(plain_move))
-    ours = min(ours, micros_of(our_copy))
+    plain = min(plain, time_of(plain_move).micros())
+    ours = min(ours, time_of(our_copy).micros())
   }
 
   Console.print("{ours} us, against {plain} us for the bytes alone")

@@ -2,10 +2,7 @@
 
 import const_memory { Attempt, BlockId, Memory, NotOpen, Pointer }
 import random { Rng }
-
-fn confirm(is_right: Bool, what: Str) {
-  if not is_right { panic("it isn't so that {what}") }
-}
+import ./checks { confirm }
 
 // Asks after each of `count` changes, and stops as soon as that has taken two seconds.
 fn ask_after_each<E>(

@@ -1,11 +1,6 @@
 import const_memory { Attempt, BlockId, Fault, Layout, Memory, NotOpen, Piece, Place, Pointer }
 import ./helpers { ids_touched, message_of }
 
-fn refusal_of<T: Owned>(call: fn() -> T fails NotOpen) -> Text? {
-  _ = call() catch refusal { return "{refusal}" }
-  none
-}
-
 test "undoing takes back writes and new blocks, but no id or number" {
   var memory = Memory()
   at = memory.allocate(8)
@@ -102,8 +97,8 @@ test "an attempt that has ended or never began can't be kept, undone or asked ab
   memory.undo(inner)
   _ = memory.begin_attempt()
   number = each(-1, 1, 3, 1000)
-  expect refusal_of(() => memory.undo(Attempt { number })) == "attempt {number} isn't open"
-  expect refusal_of(() => memory.keep(Attempt { number })) == "attempt {number} isn't open"
+  expect message_of(() => memory.undo(Attempt { number })) == "attempt {number} isn't open"
+  expect message_of(() => memory.keep(Attempt { number })) == "attempt {number} isn't open"
   expect memory.touched_blocks(Attempt { number }) fails NotOpen { .. }
   expect memory.open_attempt_count() == 2
   memory.undo(outer)
@@ -140,14 +135,14 @@ test "ending an attempt ends those inside it" {
   memory.write(at, :u8, :int(3))
   memory.keep(first)
   expect memory.open_attempt_count() == 0
-  expect refusal_of(() => memory.undo(second)) == "attempt 1 isn't open"
+  expect message_of(() => memory.undo(second)) == "attempt 1 isn't open"
   expect memory.read(at, :u8) == :int(3)
 
   (third, fourth) = (memory.begin_attempt(), memory.begin_attempt())
   memory.free(at.block)
   memory.undo(third)
   expect memory.read(at, :u8) == :int(3)
-  expect refusal_of(() => memory.keep(fourth)) == "attempt 3 isn't open"
+  expect message_of(() => memory.keep(fourth)) == "attempt 3 isn't open"
 }
 
 test "the outer attempt's bytes come back, whichever of the two wrote more" {

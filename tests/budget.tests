@@ -1,16 +1,11 @@
-import const_memory { BlockId, Field, Layout, Memory, Pointer, Target, TooLarge }
-import ./helpers { problem_of }
+import const_memory { BlockId, Field, Layout, Memory, Pointer, Target }
+import ./helpers { message_of, problem_of }
 
 const target = Target {}
 
-fn refusal_of<T: Owned>(call: fn() -> T fails TooLarge) -> Text? {
-  _ = call() catch refusal { return "{refusal}" }
-  none
-}
-
 test "an array of a terabyte is refused, and uses up no block id" {
   var memory = Memory()
-  expect refusal_of(() => memory.allocate(1 << 40))
+  expect message_of(() => memory.allocate(1 << 40))
     == "can't allocate 1099511627776 bytes: the budget has 1073741824 left"
   expect "{memory.allocate(8)}" == "block0+0"
   expect memory.bytes_in_use == 8 and memory.budget == 1 << 30
@@ -19,7 +14,7 @@ test "an array of a terabyte is refused, and uses up no block id" {
 test "a budget can be reached exactly, and a freed block gives its size back once" {
   var memory = Memory(budget: 1000)
   expect memory.allocate(600).block == BlockId(0)
-  expect refusal_of(() => memory.allocate(401))
+  expect message_of(() => memory.allocate(401))
     == "can't allocate 401 bytes: the budget has 400 left"
   expect memory.allocate(400).block == BlockId(1)
   expect memory.allocate(0).block == BlockId(2)
@@ -31,7 +26,7 @@ test "a budget can be reached exactly, and a freed block gives its size back onc
 
   integers = Layout.array(target, Layout.scalar(target, :i32), 150)
   expect memory.declare(integers).at.block == BlockId(3)
-  expect refusal_of(() => memory.declare(Layout.scalar(target, :u8)))
+  expect message_of(() => memory.declare(Layout.scalar(target, :u8)))
     == "can't allocate 1 byte: the budget has 0 left"
 }
 
@@ -48,8 +43,8 @@ test "an empty block needs no budget" {
 
 test "the target is checked before the budget" {
   var memory = Memory(Target { pointer_size: 2 }, 100)
-  expect refusal_of(() => memory.allocate(65536)) == "the object is too large for the target"
-  expect refusal_of(() => memory.allocate(65535))
+  expect message_of(() => memory.allocate(65536)) == "the object is too large for the target"
+  expect message_of(() => memory.allocate(65535))
     == "can't allocate 65535 bytes: the budget has 100 left"
 }
 
@@ -89,11 +84,11 @@ test "a size or a count that's negative or over 2^56 is too large for the target
   var memory = Memory()
   byte = Layout.scalar(target, :u8)
   for size in [-1, (1 << 56) + 1] {
-    expect refusal_of(() => memory.allocate(size)) == "the object is too large for the target"
+    expect message_of(() => memory.allocate(size)) == "the object is too large for the target"
   }
 
   for count in [-1, 1 << 60] {
-    expect refusal_of(() => Layout.array(target, byte, count))
+    expect message_of(() => Layout.array(target, byte, count))
       == "the object is too large for the target"
   }
 }
@@ -141,7 +136,7 @@ test "any count gives an array or is refused" (machine: Target, number: Number) 
 test "an alignment that isn't a power of two is refused first, and uses up no block id" {
   var memory = Memory()
   (size, alignment) = (each(8, -1, 1 << 40), each(3, 0, -8, Int.min_value()))
-  expect refusal_of(() => memory.allocate(size, alignment))
+  expect message_of(() => memory.allocate(size, alignment))
     == "the alignment {alignment} isn't a power of two"
   expect "{memory.allocate(8, 1 << 62)}" == "block0+0" and memory.bytes_in_use == 8
 }
@@ -151,14 +146,14 @@ fn is_alignment(number: Int) -> Bool { List.filled_by(63, power => 1 << power).h
 test "any alignment gives a block or is refused" (machine: Target, number: Number, amount: Number) {
   (alignment, size) = (number.value(), each(8, amount.value()))
   var memory = Memory(machine, 100)
-  refusal = refusal_of(() => memory.allocate(size, alignment))
+  refusal = message_of(() => memory.allocate(size, alignment))
   if not is_alignment(alignment) {
     expect refusal == "the alignment {alignment} isn't a power of two"
   } else if 0 <= size <= 100 {
     expect refusal is none and memory.export_block(BlockId(0)).alignment == alignment
     return
   } else {
-    expect refusal == refusal_of(() => memory.allocate(size))
+    expect refusal == message_of(() => memory.allocate(size))
   }
 
   expect memory.bytes_in_use == 0 and memory.allocate(0).block == BlockId(0)

@@ -6,8 +6,9 @@ pub fn problem_of<T: Owned>(call: fn() -> T fails Fault) -> Problem? {
   none
 }
 
-pub fn message_of<T: Owned>(call: fn() -> T fails Fault) -> Text? {
-  _ = call() catch fault { return "{fault}" }
+// The same as a message, for any kind of refusal.
+pub fn message_of<T: Owned, E: Shown>(call: fn() -> T fails E) -> Text? {
+  _ = call() catch refusal { return "{refusal}" }
   none
 }
 
