@@ -1,5 +1,20 @@
-// Times ten rounds of a compiler's evaluation of constants, the load that TICKET.md describes. It
-// prints a checksum of what it read and exported, and logs each job's time. An argument gives
+// Times the load that the package was tuned for: ten rounds of a compiler's evaluation of
+// constants. Each round starts with a new Memory, and does these jobs:
+//
+// - build: Makes an array of 200,000 records of 32 bytes. Each has a tag, a pointer to a string of
+//   its own, a hash, a pointer to a scattered other record, and unset padding. It's filled by field
+//   name in a local, which is then assigned to the array and freed.
+// - swap: Swaps 200,000 scattered pairs of records, through a spare one.
+// - follow: Follows both pointers of every record. One read in 1,000 meets padding and is refused.
+// - copy_records: Copies the array to a block of twice its size, shifts it there by one record, and
+//   copies 20,000 more records there byte by byte.
+// - link: Makes a list of 200,000 nodes of 24 bytes, which ends at that block. Each has a union
+//   that's given a pointer, and in every second node is then overwritten with an integer.
+// - integers: Stores and then loads each item of an array of a million integers.
+// - copy_plain: Writes 16 MiB, and ten times copies that to a second block and shifts it by a byte.
+// - export_all: Exports all that's reached from the list, the integers and that second block.
+//
+// It prints a checksum of what it read and exported, and logs each job's time. An argument gives
 // another number of records than 200,000, and the other sizes follow it.
 
 import const_memory { Image, Layout, Memory, Place, Pointer, Target, Value }

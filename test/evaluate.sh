@@ -1,6 +1,6 @@
 #!/bin/sh
-# Runs the ticket's load at its full size, on one core and on several. The checksums are those that
-# the package gave before it was tuned.
+# Runs the load that bench/evaluate.stet describes at its full size, on one core and on several. The
+# checksums are those that the package gave before it was tuned.
 set -eu
 
 stet build bench/evaluate.stet -o tmp/evaluate

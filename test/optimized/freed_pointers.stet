@@ -1,6 +1,7 @@
 // Uses up the budget with blocks of each small size in turn, fills them and frees them. It then
-// prints its peak memory in MB. Its first argument is `numbers` or `pointers`, to fill them with. A
-// second is a seed, which draws a smaller run that does those things in some other way.
+// prints its peak memory in MiB. Its first argument is `numbers` or `pointers`, to fill them with.
+// A second is a seed, which draws a smaller run that does those things in some other way.
+// test/freed_pointers.sh builds it and compares the peaks.
 
 import const_memory { Memory, Pointer, Target }
 import random
@@ -81,5 +82,5 @@ fn main() {
   run = if args.get(1)?.to_int() is some(seed) { any_run(seed) } else { Run {} }
   run.use_each_size(args.first() == "pointers")
   :ok(_, _, peak) = Process.resource_usage() else panic("the peak can't be read")
-  Console.print("{peak / 1_000_000}")
+  Console.print("{peak >> 20}")
 }

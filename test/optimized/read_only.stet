@@ -1,7 +1,8 @@
-// Checks that marking blocks is fast, however many there are and however large.
+// Checks that marking blocks is fast, however many there are and however large. test/read_only.sh
+// builds and runs it.
 
 import const_memory { Fault, Memory, Pointer }
-import ../test/checks { confirm }
+import ../checks { confirm }
 
 fn takes_a_write(edit memory: Memory, at: Pointer) -> Bool {
   memory.write(at, :u32, :int(7)) catch Fault { problem: :read_only, .. } { return false }
