@@ -22,7 +22,7 @@ test "an image has zeros for pointers and unset bytes, and lists both" {
   }
 }
 
-test "what's left of a pointer stops an export, until it's cleared" {
+test "what's left of a pointer stops an export, until a fill unsets it" {
   var memory = Memory()
   at = memory.allocate(8)
   memory.write(at, :pointer, :pointer(at))
