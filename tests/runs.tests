@@ -76,8 +76,9 @@ fn Run.any_value(self, scalar: Scalar) -> Value {
   }
 }
 
-fn Run.allocate(edit self) {
-  (size, alignment) = (@any_size(), 1 << sim.one_of([0, 3, 12, 62]))
+fn Run.allocate(edit self) { @add_block(@any_size(), 1 << sim.one_of([0, 3, 12, 62])) }
+
+fn Run.add_block(edit self, size: Size, alignment: Int) {
   expect @memory.allocate(size, alignment) == Pointer { block: BlockId(@plain.blocks.size) }
   @plain.blocks.push(List.filled(size, Byte.unset))
   @alignments.push(alignment)
@@ -122,6 +123,23 @@ fn Run.expect_load(self, at: Pointer, scalar: Scalar, call: fn() -> Value fails 
   if problem is none { expect call() == @plain.value(at, scalar) }
 }
 
+fn Run.write(edit self, at: Pointer, scalar: Scalar, value: Value) {
+  @expect_store(at, scalar, value, (edit memory) => memory.write(at, scalar, value))
+}
+
+fn Run.write_bytes(edit self, at: Pointer, numbers: [u8]) {
+  bytes = numbers.map(number => Byte.number(number))
+  @expect_write(at, bytes, (edit memory) => memory.write_bytes(at, numbers))
+}
+
+fn Run.fill(edit self, at: Pointer, size: Int, byte: Byte) {
+  if @plain.why_not_inside(at, size) is some(problem) {
+    expect_outcome(at, size, problem, () => @memory.fill(at, size, byte))
+  } else {
+    @expect_write(at, List.filled(size, byte), (edit memory) => memory.fill(at, size, byte))
+  }
+}
+
 fn Run.copy_bytes(edit self, to: Pointer, from: Pointer, size: Int) {
   if @plain.why_not_inside(from, size) is some(problem) {
     expect_outcome(from, size, problem, () => @memory.copy_bytes(to, from, size))
@@ -132,7 +150,10 @@ fn Run.copy_bytes(edit self, to: Pointer, from: Pointer, size: Int) {
 
 fn Run.copy_each_byte(edit self, to: Pointer, from: Pointer, size: Int) {
   for index in 0..size {
-    byte = @memory.read_byte(from.plus(index)) catch _ { return }
+    source = from.plus(index)
+    expect_outcome(source, 1, @plain.why_not_inside(source, 1), () => @memory.read_byte(source))
+    byte = @memory.read_byte(source) catch _ { continue }
+    expect @plain.get(source, 1) == [byte]
     @expect_write(to.plus(index), [byte], (edit memory) => memory.write_byte(to.plus(index), byte))
     if not @is_tidy and Sim.below(4) == 0 { @expect_same_reads(to) }
   }
@@ -162,18 +183,11 @@ fn Run.step(edit self) {
     6 | 7 => {
       scalar = sim.one_of(Scalar.all.filter(kind => not @is_tidy or kind.most_size == 8))
       value = @any_value(scalar)
-      @expect_store(at, scalar, value, (edit memory) => memory.write(at, scalar, value))
+      @write(at, scalar, value)
       @expect_load(at, scalar, () => @memory.read(at, scalar))
     }
-    8 => {
-      numbers = List.filled_by(@any_size(), index => u8.wrap(255 - 7 * index))
-      bytes = numbers.map(number => Byte.number(number))
-      @expect_write(at, bytes, (edit memory) => memory.write_bytes(at, numbers))
-    }
-    9 => {
-      (size, byte) = (@any_size(), @any_byte())
-      @expect_write(at, List.filled(size, byte), (edit memory) => memory.fill(at, size, byte))
-    }
+    8 => @write_bytes(at, List.filled_by(@any_size(), index => u8.wrap(255 - 7 * index)))
+    9 => @fill(at, @any_size(), @any_byte())
     10..=13 => @copy_bytes(at, @any_place(), @any_size())
     14 => {
       layout = Layout.array(@plain.target, Layout.scalar(@plain.target, :u8), @any_size())
@@ -256,6 +270,83 @@ test "a Memory agrees with the plain version on long runs" (
 
   for block in 0..run.plain.blocks.size { run.expect_same_block(BlockId(block)) }
   for _ in 0..3 { run.expect_same_exports(run.any_block()) }
+}
+
+// The next test has two blocks of this size, and steps that shrink when it fails.
+const block_size = 140
+
+// Most offsets are near the ends of a block or of a word in its masks, so that steps often meet.
+// They're used as sizes too, so some of those are negative.
+type Spot = anywhere(Offset) | near(Edge, Nudge)
+type Offset = Int where 0 <= it <= block_size
+type Edge = Int where it == 0 or it == 64 or it == 128 or it == block_size
+type Nudge = Int where -9 <= it <= 9
+type Which = Int where 0 <= it <= 1
+
+data At { block: Which, spot: Spot }
+
+type Step =
+  | write_number(At, Width, u64)
+  | write_pointer(At, Which, Which)
+  | write_bytes(At, List<u8>)
+  | fill(At, Spot, u8?)
+  | move(At, At, Spot)
+  | move_each_byte(At, At, Width)
+
+table Width | size: Int | scalar: Scalar {
+  one       | 1         | :u8
+  two       | 2         | :u16
+  four      | 4         | :u32
+  eight     | 8         | :u64
+}
+
+fn Spot.offset(self) -> Int {
+  match self {
+    :anywhere(offset) => offset
+    :near(edge, nudge) => edge + nudge
+  }
+}
+
+fn At.pointer(self) -> Pointer { Pointer { block: BlockId(@block), offset: @spot.offset() } }
+
+fn Run.take_step(edit self, step: Step) {
+  match step {
+    :write_number(at, width, bits) =>
+      @write(at.pointer(), width.scalar, :int(bits >> (64 - 8 * width.size)))
+    :write_pointer(at, block, offset) =>
+      @write(at.pointer(), :pointer, :pointer(Pointer { block: BlockId(block), offset }))
+    :write_bytes(at, numbers) => @write_bytes(at.pointer(), numbers)
+    :fill(at, spot, number) =>
+      @fill(at.pointer(), spot.offset(), number.map(n => Byte.number(n)) else Byte.unset)
+    :move(to, from, spot) => @copy_bytes(to.pointer(), from.pointer(), spot.offset())
+    :move_each_byte(to, from, width) => @copy_each_byte(to.pointer(), from.pointer(), width.size)
+  }
+}
+
+test "a Memory agrees with the plain version near the edges of blocks and words" (
+  target: Target,
+  steps: List<Step>,
+  width: Width,
+) {
+  var run = Run(target, false)
+  for _ in 0..2 { run.add_block(block_size, 1) }
+
+  // One block starts full of pointers, so that even a short run cuts some.
+  for offset in 0..=block_size - 8 by 11 {
+    run.take_step(:write_pointer(At { block: 1, spot: :anywhere(offset) }, 0, offset % 2))
+  }
+
+  for step in steps { run.take_step(step) }
+
+  for block in [BlockId(0), BlockId(1)] {
+    run.expect_same_block(block)
+    for offset in 0..block_size {
+      at = Pointer { block, offset }
+      for scalar in [width.scalar, :pointer] {
+        run.expect_load(at, scalar, () => run.memory.read(at, scalar))
+      }
+    }
+  }
 }
 
 // An open attempt, and the plain version as it was when that began.
