@@ -3,7 +3,7 @@
 # same run with numbers.
 set -eu
 
-stet build test/optimized/freed_pointers.stet -o tmp/freed_pointers
+stet build tests/programs/freed_pointers.stet -o tmp/freed_pointers
 status=0
 
 # Takes how many MiB to allow beyond twice the peak with numbers, and then any seed.

@@ -2,7 +2,7 @@
 // builds and runs it.
 
 import const_memory { Fault, Memory, Pointer }
-import ../checks { confirm }
+import ../../test/checks { confirm }
 
 fn takes_a_write(edit memory: Memory, at: Pointer) -> Bool {
   memory.write(at, :u32, :int(7)) catch Fault { problem: :read_only, .. } { return false }
