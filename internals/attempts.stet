@@ -35,7 +35,7 @@ pub type Attempts {
   stamps: Stamps = Stamps(),
 }
   claim @next_number >= 0 and are_numbered(@open, @next_number)
-  claim @protected_count == protected_at(@open, @open.size - 1)
+  claim @protected_count == (@open.last()?.journal.protected_count else 0)
   claim are_stamped(@open, @stamps) and @stamps.are_before(@next_number)
 
 type Level { attempt: Attempt, journal: Journal, start_stamps: ProofOnly<Stamps> }

@@ -106,7 +106,7 @@ fn Level.drop_stamps(self, first: Size, end: Size, edit stamps: Stamps) {
 // Whether each attempt's stamps are right, as they were when it was last the innermost.
 spec fn are_stamped(open: [Level], stamps: Stamps) -> Bool {
   every depth, level in open {
-    end = protected_at(open, depth - 1)
+    end = open.get(depth - 1)?.journal.protected_count else 0
     end <= level.journal.protected_count
       and level.has_stamped(end, open.get(depth + 1)?.start_stamps else stamps)
   }
@@ -138,7 +138,7 @@ proof fn Attempts.know_of_stamps(self, depth: Int) {
   decreases @open.size - depth
 
   claim every id: Size {
-    if id < protected_at(@open, depth - 1) {
+    if id < (@open.get(depth - 1)?.journal.protected_count else 0) {
       if @have_touched(depth, BlockId(id)) {
         @stamps.at(id) >= level.attempt.number
       } else {
