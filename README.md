@@ -1,7 +1,16 @@
 # const_memory
-Memory for a compile-time evaluator. Code that's evaluated early has to handle pointers before anything has an address, so each byte here is one of three things: unset, a number, or a piece of a pointer. Copies, unions and partial overwrites keep track of which. A read returns a value or says what's wrong, and a finished block is exported as bytes with a list of pointers for the linker to fill in.
+This package is the memory for a compile-time evaluator, the part of a compiler that runs code early to work out its constants. Such code handles pointers before anything has an address, so each byte here is one of three things: unset, a number, or a piece of a pointer. Copies, unions and partial overwrites keep track of which. A read returns a value or says what's wrong, and a finished block is exported as bytes with a list of pointers for the linker to fill in.
 
-Add it to a program with `stet add DIR you/const_memory`, where DIR is this folder.
+## Getting started
+Make a project and add the package to it. DIR is the path of the folder that this file is in.
+
+```sh
+stet new evaluator tool empty
+cd evaluator
+stet add DIR you/const_memory
+```
+
+Put this in src/main.stet. It makes two records, points one at the other, copies it, and exports it.
 
 ```stet
 import you/const_memory { Layout, Memory, Target }
@@ -17,24 +26,39 @@ fn main() {
   (a, b) = (memory.declare(node), memory.declare(node))
   memory.store(a.field("next"), :pointer(b.at))
   memory.assign(b, a)
-  Console.print("{memory.load(b.field("next"))}")  // pointer(block1+0)
+  Console.print("{memory.load(b.field("next"))}")
 
-  _ = memory.load(b.field("value")) catch fault {
-    Console.print("{fault}")  // can't use 4 bytes at block1+0: bytes 0 to 3 are unset
-  }
+  // Nothing was stored in this field, so the read is refused.
+  _ = memory.load(b.field("value")) catch fault { Console.print("{fault}") }
 
   for relocation in memory.export_block(a.at.block).relocations {
-    Console.print("{relocation.pointer} goes at {relocation.offset}")  // block1+0 goes at 8
+    Console.print("{relocation.pointer} goes at {relocation.offset}")
   }
 }
 ```
 
-demo/main.stet is a longer example. Build it with `stet build demo/main.stet -o tmp/demo`.
+Build it and run it.
 
+```sh
+stet build
+tmp/main
+```
+
+It prints these lines.
+
+```text
+pointer(block1+0)
+can't use 4 bytes at block1+0: bytes 0 to 3 are unset
+block1+0 goes at 8
+```
+
+demo/main.stet is a longer example, which `stet run demo/main.stet` runs from this folder.
+
+## Using it
 | To | Call |
 |-|-|
 | Start | `Memory(target)`, or `Memory(target, budget)` |
-| Describe a type | `Layout.scalar`, `array`, `record` and `union`, or `explicit_record` for your own offsets and a size that's a multiple of the alignment |
+| Describe a type | `Layout.scalar`, `array`, `record` and `union`, or `explicit_record` for your own offsets |
 | Make or drop a block | `declare(layout)`, `allocate(size, alignment)`, `free(block)` |
 | Find a part of a value | `place.field(name)`, `place.item(index)`, or `Place { at, layout }` for a cast |
 | Use a place | `load(place)`, `store(place, value)`, `assign(to, from)` |
@@ -49,47 +73,45 @@ demo/main.stet is a longer example. Build it with `stet build demo/main.stet -o 
 | Look at attempts | `touched_blocks(attempt)`, `open_attempt_count()`, `attempt.number` |
 | Finish | `export_block(block)`, `export_reachable(root)` |
 
-A refused access fails with a `Fault`, which prints as a message and has a `problem` to match on. The cases are in internals/fault.stet. Targets can have pointers of 2, 4 or 8 bytes, in either byte order. `load` and `store` refuse a pointer's layout that was made for another pointer size, before they look at the block or the value. Other calls take such a layout as it is.
+A refused access fails with a `Fault`, which prints as a message and has a `problem` to match on. The cases are in internals/fault.stet, and NOTES.md has the finer rules.
 
-**Don't pass one Memory's pointers to another.** That isn't noticed. The pointer reaches whichever block has its number there, so it can read, overwrite or free an unrelated one. The same goes for its attempts.
+- **Don't pass one Memory's pointers or attempts to another.** That isn't noticed, and they reach whichever block or attempt has their number there.
+- A target's pointers have 2, 4 or 8 bytes, in either byte order. `load` and `store` refuse a pointer's layout for another size before they look at the block or the value. Other calls take such a layout as it is.
+- To compare types, use ids of your own. `==` on layouts or places walks a part each time that it's used, which takes seconds if a type doubles 30 times.
+- A copy of 4 MiB or more, and an `export_reachable` of over 2,048 blocks, use several cores. The results are the same on any number of them, and `STET_CORES` sets a limit.
 
-A size, a count, an alignment or a field's offset can be any Int, so evaluated code may choose them. Your program only panics for a negative budget.
-- An alignment that isn't a positive power of two is refused before anything else, with `TooLarge.bad_alignment(3)`, which prints as "the alignment 3 isn't a power of two".
-- Next, a size or a count that's negative or over 2^56 is refused as too large for the target.
-- A field at a negative offset doesn't fit inside its record, just like one past its end.
+### Sizes and the budget
+A size, a count, an alignment or a field's offset can be any Int, so evaluated code may choose them. A block or a layout is refused with `TooLarge`, for the first of these reasons that applies.
 
-`==` on layouts or places walks the whole type each time that a part is used, which takes seconds if a type doubles 30 times. To compare types, use ids of your own.
+1. It's `:bad_alignment` if the alignment isn't a positive power of two.
+2. It's `:for_target` if a size or a count is negative or over 2^56, or the size isn't less than that of the target's address space.
+3. It's `:for_budget(size, left)` if a block doesn't fit what's left of the budget.
 
-A copy of 4 MiB or more, and an `export_reachable` of over 2,048 blocks, use several cores. The results are the same on any number of them, and `STET_CORES` sets a limit.
+A refusal uses up no block id. `explicit_record` also needs a size that's a multiple of its alignment, and fields that are inside it, so it refuses a negative offset.
 
-## Unions
-A store only changes its own bytes. So if a union held a pointer and you store a smaller member, the pointer's other pieces stay, and the block can't be exported. Clear the union's leftover pieces after you switch members:
+The budget is 2^30 bytes unless you give another. The live blocks' sizes may reach it exactly, and freeing a block gives its size back at once, even inside an attempt.
 
-```stet
-// Like `u.p = &x; u.c = 1` in C.
-fn switch_members(edit memory: Memory, x: const_memory.Pointer) -> const_memory.Image {
-  either = memory.declare(Layout.union(memory.target, [
-    ("p", Layout.scalar(memory.target, :pointer)),
-    ("c", Layout.scalar(memory.target, :u8)),
-  ]))
-  memory.store(either.field("p"), :pointer(x))
-  memory.store(either.field("c"), :int(1))
-  memory.clear_leftover_pieces(either)
-  memory.export_block(either.at.block)  // It has the byte 1, and the rest is unset.
-}
-```
+**The budget isn't a limit on your program's memory,** and your program stops if that runs out. If evaluated code can make blocks in a loop or nest attempts, limit its steps too. Leave room for these, which the budget doesn't count (see Measurements).
+- Each byte takes one more bit, and each block is rounded up to a multiple of 8 bytes. Its alignment takes no room.
+- Every block that the Memory has ever had takes 8 bytes, and a block of over 256 bytes takes about 200 more.
+- The room of a freed block of up to 256 bytes is kept for later blocks of its size, until the Memory is dropped. That of a larger one goes back to the allocator, but while a few of its neighbors stay live, it may only be used for blocks of about its size.
+- Some pointers are kept in a table (see Time). Freeing a block gives back the room that its pointers took, apart from a little for small blocks.
+- Layouts, exported images, the spare room of lists that have grown, what a copy holds while it runs, and what open attempts have saved all take room too.
 
-`clear_leftover_pieces(place)` unsets each piece in the place that isn't part of a whole pointer in its block, and changes nothing else. It's refused just as filling the place would be. In an attempt it touches the block and saves its bytes as that would, even if there's nothing to clear.
+### Unions
+A store only changes its own bytes. So if a union held a pointer and you store a smaller member, the pointer's other pieces are *left over*. They don't read as a pointer or as a number, and an export fails with `:stray_piece` until they're overwritten, unset or cleared.
 
-## Read-only blocks
+After you switch members, call `clear_leftover_pieces` on the union's place. It unsets each piece there that isn't part of a whole pointer in its block, and changes nothing else. It's refused just as filling the place would be. In an attempt it touches the block and saves its bytes as a fill would, even if there's nothing to clear.
+
+### Read-only blocks
 A new block is writable. Once you've initialized it, `make_read_only(block)` marks it, in the same time whatever its size, and can be repeated. That and `is_read_only(block)` fail as `free` does if the block isn't live.
 
-- A write, store, fill, copy, assignment or clearing of at least one byte to a read-only block fails with the problem `:read_only`, as in "can't use 1 byte at block0+1: the block is read-only". That's so even if it would change nothing, or only unset bytes. Any other reason to refuse it comes first.
+- A write, store, fill, copy, assignment or clearing of at least one byte of the block then fails with `:read_only`, even if it would change nothing. Any other reason to refuse it comes first.
 - You can still read the block, copy from it, point to it, export it and free it. The mark doesn't pass to a copy of its bytes, or to the blocks that it points to.
 - Each `Image` has `is_read_only`, for choosing its section.
 - A block only becomes writable again if you undo the attempt that marked it.
 
-## Attempts
+### Attempts
 An attempt lets you evaluate something, and take it back if it turns out not to be constant.
 
 ```stet
@@ -102,117 +124,99 @@ fn try_constant(edit memory: Memory, evaluate: fn(edit Memory) -> Bool) -> Bool 
 }
 ```
 
-- **Beginning.** Attempts are numbered from 0, and no number is reused. They nest to any depth, and every call answers inside one as it does outside.
-- **Undoing** makes each block that was live at the start what it was then, read-only or not, even if it has been freed since, and puts `bytes_in_use` back. The blocks that the attempt allocated are freed, and their ids are never reused. Images that you've exported don't change.
+- Attempts are numbered from 0, and no number is reused. They nest to any depth, and every call answers inside one as it does outside.
+- **Undoing** makes each block that was live at the start what it was then, even if it has been freed since. The blocks that the attempt allocated are freed, and their ids are never reused. Images that you've exported don't change.
 - **Keeping** leaves the changes, as part of any attempt around it.
-- **Ending** an attempt either way ends those inside it the same way. Nothing else ends one, so catch a failure of your evaluation and undo it, or the attempt stays open.
-- `touched_blocks` lists the blocks that were live at the start and have since been written to, freed or turned read-only, once each and in order of id. A write counts even if it changed nothing, and so do inner attempts that are open or kept. A refused call, an access of no bytes, a copy's source, marking a block that's read-only already, and whatever has been undone don't count. The time to ask goes with the length of the list, whatever else the attempts inside have touched and however many they are, so you can ask after each write.
+- Ending an attempt either way ends those inside it the same way. Nothing else ends one, so catch a failure of your evaluation and undo it. `keep`, `undo` and `touched_blocks` fail with `NotOpen` if the attempt isn't open.
+- `touched_blocks` lists the blocks that were live at the start and have since been written to, freed or turned read-only. A write counts even if it changed nothing, and so do inner attempts that are open or kept. A refused call, an access of no bytes, a copy's source, marking a block that's read-only already, and whatever has been undone don't count. The time to ask goes with the length of the list, so you can ask after each write.
 
-`keep`, `undo` and `touched_blocks` fail with `NotOpen`, which prints as "attempt 1 isn't open", if that's so. They never fail otherwise.
-
-**What's saved** for undoing isn't charged to the budget. An attempt only saves from blocks that were live when it began:
-- Each aligned 256 bytes that it writes to, once, with about 200 bytes of bookkeeping. Overwriting all of a large block saved 1.8 times its size, or 9 times if it was all 4-byte pointers, which are in the table. Writing to a block of 16 bytes saved about 300.
-- Each block that it frees, which is kept and not copied if it's over 256 bytes. That's on top of what it saved by writing to the block, and the block's size can be allocated again meanwhile.
-- About 100 bytes for each block that it makes read-only, and none of the block's own.
-- If it's inside another attempt, a stamp for each block that it touches from before that one, so that `touched_blocks` finds it quickly. That's about 10 bytes each if their ids are close together, and a few hundred if they're far apart.
-
-So for blocks of numbers, an attempt can hold about 3 times the bytes that were in use when it began, and up to about 500 bytes more for each block. **Each open attempt can hold that much,** since nested ones save the same bytes separately, and each takes about 100 bytes itself. If evaluated code decides how deep they nest, limit that. Keeping an inner attempt drops what the outer one doesn't need. Apart from the spare room of lists that have grown, an attempt that has ended takes nothing more, and once none is open that room goes too.
-
-## The budget
-A Memory has a budget in bytes, which is 2^30 unless you give another. The bytes in use are the sum of the sizes of the live blocks. They may reach the budget exactly, and freeing a block gives its size back at once, even inside an attempt.
-
-`allocate` and `declare` fail with `TooLarge`. It's `:bad_alignment` as above, or else `:for_target` if the target can't address the block, and otherwise `:for_budget(size, left)`, which prints as "can't allocate 401 bytes: the budget has 400 left". A refusal changes nothing, and uses up no block id.
-
-Your program still stops if the machine runs out of memory, so leave room for what the budget doesn't count:
-- A bit for each byte, and the rounding of each block up to a multiple of 8 bytes. A block's alignment takes no room.
-- 8 bytes for every block that the Memory has ever had, even an empty or a freed one, and about 200 more for a block of over 256 bytes.
-- The room of a freed block of up to 256 bytes, which is kept for later blocks of its size until the Memory is dropped, and the spare room of lists that have grown.
-- The room of a freed block of over 256 bytes. That goes back to the allocator, but while a few of its neighbors stay live, it may only be used for later blocks of about its size.
-- The table of pointers that aren't kept in their own bytes (see Speed). Freeing a block gives back the room that its pointers took. For small blocks, the table keeps a bit for each byte of their room, up to 768 bytes for each 2 KiB that still has a piece, and the room of the pointers in the last 64 KiB or so that were freed.
-- Layouts, exported images, what a copy saves while it runs, and what open attempts have saved.
-
-With a budget of 16 MiB, the peak was 1.1 times the budget for one block of numbers, 8 times for one of 4-byte pointers, and 17 times for blocks of 1 byte. Freed blocks can take far more, so if evaluated code can make blocks in a loop, limit its steps too:
-
-| Budget | What uses it up | In use at the end | Peak |
-|-|-|-|-|
-| 16 MiB | Blocks of each multiple of 8 bytes up to 256 in turn, which are filled with numbers and all freed | Nothing | 650 MB, or 40 times |
-| 16 MiB | The same, filled with 4-byte pointers | Nothing | 820 MB, or 51 times |
-| 64 MiB | Filled blocks of 264 bytes, of which all but every 64th are freed, and so on with sizes a quarter larger each time, up to 1 MB | 30 MiB | 650 MB, or 10 times |
+An attempt only saves what it changes in blocks from before it. **Each open attempt can still hold several times the bytes that were in use when it began,** since nested ones save the same bytes separately. Keeping an inner attempt drops what the outer one doesn't need. An attempt that has ended takes only the spare room of lists that have grown, and that goes too once none is open.
 
 ## What's proved
-These hold for any Memory and any arguments, but say nothing about a call that panics or runs out of memory (see Panics, below), or about how long a call takes. They take each pointer and attempt to be that Memory's own. The claims are on Memory's methods in const_memory.stet and on the calls of internals/layout.stet and internals/place.stet. Those about several calls are in proved.stet.
+These hold for any Memory and any arguments, if each pointer and attempt is that Memory's own. They say nothing about time, or about a call that panics or runs out of memory. The claims are in const_memory.stet, proved.stet, internals/layout.stet and internals/place.stet.
 
-**Pointers**
+**Pointers and numbers**
 - A stored pointer that's copied byte by byte, in order, reads back as the same pointer, unless the copy overwrites its own source before reading it.
-- Reading bytes as a pointer gives a pointer to a block exactly when all of that pointer's pieces are there, in order. So mixed pieces never form one.
-
-**Numbers**
-- A read gives a number only from bytes that are all numbers, and so never from unset bytes or from a piece. Such bytes can always be read, as any type but a bool.
-- The number is the one that those bytes stand for, in the target's byte order and in two's complement. A value that was written reads back as itself.
-- `write` and `store` succeed exactly when the value is one of the type's and its bytes are inside a live block that's writable. `read` and `load` succeed exactly when the bytes stand for a value of the type. For `load` and `store`, the layout also has to be a scalar's, with the size that it has on the Memory's target.
+- A read gives a pointer to a block exactly when it asks for a pointer and all of that one's pieces are there, in order. So mixed pieces never form one.
+- A read gives a number only from bytes that are all numbers, and so never from unset bytes or a piece. Such bytes can be read as any type but a bool. The number is the one that they stand for, in the target's byte order and in two's complement.
+- A value that was written reads back as itself.
+- `write` and `store` succeed exactly when the value is one of the type's and its bytes are inside a live, writable block. `read` and `load` succeed exactly when the bytes stand for a value of the type. `load` and `store` also need a scalar's layout, with the size that it has on the Memory's target.
 
 **Writes and copies**
-- `copy_bytes` succeeds exactly when both ranges are inside live blocks and no byte of the destination is read-only, and `assign` when they're also the same size. They leave in the destination what the source had before, however the two overlap.
 - A write or a fill leaves the bytes that it was given. No write or copy changes a byte outside its range, and a call that fails changes nothing.
-- `clear_leftover_pieces` succeeds exactly when the place is inside a live block and none of its bytes is read-only. It unsets just those pieces in the place that aren't part of a whole pointer in the block. It changes no number, no whole pointer and no byte outside the place, and always comes to an end.
+- `copy_bytes` succeeds exactly when both ranges are inside live blocks and no byte of the destination is read-only, and `assign` when they're also the same size. The destination gets what the source had before, however the two overlap.
+- `clear_leftover_pieces` succeeds exactly when the place is inside a live block and none of its bytes is read-only. It unsets just the leftover pieces there, and changes no number, no whole pointer and no byte outside the place.
 
 **Fields and items**
-- Each field or item of a layout has the type that it was given. The fields of `Layout.record` are in order, at multiples of their alignments from the record's start, and never overlap. Those of a union all begin at 0, and those of `explicit_record` are where they were put.
-- A layout's size is a multiple of its alignment, and each item of an array is at a multiple of its alignment from the array's start.
-- `allocate` and `explicit_record` refuse an alignment that isn't a power of two as `:bad_alignment`, whatever else is wrong. With any other, `explicit_record` refuses a size that's negative or over 2^56 as `:for_target`. Every field of a record is inside it.
+- Each field or item has the type that it was given, and is inside its record or array. The fields of `Layout.record` are in order, aligned from the record's start, and never overlap. Those of a union begin at 0, and those of `explicit_record` are where they were put.
+- A layout's size is a multiple of its alignment, and each item is aligned from its array's start.
 - `Layout.array` succeeds exactly when its count is from 0 to 2^56 and its size fits the target.
-- `field` and `item` succeed exactly when the layout has that part and its offset doesn't overflow. They give that part, which is inside the place that it's a part of.
+- `allocate` and `explicit_record` refuse a bad alignment as `:bad_alignment`, whatever else is wrong. Otherwise `explicit_record` refuses a size that's negative or over 2^56 as `:for_target`.
+- `field` and `item` give that part of a place. They succeed exactly when the layout has it and its offset doesn't overflow.
 
-**Blocks**
-- A new block is all unset, even in the room of a freed one. No two live blocks share a byte, and no byte is two things at once, such as unset and a piece.
-- `free` succeeds exactly when the block is live. Neither it nor `allocate` changes any other block, and a freed block stays freed unless an attempt is undone. No id is given out twice.
-
-**Read-only blocks**
-- A read-only block keeps its bytes and stays read-only, unless you call `free` or `undo`. Every write, store, fill, copy, assignment or clearing of at least one byte of it fails. One of no bytes is never refused for being read-only.
-- A new block is writable. After any calls on a new Memory, with any attempts, a block is only read-only if `make_read_only` was called on that block.
-- `make_read_only` and `is_read_only` succeed exactly when the block is live. Making a block read-only leaves it so, and changes no byte and no other block.
+**Blocks and the budget**
+- `allocate` and `declare` succeed exactly when the alignment is a power of two and the block fits both the target and the budget. `free`, `make_read_only` and `is_read_only` succeed exactly when the block is live.
+- A new block is writable and all unset, even in the room of a freed one. No two live blocks share a byte, no byte is two things at once, and no id is given out twice.
+- Allocating or freeing a block changes no other, and a freed block stays freed unless an attempt is undone.
+- `bytes_in_use` is the sum of the live blocks' sizes, and is never over the budget, which never changes.
+- Making a block read-only changes no byte and no other block. It then keeps its bytes and its mark unless you call `free` or `undo`, and every write of at least one byte to it fails. A write of no bytes is never refused for that.
+- After any calls on a new Memory, a block is only read-only if `make_read_only` was called on it.
 
 **Attempts**
-- After `undo`, each block that was live when the attempt began has the size, the alignment, the bytes and the read-only mark that it had then, no other block is live, and `bytes_in_use` is what it was. That holds whatever was done in between, with any inner attempts. So a pointer reaches the block that it was made for, or none.
+- After `undo`, each block that was live when the attempt began has the size, the alignment, the bytes and the mark that it had then. No other block is live, and `bytes_in_use` is what it was. That holds whatever was done in between, so a pointer reaches the block that it was made for, or none.
 - Beginning or keeping an attempt changes no block. Each attempt gets the next number. Ending one leaves open just those around it, and no other call ends one.
-- `keep`, `undo` and `touched_blocks` succeed exactly when the attempt is open, and always come to an end.
-- `touched_blocks` is in order, has no block twice, and has only blocks that were live when the attempt began. It lists every one of those that has changed.
-
-**The budget**
-- `bytes_in_use` is the sum of the live blocks' sizes, and is never over the budget, which never changes.
-- `allocate` and `declare` succeed exactly when the alignment is a power of two, and the block fits both the target and what's left of the budget. It fits the target if its size is from 0 to 2^56, and less than the size of the address space.
+- `keep`, `undo` and `touched_blocks` succeed exactly when the attempt is open.
+- `touched_blocks` is in order of id, has no block twice, and has only blocks that were live when the attempt began. It lists every one of those that has changed.
 
 **Exports**
 - `export_block` succeeds exactly when the block is live, and each of its pieces is part of a whole pointer to a live block.
-- An image has the block's size, alignment and numbers, with zeros for its other bytes, and is read-only exactly when the block is. Its relocations are the block's pointers, in order, with no overlap and no piece left out. Its unset ranges are the runs of unset bytes, in order, and so are those of `unset_ranges`.
-- `export_reachable` succeeds exactly when every block that the root leads to can be exported. It gives such an image of each of those blocks once, with the root first, and of no other. So every relocation is to a block that's in the list.
-- Both exports always come to an end.
+- An image has the block's size, alignment, mark and numbers, with zeros for its other bytes. Its relocations are the block's pointers, in order, with no overlap and no piece left out. Its unset ranges are the runs of unset bytes, in order, and so are those of `unset_ranges`.
+- `export_reachable` succeeds exactly when every block that the root leads to can be exported. It gives an image of each of those once, with the root first, and of no other. So every relocation is to a block in the list.
 
-**Panics**
-- The package's own code panics in just three cases: if `Pointer.plus` overflows, if a Memory would need 2^32 large blocks at once, and if it would begin its 2^63rd attempt. `load` and `store` never panic, whatever the layout, and nor does `explicit_record`, whatever its numbers.
-- That doesn't cover an argument that's outside its type, which panics in your code: a pointer size other than 2, 4 or 8, or a negative budget.
-- Nor does it cover running out of memory, which stops your program. Staying within the budget doesn't rule that out (see The budget).
+**Panics and endless loops**
+- The package's own code panics only if `Pointer.plus` overflows, if a Memory would need 2^32 large blocks at once, or if it would begin its 2^63rd attempt. `load`, `store` and `explicit_record` never panic.
+- An argument that's outside its type panics in your code. That's a negative budget, or a pointer size other than 2, 4 or 8.
+- Clearing, both exports, `keep`, `undo` and `touched_blocks` always come to an end.
 
 ## What's only tested
-- The size of each scalar type, and which offsets and pieces are too large for a target. The claims ask the same functions that the code does.
-- Which size and alignment a layout gets, that it has no more padding than C's, and which other records and unions are refused.
-- Which access and which problem a fault names, its details and its message, and so that `:read_only` comes after every other problem. The same goes for whether `allocate` blames the target or the budget.
-- That the default budget is 2^30.
-- That `touched_blocks` lists a write or a clearing that changed nothing, and leaves out the blocks that weren't touched.
-- How long attempts and `touched_blocks` take (test/attempts.stet and test/touched.stet), and how much attempts save (tests/saved.tests). The sizes above were measured by hand.
-- That freed pointers give back their room (test/freed_pointers.sh).
-- How long marking takes (test/read_only.sh).
-- That `export_reachable` puts nearer blocks first.
-- That a large copy of plain bytes is fast (test/large_copy.stet), and that one inside a block doesn't save its source first (tests/large_copy.tests, which counts the bytes allocated and uses no clock).
+- The size of each scalar type, and which offsets and pieces are too large for a target, are only tested, since the claims ask the same functions that the code does.
+- So are the size and the alignment that a layout gets, that it has no more padding than C's, and which other records and unions are refused.
+- Tests check which access and which problem a fault names, its details and its message. That includes `:read_only` coming last, and whether `allocate` blames the target or the budget.
+- Tests check that the default budget is 2^30, that `export_reachable` puts nearer blocks first, and that `touched_blocks` lists a write that changed nothing and leaves out untouched blocks.
+- Tests check that attempts, `touched_blocks`, marking and large plain copies are fast, that an overlapping copy doesn't save its source first, how much attempts save, and that freed pointers give back their room.
 
-tests/model.tests and tests/runs.tests compare generated runs with a plain version that tags every byte. They use every scalar type, and places in generated records, unions and arrays. In runs with attempts, the plain version is copied whole at the start of each. test/evaluate.sh runs a large evaluation, and checks that its checksum is the one from before the tuning. slow/importer.sh checks that a user's program with `must only panic explicitly` can be proved on a fresh checkout, which takes that program about a minute the first time.
+`stet prove` proves the claims. `stet test` runs the tests, of which tests/runs.tests compares generated runs with a plain version that tags every byte. With `--scripts` it also runs those in test/, which time built programs and check a large evaluation's answers. slow/importer.sh runs the first example, and checks that a user's program with `must only panic explicitly` can be proved, which takes that program a few minutes the first time.
 
-## Speed
-A pointer is fastest when it has 8 bytes, is stored at a multiple of 8, and has an offset from 0 to under 512 MiB. It's then kept in its own bytes. Any other is kept as pieces in a table. The first one there costs a bit for each byte before it in its block, and undoing doesn't give that room back. Freeing small blocks with such pointers pays for giving back their room, which adds about a third to the time to make, fill and free them by the hundred thousand.
+## Measurements
+These were taken by hand, on one shared x86-64 machine with four cores.
 
-With no attempt open, a write or a free pays one comparison for attempts, and other calls nothing. Inside one, so does a write to a block that it allocated. An inner attempt's first change to a block from before the enclosing one also pays to keep `touched_blocks` quick. That's a few percent while up to 8 blocks have been changed in that way, and up to about 40% with more. A read-only mark takes no room, and the usual writes test it in the same comparison that finds the block. The others pay a few instructions for it.
+### Memory
+With a budget of 16 MiB, the peak was 1.1 times the budget for one block of numbers, 8 times for one of 4-byte pointers, and 17 times for blocks of 1 byte. Freed blocks can take far more.
 
-bench/evaluate.stet is ten rounds of a compiler's evaluation, each with 400,000 live blocks and 60 MB of data. It takes 0.9 s on four cores and 1.2 s on one, with a peak of about 260 MB, half of which is the export. test/large_copy.stet checks that a plain copy of 64 MiB stays near the speed of memcpy, and one of 32 MiB inside a block near that of memmove. For more, build bench/main.stet and give it a block size in MiB. These were measured on one shared x86-64 machine with four cores, with blocks of 64 MiB.
+| Budget | What uses it up | In use at the end | Peak |
+|-|-|-|-|
+| 16 MiB | Blocks of each multiple of 8 bytes up to 256 in turn, which are filled with numbers and all freed | Nothing | 650 MiB, or 40 times |
+| 16 MiB | The same, filled with 4-byte pointers | Nothing | 820 MiB, or 51 times |
+| 64 MiB | Filled blocks of 264 bytes, of which all but every 64th are freed, and so on with sizes a quarter larger each time, up to about 1 MiB | 30 MiB | 650 MiB, or 10 times |
+
+A block's first pointer in the table costs a bit for each byte before it, which undoing doesn't give back. For freed small blocks, the table keeps a bit for each byte of their room, up to 768 bytes for each 2 KiB that still has a piece, and the room of the pointers in the last 64 KiB or so that were freed.
+
+For blocks of numbers, an open attempt can hold about 3 times the bytes that were in use when it began, and up to about 500 bytes more for each block.
+
+| An attempt that | Takes |
+|-|-|
+| Is open | About 100 bytes |
+| Writes to an older block | Each aligned 256 bytes that it writes to, once, and about 200 more. That's about 300 for a block of 16 bytes, and 1.8 times a large block's size, or 9 times if it's all 4-byte pointers |
+| Frees an older block | The block as well, which isn't copied if it's over 256 bytes |
+| Makes an older block read-only | About 100 bytes |
+| Touches a block from before the attempt around it | A stamp for `touched_blocks`, of about 10 bytes if such ids are close together, and a few hundred if they're far apart |
+
+### Time
+A pointer is fastest when it has 8 bytes, is stored at a multiple of 8, and has an offset from 0 to under 512 MiB. It's then kept in its own bytes. Any other is kept as pieces in a table, though no call's answer shows the difference. Giving back that room adds about a third to the time to make, fill and free small blocks with such pointers by the hundred thousand.
+
+A write or a free pays one comparison for attempts, unless its block is from before an open one. An inner attempt's first change to a block from before the one around it also pays for a stamp. That's a few percent while up to 8 blocks have one, and up to about 40% with more. Read-only marks take no room, and cost a write a few instructions at most.
+
+bench/evaluate.stet is ten rounds of a compiler's evaluation, each with 400,000 live blocks and about 60 MiB of data. It takes 0.9 s on four cores and 1.2 s on one, with a peak of about 260 MiB, half of which is the export. bench/main.stet takes a block size in MiB, and times single jobs. These times are for blocks of 64 MiB.
 
 | Job | Time |
 |-|-|

@@ -11,9 +11,15 @@ stet new "$work/user" tool empty > /dev/null
 cd "$work/user"
 stet add "$package" you/const_memory
 
-# The README's example. Its cache has to be empty, or that would answer in the prover's place.
-echo 'must only panic explicitly' > src/main.stet
-sed -n '/^```stet$/,/^```$/p' "$package/README.md" | grep -v '^```' >> src/main.stet
+readme_blocks() { sed -n "/^\`\`\`$1\$/,/^\`\`\`\$/p" "$package/README.md" | grep -v '^```'; }
+
+# The README's example prints what the README shows.
+readme_blocks stet > src/main.stet
+stet build
+test "$(tmp/main)" = "$(readme_blocks text)"
+
+# Its proof's cache has to be empty, or that would answer in the prover's place.
+{ echo 'must only panic explicitly'; readme_blocks stet; } > src/main.stet
 STET_CACHE="$work/readme" stet prove
 
 # Each public call.
