@@ -34,6 +34,11 @@ pub fn Attempts.touched(self, depth: Size, now: ProofOnly<Blocks>) -> List<Block
     touched = @stamps.since(inner.attempt.number, protected_at(@open, depth))
   }
 
+  // This step spares a user's proof a long search.
+  prove every id: BlockId {
+    touched.has(id) == (0 <= Int(id) < @start_at(depth).count() and @have_touched(depth + 1, id))
+  }
+
   for id, _ in @open[depth].journal.touched { touched.push(BlockId(id)) }
   touched.sort()
   touched.dedup()
